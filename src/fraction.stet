@@ -1,0 +1,105 @@
+// Exact fractions from 0 up, always in lowest terms.
+//
+// Every operation cancels before it multiplies (Knuth, The Art of Computer Programming, 4.5.1). So
+// the greatest common divisors are taken of the operands and not of their larger products, and a
+// product that fits in a word never leaves one along the way.
+import ./natural { Natural }
+import ./ratio { Ratio }
+
+pub type Fraction { pub readonly numerator: Natural, pub readonly denominator: Natural }
+  where not denominator.is_zero()
+
+pub spec fn Fraction.value(self) -> Ratio {
+  Ratio { top: @numerator.value(), bottom: @denominator.value() }
+}
+
+pub fn Fraction.whole(n: u64) -> Fraction {
+  claim result.value() == ratio.whole(n)
+
+  Fraction { numerator: :word(n), denominator: :word(1) }
+}
+
+pub fn Fraction.new(numerator: Natural, denominator: Natural) -> Fraction {
+  require not denominator.is_zero()
+  claim result.value().equals(Ratio { top: numerator.value(), bottom: denominator.value() })
+
+  (top, bottom) = cancel(numerator, denominator)
+  Fraction { numerator: top, denominator: bottom }
+}
+
+pub Fraction is Shown {
+  fn text(self) -> Text {
+    if @denominator is :word(1) { "{@numerator}" } else { "{@numerator}/{@denominator}" }
+  }
+}
+
+pub fn Fraction.is_zero(self) -> Bool { @numerator.is_zero() }
+
+pub fn Fraction.mul(self, other: Fraction) -> Fraction {
+  claim result.value().equals(@value().times(other.value()))
+
+  (top, other_bottom) = cancel(@numerator, other.denominator)
+  (other_top, bottom) = cancel(other.numerator, @denominator)
+  Fraction { numerator: top.mul(other_top), denominator: bottom.mul(other_bottom) }
+}
+
+pub fn Fraction.div(self, divisor: Fraction) -> Fraction {
+  require not divisor.is_zero()
+  claim result.value().times(divisor.value()).equals(@value())
+
+  @mul(Fraction { numerator: divisor.denominator, denominator: divisor.numerator })
+}
+
+pub fn Fraction.add(self, other: Fraction) -> Fraction {
+  claim result.value().equals(@value().plus(other.value()))
+
+  common = CommonDenominator(self, other)
+  common.below(@numerator.mul(common.second_only).add(other.numerator.mul(common.first_only)))
+}
+
+// Returns none if `other` is the larger.
+pub fn Fraction.checked_sub(self, other: Fraction) -> Fraction? {
+  claim (result is none) == @value().is_below(other.value())
+  claim if result is some(rest) { rest.value().plus(other.value()).equals(@value()) }
+
+  common = CommonDenominator(self, other)
+  held = @numerator.mul(common.second_only)
+  taken = other.numerator.mul(common.first_only)
+  prove held.value() * common.in_both.value() == @numerator.value() * other.denominator.value()
+  prove taken.value() * common.in_both.value() == other.numerator.value() * @denominator.value()
+  proof scaling_keeps_order(held.value(), taken.value(), common.in_both.value())
+  common.below(try held.checked_sub(taken))
+}
+
+// Divides both numbers by their greatest common divisor.
+fn cancel(top: Natural, bottom: Natural) -> (Natural, Natural) {
+  claim result.0.value() * bottom.value() == top.value() * result.1.value()
+  claim if bottom.value() > 0 { result.1.value() > 0 }
+
+  factor = top.gcd(bottom)
+  (top.div_exact(factor), bottom.div_exact(factor))
+}
+
+// The least common denominator of two fractions, which is the product of these three factors.
+type CommonDenominator { in_both: Natural, first_only: Natural, second_only: Natural }
+
+fn CommonDenominator.new(first: Fraction, second: Fraction) -> CommonDenominator {
+  claim result.in_both.value() > 0
+  claim result.first_only.value() * result.in_both.value() == first.denominator.value()
+  claim result.second_only.value() * result.in_both.value() == second.denominator.value()
+
+  in_both = first.denominator.gcd(second.denominator)
+  first_only = first.denominator.div_exact(in_both)
+  second_only = second.denominator.div_exact(in_both)
+  CommonDenominator { in_both, first_only, second_only }
+}
+
+// Puts the two fractions' sum or difference over this denominator. Since they were in lowest terms,
+// only `in_both` can have a factor in common with it.
+fn CommonDenominator.below(self, numerator: Natural) -> Fraction {
+  claim result.numerator.value() * @in_both.value() * @first_only.value() * @second_only.value()
+    == numerator.value() * result.denominator.value()
+
+  (top, left) = cancel(numerator, @in_both)
+  Fraction { numerator: top, denominator: left.mul(@first_only).mul(@second_only) }
+}
