@@ -16,3 +16,25 @@ pub spec fn Ratio.times(self, other: Ratio) -> Ratio {
 pub spec fn Ratio.equals(self, other: Ratio) -> Bool { @top * other.bottom == other.top * @bottom }
 
 pub spec fn Ratio.is_below(self, other: Ratio) -> Bool { @top * other.bottom < other.top * @bottom }
+
+pub proof fn equals_chain(a: Ratio, b: Ratio, c: Ratio) {
+  require a.equals(b), b.equals(c)
+  claim a.equals(c)
+}
+
+pub proof fn add_to_both(a: Ratio, b: Ratio, extra: Ratio) {
+  claim a.equals(b) == a.plus(extra).equals(b.plus(extra))
+}
+
+pub proof fn plus_in_any_order(a: Ratio, b: Ratio, c: Ratio) {
+  claim a.plus(b) == b.plus(a)
+  claim a.plus(b).plus(c) == a.plus(b.plus(c)) and a.plus(b).plus(c) == a.plus(c).plus(b)
+}
+
+pub proof fn same_order(a: Ratio, b: Ratio, same: Ratio) {
+  require b.equals(same)
+  claim a.is_below(b) == a.is_below(same)
+
+  scaling_keeps_order(a.top * b.bottom, b.top * a.bottom, same.bottom)
+  scaling_keeps_order(a.top * same.bottom, same.top * a.bottom, b.bottom)
+}
