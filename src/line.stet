@@ -1,0 +1,130 @@
+// Reads the words, names and numbers on one line of a ledger.
+import unicode
+import ./fraction { Fraction }
+import ./natural { Natural }
+
+// Something wrong with a line, in words for the person who typed it.
+pub data Mistake { line_number: Int, message: Text }
+
+// `rest` never starts with a blank, and is empty once only a comment is left.
+pub type Line { pub readonly number: Int, rest: Str }
+
+const blanks = ascii_set(" \t")
+const word_ends = ascii_set(" \t,:;%#\"")
+
+// Word processors replace straight quotes with the curly ones.
+const quotes: [(Str, Str); 2] = [("\"", "\""), ("“", "”")]
+
+pub fn Line.new(number: Int, text: Str) -> Line {
+  var line = Line { number, rest: text }
+  line.advance(0)
+  line
+}
+
+pub fn Line.is_done(self) -> Bool { @rest.is_empty() }
+
+pub fn Line.mistake(self, take message: Text) -> Mistake {
+  Mistake { line_number: @number, message }
+}
+
+pub fn Line.expected(self, what: Str) -> Mistake {
+  @mistake("expected {what}, but " + if @is_done() { "the line ends" } else { "found `{@peek()}`" })
+}
+
+// Moves past this word or punctuation mark, if it's next.
+pub fn Line.eat(edit self, word: Str) -> Bool {
+  if not @peek().equals_no_case_ascii(word) { return false }
+  @advance(word.size)
+  true
+}
+
+pub fn Line.demand(edit self, word: Str) {
+  if not @eat(word) { fail @expected("`{word}`") }
+}
+
+pub fn Line.finish(self) {
+  if not @is_done() { fail @expected("the end of the line") }
+}
+
+// Reads one word as a value. `what` describes it, in case `parse` returns none.
+pub fn Line.value<T: Owned>(edit self, what: Str, parse: fn(Str) -> T?) -> T {
+  word = @peek()
+  value = parse(word) else fail @expected(what)
+  @advance(word.size)
+  value
+}
+
+// Reads one word, or any text in quotes.
+pub fn Line.name(edit self, what: Str) -> Str {
+  name = @quoted() else @bare_name(what)
+  if unicode.trim(name).is_empty() { fail @mistake("{what} can't be blank") }
+  if name.chars.any(c => c.is_unsafe_to_print()) {
+    fail @mistake("{what} can't have a control character in it")
+  }
+
+  name
+}
+
+// Reads a list such as `Ada, Ben and Cora`.
+pub fn Line.names(edit self, what: Str) -> List<Str> {
+  var names: List<Str> = [@name(what)]
+  loop {
+    has_comma = @eat(",")
+    if not @eat("and") and not has_comma { return names }
+    names.push(@name(what))
+  }
+}
+
+// Reads a number such as 160, 158.75, 80/3 or 26 2/3.
+pub fn Line.quantity(edit self, what: Str) -> Fraction {
+  is_whole = @peek().bytes.all(byte => byte.is_digit())
+  number = @value(what, parse_number)
+  if is_whole and @peek().has('/') { number.add(@value(what, parse_number)) } else { number }
+}
+
+// Reads a quantity, which may be a percentage.
+pub fn Line.portion(edit self, what: Str) -> Fraction {
+  number = @quantity(what)
+  if @eat("%") { number.div(Fraction.whole(100)) } else { number }
+}
+
+fn Line.quoted(edit self) -> Str? {
+  for (opening, closing) in quotes {
+    inside = @rest.strip_prefix(opening) else continue
+    (name, some(_)) = inside.cut_text(closing) else fail @mistake("a closing quote is missing")
+    @advance(opening.size + name.size + closing.size)
+    return name
+  }
+
+  none
+}
+
+// A name that starts with a digit needs quotes, so that a misplaced number can't become an owner.
+fn Line.bare_name(edit self, what: Str) -> Str {
+  word = @peek()
+  if word.is_empty() or word[0].is_digit() or word_ends.has(word[0]) { fail @expected(what) }
+  @advance(word.size)
+  word
+}
+
+// Returns the next word or punctuation mark.
+fn Line.peek(self) -> Str {
+  end = @rest.find_in(word_ends) else @rest.size
+  if end == 0 { @rest.first_bytes(1) } else { @rest[..end] }
+}
+
+fn Line.advance(edit self, count: Size) {
+  @rest = @rest[@rest.skip(count, blanks)..]
+  if @rest.starts_with("#") { @rest = "" }
+}
+
+fn parse_number(word: Str) -> Fraction? {
+  if word.cut('/') is (top, some(bottom)) {
+    denominator = try Natural.parse(bottom)
+    if denominator.is_zero() { return none }
+    return Fraction(try Natural.parse(top), denominator)
+  }
+
+  (whole, some(decimals)) = word.cut('.') else return Fraction(try Natural.parse(word), :word(1))
+  Fraction(try Natural.parse(whole + decimals), try Natural.parse("1" + "0".repeat(decimals.size)))
+}
