@@ -1,0 +1,29 @@
+// What a family has written down. reader.stet builds this from their text.
+import time
+import ./fraction { Fraction }
+import ./ownership { Owner }
+
+pub data Ledger { owners: List<Text> = [], tracts: List<Tract> = [] }
+
+pub type TractId = index of Ledger.tracts
+
+// The transfers are in order of date, and those of one day are in the order they were written.
+pub data Tract { name: Text, acres: Positive, first_owner: Owner, transfers: List<Transfer> = [] }
+
+pub type Positive = Fraction where not it.is_zero()
+
+// One deed or will. `source` is the family's note of which document that is.
+pub data Transfer {
+  line_number: Int,
+  date: time.Date,
+  giver: Owner,
+  grants: List<Grant>,
+  source: Text?,
+}
+
+// A portion of the whole tract or of the giver's share, which the receivers split equally.
+pub data Grant { portion: Positive, basis: Basis, receivers: Receivers }
+pub type Basis = whole | share
+pub type Receivers = List<Owner> where it.size > 0
+
+pub fn Ledger.name_of(self, owner: Owner) -> Str { @owners[owner.value] }

@@ -1,0 +1,110 @@
+// Reads a ledger's text. README.md describes the format.
+import time
+import unicode
+import ./fraction { Fraction }
+import ./ledger { Basis, Grant, Ledger, Positive, Tract, TractId, Transfer }
+import ./line { Line, Mistake }
+import ./ownership { Owner }
+
+// The maps are keyed by `name_key`.
+type Reader {
+  ledger: Ledger = Ledger {},
+  owners: Map<Text, Owner> = Map(),
+  tracts: Map<Text, TractId> = Map(),
+}
+
+pub fn read_ledger(input: [u8]) -> Ledger fails Mistake {
+  var reader = Reader {}, number = 0
+  for bytes in (input.strip_prefix("\u{feff}") else input).split('\n') {
+    number += 1
+    text = bytes.utf8() else fail Mistake { line_number: number, message: "this isn't UTF-8 text" }
+    var line = Line(number, text.trim_suffix("\r"))
+    if line.is_done() { continue }
+    reader.read_entry(edit line)
+    line.finish()
+  }
+
+  for edit tract in reader.ledger.tracts {
+    tract.transfers.sort_by_int(transfer => transfer.date.day_number())
+  }
+
+  take reader.ledger
+}
+
+// Two spellings are the same name if they differ only in capitals and spacing.
+fn name_key(name: Str) -> Text { unicode.name_key(name).words().list().join(" ") }
+
+fn Reader.read_entry(edit self, edit line: Line) {
+  if line.eat("tract") { return @read_tract(edit line) }
+  date = line.value("`tract` or a date such as 1951-11-19", word => time.Date.parse(word))
+  line.demand("in")
+  @read_transfer(edit line, date)
+}
+
+// tract NAME: 160 acres, first owner NAME
+fn Reader.read_tract(edit self, edit line: Line) {
+  name = line.name("a tract's name")
+  key = name_key(name)
+  if @tracts.has(key) { fail line.mistake("there's already a tract named {name}") }
+
+  line.demand(":")
+  acres = read_acres(edit line)
+  for word in [",", "first", "owner"] { line.demand(word) }
+  first_owner = @owner_named(line.name("an owner's name"))
+  @ledger.tracts.push(Tract { name, acres, first_owner })
+  @tracts[key] = TractId.at(@ledger.tracts, @ledger.tracts.size - 1)
+}
+
+// DATE in TRACTS: NAME conveys GRANT; GRANT by SOURCE
+fn Reader.read_transfer(edit self, edit line: Line, date: time.Date) {
+  var tracts = Set<TractId>()
+  for name in line.names("a tract's name") {
+    if not tracts.add(@tract_named(line, name)) { fail line.mistake("{name} is listed twice") }
+  }
+
+  line.demand(":")
+  giver = @owner_named(line.name("the giver's name"))
+  line.demand("conveys")
+  var grants: List<Grant> = [@read_grant(edit line)]
+  while line.eat(";") { grants.push(@read_grant(edit line)) }
+  source: Text? = if line.eat("by") { line.name("a document's name") } else { none }
+
+  transfer = Transfer { line_number: line.number, date, giver, grants, source }
+  for tract in tracts { @ledger.tracts[tract].transfers.push(transfer) }
+}
+
+// 1/4 of whole to NAMES, or 1/4 of share to NAMES
+fn Reader.read_grant(edit self, edit line: Line) -> Grant {
+  written = if line.eat("all") { Fraction.whole(1) } else { line.portion("a fraction or `all`") }
+  portion = Positive.of(written) else fail line.mistake("a transfer can't convey 0")
+  line.demand("of")
+  basis = line.value("`whole` or `share`", word => Basis.from_name(word.lower_ascii()))
+  line.demand("to")
+
+  var receivers = Set<Owner>()
+  for name in line.names("a receiver's name") {
+    if not receivers.add(@owner_named(name)) { fail line.mistake("{name} is listed twice") }
+  }
+
+  Grant { portion, basis, receivers: receivers.keys() }
+}
+
+fn read_acres(edit line: Line) -> Positive {
+  acres = line.quantity("a number of acres")
+  if not line.eat("acre") { line.demand("acres") }
+  Positive.of(acres) else fail line.mistake("there must be more than 0 acres")
+}
+
+// A new name makes a new owner, who is shown as they're first spelled.
+fn Reader.owner_named(edit self, name: Str) -> Owner {
+  key = name_key(name)
+  if @owners.get(key) is some(known) { return known }
+  owner = Owner(@ledger.owners.size)
+  @ledger.owners.push(name)
+  @owners[key] = owner
+  owner
+}
+
+fn Reader.tract_named(self, line: Line, name: Str) -> TractId {
+  @tracts.get(name_key(name)) else fail line.mistake("no tract named {name} is listed above")
+}

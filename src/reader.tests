@@ -1,0 +1,61 @@
+const home = "tract Home: 160 acres, first owner Elias\n"
+
+test "a will with two grants, in two tracts" {
+  family = read_ledger("""
+    # The Hartmans
+    tract Home: 160 acres, first owner Elias
+
+    tract "Creek Eighty": 78.5 acres, first owner ELIAS
+    1951-11-19 in home and "creek  eighty": Elias conveys 1/2 of share to Ada and Ben; 5% of whole to Ada by will
+    """)
+  expect family.owners == ["Elias", "Ada", "Ben"]
+  expect family.tracts.map(tract => "{tract.name} {tract.acres}")
+    == ["Home 160", "Creek Eighty 157/2"]
+  expect family.tracts[0].transfers == family.tracts[1].transfers
+
+  will = family.tracts[0].transfers[0]
+  expect will.line_number == 5 and "{will.date}" == "1951-11-19" and will.source == "will"
+  expect will.grants.map(grant => "{grant.portion} {grant.basis}") == ["1/2 share", "1/20 whole"]
+  expect will.grants[0].receivers == [Owner(1), Owner(2)]
+}
+
+test "transfers go by date, and then by line" {
+  dates = ["1980-01-01", "1924-03-02", "1980-01-01", "1924-03-02"]
+  lines = dates.map(date => "{date} in Home: Elias conveys 1/8 of whole to Ada")
+  family = read_ledger(home + lines.join("\n"))
+  expect family.tracts[0].transfers.map(transfer => transfer.line_number) == [3, 5, 2, 4]
+}
+
+test "a file from Windows reads the same" {
+  expect read_ledger("\u{feff}" + home.replace("\n", "\r\n")) == read_ledger(home)
+}
+
+test "bytes that aren't text are a mistake" {
+  expect read_ledger(concat([home, [0xff]])) fails Mistake { line_number: 2, .. }
+}
+
+fn mistake_in(entry: Str) -> Text {
+  _ = read_ledger(home + entry) catch e { return e.message }
+  "nothing is wrong"
+}
+
+test mistake_in {
+  "tract HOME: 1 acre, first owner Ada" => "there's already a tract named HOME"
+  "tract Far: 0 acres, first owner Ada" => "there must be more than 0 acres"
+  "tract Far: 80 acres"                 => "expected `,`, but the line ends"
+  "1951-02-30 in Home:"                 => "expected `tract` or a date such as 1951-11-19, but found `1951-02-30`"
+  "1951-11-19 in Far:"                  => "no tract named Far is listed above"
+  "1951-11-19 in Home and home:"        => "home is listed twice"
+}
+
+fn mistake_in_grant(grant: Str) -> Text { mistake_in("1951-11-19 in Home: Elias conveys {grant}") }
+
+test mistake_in_grant {
+  "all of share to Ada"         => "nothing is wrong"
+  "1/2 to Ada"                  => "expected `of`, but found `to`"
+  "1/2 of Home to Ada"          => "expected `whole` or `share`, but found `Home`"
+  "0/2 of share to Ada"         => "a transfer can't convey 0"
+  "1/2 of share to Ada and ADA" => "ADA is listed twice"
+  "1/2 of share to Ada Lou"     => "expected the end of the line, but found `Lou`"
+  "1/2 of share to Ada;"        => "expected a fraction or `all`, but the line ends"
+}
