@@ -1,0 +1,46 @@
+import ./reader
+
+// Gives the shares after these transfers, which are on lines 2 and up, or why one was refused.
+fn after(transfers: [Str]) -> Text {
+  lines = transfers.map(transfer => "1950-01-01 in Home: {transfer}")
+  family = reader.read_ledger("tract Home: 160 acres, first owner Elias\n" + lines.join("\n"))
+  title = follow(family.tracts[0]) catch refusal {
+    return "line {refusal.transfer.line_number} after {refusal.giver_lines}: "
+      + match refusal.reason {
+        :too_much(shortfall) => "{shortfall.conveyed} - {shortfall.held} = {shortfall.missing}"
+        :share_of_nothing => "nothing"
+      }
+  }
+
+  title.ownership.shares.map((owner, held) => "{family.name_of(owner)} {held}").join(", ")
+}
+
+const half_to_ada = "Elias conveys 1/2 of whole to Ada"
+
+test "a part of the whole isn't a part of the giver's share" {
+  expect after([half_to_ada, "Ada conveys 1/4 of whole to Ben"]) == "Elias 1/2, Ada 1/4, Ben 1/4"
+  expect after([half_to_ada, "Ada conveys 1/4 of share to Ben"]) == "Elias 1/2, Ada 3/8, Ben 1/8"
+}
+
+test "the grants of one transfer are all measured before it" {
+  expect after(["Elias conveys 1/3 of share to Ada; 1/3 of share to Ben; 1/3 of share to Ada"])
+    == "Elias 0, Ada 2/3, Ben 1/3"
+}
+
+test "receivers split a grant equally, and the giver may be one of them" {
+  expect after([half_to_ada, "Ada conveys all of share to Ada, Ben and Elias"])
+    == "Elias 2/3, Ada 1/6, Ben 1/6"
+}
+
+test "too much is refused, with the shortfall" {
+  expect after([half_to_ada, "Ada conveys 2/3 of whole to Ben"])
+    == "line 3 after [2]: 2/3 - 1/2 = 1/6"
+  expect after([half_to_ada, "Ada conveys all of share to Ben; 1/8 of share to Cora"])
+    == "line 3 after [2]: 9/16 - 1/2 = 1/16"
+  expect after(["Ada conveys 1/8 of whole to Ben"]) == "line 2 after []: 1/8 - 0 = 1/8"
+}
+
+test "a share of nothing is refused" {
+  expect after(["Elias conveys all of share to Ada", "Elias conveys 1/2 of share to Ben"])
+    == "line 3 after [2]: nothing"
+}
