@@ -33,6 +33,12 @@ pub Fraction is Shown {
   }
 }
 
+// Gives `78 3/4` where `text` gives `315/4`.
+pub fn Fraction.mixed_text(self) -> Text {
+  (units, rest) = @numerator.div_rem(@denominator)
+  if units.is_zero() or rest.is_zero() { @text() } else { "{units} {rest}/{@denominator}" }
+}
+
 pub fn Fraction.is_zero(self) -> Bool { @numerator.is_zero() }
 
 pub fn Fraction.mul(self, other: Fraction) -> Fraction {

@@ -50,3 +50,8 @@ test "a long product of shares can come back to one word" {
   for _ in 0..99 { share = share.mul(Fraction(:word(3), :word(2))) }
   expect share == Fraction(:word(2), :word(3))
 }
+
+test "mixed numbers" {
+  expect [315, 320, 3, 0].map(top => Fraction(:word(u64(top)), :word(4)).mixed_text())
+    == ["78 3/4", "80", "3/4", "0"]
+}

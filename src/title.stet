@@ -5,6 +5,7 @@ import ./ownership { Gift, Owner, Ownership, Shortfall }
 import ./ratio
 
 pub type Title {
+  pub readonly tract: read Tract,
   pub readonly ownership: Ownership,
   pub readonly steps: List<Step> = [],
   histories: Map<Owner, List<Entry>> = Map(),
@@ -25,15 +26,16 @@ pub data Change { owner: Owner, before: Fraction, received: Fraction, after: Fra
 type Entry { step: Size, change: Size }
 
 // `giver_lines` are the earlier transfers that the giver had a part in.
-pub data Refusal { transfer: Transfer, reason: Reason, giver_lines: List<Int> }
+pub data Refusal { tract_name: Text, transfer: Transfer, reason: Reason, giver_lines: List<Int> }
 pub type Reason = too_much(Shortfall) | share_of_nothing
 
 // Stops at the first transfer that's refused, since every later one may depend on it.
 pub fn follow(tract: Tract) -> Title fails Refusal {
-  var title = Title { ownership: Ownership(tract.first_owner) }
+  var title = Title { tract, ownership: Ownership(tract.first_owner) }
   for transfer in tract.transfers {
     step = apply(transfer, edit title.ownership) catch reason {
-      fail Refusal { transfer, reason, giver_lines: title.lines_of(transfer.giver) }
+      giver_lines = title.lines_of(transfer.giver)
+      fail Refusal { tract_name: tract.name, transfer, reason, giver_lines }
     }
 
     for at, change in step.changes {

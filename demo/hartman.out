@@ -1,0 +1,96 @@
+Tract Home Quarter, 160 acres
+  First owner: Elias
+  1926-03-02, line 7: Elias conveys by mineral deed
+    1/4 of the whole to Prairie Oil
+      Elias holds 1 - 1/4 = 3/4
+      Prairie Oil holds 1/4
+  1951-11-19, line 9: Elias conveys by will
+    1/2 of their 3/4 = 3/8 to Martha
+    1/2 of their 3/4 ÷ 3 = 1/8 each to Ada, Ben and Cora
+      Elias holds 3/4 - 3/4 = 0
+      Martha holds 3/8
+      Ada holds 1/8
+      Ben holds 1/8
+      Cora holds 1/8
+  1968-04-30, line 10: Martha conveys by will
+    all of their 3/8 ÷ 2 = 3/16 each to Ada and Cora
+      Martha holds 3/8 - 3/8 = 0
+      Ada holds 1/8 + 3/16 = 5/16
+      Cora holds 1/8 + 3/16 = 5/16
+  1979-06-01, line 11: Ben conveys by mineral deed
+    1/16 of the whole to Prairie Oil
+      Ben holds 1/8 - 1/16 = 1/16
+      Prairie Oil holds 1/4 + 1/16 = 5/16
+  1994-02-11, line 12: Ada conveys by probate
+    all of their 5/16 ÷ 3 = 5/48 each to Dale, Edith and Frank
+      Ada holds 5/16 - 5/16 = 0
+      Dale holds 5/48
+      Edith holds 5/48
+      Frank holds 5/48
+  2019-09-23, line 13: Cora conveys by gift
+    1/5 of their 5/16 = 1/16 to Edith
+      Cora holds 5/16 - 1/16 = 1/4
+      Edith holds 5/48 + 1/16 = 1/6
+  Shares now, which total 1:
+    Prairie Oil  5/16
+    Ben          1/16
+    Cora         1/4
+    Dale         5/48
+    Edith        1/6
+    Frank        5/48
+
+Tract Creek Eighty, 78 3/4 acres
+  First owner: Elias
+  1933-08-14, line 8: Elias conveys by mineral deed
+    1/3 of their 1 = 1/3 to Farmers Bank
+      Elias holds 1 - 1/3 = 2/3
+      Farmers Bank holds 1/3
+  1951-11-19, line 9: Elias conveys by will
+    1/2 of their 2/3 = 1/3 to Martha
+    1/2 of their 2/3 ÷ 3 = 1/9 each to Ada, Ben and Cora
+      Elias holds 2/3 - 2/3 = 0
+      Martha holds 1/3
+      Ada holds 1/9
+      Ben holds 1/9
+      Cora holds 1/9
+  1968-04-30, line 10: Martha conveys by will
+    all of their 1/3 ÷ 2 = 1/6 each to Ada and Cora
+      Martha holds 1/3 - 1/3 = 0
+      Ada holds 1/9 + 1/6 = 5/18
+      Cora holds 1/9 + 1/6 = 5/18
+  1994-02-11, line 12: Ada conveys by probate
+    all of their 5/18 ÷ 3 = 5/54 each to Dale, Edith and Frank
+      Ada holds 5/18 - 5/18 = 0
+      Dale holds 5/54
+      Edith holds 5/54
+      Frank holds 5/54
+  2019-09-23, line 13: Cora conveys by gift
+    1/5 of their 5/18 = 1/18 to Edith
+      Cora holds 5/18 - 1/18 = 2/9
+      Edith holds 5/54 + 1/18 = 4/27
+  Shares now, which total 1:
+    Farmers Bank  1/3
+    Ben           1/9
+    Cora          2/9
+    Dale          5/54
+    Edith         4/27
+    Frank         5/54
+
+Tract North Forty, 40 acres
+  First owner: Martha
+  1968-04-30, line 10: Martha conveys by will
+    all of their 1 ÷ 2 = 1/2 each to Ada and Cora
+      Martha holds 1 - 1 = 0
+      Ada holds 1/2
+      Cora holds 1/2
+  1994-02-11, line 12: Ada conveys by probate
+    all of their 1/2 ÷ 3 = 1/6 each to Dale, Edith and Frank
+      Ada holds 1/2 - 1/2 = 0
+      Dale holds 1/6
+      Edith holds 1/6
+      Frank holds 1/6
+  Shares now, which total 1:
+    Cora   1/2
+    Dale   1/6
+    Edith  1/6
+    Frank  1/6

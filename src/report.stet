@@ -1,0 +1,105 @@
+// Puts the results into words.
+import unicode
+import ./fraction { Fraction }
+import ./ledger { Grant, Ledger }
+import ./title { Change, Refusal, Step, Title }
+
+type Report { family: read Ledger, out: Text = "" }
+
+pub fn write(family: Ledger, titles: [Title]) -> Text {
+  var report = Report { family }
+  for tract_title in titles { report.add_title(tract_title) }
+  take report.out
+}
+
+pub fn explain_refusal(family: Ledger, refusal: Refusal) -> Text {
+  giver = family.name_of(refusal.transfer.giver)
+  place = "{refusal.tract_name} on {refusal.transfer.date}"
+  problem = match refusal.reason {
+    :share_of_nothing => "refused: {giver} holds no share of {place}"
+    :too_much(shortfall) => """
+      refused: {giver} conveys more than they hold of {place}
+        conveys   {shortfall.conveyed} of the whole
+        holds     {shortfall.held}
+        short by  {shortfall.missing}
+      """
+  }
+
+  problem + match refusal.giver_lines {
+    [] => "\n  {giver} is in none of this tract's earlier transfers."
+    lines => "\n  {giver}'s share was changed by {line_list(lines)}."
+  }
+}
+
+fn Report.add_heading(edit self, heading: Str) {
+  if not @out.is_empty() { @out.add("\n") }
+  @out.add("{heading}\n")
+}
+
+fn Report.add_table(edit self, rows: [List<Text>]) {
+  for row in unicode.format_table(rows, []).lines() { @out.add("    {row}\n") }
+}
+
+fn Report.add_title(edit self, tract_title: Title) {
+  tract = tract_title.tract
+  @add_heading("Tract {tract.name}, {tract.acres.mixed_text()} acres")
+  @out.add("  First owner: {@family.name_of(tract.first_owner)}\n")
+  for step in tract_title.steps { @add_step(step) }
+
+  var rows = List<List<Text>>()
+  for owner, share in tract_title.ownership.shares {
+    if not share.is_zero() { rows.push([@family.name_of(owner), "{share}"]) }
+  }
+
+  @out.add("  Shares now, which total 1:\n")
+  @add_table(rows)
+}
+
+fn Report.add_step(edit self, step: Step) {
+  transfer = step.transfer
+  giver = @family.name_of(transfer.giver)
+  @out.add("  {transfer.date}, line {transfer.line_number}: {giver} conveys")
+  if transfer.source is some(source) { @out.add(" by {source}") }
+  @out.add("\n")
+
+  for at, grant in transfer.grants { @add_grant(grant, step.changes[0].before, step.amounts[at]) }
+  for at, change in step.changes {
+    @out.add("      {@family.name_of(change.owner)} holds ")
+    @out.add(balance(change, if at == 0 { step.conveyed } else { none }))
+    @out.add("\n")
+  }
+}
+
+fn Report.add_grant(edit self, grant: Grant, held: Fraction, amount: Fraction) {
+  count = grant.receivers.size
+  portion = if grant.portion == Fraction.whole(1) { "all" } else { "{grant.portion}" }
+  split = if count == 1 { "" } else { " ÷ {count}" }
+  each = if count == 1 { "" } else { " each" }
+  names = joined(grant.receivers.map(receiver => @family.name_of(receiver)))
+  @out.add(match grant.basis {
+    :whole if count == 1 => "    {portion} of the whole to {names}\n"
+    :whole => "    {portion} of the whole{split} = {amount}{each} to {names}\n"
+    :share => "    {portion} of their {held}{split} = {amount}{each} to {names}\n"
+  })
+}
+
+// Shows how a share became what it is, as in `1/8 + 1/16 = 3/16`.
+fn balance(change: Change, conveyed: Fraction?) -> Text {
+  if change.before.is_zero() { return "{change.after}" }
+  var sum = "{change.before}"
+  if conveyed is some(amount) { sum.add(" - {amount}") }
+  if not change.received.is_zero() { sum.add(" + {change.received}") }
+  sum + " = {change.after}"
+}
+
+fn line_list(numbers: [Int]) -> Text {
+  texts = numbers.map(number => "{number}")
+  (if numbers.size == 1 { "line " } else { "lines " }) + joined(texts.map(text => text[..]))
+}
+
+// Gives `Ada, Ben and Cora`.
+fn joined(items: [Str]) -> Text {
+  last = items.last() else return ""
+  others = items[..items.size - 1]
+  if others.is_empty() { last } else { "{others.join(", ")} and {last}" }
+}
