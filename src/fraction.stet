@@ -77,6 +77,12 @@ pub fn Fraction.checked_sub(self, other: Fraction) -> Fraction? {
   common.below(try held.checked_sub(taken))
 }
 
+pub fn Fraction.is_below(self, other: Fraction) -> Bool {
+  claim result == @value().is_below(other.value())
+
+  @numerator.mul(other.denominator).checked_sub(other.numerator.mul(@denominator)) is none
+}
+
 // Divides both numbers by their greatest common divisor.
 fn cancel(top: Natural, bottom: Natural) -> (Natural, Natural) {
   claim result.0.value() * bottom.value() == top.value() * result.1.value()

@@ -34,6 +34,7 @@ test "every result is the plain one, in lowest terms" (first: Drawn, second: Dra
   expect "{a.mul(b)}" == "{x.times(y)}"
   expect "{a.add(b)}" == "{x.plus(y)}"
   expect a.checked_sub(b)?.text() == x.minus(y)?.text()
+  expect a.is_below(b) == (x.minus(y) is none)
   expect a.add(b).checked_sub(b) == a
   expect a.checked_sub(a) == Fraction.whole(0)
   if not b.is_zero() { expect "{a.div(b)}" == "{x.over(y)}" }

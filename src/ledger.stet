@@ -3,9 +3,10 @@ import time
 import ./fraction { Fraction }
 import ./ownership { Owner }
 
-pub data Ledger { owners: List<Text> = [], tracts: List<Tract> = [] }
+pub data Ledger { owners: List<Text> = [], tracts: List<Tract> = [], wells: List<Well> = [] }
 
 pub type TractId = index of Ledger.tracts
+pub type WellId = index of Ledger.wells
 
 // The transfers are in order of date, and those of one day are in the order they were written.
 pub data Tract { name: Text, acres: Positive, first_owner: Owner, transfers: List<Transfer> = [] }
@@ -25,5 +26,11 @@ pub data Transfer {
 pub data Grant { portion: Positive, basis: Basis, receivers: Receivers }
 pub type Basis = whole | share
 pub type Receivers = List<Owner> where it.size > 0
+
+// `acres` is the size of the well's whole unit, which may take in other people's land too.
+pub data Well { name: Text, acres: Positive, leases: List<Lease> }
+
+// The acres of one tract that are in a well's unit, and the royalty that they earn.
+pub data Lease { tract: TractId, acres: Positive, royalty: Positive }
 
 pub fn Ledger.name_of(self, owner: Owner) -> Str { @owners[owner.value] }

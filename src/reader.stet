@@ -2,7 +2,7 @@
 import time
 import unicode
 import ./fraction { Fraction }
-import ./ledger { Basis, Grant, Ledger, Positive, Tract, TractId, Transfer }
+import ./ledger { Basis, Grant, Lease, Ledger, Positive, Tract, TractId, Transfer, Well, WellId }
 import ./line { Line, Mistake }
 import ./ownership { Owner }
 
@@ -11,6 +11,7 @@ type Reader {
   ledger: Ledger = Ledger {},
   owners: Map<Text, Owner> = Map(),
   tracts: Map<Text, TractId> = Map(),
+  wells: Map<Text, WellId> = Map(),
 }
 
 pub fn read_ledger(input: [u8]) -> Ledger fails Mistake {
@@ -36,7 +37,8 @@ fn name_key(name: Str) -> Text { unicode.name_key(name).words().list().join(" ")
 
 fn Reader.read_entry(edit self, edit line: Line) {
   if line.eat("tract") { return @read_tract(edit line) }
-  date = line.value("`tract` or a date such as 1951-11-19", word => time.Date.parse(word))
+  if line.eat("well") { return @read_well(edit line) }
+  date = line.value("`tract`, `well` or a date such as 1951-11-19", word => time.Date.parse(word))
   line.demand("in")
   @read_transfer(edit line, date)
 }
@@ -53,6 +55,58 @@ fn Reader.read_tract(edit self, edit line: Line) {
   first_owner = @owner_named(line.name("an owner's name"))
   @ledger.tracts.push(Tract { name, acres, first_owner })
   @tracts[key] = TractId.at(@ledger.tracts, @ledger.tracts.size - 1)
+}
+
+// well NAME: 160 acres; LEASE; LEASE
+fn Reader.read_well(edit self, edit line: Line) {
+  name = line.name("a well's name")
+  key = name_key(name)
+  if @wells.has(key) { fail line.mistake("there's already a well named {name}") }
+
+  line.demand(":")
+  acres = read_acres(edit line)
+  line.demand(";")
+  var leases: List<Lease> = [@read_lease(edit line)]
+  while line.eat(";") { leases.push(@read_lease(edit line)) }
+
+  var tracts = Set<TractId>(), leased = Fraction.whole(0)
+  for lease in leases {
+    if not tracts.add(lease.tract) {
+      fail line.mistake("{@ledger.tracts[lease.tract].name} is listed twice")
+    }
+
+    leased = leased.add(lease.acres)
+  }
+
+  if acres.is_below(leased) {
+    fail line.mistake(
+      "these tracts come to {leased.mixed_text()} acres, which is more than the well has"
+    )
+  }
+
+  @ledger.wells.push(Well { name, acres, leases })
+  @wells[key] = WellId.at(@ledger.wells, @ledger.wells.size - 1)
+}
+
+// all of TRACT at 1/8, or 40 acres of TRACT at 1/8
+fn Reader.read_lease(self, edit line: Line) -> Lease {
+  stated_acres: Positive? = if line.eat("all") { none } else { read_acres(edit line) }
+  line.demand("of")
+  name = line.name("a tract's name")
+  tract = @tract_named(line, name)
+  tract_acres = @ledger.tracts[tract].acres
+  acres = stated_acres else tract_acres
+  if tract_acres.is_below(acres) {
+    fail line.mistake("{name} has only {tract_acres.mixed_text()} acres")
+  }
+
+  line.demand("at")
+  royalty = line.portion("a royalty rate")
+  if royalty.is_zero() or Fraction.whole(1).is_below(royalty) {
+    fail line.mistake("a royalty rate is more than 0 and at most 1, such as 1/8 or 12.5%")
+  }
+
+  Lease { tract, acres, royalty }
 }
 
 // DATE in TRACTS: NAME conveys GRANT; GRANT by SOURCE

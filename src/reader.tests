@@ -43,7 +43,7 @@ test mistake_in {
   "tract HOME: 1 acre, first owner Ada" => "there's already a tract named HOME"
   "tract Far: 0 acres, first owner Ada" => "there must be more than 0 acres"
   "tract Far: 80 acres"                 => "expected `,`, but the line ends"
-  "1951-02-30 in Home:"                 => "expected `tract` or a date such as 1951-11-19, but found `1951-02-30`"
+  "1951-02-30 in Home:"                 => "expected `tract`, `well` or a date such as 1951-11-19, but found `1951-02-30`"
   "1951-11-19 in Far:"                  => "no tract named Far is listed above"
   "1951-11-19 in Home and home:"        => "home is listed twice"
 }
@@ -58,4 +58,29 @@ test mistake_in_grant {
   "1/2 of share to Ada and ADA" => "ADA is listed twice"
   "1/2 of share to Ada Lou"     => "expected the end of the line, but found `Lou`"
   "1/2 of share to Ada;"        => "expected a fraction or `all`, but the line ends"
+}
+
+test "a well with all of one tract and part of another" {
+  family = read_ledger(
+    home + """
+      tract Creek: 80 acres, first owner Ada
+      well "Unit 2": 640 acres; all of Creek at 18.75%; 26 2/3 acres of Home at 1/8
+      """
+  )
+  well = family.wells[0]
+  expect well.name == "Unit 2" and "{well.acres}" == "640"
+  expect well.leases.map(lease => "{Int(lease.tract)} {lease.acres} {lease.royalty}")
+    == ["1 80 3/16", "0 80/3 1/8"]
+}
+
+fn mistake_in_well(leases: Str) -> Text { mistake_in("well One: 80 acres; {leases}") }
+
+test mistake_in_well {
+  "80 acres of Home at 1"                        => "nothing is wrong"
+  "all of Home at 1/8"                           => "these tracts come to 160 acres, which is more than the well has"
+  "161 acres of Home at 1/8"                     => "Home has only 160 acres"
+  "1 acre of Home at 1/8; 1 acre of Home at 1/8" => "Home is listed twice"
+  "1 acre of Home at 12.5"                       => "a royalty rate is more than 0 and at most 1, such as 1/8 or 12.5%"
+  "1 acre of Home at 0"                          => "a royalty rate is more than 0 and at most 1, such as 1/8 or 12.5%"
+  "1 acre of Home at 1/8\nwell ONE:"             => "there's already a well named ONE"
 }
