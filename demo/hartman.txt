@@ -4,6 +4,10 @@ tract "Home Quarter": 160 acres, first owner Elias
 tract "Creek Eighty": 78.75 acres, first owner Elias
 tract "North Forty": 40 acres, first owner Martha
 
+well "Hartman 1": 160 acres; all of "Home Quarter" at 1/8
+well "Hartman 2": 80 acres; all of "Creek Eighty" at 3/16
+well "Saline Unit": 640 acres; 80 acres of "Home Quarter" at 1/8; all of "North Forty" at 15%
+
 1926-03-02 in "Home Quarter": Elias conveys 1/4 of whole to "Prairie Oil" by "mineral deed"
 1933-08-14 in "Creek Eighty": Elias conveys 1/3 of share to "Farmers Bank" by "mineral deed"
 1951-11-19 in "Home Quarter" and "Creek Eighty": Elias conveys 1/2 of share to Martha; 1/2 of share to Ada, Ben and Cora by will

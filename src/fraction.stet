@@ -51,7 +51,7 @@ pub fn Fraction.mul(self, other: Fraction) -> Fraction {
 
 pub fn Fraction.div(self, divisor: Fraction) -> Fraction {
   require not divisor.is_zero()
-  claim result.value().times(divisor.value()).equals(@value())
+  claim result.value().equals(@value().over(divisor.value()))
 
   @mul(Fraction { numerator: divisor.denominator, denominator: divisor.numerator })
 }

@@ -13,6 +13,12 @@ pub spec fn Ratio.times(self, other: Ratio) -> Ratio {
   Ratio { top: @top * other.top, bottom: @bottom * other.bottom }
 }
 
+pub spec fn Ratio.over(self, other: Ratio) -> Ratio {
+  require other.top > 0
+
+  Ratio { top: @top * other.bottom, bottom: @bottom * other.top }
+}
+
 pub spec fn Ratio.equals(self, other: Ratio) -> Bool { @top * other.bottom == other.top * @bottom }
 
 pub spec fn Ratio.is_below(self, other: Ratio) -> Bool { @top * other.bottom < other.top * @bottom }
@@ -37,4 +43,24 @@ pub proof fn same_order(a: Ratio, b: Ratio, same: Ratio) {
 
   scaling_keeps_order(a.top * b.bottom, b.top * a.bottom, same.bottom)
   scaling_keeps_order(a.top * same.bottom, same.top * a.bottom, b.bottom)
+}
+
+pub proof fn sums_agree(a: Ratio, b: Ratio, same_a: Ratio, same_b: Ratio) {
+  require a.equals(same_a), b.equals(same_b)
+  claim a.plus(b).equals(same_a.plus(same_b))
+
+  add_to_both(a, same_a, b)
+  add_to_both(b, same_b, same_a)
+  plus_in_any_order(b, same_a, a)
+  plus_in_any_order(same_b, same_a, a)
+  equals_chain(a.plus(b), same_a.plus(b), same_a.plus(same_b))
+}
+
+pub proof fn same_factor(product: Ratio, first: Ratio, second: Ratio, same: Ratio) {
+  require product.equals(first.times(second)), second.equals(same)
+  claim product.equals(first.times(same))
+
+  prove first.times(second).equals(first.times(same))
+
+  equals_chain(product, first.times(second), first.times(same))
 }

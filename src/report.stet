@@ -1,7 +1,9 @@
 // Puts the results into words.
 import unicode
 import ./fraction { Fraction }
-import ./ledger { Grant, Ledger }
+import ./interest { Interest }
+import ./ledger { Grant, Ledger, Well }
+import ./rounding
 import ./title { Change, Refusal, Step, Title }
 
 type Report { family: read Ledger, out: Text = "" }
@@ -9,6 +11,7 @@ type Report { family: read Ledger, out: Text = "" }
 pub fn write(family: Ledger, titles: [Title]) -> Text {
   var report = Report { family }
   for tract_title in titles { report.add_title(tract_title) }
+  for well in family.wells { report.add_well(well, titles) }
   take report.out
 }
 
@@ -81,6 +84,24 @@ fn Report.add_grant(edit self, grant: Grant, held: Fraction, amount: Fraction) {
     :whole => "    {portion} of the whole{split} = {amount}{each} to {names}\n"
     :share => "    {portion} of their {held}{split} = {amount}{each} to {names}\n"
   })
+}
+
+fn Report.add_well(edit self, well: Well, titles: [Title]) {
+  @add_heading("Well {well.name}, {well.acres.mixed_text()} acres")
+  for (owner, earned) in interest.current(well, titles) {
+    @out.add("  {@family.name_of(owner)}: ")
+    @add_interest(well, earned)
+  }
+}
+
+fn Report.add_interest(edit self, well: Well, earned: Interest) {
+  @out.add("{earned.total} = {rounding.long_decimal(earned.total)}\n")
+  for at, holding in earned.holdings {
+    lease = holding.lease
+    @out.add("    {holding.share} of {@family.tracts[lease.tract].name}")
+    @out.add(" × {lease.acres.mixed_text()} of {well.acres.mixed_text()} acres")
+    @out.add(" × {lease.royalty} royalty = {earned.parts[at]}\n")
+  }
 }
 
 // Shows how a share became what it is, as in `1/8 + 1/16 = 3/16`.

@@ -56,8 +56,15 @@ pub fn expand(interest: Fraction) -> Expansion {
   }
 
   (quotient, remainder) = interest.numerator.mul(:word(scale)).div_rem(interest.denominator)
-  :word(kept) = quotient else panic("an interest is at most 1")
-  Expansion { kept: Int(kept), tail: tail_of(remainder, interest.denominator) }
+  Expansion { kept: to_units(quotient), tail: tail_of(remainder, interest.denominator) }
+}
+
+fn to_units(count: Natural) -> Units {
+  if count is :word(units) and units <= scale {
+    Int(units)
+  } else {
+    panic("an interest is at most 1")
+  }
 }
 
 fn tail_of(remainder: Natural, denominator: Natural) -> Tail {
@@ -80,6 +87,17 @@ table goes_up(method: Method, tail: Tail, is_odd: Bool) -> Bool {
   :half_down | :half       | _     => false
   :half_even | :half       | true  => true
   :half_even | :half       | false => false
+}
+
+// Writes the first eight places, and four more if there are any, as in `0.04166666 6666...`.
+pub fn long_decimal(interest: Fraction) -> Text {
+  (units, remainder) = interest.numerator.mul(:word(scale)).div_rem(interest.denominator)
+  eight_places = Digits { units: to_units(units) }
+  if remainder.is_zero() { return "{eight_places}" }
+
+  (more, rest) = remainder.mul(:word(10_000)).div_rem(interest.denominator)
+  four_places = "{more}".pad_start(4, '0')
+  "{eight_places} {four_places}" + if rest.is_zero() { "" } else { "..." }
 }
 
 // Returns those of the methods that give a statement's digits. If there are none, it's flagged.

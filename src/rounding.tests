@@ -51,3 +51,13 @@ test "a decimal has eight places and is at most 1" {
   wrong = each("0.015625", "0.015625000", "1.00000001", "-.01562500", "0.+1562500", "1", ".", "")
   expect Digits.parse(wrong) is none
 }
+
+fn written_out(top: u64, bottom: u64) -> Text { long_decimal(Fraction(:word(top), :word(bottom))) }
+
+test written_out {
+  1, 1                  => "1.00000000"
+  1, 64                 => "0.01562500"
+  1, 512                => "0.00195312 5000"
+  1, 24                 => "0.04166666 6666..."
+  1, 30_000_000_000_000 => "0.00000000 0000..."
+}

@@ -77,11 +77,12 @@ fn amount_each(grant: Grant, held: Fraction) -> Fraction {
   spec measure = if grant.basis is :share { held.value() } else { ratio.whole(1) }
   spec due = grant.portion.value().times(measure)
   spec count = ratio.whole(grant.receivers.size)
-  claim result.value().times(count).equals(due)
+  claim result.value().equals(due.over(count))
 
   granted = if grant.basis is :share { grant.portion.mul(held) } else { grant.portion }
   each = granted.div(Fraction.whole(u64(grant.receivers.size)))
-  proof ratio.equals_chain(each.value().times(count), granted.value(), due)
+  prove granted.value().over(count).equals(due.over(count))
+  proof ratio.equals_chain(each.value(), granted.value().over(count), due.over(count))
   each
 }
 
