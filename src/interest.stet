@@ -1,4 +1,5 @@
 // Turns shares of tracts into a royalty interest in a well.
+import time
 import ./fraction { Fraction }
 import ./ledger { Lease, Well }
 import ./ownership { Owner }
@@ -25,6 +26,17 @@ pub fn current(well: Well, titles: [Title]) -> List<(Owner, Interest)> {
   var interests = List<(Owner, Interest)>()
   for (owner, held) in holdings.into_list() { interests.push((owner, Interest(well, held))) }
   interests
+}
+
+// Returns one owner's interest at the end of that day.
+pub fn on_date(well: Well, titles: [Title], owner: Owner, date: time.Date) -> Interest {
+  var holdings = List<Holding>()
+  for lease in well.leases {
+    share = titles[Int(lease.tract)].share_on(date, owner)
+    if not share.is_zero() { holdings.push(Holding { lease, share }) }
+  }
+
+  Interest(well, holdings)
 }
 
 fn Interest.new(well: Well, take holdings: List<Holding>) -> Interest {

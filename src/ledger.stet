@@ -2,8 +2,14 @@
 import time
 import ./fraction { Fraction }
 import ./ownership { Owner }
+import ./rounding { Digits }
 
-pub data Ledger { owners: List<Text> = [], tracts: List<Tract> = [], wells: List<Well> = [] }
+pub data Ledger {
+  owners: List<Text> = [],
+  tracts: List<Tract> = [],
+  wells: List<Well> = [],
+  statements: List<Statement> = [],
+}
 
 pub type TractId = index of Ledger.tracts
 pub type WellId = index of Ledger.wells
@@ -32,5 +38,8 @@ pub data Well { name: Text, acres: Positive, leases: List<Lease> }
 
 // The acres of one tract that are in a well's unit, and the royalty that they earn.
 pub data Lease { tract: TractId, acres: Positive, royalty: Positive }
+
+// The decimal that a royalty statement shows for one owner in one well.
+pub data Statement { line_number: Int, date: time.Date, well: WellId, owner: Owner, digits: Digits }
 
 pub fn Ledger.name_of(self, owner: Owner) -> Str { @owners[owner.value] }

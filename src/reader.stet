@@ -2,9 +2,12 @@
 import time
 import unicode
 import ./fraction { Fraction }
-import ./ledger { Basis, Grant, Lease, Ledger, Positive, Tract, TractId, Transfer, Well, WellId }
+import ./ledger {
+  Basis, Grant, Lease, Ledger, Positive, Statement, Tract, TractId, Transfer, Well, WellId,
+}
 import ./line { Line, Mistake }
 import ./ownership { Owner }
+import ./rounding { Digits }
 
 // The maps are keyed by `name_key`.
 type Reader {
@@ -12,6 +15,7 @@ type Reader {
   owners: Map<Text, Owner> = Map(),
   tracts: Map<Text, TractId> = Map(),
   wells: Map<Text, WellId> = Map(),
+  holders: Set<Owner> = Set(),  // The first owners and the receivers.
 }
 
 pub fn read_ledger(input: [u8]) -> Ledger fails Mistake {
@@ -25,6 +29,7 @@ pub fn read_ledger(input: [u8]) -> Ledger fails Mistake {
     line.finish()
   }
 
+  reader.check_statement_owners()
   for edit tract in reader.ledger.tracts {
     tract.transfers.sort_by_int(transfer => transfer.date.day_number())
   }
@@ -39,7 +44,8 @@ fn Reader.read_entry(edit self, edit line: Line) {
   if line.eat("tract") { return @read_tract(edit line) }
   if line.eat("well") { return @read_well(edit line) }
   date = line.value("`tract`, `well` or a date such as 1951-11-19", word => time.Date.parse(word))
-  line.demand("in")
+  if line.eat("statement") { return @read_statement(edit line, date) }
+  if not line.eat("in") { fail line.expected("`in` or `statement`") }
   @read_transfer(edit line, date)
 }
 
@@ -53,6 +59,7 @@ fn Reader.read_tract(edit self, edit line: Line) {
   acres = read_acres(edit line)
   for word in [",", "first", "owner"] { line.demand(word) }
   first_owner = @owner_named(line.name("an owner's name"))
+  _ = @holders.add(first_owner)
   @ledger.tracts.push(Tract { name, acres, first_owner })
   @tracts[key] = TractId.at(@ledger.tracts, @ledger.tracts.size - 1)
 }
@@ -140,7 +147,29 @@ fn Reader.read_grant(edit self, edit line: Line) -> Grant {
     if not receivers.add(@owner_named(name)) { fail line.mistake("{name} is listed twice") }
   }
 
+  @holders.add_all(receivers)
   Grant { portion, basis, receivers: receivers.keys() }
+}
+
+// DATE statement from WELL: NAME 0.01562500
+fn Reader.read_statement(edit self, edit line: Line, date: time.Date) {
+  line.demand("from")
+  name = line.name("a well's name")
+  well = @wells.get(name_key(name)) else fail line.mistake("no well named {name} is listed above")
+  line.demand(":")
+  owner = @owner_named(line.name("an owner's name"))
+  digits = line.value("a decimal from 0 to 1 with eight places", Digits.parse)
+  @ledger.statements.push(Statement { line_number: line.number, date, well, owner, digits })
+}
+
+// A misspelled name would have no interest, and so get a good statement flagged. This waits for the
+// end of the ledger, since the owner's transfer may be written below their statement.
+fn Reader.check_statement_owners(self) {
+  for statement in @ledger.statements {
+    if @holders.has(statement.owner) { continue }
+    message = "nobody named {@ledger.name_of(statement.owner)} ever gets a share of a tract"
+    fail Mistake { line_number: statement.line_number, message }
+  }
 }
 
 fn read_acres(edit line: Line) -> Positive {

@@ -84,3 +84,14 @@ test mistake_in_well {
   "1 acre of Home at 0"                          => "a royalty rate is more than 0 and at most 1, such as 1/8 or 12.5%"
   "1 acre of Home at 1/8\nwell ONE:"             => "there's already a well named ONE"
 }
+
+fn mistake_in_statement(rest: Str) -> Text {
+  mistake_in("well One: 160 acres; all of Home at 1/8\n2026-11-25 statement from {rest}")
+}
+
+test mistake_in_statement {
+  "one: elias .12500000"   => "nothing is wrong"
+  "Two: Elias 0.12500000"  => "no well named Two is listed above"
+  "One: Ellias 0.12500000" => "nobody named Ellias ever gets a share of a tract"
+  "One: Elias 0.125"       => "expected a decimal from 0 to 1 with eight places, but found `0.125`"
+}

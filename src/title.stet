@@ -1,4 +1,5 @@
 // Follows a tract's transfers from its first owner, and keeps the working of each one.
+import time
 import ./fraction { Fraction }
 import ./ledger { Grant, Tract, Transfer }
 import ./ownership { Gift, Owner, Ownership, Shortfall }
@@ -54,6 +55,15 @@ pub fn Title.lines_of(self, owner: Owner) -> List<Int> {
   history = @histories.get(owner) else return []
   history.map(entry => @steps[entry.step].transfer.line_number)
 }
+
+// Returns the owner's share at the end of that day.
+pub fn Title.share_on(self, date: time.Date, owner: Owner) -> Fraction {
+  history = @histories.get(owner) else return @ownership.share_of(owner)
+  count = history.partition_point(entry => not @steps[entry.step].transfer.date.is_after(date))
+  if count == 0 { @change_at(history[0]).before } else { @change_at(history[count - 1]).after }
+}
+
+fn Title.change_at(self, entry: Entry) -> read Change { @steps[entry.step].changes[entry.change] }
 
 fn apply(transfer: Transfer, edit shares: Ownership) -> Step fails Reason {
   // Every grant is measured before any is made, so that three thirds of a share are all of it.
