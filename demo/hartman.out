@@ -140,3 +140,26 @@ Well Saline Unit, 640 acres
   Frank: 49/15360 = 0.00319010 4166...
     5/48 of Home Quarter × 80 of 640 acres × 1/8 royalty = 5/3072
     1/6 of North Forty × 40 of 640 acres × 3/20 royalty = 1/640
+
+Statements, checked against rounding half-up, half-even and down
+  2018-12-31, line 19: Hartman 1 shows 0.01302083 for Edith
+    Exact interest: 5/384 = 0.01302083 3333...
+      5/48 of Home Quarter × 160 of 160 acres × 1/8 royalty = 5/384
+    OK: rounding half-up, half-even or down gives these digits.
+  2026-11-30, line 20: Hartman 2 shows 0.04101562 for Cora
+    Exact interest: 21/512 = 0.04101562 5000
+      2/9 of Creek Eighty × 78 3/4 of 80 acres × 3/16 royalty = 21/512
+    OK: rounding half-even or down gives these digits.
+  2026-11-30, line 21: Saline Unit shows 0.00416666 for Edith
+    Exact interest: 1/240 = 0.00416666 6666...
+      1/6 of Home Quarter × 80 of 640 acres × 1/8 royalty = 1/384
+      1/6 of North Forty × 40 of 640 acres × 3/20 royalty = 1/640
+    OK: rounding down gives these digits.
+  2026-11-30, line 22: Hartman 1 shows 0.01302083 for Edith
+    Exact interest: 1/48 = 0.02083333 3333...
+      1/6 of Home Quarter × 160 of 160 acres × 1/8 royalty = 1/48
+    FLAGGED: too low by 0.00781250 3333...
+      Rounding half-up gives 0.02083333.
+      Rounding half-even gives 0.02083333.
+      Rounding down gives 0.02083333.
+  Flagged: 1 of 4 statements

@@ -15,3 +15,8 @@ well "Saline Unit": 640 acres; 80 acres of "Home Quarter" at 1/8; all of "North 
 1979-06-01 in "Home Quarter": Ben conveys 1/16 of whole to "Prairie Oil" by "mineral deed"
 1994-02-11 in "Home Quarter", "Creek Eighty" and "North Forty": Ada conveys all of share to Dale, Edith and Frank by probate
 2019-09-23 in "Home Quarter" and "Creek Eighty": Cora conveys 1/5 of share to Edith by gift
+
+2018-12-31 statement from "Hartman 1": Edith 0.01302083
+2026-11-30 statement from "Hartman 2": Cora 0.04101562
+2026-11-30 statement from "Saline Unit": Edith 0.00416666
+2026-11-30 statement from "Hartman 1": Edith 0.01302083  # Did they miss Cora's gift?

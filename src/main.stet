@@ -1,18 +1,24 @@
 import cli
 import io
+import ./audit
 import ./reader
 import ./report
+import ./rounding { Method }
 import ./title
 
 // Follows the transfers in a ledger as exact fractions, and explains each owner's interest.
 data Options {
-  ledger: cli.FileOrDash,  // the family's tracts and transfers, or - for standard input
+  ledger: cli.FileOrDash,  // the family's records, or - for standard input
+  rounding: List<Method>,  // a method to accept, in place of half-up, half-even and down
 }
 
-Options is cli.Cli { ledger as "LEDGER" }
+Options is cli.Cli { ledger as "LEDGER", rounding as "-r --rounding" }
+
+const usual_methods: List<Method> = [:half_up, :half_even, :down]
 
 table Outcome | exit_code: u8 {
   agreed      | 0
+  flagged     | 1
   unusable    | 2
   refused     | 3
 }
@@ -29,8 +35,14 @@ fn run(options: Options) -> Outcome {
     return :refused
   }
 
-  io.with_stdout(add => add(report.write(family, titles)))
-  :agreed
+  selected = selected_methods(options.rounding)
+  verdicts = family.statements.map(statement => audit.judge(statement, family, titles, selected))
+  io.with_stdout(add => add(report.write(family, titles, verdicts, selected)))
+  if verdicts.any(verdict => verdict.is_flagged()) { :flagged } else { :agreed }
+}
+
+fn selected_methods(named: [Method]) -> List<Method> {
+  if named.is_empty() { usual_methods } else { Method.all.filter(method => named.has(method)) }
 }
 
 fn complain(options: Options, line_number: Int, message: Str) {

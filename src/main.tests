@@ -14,7 +14,40 @@ fn with_tool(scene: fn()) {
 
 test "the demo's report" with scenarios {
   with_tool(() => {
-    expect run_command("hartman.txt") == CommandResult { stdout: hartman_report.utf8_lossy() }
+    expect run_command("hartman.txt")
+      == CommandResult { exit_code: 1, stdout: hartman_report.utf8_lossy() }
+  })
+}
+
+const rounded_up = home + """
+  well One: 160 acres; all of Home at 1/12
+  2026-11-30 statement from One: Elias 0.08333334
+  """
+
+test "a statement passes or is flagged by the methods that are selected" with scenarios {
+  with_tool(() => {
+    usual = run_command("-", rounded_up)
+    expect usual.exit_code == 1 and usual.stdout.ends_with("""
+          FLAGGED: too high by 0.00000000 6666...
+            Rounding half-up gives 0.08333333.
+            Rounding half-even gives 0.08333333.
+            Rounding down gives 0.08333333.
+            Rounding up would match, but isn't selected.
+        Flagged: 1 of 1 statement
+
+      """)
+
+    chosen = run_command("- --rounding up -r half-down -r up", rounded_up)
+    expect chosen.exit_code == 0 and chosen.stdout.ends_with("""
+      Statements, checked against rounding half-down and up
+        2026-11-30, line 3: One shows 0.08333334 for Elias
+          Exact interest: 1/12 = 0.08333333 3333...
+            1 of Home × 160 of 160 acres × 1/12 royalty = 1/12
+          OK: rounding up gives these digits.
+        Flagged: 0 of 1 statement
+
+      """)
+    expect run_command("- -r nearest", rounded_up).exit_code == 2
   })
 }
 

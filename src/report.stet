@@ -1,17 +1,19 @@
 // Puts the results into words.
 import unicode
+import ./audit { Verdict }
 import ./fraction { Fraction }
 import ./interest { Interest }
 import ./ledger { Grant, Ledger, Well }
-import ./rounding
+import ./rounding { Digits, Method }
 import ./title { Change, Refusal, Step, Title }
 
 type Report { family: read Ledger, out: Text = "" }
 
-pub fn write(family: Ledger, titles: [Title]) -> Text {
+pub fn write(family: Ledger, titles: [Title], verdicts: [Verdict], selected: [Method]) -> Text {
   var report = Report { family }
   for tract_title in titles { report.add_title(tract_title) }
   for well in family.wells { report.add_well(well, titles) }
+  if not verdicts.is_empty() { report.add_statements(verdicts, selected) }
   take report.out
 }
 
@@ -90,18 +92,57 @@ fn Report.add_well(edit self, well: Well, titles: [Title]) {
   @add_heading("Well {well.name}, {well.acres.mixed_text()} acres")
   for (owner, earned) in interest.current(well, titles) {
     @out.add("  {@family.name_of(owner)}: ")
-    @add_interest(well, earned)
+    @add_interest(well, earned, "    ")
   }
 }
 
-fn Report.add_interest(edit self, well: Well, earned: Interest) {
+fn Report.add_interest(edit self, well: Well, earned: Interest, indent: Str) {
   @out.add("{earned.total} = {rounding.long_decimal(earned.total)}\n")
   for at, holding in earned.holdings {
     lease = holding.lease
-    @out.add("    {holding.share} of {@family.tracts[lease.tract].name}")
+    @out.add("{indent}{holding.share} of {@family.tracts[lease.tract].name}")
     @out.add(" × {lease.acres.mixed_text()} of {well.acres.mixed_text()} acres")
     @out.add(" × {lease.royalty} royalty = {earned.parts[at]}\n")
   }
+}
+
+fn Report.add_statements(edit self, verdicts: [Verdict], selected: [Method]) {
+  @add_heading("Statements, checked against rounding {method_list(selected, "and")}")
+  for verdict in verdicts {
+    statement = verdict.statement
+    well = @family.wells[statement.well]
+    @out.add("  {statement.date}, line {statement.line_number}: ")
+    @out.add("{well.name} shows {statement.digits} for {@family.name_of(statement.owner)}\n")
+    @out.add("    Exact interest: ")
+    @add_interest(well, verdict.earned, "      ")
+    if verdict.is_flagged() {
+      @add_flag(statement.digits, verdict.earned.total, selected)
+    } else {
+      @out.add("    OK: rounding {method_list(verdict.matches, "or")} gives these digits.\n")
+    }
+  }
+
+  flagged = verdicts.count(verdict => verdict.is_flagged())
+  @out.add("  Flagged: {flagged} of {verdicts.size.with_noun("statement", "statements")}\n")
+}
+
+fn Report.add_flag(edit self, digits: Digits, exact: Fraction, selected: [Method]) {
+  @out.add("    FLAGGED: {error_text(digits.fraction(), exact)}\n")
+  expansion = rounding.expand(exact)
+  for method in selected {
+    @out.add("      Rounding {method.label} gives {expansion.rounded(method)}.\n")
+  }
+
+  others = rounding.methods_giving(digits, exact, Method.all)
+  if not others.is_empty() {
+    @out.add("      Rounding {method_list(others, "or")} would match, but isn't selected.\n")
+  }
+}
+
+fn error_text(stated: Fraction, exact: Fraction) -> Text {
+  if exact.checked_sub(stated) is some(gap) { return "too low by {rounding.long_decimal(gap)}" }
+  gap = stated.checked_sub(exact) else panic("one of two fractions is the larger")
+  "too high by {rounding.long_decimal(gap)}"
 }
 
 // Shows how a share became what it is, as in `1/8 + 1/16 = 3/16`.
@@ -118,9 +159,13 @@ fn line_list(numbers: [Int]) -> Text {
   (if numbers.size == 1 { "line " } else { "lines " }) + joined(texts.map(text => text[..]))
 }
 
+fn method_list(methods: [Method], conjunction: Str) -> Text {
+  joined(methods.map(method => method.label), conjunction)
+}
+
 // Gives `Ada, Ben and Cora`.
-fn joined(items: [Str]) -> Text {
+fn joined(items: [Str], conjunction: Str = "and") -> Text {
   last = items.last() else return ""
   others = items[..items.size - 1]
-  if others.is_empty() { last } else { "{others.join(", ")} and {last}" }
+  if others.is_empty() { last } else { "{others.join(", ")} {conjunction} {last}" }
 }

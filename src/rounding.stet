@@ -21,6 +21,8 @@ pub Digits is Shown {
   fn text(self) -> Text { "{@units / scale}.{(@units % scale).zero_pad(places)}" }
 }
 
+pub fn Digits.fraction(self) -> Fraction { Fraction(:word(u64(@units)), :word(scale)) }
+
 pub table Method | label: Str {
   half_up        | "half-up"
   half_even      | "half-even"
