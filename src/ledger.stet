@@ -1,5 +1,6 @@
 // What a family has written down. reader.stet builds this from their text.
 import time
+import unicode
 import ./fraction { Fraction }
 import ./ownership { Owner }
 import ./rounding { Digits }
@@ -43,3 +44,11 @@ pub data Lease { tract: TractId, acres: Positive, royalty: Positive }
 pub data Statement { line_number: Int, date: time.Date, well: WellId, owner: Owner, digits: Digits }
 
 pub fn Ledger.name_of(self, owner: Owner) -> Str { @owners[owner.value] }
+
+pub fn Ledger.find_owner(self, name: Str) -> Owner? {
+  key = name_key(name)
+  Owner(try @owners.find_where(known => name_key(known) == key))
+}
+
+// Two spellings are the same name if they differ only in capitals and spacing.
+pub fn name_key(name: Str) -> Text { unicode.name_key(name).words().list().join(" ") }

@@ -1,6 +1,7 @@
 import cli
 import io
 import ./audit
+import ./ownership { Owner }
 import ./reader
 import ./report
 import ./rounding { Method }
@@ -9,10 +10,13 @@ import ./title
 // Follows the transfers in a ledger as exact fractions, and explains each owner's interest.
 data Options {
   ledger: cli.FileOrDash,  // the family's records, or - for standard input
+  owner: Text?,            // show only this owner, and the transfers that led to their shares
   rounding: List<Method>,  // a method to accept, in place of half-up, half-even and down
 }
 
-Options is cli.Cli { ledger as "LEDGER", rounding as "-r --rounding" }
+Options is cli.Cli {
+  ledger as "LEDGER", owner as "-o --owner NAME", rounding as "-r --rounding"
+}
 
 const usual_methods: List<Method> = [:half_up, :half_even, :down]
 
@@ -35,9 +39,19 @@ fn run(options: Options) -> Outcome {
     return :refused
   }
 
+  var focus: Owner? = none
+  if options.owner is some(name) {
+    focus = family.find_owner(name) else {
+      io.print_error("wellshare: the ledger has no owner named {name}")
+      return :unusable
+    }
+  }
+
   selected = selected_methods(options.rounding)
-  verdicts = family.statements.map(statement => audit.judge(statement, family, titles, selected))
-  io.with_stdout(add => add(report.write(family, titles, verdicts, selected)))
+  verdicts = family.statements
+    .filter(statement => focus is none or focus == statement.owner)
+    .map(statement => audit.judge(statement, family, titles, selected))
+  io.with_stdout(add => add(report.write(family, titles, verdicts, selected, focus)))
   if verdicts.any(verdict => verdict.is_flagged()) { :flagged } else { :agreed }
 }
 

@@ -3,6 +3,7 @@ import server/scenarios { CommandResult, run_command, start_command }
 
 const hartman: [u8] = embed "../demo/hartman.txt"
 const hartman_report: [u8] = embed "../demo/hartman.out"
+const ben_report: [u8] = embed "../demo/ben.out"
 const home = "tract Home: 160 acres, first owner Elias\n"
 
 fn with_tool(scene: fn()) {
@@ -16,6 +17,17 @@ test "the demo's report" with scenarios {
   with_tool(() => {
     expect run_command("hartman.txt")
       == CommandResult { exit_code: 1, stdout: hartman_report.utf8_lossy() }
+  })
+}
+
+test "one owner's report has their own chain and statements" with scenarios {
+  with_tool(() => {
+    expect run_command("hartman.txt --owner BEN")
+      == CommandResult { stdout: ben_report.utf8_lossy() }
+    expect run_command("hartman.txt -o Cora").exit_code == 0
+    expect run_command("hartman.txt -o Edith").exit_code == 1
+    expect run_command("hartman.txt -o Zed")
+      == CommandResult { exit_code: 2, stderr: "wellshare: the ledger has no owner named Zed\n" }
   })
 }
 

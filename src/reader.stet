@@ -1,6 +1,5 @@
 // Reads a ledger's text. README.md describes the format.
 import time
-import unicode
 import ./fraction { Fraction }
 import ./ledger {
   Basis, Grant, Lease, Ledger, Positive, Statement, Tract, TractId, Transfer, Well, WellId,
@@ -37,9 +36,6 @@ pub fn read_ledger(input: [u8]) -> Ledger fails Mistake {
   take reader.ledger
 }
 
-// Two spellings are the same name if they differ only in capitals and spacing.
-fn name_key(name: Str) -> Text { unicode.name_key(name).words().list().join(" ") }
-
 fn Reader.read_entry(edit self, edit line: Line) {
   if line.eat("tract") { return @read_tract(edit line) }
   if line.eat("well") { return @read_well(edit line) }
@@ -52,7 +48,7 @@ fn Reader.read_entry(edit self, edit line: Line) {
 // tract NAME: 160 acres, first owner NAME
 fn Reader.read_tract(edit self, edit line: Line) {
   name = line.name("a tract's name")
-  key = name_key(name)
+  key = ledger.name_key(name)
   if @tracts.has(key) { fail line.mistake("there's already a tract named {name}") }
 
   line.demand(":")
@@ -67,7 +63,7 @@ fn Reader.read_tract(edit self, edit line: Line) {
 // well NAME: 160 acres; LEASE; LEASE
 fn Reader.read_well(edit self, edit line: Line) {
   name = line.name("a well's name")
-  key = name_key(name)
+  key = ledger.name_key(name)
   if @wells.has(key) { fail line.mistake("there's already a well named {name}") }
 
   line.demand(":")
@@ -155,7 +151,8 @@ fn Reader.read_grant(edit self, edit line: Line) -> Grant {
 fn Reader.read_statement(edit self, edit line: Line, date: time.Date) {
   line.demand("from")
   name = line.name("a well's name")
-  well = @wells.get(name_key(name)) else fail line.mistake("no well named {name} is listed above")
+  well =
+    @wells.get(ledger.name_key(name)) else fail line.mistake("no well named {name} is listed above")
   line.demand(":")
   owner = @owner_named(line.name("an owner's name"))
   digits = line.value("a decimal from 0 to 1 with eight places", Digits.parse)
@@ -180,7 +177,7 @@ fn read_acres(edit line: Line) -> Positive {
 
 // A new name makes a new owner, who is shown as they're first spelled.
 fn Reader.owner_named(edit self, name: Str) -> Owner {
-  key = name_key(name)
+  key = ledger.name_key(name)
   if @owners.get(key) is some(known) { return known }
   owner = Owner(@ledger.owners.size)
   @ledger.owners.push(name)
@@ -189,5 +186,5 @@ fn Reader.owner_named(edit self, name: Str) -> Owner {
 }
 
 fn Reader.tract_named(self, line: Line, name: Str) -> TractId {
-  @tracts.get(name_key(name)) else fail line.mistake("no tract named {name} is listed above")
+  @tracts.get(ledger.name_key(name)) else fail line.mistake("no tract named {name} is listed above")
 }

@@ -4,13 +4,21 @@ import ./audit { Verdict }
 import ./fraction { Fraction }
 import ./interest { Interest }
 import ./ledger { Grant, Ledger, Well }
+import ./ownership { Owner, Shares }
 import ./rounding { Digits, Method }
 import ./title { Change, Refusal, Step, Title }
 
-type Report { family: read Ledger, out: Text = "" }
+// With a `focus`, the tracts and wells show only what concerns that owner.
+type Report { family: read Ledger, focus: Owner?, out: Text = "" }
 
-pub fn write(family: Ledger, titles: [Title], verdicts: [Verdict], selected: [Method]) -> Text {
-  var report = Report { family }
+pub fn write(
+  family: Ledger,
+  titles: [Title],
+  verdicts: [Verdict],
+  selected: [Method],
+  focus: Owner?,
+) -> Text {
+  var report = Report { family, focus }
   for tract_title in titles { report.add_title(tract_title) }
   for well in family.wells { report.add_well(well, titles) }
   if not verdicts.is_empty() { report.add_statements(verdicts, selected) }
@@ -41,23 +49,30 @@ fn Report.add_heading(edit self, heading: Str) {
   @out.add("{heading}\n")
 }
 
-fn Report.add_table(edit self, rows: [List<Text>]) {
-  for row in unicode.format_table(rows, []).lines() { @out.add("    {row}\n") }
-}
-
 fn Report.add_title(edit self, tract_title: Title) {
   tract = tract_title.tract
+  shares = tract_title.ownership.shares
+  if @focus is some(owner) and not shares.has(owner) { return }
+
   @add_heading("Tract {tract.name}, {tract.acres.mixed_text()} acres")
   @out.add("  First owner: {@family.name_of(tract.first_owner)}\n")
-  for step in tract_title.steps { @add_step(step) }
+  if @focus is some(owner) {
+    for step in tract_title.steps_behind(owner) { @add_step(step) }
+    @out.add("  {@family.name_of(owner)}'s share now: {shares[owner]}\n")
+  } else {
+    for step in tract_title.steps { @add_step(step) }
+    @add_shares(shares)
+  }
+}
 
+fn Report.add_shares(edit self, shares: Shares) {
   var rows = List<List<Text>>()
-  for owner, share in tract_title.ownership.shares {
+  for owner, share in shares {
     if not share.is_zero() { rows.push([@family.name_of(owner), "{share}"]) }
   }
 
   @out.add("  Shares now, which total 1:\n")
-  @add_table(rows)
+  for row in unicode.format_table(rows, []).lines() { @out.add("    {row}\n") }
 }
 
 fn Report.add_step(edit self, step: Step) {
@@ -89,8 +104,12 @@ fn Report.add_grant(edit self, grant: Grant, held: Fraction, amount: Fraction) {
 }
 
 fn Report.add_well(edit self, well: Well, titles: [Title]) {
+  var interests = interest.current(well, titles)
+  if @focus is some(only) { interests.retain(((owner, _)) => owner == only) }
+  if interests.is_empty() { return }
+
   @add_heading("Well {well.name}, {well.acres.mixed_text()} acres")
-  for (owner, earned) in interest.current(well, titles) {
+  for (owner, earned) in interests {
     @out.add("  {@family.name_of(owner)}: ")
     @add_interest(well, earned, "    ")
   }

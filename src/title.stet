@@ -63,6 +63,21 @@ pub fn Title.share_on(self, date: time.Date, owner: Owner) -> Fraction {
   if count == 0 { @change_at(history[0]).before } else { @change_at(history[count - 1]).after }
 }
 
+// Returns the steps that the owner's share depends on: their own, and then those of whoever gave to
+// them, up to the time of that gift. Each keeps only those people's changes.
+pub fn Title.steps_behind(self, owner: Owner) -> List<Step> {
+  var involved = Set<Owner>(), steps = List<Step>()
+  _ = involved.add(owner)
+  for step in reverse @steps {
+    if not step.changes.any(change => involved.has(change.owner)) { continue }
+    _ = involved.add(step.transfer.giver)
+    steps.push(Step { ..step, changes: step.changes.filter(change => involved.has(change.owner)) })
+  }
+
+  steps.reverse()
+  steps
+}
+
 fn Title.change_at(self, entry: Entry) -> read Change { @steps[entry.step].changes[entry.change] }
 
 fn apply(transfer: Transfer, edit shares: Ownership) -> Step fails Reason {

@@ -44,3 +44,22 @@ test "a share of nothing is refused" {
   expect after(["Elias conveys all of share to Ada", "Elias conveys 1/2 of share to Ben"])
     == "line 3 after [2]: nothing"
 }
+
+test "an owner's chain goes back through their givers, and stops at each gift" {
+  family = reader.read_ledger("""
+    tract Home: 160 acres, first owner Elias
+    1950-01-01 in Home: Elias conveys 1/2 of share to Ada and Ben
+    1951-01-01 in Home: Ben conveys 1/2 of share to Zed
+    1952-01-01 in Home: Ada conveys 1/2 of share to Zed
+    1953-01-01 in Home: Ada conveys 1/2 of share to Cora
+    1954-01-01 in Home: Elias conveys all of share to Ada
+    1955-01-01 in Home: Cora conveys 1/2 of share to Ben
+    """)
+  cora = family.find_owner("cora") else panic("she's in the ledger")
+  chain = follow(family.tracts[0]).steps_behind(cora).map(step => {
+    names = step.changes.map(change => family.name_of(change.owner))
+    "{step.transfer.line_number} {names.join(" ")}"
+  })
+
+  expect chain == ["2 Elias Ada", "4 Ada", "5 Ada Cora", "7 Cora"]
+}
