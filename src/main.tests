@@ -1,5 +1,6 @@
 // These tests run the real main on a simulated machine.
 import server/scenarios { CommandResult, run_command, start_command }
+import ./model
 
 const hartman: [u8] = embed "../demo/hartman.txt"
 const hartman_report: [u8] = embed "../demo/hartman.out"
@@ -109,5 +110,39 @@ test "a reader that goes away ends the tool with 141" with scenarios {
     process = start_command("hartman.txt")
     process.close_output()
     expect process.wait_for_exit(1m) == 141
+  })
+}
+
+type Methods = List<Method> where 1 <= it.size <= 3
+
+test "the command agrees with the model" (years: model.Years, methods: Methods) with scenarios {
+  modes = methods.map(method => Round.from_name(method.name) else panic("the names are the same"))
+  expected = model.work_out(years, modes)
+  with_tool(() => {
+    options = methods.map(method => "-r {method.label}").join(" ")
+    ran = run_command("- {options}", expected.ledger)
+    if (expected.shortfalls[0] else expected.shortfalls[1]) is some(missing) {
+      expect ran.exit_code == 3
+        and ran.stdout == ""
+        and ran.stderr.contains("short by  {missing}\n")
+    } else {
+      expect interests_in(ran.stdout) == expected.interests
+      expect flags_in(ran.stdout) == expected.is_flagged
+      expect ran.exit_code == u8(Int(expected.is_flagged.has(true)))
+    }
+  })
+}
+
+// Finds the lines like `  ada: 1/128 = 0.00781250`, and drops their decimals.
+fn interests_in(printed: Str) -> List<Text> {
+  lines = printed.lines().filter(line => model.Person.all.any(one => line.starts_with("  {one}: ")))
+  lines.map(line => "{line.cut('=').0.trim()}").sorted()
+}
+
+fn flags_in(printed: Str) -> List<Bool> {
+  printed.lines().filter_map(line => match line.trim().cut(':').0 {
+    "FLAGGED" => some(true)
+    "OK" => some(false)
+    else => none
   })
 }
