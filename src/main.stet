@@ -51,7 +51,7 @@ fn run(options: Options) -> Outcome {
   verdicts = family.statements
     .filter(statement => focus is none or focus == statement.owner)
     .map(statement => audit.judge(statement, family, titles, selected))
-  io.with_stdout(add => add(report.write(family, titles, verdicts, selected, focus)))
+  report.print(family, titles, verdicts, selected, focus)
   if verdicts.any(verdict => verdict.is_flagged()) { :flagged } else { :agreed }
 }
 

@@ -1,4 +1,5 @@
-// Puts the results into words.
+// Puts the results into words. The report is printed as it's made, since it's far larger than the
+// ledger: every step spells out its fractions.
 import unicode
 import ./audit { Verdict }
 import ./fraction { Fraction }
@@ -9,20 +10,19 @@ import ./rounding { Digits, Method }
 import ./title { Change, Refusal, Step, Title }
 
 // With a `focus`, the tracts and wells show only what concerns that owner.
-type Report { family: read Ledger, focus: Owner?, out: Text = "" }
+type Report { family: read Ledger, focus: Owner?, has_begun: Bool = false }
 
-pub fn write(
+pub fn print(
   family: Ledger,
   titles: [Title],
   verdicts: [Verdict],
   selected: [Method],
   focus: Owner?,
-) -> Text {
+) {
   var report = Report { family, focus }
-  for tract_title in titles { report.add_title(tract_title) }
-  for well in family.wells { report.add_well(well, titles) }
-  if not verdicts.is_empty() { report.add_statements(verdicts, selected) }
-  take report.out
+  for tract_title in titles { report.print_title(tract_title) }
+  for well in family.wells { report.print_well(well, titles) }
+  if not verdicts.is_empty() { report.print_statements(verdicts, selected) }
 }
 
 pub fn explain_refusal(family: Ledger, refusal: Refusal) -> Text {
@@ -44,117 +44,119 @@ pub fn explain_refusal(family: Ledger, refusal: Refusal) -> Text {
   }
 }
 
-fn Report.add_heading(edit self, heading: Str) {
-  if not @out.is_empty() { @out.add("\n") }
-  @out.add("{heading}\n")
+fn Report.print_heading(edit self, heading: Str) {
+  if @has_begun { Console.print("") }
+  @has_begun = true
+  Console.print(heading)
 }
 
-fn Report.add_title(edit self, tract_title: Title) {
+fn Report.print_title(edit self, tract_title: Title) {
   tract = tract_title.tract
   shares = tract_title.ownership.shares
   if @focus is some(owner) and not shares.has(owner) { return }
 
-  @add_heading("Tract {tract.name}, {tract.acres.mixed_text()} acres")
-  @out.add("  First owner: {@family.name_of(tract.first_owner)}\n")
+  @print_heading("Tract {tract.name}, {tract.acres.mixed_text()} acres")
+  Console.print("  First owner: {@family.name_of(tract.first_owner)}")
   if @focus is some(owner) {
-    for step in tract_title.steps_behind(owner) { @add_step(step) }
-    @out.add("  {@family.name_of(owner)}'s share now: {shares[owner]}\n")
+    for step in tract_title.steps_behind(owner) { @print_step(step) }
+    Console.print("  {@family.name_of(owner)}'s share now: {shares[owner]}")
   } else {
-    for step in tract_title.steps { @add_step(step) }
-    @add_shares(shares)
+    for step in tract_title.steps { @print_step(step) }
+    @print_shares(shares)
   }
 }
 
-fn Report.add_shares(edit self, shares: Shares) {
+fn Report.print_shares(self, shares: Shares) {
   var rows = List<List<Text>>()
   for owner, share in shares {
     if not share.is_zero() { rows.push([@family.name_of(owner), "{share}"]) }
   }
 
-  @out.add("  Shares now, which total 1:\n")
-  for row in unicode.format_table(rows, []).lines() { @out.add("    {row}\n") }
+  Console.print("  Shares now, which total 1:")
+  for row in unicode.format_table(rows, []).lines() { Console.print("    {row}") }
 }
 
-fn Report.add_step(edit self, step: Step) {
+fn Report.print_step(self, step: Step) {
   transfer = step.transfer
   giver = @family.name_of(transfer.giver)
-  @out.add("  {transfer.date}, line {transfer.line_number}: {giver} conveys")
-  if transfer.source is some(source) { @out.add(" by {source}") }
-  @out.add("\n")
+  source = if transfer.source is some(document) { " by {document}" } else { "" }
+  Console.print("  {transfer.date}, line {transfer.line_number}: {giver} conveys{source}")
 
-  for at, grant in transfer.grants { @add_grant(grant, step.changes[0].before, step.amounts[at]) }
-  for at, change in step.changes {
-    @out.add("      {@family.name_of(change.owner)} holds ")
-    @out.add(balance(change, if at == 0 { step.conveyed } else { none }))
-    @out.add("\n")
+  // A long fraction takes more time to write in decimal than it did to work out, so do that once.
+  held = "{step.changes[0].before}"
+  for at, grant in transfer.grants { @print_grant(grant, held, step.amounts[at]) }
+  Console.print("      {giver} holds {held} - {step.conveyed}{gain_and_result(step.changes[0])}")
+  for change in step.changes[1..] {
+    sum = if change.before.is_zero() {
+      "{change.after}"
+    } else {
+      "{change.before}{gain_and_result(change)}"
+    }
+
+    Console.print("      {@family.name_of(change.owner)} holds {sum}")
   }
 }
 
-fn Report.add_grant(edit self, grant: Grant, held: Fraction, amount: Fraction) {
+fn Report.print_grant(self, grant: Grant, held: Str, amount: Fraction) {
   count = grant.receivers.size
   portion = if grant.portion == Fraction.whole(1) { "all" } else { "{grant.portion}" }
-  split = if count == 1 { "" } else { " ÷ {count}" }
-  each = if count == 1 { "" } else { " each" }
+  (split, each) = if count == 1 { ("", "") } else { (" ÷ {count}", " each") }
   names = joined(grant.receivers.map(receiver => @family.name_of(receiver)))
-  @out.add(match grant.basis {
-    :whole if count == 1 => "    {portion} of the whole to {names}\n"
-    :whole => "    {portion} of the whole{split} = {amount}{each} to {names}\n"
-    :share => "    {portion} of their {held}{split} = {amount}{each} to {names}\n"
+  Console.print(match grant.basis {
+    :whole if count == 1 => "    {portion} of the whole to {names}"
+    :whole => "    {portion} of the whole{split} = {amount}{each} to {names}"
+    :share => "    {portion} of their {held}{split} = {amount}{each} to {names}"
   })
 }
 
-fn Report.add_well(edit self, well: Well, titles: [Title]) {
+fn Report.print_well(edit self, well: Well, titles: [Title]) {
   var interests = interest.current(well, titles)
   if @focus is some(only) { interests.retain(((owner, _)) => owner == only) }
   if interests.is_empty() { return }
 
-  @add_heading("Well {well.name}, {well.acres.mixed_text()} acres")
-  for (owner, earned) in interests {
-    @out.add("  {@family.name_of(owner)}: ")
-    @add_interest(well, earned, "    ")
-  }
+  @print_heading("Well {well.name}, {well.acres.mixed_text()} acres")
+  for (owner, earned) in interests { @print_interest("  ", @family.name_of(owner), well, earned) }
 }
 
-fn Report.add_interest(edit self, well: Well, earned: Interest, indent: Str) {
-  @out.add("{earned.total} = {rounding.long_decimal(earned.total)}\n")
+fn Report.print_interest(self, indent: Str, label: Str, well: Well, earned: Interest) {
+  Console.print("{indent}{label}: {earned.total} = {rounding.long_decimal(earned.total)}")
   for at, holding in earned.holdings {
     lease = holding.lease
-    @out.add("{indent}{holding.share} of {@family.tracts[lease.tract].name}")
-    @out.add(" × {lease.acres.mixed_text()} of {well.acres.mixed_text()} acres")
-    @out.add(" × {lease.royalty} royalty = {earned.parts[at]}\n")
+    share = "{holding.share} of {@family.tracts[lease.tract].name}"
+    acres = "{lease.acres.mixed_text()} of {well.acres.mixed_text()} acres"
+    Console.print("{indent}  {share} × {acres} × {lease.royalty} royalty = {earned.parts[at]}")
   }
 }
 
-fn Report.add_statements(edit self, verdicts: [Verdict], selected: [Method]) {
-  @add_heading("Statements, checked against rounding {method_list(selected, "and")}")
+fn Report.print_statements(edit self, verdicts: [Verdict], selected: [Method]) {
+  @print_heading("Statements, checked against rounding {method_list(selected, "and")}")
   for verdict in verdicts {
     statement = verdict.statement
     well = @family.wells[statement.well]
-    @out.add("  {statement.date}, line {statement.line_number}: ")
-    @out.add("{well.name} shows {statement.digits} for {@family.name_of(statement.owner)}\n")
-    @out.add("    Exact interest: ")
-    @add_interest(well, verdict.earned, "      ")
+    shown = "{well.name} shows {statement.digits} for {@family.name_of(statement.owner)}"
+    Console.print("  {statement.date}, line {statement.line_number}: {shown}")
+    @print_interest("    ", "Exact interest", well, verdict.earned)
     if verdict.is_flagged() {
-      @add_flag(statement.digits, verdict.earned.total, selected)
+      print_flag(statement.digits, verdict.earned.total, selected)
     } else {
-      @out.add("    OK: rounding {method_list(verdict.matches, "or")} gives these digits.\n")
+      Console.print("    OK: rounding {method_list(verdict.matches, "or")} gives these digits.")
     }
   }
 
   flagged = verdicts.count(verdict => verdict.is_flagged())
-  @out.add("  Flagged: {flagged} of {verdicts.size.with_noun("statement", "statements")}\n")
+  Console.print("  Flagged: {flagged} of {verdicts.size.with_noun("statement", "statements")}")
 }
 
-fn Report.add_flag(edit self, digits: Digits, exact: Fraction, selected: [Method]) {
-  @out.add("    FLAGGED: {error_text(digits.fraction(), exact)}\n")
+fn print_flag(digits: Digits, exact: Fraction, selected: [Method]) {
+  Console.print("    FLAGGED: {error_text(digits.fraction(), exact)}")
   expansion = rounding.expand(exact)
   for method in selected {
-    @out.add("      Rounding {method.label} gives {expansion.rounded(method)}.\n")
+    Console.print("      Rounding {method.label} gives {expansion.rounded(method)}.")
   }
 
   others = rounding.methods_giving(digits, exact, Method.all)
   if not others.is_empty() {
-    @out.add("      Rounding {method_list(others, "or")} would match, but isn't selected.\n")
+    Console.print("      Rounding {method_list(others, "or")} would match, but isn't selected.")
   }
 }
 
@@ -164,13 +166,13 @@ fn error_text(stated: Fraction, exact: Fraction) -> Text {
   "too high by {rounding.long_decimal(gap)}"
 }
 
-// Shows how a share became what it is, as in `1/8 + 1/16 = 3/16`.
-fn balance(change: Change, conveyed: Fraction?) -> Text {
-  if change.before.is_zero() { return "{change.after}" }
-  var sum = "{change.before}"
-  if conveyed is some(amount) { sum.add(" - {amount}") }
-  if not change.received.is_zero() { sum.add(" + {change.received}") }
-  sum + " = {change.after}"
+// Ends the sum that shows how a share changed, as in ` + 1/16 = 3/16`.
+fn gain_and_result(change: Change) -> Text {
+  if change.received.is_zero() {
+    " = {change.after}"
+  } else {
+    " + {change.received} = {change.after}"
+  }
 }
 
 fn line_list(numbers: [Int]) -> Text {
