@@ -25,6 +25,7 @@ table Outcome | exit_code: u8 {
   flagged     | 1
   unusable    | 2
   refused     | 3
+  cut_short   | 4
 }
 
 fn run(options: Options) -> Outcome {
@@ -52,6 +53,11 @@ fn run(options: Options) -> Outcome {
     .filter(statement => focus is none or focus == statement.owner)
     .map(statement => audit.judge(statement, family, titles, selected))
   report.print(family, titles, verdicts, selected, focus)
+  if Stdout.flush() is :failed(_) {
+    io.print_error("wellshare: the report couldn't be written in full")
+    return :cut_short
+  }
+
   if verdicts.any(verdict => verdict.is_flagged()) { :flagged } else { :agreed }
 }
 

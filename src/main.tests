@@ -25,6 +25,7 @@ test "one owner's report has their own chain and statements" with scenarios {
   with_tool(() => {
     expect run_command("hartman.txt --owner BEN")
       == CommandResult { stdout: ben_report.utf8_lossy() }
+    expect not run_command("hartman.txt -o 'prairie oil'").stdout.contains("Hartman 2")
     expect run_command("hartman.txt -o Cora").exit_code == 0
     expect run_command("hartman.txt -o Edith").exit_code == 1
     expect run_command("hartman.txt -o Zed")

@@ -28,6 +28,10 @@ pub fn read_ledger(input: [u8]) -> Ledger fails Mistake {
     line.finish()
   }
 
+  if reader.ledger.tracts.is_empty() {
+    fail Mistake { line_number: 1, message: "there are no tracts" }
+  }
+
   reader.check_statement_owners()
   for edit tract in reader.ledger.tracts {
     tract.transfers.sort_by_int(transfer => transfer.date.day_number())

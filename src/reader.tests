@@ -34,6 +34,10 @@ test "bytes that aren't text are a mistake" {
   expect read_ledger(concat([home, [0xff]])) fails Mistake { line_number: 2, .. }
 }
 
+test "an empty ledger is a mistake, and not a report with nothing flagged" {
+  expect read_ledger(each("", "# To do\n")) fails Mistake { line_number: 1, .. }
+}
+
 fn mistake_in(entry: Str) -> Text {
   _ = read_ledger(home + entry) catch e { return e.message }
   "nothing is wrong"
@@ -44,6 +48,7 @@ test mistake_in {
   "tract Far: 0 acres, first owner Ada" => "there must be more than 0 acres"
   "tract Far: 80 acres"                 => "expected `,`, but the line ends"
   "1951-02-30 in Home:"                 => "expected `tract`, `well` or a date such as 1951-11-19, but found `1951-02-30`"
+  "1951-11-19 Elias conveys"            => "expected `in` or `statement`, but found `Elias`"
   "1951-11-19 in Far:"                  => "no tract named Far is listed above"
   "1951-11-19 in Home and home:"        => "home is listed twice"
 }

@@ -26,6 +26,20 @@ END
 expect_exit 0 "$PROGRAM" ledger
 expect_text out 'Cora  1/3'
 
+cat >> ledger <<'END'
+well One: 160 acres; all of Home at 1/8
+2026-11-30 statement from One: Ada 0.04166666
+END
+expect_exit 0 "$PROGRAM" ledger
+expect_exit 1 "$PROGRAM" ledger --rounding half-up
+expect_text out FLAGGED
+
+# A lost report must not pass for one that was written and has a flag.
+if [ -c /dev/full ]; then
+  expect_exit 4 sh -c '"$PROGRAM" ledger --rounding half-up > /dev/full'
+  expect_text err "couldn't be written"
+fi
+
 echo '1960-01-01 in Home: Ada conveys 1/2 of whole to Ben' >> ledger
 expect_exit 3 "$PROGRAM" - < ledger
 expect_text err 'short by  1/6'
