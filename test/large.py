@@ -1,0 +1,86 @@
+#!/usr/bin/env python3
+"""Runs ledgers far larger than a family's through the built program, $PROGRAM, and compares every
+interest and verdict with Python's own fractions."""
+import math
+import os
+import random
+import re
+import subprocess
+from fractions import Fraction
+
+HEADING = """\
+tract A: 160 acres, first owner P0
+tract B: 78.75 acres, first owner P0
+tract C: 40 acres, first owner P0
+well One: 160 acres; all of A at 1/8
+well Two: 80 acres; all of B at 3/16
+well Three: 640 acres; 80 acres of A at 1/8; all of B at 3/16; all of C at 15%
+"""
+# What the whole of each tract earns from each well.
+RATES = {
+    "One": {"A": Fraction(1, 8)},
+    "Two": {"B": Fraction(315, 320) * Fraction(3, 16)},
+    "Three": {
+        "A": Fraction(80, 640) * Fraction(1, 8),
+        "B": Fraction(315, 2560) * Fraction(3, 16),
+        "C": Fraction(40, 640) * Fraction(15, 100),
+    },
+}
+
+
+def generations(rng, count):
+    """Estates that split among new heirs, which makes many owners with short fractions."""
+    living, born = [0], 1
+    for _ in range(count):
+        heirs = list(range(born, born + rng.randint(1, 4)))
+        born += len(heirs)
+        yield "ABC", living.pop(rng.randrange(len(living))), 1, heirs
+        living += heirs
+
+
+def trading(rng, count):
+    """Sales back and forth among a few owners, which makes fractions of a thousand digits."""
+    yield "ABC", 0, 1, list(range(12))
+    for _ in range(count):
+        yield rng.choice("ABC"), rng.randrange(12), rng.randint(2, 97), [rng.randrange(12)]
+
+
+def follow(transfers):
+    shares = {tract: {0: Fraction(1)} for tract in "ABC"}
+    lines = []
+    for tracts, giver, bottom, receivers in transfers:
+        names = ", ".join(f"P{receiver}" for receiver in receivers)
+        lines.append(f"1950-01-01 in {', '.join(tracts)}: P{giver} conveys 1/{bottom} of share to {names}")
+        for held in (shares[tract] for tract in tracts):
+            amount = held[giver] / bottom
+            held[giver] -= amount
+            for receiver in receivers:
+                held[receiver] = held.get(receiver, 0) + amount / len(receivers)
+    return shares, lines
+
+
+def check(rng, transfers):
+    shares, lines = follow(transfers)
+    interests, verdicts = [], []
+    for well, rates in RATES.items():
+        for owner in shares["A"]:
+            exact = sum(shares[tract][owner] * rate for tract, rate in rates.items())
+            if exact == 0:
+                continue
+            interests.append((f"P{owner}", str(exact)))
+            scaled = exact * 10**8
+            units = math.floor(scaled) + rng.randint(0, 1)
+            allowed = (math.floor(scaled), round(scaled), math.floor(scaled + Fraction(1, 2)))
+            verdicts.append("OK" if units in allowed else "FLAGGED")
+            lines.append(f"2026-11-30 statement from {well}: P{owner} 0.{units:08}")
+
+    ledger = HEADING + "\n".join(lines)
+    ran = subprocess.run([os.environ["PROGRAM"], "-"], input=ledger, capture_output=True, encoding="utf-8")
+    assert ran.returncode == int("FLAGGED" in verdicts), ran.stderr
+    assert re.findall(r"^  (P\d+): (\S+) =", ran.stdout, re.M) == interests
+    assert re.findall(r"^    (OK|FLAGGED):", ran.stdout, re.M) == verdicts
+
+
+rng = random.Random(1)
+check(rng, generations(rng, 10_000))
+check(rng, trading(rng, 3_000))
