@@ -20,3 +20,21 @@
 5. My statement is flagged only when none of the selected rounding methods gives its digits, and
    then it always is.
 6. Every fraction is shown in lowest terms.
+
+## Other rules
+- Names are the same if they differ only in capitals or spacing, and are shown as first spelled. Any
+  other spelling of a receiver makes a new owner.
+- Conveying part of one's share is refused if the giver holds nothing then, since that's nearly always
+  a wrong name or date. A transfer in several tracts has to hold up in each.
+- A giver may be among the receivers, but what comes back to them doesn't let them convey more.
+- A grant of 0, a tract or well of 0 acres, and a royalty rate of 0 or above 1 are mistakes.
+- A well can't take more acres of a tract than the tract has, or more in all than its own size. A
+  tract may be in several wells.
+- A name can't be listed twice among a transfer's tracts, a grant's receivers or a well's tracts.
+- A statement for someone who never gets a share of any tract is a mistake, and isn't flagged. If
+  they only hold nothing in that well on that day, their interest is 0.
+- A ledger with no tracts is a mistake.
+- Only the first mistake is reported, or else the first refusal in the first tract that has one.
+- With `--owner`, only that owner's statements decide the exit code.
+- An owner who has given everything away is left out of the shares and interests, but stays in the
+  chain of title.

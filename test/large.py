@@ -39,7 +39,7 @@ def generations(rng, count):
 
 
 def trading(rng, count):
-    """Sales back and forth among a few owners, which makes fractions of a thousand digits."""
+    """Sales back and forth among a few owners, which makes fractions with hundreds of digits."""
     yield "ABC", 0, 1, list(range(12))
     for _ in range(count):
         yield rng.choice("ABC"), rng.randrange(12), rng.randint(2, 97), [rng.randrange(12)]
