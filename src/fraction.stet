@@ -73,7 +73,6 @@ pub fn Fraction.checked_sub(self, other: Fraction) -> Fraction? {
   taken = other.numerator.mul(common.first_only)
   prove held.value() * common.in_both.value() == @numerator.value() * other.denominator.value()
   prove taken.value() * common.in_both.value() == other.numerator.value() * @denominator.value()
-  proof scaling_keeps_order(held.value(), taken.value(), common.in_both.value())
   common.below(try held.checked_sub(taken))
 }
 

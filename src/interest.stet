@@ -44,6 +44,7 @@ fn Interest.new(well: Well, take holdings: List<Holding>) -> Interest {
 
   var parts = List<Fraction>(), total = Fraction.whole(0)
   for at, holding in holdings {
+    // The total so far is what's due for the holdings so far.
     invariant total.value().equals(total_due(well, holdings[..at]))
 
     part = earned(well, holding)
@@ -63,15 +64,9 @@ fn earned(well: Well, holding: Holding) -> Fraction {
   lease = holding.lease
   participation = lease.acres.div(well.acres)
   rate = lease.royalty.mul(participation)
-  part = holding.share.mul(rate)
-  proof {
-    royalty = lease.royalty.value()
-    exact = lease.acres.value().over(well.acres.value())
-    ratio.same_factor(rate.value(), royalty, participation.value(), exact)
-    ratio.same_factor(part.value(), holding.share.value(), rate.value(), royalty.times(exact))
-  }
-
-  part
+  spec exact = lease.acres.value().over(well.acres.value())
+  proof ratio.same_factor(rate.value(), lease.royalty.value(), participation.value(), exact)
+  holding.share.mul(rate)
 }
 
 // The share of the tract, times the tract's part of the well's acres, times the royalty rate.

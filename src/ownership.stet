@@ -93,6 +93,7 @@ fn credit_all(edit shares: Shares, gifts: [Gift]) {
   }
 
   for at, gift in gifts {
+    // The total and each owner's share have gained just the gifts so far.
     invariant total(shares.values()).equals(total(old shares.values()).plus(given(gifts[..at])))
     invariant every owner: Owner {
       share(shares, owner).equals(share(old shares, owner).plus(given_to(owner, gifts[..at])))

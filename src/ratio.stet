@@ -40,27 +40,14 @@ pub proof fn plus_in_any_order(a: Ratio, b: Ratio, c: Ratio) {
 pub proof fn same_order(a: Ratio, b: Ratio, same: Ratio) {
   require b.equals(same)
   claim a.is_below(b) == a.is_below(same)
-
-  scaling_keeps_order(a.top * b.bottom, b.top * a.bottom, same.bottom)
-  scaling_keeps_order(a.top * same.bottom, same.top * a.bottom, b.bottom)
 }
 
 pub proof fn sums_agree(a: Ratio, b: Ratio, same_a: Ratio, same_b: Ratio) {
   require a.equals(same_a), b.equals(same_b)
   claim a.plus(b).equals(same_a.plus(same_b))
-
-  add_to_both(a, same_a, b)
-  add_to_both(b, same_b, same_a)
-  plus_in_any_order(b, same_a, a)
-  plus_in_any_order(same_b, same_a, a)
-  equals_chain(a.plus(b), same_a.plus(b), same_a.plus(same_b))
 }
 
 pub proof fn same_factor(product: Ratio, first: Ratio, second: Ratio, same: Ratio) {
   require product.equals(first.times(second)), second.equals(same)
   claim product.equals(first.times(same))
-
-  prove first.times(second).equals(first.times(same))
-
-  equals_chain(product, first.times(second), first.times(same))
 }

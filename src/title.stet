@@ -105,10 +105,7 @@ fn amount_each(grant: Grant, held: Fraction) -> Fraction {
   claim result.value().equals(due.over(count))
 
   granted = if grant.basis is :share { grant.portion.mul(held) } else { grant.portion }
-  each = granted.div(Fraction.whole(u64(grant.receivers.size)))
-  prove granted.value().over(count).equals(due.over(count))
-  proof ratio.equals_chain(each.value(), granted.value().over(count), due.over(count))
-  each
+  granted.div(Fraction.whole(u64(grant.receivers.size)))
 }
 
 // Lists the parties to a transfer, with all but their shares after it.

@@ -7,21 +7,14 @@ proof fn total_after_replacing(shares: [Fraction], at: Int, after: Fraction) {
     == total(shares).plus(after.value())
 
   last = shares.size - 1
-  if at < last {
-    total_after_replacing(shares[..last], at, after)
-    prove shares.with_item_at(at, after)[..last] == shares[..last].with_item_at(at, after)
-  } else {
-    prove shares.with_item_at(at, after)[..last] == shares[..last]
-  }
+  if at < last { total_after_replacing(shares[..last], at, after) }
 }
 
 proof fn gains_add_up(start: Ratio, first: Ratio, middle: Ratio, second: Ratio, end: Ratio) {
   require middle.equals(start.plus(first)), end.equals(middle.plus(second))
   claim end.equals(start.plus(first.plus(second)))
 
-  ratio.add_to_both(middle, start.plus(first), second)
   ratio.plus_in_any_order(start, first, second)
-  ratio.equals_chain(end, middle.plus(second), start.plus(first.plus(second)))
 }
 
 // When one share goes from `before` to `after`, the total gains what that share does.
@@ -30,9 +23,6 @@ proof fn total_gains_too(was: Ratio, now: Ratio, before: Ratio, after: Ratio, ga
   claim now.equals(was.plus(gain))
 
   ratio.add_to_both(after, before.plus(gain), was)
-  ratio.plus_in_any_order(after, was, gain)
-  ratio.plus_in_any_order(before.plus(gain), was, gain)
-  ratio.plus_in_any_order(was, before, gain)
   ratio.add_to_both(now, was.plus(gain), before)
 }
 
@@ -40,20 +30,12 @@ proof fn loss_then_gain(start: Ratio, loss: Ratio, middle: Ratio, gain: Ratio, e
   require middle.plus(loss).equals(start), end.equals(middle.plus(gain))
   claim end.plus(loss).equals(start.plus(gain))
 
-  ratio.add_to_both(end, middle.plus(gain), loss)
-  ratio.add_to_both(middle.plus(loss), start, gain)
-  ratio.plus_in_any_order(middle, gain, loss)
   ratio.equals_chain(end.plus(loss), middle.plus(loss).plus(gain), start.plus(gain))
 }
 
 proof fn same_loss(start: Ratio, loss: Ratio, same: Ratio, end: Ratio) {
   require end.plus(loss).equals(start), loss.equals(same)
   claim end.plus(same).equals(start)
-
-  ratio.add_to_both(same, loss, end)
-  ratio.plus_in_any_order(end, loss, same)
-  ratio.plus_in_any_order(end, same, loss)
-  ratio.equals_chain(end.plus(same), end.plus(loss), start)
 }
 
 // Crediting one more gift keeps both the total and its receiver's share in step with the gifts.
@@ -72,7 +54,6 @@ proof fn one_more_gift(start: Shares, middle: Shares, end: Shares, done: [Gift],
   claim share(end, owner).equals(had.plus(given_to(owner, done).plus(amount)))
 
   gains_add_up(was, given(done), total(middle.values()), amount, total(end.values()))
-  gains_add_up(had, given_to(owner, done), share(middle, owner), amount, share(end, owner))
 }
 
 // The total loses what the giver does, and then gains the same from the gifts.
@@ -89,6 +70,4 @@ proof fn still_one(
   claim end.equals(ratio.whole(1))
 
   total_gains_too(middle, start, left, held, moved)
-  ratio.equals_chain(end, middle.plus(moved), start)
-  ratio.equals_chain(end, start, ratio.whole(1))
 }
