@@ -1,5 +1,6 @@
 // These tests run the real main on a simulated machine.
 import server/scenarios { CommandResult, run_command, start_command }
+import ./drawn
 import ./model
 
 const hartman: [u8] = embed "../demo/hartman.txt"
@@ -116,20 +117,32 @@ test "a reader that goes away ends the tool with 141" with scenarios {
 
 type Methods = List<Method> where 1 <= it.size <= 3
 
-test "the command agrees with the model" (years: model.Years, methods: Methods) with scenarios {
+test "the command agrees with the model" (family: drawn.Family, methods: Methods) with scenarios {
   modes = methods.map(method => Round.from_name(method.name) else panic("the names are the same"))
-  expected = model.work_out(years, modes)
+  ledger = family.ledger(is_mended: each(true, false))
+  links = [0, 1, 2].flat_map(tract => ledger.chain(tract))
   with_tool(() => {
     options = methods.map(method => "-r {method.label}").join(" ")
-    ran = run_command("- {options}", expected.ledger)
-    if (expected.shortfalls[0] else expected.shortfalls[1]) is some(missing) {
-      expect ran.exit_code == 3
-        and ran.stdout == ""
-        and ran.stderr.contains("short by  {missing}\n")
+    ran = run_command("- {options}", ledger.written())
+    if links.first_where(link => link.after is none) is some(refused) {
+      expect ran.exit_code == 3 and ran.stdout == ""
+      held = refused.before[Int(refused.deed.giver)]
+      missing = refused.deed.conveyed(held).minus(held) else panic("it conveys too much")
+      expect ran.stderr.contains(if missing.is_zero() { "no share" } else { "by  {missing}\n" })
     } else {
-      expect interests_in(ran.stdout) == expected.interests
-      expect flags_in(ran.stdout) == expected.is_flagged
-      expect ran.exit_code == u8(Int(expected.is_flagged.has(true)))
+      interests = ledger.wells.flat_map(well => model.Person.all.filter_map(person => {
+        exact = ledger.interest(well, person, none)
+        if exact.is_zero() { none } else { some("{person}: {exact}") }
+      }))
+
+      flags = ledger.statements.map(statement => {
+        exact = ledger.interest(ledger.wells[statement.well], statement.person, statement.date)
+        modes.all(mode => model.rounded(exact, mode) != statement.units)
+      })
+
+      expect interests_in(ran.stdout) == interests.sorted()
+      expect flags_in(ran.stdout) == flags
+      expect ran.exit_code == u8(Int(flags.has(true)))
     }
   })
 }

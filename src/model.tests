@@ -1,113 +1,156 @@
-// The spec, worked the slow way on a small world: two tracts, one well and four people. It writes a
-// ledger, and what the command has to say about it. It calls none of the program's code.
+// The spec, worked the slow way on a small world of four people. It calls none of the program's
+// code. drawn.tests makes its ledgers.
 import big
+import time
 import ./plain { Plainly }
 
 pub type Person = ada | ben | cora | dale
-type Count = u64 where it > 0
-type Receivers = List<Person> where 1 <= it.size <= 3
-type Grants = List<Grant> where 1 <= it.size <= 2
 
-// A grant is 1/`bottom`. The giver is chosen among those who hold a share, so that chains get long.
-pub data Grant { bottom: Count, is_of_whole: Bool, receivers: Receivers }
-pub data Deed { is_in_creek: Bool, giver_choice: u8, grants: Grants }
-
-// A statement shows the truncated interest, or the digits up to two units above or one below it.
-pub data Claimed { person: Person, offset: Offset }
-type Offset = Int where -1 <= it <= 2
-
-pub data Year { deeds: Deeds, statement: Claimed }
-type Deeds = List<Deed> where it.size <= 3
-pub type Years = List<Year> where it.size <= 6
-
-pub data Expected {
-  ledger: Text,
-  shortfalls: List<Text?> = [none, none],  // The first in each tract.
-  interests: List<Text> = [],
-  is_flagged: List<Bool> = [],
+// A ledger has its entries in this order, one on each line. Tracts and wells are named by position.
+pub data Ledger {
+  tracts: List<Tract>,
+  wells: List<Well>,
+  statements: List<Statement> = [],
+  deeds: List<Deed> = [],
 }
 
-// What each person holds, of Home and then of Creek.
-type Holdings = List<List<Plainly>>
+// A number, and how the ledger spells it.
+pub data Number { value: Plainly, spelling: Text }
 
-const heading = """
-  tract Home: 160 acres, first owner ada
-  tract Creek: 78.75 acres, first owner ben
-  tract Lot: 1 acre, first owner cora
-  tract Strip: 1 acre, first owner dale
-  well Unit: 640 acres; 40 acres of Home at 1/8; all of Creek at 18.75%
+pub data Tract { name: Text, acres: Number, first_owner: Person }
+pub data Well { name: Text, acres: Number, leases: List<Lease> }
+pub data Lease { tract: Size, acres: Number, royalty: Number }
+pub data Statement { date: time.Date, well: Size, person: Person, units: Int }
 
-  """
+pub data Deed {
+  date: time.Date,
+  tracts: List<Size>,
+  giver: Person,
+  grants: List<Grant>,
+  is_will: Bool,
+}
 
-pub fn work_out(years: Years, methods: [Round]) -> Expected {
-  var holdings: Holdings = List.filled(2, List.filled(4, plain.of(0)))
-  holdings[0][0] = plain.of(1)
-  holdings[1][1] = plain.of(1)
+pub data Grant { part: Number, is_of_whole: Bool, receivers: List<Person> }
 
-  var expected = Expected { ledger: "" }
-  for at, year in years {
-    date = "{1920 + at}-06-01"
-    var deeds = ""
-    for deed in year.deeds {
-      tract = Int(deed.is_in_creek)
-      (line, shortfall) = convey(edit holdings[tract], deed)
-      deeds.add("{date} in {["Home", "Creek"][tract]}: {line}\n")
-      if expected.shortfalls[tract] is none { expected.shortfalls[tract] = shortfall }
-    }
+// What each person holds of one tract.
+pub type Shares = List<Plainly>
 
-    person = year.statement.person
-    exact = interest(holdings, person)
-    units = max(rounded(exact, :down) + year.statement.offset, 0)
-    expected.is_flagged.insert(0, methods.all(method => rounded(exact, method) != units))
+// One deed's effect on one tract. It has no `after` if it's refused.
+pub data Link { line_number: Int, deed: Deed, before: Shares, after: Shares? }
 
-    // The years are written backward, and each statement is above that day's deeds.
-    statement = "{date} statement from Unit: {person} 0.{units.zero_pad(8)}\n"
-    expected.ledger = statement + deeds + expected.ledger
+pub fn Ledger.written(self) -> Text {
+  tracts = @tracts.map(tract => {
+    "tract {tract.name}: {tract.acres.spelling} acres, first owner {tract.first_owner}"
+  })
+
+  wells = @wells.map(well => {
+    leases = well.leases.map(lease => {
+      "{lease.acres.spelling} of {@tracts[lease.tract].name} at {lease.royalty.spelling}"
+    })
+
+    "well {well.name}: {well.acres.spelling} acres; {leases.join("; ")}"
+  })
+
+  statements = @statements.map(one => {
+    "{one.date} statement from {@wells[one.well].name}: {one.person} {eight_places(one.units)}"
+  })
+
+  deeds = @deeds.map(deed => {
+    names = deed.tracts.map(tract => @tracts[tract].name).join(", ")
+    grants = deed.grants.map(grant => grant.written()).join("; ")
+    "{deed.date} in {names}: {deed.giver} conveys {grants}{deed.source()}"
+  })
+
+  (tracts + wells + statements + deeds).join("\n")
+}
+
+fn Grant.written(self) -> Text {
+  basis = if @is_of_whole { "whole" } else { "share" }
+  "{@part.spelling} of {basis} to {@receivers.map(one => "{one}").join(" and ")}"
+}
+
+pub fn Deed.source(self) -> Str {
+  if @is_will { " by will" } else { "" }
+}
+
+pub fn eight_places(units: Int) -> Text {
+  "{units / 100_000_000}.{(units % 100_000_000).zero_pad(8)}"
+}
+
+// Lists the first owners and the receivers.
+pub fn Ledger.people(self) -> List<Person> {
+  Person.all.filter(person => {
+    @tracts.any(tract => tract.first_owner == person)
+      or @deeds.any(deed => deed.grants.any(grant => grant.receivers.has(person)))
+  })
+}
+
+pub fn Tract.first_shares(self) -> Shares {
+  Person.all.map(person => plain.of(u64(Int(person == @first_owner))))
+}
+
+// Returns a tract's deeds in order of date, as far as the first that's refused.
+pub fn Ledger.chain(self, tract: Size) -> List<Link> {
+  first_line = @tracts.size + @wells.size + @statements.size + 1
+  var shares = @tracts[tract].first_shares(), links = List<Link>()
+  for at in List.filled_by(@deeds.size, at => at).sorted_by(at => (@deeds[at].date, at)) {
+    deed = @deeds[at]
+    if not deed.tracts.has(tract) { continue }
+    after = deed.applied_to(shares)
+    links.push(Link { line_number: first_line + at, deed, before: shares, after })
+    shares = after else break
   }
 
-  for person in Person.all {
-    exact = interest(holdings, person)
-    if not exact.top.is_zero() { expected.interests.push("{person}: {exact}") }
+  links
+}
+
+// Returns none if the deed is refused.
+pub fn Deed.applied_to(self, shares: Shares) -> Shares? {
+  held = shares[Int(@giver)]
+  if held.is_zero() { return none }
+
+  var kept = copy shares
+  kept[Int(@giver)] = try held.minus(@conveyed(held))
+  Person.all.map(person => kept[Int(person)].plus(@received_by(person, held)).reduced())
+}
+
+pub fn Deed.conveyed(self, held: Plainly) -> Plainly {
+  plain.sum(@grants.map(grant => grant.amount(held)))
+}
+
+pub fn Deed.received_by(self, person: Person, held: Plainly) -> Plainly {
+  plain.sum(@grants.filter(grant => grant.receivers.has(person)).map(grant => grant.each(held)))
+}
+
+fn Grant.amount(self, held: Plainly) -> Plainly {
+  @part.value.times(if @is_of_whole { plain.of(1) } else { held })
+}
+
+pub fn Grant.each(self, held: Plainly) -> Plainly {
+  @amount(held).over(plain.of(u64(@receivers.size)))
+}
+
+// Returns a share at the end of a day, or with no day, after every deed.
+pub fn Ledger.share(self, tract: Size, person: Person, day: time.Date?) -> Plainly {
+  var shares = @tracts[tract].first_shares()
+  for link in @chain(tract) {
+    if day is some(last_day) and link.deed.date > last_day { break }
+    shares = link.after else break
   }
 
-  expected.ledger = heading + expected.ledger
-  expected
+  shares[Int(person)]
 }
 
-// Returns the deed's words, and its shortfall if it has one.
-fn convey(edit shares: List<Plainly>, deed: Deed) -> (Text, Text?) {
-  holders = Person.all.filter(person => not shares[Int(person)].top.is_zero())
-  giver = holders[Int(deed.giver_choice) % holders.size]
-  held = shares[Int(giver)]
-
-  var after = copy shares, conveyed = plain.of(0), clauses = List<Text>()
-  after[Int(giver)] = plain.of(0)
-  for grant in deed.grants {
-    receivers = Set.of(grant.receivers).keys()
-    amount = plain.of(1, grant.bottom).times(if grant.is_of_whole { plain.of(1) } else { held })
-    conveyed = conveyed.plus(amount)
-    for person in receivers {
-      after[Int(person)] = after[Int(person)].plus(amount.over(plain.of(u64(receivers.size))))
-    }
-
-    basis = if grant.is_of_whole { "whole" } else { "share" }
-    clauses.push("1/{grant.bottom} of {basis} to {receivers.map(one => "{one}").join(" and ")}")
-  }
-
-  line = "{giver} conveys {clauses.join("; ")}"
-  kept = held.minus(conveyed) else return (line, conveyed.minus(held)?.text())
-  after[Int(giver)] = after[Int(giver)].plus(kept)
-  shares = after.map(share => share.reduced())
-  (line, none)
+pub fn Well.earned(self, lease: Lease, share: Plainly) -> Plainly {
+  share.times(lease.acres.value).over(@acres.value).times(lease.royalty.value)
 }
 
-fn interest(holdings: Holdings, person: Person) -> Plainly {
-  home = holdings[0][Int(person)].times(plain.of(40, 640)).times(plain.of(1, 8))
-  creek = holdings[1][Int(person)].times(plain.of(7875, 64_000)).times(plain.of(1875, 10_000))
-  home.plus(creek)
+pub fn Ledger.interest(self, well: Well, person: Person, day: time.Date?) -> Plainly {
+  plain.sum(well.leases.map(lease => well.earned(lease, @share(lease.tract, person, day))))
 }
 
-fn rounded(exact: Plainly, method: Round) -> Int {
+// Returns a count of hundred-millionths.
+pub fn rounded(exact: Plainly, method: Round) -> Int {
   scaled = exact.top.mul(big.Nat.from_u64(100_000_000)).to_integer()
   units = scaled.div_rounded(exact.bottom.to_integer(), method) else panic("it isn't over 0")
   units.to_int() else panic("an interest is at most 1")

@@ -8,6 +8,14 @@ pub fn of(top: u64, bottom: u64 = 1) -> Plainly {
   Plainly { top: big.Nat.from_u64(top), bottom: big.Nat.from_u64(bottom) }
 }
 
+pub fn sum(terms: [Plainly]) -> Plainly {
+  var total = of(0)
+  for term in terms { total = total.plus(term) }
+  total
+}
+
+pub fn Plainly.is_zero(self) -> Bool { @top.is_zero() }
+
 pub fn Plainly.plus(self, other: Plainly) -> Plainly {
   top = @top.mul(other.bottom).add(other.top.mul(@bottom))
   Plainly { top, bottom: @bottom.mul(other.bottom) }
