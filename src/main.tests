@@ -2,6 +2,7 @@
 import server/scenarios { CommandResult, run_command, start_command }
 import ./drawn
 import ./model
+import ./model_report
 
 const hartman: [u8] = embed "../demo/hartman.txt"
 const hartman_report: [u8] = embed "../demo/hartman.out"
@@ -115,48 +116,18 @@ test "a reader that goes away ends the tool with 141" with scenarios {
   })
 }
 
-type Methods = List<Method> where 1 <= it.size <= 3
+type Methods = List<Method> where it.size <= 3
 
-test "the command agrees with the model" (family: drawn.Family, methods: Methods) with scenarios {
+test "all that's printed agrees with the model" (family: drawn.Family, methods: Methods)
+    with scenarios {
   modes = methods.map(method => Round.from_name(method.name) else panic("the names are the same"))
+  command = "-" + methods.map(method => " -r {method.label}").join("")
   ledger = family.ledger(is_mended: each(true, false))
-  links = [0, 1, 2].flat_map(tract => ledger.chain(tract))
   with_tool(() => {
-    options = methods.map(method => "-r {method.label}").join(" ")
-    ran = run_command("- {options}", ledger.written())
-    if links.first_where(link => link.after is none) is some(refused) {
-      expect ran.exit_code == 3 and ran.stdout == ""
-      held = refused.before[Int(refused.deed.giver)]
-      missing = refused.deed.conveyed(held).minus(held) else panic("it conveys too much")
-      expect ran.stderr.contains(if missing.is_zero() { "no share" } else { "by  {missing}\n" })
-    } else {
-      interests = ledger.wells.flat_map(well => model.Person.all.filter_map(person => {
-        exact = ledger.interest(well, person, none)
-        if exact.is_zero() { none } else { some("{person}: {exact}") }
-      }))
-
-      flags = ledger.statements.map(statement => {
-        exact = ledger.interest(ledger.wells[statement.well], statement.person, statement.date)
-        modes.all(mode => model.rounded(exact, mode) != statement.units)
-      })
-
-      expect interests_in(ran.stdout) == interests.sorted()
-      expect flags_in(ran.stdout) == flags
-      expect ran.exit_code == u8(Int(flags.has(true)))
+    expect run_command(command, ledger.written()) == model_report.expected(ledger, modes, none)
+    for person in model.Person.all {
+      expect run_command("{command} --owner {person}", ledger.written())
+        == model_report.expected(ledger, modes, person)
     }
-  })
-}
-
-// Finds the lines like `  ada: 1/128 = 0.00781250`, and drops their decimals.
-fn interests_in(printed: Str) -> List<Text> {
-  lines = printed.lines().filter(line => model.Person.all.any(one => line.starts_with("  {one}: ")))
-  lines.map(line => "{line.cut('=').0.trim()}").sorted()
-}
-
-fn flags_in(printed: Str) -> List<Bool> {
-  printed.lines().filter_map(line => match line.trim().cut(':').0 {
-    "FLAGGED" => some(true)
-    "OK" => some(false)
-    else => none
   })
 }

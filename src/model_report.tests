@@ -1,0 +1,247 @@
+// All that the command has to print for one of the model's ledgers. Every number comes from the
+// model, and none of the program's code is called.
+import big
+import time
+import server/scenarios { CommandResult }
+import ./model { Grant, Ledger, Link, Person, Statement, Well }
+import ./plain { Plainly }
+
+const all_methods: List<Round> = [:half_up, :half_even, :half_down, :down, :up]
+
+// With no `named` methods, the usual ones are selected.
+pub fn expected(ledger: Ledger, named: [Round], focus: Person?) -> CommandResult {
+  for tract in 0..ledger.tracts.size {
+    if refusal(ledger, tract) is some(stderr) { return CommandResult { exit_code: 3, stderr } }
+  }
+
+  if focus is some(person) and not ledger.people().has(person) {
+    stderr = "wellshare: the ledger has no owner named {person}\n"
+    return CommandResult { exit_code: 2, stderr }
+  }
+
+  methods = all_methods.filter(method => {
+    if named.is_empty() { method is :half_up | :half_even | :down } else { named.has(method) }
+  })
+
+  var sections = List<List<Text>>(), verdicts = List<Text>(), shown = 0, flagged = 0
+  for tract in 0..ledger.tracts.size { sections.push(tract_lines(ledger, tract, focus)) }
+  for well in ledger.wells { sections.push(well_lines(ledger, well, focus)) }
+  for at, statement in ledger.statements {
+    if not is_shown(statement.person, focus) { continue }
+    (lines, is_flagged) = statement_lines(ledger, at, methods)
+    verdicts.append(lines)
+    shown += 1
+    flagged += Int(is_flagged)
+  }
+
+  if shown > 0 {
+    verdicts.insert(0, "Statements, checked against rounding {method_list(methods, "and")}")
+    verdicts.push("  Flagged: {flagged} of {shown} statement{plural(shown)}")
+    sections.push(verdicts)
+  }
+
+  texts = sections.filter(lines => not lines.is_empty()).map(lines => lines.join("\n") + "\n")
+  CommandResult { exit_code: u8(Int(flagged > 0)), stdout: texts.join("\n") }
+}
+
+fn is_shown(person: Person, focus: Person?) -> Bool { focus is none or focus == person }
+
+fn refusal(ledger: Ledger, tract: Size) -> Text? {
+  links = ledger.chain(tract)
+  link = try links.first_where(link => link.after is none)
+  giver = link.deed.giver
+  held = link.before[Int(giver)]
+  conveyed = link.deed.conveyed(held)
+  place = "{ledger.tracts[tract].name} on {link.deed.date}"
+  problem = if conveyed.is_zero() {
+    "{giver} holds no share of {place}"
+  } else {
+    """
+      {giver} conveys more than they hold of {place}
+        conveys   {conveyed} of the whole
+        holds     {held}
+        short by  {conveyed.minus(held) else panic("it conveys too much")}
+      """
+  }
+
+  earlier = links.filter(one => one.after is not none and parties(one).has(giver))
+  numbers = listed(earlier.map(one => "{one.line_number}"), "and")
+  history = if earlier.is_empty() {
+    "{giver} is in none of this tract's earlier transfers"
+  } else {
+    "{giver}'s share was changed by line{plural(earlier.size)} {numbers}"
+  }
+
+  "-:{link.line_number}: refused: {problem}\n  {history}.\n"
+}
+
+// The giver, and then each receiver.
+fn parties(link: Link) -> List<Person> {
+  Set.of([link.deed.giver] + link.deed.grants.flat_map(grant => grant.receivers)).keys()
+}
+
+// Everyone who has ever held a share of the tract, in the order that they first did.
+fn holders(ledger: Ledger, tract: Size) -> List<Person> {
+  Set.of([ledger.tracts[tract].first_owner] + ledger.chain(tract).flat_map(parties)).keys()
+}
+
+// A person's share matters if they're the focus, or later give to someone whose share then matters.
+fn matters(person: Person, later: [Link], focus: Person?) -> Bool {
+  is_shown(person, focus) or any at, link in later {
+    link.deed.giver == person and parties(link).any(party => matters(party, later[at + 1..], focus))
+  }
+}
+
+fn tract_lines(ledger: Ledger, at: Size, focus: Person?) -> List<Text> {
+  tract = ledger.tracts[at]
+  people = holders(ledger, at).filter(person => is_shown(person, focus))
+  if people.is_empty() { return [] }
+
+  var lines: List<Text> = ["Tract {tract.name}, {mixed(tract.acres.value)} acres"]
+  lines.push("  First owner: {tract.first_owner}")
+  links = ledger.chain(at)
+  for done, link in links {
+    shown = parties(link).filter(party => matters(party, links[done..], focus))
+    if not shown.is_empty() { lines.append(link_lines(link, shown)) }
+  }
+
+  if focus is some(person) {
+    return lines + ["  {person}'s share now: {ledger.share(at, person, none)}"]
+  }
+
+  lines.push("  Shares now, which total 1:")
+  owners = people.filter(person => not ledger.share(at, person, none).is_zero())
+  width = owners.map(person => person.name.size).max() else panic("somebody owns it")
+  lines + owners.map(person => "    {person.name.pad_end(width)}  {ledger.share(at, person, none)}")
+}
+
+fn link_lines(link: Link, shown: [Person]) -> List<Text> {
+  deed = link.deed
+  held = link.before[Int(deed.giver)]
+  after = link.after else panic("no deed was refused")
+  sums = shown.map(person => {
+    before = link.before[Int(person)]
+    received = deed.received_by(person, held)
+    loss = if person == deed.giver { " - {deed.conveyed(held)}" } else { "" }
+    gain = if received.is_zero() { "" } else { " + {received}" }
+    working = if before.is_zero() { "" } else { "{before}{loss}{gain} = " }
+    "      {person} holds {working}{after[Int(person)]}"
+  })
+
+  heading = "  {deed.date}, line {link.line_number}: {deed.giver} conveys{deed.source()}"
+  [heading] + deed.grants.map(grant => grant_line(grant, held)) + sums
+}
+
+fn grant_line(grant: Grant, held: Plainly) -> Text {
+  part = if "{grant.part.value}" == "1" { "all" } else { "{grant.part.value}" }
+  measure = if grant.is_of_whole { "the whole" } else { "their {held}" }
+  working = if grant.receivers.size > 1 {
+    " ÷ {grant.receivers.size} = {grant.each(held)} each"
+  } else if grant.is_of_whole {
+    ""
+  } else {
+    " = {grant.each(held)}"
+  }
+
+  "    {part} of {measure}{working} to {listed(grant.receivers.map(one => "{one}"), "and")}"
+}
+
+fn well_lines(ledger: Ledger, well: Well, focus: Person?) -> List<Text> {
+  owners = well.leases.flat_map(lease => holders(ledger, lease.tract).filter(person => {
+    is_shown(person, focus) and not ledger.share(lease.tract, person, none).is_zero()
+  }))
+
+  if owners.is_empty() { return [] }
+
+  var lines: List<Text> = ["Well {well.name}, {mixed(well.acres.value)} acres"]
+  for person in Set.of(owners) {
+    working = interest_lines(ledger, well, person, none, label: person.name)
+    lines.append(working.map(line => "  {line}"))
+  }
+
+  lines
+}
+
+fn interest_lines(
+  ledger: Ledger,
+  well: Well,
+  person: Person,
+  day: time.Date?,
+  label: Str,
+) -> List<Text> {
+  exact = ledger.interest(well, person, day)
+  var lines: List<Text> = ["{label}: {exact} = {long_decimal(exact)}"]
+  for lease in well.leases {
+    share = ledger.share(lease.tract, person, day)
+    if share.is_zero() { continue }
+    acres = "{mixed(lease.acres.value)} of {mixed(well.acres.value)} acres"
+    factors = "{share} of {ledger.tracts[lease.tract].name} × {acres} × {lease.royalty.value}"
+    lines.push("  {factors} royalty = {well.earned(lease, share)}")
+  }
+
+  lines
+}
+
+// Also returns whether the statement is flagged.
+fn statement_lines(ledger: Ledger, at: Size, methods: [Round]) -> (List<Text>, Bool) {
+  Statement { date, well, person, units } = ledger.statements[at]
+  line_number = ledger.tracts.size + ledger.wells.size + at + 1
+  shown = "{ledger.wells[well].name} shows {model.eight_places(units)} for {person}"
+  working = interest_lines(ledger, ledger.wells[well], person, date, label: "Exact interest")
+  var lines = ["  {date}, line {line_number}: {shown}"] + working.map(line => "    {line}")
+
+  exact = ledger.interest(ledger.wells[well], person, date)
+  matching = all_methods.filter(method => model.rounded(exact, method) == units)
+  accepted = matching.filter(method => methods.has(method))
+  if not accepted.is_empty() {
+    return (lines + ["    OK: rounding {method_list(accepted, "or")} gives these digits."], false)
+  }
+
+  stated = plain.of(u64(units), 100_000_000)
+  if exact.minus(stated) is some(gap) { lines.push("    FLAGGED: too low by {long_decimal(gap)}") }
+  if stated.minus(exact) is some(gap) { lines.push("    FLAGGED: too high by {long_decimal(gap)}") }
+  for method in methods {
+    digits = model.eight_places(model.rounded(exact, method))
+    lines.push("      Rounding {method_list([method], "or")} gives {digits}.")
+  }
+
+  if not matching.is_empty() {
+    lines.push("      Rounding {method_list(matching, "or")} would match, but isn't selected.")
+  }
+
+  (lines, true)
+}
+
+fn long_decimal(exact: Plainly) -> Text {
+  eight = model.rounded(exact, :down)
+  if eight == model.rounded(exact, :up) { return model.eight_places(eight) }
+
+  shifted = exact.times(plain.of(10_000))
+  twelve = model.rounded(shifted, :down)
+  dots = if twelve == model.rounded(shifted, :up) { "" } else { "..." }
+  "{model.eight_places(eight)} {(twelve % 10_000).zero_pad(4)}{dots}"
+}
+
+fn mixed(number: Plainly) -> Text {
+  big.NatDivision { quotient, remainder } = number.top.div_rem(number.bottom) else panic("not 0")
+  if quotient.is_zero() or remainder.is_zero() { return "{number}" }
+  "{quotient} {Plainly { top: remainder, bottom: number.bottom }}"
+}
+
+fn method_list(methods: [Round], conjunction: Str) -> Text {
+  listed(methods.map(method => method.name.replace("_", "-")), conjunction)
+}
+
+fn listed(items: [Text], conjunction: Str) -> Text {
+  var text = ""
+  for at, item in items {
+    text += (if at == 0 { "" } else if at < items.size - 1 { ", " } else { " {conjunction} " })
+      + item
+  }
+
+  text
+}
+
+fn plural(count: Int) -> Str {
+  if count == 1 { "" } else { "s" }
+}
