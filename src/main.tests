@@ -35,6 +35,47 @@ test "one owner's report has their own chain and statements" with scenarios {
   })
 }
 
+const sold_out = home + """
+  1950-01-01 in Home: Elias conveys 1/2 of whole to Ada and Ben
+  1960-01-01 in Home: Ada conveys all of share to Ada and Cora
+  1970-01-01 in Home: Ada conveys all of share to Ben
+
+  """
+
+test "an owner who has sold out keeps their chain, and each sum adds up" with scenarios {
+  stdout = """
+    Tract Home, 160 acres
+      First owner: Elias
+      1950-01-01, line 2: Elias conveys
+        1/2 of the whole ÷ 2 = 1/4 each to Ada and Ben
+          Elias holds 1 - 1/2 = 1/2
+          Ada holds 1/4
+      1960-01-01, line 3: Ada conveys
+        all of their 1/4 ÷ 2 = 1/8 each to Ada and Cora
+          Ada holds 1/4 - 1/4 + 1/8 = 1/8
+      1970-01-01, line 4: Ada conveys
+        all of their 1/8 = 1/8 to Ben
+          Ada holds 1/8 - 1/8 = 0
+      Ada's share now: 0
+
+    """
+  with_tool(() => {
+    expect run_command("- --owner Ada", sold_out) == CommandResult { stdout }
+  })
+}
+
+test "a refusal names every line that changed the giver's share" with scenarios {
+  input = sold_out + "1980-01-01 in Home: Ada conveys 1/2 of share to Ben"
+  stderr = """
+    -:5: refused: Ada holds no share of Home on 1980-01-01
+      Ada's share was changed by lines 2, 3 and 4.
+
+    """
+  with_tool(() => {
+    expect run_command("-", input) == CommandResult { exit_code: 3, stderr }
+  })
+}
+
 const rounded_up = home + """
   well One: 160 acres; all of Home at 1/12
   2026-11-30 statement from One: Elias 0.08333334

@@ -1,6 +1,8 @@
 #!/usr/bin/env python3
 """Runs ledgers far larger than a family's through the built program, $PROGRAM, and compares every
-interest and verdict with Python's own fractions."""
+interest and verdict with Python's own fractions. It also redoes the printed working, as a payer
+would."""
+import functools
 import math
 import os
 import random
@@ -59,6 +61,55 @@ def follow(transfers):
     return shares, lines
 
 
+@functools.cache
+def number(text):
+    """Reads 3/4 or 78 3/4, which has to be in lowest terms."""
+    terms = text.split()
+    assert all(str(Fraction(term)) == term for term in terms), text
+    return sum(map(Fraction, terms))
+
+
+def redo_chain(chain):
+    """Checks that each sum in a chain of title is true, and follows from the lines above it."""
+    heading, *steps = re.split(r"^  \d.*, line \d+: ", chain, flags=re.M)
+    shares = {re.search(r"First owner: (\w+)", heading)[1]: Fraction(1)}
+    for step in steps:
+        giver, gains = step.split()[0], {}
+        grants = re.findall(r"^    (\S+) of (?:the whole|their (\S+))(?: ÷ (\d+))?(?: = (\S+))?.* to (.*)", step, re.M)
+        for part, held, count, each, names in grants:
+            assert not held or number(held) == shares[giver], step
+            part = Fraction(1) if part == "all" else number(part)
+            amount = number(each) if each else part
+            receivers = re.split(", | and ", names)
+            assert len(receivers) == int(count or 1), step
+            assert amount * len(receivers) == part * number(held or "1"), step
+            for name in receivers:
+                gains[name] = gains.get(name, 0) + amount
+
+        sums = re.findall(r"^      (\w+) holds (?:(\S+)(?: - (\S+))?(?: \+ (\S+))? = )?(\S+)$", step, re.M)
+        assert {name for name, *_ in sums} == {giver, *gains}, step
+        for name, before, lost, gained, after in sums:
+            assert number(before) == shares.get(name, 0), step
+            assert number(lost) == (sum(gains.values()) if name == giver else 0), step
+            assert number(gained if before else after) == gains.get(name, 0), step
+            assert not before or number(before) - number(lost) + number(gained) == number(after), step
+            shares[name] = number(after)
+
+    listed = {name: number(share) for name, share in re.findall(r"^    (\w+)  +(\S+)$", chain, re.M)}
+    assert listed == {name: share for name, share in shares.items() if share} and sum(listed.values()) == 1
+
+
+def redo_interests(report):
+    """Checks each product under an interest, and that they add up to it."""
+    interests = re.findall(r": (\S+) = .*\n((?:.* royalty = .*\n)+)", report)
+    for total, working in interests:
+        products = re.findall(r"(\S+) of \w+ × (.*) of (.*) acres × (\S+) royalty = (\S+)", working)
+        for share, acres, well_acres, royalty, earned in products:
+            assert number(share) * number(acres) / number(well_acres) * number(royalty) == number(earned), working
+        assert sum(number(product[-1]) for product in products) == number(total), working
+    return len(interests)
+
+
 def check(rng, transfers):
     shares, lines = follow(transfers)
     interests, verdicts = [], []
@@ -79,6 +130,11 @@ def check(rng, transfers):
     assert ran.returncode == int("FLAGGED" in verdicts), ran.stderr
     assert re.findall(r"^  (P\d+): (\S+) =", ran.stdout, re.M) == interests
     assert re.findall(r"^    (OK|FLAGGED):", ran.stdout, re.M) == verdicts
+
+    sections = ran.stdout.split("\n\n")
+    for chain in sections[:3]:
+        redo_chain(chain)
+    assert redo_interests("\n".join(sections[3:])) == len(interests) + len(verdicts)
 
 
 rng = random.Random(1)
