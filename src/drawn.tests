@@ -4,18 +4,25 @@ import time
 import ./model { Deed, Grant, Lease, Ledger, Number, Person, Shares, Statement, Tract, Well }
 import ./plain { Plainly }
 
-pub data Family { tracts: [DrawnTract; 3], wells: Wells, days: [Day; 6] }
+pub data Family { tracts: [DrawnTract; 3], wells: Few<DrawnWell>, days: [Day; 6] }
 
 data DrawnTract { acres: Acres, is_adas: Bool }
 
 // A well has `spare` acres of other people's land.
-data DrawnWell { leases: Leases, spare: u16 }
+data DrawnWell { leases: Few<DrawnLease>, spare: u16 }
 data DrawnLease { tract: TractNumber, part: Part, royalty: Part }
 
 // `gap` is the number of days since the one before.
-data Day { gap: Gap, deeds: Deeds, statement: DrawnStatement }
-data DrawnDeed { tracts: TractNumbers, giver_choice: u8, grants: Grants, is_will: Bool }
-data DrawnGrant { part: Part, is_of_whole: Bool, receivers: Receivers }
+data Day { gap: Gap, deeds: Few<DrawnDeed?>, statement: DrawnStatement }
+
+data DrawnDeed {
+  tracts: Few<TractNumber>,
+  giver_choice: u8,
+  grants: Few<DrawnGrant>,
+  is_will: Bool,
+}
+
+data DrawnGrant { part: Part, is_of_whole: Bool, receivers: Few<Person> }
 
 // A statement shows the truncated interest, or the digits up to two units above or one below it.
 data DrawnStatement { well_choice: u8, person_choice: u8, offset: Offset }
@@ -28,15 +35,15 @@ type FourPlaces = u64 where 0 < it <= 10_000
 type Gap = Int where 1 <= it <= 20_000
 type Offset = Int where -1 <= it <= 2
 type TractNumber = Size where it < 3
-type TractNumbers = List<TractNumber> where 1 <= it.size <= 3
-type Wells = List<DrawnWell> where 1 <= it.size <= 3
-type Leases = List<DrawnLease> where 1 <= it.size <= 3
-type Deeds = List<DrawnDeed> where it.size <= 3
-type Grants = List<DrawnGrant> where 1 <= it.size <= 3
-type Receivers = List<Person> where 1 <= it.size <= 3
+type OneToThree = Size where 1 <= it <= 3
 
-// Most long ledgers would have a deed that's refused. With `is_mended`, each deed leaves out the
-// tracts that would refuse it.
+// A generated List that's nested this deep seldom has more than two items.
+data Few<T> { items: [T; 3], count: OneToThree }
+
+fn Few.list(self) -> [T] { @items[..@count] }
+
+// Most long ledgers would have a deed that's refused. With `is_mended`, each deed is scaled down to
+// fit its first tract, and leaves out any other that would refuse it.
 pub fn Family.ledger(self, is_mended: Bool) -> Ledger {
   var tracts = List<Tract>(), wells = List<Well>()
   for at, tract in @tracts {
@@ -44,12 +51,13 @@ pub fn Family.ledger(self, is_mended: Bool) -> Ledger {
     tracts.push(Tract { name: "T{at}", acres: tract.acres.number(), first_owner })
   }
 
-  for at, well in @wells { wells.push(well.made("W{at}", tracts)) }
+  for at, well in @wells.list() { wells.push(well.made("W{at}", tracts)) }
 
   var ledger = Ledger { tracts, wells }, shares = tracts.map(tract => tract.first_shares())
   for at, day in @days {
     var deeds = List<Deed>()
-    for drawn in day.deeds {
+    for choice in day.deeds.list() {
+      drawn = choice else continue
       if drawn.made(@date_of(at), edit shares, is_mended) is some(deed) { deeds.push(deed) }
     }
 
@@ -70,7 +78,7 @@ fn Family.date_of(self, day: Size) -> time.Date {
 
 fn DrawnWell.made(self, name: Str, tracts: [Tract]) -> Well {
   var leases = List<Lease>()
-  for lease in @leases {
+  for lease in @leases.list() {
     if leases.any(earlier => earlier.tract == lease.tract) { continue }
     value = tracts[lease.tract].acres.value.times(lease.part.number().value)
     acres = Number { value, spelling: if lease.part is :all { "all" } else { "{value} acres" } }
@@ -82,16 +90,21 @@ fn DrawnWell.made(self, name: Str, tracts: [Tract]) -> Well {
 }
 
 fn DrawnDeed.made(self, date: time.Date, edit shares: List<Shares>, is_mended: Bool) -> Deed? {
-  holders = Person.all.filter(person => not shares[@tracts[0]][Int(person)].is_zero())
+  holders = Person.all.filter(person => not shares[@tracts.items[0]][Int(person)].is_zero())
   giver = holders[Int(@giver_choice) % holders.size]
-  grants = @grants.map(grant => Grant {
+  grants = @grants.list().map(grant => Grant {
     part: grant.part.number(),
     is_of_whole: grant.is_of_whole,
-    receivers: Set.of(grant.receivers).keys(),
+    receivers: Set.of(grant.receivers.list()).keys(),
   })
 
   var deed = Deed { date, tracts: [], giver, grants, is_will: @is_will }
-  for tract in Set.of(@tracts) {
+  if is_mended and deed.applied_to(shares[@tracts.items[0]]) is none {
+    deed.grants =
+      grants.map(grant => scaled(grant, shares[@tracts.items[0]][Int(giver)], grants.size))
+  }
+
+  for tract in Set.of(@tracts.list()) {
     if deed.applied_to(shares[tract]) is some(after) {
       shares[tract] = after
     } else if is_mended {
@@ -102,6 +115,13 @@ fn DrawnDeed.made(self, date: time.Date, edit shares: List<Shares>, is_mended: B
   }
 
   if deed.tracts.is_empty() { none } else { deed }
+}
+
+// Makes a grant small enough that `count` of them come to at most `held`.
+fn scaled(grant: Grant, held: Plainly, count: Size) -> Grant {
+  limit = if grant.is_of_whole { held } else { plain.of(1) }
+  value = grant.part.value.times(limit).over(plain.of(u64(count))).reduced()
+  Grant { ..grant, part: Number { value, spelling: "{value}" } }
 }
 
 // It's for someone who gets a share, though that may be later or in another well.
