@@ -41,6 +41,8 @@ pub fn on_date(well: Well, titles: [Title], owner: Owner, date: time.Date) -> In
 
 fn Interest.new(well: Well, take holdings: List<Holding>) -> Interest {
   claim result.total.value().equals(total_due(well, old holdings))
+  claim result.holdings == old holdings and result.parts.size == result.holdings.size
+  claim every at, holding in result.holdings { result.parts[at].value().equals(due(well, holding)) }
 
   var parts = List<Fraction>(), total = Fraction.whole(0)
   for at, holding in holdings {

@@ -19,8 +19,16 @@ pub data Gift { receiver: Owner, amount: Fraction }
 
 pub data Shortfall { held: Fraction, conveyed: Fraction, missing: Fraction }
 
+pub spec fn Shortfall.is_between(self, held: Ratio, asked: Ratio) -> Bool {
+  @held.value().equals(held)
+    and @conveyed.value().equals(asked)
+    and @missing.value().plus(held).equals(asked)
+}
+
 pub fn Ownership.new(first_owner: Owner) -> Ownership {
-  claim share(result.shares, first_owner).equals(ratio.whole(1))
+  claim every owner: Owner {
+    share(result.shares, owner).equals(ratio.whole(Int(owner == first_owner)))
+  }
 
   var shares = Shares()
   credit(edit shares, first_owner, Fraction.whole(1))
@@ -41,7 +49,8 @@ pub fn Ownership.transfer(edit self, giver: Owner, gifts: [Gift]) -> Fraction fa
   // It's refused exactly when the giver holds too little, and then nothing changes.
   claim fails == held.is_below(asked)
   claim if fails { identical(@shares, old @shares) }
-  claim if fails Shortfall(refusal) { refusal.missing.value().plus(held).equals(asked) }
+  claim if fails Shortfall(refusal) { refusal.is_between(held, asked) }
+  claim if succeeds { result.value().equals(asked) }
 
   // Everyone gains just what they're given, and only the giver loses anything.
   claim if succeeds {
