@@ -21,13 +21,9 @@ pub data Tract { name: Text, acres: Positive, first_owner: Owner, transfers: Lis
 pub type Positive = Fraction where not it.is_zero()
 
 // One deed or will. `source` is the family's note of which document that is.
-pub data Transfer {
-  line_number: Int,
-  date: time.Date,
-  giver: Owner,
-  grants: List<Grant>,
-  source: Text?,
-}
+pub data Transfer { line_number: Int, date: time.Date, giver: Owner, grants: Grants, source: Text? }
+
+pub type Grants = List<Grant> where it.size > 0
 
 // A portion of the whole tract or of the giver's share, which the receivers split equally.
 pub data Grant { portion: Positive, basis: Basis, receivers: Receivers }

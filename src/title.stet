@@ -1,9 +1,12 @@
 // Follows a tract's transfers from its first owner, and keeps the working of each one.
+part proofs/title
+
 import time
 import ./fraction { Fraction }
 import ./ledger { Grant, Tract, Transfer }
 import ./ownership { Gift, Owner, Ownership, Shortfall }
-import ./ratio
+import ./ratio { Ratio }
+import ./rules
 
 pub type Title {
   pub readonly tract: read Tract,
@@ -29,6 +32,13 @@ type Entry { step: Size, change: Size }
 // `giver_lines` are the earlier transfers that the giver had a part in.
 pub data Refusal { tract_name: Text, transfer: Transfer, reason: Reason, giver_lines: List<Int> }
 pub type Reason = too_much(Shortfall) | share_of_nothing
+
+pub spec fn Reason.explains(self, transfer: Transfer, held: Ratio) -> Bool {
+  match self {
+    :too_much(shortfall) => shortfall.is_between(held, rules.conveyed(transfer.grants, held))
+    :share_of_nothing => held.top == 0
+  }
+}
 
 // Stops at the first transfer that's refused, since every later one may depend on it.
 pub fn follow(tract: Tract) -> Title fails Refusal {
@@ -80,32 +90,94 @@ pub fn Title.steps_behind(self, owner: Owner) -> List<Step> {
 
 fn Title.change_at(self, entry: Entry) -> read Change { @steps[entry.step].changes[entry.change] }
 
-fn apply(transfer: Transfer, edit shares: Ownership) -> Step fails Reason {
-  // Every grant is measured before any is made, so that three thirds of a share are all of it.
-  held = shares.share_of(transfer.giver)
-  amounts = transfer.grants.map(grant => amount_each(grant, held))
-  if amounts.all(amount => amount.is_zero()) { fail :share_of_nothing }
+fn apply(transfer: Transfer, edit owners: Ownership) -> Step fails Reason {
+  spec had = ownership.share(old owners.shares, transfer.giver)
+  claim fails == rules.is_refused(transfer, had)
+  claim if fails { identical(owners.shares, old owners.shares) }
+  claim if fails Reason(reason) { reason.explains(transfer, had) }
 
-  var gifts = List<Gift>()
-  for at, grant in transfer.grants {
-    for receiver in grant.receivers { gifts.push(Gift { receiver, amount: amounts[at] }) }
+  // The transfer moves just what it says, measured against the giver's share before it.
+  claim if succeeds {
+    every owner: Owner {
+      before = ownership.share(old owners.shares, owner)
+      ownership.share(owners.shares, owner).equals(rules.moved(transfer, had, owner, before))
+    }
   }
 
-  var changes = changes_before(shares, transfer.giver, gifts)
-  conveyed = shares.transfer(transfer.giver, gifts) catch shortfall { fail :too_much(shortfall) }
-  for edit change in changes { change.after = shares.share_of(change.owner) }
+  // Every grant is measured before any is made, so that three thirds of a share are all of it.
+  held = owners.share_of(transfer.giver)
+  amounts = transfer.grants.map(grant => amount_each(grant, held))
+  prove every at, grant in transfer.grants {
+    amounts[at].value().equals(rules.each_gets(grant, had))
+  }
+
+  prove every at, grant in transfer.grants {
+    amounts[at].is_zero() == (rules.granted(grant, had).top == 0)
+  }
+
+  prove amounts[0].is_zero() == (rules.granted(transfer.grants[0], had).top == 0)
+  if amounts.all(amount => amount.is_zero()) { fail :share_of_nothing }
+  proof if amounts.find_where(amount => not amount.is_zero()) is some(at) {
+    conveys_something(transfer.grants, had, at)
+  }
+
+  gifts = gifts_of(transfer.grants, amounts, proof_only(had))
+  spec asked = rules.conveyed(transfer.grants, had)
+  proof ratio.same_order(had, ownership.given(gifts), asked)
+  var changes = changes_before(owners, transfer.giver, gifts)
+  conveyed = owners.transfer(transfer.giver, gifts) catch shortfall { fail :too_much(shortfall) }
+  prove every owner: Owner {
+    before = ownership.share(old owners.shares, owner)
+    ownership.share(owners.shares, owner).equals(rules.moved(transfer, had, owner, before))
+  } by {
+    balance(
+      ownership.share(old owners.shares, owner),
+      ownership.given_to(owner, gifts),
+      if owner == transfer.giver { ownership.given(gifts) } else { ratio.whole(0) },
+      ownership.share(owners.shares, owner),
+      rules.received(owner, transfer.grants, had),
+      if owner == transfer.giver { asked } else { ratio.whole(0) },
+    )
+  }
+
+  for edit change in changes { change.after = owners.share_of(change.owner) }
   Step { transfer, amounts, conveyed, changes }
 }
 
 // Returns the part of the whole tract that each of a grant's receivers gets.
 fn amount_each(grant: Grant, held: Fraction) -> Fraction {
-  spec measure = if grant.basis is :share { held.value() } else { ratio.whole(1) }
-  spec due = grant.portion.value().times(measure)
-  spec count = ratio.whole(grant.receivers.size)
-  claim result.value().equals(due.over(count))
+  claim result.value().equals(rules.each_gets(grant, held.value()))
 
   granted = if grant.basis is :share { grant.portion.mul(held) } else { grant.portion }
   granted.div(Fraction.whole(u64(grant.receivers.size)))
+}
+
+fn gifts_of(grants: [Grant], amounts: [Fraction], held: ProofOnly<Ratio>) -> List<Gift> {
+  proved require amounts.size == grants.size
+    and every at, grant in grants { amounts[at].value().equals(rules.each_gets(grant, held)) }
+  claim stand_for(result, grants, held)
+
+  var gifts = List<Gift>()
+  for at, grant in grants {
+    invariant stand_for(gifts, grants[..at], held)
+
+    spec earlier = gifts
+    add_gifts(edit gifts, grant.receivers, amounts[at])
+    proof one_more_grant(earlier, gifts, grants[..at + 1], amounts[at].value(), held)
+  }
+
+  gifts
+}
+
+fn add_gifts(edit gifts: List<Gift>, receivers: [Owner], amount: Fraction) {
+  claim has_added(old gifts, gifts, receivers, amount.value())
+
+  for at, receiver in receivers {
+    invariant has_added(old gifts, gifts, receivers[..at], amount.value())
+
+    proof one_more_receiver(old gifts, gifts, receivers[..at], Gift { receiver, amount })
+    gifts.push(Gift { receiver, amount })
+  }
 }
 
 // Lists the parties to a transfer, with all but their shares after it.

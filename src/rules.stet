@@ -1,0 +1,36 @@
+// What a ledger means, in schoolbook fractions. Claims say that the program's answers equal these.
+// None of this is ever run, and it must share no code with what it judges.
+import ./ledger { Grant, Transfer }
+import ./ownership { Owner }
+import ./ratio { Ratio }
+
+// What each receiver gets of a grant, if the giver holds `held`. All amounts are parts of the whole
+// tract.
+pub spec fn each_gets(grant: Grant, held: Ratio) -> Ratio {
+  granted(grant, held).over(ratio.whole(grant.receivers.size))
+}
+
+pub spec fn granted(grant: Grant, held: Ratio) -> Ratio {
+  grant.portion.value().times(if grant.basis is :share { held } else { ratio.whole(1) })
+}
+
+pub spec fn conveyed(grants: [Grant], held: Ratio) -> Ratio {
+  last = grants.last() else return ratio.whole(0)
+  conveyed(grants[..grants.size - 1], held).plus(granted(last, held))
+}
+
+pub spec fn received(owner: Owner, grants: [Grant], held: Ratio) -> Ratio {
+  last = grants.last() else return ratio.whole(0)
+  gain = each_gets(last, held).times(ratio.whole(last.receivers.count_of(owner)))
+  received(owner, grants[..grants.size - 1], held).plus(gain)
+}
+
+// An owner's share after a transfer, if they `had` so much before it, and its giver `held` so much.
+pub spec fn moved(transfer: Transfer, held: Ratio, owner: Owner, had: Ratio) -> Ratio {
+  lost = if owner == transfer.giver { conveyed(transfer.grants, held) } else { ratio.whole(0) }
+  had.plus(received(owner, transfer.grants, held)).minus(lost)
+}
+
+pub spec fn is_refused(transfer: Transfer, held: Ratio) -> Bool {
+  held.top == 0 or held.is_below(conveyed(transfer.grants, held))
+}
