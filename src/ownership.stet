@@ -50,15 +50,8 @@ pub fn Ownership.transfer(edit self, giver: Owner, gifts: [Gift]) -> Fraction fa
   claim fails == held.is_below(asked)
   claim if fails { identical(@shares, old @shares) }
   claim if fails Shortfall(refusal) { refusal.is_between(held, asked) }
-  claim if succeeds { result.value().equals(asked) }
-
-  // Everyone gains just what they're given, and only the giver loses anything.
   claim if succeeds {
-    every owner: Owner {
-      with_gifts = share(old @shares, owner).plus(given_to(owner, gifts))
-      lost = if owner == giver { asked } else { ratio.whole(0) }
-      share(@shares, owner).plus(lost).equals(with_gifts)
-    }
+    result.value().equals(asked) and is_given(giver, gifts, old @shares, @shares)
   }
 
   conveyed = sum_of(gifts)
@@ -80,6 +73,14 @@ pub fn Ownership.transfer(edit self, giver: Owner, gifts: [Gift]) -> Fraction fa
   }
 
   conveyed
+}
+
+// Everyone has gained just what they were given, and only the giver has lost anything.
+pub spec fn is_given(giver: Owner, gifts: [Gift], start: Shares, end: Shares) -> Bool {
+  every owner: Owner {
+    lost = if owner == giver { given(gifts) } else { ratio.whole(0) }
+    share(end, owner).plus(lost).equals(share(start, owner).plus(given_to(owner, gifts)))
+  }
 }
 
 fn sum_of(gifts: [Gift]) -> Fraction {

@@ -4,7 +4,7 @@ part proofs/title
 import time
 import ./fraction { Fraction }
 import ./ledger { Grant, Tract, Transfer }
-import ./ownership { Gift, Owner, Ownership, Shortfall }
+import ./ownership { Gift, Owner, Ownership, Shares, Shortfall, given, given_to, share }
 import ./ratio { Ratio }
 import ./rules
 
@@ -17,14 +17,39 @@ pub type Title {
 
 // What a transfer did. `amounts` has what each receiver got of each grant, as a part of the whole
 // tract. The first change is the giver's, and nobody has two.
-pub data Step {
-  transfer: read Transfer,
-  amounts: List<Fraction>,
+pub type Step {
+  pub readonly transfer: read Transfer,
+  pub readonly amounts: List<Fraction>,
+  pub readonly conveyed: Fraction,
+  pub readonly changes: List<Change>,
+}
+  // The working is what the transfer says, measured against the share that it shows for the giver.
+  claim @changes.size > 0 and @changes[0].owner == @transfer.giver
+  claim is_working_of(@transfer, @changes[0].before.value(), @amounts, @conveyed, @changes)
+
+spec fn is_working_of(
+  transfer: Transfer,
+  held: Ratio,
+  amounts: [Fraction],
   conveyed: Fraction,
-  changes: List<Change>,
+  changes: [Change],
+) -> Bool {
+  are_measured(amounts, transfer.grants, held)
+    and conveyed.value().equals(rules.conveyed(transfer.grants, held))
+    and every change in changes { change.follows(transfer, held) }
+}
+
+spec fn are_measured(amounts: [Fraction], grants: [Grant], held: Ratio) -> Bool {
+  amounts.size == grants.size
+    and every at, grant in grants { amounts[at].value().equals(rules.each_gets(grant, held)) }
 }
 
 pub data Change { owner: Owner, before: Fraction, received: Fraction, after: Fraction }
+
+spec fn Change.follows(self, transfer: Transfer, held: Ratio) -> Bool {
+  @received.value().equals(rules.received(@owner, transfer.grants, held))
+    and @after.value().equals(rules.moved(transfer, held, @owner, @before.value()))
+}
 
 // Where to find one change to an owner's share.
 type Entry { step: Size, change: Size }
@@ -91,57 +116,57 @@ pub fn Title.steps_behind(self, owner: Owner) -> List<Step> {
 fn Title.change_at(self, entry: Entry) -> read Change { @steps[entry.step].changes[entry.change] }
 
 fn apply(transfer: Transfer, edit owners: Ownership) -> Step fails Reason {
-  spec had = ownership.share(old owners.shares, transfer.giver)
+  spec start = old owners.shares
+  spec had = share(start, transfer.giver)
   claim fails == rules.is_refused(transfer, had)
-  claim if fails { identical(owners.shares, old owners.shares) }
-  claim if fails Reason(reason) { reason.explains(transfer, had) }
+  claim if fails Reason(reason) {
+    reason.explains(transfer, had) and identical(owners.shares, start)
+  }
 
-  // The transfer moves just what it says, measured against the giver's share before it.
+  claim if succeeds { is_moved(transfer, start, owners.shares) }
   claim if succeeds {
-    every owner: Owner {
-      before = ownership.share(old owners.shares, owner)
-      ownership.share(owners.shares, owner).equals(rules.moved(transfer, had, owner, before))
-    }
+    result.transfer == transfer and shows(result.changes, start, owners.shares)
   }
 
   // Every grant is measured before any is made, so that three thirds of a share are all of it.
   held = owners.share_of(transfer.giver)
   amounts = transfer.grants.map(grant => amount_each(grant, held))
-  prove every at, grant in transfer.grants {
-    amounts[at].value().equals(rules.each_gets(grant, had))
-  }
-
-  prove every at, grant in transfer.grants {
-    amounts[at].is_zero() == (rules.granted(grant, had).top == 0)
-  }
-
-  prove amounts[0].is_zero() == (rules.granted(transfer.grants[0], had).top == 0)
+  prove are_measured(amounts, transfer.grants, had)
+  proof zero_amounts(amounts, transfer.grants, had)
   if amounts.all(amount => amount.is_zero()) { fail :share_of_nothing }
-  proof if amounts.find_where(amount => not amount.is_zero()) is some(at) {
-    conveys_something(transfer.grants, had, at)
-  }
 
   gifts = gifts_of(transfer.grants, amounts, proof_only(had))
-  spec asked = rules.conveyed(transfer.grants, had)
-  proof ratio.same_order(had, ownership.given(gifts), asked)
+  proof ratio.same_order(had, given(gifts), rules.conveyed(transfer.grants, had))
   var changes = changes_before(owners, transfer.giver, gifts)
   conveyed = owners.transfer(transfer.giver, gifts) catch shortfall { fail :too_much(shortfall) }
-  prove every owner: Owner {
-    before = ownership.share(old owners.shares, owner)
-    ownership.share(owners.shares, owner).equals(rules.moved(transfer, had, owner, before))
-  } by {
-    balance(
-      ownership.share(old owners.shares, owner),
-      ownership.given_to(owner, gifts),
-      if owner == transfer.giver { ownership.given(gifts) } else { ratio.whole(0) },
-      ownership.share(owners.shares, owner),
-      rules.received(owner, transfer.grants, had),
-      if owner == transfer.giver { asked } else { ratio.whole(0) },
-    )
+  spec listed = changes
+  fill_in_after(edit changes, owners)
+  proof {
+    gifts_move_shares(transfer, gifts, start, owners.shares)
+    changes_show_it(transfer, gifts, start, owners.shares, listed, changes)
+    ratio.equals_chain(conveyed.value(), given(gifts), rules.conveyed(transfer.grants, had))
   }
 
-  for edit change in changes { change.after = owners.share_of(change.owner) }
   Step { transfer, amounts, conveyed, changes }
+}
+
+// The transfer moved just what it says, measured against the giver's share before it.
+spec fn is_moved(transfer: Transfer, start: Shares, end: Shares) -> Bool {
+  held = share(start, transfer.giver)
+  every owner: Owner {
+    share(end, owner).equals(rules.moved(transfer, held, owner, share(start, owner)))
+  }
+}
+
+// The changes have the real shares, and leave out nobody whose share has changed.
+spec fn shows(changes: [Change], start: Shares, end: Shares) -> Bool {
+  every change in changes {
+    change.before.value() == share(start, change.owner)
+      and change.after.value() == share(end, change.owner)
+  }
+    and every owner: Owner {
+      changes.any(change => change.owner == owner) or share(end, owner).equals(share(start, owner))
+    }
 }
 
 // Returns the part of the whole tract that each of a grant's receivers gets.
@@ -153,8 +178,7 @@ fn amount_each(grant: Grant, held: Fraction) -> Fraction {
 }
 
 fn gifts_of(grants: [Grant], amounts: [Fraction], held: ProofOnly<Ratio>) -> List<Gift> {
-  proved require amounts.size == grants.size
-    and every at, grant in grants { amounts[at].value().equals(rules.each_gets(grant, held)) }
+  proved require are_measured(amounts, grants, held)
   claim stand_for(result, grants, held)
 
   var gifts = List<Gift>()
@@ -181,19 +205,32 @@ fn add_gifts(edit gifts: List<Gift>, receivers: [Owner], amount: Fraction) {
 }
 
 // Lists the parties to a transfer, with all but their shares after it.
-fn changes_before(shares: Ownership, giver: Owner, gifts: [Gift]) -> List<Change> {
+fn changes_before(owners: Ownership, giver: Owner, gifts: [Gift]) -> List<Change> {
+  claim lists_parties(result, owners.shares, giver, gifts)
+
   nothing = Fraction.whole(0)
   var received = Map<Owner, Fraction>()
   received[giver] = nothing
-  for gift in gifts {
+  for at, gift in gifts {
+    invariant received.size > 0 and received.keys()[0] == giver
+    invariant are_receipts(received, gifts[..at])
+
+    spec earlier = received
     edit sum = received.get_or_insert(gift.receiver, nothing)
     sum = sum.add(gift.amount)
+    proof one_more_receipt(earlier, received, gifts[..at], gift)
   }
 
   received.map((owner, sum) => Change {
     owner,
-    before: shares.share_of(owner),
+    before: owners.share_of(owner),
     received: sum,
     after: nothing,
   })
+}
+
+fn fill_in_after(edit changes: List<Change>, owners: Ownership) {
+  claim is_filled_in(old changes, changes, owners.shares)
+
+  for edit change in changes { change.after = owners.share_of(change.owner) }
 }

@@ -2,8 +2,8 @@ part of title
 
 // The gifts so far come to what these grants convey, in all and to each owner.
 spec fn stand_for(gifts: [Gift], grants: [Grant], held: Ratio) -> Bool {
-  ownership.given(gifts).equals(rules.conveyed(grants, held)) and every owner: Owner {
-    ownership.given_to(owner, gifts).equals(rules.received(owner, grants, held))
+  given(gifts).equals(rules.conveyed(grants, held)) and every owner: Owner {
+    given_to(owner, gifts).equals(rules.received(owner, grants, held))
   }
 }
 
@@ -59,9 +59,9 @@ proof fn never_negative(grants: [Grant], held: Ratio) {
 // `gifts` has `amount` more than `start` for each of the receivers.
 spec fn has_added(start: [Gift], gifts: [Gift], receivers: [Owner], amount: Ratio) -> Bool {
   in_all = amount.times(ratio.whole(receivers.size))
-  ownership.given(gifts).equals(ownership.given(start).plus(in_all)) and every owner: Owner {
+  given(gifts).equals(given(start).plus(in_all)) and every owner: Owner {
     gain = amount.times(ratio.whole(receivers.count_of(owner)))
-    ownership.given_to(owner, gifts).equals(ownership.given_to(owner, start).plus(gain))
+    given_to(owner, gifts).equals(given_to(owner, start).plus(gain))
   }
 }
 
@@ -73,13 +73,8 @@ proof fn one_more_receiver(start: [Gift], gifts: [Gift], done: [Owner], gift: Gi
 
   claim has_added(start, gifts + [gift], done + [owner], amount)
 
-  one_more_share(ownership.given(start), amount, done.size, ownership.given(gifts))
-  one_more_share(
-    ownership.given_to(owner, start),
-    amount,
-    done.count_of(owner),
-    ownership.given_to(owner, gifts),
-  )
+  one_more_share(given(start), amount, done.size, given(gifts))
+  one_more_share(given_to(owner, start), amount, done.count_of(owner), given_to(owner, gifts))
 }
 
 proof fn one_more_grant(start: [Gift], gifts: [Gift], grants: [Grant], amount: Ratio, held: Ratio) {
@@ -95,25 +90,133 @@ proof fn one_more_grant(start: [Gift], gifts: [Gift], grants: [Grant], amount: R
   claim stand_for(gifts, grants, held)
 
   was = rules.conveyed(earlier, held)
-  shares_agree(
-    ownership.given(start),
-    amount,
-    grant.receivers.size,
-    ownership.given(gifts),
-    was,
-    due,
-  )
-  split_adds_up(ownership.given(gifts), was, rules.granted(grant, held), grant.receivers.size)
+  shares_agree(given(start), amount, grant.receivers.size, given(gifts), was, due)
+  split_adds_up(given(gifts), was, rules.granted(grant, held), grant.receivers.size)
   prove every owner: Owner {
-    ownership.given_to(owner, gifts).equals(rules.received(owner, grants, held))
+    given_to(owner, gifts).equals(rules.received(owner, grants, held))
   } by {
     shares_agree(
-      ownership.given_to(owner, start),
+      given_to(owner, start),
       amount,
       grant.receivers.count_of(owner),
-      ownership.given_to(owner, gifts),
+      given_to(owner, gifts),
       rules.received(owner, earlier, held),
       due,
     )
+  }
+}
+
+// All of the amounts are 0 only if the giver holds nothing. Otherwise something is conveyed.
+proof fn zero_amounts(amounts: [Fraction], grants: [Grant], held: Ratio) {
+  require grants.size > 0, held.top >= 0, are_measured(amounts, grants, held)
+  claim if amounts.all(amount => amount.is_zero()) {
+    held.top == 0
+  } else {
+    rules.conveyed(grants, held).top > 0
+  }
+
+  prove amounts[0].is_zero() == (rules.granted(grants[0], held).top == 0)
+
+  if amounts.find_where(amount => not amount.is_zero()) is some(at) {
+    conveys_something(grants, held, at)
+  }
+}
+
+spec fn are_receipts(received: Shares, gifts: [Gift]) -> Bool {
+  every owner: Owner { share(received, owner).equals(given_to(owner, gifts)) }
+}
+
+proof fn one_more_receipt(earlier: Shares, received: Shares, done: [Gift], gift: Gift) {
+  owner = gift.receiver
+  amount = gift.amount.value()
+  had = share(earlier, owner)
+
+  require are_receipts(earlier, done), share(received, owner).equals(had.plus(amount))
+  require every other: Owner { other == owner or received.get(other) == earlier.get(other) }
+
+  claim are_receipts(received, done + [gift])
+
+  ratio.add_to_both(had, given_to(owner, done), amount)
+  ratio.equals_chain(share(received, owner), had.plus(amount), given_to(owner, done).plus(amount))
+}
+
+// The giver is first, and everyone who's given anything is there.
+spec fn lists_parties(changes: [Change], start: Shares, giver: Owner, gifts: [Gift]) -> Bool {
+  changes.size > 0
+    and changes[0].owner == giver
+    and every change in changes {
+      change.before.value() == share(start, change.owner)
+        and change.received.value().equals(given_to(change.owner, gifts))
+    }
+    and every owner: Owner {
+      changes.any(change => change.owner == owner) or given_to(owner, gifts).top == 0
+    }
+}
+
+spec fn is_filled_in(listed: [Change], changes: [Change], end: Shares) -> Bool {
+  changes.size == listed.size and every at, change in changes {
+    change == Change { ..listed[at], after: change.after }
+      and change.after.value() == share(end, change.owner)
+  }
+}
+
+proof fn gifts_move_shares(transfer: Transfer, gifts: [Gift], start: Shares, end: Shares) {
+  held = share(start, transfer.giver)
+
+  require stand_for(gifts, transfer.grants, held),
+    ownership.is_given(transfer.giver, gifts, start, end)
+
+  claim is_moved(transfer, start, end)
+
+  prove every owner: Owner {
+    share(end, owner).equals(rules.moved(transfer, held, owner, share(start, owner)))
+  } by {
+    balance(
+      share(start, owner),
+      given_to(owner, gifts),
+      if owner == transfer.giver { given(gifts) } else { ratio.whole(0) },
+      share(end, owner),
+      rules.received(owner, transfer.grants, held),
+      if owner == transfer.giver { rules.conveyed(transfer.grants, held) } else { ratio.whole(0) },
+    )
+  }
+}
+
+proof fn nothing_gained(had: Ratio, gain: Ratio, end: Ratio) {
+  require end.plus(ratio.whole(0)).equals(had.plus(gain)), gain.top == 0
+  claim end.equals(had)
+}
+
+proof fn changes_show_it(
+  transfer: Transfer,
+  gifts: [Gift],
+  start: Shares,
+  end: Shares,
+  listed: [Change],
+  changes: [Change],
+) {
+  held = share(start, transfer.giver)
+
+  require stand_for(gifts, transfer.grants, held),
+    ownership.is_given(transfer.giver, gifts, start, end)
+  require is_moved(transfer, start, end)
+  require lists_parties(listed, start, transfer.giver, gifts), is_filled_in(listed, changes, end)
+
+  claim shows(changes, start, end)
+  claim every change in changes { change.follows(transfer, held) } by {
+    ratio.equals_chain(
+      change.received.value(),
+      given_to(change.owner, gifts),
+      rules.received(change.owner, transfer.grants, held),
+    )
+  }
+
+  prove every owner: Owner {
+    if not changes.any(change => change.owner == owner) {
+      share(end, owner).equals(share(start, owner))
+    }
+  } by {
+    prove not listed.any(change => change.owner == owner)
+    nothing_gained(share(start, owner), given_to(owner, gifts), share(end, owner))
   }
 }
