@@ -55,3 +55,15 @@ pub proof fn same_factor(product: Ratio, first: Ratio, second: Ratio, same: Rati
   require product.equals(first.times(second)), second.equals(same)
   claim product.equals(first.times(same))
 }
+
+pub proof fn differences_agree(a: Ratio, b: Ratio, same_a: Ratio, same_b: Ratio) {
+  require a.equals(same_a), b.equals(same_b)
+  claim a.minus(b).equals(same_a.minus(same_b))
+}
+
+pub proof fn orders_agree(a: Ratio, b: Ratio, same_a: Ratio, same_b: Ratio) {
+  require a.equals(same_a), b.equals(same_b)
+  claim a.is_below(b) == same_a.is_below(same_b)
+
+  same_order(a, b, same_b)
+}

@@ -1,6 +1,6 @@
 // What a ledger means, in schoolbook fractions. Claims say that the program's answers equal these.
 // None of this is ever run, and it must share no code with what it judges.
-import ./ledger { Grant, Transfer }
+import ./ledger { Grant, Tract, Transfer }
 import ./ownership { Owner }
 import ./ratio { Ratio }
 
@@ -33,4 +33,33 @@ pub spec fn moved(transfer: Transfer, held: Ratio, owner: Owner, had: Ratio) -> 
 
 pub spec fn is_refused(transfer: Transfer, held: Ratio) -> Bool {
   held.top == 0 or held.is_below(conveyed(transfer.grants, held))
+}
+
+// An owner's share of a tract once these transfers are made, in this order.
+pub spec fn share_after(first_owner: Owner, transfers: [Transfer], owner: Owner) -> Ratio {
+  last = transfers.last() else return ratio.whole(Int(owner == first_owner))
+  earlier = transfers[..transfers.size - 1]
+  held = share_after(first_owner, earlier, last.giver)
+  moved(last, held, owner, share_after(first_owner, earlier, owner))
+}
+
+// An owner's share once the tract's first `count` transfers are made.
+pub spec fn share_at(tract: Tract, count: Int, owner: Owner) -> Ratio {
+  require 0 <= count <= tract.transfers.size
+
+  share_after(tract.first_owner, tract.transfers[..count], owner)
+}
+
+// What the giver holds just before one of the tract's transfers.
+pub spec fn held_at(tract: Tract, at: Int) -> Ratio {
+  require 0 <= at < tract.transfers.size
+
+  share_at(tract, at, tract.transfers[at].giver)
+}
+
+// None of the tract's first `count` transfers is refused.
+pub spec fn is_accepted(tract: Tract, count: Int) -> Bool {
+  require 0 <= count <= tract.transfers.size
+
+  every at in 0..count { not is_refused(tract.transfers[at], held_at(tract, at)) }
 }

@@ -1,5 +1,5 @@
 // Follows a tract's transfers from its first owner, and keeps the working of each one.
-part proofs/title
+part proofs/title, proofs/chain
 
 import time
 import ./fraction { Fraction }
@@ -11,8 +11,35 @@ import ./rules
 pub type Title {
   pub readonly tract: read Tract,
   pub readonly ownership: Ownership,
-  pub readonly steps: List<Step> = [],
-  histories: Map<Owner, List<Entry>> = Map(),
+  pub readonly steps: List<Step>,
+  histories: Histories,
+}
+  // The shares are what the tract's transfers leave, and each transfer has a step that shows it.
+  claim are_shares_at(@tract, @tract.transfers.size, @ownership.shares)
+  claim @steps.size == @tract.transfers.size and is_chain_of(@tract, @steps)
+
+spec fn are_shares_at(tract: Tract, count: Int, shares: Shares) -> Bool {
+  0 <= count <= tract.transfers.size and every owner: Owner {
+    share(shares, owner).equals(rules.share_at(tract, count, owner))
+  }
+}
+
+spec fn is_chain_of(tract: Tract, steps: [Step]) -> Bool {
+  every at, step in steps { is_step_at(tract, at, step) }
+}
+
+// The step has each party's shares on both sides of that transfer, and nobody else's has changed.
+spec fn is_step_at(tract: Tract, at: Int, step: Step) -> Bool {
+  0 <= at < tract.transfers.size
+    and step.transfer == tract.transfers[at]
+    and every change in step.changes {
+      change.before.value().equals(rules.share_at(tract, at, change.owner))
+        and change.after.value().equals(rules.share_at(tract, at + 1, change.owner))
+    }
+    and every owner: Owner {
+      step.changes.any(change => change.owner == owner)
+        or rules.share_at(tract, at + 1, owner).equals(rules.share_at(tract, at, owner))
+    }
 }
 
 // What a transfer did. `amounts` has what each receiver got of each grant, as a part of the whole
@@ -53,6 +80,7 @@ spec fn Change.follows(self, transfer: Transfer, held: Ratio) -> Bool {
 
 // Where to find one change to an owner's share.
 type Entry { step: Size, change: Size }
+type Histories = Map<Owner, List<Entry>>
 
 // `giver_lines` are the earlier transfers that the giver had a part in.
 pub data Refusal { tract_name: Text, transfer: Transfer, reason: Reason, giver_lines: List<Int> }
@@ -65,30 +93,63 @@ pub spec fn Reason.explains(self, transfer: Transfer, held: Ratio) -> Bool {
   }
 }
 
+// The refusal is of the first transfer that the rules refuse, and has its true numbers.
+spec fn Refusal.is_at(self, tract: Tract, at: Int) -> Bool {
+  0 <= at < tract.transfers.size
+    and @tract_name == tract.name
+    and @transfer == tract.transfers[at]
+    and rules.is_accepted(tract, at)
+    and not rules.is_accepted(tract, at + 1)
+    and @reason.explains(@transfer, rules.held_at(tract, at))
+}
+
 // Stops at the first transfer that's refused, since every later one may depend on it.
 pub fn follow(tract: Tract) -> Title fails Refusal {
-  var title = Title { tract, ownership: Ownership(tract.first_owner) }
-  for transfer in tract.transfers {
-    step = apply(transfer, edit title.ownership) catch reason {
-      giver_lines = title.lines_of(transfer.giver)
-      fail Refusal { tract_name: tract.name, transfer, reason, giver_lines }
-    }
-
-    for at, change in step.changes {
-      title.histories.get_or_insert(change.owner, [])
-        .push(Entry { step: title.steps.size, change: at })
-    }
-
-    title.steps.push(step)
+  claim succeeds == rules.is_accepted(tract, tract.transfers.size)
+  claim if succeeds { result.tract == tract }
+  claim if fails Refusal(refusal) {
+    any at in 0..tract.transfers.size { refusal.is_at(tract, at) }
   }
 
-  title
+  var owners = Ownership(tract.first_owner), steps = List<Step>(), histories = Histories()
+  for at, transfer in tract.transfers {
+    invariant steps.size == at and is_chain_of(tract, steps)
+    invariant are_shares_at(tract, at, owners.shares) and rules.is_accepted(tract, at)
+
+    spec start = owners.shares
+    proof same_refusal(transfer, share(start, transfer.giver), rules.held_at(tract, at))
+    step = apply(transfer, edit owners) catch reason {
+      giver_lines = lines_of(steps, histories, transfer.giver)
+      refusal = Refusal { tract_name: tract.name, transfer, reason, giver_lines }
+      proof same_reason(
+        refusal.reason,
+        transfer,
+        share(start, transfer.giver),
+        rules.held_at(tract, at),
+      )
+      prove refusal.is_at(tract, at)
+      fail refusal
+    }
+
+    proof one_more_step(tract, at, step, start, owners.shares)
+    record(edit histories, steps, step)
+    steps.push(step)
+  }
+
+  Title { tract, ownership: owners, steps, histories }
+}
+
+// Adds the changes of the step that comes after `steps`.
+fn record(edit histories: Histories, steps: [Step], step: Step) {
+  for at, change in step.changes {
+    histories.get_or_insert(change.owner, []).push(Entry { step: steps.size, change: at })
+  }
 }
 
 // Returns the line numbers of the transfers that the owner gave or received in.
-pub fn Title.lines_of(self, owner: Owner) -> List<Int> {
-  history = @histories.get(owner) else return []
-  history.map(entry => @steps[entry.step].transfer.line_number)
+fn lines_of(steps: [Step], histories: Histories, owner: Owner) -> List<Int> {
+  history = histories.get(owner) else return []
+  history.map(entry => steps[entry.step].transfer.line_number)
 }
 
 // Returns the owner's share at the end of that day.

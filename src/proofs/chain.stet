@@ -1,0 +1,156 @@
+part of title
+
+// The code's fractions are canceled and the rules' aren't, so these lemmas show that the rules give
+// equal answers for equal fractions.
+
+proof fn same_grant(grant: Grant, count: Int, held: Ratio, same: Ratio) {
+  require held.equals(same)
+  claim rules.granted(grant, held).equals(rules.granted(grant, same))
+  claim rules.each_gets(grant, held)
+    .times(ratio.whole(count))
+    .equals(rules.each_gets(grant, same).times(ratio.whole(count)))
+}
+
+proof fn same_conveyed(grants: [Grant], held: Ratio, same: Ratio) {
+  require held.equals(same)
+  claim rules.conveyed(grants, held).equals(rules.conveyed(grants, same))
+
+  if grants.last() is some(last) {
+    earlier = grants[..grants.size - 1]
+    same_conveyed(earlier, held, same)
+    same_grant(last, 1, held, same)
+    ratio.sums_agree(
+      rules.conveyed(earlier, held),
+      rules.granted(last, held),
+      rules.conveyed(earlier, same),
+      rules.granted(last, same),
+    )
+  }
+}
+
+proof fn same_received(owner: Owner, grants: [Grant], held: Ratio, same: Ratio) {
+  require held.equals(same)
+  claim rules.received(owner, grants, held).equals(rules.received(owner, grants, same))
+
+  if grants.last() is some(last) {
+    earlier = grants[..grants.size - 1]
+    count = last.receivers.count_of(owner)
+    same_received(owner, earlier, held, same)
+    same_grant(last, count, held, same)
+    ratio.sums_agree(
+      rules.received(owner, earlier, held),
+      rules.each_gets(last, held).times(ratio.whole(count)),
+      rules.received(owner, earlier, same),
+      rules.each_gets(last, same).times(ratio.whole(count)),
+    )
+  }
+}
+
+proof fn same_refusal(transfer: Transfer, held: Ratio, same: Ratio) {
+  require held.equals(same)
+  claim rules.is_refused(transfer, held) == rules.is_refused(transfer, same)
+
+  same_conveyed(transfer.grants, held, same)
+  ratio.orders_agree(
+    held,
+    rules.conveyed(transfer.grants, held),
+    same,
+    rules.conveyed(transfer.grants, same),
+  )
+}
+
+proof fn same_reason(reason: Reason, transfer: Transfer, held: Ratio, same: Ratio) {
+  require held.equals(same), reason.explains(transfer, held)
+  claim reason.explains(transfer, same)
+
+  asked = rules.conveyed(transfer.grants, held)
+  same_asked = rules.conveyed(transfer.grants, same)
+  same_conveyed(transfer.grants, held, same)
+  if reason is :too_much(shortfall) {
+    missing = shortfall.missing.value()
+    ratio.equals_chain(shortfall.held.value(), held, same)
+    ratio.equals_chain(shortfall.conveyed.value(), asked, same_asked)
+    ratio.sums_agree(missing, same, missing, held)
+    ratio.equals_chain(missing.plus(same), missing.plus(held), asked)
+    ratio.equals_chain(missing.plus(same), asked, same_asked)
+  }
+}
+
+proof fn same_move(
+  transfer: Transfer,
+  owner: Owner,
+  held: Ratio,
+  had: Ratio,
+  same_held: Ratio,
+  same_had: Ratio,
+) {
+  require held.equals(same_held), had.equals(same_had)
+  claim rules.moved(transfer, held, owner, had)
+    .equals(rules.moved(transfer, same_held, owner, same_had))
+
+  gain = rules.received(owner, transfer.grants, held)
+  same_gain = rules.received(owner, transfer.grants, same_held)
+  loss = if owner == transfer.giver {
+    rules.conveyed(transfer.grants, held)
+  } else {
+    ratio.whole(0)
+  }
+
+  same_loss = if owner == transfer.giver {
+    rules.conveyed(transfer.grants, same_held)
+  } else {
+    ratio.whole(0)
+  }
+
+  same_conveyed(transfer.grants, held, same_held)
+  same_received(owner, transfer.grants, held, same_held)
+  ratio.sums_agree(had, gain, same_had, same_gain)
+  ratio.differences_agree(had.plus(gain), loss, same_had.plus(same_gain), same_loss)
+}
+
+proof fn next_share(tract: Tract, at: Int, owner: Owner, start: Shares, end: Shares) {
+  require 0 <= at < tract.transfers.size
+
+  transfer = tract.transfers[at]
+
+  require are_shares_at(tract, at, start), is_moved(transfer, start, end)
+
+  claim share(end, owner).equals(rules.share_at(tract, at + 1, owner))
+
+  held = share(start, transfer.giver)
+  had = rules.share_at(tract, at, owner)
+  prove rules.share_at(tract, at + 1, owner)
+    == rules.moved(transfer, rules.held_at(tract, at), owner, had)
+  same_move(transfer, owner, held, share(start, owner), rules.held_at(tract, at), had)
+  ratio.equals_chain(
+    share(end, owner),
+    rules.moved(transfer, held, owner, share(start, owner)),
+    rules.share_at(tract, at + 1, owner),
+  )
+}
+
+proof fn one_more_step(tract: Tract, at: Int, step: Step, start: Shares, end: Shares) {
+  require 0 <= at < tract.transfers.size, step.transfer == tract.transfers[at]
+  require are_shares_at(tract, at, start), is_moved(tract.transfers[at], start, end)
+  require shows(step.changes, start, end)
+  claim are_shares_at(tract, at + 1, end) and is_step_at(tract, at, step)
+
+  prove every owner: Owner {
+    share(end, owner).equals(rules.share_at(tract, at + 1, owner))
+  } by {
+    next_share(tract, at, owner, start, end)
+  }
+
+  prove every owner: Owner {
+    if share(end, owner).equals(share(start, owner)) {
+      rules.share_at(tract, at + 1, owner).equals(rules.share_at(tract, at, owner))
+    }
+  } by {
+    ratio.equals_chain(rules.share_at(tract, at + 1, owner), share(end, owner), share(start, owner))
+    ratio.equals_chain(
+      rules.share_at(tract, at + 1, owner),
+      share(start, owner),
+      rules.share_at(tract, at, owner),
+    )
+  }
+}
