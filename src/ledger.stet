@@ -15,8 +15,18 @@ pub data Ledger {
 pub type TractId = index of Ledger.tracts
 pub type WellId = index of Ledger.wells
 
-// The transfers are in order of date, and those of one day are in the order they were written.
 pub data Tract { name: Text, acres: Positive, first_owner: Owner, transfers: List<Transfer> = [] }
+
+// The transfers are in order of date, and those of one day are in the order they were written.
+pub spec fn Tract.is_in_order(self) -> Bool {
+  every j, later in @transfers {
+    every i in 0..j {
+      earlier = @transfers[i]
+      later.date.is_after(earlier.date)
+        or (not earlier.date.is_after(later.date) and earlier.line_number < later.line_number)
+    }
+  }
+}
 
 pub type Positive = Fraction where not it.is_zero()
 

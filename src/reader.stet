@@ -18,8 +18,14 @@ type Reader {
 }
 
 pub fn read_ledger(input: [u8]) -> Ledger fails Mistake {
+  claim if succeeds {
+    every tract in result.tracts { tract.is_in_order() }
+  }
+
   var reader = Reader {}, number = 0
   for bytes in (input.strip_prefix("\u{feff}") else input).split('\n') {
+    invariant are_read_by(reader.ledger.tracts, number)
+
     number += 1
     text = bytes.utf8() else fail Mistake { line_number: number, message: "this isn't UTF-8 text" }
     var line = Line(number, text.trim_suffix("\r"))
@@ -33,14 +39,40 @@ pub fn read_ledger(input: [u8]) -> Ledger fails Mistake {
   }
 
   reader.check_statement_owners()
-  for edit tract in reader.ledger.tracts {
-    tract.transfers.sort_by_int(transfer => transfer.date.day_number())
+  for at, edit tract in reader.ledger.tracts {
+    invariant every i, one in reader.ledger.tracts {
+      if i < at { one.is_in_order() } else { are_by_line(one.transfers, number) }
+    }
+
+    sort_by_date(edit tract, proof_only(number))
   }
 
   take reader.ledger
 }
 
+// The sort is stable, so one day's transfers stay in the order of their lines.
+fn sort_by_date(edit tract: Tract, last_line: ProofOnly<Int>) {
+  proved require are_by_line(tract.transfers, last_line)
+  claim tract.is_in_order() and is_permutation(tract.transfers, old tract.transfers)
+
+  tract.transfers.sort_by_int(transfer => transfer.date.day_number())
+}
+
+spec fn are_read_by(tracts: [Tract], last_line: Int) -> Bool {
+  every tract in tracts { are_by_line(tract.transfers, last_line) }
+}
+
+spec fn are_by_line(transfers: [Transfer], last_line: Int) -> Bool {
+  every j, later in transfers {
+    later.line_number <= last_line
+      and every i in 0..j { transfers[i].line_number < later.line_number }
+  }
+}
+
 fn Reader.read_entry(edit self, edit line: Line) {
+  proved require are_read_by(@ledger.tracts, line.number - 1)
+  claim are_read_by(@ledger.tracts, old line.number)
+
   if line.eat("tract") { return @read_tract(edit line) }
   if line.eat("well") { return @read_well(edit line) }
   date = line.value("`tract`, `well` or a date such as 1951-11-19", word => time.Date.parse(word))
@@ -118,6 +150,9 @@ fn Reader.read_lease(self, edit line: Line) -> Lease {
 
 // DATE in TRACTS: NAME conveys GRANT; GRANT by SOURCE
 fn Reader.read_transfer(edit self, edit line: Line, date: time.Date) {
+  proved require are_read_by(@ledger.tracts, line.number - 1)
+  claim are_read_by(@ledger.tracts, old line.number)
+
   var tracts = Set<TractId>()
   for name in line.names("a tract's name") {
     if not tracts.add(@tract_named(line, name)) { fail line.mistake("{name} is listed twice") }
@@ -131,7 +166,16 @@ fn Reader.read_transfer(edit self, edit line: Line, date: time.Date) {
   source: Text? = if line.eat("by") { line.name("a document's name") } else { none }
 
   transfer = Transfer { line_number: line.number, date, giver, grants, source }
-  for tract in tracts { @ledger.tracts[tract].transfers.push(transfer) }
+  for tract in tracts {
+    invariant are_read_by(@ledger.tracts, line.number)
+    invariant every later in tracts {
+      if _rest.has(later) and Int(later) < @ledger.tracts.size {
+        are_by_line(@ledger.tracts[later].transfers, line.number - 1)
+      }
+    }
+
+    @ledger.tracts[tract].transfers.push(transfer)
+  }
 }
 
 // 1/4 of whole to NAMES, or 1/4 of share to NAMES

@@ -1,5 +1,6 @@
 // What a ledger means, in schoolbook fractions. Claims say that the program's answers equal these.
 // None of this is ever run, and it must share no code with what it judges.
+import time
 import ./ledger { Grant, Tract, Transfer }
 import ./ownership { Owner }
 import ./ratio { Ratio }
@@ -62,4 +63,9 @@ pub spec fn is_accepted(tract: Tract, count: Int) -> Bool {
   require 0 <= count <= tract.transfers.size
 
   every at in 0..count { not is_refused(tract.transfers[at], held_at(tract, at)) }
+}
+
+// An owner's share of a tract at the end of a day.
+pub spec fn share_on(tract: Tract, day: time.Date, owner: Owner) -> Ratio {
+  share_after(tract.first_owner, tract.transfers.filter(one => not one.date.is_after(day)), owner)
 }

@@ -1,5 +1,5 @@
 // Follows a tract's transfers from its first owner, and keeps the working of each one.
-part proofs/title, proofs/chain
+part proofs/title, proofs/chain, proofs/histories
 
 import time
 import ./fraction { Fraction }
@@ -17,6 +17,7 @@ pub type Title {
   // The shares are what the tract's transfers leave, and each transfer has a step that shows it.
   claim are_shares_at(@tract, @tract.transfers.size, @ownership.shares)
   claim @steps.size == @tract.transfers.size and is_chain_of(@tract, @steps)
+  claim @tract.is_in_order() and is_index_of(@steps, @histories)
 
 spec fn are_shares_at(tract: Tract, count: Int, shares: Shares) -> Bool {
   0 <= count <= tract.transfers.size and every owner: Owner {
@@ -105,6 +106,7 @@ spec fn Refusal.is_at(self, tract: Tract, at: Int) -> Bool {
 
 // Stops at the first transfer that's refused, since every later one may depend on it.
 pub fn follow(tract: Tract) -> Title fails Refusal {
+  proved require tract.is_in_order()
   claim succeeds == rules.is_accepted(tract, tract.transfers.size)
   claim if succeeds { result.tract == tract }
   claim if fails Refusal(refusal) {
@@ -113,7 +115,7 @@ pub fn follow(tract: Tract) -> Title fails Refusal {
 
   var owners = Ownership(tract.first_owner), steps = List<Step>(), histories = Histories()
   for at, transfer in tract.transfers {
-    invariant steps.size == at and is_chain_of(tract, steps)
+    invariant steps.size == at and is_chain_of(tract, steps) and is_index_of(steps, histories)
     invariant are_shares_at(tract, at, owners.shares) and rules.is_accepted(tract, at)
 
     spec start = owners.shares
@@ -141,7 +143,13 @@ pub fn follow(tract: Tract) -> Title fails Refusal {
 
 // Adds the changes of the step that comes after `steps`.
 fn record(edit histories: Histories, steps: [Step], step: Step) {
+  proved require is_index_of(steps, histories)
+  claim is_index_of(steps + [step], histories)
+
   for at, change in step.changes {
+    invariant has_only_changes(steps + [step], histories) and has_every_change(steps, histories)
+    invariant every i in 0..at { has_entry(histories, step.changes[i].owner, steps.size) }
+
     histories.get_or_insert(change.owner, []).push(Entry { step: steps.size, change: at })
   }
 }
@@ -154,8 +162,22 @@ fn lines_of(steps: [Step], histories: Histories, owner: Owner) -> List<Int> {
 
 // Returns the owner's share at the end of that day.
 pub fn Title.share_on(self, date: time.Date, owner: Owner) -> Fraction {
-  history = @histories.get(owner) else return @ownership.share_of(owner)
+  claim result.value().equals(rules.share_on(@tract, date, owner))
+
+  spec done = count_by(@tract.transfers, date)
+  proof made_by_then(@tract, date, owner)
+  history = @histories.get(owner) else {
+    proof never_changed(self, owner, done)
+    return @ownership.share_of(owner)
+  }
+
   count = history.partition_point(entry => not @steps[entry.step].transfer.date.is_after(date))
+  proof if count == 0 {
+    before_first(self, owner, done)
+  } else {
+    after_latest(self, owner, count - 1, done)
+  }
+
   if count == 0 { @change_at(history[0]).before } else { @change_at(history[count - 1]).after }
 }
 
