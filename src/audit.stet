@@ -2,6 +2,7 @@
 import ./interest { Interest }
 import ./ledger { Ledger, Statement }
 import ./rounding { Method }
+import ./rules
 import ./title { Title }
 
 // `matches` are the selected methods that give the statement's digits.
@@ -12,13 +13,35 @@ pub type Verdict {
 }
 
 pub fn judge(statement: Statement, family: Ledger, titles: [Title], selected: [Method]) -> Verdict {
-  claim result.is_flagged() == every method in selected {
-    not rounding.rounds_to(result.earned.total.value(), method, statement.digits.units)
-  }
+  proved require title.tracts_of(titles) == family.tracts
+  claim result.is_about(statement, family, selected)
 
   earned = interest.on_date(family.wells[statement.well], titles, statement.owner, statement.date)
   matches = rounding.methods_giving(statement.digits, earned.total, selected)
+  proof rounding.same_rounding(
+    earned.total.value(),
+    rules.asked_by(statement, family).interest(),
+    statement.digits.units,
+  )
   Verdict { statement, earned, matches }
+}
+
+// The verdict goes by what the ledger gives that owner, in that well, on that day.
+pub spec fn Verdict.is_about(
+  self,
+  statement: Statement,
+  family: Ledger,
+  selected: [Method],
+) -> Bool {
+  if Int(statement.well) >= family.wells.size { return false }
+  question = rules.asked_by(statement, family)
+  units = statement.digits.units
+  @statement == statement
+    and @earned.answers(question)
+    and @matches
+      == selected.filter(method => rounding.rounds_to(question.interest(), method, units))
+    and @is_flagged()
+      == every method in selected { not rounding.rounds_to(question.interest(), method, units) }
 }
 
 pub fn Verdict.is_flagged(self) -> Bool { @matches.is_empty() }

@@ -1,48 +1,119 @@
 // Turns shares of tracts into a royalty interest in a well.
+part proofs/interest
+
 import time
 import ./fraction { Fraction }
 import ./ledger { Lease, Well }
-import ./ownership { Owner }
+import ./ownership { Owner, Shares }
 import ./ratio { Ratio }
+import ./rules { Question }
 import ./title { Title }
 
 // An owner's share of one of a well's tracts.
 pub data Holding { lease: read Lease, share: Fraction }
+type Holdings = Map<Owner, List<Holding>>
 
 // `parts` has what each holding earns, and `total` is their sum.
 pub data Interest { holdings: List<Holding>, parts: List<Fraction>, total: Fraction }
 
+// The total is the exact interest, and the working is true and adds up to it.
+pub spec fn Interest.answers(self, question: Question) -> Bool {
+  @total.value().equals(question.interest())
+    and @adds_up(question.well)
+    and every holding in @holdings { holding.is_in(question) }
+}
+
+spec fn Interest.adds_up(self, well: Well) -> Bool {
+  @total.value().equals(total_due(well, @holdings))
+    and @parts.size == @holdings.size
+    and every at, holding in @holdings { @parts[at].value().equals(due(well, holding)) }
+}
+
+spec fn Holding.is_in(self, question: Question) -> Bool {
+  question.well.leases.has(@lease) and @share.value().equals(question.share(@lease))
+}
+
 // Returns the interest of everyone who has one, after all the transfers.
 pub fn current(well: Well, titles: [Title]) -> List<(Owner, Interest)> {
-  var holdings = Map<Owner, List<Holding>>()
-  for lease in well.leases {
-    for owner, share in titles[Int(lease.tract)].ownership.shares {
-      if not share.is_zero() {
-        holdings.get_or_insert(owner, []).push(Holding { lease, share })
-      }
-    }
+  claim every entry in result { entry.1.answers(asked(well, titles, entry.0, none)) }
+  claim every owner: Owner {
+    result.any(entry => entry.0 == owner) or asked(well, titles, owner, none).interest().top == 0
   }
 
+  var holdings = Holdings()
+  for at, lease in well.leases {
+    invariant are_everyones(holdings, well, titles, at)
+
+    spec earlier = holdings
+    add_holdings(edit holdings, lease, titles[Int(lease.tract)].ownership.shares)
+    proof everyones_next_lease(earlier, holdings, well, titles, at)
+  }
+
+  spec found = holdings
   var interests = List<(Owner, Interest)>()
-  for (owner, held) in holdings.into_list() { interests.push((owner, Interest(well, held))) }
+  for at, (owner, held) in holdings.into_list() {
+    invariant interests.size == at and every i, entry in interests {
+      entry.0 == found.keys()[i] and entry.1.answers(asked(well, titles, entry.0, none))
+    }
+
+    prove held == held_by(found, owner)
+    interests.push((owner, Interest(well, held)))
+    proof all_leases(asked(well, titles, owner, none), interests[at].1)
+  }
+
   interests
+}
+
+fn add_holdings(edit holdings: Holdings, lease: Lease, shares: Shares) {
+  from lease
+
+  claim every owner: Owner {
+    has_added(
+      held_by(old holdings, owner),
+      held_by(holdings, owner),
+      lease,
+      ownership.share(shares, owner),
+    )
+  }
+
+  for owner, share in shares {
+    invariant every one: Owner {
+      added = if _rest.has(one) { ratio.whole(0) } else { ownership.share(shares, one) }
+      has_added(held_by(old holdings, one), held_by(holdings, one), lease, added)
+    }
+
+    if not share.is_zero() {
+      holdings.get_or_insert(owner, []).push(Holding { lease, share })
+    }
+  }
 }
 
 // Returns one owner's interest at the end of that day.
 pub fn on_date(well: Well, titles: [Title], owner: Owner, date: time.Date) -> Interest {
+  spec question = asked(well, titles, owner, date)
+  claim result.answers(question)
+
   var holdings = List<Holding>()
-  for lease in well.leases {
+  for at, lease in well.leases {
+    invariant stand_for(holdings, question, at)
+
     share = titles[Int(lease.tract)].share_on(date, owner)
+    spec (earlier, exact) = (holdings, share.value())
     if not share.is_zero() { holdings.push(Holding { lease, share }) }
+    proof next_lease(earlier, holdings, question, at, exact)
   }
 
-  Interest(well, holdings)
+  found = Interest(well, holdings)
+  proof all_leases(question, found)
+  found
+}
+
+pub spec fn asked(well: Well, titles: [Title], owner: Owner, day: time.Date?) -> Question {
+  Question { tracts: title.tracts_of(titles), well, owner, day }
 }
 
 fn Interest.new(well: Well, take holdings: List<Holding>) -> Interest {
-  claim result.total.value().equals(total_due(well, old holdings))
-  claim result.holdings == old holdings and result.parts.size == result.holdings.size
-  claim every at, holding in result.holdings { result.parts[at].value().equals(due(well, holding)) }
+  claim result.holdings == old holdings and result.adds_up(well)
 
   var parts = List<Fraction>(), total = Fraction.whole(0)
   for at, holding in holdings {
@@ -71,10 +142,8 @@ fn earned(well: Well, holding: Holding) -> Fraction {
   holding.share.mul(rate)
 }
 
-// The share of the tract, times the tract's part of the well's acres, times the royalty rate.
 spec fn due(well: Well, holding: Holding) -> Ratio {
-  participation = holding.lease.acres.value().over(well.acres.value())
-  holding.share.value().times(participation.times(holding.lease.royalty.value()))
+  rules.due(well, holding.lease, holding.share.value())
 }
 
 spec fn total_due(well: Well, holdings: [Holding]) -> Ratio {

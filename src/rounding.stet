@@ -46,6 +46,14 @@ pub spec fn rounds_to(exact: Ratio, method: Method, units: Int) -> Bool {
   }
 }
 
+// Canceling a fraction doesn't change how it rounds.
+pub proof fn same_rounding(exact: Ratio, same: Ratio, units: Int) {
+  require exact.equals(same)
+  claim every method: Method {
+    rounds_to(exact, method, units) == rounds_to(same, method, units)
+  }
+}
+
 // What follows the eighth place, as a part of one hundred-millionth.
 pub type Tail = nothing | under_half | half | over_half
 

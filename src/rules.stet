@@ -1,7 +1,7 @@
 // What a ledger means, in schoolbook fractions. Claims say that the program's answers equal these.
 // None of this is ever run, and it must share no code with what it judges.
 import time
-import ./ledger { Grant, Tract, Transfer }
+import ./ledger { Grant, Lease, Ledger, Statement, Tract, Transfer, Well }
 import ./ownership { Owner }
 import ./ratio { Ratio }
 
@@ -65,7 +65,38 @@ pub spec fn is_accepted(tract: Tract, count: Int) -> Bool {
   every at in 0..count { not is_refused(tract.transfers[at], held_at(tract, at)) }
 }
 
-// An owner's share of a tract at the end of a day.
-pub spec fn share_on(tract: Tract, day: time.Date, owner: Owner) -> Ratio {
-  share_after(tract.first_owner, tract.transfers.filter(one => not one.date.is_after(day)), owner)
+// An owner's share of a tract at the end of a day, or with no day, after all of its transfers.
+pub spec fn share_on(tract: Tract, day: time.Date?, owner: Owner) -> Ratio {
+  last_day = day else return share_after(tract.first_owner, tract.transfers, owner)
+  made = tract.transfers.filter(transfer => not transfer.date.is_after(last_day))
+  share_after(tract.first_owner, made, owner)
+}
+
+// The share of the tract, times the tract's part of the well's acres, times the royalty rate.
+pub spec fn due(well: Well, lease: Lease, share: Ratio) -> Ratio {
+  participation = lease.acres.value().over(well.acres.value())
+  share.times(participation.times(lease.royalty.value()))
+}
+
+// Whose interest is asked for, and on which day.
+pub spec data Question { tracts: List<Tract>, well: Well, owner: Owner, day: time.Date? }
+
+pub spec fn Question.share(self, lease: Lease) -> Ratio {
+  tract = @tracts.get(Int(lease.tract)) else return ratio.whole(0)
+  share_on(tract, @day, @owner)
+}
+
+pub spec fn Question.earned_by(self, leases: [Lease]) -> Ratio {
+  last = leases.last() else return ratio.whole(0)
+  @earned_by(leases[..leases.size - 1]).plus(due(@well, last, @share(last)))
+}
+
+pub spec fn Question.interest(self) -> Ratio { @earned_by(@well.leases) }
+
+// A statement is about its own owner, in its own well, at the end of its own day.
+pub spec fn asked_by(statement: Statement, family: Ledger) -> Question {
+  require Int(statement.well) < family.wells.size
+
+  well = family.wells[statement.well]
+  Question { tracts: family.tracts, well, owner: statement.owner, day: statement.date }
 }

@@ -19,7 +19,9 @@ pub type Title {
   claim @steps.size == @tract.transfers.size and is_chain_of(@tract, @steps)
   claim @tract.is_in_order() and is_index_of(@steps, @histories)
 
-spec fn are_shares_at(tract: Tract, count: Int, shares: Shares) -> Bool {
+pub spec fn tracts_of(titles: [Title]) -> [Tract] { titles.map(title => title.tract) }
+
+pub spec fn are_shares_at(tract: Tract, count: Int, shares: Shares) -> Bool {
   0 <= count <= tract.transfers.size and every owner: Owner {
     share(shares, owner).equals(rules.share_at(tract, count, owner))
   }

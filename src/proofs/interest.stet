@@ -1,0 +1,116 @@
+part of interest
+
+// The holdings are true, and earn what the well's first `count` leases do.
+spec fn stand_for(holdings: [Holding], question: Question, count: Int) -> Bool {
+  0 <= count <= question.well.leases.size
+    and total_due(question.well, holdings).equals(question.earned_by(question.well.leases[..count]))
+    and every holding in holdings { holding.is_in(question) }
+}
+
+// A share of 0 adds no holding.
+spec fn has_added(earlier: [Holding], holdings: [Holding], lease: Lease, share: Ratio) -> Bool {
+  if share.top == 0 { return holdings == earlier }
+  last = holdings.last() else return false
+  holdings[..holdings.size - 1] == earlier and last.lease == lease and last.share.value() == share
+}
+
+spec fn held_by(holdings: Holdings, owner: Owner) -> [Holding] {
+  if holdings.get(owner) is some(held) { held } else { [] }
+}
+
+spec fn are_everyones(holdings: Holdings, well: Well, titles: [Title], count: Int) -> Bool {
+  every owner: Owner {
+    stand_for(held_by(holdings, owner), asked(well, titles, owner, none), count)
+  }
+}
+
+proof fn same_due(well: Well, lease: Lease, share: Ratio, same: Ratio) {
+  require share.equals(same)
+  claim rules.due(well, lease, share).equals(rules.due(well, lease, same))
+}
+
+proof fn next_lease(
+  earlier: [Holding],
+  holdings: [Holding],
+  question: Question,
+  at: Int,
+  share: Ratio,
+) {
+  well = question.well
+
+  require 0 <= at < well.leases.size
+
+  lease = well.leases[at]
+
+  require stand_for(earlier, question, at), has_added(earlier, holdings, lease, share)
+  require share.equals(question.share(lease))
+
+  claim stand_for(holdings, question, at + 1)
+
+  gain = rules.due(well, lease, share)
+  same_due(well, lease, share, question.share(lease))
+  ratio.sums_agree(
+    total_due(well, earlier),
+    gain,
+    question.earned_by(well.leases[..at]),
+    rules.due(well, lease, question.share(lease)),
+  )
+  prove total_due(well, holdings).equals(total_due(well, earlier).plus(gain))
+  ratio.equals_chain(
+    total_due(well, holdings),
+    total_due(well, earlier).plus(gain),
+    question.earned_by(well.leases[..at + 1]),
+  )
+}
+
+proof fn everyones_next_lease(
+  earlier: Holdings,
+  holdings: Holdings,
+  well: Well,
+  titles: [Title],
+  at: Int,
+) {
+  require 0 <= at < well.leases.size
+
+  lease = well.leases[at]
+
+  require Int(lease.tract) < titles.size
+
+  shares = titles[Int(lease.tract)].ownership.shares
+
+  require are_everyones(earlier, well, titles, at),
+    every owner: Owner {
+      has_added(
+        held_by(earlier, owner),
+        held_by(holdings, owner),
+        lease,
+        ownership.share(shares, owner),
+      )
+    }
+
+  claim are_everyones(holdings, well, titles, at + 1)
+
+  prove every owner: Owner {
+    stand_for(held_by(holdings, owner), asked(well, titles, owner, none), at + 1)
+  } by {
+    next_lease(
+      held_by(earlier, owner),
+      held_by(holdings, owner),
+      asked(well, titles, owner, none),
+      at,
+      ownership.share(shares, owner),
+    )
+  }
+}
+
+proof fn all_leases(question: Question, found: Interest) {
+  require stand_for(found.holdings, question, question.well.leases.size),
+    found.adds_up(question.well)
+  claim found.answers(question)
+
+  ratio.equals_chain(
+    found.total.value(),
+    total_due(question.well, found.holdings),
+    question.interest(),
+  )
+}
