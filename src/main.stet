@@ -29,6 +29,28 @@ table Outcome | exit_code: u8 {
 }
 
 fn run(options: Options) -> Outcome {
+  // The report is given the ledger as it was read, its titles, and a true verdict on each statement
+  // that was asked for.
+  claim before report.print(family, titles, verdicts, selected, focus) {
+    asked = family.statements.filter(statement => focus is none or focus == statement.owner)
+    any reader.read_ledger(_) returned written { written == family }
+      and title.tracts_of(titles) == family.tracts
+      and are_selected(selected, options.rounding)
+      and (focus is none) == (options.owner is none)
+      and verdicts.size == asked.size
+      and every at, verdict in verdicts { verdict.is_about(asked[at], family, selected) }
+  }
+
+  // The exit code says whether one of those verdicts is a flag.
+  claim if succeeds and result is :agreed | :flagged {
+    any report.print(_, _, verdicts, _, _) returned _ {
+      (result is :flagged) == verdicts.any(verdict => verdict.is_flagged())
+    }
+  }
+
+  claim if succeeds { (result is :refused) == (title.follow failed _) }
+  claim before report.print(_, _, _, _, _) { title.follow never failed }
+
   input = io.reader_or_stdin(options.ledger.path()).read_all()
   family = reader.read_ledger(input) catch mistake {
     complain(options, mistake.line_number, mistake.message)
@@ -62,7 +84,16 @@ fn run(options: Options) -> Outcome {
 }
 
 fn selected_methods(named: [Method]) -> List<Method> {
+  claim are_selected(result, named)
+
   if named.is_empty() { usual_methods } else { Method.all.filter(method => named.has(method)) }
+}
+
+spec fn are_selected(selected: [Method], named: [Method]) -> Bool {
+  every method: Method {
+    selected.has(method)
+      == if named.is_empty() { method is :half_up | :half_even | :down } else { named.has(method) }
+  }
 }
 
 fn complain(options: Options, line_number: Int, message: Str) {
