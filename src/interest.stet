@@ -14,9 +14,16 @@ pub data Holding { lease: read Lease, share: Fraction }
 type Holdings = Map<Owner, List<Holding>>
 
 // `parts` has what each holding earns, and `total` is their sum.
-pub data Interest { holdings: List<Holding>, parts: List<Fraction>, total: Fraction }
+pub type Interest {
+  pub readonly holdings: List<Holding>,
+  pub readonly parts: List<Fraction>,
+  pub readonly total: Fraction,
+}
+  // Nobody is owed more than the well produces.
+  claim @total.value().is_from_zero_to_one()
 
-// The total is the exact interest, and the working is true and adds up to it.
+// The total is the exact interest, and the working is true and
+// adds up to it.
 pub spec fn Interest.answers(self, question: Question) -> Bool {
   @total.value().equals(question.interest())
     and @adds_up(question.well)
@@ -57,6 +64,7 @@ pub fn current(well: Well, titles: [Title]) -> List<(Owner, Interest)> {
     }
 
     prove held == held_by(found, owner)
+    proof at_most_one(well, titles, owner, none, held)
     interests.push((owner, Interest(well, held)))
     proof all_leases(asked(well, titles, owner, none), interests[at].1)
   }
@@ -103,6 +111,7 @@ pub fn on_date(well: Well, titles: [Title], owner: Owner, date: time.Date) -> In
     proof next_lease(earlier, holdings, question, at, exact)
   }
 
+  proof at_most_one(well, titles, owner, date, holdings)
   found = Interest(well, holdings)
   proof all_leases(question, found)
   found
@@ -113,6 +122,7 @@ pub spec fn asked(well: Well, titles: [Title], owner: Owner, day: time.Date?) ->
 }
 
 fn Interest.new(well: Well, take holdings: List<Holding>) -> Interest {
+  proved require total_due(well, holdings).is_at_most(ratio.whole(1))
   claim result.holdings == old holdings and result.adds_up(well)
 
   var parts = List<Fraction>(), total = Fraction.whole(0)
@@ -127,6 +137,7 @@ fn Interest.new(well: Well, take holdings: List<Holding>) -> Interest {
     parts.push(part)
   }
 
+  proof ratio.limits_chain(total.value(), total_due(well, holdings), ratio.whole(1))
   Interest { holdings, parts, total }
 }
 

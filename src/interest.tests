@@ -1,4 +1,16 @@
 import ./reader
+import ./rounding
+
+test "the largest interest is all of a well" {
+  family = reader.read_ledger("""
+    tract Home: 26 2/3 acres, first owner Elias
+    tract Creek: 80 acres, first owner Elias
+    well Unit: 40 acres; all of Home at 100%; 13 1/3 acres of Creek at 1
+    """)
+  titles = family.tracts.map(tract => title.follow(tract))
+  expect current(family.wells[0], titles).map(((_, found)) => rounding.long_decimal(found.total))
+    == ["1.00000000"]
+}
 
 test "an interest adds up the owner's tracts, by acres and royalty" {
   family = reader.read_ledger("""

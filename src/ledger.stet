@@ -3,6 +3,7 @@ import time
 import unicode
 import ./fraction { Fraction }
 import ./ownership { Owner }
+import ./ratio { Ratio }
 import ./rounding { Digits }
 
 pub data Ledger {
@@ -41,10 +42,43 @@ pub type Basis = whole | share
 pub type Receivers = List<Owner> where it.size > 0
 
 // `acres` is the size of the well's whole unit, which may take in other people's land too.
-pub data Well { name: Text, acres: Positive, leases: List<Lease> }
+pub type Well {
+  pub readonly name: Text,
+  pub readonly acres: Positive,
+  pub readonly leases: List<Lease>,
+}
+  claim leased_acres(@leases).is_at_most(@acres.value())
+
+// The leases come to more acres than the well has.
+pub data Overleased { leased: Fraction }
+
+pub fn Well.new(name: Str, take acres: Positive, take leases: List<Lease>) -> Well
+    fails Overleased {
+  claim fails == (old acres).value().is_below(leased_acres(old leases))
+  claim if succeeds {
+    result.name == name and result.acres == old acres and result.leases == old leases
+  }
+
+  var leased = Fraction.whole(0)
+  for at, lease in leases {
+    invariant leased.value().equals(leased_acres(leases[..at]))
+
+    leased = leased.add(lease.acres)
+  }
+
+  proof ratio.same_order(acres.value(), leased.value(), leased_acres(leases))
+  if acres.is_below(leased) { fail Overleased { leased } }
+  Well { name, acres, leases }
+}
+
+pub spec fn leased_acres(leases: [Lease]) -> Ratio {
+  last = leases.last() else return ratio.whole(0)
+  leased_acres(leases[..leases.size - 1]).plus(last.acres.value())
+}
 
 // The acres of one tract that are in a well's unit, and the royalty that they earn.
-pub data Lease { tract: TractId, acres: Positive, royalty: Positive }
+pub data Lease { tract: TractId, acres: Positive, royalty: Royalty }
+pub type Royalty = Positive where not Fraction.whole(1).is_below(it)
 
 // The decimal that a royalty statement shows for one owner in one well.
 pub data Statement { line_number: Int, date: time.Date, well: WellId, owner: Owner, digits: Digits }

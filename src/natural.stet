@@ -11,6 +11,9 @@ type Multiword = big.Nat where it.limbs.size > 1
 
 pub spec fn Natural.value(self) -> Int {
   claim result >= 0
+  claim if self is :multiword(_) { result > u64.max_value() } by {
+    if self is :multiword(n) { is_beyond_a_word(n.limbs) }
+  }
 
   match self {
     :word(n) => Int(n)
@@ -112,4 +115,11 @@ inline fn with_limbs<T: Owned>(a: Natural, b: Natural, work: fn(big.Nat, big.Nat
     (:word(x), :multiword(y)) => work(big.Nat.from_u64(x), y)
     (:word(x), :word(y)) => work(big.Nat.from_u64(x), big.Nat.from_u64(y))
   }
+}
+
+proof fn is_beyond_a_word(limbs: [u64]) {
+  require limbs.size > 1, limbs[limbs.size - 1] != 0
+  claim big.limbs_value(limbs) > u64.max_value()
+
+  if limbs.size > 2 { is_beyond_a_word(limbs[1..]) }
 }

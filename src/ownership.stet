@@ -41,6 +41,18 @@ pub fn Ownership.share_of(self, owner: Owner) -> Fraction {
   @shares.get(owner) else Fraction.whole(0)
 }
 
+pub proof fn at_most_all(owners: Ownership, owner: Owner) {
+  claim share(owners.shares, owner).is_at_most(ratio.whole(1))
+
+  if owners.shares.position(owner) is some(at) { at_most_total(owners.shares.values(), at) }
+  ratio.orders_agree(
+    total(owners.shares.values()),
+    share(owners.shares, owner),
+    ratio.whole(1),
+    share(owners.shares, owner),
+  )
+}
+
 // Makes all of the gifts or none, and returns their total.
 pub fn Ownership.transfer(edit self, giver: Owner, gifts: [Gift]) -> Fraction fails Shortfall {
   spec held = share(old @shares, giver)

@@ -27,6 +27,10 @@ pub spec fn Ratio.equals(self, other: Ratio) -> Bool { @top * other.bottom == ot
 
 pub spec fn Ratio.is_below(self, other: Ratio) -> Bool { @top * other.bottom < other.top * @bottom }
 
+pub spec fn Ratio.is_at_most(self, other: Ratio) -> Bool { not other.is_below(self) }
+
+pub spec fn Ratio.is_from_zero_to_one(self) -> Bool { 0 <= @top <= @bottom }
+
 pub proof fn equals_chain(a: Ratio, b: Ratio, c: Ratio) {
   require a.equals(b), b.equals(c)
   claim a.equals(c)
@@ -66,4 +70,24 @@ pub proof fn orders_agree(a: Ratio, b: Ratio, same_a: Ratio, same_b: Ratio) {
   claim a.is_below(b) == same_a.is_below(same_b)
 
   same_order(a, b, same_b)
+}
+
+pub proof fn limits_chain(a: Ratio, b: Ratio, c: Ratio) {
+  require a.is_at_most(b), b.is_at_most(c)
+  claim a.is_at_most(c)
+}
+
+pub proof fn limits_add(a: Ratio, b: Ratio, a_limit: Ratio, b_limit: Ratio) {
+  require a.is_at_most(a_limit), b.is_at_most(b_limit)
+  claim a.plus(b).is_at_most(a_limit.plus(b_limit))
+
+  prove a.plus(b).is_at_most(a_limit.plus(b))
+  prove a_limit.plus(b).is_at_most(a_limit.plus(b_limit))
+
+  limits_chain(a.plus(b), a_limit.plus(b), a_limit.plus(b_limit))
+}
+
+pub proof fn same_range(a: Ratio, same: Ratio) {
+  require a.equals(same)
+  claim a.is_from_zero_to_one() == same.is_from_zero_to_one()
 }

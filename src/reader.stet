@@ -2,7 +2,7 @@
 import time
 import ./fraction { Fraction }
 import ./ledger {
-  Basis, Grant, Lease, Ledger, Positive, Statement, Tract, TractId, Transfer, Well, WellId,
+  Basis, Grant, Lease, Ledger, Positive, Royalty, Statement, Tract, TractId, Transfer, Well, WellId,
 }
 import ./line { Line, Mistake }
 import ./ownership { Owner }
@@ -108,22 +108,19 @@ fn Reader.read_well(edit self, edit line: Line) {
   var leases: List<Lease> = [@read_lease(edit line)]
   while line.eat(";") { leases.push(@read_lease(edit line)) }
 
-  var tracts = Set<TractId>(), leased = Fraction.whole(0)
+  var tracts = Set<TractId>()
   for lease in leases {
     if not tracts.add(lease.tract) {
       fail line.mistake("{@ledger.tracts[lease.tract].name} is listed twice")
     }
-
-    leased = leased.add(lease.acres)
   }
 
-  if acres.is_below(leased) {
-    fail line.mistake(
-      "these tracts come to {leased.mixed_text()} acres, which is more than the well has"
-    )
+  well = Well(name, acres, leases) catch excess {
+    total = excess.leased.mixed_text()
+    fail line.mistake("these tracts come to {total} acres, which is more than the well has")
   }
 
-  @ledger.wells.push(Well { name, acres, leases })
+  @ledger.wells.push(well)
   @wells[key] = WellId.at(@ledger.wells, @ledger.wells.size - 1)
 }
 
@@ -140,10 +137,8 @@ fn Reader.read_lease(self, edit line: Line) -> Lease {
   }
 
   line.demand("at")
-  royalty = line.portion("a royalty rate")
-  if royalty.is_zero() or Fraction.whole(1).is_below(royalty) {
-    fail line.mistake("a royalty rate is more than 0 and at most 1, such as 1/8 or 12.5%")
-  }
+  royalty = Royalty.of(line.portion("a royalty rate"))
+    else fail line.mistake("a royalty rate is more than 0 and at most 1, such as 1/8 or 12.5%")
 
   Lease { tract, acres, royalty }
 }

@@ -148,6 +148,8 @@ fn Report.print_statements(edit self, verdicts: [Verdict], selected: [Method]) {
 }
 
 fn print_flag(digits: Digits, exact: Fraction, selected: [Method]) {
+  proved require exact.value().is_from_zero_to_one()
+
   Console.print("    FLAGGED: {error_text(digits.fraction(), exact)}")
   expansion = rounding.expand(exact)
   for method in selected {
@@ -161,6 +163,8 @@ fn print_flag(digits: Digits, exact: Fraction, selected: [Method]) {
 }
 
 fn error_text(stated: Fraction, exact: Fraction) -> Text {
+  proved require stated.value().is_from_zero_to_one() and exact.value().is_from_zero_to_one()
+
   if exact.checked_sub(stated) is some(gap) { return "too low by {rounding.long_decimal(gap)}" }
   gap = stated.checked_sub(exact) else panic("one of two fractions is the larger")
   "too high by {rounding.long_decimal(gap)}"

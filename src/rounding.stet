@@ -21,7 +21,11 @@ pub Digits is Shown {
   fn text(self) -> Text { "{@units / scale}.{(@units % scale).zero_pad(places)}" }
 }
 
-pub fn Digits.fraction(self) -> Fraction { Fraction(:word(u64(@units)), :word(scale)) }
+pub fn Digits.fraction(self) -> Fraction {
+  claim result.value().equals(Ratio { top: @units, bottom: 100_000_000 })
+
+  Fraction(:word(u64(@units)), :word(scale))
+}
 
 pub table Method | label: Str {
   half_up        | "half-up"
@@ -61,6 +65,7 @@ pub type Tail = nothing | under_half | half | over_half
 pub data Expansion { kept: Units, tail: Tail } where kept < scale or tail is :nothing
 
 pub fn expand(interest: Fraction) -> Expansion {
+  proved require interest.value().is_from_zero_to_one()
   claim every method: Method, digits: Digits {
     (result.rounded(method) == digits) == rounds_to(interest.value(), method, digits.units)
   }
@@ -70,6 +75,9 @@ pub fn expand(interest: Fraction) -> Expansion {
 }
 
 fn to_units(count: Natural) -> Units {
+  proved require count.value() <= scale
+  claim never panics
+
   if count is :word(units) and units <= scale {
     Int(units)
   } else {
@@ -101,6 +109,8 @@ table goes_up(method: Method, tail: Tail, is_odd: Bool) -> Bool {
 
 // Writes the first eight places, and four more if there are any, as in `0.04166666 6666...`.
 pub fn long_decimal(interest: Fraction) -> Text {
+  proved require interest.value().is_from_zero_to_one()
+
   (units, remainder) = interest.numerator.mul(:word(scale)).div_rem(interest.denominator)
   eight_places = Digits { units: to_units(units) }
   if remainder.is_zero() { return "{eight_places}" }
@@ -112,6 +122,7 @@ pub fn long_decimal(interest: Fraction) -> Text {
 
 // Returns those of the methods that give a statement's digits. If there are none, it's flagged.
 pub fn methods_giving(digits: Digits, interest: Fraction, selected: [Method]) -> List<Method> {
+  proved require interest.value().is_from_zero_to_one()
   claim result == selected.filter(method => rounds_to(interest.value(), method, digits.units))
 
   // Nobody is flagged over digits that a selected method gives.

@@ -17,6 +17,8 @@ pub type Title {
   // The shares are what the tract's transfers leave, and each transfer has a step that shows it.
   claim are_shares_at(@tract, @tract.transfers.size, @ownership.shares)
   claim @steps.size == @tract.transfers.size and is_chain_of(@tract, @steps)
+  // Nobody has ever held less than nothing, or more than the whole tract.
+  claim is_bounded(@tract, @tract.transfers.size)
   claim @tract.is_in_order() and is_index_of(@steps, @histories)
 
 pub spec fn tracts_of(titles: [Title]) -> [Tract] { titles.map(title => title.tract) }
@@ -24,6 +26,12 @@ pub spec fn tracts_of(titles: [Title]) -> [Tract] { titles.map(title => title.tr
 pub spec fn are_shares_at(tract: Tract, count: Int, shares: Shares) -> Bool {
   0 <= count <= tract.transfers.size and every owner: Owner {
     share(shares, owner).equals(rules.share_at(tract, count, owner))
+  }
+}
+
+spec fn is_bounded(tract: Tract, count: Int) -> Bool {
+  count <= tract.transfers.size and every at in 0..=count {
+    every owner: Owner { rules.share_at(tract, at, owner).is_from_zero_to_one() }
   }
 }
 
@@ -119,6 +127,7 @@ pub fn follow(tract: Tract) -> Title fails Refusal {
   for at, transfer in tract.transfers {
     invariant steps.size == at and is_chain_of(tract, steps) and is_index_of(steps, histories)
     invariant are_shares_at(tract, at, owners.shares) and rules.is_accepted(tract, at)
+    invariant is_bounded(tract, at)
 
     spec start = owners.shares
     proof same_refusal(transfer, share(start, transfer.giver), rules.held_at(tract, at))
@@ -136,6 +145,7 @@ pub fn follow(tract: Tract) -> Title fails Refusal {
     }
 
     proof one_more_step(tract, at, step, start, owners.shares)
+    proof still_bounded(tract, at + 1, owners)
     record(edit histories, steps, step)
     steps.push(step)
   }

@@ -154,3 +154,24 @@ proof fn one_more_step(tract: Tract, at: Int, step: Step, start: Shares, end: Sh
     )
   }
 }
+
+proof fn still_bounded(tract: Tract, count: Int, owners: Ownership) {
+  require are_shares_at(tract, count, owners.shares), is_bounded(tract, count - 1)
+  claim is_bounded(tract, count)
+
+  prove every owner: Owner { rules.share_at(tract, count, owner).is_from_zero_to_one() } by {
+    ownership.at_most_all(owners, owner)
+    ratio.same_range(share(owners.shares, owner), rules.share_at(tract, count, owner))
+  }
+}
+
+pub proof fn always_bounded(title: Title, day: time.Date?, owner: Owner) {
+  claim rules.share_on(title.tract, day, owner).is_from_zero_to_one()
+
+  if day is some(date) {
+    made_by_then(title.tract, date, owner)
+  } else {
+    prove rules.share_on(title.tract, day, owner)
+      == rules.share_at(title.tract, title.steps.size, owner)
+  }
+}

@@ -106,6 +106,7 @@ proof fn everyones_next_lease(
 proof fn all_leases(question: Question, found: Interest) {
   require stand_for(found.holdings, question, question.well.leases.size),
     found.adds_up(question.well)
+
   claim found.answers(question)
 
   ratio.equals_chain(
@@ -113,4 +114,70 @@ proof fn all_leases(question: Question, found: Interest) {
     total_due(question.well, found.holdings),
     question.interest(),
   )
+}
+
+proof fn at_most_one(
+  well: Well,
+  titles: [Title],
+  owner: Owner,
+  day: time.Date?,
+  holdings: [Holding],
+) {
+  question = asked(well, titles, owner, day)
+
+  require stand_for(holdings, question, well.leases.size)
+
+  claim total_due(well, holdings).is_at_most(ratio.whole(1))
+
+  prove every lease in well.leases { question.share(lease).is_from_zero_to_one() } by {
+    if titles.get(Int(lease.tract)) is some(tract_title) {
+      title.always_bounded(tract_title, day, owner)
+    }
+  }
+
+  at_most_acres(question, well.leases)
+  leased = ledger.leased_acres(well.leases).over(well.acres.value())
+  ratio.limits_chain(question.interest(), leased, ratio.whole(1))
+  ratio.limits_chain(total_due(well, holdings), question.interest(), ratio.whole(1))
+}
+
+// No share or rate is above 1, so leases earn at most their part of the well's acres.
+proof fn at_most_acres(question: Question, leases: [Lease]) {
+  size = question.well.acres.value()
+
+  require every lease in leases { question.share(lease).is_from_zero_to_one() }
+
+  claim question.earned_by(leases).is_at_most(ledger.leased_acres(leases).over(size))
+
+  if leases.last() is some(last) {
+    earlier = leases[..leases.size - 1]
+    acres = ledger.leased_acres(earlier)
+    part = last.acres.value().over(size)
+    at_most_acres(question, earlier)
+    scaled_down(question.share(last), part, last.royalty.value())
+    ratio.limits_add(
+      question.earned_by(earlier),
+      rules.due(question.well, last, question.share(last)),
+      acres.over(size),
+      part,
+    )
+    parts_add_up(acres, last.acres.value(), size)
+    ratio.limits_chain(
+      question.earned_by(leases),
+      acres.over(size).plus(part),
+      ledger.leased_acres(leases).over(size),
+    )
+  }
+}
+
+proof fn scaled_down(share: Ratio, part: Ratio, rate: Ratio) {
+  require share.is_from_zero_to_one(), rate.is_from_zero_to_one(), part.top >= 0
+  claim share.times(part.times(rate)).is_at_most(part)
+
+  prove share.top * rate.top <= share.bottom * rate.bottom
+}
+
+proof fn parts_add_up(a: Ratio, b: Ratio, size: Ratio) {
+  require size.top > 0
+  claim a.over(size).plus(b.over(size)).equals(a.plus(b).over(size))
 }

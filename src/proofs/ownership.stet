@@ -71,3 +71,17 @@ proof fn still_one(
 
   total_gains_too(middle, start, left, held, moved)
 }
+
+proof fn total_is_not_negative(shares: [Fraction]) { claim total(shares).top >= 0 }
+
+proof fn at_most_total(shares: [Fraction], at: Int) {
+  require 0 <= at < shares.size
+  claim shares[at].value().is_at_most(total(shares))
+
+  last = shares.size - 1
+  total_is_not_negative(shares[..last])
+  if at < last {
+    at_most_total(shares[..last], at)
+    ratio.limits_chain(shares[at].value(), total(shares[..last]), total(shares))
+  }
+}
