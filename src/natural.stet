@@ -4,6 +4,7 @@
 // registers, and only a result that overflows goes to the heap.
 import big
 import system
+import ./divisors
 
 // Each number has just one form, so `==` compares values.
 pub type Natural = word(u64) | multiword(Multiword)
@@ -94,8 +95,26 @@ pub fn Natural.div_exact(self, factor: Natural) -> Natural {
   quotient
 }
 
+// The library's greatest common divisors come with no proof, so the claims about lowest terms have
+// this as a condition. natural.tests compares them with Euclid's algorithm.
+pub spec fn is_library_gcd_right() -> Bool {
+  every a: u64, b: u64 {
+    if a.gcd(b) returns found { found == divisors.gcd(a, b) }
+  }
+    and every a: big.Nat, b: big.Nat {
+      if a.gcd(b) returns found { found.value() == divisors.gcd(a.value(), b.value()) }
+    }
+}
+
 // Returns the greatest common divisor.
 pub fn Natural.gcd(self, other: Natural) -> Natural {
+  claim if is_library_gcd_right() { result.value() == divisors.gcd(@value(), other.value()) }
+
+  proof {
+    divisors.coprime_to_one(@value())
+    divisors.coprime_to_one(other.value())
+  }
+
   if self is :word(1) or other is :word(1) { return :word(1) }
   if self is :word(a) and other is :word(b) { return :word(a.gcd(b)) }
   narrow(with_limbs(self, other, (x, y) => x.gcd(y)))

@@ -43,6 +43,29 @@ test "arithmetic at the edge of a word" {
   }
 }
 
+// The proof of lowest terms rests on these two tests of the library.
+test "the gcd of two words is Euclid's" (x: u64, y: u64, factor: u32) {
+  for (a, b) in [(x, y), ((x >> 32) * u64(factor), (y >> 32) * u64(factor))] {
+    expect plain_gcd(big.Nat.from_u64(a), big.Nat.from_u64(b)).to_u64() == a.gcd(b)
+  }
+}
+
+// This runs Euclid's algorithm backward, so the answer is known. Quotients of 1 are its slowest
+// case, and one that's longer than a word defeats any estimate from the leading digits.
+test "the gcd of long numbers is the factor that they were built on" (
+  factor: Limbs,
+  quotients: [Limbs; 8],
+  runs: [u8; 8],
+) {
+  common = big.Nat.from_limbs(factor)
+  var a = common, b = big.Nat.zero()
+  for at, quotient in quotients {
+    for _ in 0..runs[at] { (a, b) = (a.add(b), a) }
+    (a, b) = (a.mul(big.Nat.from_limbs(quotient)).add(b), a)
+    expect a.gcd(b) == common and b.gcd(a) == common
+  }
+}
+
 test "only digits are read" {
   expect Natural.parse(each("", "-1", "+1", "1 ", "1_000", "1.0", "x")) is none
 }
