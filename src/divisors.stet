@@ -23,20 +23,9 @@ pub proof fn no_common_factor(a: Int, b: Int, factor: Int) {
   prove factor * (a * x + b * y) == 1
 }
 
-pub proof fn coprime_to_one(a: Int) {
-  require a >= 0
-  claim are_coprime(a, 1) and gcd(a, 1) == 1 and gcd(1, a) == 1
-
-  by_multiples(a, 1, 0, 1)
-  by_multiples(1, a, 1, 0)
-}
-
 pub proof fn either_order(a: Int, b: Int) {
   require are_coprime(a, b)
   claim are_coprime(b, a)
-
-  (x, y) = bezout(a, b)
-  by_multiples(b, a, y, x)
 }
 
 // `top` and `bottom` are what's left of `a` and `b` when their greatest common divisor is canceled.
@@ -48,7 +37,6 @@ pub proof fn canceled(a: Int, b: Int, top: Int, bottom: Int) {
   claim are_coprime(top, bottom)
 
   (x, y) = bezout(a, b)
-  prove factor * (top * x + bottom * y) == factor
   by_multiples(top, bottom, x, y)
 }
 
@@ -66,7 +54,6 @@ pub proof fn of_product(a: Int, b: Int, c: Int) {
 
   (x, y) = bezout(a, b)
   (u, v) = bezout(a, c)
-  prove (a * x + b * y) * (a * u + c * v) == 1
   by_multiples(a, b * c, a * x * u + x * c * v + b * y * u, y * v)
 }
 

@@ -20,7 +20,6 @@ pub spec fn Fraction.value(self) -> Ratio {
 pub fn Fraction.whole(n: u64) -> Fraction {
   claim result.value() == ratio.whole(n)
 
-  proof divisors.coprime_to_one(n)
   Fraction { numerator: :word(n), denominator: :word(1) }
 }
 
@@ -65,10 +64,6 @@ pub fn Fraction.mul(self, other: Fraction) -> Fraction {
 pub fn Fraction.div(self, divisor: Fraction) -> Fraction {
   require not divisor.is_zero()
   claim result.value().equals(@value().over(divisor.value()))
-
-  proof if natural.is_library_gcd_right() {
-    divisors.either_order(divisor.value().top, divisor.value().bottom)
-  }
 
   @mul(Fraction { numerator: divisor.denominator, denominator: divisor.numerator })
 }

@@ -22,8 +22,7 @@ pub type Interest {
   // Nobody is owed more than the well produces.
   claim @total.value().is_from_zero_to_one()
 
-// The total is the exact interest, and the working is true and
-// adds up to it.
+// The total is the exact interest, and the working is true and adds up to it.
 pub spec fn Interest.answers(self, question: Question) -> Bool {
   @total.value().equals(question.interest())
     and @adds_up(question.well)
@@ -63,7 +62,6 @@ pub fn current(well: Well, titles: [Title]) -> List<(Owner, Interest)> {
       entry.0 == found.keys()[i] and entry.1.answers(asked(well, titles, entry.0, none))
     }
 
-    prove held == held_by(found, owner)
     proof at_most_one(well, titles, owner, none, held)
     interests.push((owner, Interest(well, held)))
     proof all_leases(asked(well, titles, owner, none), interests[at].1)
@@ -112,9 +110,7 @@ pub fn on_date(well: Well, titles: [Title], owner: Owner, date: time.Date) -> In
   }
 
   proof at_most_one(well, titles, owner, date, holdings)
-  found = Interest(well, holdings)
-  proof all_leases(question, found)
-  found
+  Interest(well, holdings)
 }
 
 pub spec fn asked(well: Well, titles: [Title], owner: Owner, day: time.Date?) -> Question {

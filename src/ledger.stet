@@ -66,7 +66,6 @@ pub fn Well.new(name: Str, take acres: Positive, take leases: List<Lease>) -> We
     leased = leased.add(lease.acres)
   }
 
-  proof ratio.same_order(acres.value(), leased.value(), leased_acres(leases))
   if acres.is_below(leased) { fail Overleased { leased } }
   Well { name, acres, leases }
 }

@@ -110,11 +110,6 @@ pub spec fn is_library_gcd_right() -> Bool {
 pub fn Natural.gcd(self, other: Natural) -> Natural {
   claim if is_library_gcd_right() { result.value() == divisors.gcd(@value(), other.value()) }
 
-  proof {
-    divisors.coprime_to_one(@value())
-    divisors.coprime_to_one(other.value())
-  }
-
   if self is :word(1) or other is :word(1) { return :word(1) }
   if self is :word(a) and other is :word(b) { return :word(a.gcd(b)) }
   narrow(with_limbs(self, other, (x, y) => x.gcd(y)))

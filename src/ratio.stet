@@ -40,11 +40,6 @@ pub proof fn add_to_both(a: Ratio, b: Ratio, extra: Ratio) {
   claim a.equals(b) == a.plus(extra).equals(b.plus(extra))
 }
 
-pub proof fn plus_in_any_order(a: Ratio, b: Ratio, c: Ratio) {
-  claim a.plus(b) == b.plus(a)
-  claim a.plus(b).plus(c) == a.plus(b.plus(c)) and a.plus(b).plus(c) == a.plus(c).plus(b)
-}
-
 pub proof fn same_order(a: Ratio, b: Ratio, same: Ratio) {
   require b.equals(same)
   claim a.is_below(b) == a.is_below(same)
@@ -68,8 +63,6 @@ pub proof fn differences_agree(a: Ratio, b: Ratio, same_a: Ratio, same_b: Ratio)
 pub proof fn orders_agree(a: Ratio, b: Ratio, same_a: Ratio, same_b: Ratio) {
   require a.equals(same_a), b.equals(same_b)
   claim a.is_below(b) == same_a.is_below(same_b)
-
-  same_order(a, b, same_b)
 }
 
 pub proof fn limits_chain(a: Ratio, b: Ratio, c: Ratio) {
@@ -80,14 +73,4 @@ pub proof fn limits_chain(a: Ratio, b: Ratio, c: Ratio) {
 pub proof fn limits_add(a: Ratio, b: Ratio, a_limit: Ratio, b_limit: Ratio) {
   require a.is_at_most(a_limit), b.is_at_most(b_limit)
   claim a.plus(b).is_at_most(a_limit.plus(b_limit))
-
-  prove a.plus(b).is_at_most(a_limit.plus(b))
-  prove a_limit.plus(b).is_at_most(a_limit.plus(b_limit))
-
-  limits_chain(a.plus(b), a_limit.plus(b), a_limit.plus(b_limit))
-}
-
-pub proof fn same_range(a: Ratio, same: Ratio) {
-  require a.equals(same)
-  claim a.is_from_zero_to_one() == same.is_from_zero_to_one()
 }

@@ -24,6 +24,7 @@ pub fn read_ledger(input: [u8]) -> Ledger fails Mistake {
 
   var reader = Reader {}, number = 0
   for bytes in (input.strip_prefix("\u{feff}") else input).split('\n') {
+    // Each tract's transfers are in the order of their lines.
     invariant are_read_by(reader.ledger.tracts, number)
 
     number += 1
@@ -162,7 +163,7 @@ fn Reader.read_transfer(edit self, edit line: Line, date: time.Date) {
 
   transfer = Transfer { line_number: line.number, date, giver, grants, source }
   for tract in tracts {
-    invariant are_read_by(@ledger.tracts, line.number)
+    // No tract gets this line twice.
     invariant every later in tracts {
       if _rest.has(later) and Int(later) < @ledger.tracts.size {
         are_by_line(@ledger.tracts[later].transfers, line.number - 1)

@@ -1,5 +1,6 @@
 // What a ledger means, in schoolbook fractions. Claims say that the program's answers equal these.
-// None of this is ever run, and it must share no code with what it judges.
+// None of this is ever run. Keep it apart from the code that it judges, so that one slip can't
+// change both.
 import time
 import ./ledger { Grant, Lease, Ledger, Statement, Tract, Transfer, Well }
 import ./ownership { Owner }

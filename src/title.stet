@@ -23,7 +23,7 @@ pub type Title {
 
 pub spec fn tracts_of(titles: [Title]) -> [Tract] { titles.map(title => title.tract) }
 
-pub spec fn are_shares_at(tract: Tract, count: Int, shares: Shares) -> Bool {
+spec fn are_shares_at(tract: Tract, count: Int, shares: Shares) -> Bool {
   0 <= count <= tract.transfers.size and every owner: Owner {
     share(shares, owner).equals(rules.share_at(tract, count, owner))
   }
@@ -127,6 +127,8 @@ pub fn follow(tract: Tract) -> Title fails Refusal {
   for at, transfer in tract.transfers {
     invariant steps.size == at and is_chain_of(tract, steps) and is_index_of(steps, histories)
     invariant are_shares_at(tract, at, owners.shares) and rules.is_accepted(tract, at)
+
+    // Every share so far has been from 0 to 1.
     invariant is_bounded(tract, at)
 
     spec start = owners.shares
@@ -140,7 +142,6 @@ pub fn follow(tract: Tract) -> Title fails Refusal {
         share(start, transfer.giver),
         rules.held_at(tract, at),
       )
-      prove refusal.is_at(tract, at)
       fail refusal
     }
 
@@ -226,7 +227,6 @@ fn apply(transfer: Transfer, edit owners: Ownership) -> Step fails Reason {
   // Every grant is measured before any is made, so that three thirds of a share are all of it.
   held = owners.share_of(transfer.giver)
   amounts = transfer.grants.map(grant => amount_each(grant, held))
-  prove are_measured(amounts, transfer.grants, had)
   proof zero_amounts(amounts, transfer.grants, had)
   if amounts.all(amount => amount.is_zero()) { fail :share_of_nothing }
 
@@ -239,7 +239,6 @@ fn apply(transfer: Transfer, edit owners: Ownership) -> Step fails Reason {
   proof {
     gifts_move_shares(transfer, gifts, start, owners.shares)
     changes_show_it(transfer, gifts, start, owners.shares, listed, changes)
-    ratio.equals_chain(conveyed.value(), given(gifts), rules.conveyed(transfer.grants, had))
   }
 
   Step { transfer, amounts, conveyed, changes }
@@ -278,6 +277,7 @@ fn gifts_of(grants: [Grant], amounts: [Fraction], held: ProofOnly<Ratio>) -> Lis
 
   var gifts = List<Gift>()
   for at, grant in grants {
+    // The gifts so far come to what the grants so far convey.
     invariant stand_for(gifts, grants[..at], held)
 
     spec earlier = gifts
@@ -292,6 +292,7 @@ fn add_gifts(edit gifts: List<Gift>, receivers: [Owner], amount: Fraction) {
   claim has_added(old gifts, gifts, receivers, amount.value())
 
   for at, receiver in receivers {
+    // Each receiver so far has been given the amount.
     invariant has_added(old gifts, gifts, receivers[..at], amount.value())
 
     proof one_more_receiver(old gifts, gifts, receivers[..at], Gift { receiver, amount })

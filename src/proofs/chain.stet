@@ -3,14 +3,6 @@ part of title
 // The code's fractions are canceled and the rules' aren't, so these lemmas show that the rules give
 // equal answers for equal fractions.
 
-proof fn same_grant(grant: Grant, count: Int, held: Ratio, same: Ratio) {
-  require held.equals(same)
-  claim rules.granted(grant, held).equals(rules.granted(grant, same))
-  claim rules.each_gets(grant, held)
-    .times(ratio.whole(count))
-    .equals(rules.each_gets(grant, same).times(ratio.whole(count)))
-}
-
 proof fn same_conveyed(grants: [Grant], held: Ratio, same: Ratio) {
   require held.equals(same)
   claim rules.conveyed(grants, held).equals(rules.conveyed(grants, same))
@@ -18,7 +10,6 @@ proof fn same_conveyed(grants: [Grant], held: Ratio, same: Ratio) {
   if grants.last() is some(last) {
     earlier = grants[..grants.size - 1]
     same_conveyed(earlier, held, same)
-    same_grant(last, 1, held, same)
     ratio.sums_agree(
       rules.conveyed(earlier, held),
       rules.granted(last, held),
@@ -36,7 +27,6 @@ proof fn same_received(owner: Owner, grants: [Grant], held: Ratio, same: Ratio) 
     earlier = grants[..grants.size - 1]
     count = last.receivers.count_of(owner)
     same_received(owner, earlier, held, same)
-    same_grant(last, count, held, same)
     ratio.sums_agree(
       rules.received(owner, earlier, held),
       rules.each_gets(last, held).times(ratio.whole(count)),
@@ -51,28 +41,17 @@ proof fn same_refusal(transfer: Transfer, held: Ratio, same: Ratio) {
   claim rules.is_refused(transfer, held) == rules.is_refused(transfer, same)
 
   same_conveyed(transfer.grants, held, same)
-  ratio.orders_agree(
-    held,
-    rules.conveyed(transfer.grants, held),
-    same,
-    rules.conveyed(transfer.grants, same),
-  )
 }
 
 proof fn same_reason(reason: Reason, transfer: Transfer, held: Ratio, same: Ratio) {
   require held.equals(same), reason.explains(transfer, held)
   claim reason.explains(transfer, same)
 
-  asked = rules.conveyed(transfer.grants, held)
-  same_asked = rules.conveyed(transfer.grants, same)
   same_conveyed(transfer.grants, held, same)
   if reason is :too_much(shortfall) {
     missing = shortfall.missing.value()
     ratio.equals_chain(shortfall.held.value(), held, same)
-    ratio.equals_chain(shortfall.conveyed.value(), asked, same_asked)
     ratio.sums_agree(missing, same, missing, held)
-    ratio.equals_chain(missing.plus(same), missing.plus(held), asked)
-    ratio.equals_chain(missing.plus(same), asked, same_asked)
   }
 }
 
@@ -104,7 +83,6 @@ proof fn same_move(
 
   same_conveyed(transfer.grants, held, same_held)
   same_received(owner, transfer.grants, held, same_held)
-  ratio.sums_agree(had, gain, same_had, same_gain)
   ratio.differences_agree(had.plus(gain), loss, same_had.plus(same_gain), same_loss)
 }
 
@@ -119,8 +97,6 @@ proof fn next_share(tract: Tract, at: Int, owner: Owner, start: Shares, end: Sha
 
   held = share(start, transfer.giver)
   had = rules.share_at(tract, at, owner)
-  prove rules.share_at(tract, at + 1, owner)
-    == rules.moved(transfer, rules.held_at(tract, at), owner, had)
   same_move(transfer, owner, held, share(start, owner), rules.held_at(tract, at), had)
   ratio.equals_chain(
     share(end, owner),
@@ -147,11 +123,6 @@ proof fn one_more_step(tract: Tract, at: Int, step: Step, start: Shares, end: Sh
     }
   } by {
     ratio.equals_chain(rules.share_at(tract, at + 1, owner), share(end, owner), share(start, owner))
-    ratio.equals_chain(
-      rules.share_at(tract, at + 1, owner),
-      share(start, owner),
-      rules.share_at(tract, at, owner),
-    )
   }
 }
 
@@ -161,17 +132,11 @@ proof fn still_bounded(tract: Tract, count: Int, owners: Ownership) {
 
   prove every owner: Owner { rules.share_at(tract, count, owner).is_from_zero_to_one() } by {
     ownership.at_most_all(owners, owner)
-    ratio.same_range(share(owners.shares, owner), rules.share_at(tract, count, owner))
   }
 }
 
 pub proof fn always_bounded(title: Title, day: time.Date?, owner: Owner) {
   claim rules.share_on(title.tract, day, owner).is_from_zero_to_one()
 
-  if day is some(date) {
-    made_by_then(title.tract, date, owner)
-  } else {
-    prove rules.share_on(title.tract, day, owner)
-      == rules.share_at(title.tract, title.steps.size, owner)
-  }
+  if day is some(date) { made_by_then(title.tract, date, owner) }
 }

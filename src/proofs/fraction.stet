@@ -33,6 +33,7 @@ proof fn product_is_lowest(
 
   claim is_lowest(top * other_top, bottom * other_bottom)
 
+  // The operands were in lowest terms, and what crosses between them has just been canceled.
   if natural.is_library_gcd_right() {
     divisors.of_factors(top, factor, bottom, other_factor)
     divisors.of_factors(other_top, other_factor, other_bottom, factor)
@@ -55,6 +56,7 @@ proof fn sum_is_coprime(first: Fraction, second: Fraction, common: CommonDenomin
 
   claim is_lowest(sum, first_only * second_only)
 
+  // Each of the two factors divides one term of the sum, and is coprime to the other.
   if natural.is_library_gcd_right() {
     divisors.either_order(first_only, second_only)
     one_side(a, first_only, second_only, common.in_both.value(), 1, sign * b)
@@ -69,9 +71,7 @@ proof fn one_side(top: Int, own: Int, other: Int, in_both: Int, sign: Int, times
   claim divisors.are_coprime(sign * (top * other) + times * own, own)
 
   divisors.of_factors(top, 1, own, in_both)
-  divisors.either_order(top, own)
   divisors.of_product(own, top, other)
-  divisors.either_order(own, top * other)
   divisors.of_sum(top * other, own, sign, times)
 }
 

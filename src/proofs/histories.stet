@@ -71,11 +71,6 @@ proof fn unchanged(title: Title, owner: Owner, from: Int, to: Int) {
     unchanged(title, owner, from, to - 1)
     prove is_step_at(title.tract, to - 1, title.steps[to - 1])
     prove not title.steps[to - 1].changes.any(change => change.owner == owner)
-    ratio.equals_chain(
-      rules.share_at(title.tract, to, owner),
-      rules.share_at(title.tract, to - 1, owner),
-      rules.share_at(title.tract, from, owner),
-    )
   }
 }
 
@@ -84,11 +79,6 @@ proof fn never_changed(title: Title, owner: Owner, done: Int) {
   claim share(title.ownership.shares, owner).equals(rules.share_at(title.tract, done, owner))
 
   unchanged(title, owner, done, title.steps.size)
-  ratio.equals_chain(
-    share(title.ownership.shares, owner),
-    rules.share_at(title.tract, title.steps.size, owner),
-    rules.share_at(title.tract, done, owner),
-  )
 }
 
 proof fn before_first(title: Title, owner: Owner, done: Int) {
@@ -103,11 +93,6 @@ proof fn before_first(title: Title, owner: Owner, done: Int) {
 
   unchanged(title, owner, done, entry.step)
   prove is_step_at(title.tract, entry.step, title.steps[entry.step])
-  ratio.equals_chain(
-    before,
-    rules.share_at(title.tract, entry.step, owner),
-    rules.share_at(title.tract, done, owner),
-  )
 }
 
 proof fn after_latest(title: Title, owner: Owner, at: Int, done: Int) {
@@ -123,7 +108,6 @@ proof fn after_latest(title: Title, owner: Owner, at: Int, done: Int) {
   claim after.equals(rules.share_at(title.tract, done, owner))
 
   unchanged(title, owner, entry.step + 1, done)
-  prove is_step_at(title.tract, entry.step, title.steps[entry.step])
   ratio.equals_chain(
     after,
     rules.share_at(title.tract, entry.step + 1, owner),

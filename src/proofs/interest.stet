@@ -108,12 +108,6 @@ proof fn all_leases(question: Question, found: Interest) {
     found.adds_up(question.well)
 
   claim found.answers(question)
-
-  ratio.equals_chain(
-    found.total.value(),
-    total_due(question.well, found.holdings),
-    question.interest(),
-  )
 }
 
 proof fn at_most_one(

@@ -13,8 +13,6 @@ proof fn total_after_replacing(shares: [Fraction], at: Int, after: Fraction) {
 proof fn gains_add_up(start: Ratio, first: Ratio, middle: Ratio, second: Ratio, end: Ratio) {
   require middle.equals(start.plus(first)), end.equals(middle.plus(second))
   claim end.equals(start.plus(first.plus(second)))
-
-  ratio.plus_in_any_order(start, first, second)
 }
 
 // When one share goes from `before` to `after`, the total gains what that share does.
@@ -29,8 +27,6 @@ proof fn total_gains_too(was: Ratio, now: Ratio, before: Ratio, after: Ratio, ga
 proof fn loss_then_gain(start: Ratio, loss: Ratio, middle: Ratio, gain: Ratio, end: Ratio) {
   require middle.plus(loss).equals(start), end.equals(middle.plus(gain))
   claim end.plus(loss).equals(start.plus(gain))
-
-  ratio.equals_chain(end.plus(loss), middle.plus(loss).plus(gain), start.plus(gain))
 }
 
 proof fn same_loss(start: Ratio, loss: Ratio, same: Ratio, end: Ratio) {

@@ -17,29 +17,18 @@ proof fn shares_agree(start: Ratio, amount: Ratio, count: Int, end: Ratio, was: 
   require end.equals(start.plus(amount.times(ratio.whole(count))))
   require start.equals(was), amount.equals(due)
   claim end.equals(was.plus(due.times(ratio.whole(count))))
-
-  n = ratio.whole(count)
-  ratio.sums_agree(start, amount.times(n), was, due.times(n))
-  ratio.equals_chain(end, start.plus(amount.times(n)), was.plus(due.times(n)))
 }
 
 proof fn split_adds_up(end: Ratio, was: Ratio, all: Ratio, count: Int) {
   require count > 0, end.equals(was.plus(all.over(ratio.whole(count)).times(ratio.whole(count))))
   claim end.equals(was.plus(all))
-
-  rejoined = all.over(ratio.whole(count)).times(ratio.whole(count))
-  ratio.sums_agree(was, rejoined, was, all)
-  ratio.equals_chain(end, was.plus(rejoined), was.plus(all))
 }
 
 proof fn balance(had: Ratio, gain: Ratio, loss: Ratio, end: Ratio, due: Ratio, owed: Ratio) {
   require end.plus(loss).equals(had.plus(gain)), gain.equals(due), loss.equals(owed)
   claim end.equals(had.plus(due).minus(owed))
 
-  ratio.sums_agree(had, gain, had, due)
-  ratio.sums_agree(end, owed, end, loss)
   ratio.equals_chain(end.plus(owed), end.plus(loss), had.plus(gain))
-  ratio.equals_chain(end.plus(owed), had.plus(gain), had.plus(due))
 }
 
 proof fn conveys_something(grants: [Grant], held: Ratio, at: Int) {
@@ -74,7 +63,6 @@ proof fn one_more_receiver(start: [Gift], gifts: [Gift], done: [Owner], gift: Gi
   claim has_added(start, gifts + [gift], done + [owner], amount)
 
   one_more_share(given(start), amount, done.size, given(gifts))
-  one_more_share(given_to(owner, start), amount, done.count_of(owner), given_to(owner, gifts))
 }
 
 proof fn one_more_grant(start: [Gift], gifts: [Gift], grants: [Grant], amount: Ratio, held: Ratio) {
@@ -115,8 +103,6 @@ proof fn zero_amounts(amounts: [Fraction], grants: [Grant], held: Ratio) {
     rules.conveyed(grants, held).top > 0
   }
 
-  prove amounts[0].is_zero() == (rules.granted(grants[0], held).top == 0)
-
   if amounts.find_where(amount => not amount.is_zero()) is some(at) {
     conveys_something(grants, held, at)
   }
@@ -137,7 +123,6 @@ proof fn one_more_receipt(earlier: Shares, received: Shares, done: [Gift], gift:
   claim are_receipts(received, done + [gift])
 
   ratio.add_to_both(had, given_to(owner, done), amount)
-  ratio.equals_chain(share(received, owner), had.plus(amount), given_to(owner, done).plus(amount))
 }
 
 // The giver is first, and everyone who's given anything is there.
@@ -203,20 +188,13 @@ proof fn changes_show_it(
   require lists_parties(listed, start, transfer.giver, gifts), is_filled_in(listed, changes, end)
 
   claim shows(changes, start, end)
-  claim every change in changes { change.follows(transfer, held) } by {
-    ratio.equals_chain(
-      change.received.value(),
-      given_to(change.owner, gifts),
-      rules.received(change.owner, transfer.grants, held),
-    )
-  }
+  claim every change in changes { change.follows(transfer, held) }
 
   prove every owner: Owner {
     if not changes.any(change => change.owner == owner) {
       share(end, owner).equals(share(start, owner))
     }
   } by {
-    prove not listed.any(change => change.owner == owner)
     nothing_gained(share(start, owner), given_to(owner, gifts), share(end, owner))
   }
 }
