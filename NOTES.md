@@ -20,6 +20,8 @@
 5. My statement is flagged only when none of the selected rounding methods gives its digits, and
    then it always is.
 6. Every fraction is shown in lowest terms.
+7. The printed working is true: each sum and product adds up, and follows from the lines above it.
+8. No share or interest is more than 1.
 
 ## Other rules
 - Names are the same if they differ only in capitals or spacing, and are shown as first spelled. Any

@@ -50,22 +50,47 @@ A ledger is a text file with one entry on each line. `#` starts a comment.
 - **Names** need quotes if they have a space or one of `, : ; % #`, or start with a digit.
 
 ## What's proved
+The proofs start from the ledger as it has been read, and end at the numbers that are handed to the
+report. [src/rules.stet](src/rules.stet) says what a ledger means, in schoolbook fractions.
+
 - The shares in a tract always total exactly one.
-- Given the amounts that a transfer conveys, it's refused as too large exactly when they come to more
-  than the giver holds. Then no share changes, and the shortfall is exact. Otherwise each receiver
-  gains their amounts, the giver loses them, and nobody else's share changes.
-- Each receiver's amount is the stated part of the whole or of the given share, split equally.
-- Given an owner's shares, their interest is exactly the sum of share × part of the well's acres ×
-  royalty rate.
-- A statement is flagged exactly when none of the selected methods rounds that interest to its digits.
-  No method excuses an error of a whole unit in the eighth place.
-- Adding, subtracting, multiplying and dividing fractions is exact at any size. That a canceled factor
-  really divides both numbers is checked on every call.
+- A tract's transfers take effect in order of date, and on one day in the order of their lines.
+- Each transfer moves just what it says, measured against the giver's share just before it. Receivers
+  split a grant equally, and nobody else's share changes.
+- A transfer is refused exactly when its giver holds nothing, or less than it conveys. The refusal is
+  of that tract's first such transfer, and what's held, conveyed and missing are exact. No report
+  follows it.
+- The numbers in each step of a chain of title are true: each grant's amount, their total, and each
+  party's share before and after. The full chain leaves out nobody whose share changed.
+- An owner's interest is exactly the sum of share × part of the well's acres × royalty rate, and each
+  term of its working is true. A well's current interests leave out nobody who has one.
+- No share or interest is below 0 or above 1. That rests on types, which keep a royalty rate at most 1
+  and a well's tracts within its acres.
+- A statement is flagged exactly when none of the selected methods rounds its own owner's interest, in
+  its own well and at the end of its own day, to its digits. No method excuses an error of a whole
+  unit in the eighth place.
+- Without `--owner`, every statement is judged. A run that writes its report ends as flagged exactly
+  when a statement that was judged is.
+- Adding, subtracting, multiplying and dividing fractions is exact at any size.
+- Every fraction is in lowest terms, **provided that** Stet's library finds greatest common divisors
+  correctly. That's only tested, and nothing else on this list depends on it.
+
+## What's checked as it runs
+The proofs are about runs that finish. One that failed a check would stop with exit code 101. Besides
+the usual checks of indexes and overflow, these matter most:
+- A factor that's canceled really divides both numbers.
+- The owners, tracts and wells that a ledger's entries refer to are in its lists.
 
 ## What's only tested
-Reading the ledger, putting transfers in order, measuring them against the right share, finding an
-owner's shares on a date, keeping fractions in lowest terms, `--owner`, and all that's printed. The
-whole command is compared with a plain model on generated ledgers, and with Python's fractions on
-large ones.
+- Reading the ledger and the options: that each entry is kept, with the numbers and names that were
+  written, and which spellings are one name.
+- Which owner `--owner` names, and which steps, tracts and wells it shows.
+- The earlier lines that a refusal lists, and which tract's refusal is reported.
+- All the printing: which number goes where and under which heading, the long decimals, how far off
+  a flag says a statement is, and which exit code stands for which ending.
+
+On generated ledgers, all that the command prints is compared with a plain model's report, with and
+without `--owner`. On large ones, Python's fractions check each interest and verdict, and redo the
+printed sums and products.
 
 Three tracts with 300 transfers each take about 10 ms. With 100,000 each they take 5 s and 600 MB.
