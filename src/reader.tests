@@ -30,6 +30,11 @@ test "a file from Windows reads the same" {
   expect read_ledger("\u{feff}" + home.replace("\n", "\r\n")) == read_ledger(home)
 }
 
+test "a comment doesn't hide the line after a bare carriage return" {
+  deed = "1950-01-01 in Home: Elias conveys 1/2 of share to Ada"
+  expect read_ledger("{home}# Deeds\r{deed}\n") fails Mistake { line_number: 2, .. }
+}
+
 test "bytes that aren't text are a mistake" {
   expect read_ledger(concat([home, [0xff]])) fails Mistake { line_number: 2, .. }
 }
