@@ -35,6 +35,30 @@ test "a comment doesn't hide the line after a bare carriage return" {
   expect read_ledger("{home}# Deeds\r{deed}\n") fails Mistake { line_number: 2, .. }
 }
 
+const every_kind_of_line: [Str; 6] = [
+  "tract Home: 160 acres, first owner Elias",
+  "well One: 160 acres; all of Home at 1/8",
+  "# Deeds",
+  "1950-01-01 in Home: Elias conveys 1/2 of share to Ada",
+  "2026-11-30 statement from One: Ada 0.06250000",
+  "1960-01-01 in Home: Ada conveys 1/2 of share to Ben by will",
+]
+
+// These are all the endings after which Unicode says that a new line has to start.
+test "however a line ends, no entry is lost without a mistake" {
+  ending = each("\n", "\r\n", "\r", "\u{b}", "\u{c}", "\u{85}", "\u{2028}", "\u{2029}")
+  comment = each("", " ", " #", " # a note")
+  lines = every_kind_of_line
+  count = each(1..=6)
+  text = lines[..count].join("\n") + comment + ending + lines[count..].join("\n")
+  family = read_ledger(text) catch mistake {
+    expect mistake.line_number == count and count < lines.size and not ending.has('\n')
+    return
+  }
+
+  expect family == read_ledger(lines.join("\n"))
+}
+
 test "bytes that aren't text are a mistake" {
   expect read_ledger(concat([home, [0xff]])) fails Mistake { line_number: 2, .. }
 }
