@@ -36,6 +36,8 @@
 - A statement for someone who never gets a share of any tract is a mistake, and isn't flagged. If
   they only hold nothing in that well on that day, their interest is 0.
 - A ledger with no tracts is a mistake.
+- Lines end with LF or CR LF. Any other line break with text on both sides of it is a mistake, even
+  in a comment.
 - Only the first mistake is reported, or else the first refusal in the first tract that has one.
 - With `--owner`, only that owner's statements decide the exit code.
 - An owner who has given everything away is left out of the shares and interests, but stays in the

@@ -1,5 +1,6 @@
 // Reads a ledger's text. README.md describes the format.
 import time
+import unicode
 import ./fraction { Fraction }
 import ./ledger {
   Basis, Grant, Lease, Ledger, Positive, Royalty, Statement, Tract, TractId, Transfer, Well, WellId,
@@ -28,8 +29,7 @@ pub fn read_ledger(input: [u8]) -> Ledger fails Mistake {
     invariant are_read_by(reader.ledger.tracts, number)
 
     number += 1
-    text = bytes.utf8() else fail Mistake { line_number: number, message: "this isn't UTF-8 text" }
-    var line = Line(number, text.trim_suffix("\r"))
+    var line = Line(number, line_text(number, bytes))
     if line.is_done() { continue }
     reader.read_entry(edit line)
     line.finish()
@@ -49,6 +49,19 @@ pub fn read_ledger(input: [u8]) -> Ledger fails Mistake {
   }
 
   take reader.ledger
+}
+
+// An editor may show any of the other line breaks as the start of a new line. If they were let
+// through, a comment would hide the entry that seems to be below it.
+fn line_text(line_number: Int, bytes: [u8]) -> Str {
+  untrimmed = bytes.utf8() else fail Mistake { line_number, message: "this isn't UTF-8 text" }
+  text = unicode.trim(untrimmed)
+  if text.chars.any(c => c is '\r' | '\u{b}' | '\u{c}' | '\u{85}' | '\u{2028}' | '\u{2029}') {
+    message = "this line has an unusual line break in it; end each line with LF or CR LF"
+    fail Mistake { line_number, message }
+  }
+
+  text
 }
 
 // The sort is stable, so one day's transfers stay in the order of their lines.
