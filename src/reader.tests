@@ -19,6 +19,21 @@ test "a will with two grants, in two tracts" {
   expect will.grants[0].receivers == [Owner(1), Owner(2)]
 }
 
+fn owners_after(receivers: Str) -> List<Text> {
+  read_ledger("""
+    tract Home: 160 acres, first owner "Ada Lou"
+    1950-01-01 in Home: "Ada Lou" conveys 1/2 of share to {receivers}
+    """).owners
+}
+
+// Text that's pasted from a web page or a word processor has no-break spaces and soft hyphens.
+test owners_after {
+  "\"Ada\u{a0}Lou\""       => ["Ada Lou"]
+  "\"A\u{ad}da Lou\""      => ["Ada Lou"]
+  "Ben\u{a0}and\u{a0}Cora" => ["Ada Lou", "Ben", "Cora"]
+  "Ben, and\u{a0}Cora"     => ["Ada Lou", "Ben", "Cora"]
+}
+
 test "transfers go by date, and then by line" {
   dates = ["1980-01-01", "1924-03-02", "1980-01-01", "1924-03-02"]
   lines = dates.map(date => "{date} in Home: Elias conveys 1/8 of whole to Ada")
