@@ -43,6 +43,7 @@ test names_in {
   "Ada and"                    => "expected a name, but the line ends"
   `"Ada`                       => "a closing quote is missing"
   `" "`                        => "a name can't be blank"
+  "Ada, \u{200b}"              => "a name can't be blank"
   "Ada\u{1b}[2J"               => "a name can't have a control character in it"
 }
 

@@ -1,4 +1,5 @@
 // These tests run the real main on a simulated machine.
+import unicode
 import server/scenarios { CommandResult, run_command, start_command }
 import ./drawn
 import ./model
@@ -32,6 +33,37 @@ test "one owner's report has their own chain and statements" with scenarios {
     expect run_command("hartman.txt -o Edith").exit_code == 1
     expect run_command("hartman.txt -o Zed")
       == CommandResult { exit_code: 2, stderr: "wellshare: the ledger has no owner named Zed\n" }
+  })
+}
+
+// The shares' table is padded by width, so this compares the words of the report.
+test "any kind of space means the same" (is_swapped: [Bool; 61]) with scenarios {
+  space = each("\u{a0}", "\u{2002}", "\u{2009}", "\u{202f}", "\u{3000}", " \u{a0}")
+  var input = ""
+  for at, piece in hartman.utf8_lossy().split(' ').list() {
+    if at > 0 {
+      input += if is_swapped[at % is_swapped.size] { space } else { " " }
+    }
+
+    input += piece
+  }
+
+  with_tool(() => {
+    ran = run_command("-", input)
+    expect ran.exit_code == 1
+    expect unicode.words(ran.stdout) == unicode.words(hartman_report.utf8_lossy())
+  })
+}
+
+test "a character that can't be seen doesn't make another name" with scenarios {
+  unseen = each("\u{ad}", "\u{200b}", "\u{200d}", "\u{2060}", "\u{fe0f}", "\u{feff}")
+  name = each("Edith", "Cora", "Prairie Oil", "Home Quarter", "Saline Unit")
+  at = each(0, 2, name.size)
+  (above, some(below)) = hartman.utf8_lossy().cut_text(name) else panic("it's in the demo")
+  input = above + name + below.replace(name, name[..at] + unseen + name[at..])
+  with_tool(() => {
+    expect run_command("-", input)
+      == CommandResult { exit_code: 1, stdout: hartman_report.utf8_lossy() }
   })
 }
 
