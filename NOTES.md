@@ -24,8 +24,10 @@
 8. No share or interest is more than 1.
 
 ## Other rules
-- Names are the same if they differ only in capitals or spacing, and are shown as first spelled. Any
-  other spelling of a receiver makes a new owner.
+- Every kind of space, such as a no-break one, counts as a space.
+- Names are the same if they differ only in capitals, in the kind or number of spaces around their
+  words, or in characters that can't be seen. They're shown as first spelled. Any other spelling of a
+  receiver makes a new owner, as `MaryAnn` does beside `"Mary Ann"`.
 - Conveying part of one's share is refused if the giver holds nothing then, since that's nearly always
   a wrong name or date. A transfer in several tracts has to hold up in each.
 - A giver may be among the receivers, but what comes back to them doesn't let them convey more.

@@ -89,5 +89,13 @@ pub fn Ledger.find_owner(self, name: Str) -> Owner? {
   Owner(try @owners.find_where(known => name_key(known) == key))
 }
 
-// Two spellings are the same name if they differ only in capitals and spacing.
-pub fn name_key(name: Str) -> Text { unicode.name_key(name).words().list().join(" ") }
+// Two spellings are the same name if they differ only in capitals, in the kind or number of spaces
+// around their words, and in characters that can't be seen.
+pub fn name_key(name: Str) -> Text {
+  var visible = ""
+  for c in name.chars {
+    if not unicode.is_default_ignorable(c) { visible.push_char(c) }
+  }
+
+  unicode.words(unicode.name_key(visible)).join(" ")
+}

@@ -6,11 +6,8 @@ import ./natural { Natural }
 // Something wrong with a line, in words for the person who typed it.
 pub data Mistake { line_number: Int, message: Text }
 
-// `rest` never starts with a blank, and is empty once only a comment is left.
+// `rest` never starts with a space of any kind, and is empty once only a comment is left.
 pub type Line { pub readonly number: Int, rest: Str }
-
-const blanks = ascii_set(" \t")
-const word_ends = ascii_set(" \t,:;%#\"")
 
 // Word processors replace straight quotes with the curly ones.
 const quotes: [(Str, Str); 2] = [("\"", "\""), ("“", "”")]
@@ -57,7 +54,10 @@ pub fn Line.value<T: Owned>(edit self, what: Str, parse: fn(Str) -> T?) -> T {
 // Reads one word, or any text in quotes.
 pub fn Line.name(edit self, what: Str) -> Str {
   name = @quoted() else @bare_name(what)
-  if unicode.trim(name).is_empty() { fail @mistake("{what} can't be blank") }
+  if name.chars.all(c => c.is_space() or unicode.is_default_ignorable(c)) {
+    fail @mistake("{what} can't be blank")
+  }
+
   if name.chars.any(c => c.is_unsafe_to_print()) {
     fail @mistake("{what} can't have a control character in it")
   }
@@ -101,20 +101,25 @@ fn Line.quoted(edit self) -> Str? {
 
 // A name that starts with a digit needs quotes, so that a misplaced number can't become an owner.
 fn Line.bare_name(edit self, what: Str) -> Str {
-  word = @peek()
-  if word.is_empty() or word[0].is_digit() or word_ends.has(word[0]) { fail @expected(what) }
+  word = @next_word()
+  if word.is_empty() or word[0].is_digit() { fail @expected(what) }
   @advance(word.size)
   word
 }
 
 // Returns the next word or punctuation mark.
 fn Line.peek(self) -> Str {
-  end = @rest.find_in(word_ends) else @rest.size
-  if end == 0 { @rest.first_bytes(1) } else { @rest[..end] }
+  word = @next_word()
+  if word.is_empty() { @rest.first_bytes(1) } else { word }
 }
 
+// This is empty if a punctuation mark is next.
+fn Line.next_word(self) -> Str { unicode.split_prefix_where(@rest, c => not ends_word(c)).0 }
+
+fn ends_word(c: Char) -> Bool { c.is_space() or c is ',' | ':' | ';' | '%' | '#' | '"' }
+
 fn Line.advance(edit self, count: Size) {
-  @rest = @rest[@rest.skip(count, blanks)..]
+  @rest = unicode.split_prefix_where(@rest[count..], c => c.is_space()).1
   if @rest.starts_with("#") { @rest = "" }
 }
 
