@@ -47,6 +47,11 @@ test names_in {
   "Ada\u{1b}[2J"               => "a name can't have a control character in it"
 }
 
+test "a curly quote that's missing or turned around is a mistake" {
+  var line = Line(1, each("“Ada Lou and “Ben Lou”", "“Ada; 1/2 of share to “Ben”", "Ada,”Ben”"))
+  expect line.names("a name") fails Mistake { .. }
+}
+
 test "any text is read or refused, without a panic" (text: Text) {
   expect not names_in(text).is_empty() and not portion_in(text).is_empty()
 }
