@@ -52,6 +52,23 @@ test "a curly quote that's missing or turned around is a mistake" {
   expect line.names("a name") fails Mistake { .. }
 }
 
+// One of the four marks is left out, unless `missing` is 4.
+test "however two names are quoted, they're read as those two or refused" {
+  mark = ["\"", "“", "”"]
+  var marks = [mark[each(0..3)], mark[each(0..3)], mark[each(0..3)], mark[each(0..3)]]
+  missing = each(0..=4)
+  if missing < 4 { marks[missing] = "" }
+  first = each("Ada", "Ada Lou")
+  text = "{marks[0]}{first}{marks[1]} and {marks[2]}Ben{marks[3]}"
+  var line = Line(1, text)
+  names = line.names("a name") catch _ { [] }
+  if line.is_done() and not names.is_empty() {
+    expect names == [first, "Ben"]
+  } else {
+    expect [marks[0] + marks[1], marks[2] + marks[3]].any(pair => pair is not "\"\"" | "“”")
+  }
+}
+
 test "any text is read or refused, without a panic" (text: Text) {
   expect not names_in(text).is_empty() and not portion_in(text).is_empty()
 }
