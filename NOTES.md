@@ -24,7 +24,8 @@
 8. No share or interest is more than 1.
 
 ## Other rules
-- Every kind of space, such as a no-break one, counts as a space.
+- Every kind of space, such as a no-break one, counts as a space. But a name can't have a tab or
+  another control character in it.
 - Names are the same if they differ only in capitals, in the kind or number of spaces around their
   words, or in characters that can't be seen. They're shown as first spelled. Any other spelling of a
   receiver makes a new owner, as `MaryAnn` does beside `"Mary Ann"`.

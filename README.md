@@ -47,7 +47,8 @@ A ledger is a text file with one entry on each line. `#` starts a comment.
   day of the month that it pays for. Copy all eight places.
 - **Numbers** look like `3/16`, `0.1875` or `26 2/3`. A part or a rate can also be `18.75%`, and a part
   can be `all`. They may have any number of digits.
-- **Names** need quotes if they have a space or one of `, : ; % #`, or start with a digit.
+- **Names** need quotes if they have a space or one of `, : ; % #`, or start with a digit. The quotes
+  may be straight or curly. A name can't have a double quote in it, so write `"Robert 'Bob' Hart"`.
 
 ## What's proved
 The proofs start from the ledger as it has been read, and end at the numbers that are handed to the

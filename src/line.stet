@@ -92,6 +92,9 @@ fn Line.quoted(edit self) -> Str? {
   for (opening, closing) in quotes {
     inside = @rest.strip_prefix(opening) else continue
     (name, some(_)) = inside.cut_text(closing) else fail @mistake("a closing quote is missing")
+
+    // What looks like this name's closing quote may belong to a later one.
+    if name.chars.any(is_quote) { fail @mistake("a quote is missing or doesn't match") }
     @advance(opening.size + name.size + closing.size)
     return name
   }
@@ -110,13 +113,17 @@ fn Line.bare_name(edit self, what: Str) -> Str {
 // Returns the next word or punctuation mark.
 fn Line.peek(self) -> Str {
   word = @next_word()
-  if word.is_empty() { @rest.first_bytes(1) } else { word }
+  if word.is_empty() and @rest.decode_char(0) is some((_, size)) { @rest[..size] } else { word }
 }
 
 // This is empty if a punctuation mark is next.
 fn Line.next_word(self) -> Str { unicode.split_prefix_where(@rest, c => not ends_word(c)).0 }
 
-fn ends_word(c: Char) -> Bool { c.is_space() or c is ',' | ':' | ';' | '%' | '#' | '"' }
+fn ends_word(c: Char) -> Bool {
+  c.is_space() or is_quote(c) or c is ',' | ':' | ';' | '%' | '#'
+}
+
+fn is_quote(c: Char) -> Bool { c is '"' | '“' | '”' }
 
 fn Line.advance(edit self, count: Size) {
   @rest = unicode.split_prefix_where(@rest[count..], c => c.is_space()).1

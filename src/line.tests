@@ -42,6 +42,9 @@ test names_in {
   "Ada,, Ben"                  => "expected a name, but found `,`"
   "Ada and"                    => "expected a name, but the line ends"
   `"Ada`                       => "a closing quote is missing"
+  `"Robert “Bob” Hart"`        => "a quote is missing or doesn't match"
+  `"Robert 'Bob' Hart"`        => "Robert 'Bob' Hart"
+  "Ada,”Ben”"                  => "expected a name, but found `”`"
   `" "`                        => "a name can't be blank"
   "Ada, \u{200b}"              => "a name can't be blank"
   "Ada\u{1b}[2J"               => "a name can't have a control character in it"
