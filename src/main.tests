@@ -181,6 +181,13 @@ test "a ledger that can't be used exits with 2" with scenarios {
   })
 }
 
+test "a mistake doesn't pass the ledger's color codes to the terminal" with scenarios {
+  stderr = "-:2: expected a number of acres, but found `\u{fffd}[8m`\n"
+  with_tool(() => {
+    expect run_command("-", home + "tract Far: \u{1b}[8m") == CommandResult { exit_code: 2, stderr }
+  })
+}
+
 test "a reader that goes away ends the tool with 141" with scenarios {
   with_tool(() => {
     process = start_command("hartman.txt")
