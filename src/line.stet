@@ -1,4 +1,5 @@
 // Reads the words, names and numbers on one line of a ledger.
+import printf
 import unicode
 import ./fraction { Fraction }
 import ./natural { Natural }
@@ -25,7 +26,8 @@ pub fn Line.mistake(self, take message: Text) -> Mistake {
 }
 
 pub fn Line.expected(self, what: Str) -> Mistake {
-  @mistake("expected {what}, but " + if @is_done() { "the line ends" } else { "found `{@peek()}`" })
+  if @is_done() { return @mistake("expected {what}, but the line ends") }
+  @mistake("expected {what}, but found `{printf.replace_control_chars(@peek())}`")
 }
 
 // Moves past this word or punctuation mark, if it's next.
