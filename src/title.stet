@@ -97,10 +97,11 @@ type Histories = Map<Owner, List<Entry>>
 pub data Refusal { tract_name: Text, transfer: Transfer, reason: Reason, giver_lines: List<Int> }
 pub type Reason = too_much(Shortfall) | share_of_nothing
 
+// A refusal goes without a shortfall only if there is none.
 pub spec fn Reason.explains(self, transfer: Transfer, held: Ratio) -> Bool {
   match self {
     :too_much(shortfall) => shortfall.is_between(held, rules.conveyed(transfer.grants, held))
-    :share_of_nothing => held.top == 0
+    :share_of_nothing => held.top == 0 and rules.conveyed(transfer.grants, held).top == 0
   }
 }
 

@@ -40,6 +40,13 @@ proof fn conveys_something(grants: [Grant], held: Ratio, at: Int) {
   if at < last { conveys_something(grants[..last], held, at) }
 }
 
+proof fn conveys_nothing(grants: [Grant], held: Ratio) {
+  require every grant in grants { rules.granted(grant, held).top == 0 }
+  claim rules.conveyed(grants, held).top == 0
+
+  if grants.size > 0 { conveys_nothing(grants[..grants.size - 1], held) }
+}
+
 proof fn never_negative(grants: [Grant], held: Ratio) {
   require held.top >= 0
   claim rules.conveyed(grants, held).top >= 0
@@ -98,13 +105,15 @@ proof fn one_more_grant(start: [Gift], gifts: [Gift], grants: [Grant], amount: R
 proof fn zero_amounts(amounts: [Fraction], grants: [Grant], held: Ratio) {
   require grants.size > 0, held.top >= 0, are_measured(amounts, grants, held)
   claim if amounts.all(amount => amount.is_zero()) {
-    held.top == 0
+    held.top == 0 and rules.conveyed(grants, held).top == 0
   } else {
     rules.conveyed(grants, held).top > 0
   }
 
   if amounts.find_where(amount => not amount.is_zero()) is some(at) {
     conveys_something(grants, held, at)
+  } else {
+    conveys_nothing(grants, held)
   }
 }
 
