@@ -59,8 +59,8 @@ report. [src/rules.stet](src/rules.stet) says what a ledger means, in schoolbook
 - Each transfer moves just what it says, measured against the giver's share just before it. Receivers
   split a grant equally, and nobody else's share changes.
 - A transfer is refused exactly when its giver holds nothing, or less than it conveys. The refusal is
-  of that tract's first such transfer, and what's held, conveyed and missing are exact. No report
-  follows it.
+  of that tract's first such transfer, and if that conveys anything, the refusal has exactly what's
+  held, conveyed and missing. No report follows it.
 - The numbers in each step of a chain of title are true: each grant's amount, their total, and each
   party's share before and after. The full chain leaves out nobody whose share changed.
 - An owner's interest is exactly the sum of share × part of the well's acres × royalty rate, and each
@@ -72,6 +72,8 @@ report. [src/rules.stet](src/rules.stet) says what a ledger means, in schoolbook
   unit in the eighth place.
 - Without `--owner`, every statement is judged. A run that writes its report ends as flagged exactly
   when a statement that was judged is.
+- A ledger that was read gets its report, unless a transfer is refused or `--owner` finds nobody. A
+  run ends as unwritten exactly when flushing that report fails.
 - Adding, subtracting, multiplying and dividing fractions is exact at any size.
 - Every fraction is in lowest terms, **provided that** Stet's library finds greatest common divisors
   correctly. That's only tested, and nothing else on this list depends on it.

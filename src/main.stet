@@ -1,6 +1,7 @@
 import cli
 import io
 import ./audit
+import ./ledger { Ledger }
 import ./ownership { Owner }
 import ./reader
 import ./report
@@ -48,7 +49,17 @@ fn run(options: Options) -> Outcome {
     }
   }
 
+  // Each of the other endings has its one cause, so a sound ledger gets its report.
+  claim if fails { reader.read_ledger never called }
+  claim if succeeds {
+    (result is :unusable) == (reader.read_ledger failed _ or Ledger.find_owner returned none)
+  }
+
   claim if succeeds { (result is :refused) == (title.follow failed _) }
+  claim if succeeds { (result is :cut_short) == (Stdout.flush returned :failed(_)) }
+
+  // A report that was lost never passes for one that was written, and none follows a refusal.
+  claim after report.print(_, _, _, _, _) returned _ { Stdout.flush called }
   claim before report.print(_, _, _, _, _) { title.follow never failed }
 
   input = io.reader_or_stdin(options.ledger.path()).read_all()
