@@ -34,6 +34,26 @@ test owners_after {
   "Ben, and\u{a0}Cora"     => ["Ada Lou", "Ben", "Cora"]
 }
 
+fn is_same_owner(written: Str, asked: Str) -> Bool {
+  family = read_ledger("""
+    tract Home: 160 acres, first owner "{written}"
+    1950-01-01 in Home: "{asked}" conveys all of share to "{written}"
+    """)
+  is_same = family.owners.size == 1
+  expect (family.find_owner(asked) == Owner(0)) == is_same
+  is_same
+}
+
+test is_same_owner {
+  "Mary Ann", " mary  ANN " => true
+  "Zoë", "ZOË"              => true
+  "Zoë", "Zoe\u{308}"       => true
+  "Zoë", "Zoe"              => false
+  "Mary Ann", "MaryAnn"     => false
+  "Mary Ann", "Mary"        => false
+  "Mary", "Mary Ann"        => false
+}
+
 test "transfers go by date, and then by line" {
   dates = ["1980-01-01", "1924-03-02", "1980-01-01", "1924-03-02"]
   lines = dates.map(date => "{date} in Home: Elias conveys 1/8 of whole to Ada")
@@ -58,6 +78,19 @@ const every_kind_of_line: [Str; 6] = [
   "2026-11-30 statement from One: Ada 0.06250000",
   "1960-01-01 in Home: Ada conveys 1/2 of share to Ben by will",
 ]
+
+test "a ledger in capitals reads the same" {
+  text = every_kind_of_line.join("\n")
+  shouted = read_ledger(text.upper_ascii())
+  expect shouted.tracts[0].transfers.map(transfer => transfer.grants)
+    == read_ledger(text).tracts[0].transfers.map(transfer => transfer.grants)
+}
+
+test "an entry that's written twice is kept twice" {
+  family = read_ledger((every_kind_of_line[..] + every_kind_of_line[3..]).join("\n"))
+  expect family.tracts[0].transfers.map(transfer => transfer.line_number) == [4, 7, 6, 9]
+  expect family.statements.map(statement => statement.line_number) == [5, 8]
+}
 
 // These are all the endings after which Unicode says that a new line has to start.
 test "however a line ends, no entry is lost without a mistake" {
