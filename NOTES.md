@@ -5,9 +5,18 @@
   each well. Owners who leased separately, at different rates, can't be entered yet.
 - **Does the payer round once?** The spec compares a statement with a rounding of the exact interest,
   so that's what is done. A payer who rounds each tract and then adds can be off in the last place,
-  and is flagged.
+  and is flagged: two tracts that each earn 1/24 give 0.08333334, and only `--rounding up` passes that.
 - **Should the work go on after a refused transfer?** I decided not. Every later share may depend
   on it, so no interests are printed until the ledger is mended.
+- **Should a transfer that's dated in the future count as "now"?** It does, since the command never
+  looks at the clock. So 2950 typed for 1950 is in the current shares, but no statement counts it.
+  It could be a mistake instead.
+- **Should owners be listed before they're named?** They aren't, so a receiver typed as `Ada.`, or as
+  `O’Neil` after `O'Neil`, becomes a new owner with no warning. A list would catch that, at the cost
+  of a line for each person.
+- **Is a full proof of lowest terms worth a slower command?** I kept the library's greatest common
+  divisor. Plain Euclid would need no trust in it, but is 3 to 4 times slower on fractions with
+  thousands of digits. On a tract with 300 sales, it takes 6 ms in place of 4.
 
 ## Rules that must always hold
 1. The shares in a tract always total exactly one.

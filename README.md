@@ -21,7 +21,8 @@ The rounding methods are `half-up`, `half-even`, `half-down`, `down` (dropping t
 `up`. Unless you choose, `half-up`, `half-even` and `down` are accepted.
 
 The exit code is 0 if nothing is flagged, 1 if a statement is, 2 if the ledger or an option can't be
-read, 3 if a transfer is refused, and 4 if the report couldn't be written.
+read, 3 if a transfer is refused, and 4 if the report couldn't be written. A closed pipe, as with
+`| head`, ends it quietly with 141.
 
 ## The ledger
 A ledger is a text file with one entry on each line. `#` starts a comment.
@@ -72,8 +73,8 @@ report. [src/rules.stet](src/rules.stet) says what a ledger means, in schoolbook
   unit in the eighth place.
 - Without `--owner`, every statement is judged. A run that writes its report ends as flagged exactly
   when a statement that was judged is.
-- A ledger that was read gets its report, unless a transfer is refused or `--owner` finds nobody. A
-  run ends as unwritten exactly when flushing that report fails.
+- A ledger that was read gets its report, unless a transfer is refused or `--owner` finds nobody. If
+  the system says that some of the report was lost, the run ends as neither agreed nor flagged.
 - Adding, subtracting, multiplying and dividing fractions is exact at any size.
 - Every fraction is in lowest terms, **provided that** Stet's library finds greatest common divisors
   correctly. That's only tested, and nothing else on this list depends on it.
@@ -96,4 +97,6 @@ On generated ledgers, all that the command prints is compared with a plain model
 without `--owner`. On large ones, Python's fractions check each interest and verdict, and redo the
 printed sums and products.
 
-Three tracts with 300 transfers each take about 10 ms. With 100,000 each they take 5 s and 600 MB.
+Three tracts with 300 transfers each take about 10 ms. With 100,000 inheritances each they take 5 s
+and 600 MB. Sales back and forth make far longer fractions: 10,000 among twelve owners take 7 s, and
+print 500 MB.
