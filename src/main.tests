@@ -67,6 +67,18 @@ test "a character that can't be seen doesn't make another name" with scenarios {
   })
 }
 
+const home_and_well = home + "well One: 160 acres; all of Home at 1/8\n"
+
+test "a number sign in a name doesn't drop the heirs after it" with scenarios {
+  grants = each("1/2 of share to Trust #2; 1/2 of share to Ben", "all of share to Ada#2 and Ben")
+  input = home_and_well + "1950-01-01 in Home: Elias conveys {grants}\n"
+  stderr =
+    "-:3: this `#` doesn't begin a comment; put the name in quotes, or spaces around the `#`\n"
+  with_tool(() => {
+    expect run_command("-", input) == CommandResult { exit_code: 2, stderr }
+  })
+}
+
 const sold_out = home + """
   1950-01-01 in Home: Elias conveys 1/2 of whole to Ada and Ben
   1960-01-01 in Home: Ada conveys all of share to Ada and Cora
