@@ -107,6 +107,49 @@ test "however a line ends, no entry is lost without a mistake" {
   expect family == read_ledger(lines.join("\n"))
 }
 
+type Reading = accepted(Ledger) | refused(Mistake)
+
+// Reads a ledger that has `last_line` below every kind of line.
+fn reading_with(last_line: Str) -> Reading {
+  text = every_kind_of_line.join("\n") + "\n" + last_line
+  :accepted(read_ledger(text) catch mistake { return :refused(mistake) })
+}
+
+test "wherever a number sign is typed, it drops nothing unless it's set off with spaces" {
+  entry = each(
+    `tract "Far Field": 26 2/3 acres, first owner “Ada Lou”`,
+    "well Two: 160 acres; all of Home at 12.5%",
+    `1970-01-01 in Home: Ada conveys 1/2 of share to "Ada Lou", Ben; 1/4 of share to Cora by will`,
+    "2026-11-30 statement from One: Ada 0.06250000",
+  ).char_list()
+  spaces = ["", " ", "\t", "\u{a0}"]
+  (before, after) = (spaces[each(0..4)], spaces[each(0..4)])
+  for at in 0..=entry.size {
+    is_quoted = entry[..at].count(c => c is '"' | '“' | '”') % 2 == 1
+    if is_quoted { continue }
+
+    head = entry[..at].map(c => "{c}").join("") + before
+    tail = after + entry[at..].map(c => "{c}").join("")
+    reading = reading_with("{head}#{tail}")
+    is_set_off = spaces[1..].any(space => head.ends_with(space))
+      and (tail.is_empty() or spaces[1..].any(space => tail.starts_with(space)))
+    if at == 0 or is_set_off {
+      expect reading == reading_with(head)
+    } else {
+      expect reading is :refused(mistake)
+        and mistake.line_number == 7
+        and mistake.message.ends_with("put the name in quotes, or spaces around the `#`")
+    }
+  }
+}
+
+test "a number sign in quotes is part of the name, and anything may follow one in a comment" {
+  name = each("Trust#2", "Trust #2", "Trust # 2", "# 2", "Trust #")
+  (opening, closing) = each(("\"", "\""), ("“", "”"))
+  comment = each("", " #", " # see file #41", " # “Ada#2", ` # 5" of "#`)
+  expect owners_after("{opening}{name}{closing} and Ben{comment}") == ["Ada Lou", name, "Ben"]
+}
+
 test "bytes that aren't text are a mistake" {
   expect read_ledger(concat([home, [0xff]])) fails Mistake { line_number: 2, .. }
 }
