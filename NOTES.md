@@ -31,6 +31,7 @@
 6. Every fraction is shown in lowest terms.
 7. The printed working is true: each sum and product adds up, and follows from the lines above it.
 8. No share or interest is more than 1.
+9. Nothing in my entry is dropped as a comment unless I set its `#` off with spaces.
 
 ## Other rules
 - Every kind of space, such as a no-break one, counts as a space. But a name can't have a tab or

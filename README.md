@@ -25,7 +25,7 @@ read, 3 if a transfer is refused, and 4 if the report couldn't be written. A clo
 `| head`, ends it quietly with 141.
 
 ## The ledger
-A ledger is a text file with one entry on each line. `#` starts a comment.
+A ledger is a text file with one entry on each line.
 
     tract "Home Quarter": 160 acres, first owner Elias
     tract Creek: 78.75 acres, first owner Elias
@@ -50,6 +50,9 @@ A ledger is a text file with one entry on each line. `#` starts a comment.
   can be `all`. They may have any number of digits.
 - **Names** need quotes if they have a space or one of `, : ; % #`, or start with a digit. The quotes
   may be straight or curly. A name can't have a double quote in it, so write `"Robert 'Bob' Hart"`.
+- **A comment** is a line that begins with `#`. It can also follow an entry, if its `#` has a space
+  before it, and a space or the end of the line after it. Any other `#` outside quotes and comments is
+  a mistake.
 
 ## What's proved
 The proofs start from the ledger as it has been read, and end at the numbers that are handed to the

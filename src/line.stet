@@ -7,7 +7,7 @@ import ./natural { Natural }
 // Something wrong with a line, in words for the person who typed it.
 pub data Mistake { line_number: Int, message: Text }
 
-// `rest` never starts with a space of any kind, and is empty once only a comment is left.
+// `rest` never starts with a space of any kind, and leaves out the line's comment.
 pub type Line { pub readonly number: Int, rest: Str }
 
 // Word processors replace straight quotes with the curly ones.
@@ -16,6 +16,7 @@ const quotes: [(Str, Str); 2] = [("\"", "\""), ("“", "”")]
 pub fn Line.new(number: Int, text: Str) -> Line {
   var line = Line { number, rest: text }
   line.advance(0)
+  line.drop_comment()
   line
 }
 
@@ -121,15 +122,36 @@ fn Line.peek(self) -> Str {
 // This is empty if a punctuation mark is next.
 fn Line.next_word(self) -> Str { unicode.split_prefix_where(@rest, c => not ends_word(c)).0 }
 
-fn ends_word(c: Char) -> Bool {
-  c.is_space() or is_quote(c) or c is ',' | ':' | ';' | '%' | '#'
-}
+fn ends_word(c: Char) -> Bool { c.is_space() or is_quote(c) or c is ',' | ':' | ';' | '%' }
 
 fn is_quote(c: Char) -> Bool { c is '"' | '“' | '”' }
 
 fn Line.advance(edit self, count: Size) {
   @rest = unicode.split_prefix_where(@rest[count..], c => c.is_space()).1
-  if @rest.starts_with("#") { @rest = "" }
+}
+
+// A `#` that isn't set off may be meant as part of a name, as in `Trust #2`. As a comment, it would
+// drop the heirs after it.
+fn Line.drop_comment(edit self) {
+  at = find_unquoted('#', @rest) else return
+  var before = @rest[..at], after = @rest[at + 1..]
+  neighbors = [before.next_back(), after.next_char()]
+  if at > 0 and neighbors.any(neighbor => neighbor is some(c) and not c.is_space()) {
+    advice = "put the name in quotes, or spaces around the `#`"
+    fail @mistake("this `#` doesn't begin a comment; {advice}")
+  }
+
+  @rest = @rest[..at]
+}
+
+fn find_unquoted(wanted: Char, text: Str) -> Int? {
+  var is_quoted = false
+  for (at, c) in unicode.char_indices(text) {
+    if is_quote(c) { is_quoted = not is_quoted }
+    if c == wanted and not is_quoted { return at }
+  }
+
+  none
 }
 
 fn parse_number(word: Str) -> Fraction? {

@@ -1,5 +1,5 @@
 fn portion_in(text: Str) -> Text {
-  var line = Line(1, text)
+  var line = Line(1, text) catch e { return e.message }
   portion = line.portion("a number") catch e { return e.message }
   line.finish() catch e { return e.message }
   "{portion}"
@@ -25,7 +25,7 @@ test portion_in {
 }
 
 fn names_in(text: Str) -> Text {
-  var line = Line(1, text)
+  var line = Line(1, text) catch e { return e.message }
   names = line.names("a name") catch e { return e.message }
   line.finish() catch e { return e.message }
   names.join("|")
