@@ -79,6 +79,42 @@ test "a number sign in a name doesn't drop the heirs after it" with scenarios {
   })
 }
 
+test "a curly apostrophe doesn't split one person in two" with scenarios {
+  input = home_and_well + """
+    1950-01-01 in Home: Elias conveys 1/2 of share to O'Neil
+    1960-01-01 in Home: Elias conveys all of share to O’Neil
+    2026-11-30 statement from One: O'Neil 0.12500000
+    """
+  stdout = """
+    Tract Home, 160 acres
+      First owner: Elias
+      1950-01-01, line 3: Elias conveys
+        1/2 of their 1 = 1/2 to O'Neil
+          Elias holds 1 - 1/2 = 1/2
+          O'Neil holds 1/2
+      1960-01-01, line 4: Elias conveys
+        all of their 1/2 = 1/2 to O'Neil
+          Elias holds 1/2 - 1/2 = 0
+          O'Neil holds 1/2 + 1/2 = 1
+      O'Neil's share now: 1
+
+    Well One, 160 acres
+      O'Neil: 1/8 = 0.12500000
+        1 of Home × 160 of 160 acres × 1/8 royalty = 1/8
+
+    Statements, checked against rounding half-up, half-even and down
+      2026-11-30, line 5: One shows 0.12500000 for O'Neil
+        Exact interest: 1/8 = 0.12500000
+          1 of Home × 160 of 160 acres × 1/8 royalty = 1/8
+        OK: rounding half-up, half-even or down gives these digits.
+      Flagged: 0 of 1 statement
+
+    """
+  with_tool(() => {
+    expect run_command("- --owner o‘neil", input) == CommandResult { stdout }
+  })
+}
+
 const sold_out = home + """
   1950-01-01 in Home: Elias conveys 1/2 of whole to Ada and Ben
   1960-01-01 in Home: Ada conveys all of share to Ada and Cora
