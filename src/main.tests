@@ -115,6 +115,33 @@ test "a curly apostrophe doesn't split one person in two" with scenarios {
   })
 }
 
+type Apostrophe = Size where it < 3
+
+// Each mention of a name gets a mark of its own. A name's first mention is the one that's shown.
+test "any kind of apostrophe means the same, in every kind of name" (marks: [Apostrophe; 13])
+    with scenarios {
+  straight = """
+    tract Ada's: 160 acres, first owner D'Arcy
+    well "Ben's '49": 160 acres; all of Ada's at 1/8
+    1950-01-01 in Ada's: D'Arcy conveys 1/2 of share to O'Neil; 1/4 of share to O'Neil
+    2026-11-30 statement from "Ben's '49": O'Neil 0.09375000
+    """
+  mark = marks.map(choice => ["'", "‘", "’"][choice])
+  pieces = straight.split('\'').list()
+  var input: Text = pieces[0]
+  for at, piece in pieces[1..] { input += mark[at] + piece }
+
+  with_tool(() => {
+    options = each("", " --owner \"O'Neil\"")
+    stdout = run_command("-{options}", straight).stdout
+      .replace("Ada's", "Ada{mark[0]}s")
+      .replace("D'Arcy", "D{mark[1]}Arcy")
+      .replace("Ben's '49", "Ben{mark[2]}s {mark[3]}49")
+      .replace("O'Neil", "O{mark[7]}Neil")
+    expect run_command("-{options.replace("'", mark[12])}", input) == CommandResult { stdout }
+  })
+}
+
 const sold_out = home + """
   1950-01-01 in Home: Elias conveys 1/2 of whole to Ada and Ben
   1960-01-01 in Home: Ada conveys all of share to Ada and Cora

@@ -52,6 +52,9 @@ test is_same_owner {
   "Mary Ann", "MaryAnn"     => false
   "Mary Ann", "Mary"        => false
   "Mary", "Mary Ann"        => false
+  "O'Neil", "o’neil"        => true
+  "O‘Neil", "O’Neil"        => true
+  "O’Neil", "ONeil"         => false
 }
 
 test "transfers go by date, and then by line" {
