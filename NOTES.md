@@ -37,8 +37,9 @@
 - Every kind of space, such as a no-break one, counts as a space. But a name can't have a tab or
   another control character in it.
 - Names are the same if they differ only in capitals, in the kind or number of spaces around their
-  words, or in characters that can't be seen. They're shown as first spelled. Any other spelling of a
-  receiver makes a new owner, as `MaryAnn` does beside `"Mary Ann"`.
+  words, in whether an apostrophe is `'`, `‘` or `’`, or in characters that can't be seen. They're shown
+  as first spelled. Any other spelling of a receiver makes a new owner, as `MaryAnn` does beside
+  `"Mary Ann"`.
 - Conveying part of one's share is refused if the giver holds nothing then, since that's nearly always
   a wrong name or date. A transfer in several tracts has to hold up in each.
 - A giver may be among the receivers, but what comes back to them doesn't let them convey more.
