@@ -142,6 +142,22 @@ test "any kind of apostrophe means the same, in every kind of name" (marks: [Apo
   })
 }
 
+test "a period at the end of a name doesn't make a new owner" with scenarios {
+  sentence = home_and_well + """
+    1950-01-01 in Home: Elias conveys 1/2 of share to Ben
+    1960-01-01 in Home: Elias conveys all of share to Ada and Ben.
+    2026-11-30 statement from One: Ben 0.09375000
+    """
+  junior = home_and_well + "1950-01-01 in Home: Elias conveys all of share to Ada and Smith, Jr."
+  advice = "ends in a period; drop the period, or put the whole name in quotes"
+  with_tool(() => {
+    expect run_command("-", sentence)
+      == CommandResult { exit_code: 2, stderr: "-:4: `Ben.` {advice}\n" }
+    expect run_command("-", junior)
+      == CommandResult { exit_code: 2, stderr: "-:3: `Jr.` {advice}\n" }
+  })
+}
+
 const sold_out = home + """
   1950-01-01 in Home: Elias conveys 1/2 of whole to Ada and Ben
   1960-01-01 in Home: Ada conveys all of share to Ada and Cora
