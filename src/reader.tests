@@ -153,6 +153,43 @@ test "a number sign in quotes is part of the name, and anything may follow one i
   expect owners_after("{opening}{name}{closing} and Ben{comment}") == ["Ada Lou", name, "Ben"]
 }
 
+// Each of these has `?` where it names an owner.
+const owner_places: [Str; 7] = [
+  "tract Far: 80 acres, first owner ?",
+  "1970-01-01 in Home: ? conveys all of share to Cora",
+  "1970-01-01 in Home: Elias conveys all of share to ?",
+  "1970-01-01 in Home: Elias conveys all of share to ?, Cora and Dale",
+  "1970-01-01 in Home: Elias conveys all of share to Cora, ? and Dale",
+  "1970-01-01 in Home: Elias conveys 1/2 of share to Cora; 1/2 of share to Dale and ? by will # 2",
+  "2026-11-30 statement from One: ? 0.06250000",
+]
+
+test "wherever an owner is named, only quotes let the name end in a period" {
+  place = owner_places[each(0..owner_places.size)]
+  name = each("Ada.", "J.R.", "Ada...", ".", "Zoë.", "Ada.\u{200b}")
+  expect reading_with(place.replace("?", name)) is :refused(mistake)
+    and mistake.line_number == 7
+    and mistake.message.starts_with("`{name}` ends in a period")
+
+  // The line above gives them a share, which a statement needs.
+  for (opening, closing) in [("\"", "\""), ("“", "”")] {
+    quoted = opening + name + closing
+    lines = "tract Near: 80 acres, first owner {quoted}\n{place.replace("?", quoted)}"
+    expect reading_with(lines) is :accepted(family) and family.owners.has(name)
+  }
+}
+
+test "a period may be inside an owner's name, and may end any other name" {
+  family = read_ledger("""
+    tract Co.: 160 acres, first owner St.John
+    well No.: 160 acres; all of Co. at 1/8
+    1950-01-01 in Co.: St.John conveys all of share to J.R by will.
+    2026-11-30 statement from No.: J.R 0.12500000
+    """)
+  expect family.owners == ["St.John", "J.R"] and family.tracts[0].transfers[0].source == "will."
+  expect family.tracts[0].name == "Co." and family.wells[0].name == "No."
+}
+
 test "bytes that aren't text are a mistake" {
   expect read_ledger(concat([home, [0xff]])) fails Mistake { line_number: 2, .. }
 }
