@@ -48,8 +48,9 @@ A ledger is a text file with one entry on each line.
   day of the month that it pays for. Copy all eight places.
 - **Numbers** look like `3/16`, `0.1875` or `26 2/3`. A part or a rate can also be `18.75%`, and a part
   can be `all`. They may have any number of digits.
-- **Names** need quotes if they have a space or one of `, : ; % #`, or start with a digit. The quotes
-  may be straight or curly. A name can't have a double quote in it, so write `"Robert 'Bob' Hart"`.
+- **Names** need quotes if they have a space or one of `, : ; % #`, or start with a digit. So does an
+  owner's name that ends in a period. The quotes may be straight or curly. A name can't have a double
+  quote in it, so write `"Robert 'Bob' Hart"`.
 - **A comment** is a line that begins with `#`. It can also follow an entry, if its `#` has a space
   before it, and a space or the end of the line after it. Any other `#` outside quotes and comments is
   a mistake.

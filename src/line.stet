@@ -68,14 +68,30 @@ pub fn Line.name(edit self, what: Str) -> Str {
   name
 }
 
-// Reads a list such as `Ada, Ben and Cora`.
+// Without quotes, a final period may end a sentence, as in `to Ben.`, or belong to the name before
+// a comma, as in `Smith, Jr.`. Either would make a new owner.
+pub fn Line.owner_name(edit self, what: Str) -> Str {
+  word = @next_word()  // This is empty if a quote is next.
+  name = @name(what)
+  if unicode.trim_where(word, c => unicode.is_default_ignorable(c)).ends_with(".") {
+    fail @mistake("`{name}` ends in a period; drop the period, or put the whole name in quotes")
+  }
+
+  name
+}
+
+// Reads a list such as `Home, Creek and North`.
 pub fn Line.names(edit self, what: Str) -> List<Str> {
   var names: List<Str> = [@name(what)]
-  loop {
-    has_comma = @eat(",")
-    if not @eat("and") and not has_comma { return names }
-    names.push(@name(what))
-  }
+  while @eat_separator() { names.push(@name(what)) }
+  names
+}
+
+// Reads a list such as `Ada, Ben and Cora`.
+pub fn Line.owner_names(edit self, what: Str) -> List<Str> {
+  var names: List<Str> = [@owner_name(what)]
+  while @eat_separator() { names.push(@owner_name(what)) }
+  names
 }
 
 // Reads a number such as 160, 158.75, 80/3 or 26 2/3.
@@ -89,6 +105,12 @@ pub fn Line.quantity(edit self, what: Str) -> Fraction {
 pub fn Line.portion(edit self, what: Str) -> Fraction {
   number = @quantity(what)
   if @eat("%") { number.div(Fraction.whole(100)) } else { number }
+}
+
+// Moves past a comma, `and`, or both.
+fn Line.eat_separator(edit self) -> Bool {
+  has_comma = @eat(",")
+  @eat("and") or has_comma
 }
 
 fn Line.quoted(edit self) -> Str? {

@@ -104,7 +104,7 @@ fn Reader.read_tract(edit self, edit line: Line) {
   line.demand(":")
   acres = read_acres(edit line)
   for word in [",", "first", "owner"] { line.demand(word) }
-  first_owner = @owner_named(line.name("an owner's name"))
+  first_owner = @owner_named(line.owner_name("an owner's name"))
   _ = @holders.add(first_owner)
   @ledger.tracts.push(Tract { name, acres, first_owner })
   @tracts[key] = TractId.at(@ledger.tracts, @ledger.tracts.size - 1)
@@ -168,7 +168,7 @@ fn Reader.read_transfer(edit self, edit line: Line, date: time.Date) {
   }
 
   line.demand(":")
-  giver = @owner_named(line.name("the giver's name"))
+  giver = @owner_named(line.owner_name("the giver's name"))
   line.demand("conveys")
   var grants: List<Grant> = [@read_grant(edit line)]
   while line.eat(";") { grants.push(@read_grant(edit line)) }
@@ -196,7 +196,7 @@ fn Reader.read_grant(edit self, edit line: Line) -> Grant {
   line.demand("to")
 
   var receivers = Set<Owner>()
-  for name in line.names("a receiver's name") {
+  for name in line.owner_names("a receiver's name") {
     if not receivers.add(@owner_named(name)) { fail line.mistake("{name} is listed twice") }
   }
 
@@ -211,7 +211,7 @@ fn Reader.read_statement(edit self, edit line: Line, date: time.Date) {
   well =
     @wells.get(ledger.name_key(name)) else fail line.mistake("no well named {name} is listed above")
   line.demand(":")
-  owner = @owner_named(line.name("an owner's name"))
+  owner = @owner_named(line.owner_name("an owner's name"))
   digits = line.value("a decimal from 0 to 1 with eight places", Digits.parse)
   @ledger.statements.push(Statement { line_number: line.number, date, well, owner, digits })
 }
