@@ -1,22 +1,7 @@
 # Notes
 
 ## Open questions
-- **Do all of a tract's owners have the same lease?** I assumed so: a tract has one royalty rate in
-  each well. Owners who leased separately, at different rates, can't be entered yet.
-- **Does the payer round once?** The spec compares a statement with a rounding of the exact interest,
-  so that's what is done. A payer who rounds each tract and then adds can be off in the last place,
-  and is flagged: two tracts that each earn 1/24 give 0.08333334, and only `--rounding up` passes that.
-- **Should the work go on after a refused transfer?** I decided not. Every later share may depend
-  on it, so no interests are printed until the ledger is mended.
-- **Should a transfer that's dated in the future count as "now"?** It does, since the command never
-  looks at the clock. So 2950 typed for 1950 is in the current shares, but no statement counts it.
-  It could be a mistake instead.
-- **Should owners be listed before they're named?** They aren't, so a receiver typed as `Ada.`, or as
-  `O’Neil` after `O'Neil`, becomes a new owner with no warning. A list would catch that, at the cost
-  of a line for each person.
-- **Is a full proof of lowest terms worth a slower command?** I kept the library's greatest common
-  divisor. Plain Euclid would need no trust in it, but is 3 to 4 times slower on fractions with
-  thousands of digits. On a tract with 300 sales, it takes 6 ms in place of 4.
+None.
 
 ## Rules that must always hold
 1. The shares in a tract always total exactly one.
@@ -32,27 +17,40 @@
 7. The printed working is true: each sum and product adds up, and follows from the lines above it.
 8. No share or interest is more than 1.
 9. Nothing in my entry is dropped as a comment unless I set its `#` off with spaces.
+10. If I list the owners, nobody else ever holds a share.
 
 ## Other rules
 - Every kind of space, such as a no-break one, counts as a space. But a name can't have a tab or
   another control character in it.
 - Names are the same if they differ only in capitals, in the kind or number of spaces around their
   words, in whether an apostrophe is `'`, `‘` or `’`, or in characters that can't be seen. They're shown
-  as first spelled. Any other spelling of a receiver makes a new owner, as `MaryAnn` does beside
-  `"Mary Ann"`.
+  as first spelled. Without a list of owners, any other spelling of a receiver makes a new owner, as
+  `MaryAnn` does beside `"Mary Ann"`.
+- A list of owners gives the spelling that's shown, and changes nothing else in a report, not even the
+  order of owners. A listed name may go unused, and then `--owner` doesn't find it.
 - Conveying part of one's share is refused if the giver holds nothing then, since that's nearly always
   a wrong name or date. A transfer in several tracts has to hold up in each.
 - A giver may be among the receivers, but what comes back to them doesn't let them convey more.
 - A grant of 0, a tract or well of 0 acres, and a royalty rate of 0 or above 1 are mistakes.
 - A well can't take more acres of a tract than the tract has, or more in all than its own size. A
   tract may be in several wells.
-- A name can't be listed twice among a transfer's tracts, a grant's receivers or a well's tracts.
-- A statement for someone who never gets a share of any tract is a mistake, and isn't flagged. If
-  they only hold nothing in that well on that day, their interest is 0.
+- A tract has one royalty rate in each well. Owners who leased it at different rates can't be entered.
+- A name can't be listed twice among the owners, a transfer's tracts, a grant's receivers or a well's
+  tracts.
+- A statement for someone who never gets a share of any tract is a mistake, and isn't flagged, even if
+  they're in the list of owners. If they only hold nothing in that well on that day, their interest is 0.
+- A statement is compared with one rounding of the exact interest. A payer who rounds each tract and
+  then adds can be flagged: two tracts that each earn 1/24 give 0.08333334, and only `--rounding up`
+  passes that.
+- The command never looks at the clock, so a transfer that's dated in the future counts in the shares
+  now. With 2950 typed for 1950, it's in those shares, but in no statement before that date.
 - A ledger with no tracts is a mistake.
 - Lines end with LF or CR LF. Any other line break with text on both sides of it is a mistake, even
   in a comment.
-- Only the first mistake is reported, or else the first refusal in the first tract that has one.
+- Only the first mistake is reported, or else the first refusal in the first tract that has one. That
+  refusal stops the report, since every later share may depend on it.
 - With `--owner`, only that owner's statements decide the exit code.
 - An owner who has given everything away is left out of the shares and interests, but stays in the
   chain of title.
+- Fractions are reduced by the library's greatest common divisor, which is 3 to 4 times as fast as
+  plain Euclid on long ones. README.md keeps its condition on that.
