@@ -27,6 +27,9 @@ read, 3 if a transfer is refused, and 4 if the report couldn't be written. A clo
 ## The ledger
 A ledger is a text file with one entry on each line.
 
+    owners: Elias, Martha, Ada, Ben and Cora
+    owners: "Prairie Oil"
+
     tract "Home Quarter": 160 acres, first owner Elias
     tract Creek: 78.75 acres, first owner Elias
     well "Saline Unit": 640 acres; 80 acres of "Home Quarter" at 1/8; all of Creek at 15%
@@ -36,6 +39,10 @@ A ledger is a text file with one entry on each line.
 
     2026-11-30 statement from "Saline Unit": Ada 0.00502930
 
+- **The list of owners** is optional, but do write one. Every first owner, giver, receiver and owner
+  on a statement then has to be in it, so `Corra` for `Cora` is a mistake. Its lines come above every
+  other entry. Without a list, any new spelling makes a new owner with no message, `Trust # 2` still
+  begins a comment, and `Smith, Jr` is still two people. Put such names in quotes, in the list too.
 - **A tract** starts out wholly owned by its first owner.
 - **A well** has the acres of its whole unit, and then each of your tracts that's in it, with its
   royalty rate. Write tracts and wells above the lines that name them.

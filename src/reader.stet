@@ -12,6 +12,7 @@ import ./rounding { Digits }
 // The maps are keyed by `name_key`.
 type Reader {
   ledger: Ledger = Ledger {},
+  listed: Map<Text, Text> = Map(),  // The spellings on the `owners:` lines, if there are any.
   owners: Map<Text, Owner> = Map(),
   tracts: Map<Text, TractId> = Map(),
   wells: Map<Text, WellId> = Map(),
@@ -87,12 +88,28 @@ fn Reader.read_entry(edit self, edit line: Line) {
   proved require are_read_by(@ledger.tracts, line.number - 1)
   claim are_read_by(@ledger.tracts, old line.number)
 
+  if line.eat("owners") { return @read_owners(edit line) }
   if line.eat("tract") { return @read_tract(edit line) }
   if line.eat("well") { return @read_well(edit line) }
   date = line.value("`tract`, `well` or a date such as 1951-11-19", word => time.Date.parse(word))
   if line.eat("statement") { return @read_statement(edit line, date) }
   if not line.eat("in") { fail line.expected("`in` or `statement`") }
   @read_transfer(edit line, date)
+}
+
+// owners: NAMES
+fn Reader.read_owners(edit self, edit line: Line) {
+  // Every other kind of entry names an owner, or needs a tract above it that does.
+  if not @ledger.owners.is_empty() {
+    fail line.mistake("the list of owners has to come above every other entry")
+  }
+
+  line.demand(":")
+  for name in line.owner_names("an owner's name") {
+    key = ledger.name_key(name)
+    if @listed.has(key) { fail line.mistake("{name} is listed twice") }
+    @listed[key] = name
+  }
 }
 
 // tract NAME: 160 acres, first owner NAME
@@ -104,7 +121,7 @@ fn Reader.read_tract(edit self, edit line: Line) {
   line.demand(":")
   acres = read_acres(edit line)
   for word in [",", "first", "owner"] { line.demand(word) }
-  first_owner = @owner_named(line.owner_name("an owner's name"))
+  first_owner = @read_owner(edit line, "an owner's name")
   _ = @holders.add(first_owner)
   @ledger.tracts.push(Tract { name, acres, first_owner })
   @tracts[key] = TractId.at(@ledger.tracts, @ledger.tracts.size - 1)
@@ -168,7 +185,7 @@ fn Reader.read_transfer(edit self, edit line: Line, date: time.Date) {
   }
 
   line.demand(":")
-  giver = @owner_named(line.owner_name("the giver's name"))
+  giver = @read_owner(edit line, "the giver's name")
   line.demand("conveys")
   var grants: List<Grant> = [@read_grant(edit line)]
   while line.eat(";") { grants.push(@read_grant(edit line)) }
@@ -197,7 +214,7 @@ fn Reader.read_grant(edit self, edit line: Line) -> Grant {
 
   var receivers = Set<Owner>()
   for name in line.owner_names("a receiver's name") {
-    if not receivers.add(@owner_named(name)) { fail line.mistake("{name} is listed twice") }
+    if not receivers.add(@owner_named(line, name)) { fail line.mistake("{name} is listed twice") }
   }
 
   @holders.add_all(receivers)
@@ -211,7 +228,7 @@ fn Reader.read_statement(edit self, edit line: Line, date: time.Date) {
   well =
     @wells.get(ledger.name_key(name)) else fail line.mistake("no well named {name} is listed above")
   line.demand(":")
-  owner = @owner_named(line.owner_name("an owner's name"))
+  owner = @read_owner(edit line, "an owner's name")
   digits = line.value("a decimal from 0 to 1 with eight places", Digits.parse)
   @ledger.statements.push(Statement { line_number: line.number, date, well, owner, digits })
 }
@@ -232,12 +249,24 @@ fn read_acres(edit line: Line) -> Positive {
   Positive.of(acres) else fail line.mistake("there must be more than 0 acres")
 }
 
-// A new name makes a new owner, who is shown as they're first spelled.
-fn Reader.owner_named(edit self, name: Str) -> Owner {
+fn Reader.read_owner(edit self, edit line: Line, what: Str) -> Owner {
+  name = line.owner_name(what)
+  @owner_named(line, name)
+}
+
+// A new name makes a new owner, who is shown as they're first spelled. A listed name waits until an
+// entry uses it, so that `--owner` doesn't find someone who has no part in the ledger.
+fn Reader.owner_named(edit self, line: Line, name: Str) -> Owner {
   key = ledger.name_key(name)
   if @owners.get(key) is some(known) { return known }
+  spelling: Text = if @listed.is_empty() {
+    name
+  } else {
+    @listed.get(key) else fail line.mistake("{name} isn't in the list of owners")
+  }
+
   owner = Owner(@ledger.owners.size)
-  @ledger.owners.push(name)
+  @ledger.owners.push(spelling)
   @owners[key] = owner
   owner
 }

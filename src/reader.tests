@@ -190,6 +190,55 @@ test "a period may be inside an owner's name, and may end any other name" {
   expect family.tracts[0].name == "Co." and family.wells[0].name == "No."
 }
 
+fn mistake_in_list(lines: Str) -> Text {
+  _ = read_ledger("{lines}\n{home}") catch e { return "{e.line_number}: {e.message}" }
+  "nothing is wrong"
+}
+
+test mistake_in_list {
+  "# Us\n\nOWNERS: Ada # 1\n\nowners: ELIAS" => "nothing is wrong"
+  `owners: Elias and "Smith, Jr."`           => "nothing is wrong"
+  "owners: Ada"                              => "2: Elias isn't in the list of owners"
+  "owners: Elias, Ada and ada"               => "1: ada is listed twice"
+  "owners: O'Neil, Elias\nowners: O’Neil"    => "2: O’Neil is listed twice"
+  "owners:"                                  => "1: expected an owner's name, but the line ends"
+  "owners Elias"                             => "1: expected `:`, but found `Elias`"
+  "owners: Elias and Ada Lou"                => "1: expected the end of the line, but found `Lou`"
+  "owners: Elias and Smith, Jr."             => "1: `Jr.` ends in a period; drop the period, or put the whole name in quotes"
+}
+
+test "a list of owners below any other entry is a mistake" {
+  above = [each("", "owners: Elias, Ada and Ben")] + every_kind_of_line[..each(1..=6)]
+  expect read_ledger(above.join("\n") + "\nowners: Cora") fails Mistake {
+    line_number: above.size + 1,
+    message: "the list of owners has to come above every other entry",
+  }
+}
+
+test "a list of owners alone is a mistake" {
+  expect read_ledger("owners: Ada") fails Mistake { line_number: 1, message: "there are no tracts" }
+}
+
+test "wherever an owner is named, they have to be in the list, in any of their spellings" {
+  place = owner_places[each(0..owner_places.size)]
+  above = """
+    owners: Elias, Cora and Dale
+    owners: "Zoë O'Neil"
+    {home}tract Near: 80 acres, first owner "ZOË O'NEIL"
+    well One: 160 acres; all of Home at 1/8
+
+    """
+  listed = each(`"Zoë O'Neil"`, "“ zoe\u{308}\u{a0} o’ne\u{ad}il”")
+  family = read_ledger(above + place.replace("?", listed))
+  expect family.owners.filter(name => name is not "Elias" | "Cora" | "Dale") == ["Zoë O'Neil"]
+
+  unlisted = each("Zoë", "Zoe O'Neil", "Zoë ONeil", "Corra")
+  expect read_ledger(above + place.replace("?", "\"{unlisted}\"")) fails Mistake {
+    line_number: 6,
+    message: "{unlisted} isn't in the list of owners",
+  }
+}
+
 test "bytes that aren't text are a mistake" {
   expect read_ledger(concat([home, [0xff]])) fails Mistake { line_number: 2, .. }
 }
