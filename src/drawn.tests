@@ -4,7 +4,12 @@ import time
 import ./model { Deed, Grant, Lease, Ledger, Number, Person, Shares, Statement, Tract, Well }
 import ./plain { Plainly }
 
-pub data Family { tracts: [DrawnTract; 3], wells: Few<DrawnWell>, days: [Day; 6] }
+pub data Family { list: DrawnList, tracts: [DrawnTract; 3], wells: Few<DrawnWell>, days: [Day; 6] }
+
+// A list of owners has a `first` line, and a second with everyone else. It may leave one person
+// out.
+data DrawnList { first: Few<Person>, left_out: Person }
+pub type Listing = nobody | everyone | all_but_one
 
 data DrawnTract { acres: Acres, is_adas: Bool }
 
@@ -44,7 +49,7 @@ fn Few.list(self) -> [T] { @items[..@count] }
 
 // Most long ledgers would have a deed that's refused. With `is_mended`, each deed is scaled down to
 // fit its first tract, and leaves out any other that would refuse it.
-pub fn Family.ledger(self, is_mended: Bool) -> Ledger {
+pub fn Family.ledger(self, is_mended: Bool, listing: Listing) -> Ledger {
   var tracts = List<Tract>(), wells = List<Well>()
   for at, tract in @tracts {
     first_owner: Person = if tract.is_adas { :ada } else { :ben }
@@ -53,7 +58,8 @@ pub fn Family.ledger(self, is_mended: Bool) -> Ledger {
 
   for at, well in @wells.list() { wells.push(well.made("W{at}", tracts)) }
 
-  var ledger = Ledger { tracts, wells }, shares = tracts.map(tract => tract.first_shares())
+  var ledger = Ledger { owner_lines: @list.made(listing), tracts, wells }
+  var shares = tracts.map(tract => tract.first_shares())
   for at, day in @days {
     var deeds = List<Deed>()
     for choice in day.deeds.list() {
@@ -74,6 +80,14 @@ pub fn Family.ledger(self, is_mended: Bool) -> Ledger {
 fn Family.date_of(self, day: Size) -> time.Date {
   start = time.Date.parse("1919-12-30") else panic("it's a date")
   start.plus_days(@days[..day + 1].sum(earlier => earlier.gap)) else panic("it has four digits")
+}
+
+fn DrawnList.made(self, listing: Listing) -> List<List<Person>> {
+  if listing is :nobody { return [] }
+  first = Set.of(@first.list()).keys()
+  [first, Person.all.filter(person => not first.has(person))]
+    .map(people => people.filter(person => listing is :everyone or person != @left_out))
+    .filter(people => not people.is_empty())
 }
 
 fn DrawnWell.made(self, name: Str, tracts: [Tract]) -> Well {

@@ -366,7 +366,7 @@ test "all that's printed agrees with the model" (family: drawn.Family, methods: 
     with scenarios {
   modes = methods.map(method => Round.from_name(method.name) else panic("the names are the same"))
   command = "-" + methods.map(method => " -r {method.label}").join("")
-  ledger = family.ledger(is_mended: each(true, false))
+  ledger = family.ledger(is_mended: each(true, false), listing: each(drawn.Listing.all))
   with_tool(() => {
     expect run_command(command, ledger.written()) == model_report.expected(ledger, modes, none)
     for person in model.Person.all {

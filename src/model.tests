@@ -8,6 +8,7 @@ pub type Person = ada | ben | cora | dale
 
 // A ledger has its entries in this order, one on each line. Tracts and wells are named by position.
 pub data Ledger {
+  owner_lines: List<List<Person>> = [],
   tracts: List<Tract>,
   wells: List<Well>,
   statements: List<Statement> = [],
@@ -39,8 +40,9 @@ pub type Shares = List<Plainly>
 pub data Link { line_number: Int, deed: Deed, before: Shares, after: Shares? }
 
 pub fn Ledger.written(self) -> Text {
+  owners = @owner_lines.map(people => "owners: {people.map(one => "{one}").join(", ")}")
   tracts = @tracts.map(tract => {
-    "tract {tract.name}: {tract.acres.spelling} acres, first owner {tract.first_owner}"
+    "tract {tract.name}: {tract.acres.spelling} acres, first owner {@typed(tract.first_owner)}"
   })
 
   wells = @wells.map(well => {
@@ -52,21 +54,31 @@ pub fn Ledger.written(self) -> Text {
   })
 
   statements = @statements.map(one => {
-    "{one.date} statement from {@wells[one.well].name}: {one.person} {eight_places(one.units)}"
+    shown = "{@typed(one.person)} {eight_places(one.units)}"
+    "{one.date} statement from {@wells[one.well].name}: {shown}"
   })
 
   deeds = @deeds.map(deed => {
     names = deed.tracts.map(tract => @tracts[tract].name).join(", ")
-    grants = deed.grants.map(grant => grant.written()).join("; ")
-    "{deed.date} in {names}: {deed.giver} conveys {grants}{deed.source()}"
+    grants = deed.grants.map(grant => grant.written(self)).join("; ")
+    "{deed.date} in {names}: {@typed(deed.giver)} conveys {grants}{deed.source()}"
   })
 
-  (tracts + wells + statements + deeds).join("\n")
+  (owners + tracts + wells + statements + deeds).join("\n")
 }
 
-fn Grant.written(self) -> Text {
+// Below a list, names are typed in capitals, since it's the list's spelling that has to be shown.
+pub fn Ledger.typed(self, person: Person) -> Text {
+  if @owner_lines.is_empty() { person.name } else { person.name.upper_ascii() }
+}
+
+pub fn Ledger.first_statement_line(self) -> Int {
+  @owner_lines.size + @tracts.size + @wells.size + 1
+}
+
+fn Grant.written(self, ledger: Ledger) -> Text {
   basis = if @is_of_whole { "whole" } else { "share" }
-  "{@part.spelling} of {basis} to {@receivers.map(one => "{one}").join(" and ")}"
+  "{@part.spelling} of {basis} to {@receivers.map(one => ledger.typed(one)).join(" and ")}"
 }
 
 pub fn Deed.source(self) -> Str {
@@ -91,7 +103,7 @@ pub fn Tract.first_shares(self) -> Shares {
 
 // Returns a tract's deeds in order of date, as far as the first that's refused.
 pub fn Ledger.chain(self, tract: Size) -> List<Link> {
-  first_line = @tracts.size + @wells.size + @statements.size + 1
+  first_line = @first_statement_line() + @statements.size
   var shares = @tracts[tract].first_shares(), links = List<Link>()
   for at in List.filled_by(@deeds.size, at => at).sorted_by(at => (@deeds[at].date, at)) {
     deed = @deeds[at]

@@ -3,13 +3,14 @@
 import big
 import time
 import server/scenarios { CommandResult }
-import ./model { Grant, Ledger, Link, Person, Statement, Well }
+import ./model { Deed, Grant, Ledger, Link, Person, Statement, Well }
 import ./plain { Plainly }
 
 const all_methods: List<Round> = [:half_up, :half_even, :half_down, :down, :up]
 
 // With no `named` methods, the usual ones are selected.
 pub fn expected(ledger: Ledger, named: [Round], focus: Person?) -> CommandResult {
+  if unlisted(ledger) is some(stderr) { return CommandResult { exit_code: 2, stderr } }
   for tract in 0..ledger.tracts.size {
     if refusal(ledger, tract) is some(stderr) { return CommandResult { exit_code: 3, stderr } }
   }
@@ -46,6 +47,22 @@ pub fn expected(ledger: Ledger, named: [Round], focus: Person?) -> CommandResult
 
 fn is_shown(person: Person, focus: Person?) -> Bool { focus is none or focus == person }
 
+// Reports the first line that names someone who isn't in the list, if there's a list.
+fn unlisted(ledger: Ledger) -> Text? {
+  if ledger.owner_lines.is_empty() { return none }
+  named_by_line: List<List<Person>> = ledger.tracts.map(tract => [tract.first_owner])
+    + ledger.wells.map(_ => List<Person>())
+    + ledger.statements.map(statement => [statement.person])
+    + ledger.deeds.map(parties)
+  for at, named in named_by_line {
+    person =
+      named.first_where(one => not ledger.owner_lines.any(people => people.has(one))) else continue
+    return "-:{ledger.owner_lines.size + at + 1}: {ledger.typed(person)} isn't in the list of owners\n"
+  }
+
+  none
+}
+
 fn refusal(ledger: Ledger, tract: Size) -> Text? {
   links = ledger.chain(tract)
   link = try links.first_where(link => link.after is none)
@@ -64,7 +81,7 @@ fn refusal(ledger: Ledger, tract: Size) -> Text? {
       """
   }
 
-  earlier = links.filter(one => one.after is not none and parties(one).has(giver))
+  earlier = links.filter(one => one.after is not none and parties(one.deed).has(giver))
   numbers = listed(earlier.map(one => "{one.line_number}"), "and")
   history = if earlier.is_empty() {
     "{giver} is in none of this tract's earlier transfers"
@@ -76,19 +93,22 @@ fn refusal(ledger: Ledger, tract: Size) -> Text? {
 }
 
 // The giver, and then each receiver.
-fn parties(link: Link) -> List<Person> {
-  Set.of([link.deed.giver] + link.deed.grants.flat_map(grant => grant.receivers)).keys()
+fn parties(deed: Deed) -> List<Person> {
+  Set.of([deed.giver] + deed.grants.flat_map(grant => grant.receivers)).keys()
 }
 
 // Everyone who has ever held a share of the tract, in the order that they first did.
 fn holders(ledger: Ledger, tract: Size) -> List<Person> {
-  Set.of([ledger.tracts[tract].first_owner] + ledger.chain(tract).flat_map(parties)).keys()
+  Set.of(
+    [ledger.tracts[tract].first_owner] + ledger.chain(tract).flat_map(link => parties(link.deed))
+  ).keys()
 }
 
 // A person's share matters if they're the focus, or later give to someone whose share then matters.
 fn matters(person: Person, later: [Link], focus: Person?) -> Bool {
   is_shown(person, focus) or any at, link in later {
-    link.deed.giver == person and parties(link).any(party => matters(party, later[at + 1..], focus))
+    link.deed.giver == person
+      and parties(link.deed).any(party => matters(party, later[at + 1..], focus))
   }
 }
 
@@ -101,7 +121,7 @@ fn tract_lines(ledger: Ledger, at: Size, focus: Person?) -> List<Text> {
   lines.push("  First owner: {tract.first_owner}")
   links = ledger.chain(at)
   for done, link in links {
-    shown = parties(link).filter(party => matters(party, links[done..], focus))
+    shown = parties(link.deed).filter(party => matters(party, links[done..], focus))
     if not shown.is_empty() { lines.append(link_lines(link, shown)) }
   }
 
@@ -185,7 +205,7 @@ fn interest_lines(
 // Also returns whether the statement is flagged.
 fn statement_lines(ledger: Ledger, at: Size, methods: [Round]) -> (List<Text>, Bool) {
   Statement { date, well, person, units } = ledger.statements[at]
-  line_number = ledger.tracts.size + ledger.wells.size + at + 1
+  line_number = ledger.first_statement_line() + at
   shown = "{ledger.wells[well].name} shows {model.eight_places(units)} for {person}"
   working = interest_lines(ledger, ledger.wells[well], person, date, label: "Exact interest")
   var lines = ["  {date}, line {line_number}: {shown}"] + working.map(line => "    {line}")
