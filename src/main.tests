@@ -79,6 +79,41 @@ test "a number sign in a name doesn't drop the heirs after it" with scenarios {
   })
 }
 
+test "number signs and periods are kept in quotes, and comments are dropped" with scenarios {
+  input = """
+    tract Home: 160 acres, first owner Elias
+    well One: 160 acres; all of Home at 1/8 #
+    1950-01-01 in Home: Elias conveys 1/2 of share to "Trust #2"; 1/2 of share to Ada and "Smith, Jr." by will.  # see file #41
+      #1951 is still to be looked up
+
+    """
+  stdout = """
+    Tract Home, 160 acres
+      First owner: Elias
+      1950-01-01, line 3: Elias conveys by will.
+        1/2 of their 1 = 1/2 to Trust #2
+        1/2 of their 1 ÷ 2 = 1/4 each to Ada and Smith, Jr.
+          Elias holds 1 - 1 = 0
+          Trust #2 holds 1/2
+          Ada holds 1/4
+          Smith, Jr. holds 1/4
+      Shares now, which total 1:
+        Trust #2    1/2
+        Ada         1/4
+        Smith, Jr.  1/4
+
+    Well One, 160 acres
+      Trust #2: 1/16 = 0.06250000
+        1/2 of Home × 160 of 160 acres × 1/8 royalty = 1/16
+      Ada: 1/32 = 0.03125000
+        1/4 of Home × 160 of 160 acres × 1/8 royalty = 1/32
+      Smith, Jr.: 1/32 = 0.03125000
+        1/4 of Home × 160 of 160 acres × 1/8 royalty = 1/32
+
+    """
+  with_tool(() => { expect run_command("-", input) == CommandResult { stdout } })
+}
+
 test "a curly apostrophe doesn't split one person in two" with scenarios {
   input = home_and_well + """
     1950-01-01 in Home: Elias conveys 1/2 of share to O'Neil

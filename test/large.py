@@ -110,7 +110,7 @@ def redo_interests(report):
     return len(interests)
 
 
-def check(rng, transfers):
+def check(rng, transfers, is_listed=False):
     shares, lines = follow(transfers)
     interests, verdicts = [], []
     for well, rates in RATES.items():
@@ -125,7 +125,8 @@ def check(rng, transfers):
             verdicts.append("OK" if units in allowed else "FLAGGED")
             lines.append(f"2026-11-30 statement from {well}: P{owner} 0.{units:08}")
 
-    ledger = HEADING + "\n".join(lines)
+    owners = "".join(f"owners: P{owner}\n" for owner in reversed(shares["A"])) if is_listed else ""
+    ledger = owners + HEADING + "\n".join(lines)
     ran = subprocess.run([os.environ["PROGRAM"], "-"], input=ledger, capture_output=True, encoding="utf-8")
     assert ran.returncode == int("FLAGGED" in verdicts), ran.stderr
     assert re.findall(r"^  (P\d+): (\S+) =", ran.stdout, re.M) == interests
@@ -140,3 +141,4 @@ def check(rng, transfers):
 rng = random.Random(1)
 check(rng, generations(rng, 10_000))
 check(rng, trading(rng, 3_000))
+check(rng, generations(rng, 10_000), is_listed=True)
