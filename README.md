@@ -63,9 +63,12 @@ A ledger is a text file with one entry on each line.
   a mistake.
 
 ## What's proved
-The proofs start from the ledger as it has been read, and end at the numbers that are handed to the
-report. [src/rules.stet](src/rules.stet) says what a ledger means, in schoolbook fractions.
+Apart from the first, the proofs start from the ledger as it has been read, and end at the numbers that
+are handed to the report. [src/rules.stet](src/rules.stet) says what a ledger means, in schoolbook
+fractions.
 
+- Once a list of owners has been read, the ledger gets no owner who isn't in it. Reading the list, and
+  matching each name to it, is only tested.
 - The shares in a tract always total exactly one.
 - A tract's transfers take effect in order of date, and on one day in the order of their lines.
 - Each transfer moves just what it says, measured against the giver's share just before it. Receivers
@@ -98,15 +101,15 @@ the usual checks of indexes and overflow, these matter most:
 
 ## What's only tested
 - Reading the ledger and the options: that each entry is kept, with the numbers and names that were
-  written, and which spellings are one name.
+  written, where a comment begins, and which spellings are one name.
 - Which owner `--owner` names, and which steps, tracts and wells it shows.
 - The earlier lines that a refusal lists, and which tract's refusal is reported.
 - All the printing: which number goes where and under which heading, the long decimals, how far off
   a flag says a statement is, and which exit code stands for which ending.
 
 On generated ledgers, all that the command prints is compared with a plain model's report, with and
-without `--owner`. On large ones, Python's fractions check each interest and verdict, and redo the
-printed sums and products.
+without `--owner` and a list of owners. On large ones, Python's fractions check each interest and
+verdict, and redo the printed sums and products.
 
 Three tracts with 300 transfers each take about 10 ms. With 100,000 inheritances each they take 5 s
 and 600 MB. Sales back and forth make far longer fractions: 10,000 among twelve owners take 7 s, and

@@ -18,6 +18,8 @@ type Reader {
   wells: Map<Text, WellId> = Map(),
   holders: Set<Owner> = Set(),  // The first owners and the receivers.
 }
+  // If there's a list, every one of the ledger's owners is a name from it.
+  claim @listed.is_empty() or every name in @ledger.owners { @listed.values().has(name) }
 
 pub fn read_ledger(input: [u8]) -> Ledger fails Mistake {
   claim if succeeds {
