@@ -1,7 +1,9 @@
 # Notes
 
 ## Open questions
-None.
+- A lease in several tracts may be refused for one signer in one tract, and for another signer in
+  another. Which is "the first such signer"? Refusals have always gone tract by tract, so it's the first
+  signer who holds nothing of the first tract that has a refusal.
 
 ## Rules that must always hold
 1. The shares in a tract always total exactly one.
@@ -9,8 +11,8 @@ None.
    exact shortfall.
 3. A transfer moves just what it says: part of the whole, or part of what the giver held before it.
    Nobody else's share changes.
-4. My interest in a well is exact: my share of each tract, times that tract's part of the well's
-   acres, times its royalty rate. Nothing is rounded along the way.
+4. My interest in a well is exact: each part of my share of each tract, times that tract's part of the
+   well's acres, times the part's royalty rate. Nothing is rounded along the way.
 5. My statement is flagged only when none of the selected rounding methods gives its digits, and
    then it always is.
 6. Every fraction is shown in lowest terms.
@@ -18,6 +20,12 @@ None.
 8. No share or interest is more than 1.
 9. Nothing in my entry is dropped as a comment unless I set its `#` off with spaces.
 10. If I list the owners, nobody else ever holds a share.
+11. A lease never changes anyone's share, and my parts always add up to my share.
+12. A transfer never changes how much of a tract is at each rate. It takes from the giver's parts in
+    proportion to their sizes just before it.
+13. A lease puts all that each signer then holds at its rate, and nothing that they receive later. It's
+    refused if a signer holds nothing.
+14. A ledger with no leases gets the report that it got before there were leases.
 
 ## Other rules
 - Every kind of space, such as a no-break one, counts as a space. But a name can't have a tab or
@@ -34,21 +42,28 @@ None.
 - A grant of 0, a tract or well of 0 acres, and a royalty rate of 0 or above 1 are mistakes.
 - A well can't take more acres of a tract than the tract has, or more in all than its own size. A
   tract may be in several wells.
-- A tract has one royalty rate in each well. Owners who leased it at different rates can't be entered.
-- A name can't be listed twice among the owners, a transfer's tracts, a grant's receivers or a well's
-  tracts.
+- A share has a part at the well's rate, and one for each lease rate. Equal lease rates make one part,
+  however they're written. The well's part stays separate, even if its rate is the same. Parts are shown
+  with the well's first, and then from the lowest rate upward.
+- A transfer shows an owner's parts only if they have a leased one just before or after it.
+- `--owner` shows a lease if a signer is that owner, or afterwards gives to them in that tract, directly
+  or through others. Its heading names every signer, but only those get a `holds` line.
+- A name can't be listed twice among the owners, a transfer's or a lease's tracts, a grant's receivers, a
+  lease's signers or a well's tracts.
 - A statement for someone who never gets a share of any tract is a mistake, and isn't flagged, even if
   they're in the list of owners. If they only hold nothing in that well on that day, their interest is 0.
 - A statement is compared with one rounding of the exact interest. A payer who rounds each tract and
   then adds can be flagged: two tracts that each earn 1/24 give 0.08333334, and only `--rounding up`
   passes that.
-- The command never looks at the clock, so a transfer that's dated in the future counts in the shares
-  now. With 2950 typed for 1950, it's in those shares, but in no statement before that date.
+- The command never looks at the clock, so a transfer or a lease that's dated in the future counts in
+  the shares and interests now. With 2950 typed for 1950, it's in those, but in no statement before that
+  date.
 - A ledger with no tracts is a mistake.
 - Lines end with LF or CR LF. Any other line break with text on both sides of it is a mistake, even
   in a comment.
 - Only the first mistake is reported, or else the first refusal in the first tract that has one. That
-  refusal stops the report, since every later share may depend on it.
+  refusal stops the report, since every later share may depend on it. The earlier lines that it lists
+  are only transfers.
 - With `--owner`, only that owner's statements decide the exit code.
 - An owner who has given everything away is left out of the shares and interests, but stays in the
   chain of title.
