@@ -1,7 +1,7 @@
 // Turns generated values into ledgers for the model. Givers are mostly chosen among those who hold
 // a share, so that chains of title get long.
 import time
-import ./model { Deed, Grant, Lease, Ledger, Number, Person, Shares, Statement, Tract, Well }
+import ./model { Deed, Grant, Parcel, Ledger, Number, Person, Shares, Statement, Tract, Well }
 import ./plain { Plainly }
 
 pub data Family { list: DrawnList, tracts: [DrawnTract; 3], wells: Few<DrawnWell>, days: [Day; 6] }
@@ -14,8 +14,8 @@ pub type Listing = nobody | everyone | all_but_one
 data DrawnTract { acres: Acres, is_adas: Bool }
 
 // A well has `spare` acres of other people's land.
-data DrawnWell { leases: Few<DrawnLease>, spare: u16 }
-data DrawnLease { tract: TractNumber, part: Part, royalty: Part }
+data DrawnWell { parcels: Few<DrawnParcel>, spare: u16 }
+data DrawnParcel { tract: TractNumber, part: Part, royalty: Part }
 
 // `gap` is the number of days since the one before.
 data Day { gap: Gap, deeds: Few<DrawnDeed?>, statement: DrawnStatement }
@@ -91,16 +91,16 @@ fn DrawnList.made(self, listing: Listing) -> List<List<Person>> {
 }
 
 fn DrawnWell.made(self, name: Str, tracts: [Tract]) -> Well {
-  var leases = List<Lease>()
-  for lease in @leases.list() {
-    if leases.any(earlier => earlier.tract == lease.tract) { continue }
-    value = tracts[lease.tract].acres.value.times(lease.part.number().value)
-    acres = Number { value, spelling: if lease.part is :all { "all" } else { "{value} acres" } }
-    leases.push(Lease { tract: lease.tract, acres, royalty: lease.royalty.rate() })
+  var parcels = List<Parcel>()
+  for parcel in @parcels.list() {
+    if parcels.any(earlier => earlier.tract == parcel.tract) { continue }
+    value = tracts[parcel.tract].acres.value.times(parcel.part.number().value)
+    acres = Number { value, spelling: if parcel.part is :all { "all" } else { "{value} acres" } }
+    parcels.push(Parcel { tract: parcel.tract, acres, royalty: parcel.royalty.rate() })
   }
 
-  acres = plain.sum(leases.map(lease => lease.acres.value)).plus(plain.of(@spare))
-  Well { name, acres: Number { value: acres, spelling: "{acres}" }, leases }
+  acres = plain.sum(parcels.map(parcel => parcel.acres.value)).plus(plain.of(@spare))
+  Well { name, acres: Number { value: acres, spelling: "{acres}" }, parcels }
 }
 
 fn DrawnDeed.made(self, date: time.Date, edit shares: List<Shares>, is_mended: Bool) -> Deed? {

@@ -3,20 +3,20 @@ part proofs/interest
 
 import time
 import ./fraction { Fraction }
-import ./ledger { Lease, Well }
+import ./ledger { Parcel, Well }
 import ./ownership { Owner, Shares }
 import ./ratio { Ratio }
 import ./rules { Question }
 import ./title { Title }
 
 // An owner's share of one of a well's tracts.
-pub data Holding { lease: read Lease, share: Fraction }
+pub data Holding { parcel: read Parcel, share: Fraction }
 type Holdings = Map<Owner, List<Holding>>
 
-// `parts` has what each holding earns, and `total` is their sum.
+// `earnings` has what each holding earns, and `total` is their sum.
 pub type Interest {
   pub readonly holdings: List<Holding>,
-  pub readonly parts: List<Fraction>,
+  pub readonly earnings: List<Fraction>,
   pub readonly total: Fraction,
 }
   // Nobody is owed more than the well produces.
@@ -31,12 +31,12 @@ pub spec fn Interest.answers(self, question: Question) -> Bool {
 
 spec fn Interest.adds_up(self, well: Well) -> Bool {
   @total.value().equals(total_due(well, @holdings))
-    and @parts.size == @holdings.size
-    and every at, holding in @holdings { @parts[at].value().equals(due(well, holding)) }
+    and @earnings.size == @holdings.size
+    and every at, holding in @holdings { @earnings[at].value().equals(due(well, holding)) }
 }
 
 spec fn Holding.is_in(self, question: Question) -> Bool {
-  question.well.leases.has(@lease) and @share.value().equals(question.share(@lease))
+  question.well.parcels.has(@parcel) and @share.value().equals(question.share(@parcel))
 }
 
 // Returns the interest of everyone who has one, after all the transfers.
@@ -47,12 +47,12 @@ pub fn current(well: Well, titles: [Title]) -> List<(Owner, Interest)> {
   }
 
   var holdings = Holdings()
-  for at, lease in well.leases {
+  for at, parcel in well.parcels {
     invariant are_everyones(holdings, well, titles, at)
 
     spec earlier = holdings
-    add_holdings(edit holdings, lease, titles[Int(lease.tract)].ownership.shares)
-    proof everyones_next_lease(earlier, holdings, well, titles, at)
+    add_holdings(edit holdings, parcel, titles[Int(parcel.tract)].ownership.shares)
+    proof everyones_next_parcel(earlier, holdings, well, titles, at)
   }
 
   spec found = holdings
@@ -64,20 +64,20 @@ pub fn current(well: Well, titles: [Title]) -> List<(Owner, Interest)> {
 
     proof at_most_one(well, titles, owner, none, held)
     interests.push((owner, Interest(well, held)))
-    proof all_leases(asked(well, titles, owner, none), interests[at].1)
+    proof all_parcels(asked(well, titles, owner, none), interests[at].1)
   }
 
   interests
 }
 
-fn add_holdings(edit holdings: Holdings, lease: Lease, shares: Shares) {
-  from lease
+fn add_holdings(edit holdings: Holdings, parcel: Parcel, shares: Shares) {
+  from parcel
 
   claim every owner: Owner {
     has_added(
       held_by(old holdings, owner),
       held_by(holdings, owner),
-      lease,
+      parcel,
       ownership.share(shares, owner),
     )
   }
@@ -85,11 +85,11 @@ fn add_holdings(edit holdings: Holdings, lease: Lease, shares: Shares) {
   for owner, share in shares {
     invariant every one: Owner {
       added = if _rest.has(one) { ratio.whole(0) } else { ownership.share(shares, one) }
-      has_added(held_by(old holdings, one), held_by(holdings, one), lease, added)
+      has_added(held_by(old holdings, one), held_by(holdings, one), parcel, added)
     }
 
     if not share.is_zero() {
-      holdings.get_or_insert(owner, []).push(Holding { lease, share })
+      holdings.get_or_insert(owner, []).push(Holding { parcel, share })
     }
   }
 }
@@ -100,13 +100,13 @@ pub fn on_date(well: Well, titles: [Title], owner: Owner, date: time.Date) -> In
   claim result.answers(question)
 
   var holdings = List<Holding>()
-  for at, lease in well.leases {
+  for at, parcel in well.parcels {
     invariant stand_for(holdings, question, at)
 
-    share = titles[Int(lease.tract)].share_on(date, owner)
+    share = titles[Int(parcel.tract)].share_on(date, owner)
     spec (earlier, exact) = (holdings, share.value())
-    if not share.is_zero() { holdings.push(Holding { lease, share }) }
-    proof next_lease(earlier, holdings, question, at, exact)
+    if not share.is_zero() { holdings.push(Holding { parcel, share }) }
+    proof next_parcel(earlier, holdings, question, at, exact)
   }
 
   proof at_most_one(well, titles, owner, date, holdings)
@@ -121,36 +121,36 @@ fn Interest.new(well: Well, take holdings: List<Holding>) -> Interest {
   proved require total_due(well, holdings).is_at_most(ratio.whole(1))
   claim result.holdings == old holdings and result.adds_up(well)
 
-  var parts = List<Fraction>(), total = Fraction.whole(0)
+  var earnings = List<Fraction>(), total = Fraction.whole(0)
   for at, holding in holdings {
     // The total so far is what's due for the holdings so far.
     invariant total.value().equals(total_due(well, holdings[..at]))
 
-    part = earned(well, holding)
+    earning = earned(well, holding)
     spec due_before = total_due(well, holdings[..at])
-    proof ratio.sums_agree(total.value(), part.value(), due_before, due(well, holding))
-    total = total.add(part)
-    parts.push(part)
+    proof ratio.sums_agree(total.value(), earning.value(), due_before, due(well, holding))
+    total = total.add(earning)
+    earnings.push(earning)
   }
 
   proof ratio.limits_chain(total.value(), total_due(well, holdings), ratio.whole(1))
-  Interest { holdings, parts, total }
+  Interest { holdings, earnings, total }
 }
 
 fn earned(well: Well, holding: Holding) -> Fraction {
   claim result.value().equals(due(well, holding))
 
   // The share is the long number, so the short ones are combined first.
-  lease = holding.lease
-  participation = lease.acres.div(well.acres)
-  rate = lease.royalty.mul(participation)
-  spec exact = lease.acres.value().over(well.acres.value())
-  proof ratio.same_factor(rate.value(), lease.royalty.value(), participation.value(), exact)
+  parcel = holding.parcel
+  participation = parcel.acres.div(well.acres)
+  rate = parcel.royalty.mul(participation)
+  spec exact = parcel.acres.value().over(well.acres.value())
+  proof ratio.same_factor(rate.value(), parcel.royalty.value(), participation.value(), exact)
   holding.share.mul(rate)
 }
 
 spec fn due(well: Well, holding: Holding) -> Ratio {
-  rules.due(well, holding.lease, holding.share.value())
+  rules.due(well, holding.parcel, holding.share.value())
 }
 
 spec fn total_due(well: Well, holdings: [Holding]) -> Ratio {

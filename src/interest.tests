@@ -21,6 +21,6 @@ test "an interest adds up the owner's tracts, by acres and royalty" {
     """)
   titles = family.tracts.map(tract => title.follow(tract))
   interests = current(family.wells[0], titles)
-    .map(((owner, found)) => { "{family.name_of(owner)}: {found.parts} {found.total}" })
+    .map(((owner, found)) => { "{family.name_of(owner)}: {found.earnings} {found.total}" })
   expect interests == ["Ada: [1/384, 3/128] 5/192", "Ben: [1/384] 1/384", "Cora: [1/384] 1/384"]
 }

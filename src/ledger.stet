@@ -45,38 +45,38 @@ pub type Receivers = List<Owner> where it.size > 0
 pub type Well {
   pub readonly name: Text,
   pub readonly acres: Positive,
-  pub readonly leases: List<Lease>,
+  pub readonly parcels: List<Parcel>,
 }
-  claim leased_acres(@leases).is_at_most(@acres.value())
+  claim pooled_acres(@parcels).is_at_most(@acres.value())
 
-// The leases come to more acres than the well has.
-pub data Overleased { leased: Fraction }
+// The parcels come to more acres than the well has.
+pub data Overfilled { pooled: Fraction }
 
-pub fn Well.new(name: Str, take acres: Positive, take leases: List<Lease>) -> Well
-    fails Overleased {
-  claim fails == (old acres).value().is_below(leased_acres(old leases))
+pub fn Well.new(name: Str, take acres: Positive, take parcels: List<Parcel>) -> Well
+    fails Overfilled {
+  claim fails == (old acres).value().is_below(pooled_acres(old parcels))
   claim if succeeds {
-    result.name == name and result.acres == old acres and result.leases == old leases
+    result.name == name and result.acres == old acres and result.parcels == old parcels
   }
 
-  var leased = Fraction.whole(0)
-  for at, lease in leases {
-    invariant leased.value().equals(leased_acres(leases[..at]))
+  var pooled = Fraction.whole(0)
+  for at, parcel in parcels {
+    invariant pooled.value().equals(pooled_acres(parcels[..at]))
 
-    leased = leased.add(lease.acres)
+    pooled = pooled.add(parcel.acres)
   }
 
-  if acres.is_below(leased) { fail Overleased { leased } }
-  Well { name, acres, leases }
+  if acres.is_below(pooled) { fail Overfilled { pooled } }
+  Well { name, acres, parcels }
 }
 
-pub spec fn leased_acres(leases: [Lease]) -> Ratio {
-  last = leases.last() else return ratio.whole(0)
-  leased_acres(leases[..leases.size - 1]).plus(last.acres.value())
+pub spec fn pooled_acres(parcels: [Parcel]) -> Ratio {
+  last = parcels.last() else return ratio.whole(0)
+  pooled_acres(parcels[..parcels.size - 1]).plus(last.acres.value())
 }
 
 // The acres of one tract that are in a well's unit, and the royalty that they earn.
-pub data Lease { tract: TractId, acres: Positive, royalty: Royalty }
+pub data Parcel { tract: TractId, acres: Positive, royalty: Royalty }
 pub type Royalty = Positive where not Fraction.whole(1).is_below(it)
 
 // The decimal that a royalty statement shows for one owner in one well.

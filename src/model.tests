@@ -19,8 +19,8 @@ pub data Ledger {
 pub data Number { value: Plainly, spelling: Text }
 
 pub data Tract { name: Text, acres: Number, first_owner: Person }
-pub data Well { name: Text, acres: Number, leases: List<Lease> }
-pub data Lease { tract: Size, acres: Number, royalty: Number }
+pub data Well { name: Text, acres: Number, parcels: List<Parcel> }
+pub data Parcel { tract: Size, acres: Number, royalty: Number }
 pub data Statement { date: time.Date, well: Size, person: Person, units: Int }
 
 pub data Deed {
@@ -46,11 +46,11 @@ pub fn Ledger.written(self) -> Text {
   })
 
   wells = @wells.map(well => {
-    leases = well.leases.map(lease => {
-      "{lease.acres.spelling} of {@tracts[lease.tract].name} at {lease.royalty.spelling}"
+    parcels = well.parcels.map(parcel => {
+      "{parcel.acres.spelling} of {@tracts[parcel.tract].name} at {parcel.royalty.spelling}"
     })
 
-    "well {well.name}: {well.acres.spelling} acres; {leases.join("; ")}"
+    "well {well.name}: {well.acres.spelling} acres; {parcels.join("; ")}"
   })
 
   statements = @statements.map(one => {
@@ -153,12 +153,12 @@ pub fn Ledger.share(self, tract: Size, person: Person, day: time.Date?) -> Plain
   shares[Int(person)]
 }
 
-pub fn Well.earned(self, lease: Lease, share: Plainly) -> Plainly {
-  share.times(lease.acres.value).over(@acres.value).times(lease.royalty.value)
+pub fn Well.earned(self, parcel: Parcel, share: Plainly) -> Plainly {
+  share.times(parcel.acres.value).over(@acres.value).times(parcel.royalty.value)
 }
 
 pub fn Ledger.interest(self, well: Well, person: Person, day: time.Date?) -> Plainly {
-  plain.sum(well.leases.map(lease => well.earned(lease, @share(lease.tract, person, day))))
+  plain.sum(well.parcels.map(parcel => well.earned(parcel, @share(parcel.tract, person, day))))
 }
 
 // Returns a count of hundred-millionths.

@@ -167,8 +167,8 @@ fn grant_line(grant: Grant, held: Plainly) -> Text {
 }
 
 fn well_lines(ledger: Ledger, well: Well, focus: Person?) -> List<Text> {
-  owners = well.leases.flat_map(lease => holders(ledger, lease.tract).filter(person => {
-    is_shown(person, focus) and not ledger.share(lease.tract, person, none).is_zero()
+  owners = well.parcels.flat_map(parcel => holders(ledger, parcel.tract).filter(person => {
+    is_shown(person, focus) and not ledger.share(parcel.tract, person, none).is_zero()
   }))
 
   if owners.is_empty() { return [] }
@@ -191,12 +191,12 @@ fn interest_lines(
 ) -> List<Text> {
   exact = ledger.interest(well, person, day)
   var lines: List<Text> = ["{label}: {exact} = {long_decimal(exact)}"]
-  for lease in well.leases {
-    share = ledger.share(lease.tract, person, day)
+  for parcel in well.parcels {
+    share = ledger.share(parcel.tract, person, day)
     if share.is_zero() { continue }
-    acres = "{mixed(lease.acres.value)} of {mixed(well.acres.value)} acres"
-    factors = "{share} of {ledger.tracts[lease.tract].name} × {acres} × {lease.royalty.value}"
-    lines.push("  {factors} royalty = {well.earned(lease, share)}")
+    acres = "{mixed(parcel.acres.value)} of {mixed(well.acres.value)} acres"
+    factors = "{share} of {ledger.tracts[parcel.tract].name} × {acres} × {parcel.royalty.value}"
+    lines.push("  {factors} royalty = {well.earned(parcel, share)}")
   }
 
   lines

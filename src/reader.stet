@@ -3,7 +3,8 @@ import time
 import unicode
 import ./fraction { Fraction }
 import ./ledger {
-  Basis, Grant, Lease, Ledger, Positive, Royalty, Statement, Tract, TractId, Transfer, Well, WellId,
+  Basis, Grant, Parcel, Ledger, Positive, Royalty, Statement, Tract, TractId, Transfer, Well,
+  WellId,
 }
 import ./line { Line, Mistake }
 import ./ownership { Owner }
@@ -129,7 +130,7 @@ fn Reader.read_tract(edit self, edit line: Line) {
   @tracts[key] = TractId.at(@ledger.tracts, @ledger.tracts.size - 1)
 }
 
-// well NAME: 160 acres; LEASE; LEASE
+// well NAME: 160 acres; PARCEL; PARCEL
 fn Reader.read_well(edit self, edit line: Line) {
   name = line.name("a well's name")
   key = ledger.name_key(name)
@@ -138,18 +139,18 @@ fn Reader.read_well(edit self, edit line: Line) {
   line.demand(":")
   acres = read_acres(edit line)
   line.demand(";")
-  var leases: List<Lease> = [@read_lease(edit line)]
-  while line.eat(";") { leases.push(@read_lease(edit line)) }
+  var parcels: List<Parcel> = [@read_parcel(edit line)]
+  while line.eat(";") { parcels.push(@read_parcel(edit line)) }
 
   var tracts = Set<TractId>()
-  for lease in leases {
-    if not tracts.add(lease.tract) {
-      fail line.mistake("{@ledger.tracts[lease.tract].name} is listed twice")
+  for parcel in parcels {
+    if not tracts.add(parcel.tract) {
+      fail line.mistake("{@ledger.tracts[parcel.tract].name} is listed twice")
     }
   }
 
-  well = Well(name, acres, leases) catch excess {
-    total = excess.leased.mixed_text()
+  well = Well(name, acres, parcels) catch excess {
+    total = excess.pooled.mixed_text()
     fail line.mistake("these tracts come to {total} acres, which is more than the well has")
   }
 
@@ -158,7 +159,7 @@ fn Reader.read_well(edit self, edit line: Line) {
 }
 
 // all of TRACT at 1/8, or 40 acres of TRACT at 1/8
-fn Reader.read_lease(self, edit line: Line) -> Lease {
+fn Reader.read_parcel(self, edit line: Line) -> Parcel {
   stated_acres: Positive? = if line.eat("all") { none } else { read_acres(edit line) }
   line.demand("of")
   name = line.name("a tract's name")
@@ -173,7 +174,7 @@ fn Reader.read_lease(self, edit line: Line) -> Lease {
   royalty = Royalty.of(line.portion("a royalty rate"))
     else fail line.mistake("a royalty rate is more than 0 and at most 1, such as 1/8 or 12.5%")
 
-  Lease { tract, acres, royalty }
+  Parcel { tract, acres, royalty }
 }
 
 // DATE in TRACTS: NAME conveys GRANT; GRANT by SOURCE

@@ -283,11 +283,11 @@ test "a well with all of one tract and part of another" {
   )
   well = family.wells[0]
   expect well.name == "Unit 2" and "{well.acres}" == "640"
-  expect well.leases.map(lease => "{Int(lease.tract)} {lease.acres} {lease.royalty}")
+  expect well.parcels.map(parcel => "{Int(parcel.tract)} {parcel.acres} {parcel.royalty}")
     == ["1 80 3/16", "0 80/3 1/8"]
 }
 
-fn mistake_in_well(leases: Str) -> Text { mistake_in("well One: 80 acres; {leases}") }
+fn mistake_in_well(parcels: Str) -> Text { mistake_in("well One: 80 acres; {parcels}") }
 
 test mistake_in_well {
   "80 acres of Home at 1"                        => "nothing is wrong"

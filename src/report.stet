@@ -121,10 +121,10 @@ fn Report.print_well(edit self, well: Well, titles: [Title]) {
 fn Report.print_interest(self, indent: Str, label: Str, well: Well, earned: Interest) {
   Console.print("{indent}{label}: {earned.total} = {rounding.long_decimal(earned.total)}")
   for at, holding in earned.holdings {
-    lease = holding.lease
-    share = "{holding.share} of {@family.tracts[lease.tract].name}"
-    acres = "{lease.acres.mixed_text()} of {well.acres.mixed_text()} acres"
-    Console.print("{indent}  {share} × {acres} × {lease.royalty} royalty = {earned.parts[at]}")
+    parcel = holding.parcel
+    share = "{holding.share} of {@family.tracts[parcel.tract].name}"
+    acres = "{parcel.acres.mixed_text()} of {well.acres.mixed_text()} acres"
+    Console.print("{indent}  {share} × {acres} × {parcel.royalty} royalty = {earned.earnings[at]}")
   }
 }
 

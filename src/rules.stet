@@ -2,7 +2,7 @@
 // None of this is ever run. Keep it apart from the code that it judges, so that one slip can't
 // change both.
 import time
-import ./ledger { Grant, Lease, Ledger, Statement, Tract, Transfer, Well }
+import ./ledger { Grant, Parcel, Ledger, Statement, Tract, Transfer, Well }
 import ./ownership { Owner }
 import ./ratio { Ratio }
 
@@ -74,25 +74,25 @@ pub spec fn share_on(tract: Tract, day: time.Date?, owner: Owner) -> Ratio {
 }
 
 // The share of the tract, times the tract's part of the well's acres, times the royalty rate.
-pub spec fn due(well: Well, lease: Lease, share: Ratio) -> Ratio {
-  participation = lease.acres.value().over(well.acres.value())
-  share.times(participation.times(lease.royalty.value()))
+pub spec fn due(well: Well, parcel: Parcel, share: Ratio) -> Ratio {
+  participation = parcel.acres.value().over(well.acres.value())
+  share.times(participation.times(parcel.royalty.value()))
 }
 
 // Whose interest is asked for, and on which day.
 pub spec data Question { tracts: List<Tract>, well: Well, owner: Owner, day: time.Date? }
 
-pub spec fn Question.share(self, lease: Lease) -> Ratio {
-  tract = @tracts.get(Int(lease.tract)) else return ratio.whole(0)
+pub spec fn Question.share(self, parcel: Parcel) -> Ratio {
+  tract = @tracts.get(Int(parcel.tract)) else return ratio.whole(0)
   share_on(tract, @day, @owner)
 }
 
-pub spec fn Question.earned_by(self, leases: [Lease]) -> Ratio {
-  last = leases.last() else return ratio.whole(0)
-  @earned_by(leases[..leases.size - 1]).plus(due(@well, last, @share(last)))
+pub spec fn Question.earned_by(self, parcels: [Parcel]) -> Ratio {
+  last = parcels.last() else return ratio.whole(0)
+  @earned_by(parcels[..parcels.size - 1]).plus(due(@well, last, @share(last)))
 }
 
-pub spec fn Question.interest(self) -> Ratio { @earned_by(@well.leases) }
+pub spec fn Question.interest(self) -> Ratio { @earned_by(@well.parcels) }
 
 // A statement is about its own owner, in its own well, at the end of its own day.
 pub spec fn asked_by(statement: Statement, family: Ledger) -> Question {

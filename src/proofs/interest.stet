@@ -1,17 +1,18 @@
 part of interest
 
-// The holdings are true, and earn what the well's first `count` leases do.
+// The holdings are true, and earn what the well's first `count` parcels do.
 spec fn stand_for(holdings: [Holding], question: Question, count: Int) -> Bool {
-  0 <= count <= question.well.leases.size
-    and total_due(question.well, holdings).equals(question.earned_by(question.well.leases[..count]))
+  0 <= count <= question.well.parcels.size
+    and total_due(question.well, holdings)
+      .equals(question.earned_by(question.well.parcels[..count]))
     and every holding in holdings { holding.is_in(question) }
 }
 
 // A share of 0 adds no holding.
-spec fn has_added(earlier: [Holding], holdings: [Holding], lease: Lease, share: Ratio) -> Bool {
+spec fn has_added(earlier: [Holding], holdings: [Holding], parcel: Parcel, share: Ratio) -> Bool {
   if share.top == 0 { return holdings == earlier }
   last = holdings.last() else return false
-  holdings[..holdings.size - 1] == earlier and last.lease == lease and last.share.value() == share
+  holdings[..holdings.size - 1] == earlier and last.parcel == parcel and last.share.value() == share
 }
 
 spec fn held_by(holdings: Holdings, owner: Owner) -> [Holding] {
@@ -24,12 +25,12 @@ spec fn are_everyones(holdings: Holdings, well: Well, titles: [Title], count: In
   }
 }
 
-proof fn same_due(well: Well, lease: Lease, share: Ratio, same: Ratio) {
+proof fn same_due(well: Well, parcel: Parcel, share: Ratio, same: Ratio) {
   require share.equals(same)
-  claim rules.due(well, lease, share).equals(rules.due(well, lease, same))
+  claim rules.due(well, parcel, share).equals(rules.due(well, parcel, same))
 }
 
-proof fn next_lease(
+proof fn next_parcel(
   earlier: [Holding],
   holdings: [Holding],
   question: Question,
@@ -38,52 +39,52 @@ proof fn next_lease(
 ) {
   well = question.well
 
-  require 0 <= at < well.leases.size
+  require 0 <= at < well.parcels.size
 
-  lease = well.leases[at]
+  parcel = well.parcels[at]
 
-  require stand_for(earlier, question, at), has_added(earlier, holdings, lease, share)
-  require share.equals(question.share(lease))
+  require stand_for(earlier, question, at), has_added(earlier, holdings, parcel, share)
+  require share.equals(question.share(parcel))
 
   claim stand_for(holdings, question, at + 1)
 
-  gain = rules.due(well, lease, share)
-  same_due(well, lease, share, question.share(lease))
+  gain = rules.due(well, parcel, share)
+  same_due(well, parcel, share, question.share(parcel))
   ratio.sums_agree(
     total_due(well, earlier),
     gain,
-    question.earned_by(well.leases[..at]),
-    rules.due(well, lease, question.share(lease)),
+    question.earned_by(well.parcels[..at]),
+    rules.due(well, parcel, question.share(parcel)),
   )
   prove total_due(well, holdings).equals(total_due(well, earlier).plus(gain))
   ratio.equals_chain(
     total_due(well, holdings),
     total_due(well, earlier).plus(gain),
-    question.earned_by(well.leases[..at + 1]),
+    question.earned_by(well.parcels[..at + 1]),
   )
 }
 
-proof fn everyones_next_lease(
+proof fn everyones_next_parcel(
   earlier: Holdings,
   holdings: Holdings,
   well: Well,
   titles: [Title],
   at: Int,
 ) {
-  require 0 <= at < well.leases.size
+  require 0 <= at < well.parcels.size
 
-  lease = well.leases[at]
+  parcel = well.parcels[at]
 
-  require Int(lease.tract) < titles.size
+  require Int(parcel.tract) < titles.size
 
-  shares = titles[Int(lease.tract)].ownership.shares
+  shares = titles[Int(parcel.tract)].ownership.shares
 
   require are_everyones(earlier, well, titles, at),
     every owner: Owner {
       has_added(
         held_by(earlier, owner),
         held_by(holdings, owner),
-        lease,
+        parcel,
         ownership.share(shares, owner),
       )
     }
@@ -93,7 +94,7 @@ proof fn everyones_next_lease(
   prove every owner: Owner {
     stand_for(held_by(holdings, owner), asked(well, titles, owner, none), at + 1)
   } by {
-    next_lease(
+    next_parcel(
       held_by(earlier, owner),
       held_by(holdings, owner),
       asked(well, titles, owner, none),
@@ -103,8 +104,8 @@ proof fn everyones_next_lease(
   }
 }
 
-proof fn all_leases(question: Question, found: Interest) {
-  require stand_for(found.holdings, question, question.well.leases.size),
+proof fn all_parcels(question: Question, found: Interest) {
+  require stand_for(found.holdings, question, question.well.parcels.size),
     found.adds_up(question.well)
 
   claim found.answers(question)
@@ -119,33 +120,33 @@ proof fn at_most_one(
 ) {
   question = asked(well, titles, owner, day)
 
-  require stand_for(holdings, question, well.leases.size)
+  require stand_for(holdings, question, well.parcels.size)
 
   claim total_due(well, holdings).is_at_most(ratio.whole(1))
 
-  prove every lease in well.leases { question.share(lease).is_from_zero_to_one() } by {
-    if titles.get(Int(lease.tract)) is some(tract_title) {
+  prove every parcel in well.parcels { question.share(parcel).is_from_zero_to_one() } by {
+    if titles.get(Int(parcel.tract)) is some(tract_title) {
       title.always_bounded(tract_title, day, owner)
     }
   }
 
-  at_most_acres(question, well.leases)
-  leased = ledger.leased_acres(well.leases).over(well.acres.value())
-  ratio.limits_chain(question.interest(), leased, ratio.whole(1))
+  at_most_acres(question, well.parcels)
+  pooled = ledger.pooled_acres(well.parcels).over(well.acres.value())
+  ratio.limits_chain(question.interest(), pooled, ratio.whole(1))
   ratio.limits_chain(total_due(well, holdings), question.interest(), ratio.whole(1))
 }
 
-// No share or rate is above 1, so leases earn at most their part of the well's acres.
-proof fn at_most_acres(question: Question, leases: [Lease]) {
+// No share or rate is above 1, so parcels earn at most their part of the well's acres.
+proof fn at_most_acres(question: Question, parcels: [Parcel]) {
   size = question.well.acres.value()
 
-  require every lease in leases { question.share(lease).is_from_zero_to_one() }
+  require every parcel in parcels { question.share(parcel).is_from_zero_to_one() }
 
-  claim question.earned_by(leases).is_at_most(ledger.leased_acres(leases).over(size))
+  claim question.earned_by(parcels).is_at_most(ledger.pooled_acres(parcels).over(size))
 
-  if leases.last() is some(last) {
-    earlier = leases[..leases.size - 1]
-    acres = ledger.leased_acres(earlier)
+  if parcels.last() is some(last) {
+    earlier = parcels[..parcels.size - 1]
+    acres = ledger.pooled_acres(earlier)
     part = last.acres.value().over(size)
     at_most_acres(question, earlier)
     scaled_down(question.share(last), part, last.royalty.value())
@@ -157,9 +158,9 @@ proof fn at_most_acres(question: Question, leases: [Lease]) {
     )
     parts_add_up(acres, last.acres.value(), size)
     ratio.limits_chain(
-      question.earned_by(leases),
+      question.earned_by(parcels),
       acres.over(size).plus(part),
-      ledger.leased_acres(leases).over(size),
+      ledger.pooled_acres(parcels).over(size),
     )
   }
 }
