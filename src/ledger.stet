@@ -16,13 +16,13 @@ pub data Ledger {
 pub type TractId = index of Ledger.tracts
 pub type WellId = index of Ledger.wells
 
-pub data Tract { name: Text, acres: Positive, first_owner: Owner, transfers: List<Transfer> = [] }
+pub data Tract { name: Text, acres: Positive, first_owner: Owner, events: List<Event> = [] }
 
-// The transfers are in order of date, and those of one day are in the order they were written.
+// The events are in order of date, and those of one day are in the order they were written.
 pub spec fn Tract.is_in_order(self) -> Bool {
-  every j, later in @transfers {
+  every j, later in @events {
     every i in 0..j {
-      earlier = @transfers[i]
+      earlier = @events[i]
       later.date.is_after(earlier.date)
         or (not earlier.date.is_after(later.date) and earlier.line_number < later.line_number)
     }
@@ -31,15 +31,20 @@ pub spec fn Tract.is_in_order(self) -> Bool {
 
 pub type Positive = Fraction where not it.is_zero()
 
-// One deed or will. `source` is the family's note of which document that is.
-pub data Transfer { line_number: Int, date: time.Date, giver: Owner, grants: Grants, source: Text? }
+// One deed, will or lease. `source` is the family's note of which document that is.
+pub data Event { line_number: Int, date: time.Date, act: Act, source: Text? }
+pub type Act = transfer(Transfer) | lease(Lease)
 
+pub data Transfer { giver: Owner, grants: Grants }
 pub type Grants = List<Grant> where it.size > 0
 
 // A portion of the whole tract or of the giver's share, which the receivers split equally.
 pub data Grant { portion: Positive, basis: Basis, receivers: Receivers }
 pub type Basis = whole | share
 pub type Receivers = List<Owner> where it.size > 0
+
+// Puts all that each signer then holds at this rate, in every well.
+pub data Lease { signers: List<Owner>, royalty: Royalty }
 
 // `acres` is the size of the well's whole unit, which may take in other people's land too.
 pub type Well {

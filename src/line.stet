@@ -108,7 +108,7 @@ pub fn Line.portion(edit self, what: Str) -> Fraction {
 }
 
 // Moves past a comma, `and`, or both.
-fn Line.eat_separator(edit self) -> Bool {
+pub fn Line.eat_separator(edit self) -> Bool {
   has_comma = @eat(",")
   @eat("and") or has_comma
 }

@@ -69,7 +69,7 @@ fn run(options: Options) -> Outcome {
   }
 
   titles = family.tracts.map(tract => title.follow(tract)) catch refusal {
-    complain(options, refusal.transfer.line_number, report.explain_refusal(family, refusal))
+    complain(options, refusal.event.line_number, report.explain_refusal(family, refusal))
     return :refused
   }
 

@@ -307,6 +307,32 @@ test "a refusal names every line that changed the giver's share" with scenarios 
   })
 }
 
+test "a lease is refused for its first signer who holds nothing" with scenarios {
+  signers = each("Ada and Ben", "Ada, Ben and Elias")
+  input = home_and_well + """
+    1950-01-01 in Home: Elias conveys all of share to Ada and Ben
+    1960-01-01 in Home: Ben leases at 1/6
+    1970-01-01 in Home: Ben conveys all of share to Cora
+    1981-01-01 in Home: {signers} lease at 3/16
+    """
+  stderr = """
+    -:6: refused: Ben holds no share of Home on 1981-01-01
+      Ben's share was changed by lines 3 and 5.
+
+    """
+  with_tool(() => {
+    expect run_command("-", input) == CommandResult { exit_code: 3, stderr }
+  })
+}
+
+test "a lease's rate is limited as a well's is" with scenarios {
+  input = home_and_well + "1981-01-01 in Home: Elias leases at 18.75"
+  stderr = "-:3: a royalty rate is more than 0 and at most 1, such as 1/8 or 12.5%\n"
+  with_tool(() => {
+    expect run_command("-", input) == CommandResult { exit_code: 2, stderr }
+  })
+}
+
 const rounded_up = home + """
   well One: 160 acres; all of Home at 1/12
   2026-11-30 statement from One: Elias 0.08333334

@@ -3,8 +3,8 @@ import time
 import unicode
 import ./fraction { Fraction }
 import ./ledger {
-  Basis, Grant, Parcel, Ledger, Positive, Royalty, Statement, Tract, TractId, Transfer, Well,
-  WellId,
+  Act, Basis, Event, Grant, Lease, Parcel, Ledger, Positive, Royalty, Statement, Tract, TractId,
+  Transfer, Well, WellId,
 }
 import ./line { Line, Mistake }
 import ./ownership { Owner }
@@ -29,7 +29,7 @@ pub fn read_ledger(input: [u8]) -> Ledger fails Mistake {
 
   var reader = Reader {}, number = 0
   for bytes in (input.strip_prefix("\u{feff}") else input).split('\n') {
-    // Each tract's transfers are in the order of their lines.
+    // Each tract's events are in the order of their lines.
     invariant are_read_by(reader.ledger.tracts, number)
 
     number += 1
@@ -46,7 +46,7 @@ pub fn read_ledger(input: [u8]) -> Ledger fails Mistake {
   reader.check_statement_owners()
   for at, edit tract in reader.ledger.tracts {
     invariant every i, one in reader.ledger.tracts {
-      if i < at { one.is_in_order() } else { are_by_line(one.transfers, number) }
+      if i < at { one.is_in_order() } else { are_by_line(one.events, number) }
     }
 
     sort_by_date(edit tract, proof_only(number))
@@ -68,22 +68,21 @@ fn line_text(line_number: Int, bytes: [u8]) -> Str {
   text
 }
 
-// The sort is stable, so one day's transfers stay in the order of their lines.
+// The sort is stable, so one day's events stay in the order of their lines.
 fn sort_by_date(edit tract: Tract, last_line: ProofOnly<Int>) {
-  proved require are_by_line(tract.transfers, last_line)
-  claim tract.is_in_order() and is_permutation(tract.transfers, old tract.transfers)
+  proved require are_by_line(tract.events, last_line)
+  claim tract.is_in_order() and is_permutation(tract.events, old tract.events)
 
-  tract.transfers.sort_by_int(transfer => transfer.date.day_number())
+  tract.events.sort_by_int(event => event.date.day_number())
 }
 
 spec fn are_read_by(tracts: [Tract], last_line: Int) -> Bool {
-  every tract in tracts { are_by_line(tract.transfers, last_line) }
+  every tract in tracts { are_by_line(tract.events, last_line) }
 }
 
-spec fn are_by_line(transfers: [Transfer], last_line: Int) -> Bool {
-  every j, later in transfers {
-    later.line_number <= last_line
-      and every i in 0..j { transfers[i].line_number < later.line_number }
+spec fn are_by_line(events: [Event], last_line: Int) -> Bool {
+  every j, later in events {
+    later.line_number <= last_line and every i in 0..j { events[i].line_number < later.line_number }
   }
 }
 
@@ -97,7 +96,7 @@ fn Reader.read_entry(edit self, edit line: Line) {
   date = line.value("`tract`, `well` or a date such as 1951-11-19", word => time.Date.parse(word))
   if line.eat("statement") { return @read_statement(edit line, date) }
   if not line.eat("in") { fail line.expected("`in` or `statement`") }
-  @read_transfer(edit line, date)
+  @read_event(edit line, date)
 }
 
 // owners: NAMES
@@ -170,15 +169,18 @@ fn Reader.read_parcel(self, edit line: Line) -> Parcel {
     fail line.mistake("{name} has only {tract_acres.mixed_text()} acres")
   }
 
-  line.demand("at")
-  royalty = Royalty.of(line.portion("a royalty rate"))
-    else fail line.mistake("a royalty rate is more than 0 and at most 1, such as 1/8 or 12.5%")
-
-  Parcel { tract, acres, royalty }
+  Parcel { tract, acres, royalty: read_royalty(edit line) }
 }
 
-// DATE in TRACTS: NAME conveys GRANT; GRANT by SOURCE
-fn Reader.read_transfer(edit self, edit line: Line, date: time.Date) {
+// at 1/8
+fn read_royalty(edit line: Line) -> Royalty {
+  line.demand("at")
+  Royalty.of(line.portion("a royalty rate"))
+    else fail line.mistake("a royalty rate is more than 0 and at most 1, such as 1/8 or 12.5%")
+}
+
+// DATE in TRACTS: ACT by SOURCE
+fn Reader.read_event(edit self, edit line: Line, date: time.Date) {
   proved require are_read_by(@ledger.tracts, line.number - 1)
   claim are_read_by(@ledger.tracts, old line.number)
 
@@ -188,23 +190,46 @@ fn Reader.read_transfer(edit self, edit line: Line, date: time.Date) {
   }
 
   line.demand(":")
-  giver = @read_owner(edit line, "the giver's name")
-  line.demand("conveys")
-  var grants: List<Grant> = [@read_grant(edit line)]
-  while line.eat(";") { grants.push(@read_grant(edit line)) }
+  act = @read_act(edit line)
   source: Text? = if line.eat("by") { line.name("a document's name") } else { none }
 
-  transfer = Transfer { line_number: line.number, date, giver, grants, source }
+  event = Event { line_number: line.number, date, act, source }
   for tract in tracts {
     // No tract gets this line twice.
     invariant every later in tracts {
       if _rest.has(later) and Int(later) < @ledger.tracts.size {
-        are_by_line(@ledger.tracts[later].transfers, line.number - 1)
+        are_by_line(@ledger.tracts[later].events, line.number - 1)
       }
     }
 
-    @ledger.tracts[tract].transfers.push(transfer)
+    @ledger.tracts[tract].events.push(event)
   }
+}
+
+// NAME conveys GRANT; GRANT, or NAMES lease at 3/16
+fn Reader.read_act(edit self, edit line: Line) -> Act {
+  first = @read_owner(edit line, "the giver's name")
+  if line.eat("conveys") { return :transfer(@read_transfer(edit line, first)) }
+
+  not_a_transfer = line.expected("`conveys`")
+  var signers = Set.of([first])
+  while line.eat_separator() {
+    name = line.owner_name("a signer's name")
+    if not signers.add(@owner_named(line, name)) { fail line.mistake("{name} is listed twice") }
+  }
+
+  if line.eat("leases") or line.eat("lease") {
+    return :lease(Lease { signers: signers.keys(), royalty: read_royalty(edit line) })
+  }
+
+  if signers.size == 1 or line.eat("conveys") { fail not_a_transfer }
+  fail line.expected("`lease`")
+}
+
+fn Reader.read_transfer(edit self, edit line: Line, giver: Owner) -> Transfer {
+  var grants: List<Grant> = [@read_grant(edit line)]
+  while line.eat(";") { grants.push(@read_grant(edit line)) }
+  Transfer { giver, grants }
 }
 
 // 1/4 of whole to NAMES, or 1/4 of share to NAMES

@@ -11,12 +11,14 @@ test "a will with two grants, in two tracts" {
   expect family.owners == ["Elias", "Ada", "Ben"]
   expect family.tracts.map(tract => "{tract.name} {tract.acres}")
     == ["Home 160", "Creek Eighty 157/2"]
-  expect family.tracts[0].transfers == family.tracts[1].transfers
+  expect family.tracts[0].events == family.tracts[1].events
 
-  will = family.tracts[0].transfers[0]
+  will = family.tracts[0].events[0]
   expect will.line_number == 5 and "{will.date}" == "1951-11-19" and will.source == "will"
-  expect will.grants.map(grant => "{grant.portion} {grant.basis}") == ["1/2 share", "1/20 whole"]
-  expect will.grants[0].receivers == [Owner(1), Owner(2)]
+  :transfer(transfer) = will.act else panic("a will is a transfer")
+  expect transfer.grants.map(grant => "{grant.portion} {grant.basis}")
+    == ["1/2 share", "1/20 whole"]
+  expect transfer.grants[0].receivers == [Owner(1), Owner(2)]
 }
 
 fn owners_after(receivers: Str) -> List<Text> {
@@ -61,7 +63,7 @@ test "transfers go by date, and then by line" {
   dates = ["1980-01-01", "1924-03-02", "1980-01-01", "1924-03-02"]
   lines = dates.map(date => "{date} in Home: Elias conveys 1/8 of whole to Ada")
   family = read_ledger(home + lines.join("\n"))
-  expect family.tracts[0].transfers.map(transfer => transfer.line_number) == [3, 5, 2, 4]
+  expect family.tracts[0].events.map(event => event.line_number) == [3, 5, 2, 4]
 }
 
 test "a file from Windows reads the same" {
@@ -85,13 +87,13 @@ const every_kind_of_line: [Str; 6] = [
 test "a ledger in capitals reads the same" {
   text = every_kind_of_line.join("\n")
   shouted = read_ledger(text.upper_ascii())
-  expect shouted.tracts[0].transfers.map(transfer => transfer.grants)
-    == read_ledger(text).tracts[0].transfers.map(transfer => transfer.grants)
+  expect shouted.tracts[0].events.map(event => event.act)
+    == read_ledger(text).tracts[0].events.map(event => event.act)
 }
 
 test "an entry that's written twice is kept twice" {
   family = read_ledger((every_kind_of_line[..] + every_kind_of_line[3..]).join("\n"))
-  expect family.tracts[0].transfers.map(transfer => transfer.line_number) == [4, 7, 6, 9]
+  expect family.tracts[0].events.map(event => event.line_number) == [4, 7, 6, 9]
   expect family.statements.map(statement => statement.line_number) == [5, 8]
 }
 
@@ -123,6 +125,7 @@ test "wherever a number sign is typed, it drops nothing unless it's set off with
     `tract "Far Field": 26 2/3 acres, first owner “Ada Lou”`,
     "well Two: 160 acres; all of Home at 12.5%",
     `1970-01-01 in Home: Ada conveys 1/2 of share to "Ada Lou", Ben; 1/4 of share to Cora by will`,
+    `1980-01-01 in Home: Ada and "Ada Lou" lease at 18.75% by deed`,
     "2026-11-30 statement from One: Ada 0.06250000",
   ).char_list()
   spaces = ["", " ", "\t", "\u{a0}"]
@@ -154,13 +157,16 @@ test "a number sign in quotes is part of the name, and anything may follow one i
 }
 
 // Each of these has `?` where it names an owner.
-const owner_places: [Str; 7] = [
+const owner_places: [Str; 10] = [
   "tract Far: 80 acres, first owner ?",
   "1970-01-01 in Home: ? conveys all of share to Cora",
   "1970-01-01 in Home: Elias conveys all of share to ?",
   "1970-01-01 in Home: Elias conveys all of share to ?, Cora and Dale",
   "1970-01-01 in Home: Elias conveys all of share to Cora, ? and Dale",
   "1970-01-01 in Home: Elias conveys 1/2 of share to Cora; 1/2 of share to Dale and ? by will # 2",
+  "1970-01-01 in Home: ? leases at 1/6",
+  "1970-01-01 in Home: Cora, ? and Dale lease at 1/6",
+  "1970-01-01 in Home: Cora and ? lease at 1/6 by deed",
   "2026-11-30 statement from One: ? 0.06250000",
 ]
 
@@ -186,7 +192,7 @@ test "a period may be inside an owner's name, and may end any other name" {
     1950-01-01 in Co.: St.John conveys all of share to J.R by will.
     2026-11-30 statement from No.: J.R 0.12500000
     """)
-  expect family.owners == ["St.John", "J.R"] and family.tracts[0].transfers[0].source == "will."
+  expect family.owners == ["St.John", "J.R"] and family.tracts[0].events[0].source == "will."
   expect family.tracts[0].name == "Co." and family.wells[0].name == "No."
 }
 
@@ -272,6 +278,40 @@ test mistake_in_grant {
   "1/2 of share to Ada and ADA" => "ADA is listed twice"
   "1/2 of share to Ada Lou"     => "expected the end of the line, but found `Lou`"
   "1/2 of share to Ada;"        => "expected a fraction or `all`, but the line ends"
+}
+
+test "a lease in two tracts, with either verb and any spelling of its rate" {
+  verb = each("lease", "leases", "LEASES")
+  rate = each("3/16", "6/32", "0.1875", "18.75%", "18 3/4%")
+  family = read_ledger(
+    home + """
+      tract Creek: 80 acres, first owner Ada
+      1981-05-04 in Home and Creek: Ben, ada and Elias {verb} at {rate} by "oil lease"
+      """
+  )
+  expect family.tracts[0].events == family.tracts[1].events
+
+  event = family.tracts[0].events[0]
+  expect event.line_number == 3 and "{event.date}" == "1981-05-04" and event.source == "oil lease"
+  expect event.act is :lease(lease)
+    and lease.signers == [Owner(2), Owner(1), Owner(0)]
+    and "{lease.royalty}" == "3/16"
+}
+
+fn mistake_in_act(act: Str) -> Text { mistake_in("1981-05-04 in Home: {act}") }
+
+test mistake_in_act {
+  "Elias lease at 1"                  => "nothing is wrong"
+  "Elias leases at 18.75"             => "a royalty rate is more than 0 and at most 1, such as 1/8 or 12.5%"
+  "Elias leases at 0%"                => "a royalty rate is more than 0 and at most 1, such as 1/8 or 12.5%"
+  "Elias leases at all"               => "expected a royalty rate, but found `all`"
+  "Elias leases 1/2 of share at 1/8"  => "expected `at`, but found `1/2`"
+  "Elias leases at 1/8; 1/6"          => "expected the end of the line, but found `;`"
+  "Elias, Ada and ELIAS lease at 1/8" => "ELIAS is listed twice"
+  "Elias and Ada Lou lease at 1/8"    => "expected `lease`, but found `Lou`"
+  "Elias and"                         => "expected a signer's name, but the line ends"
+  "Elias gives all of share to Ben"   => "expected `conveys`, but found `gives`"
+  "Elias and Ada conveys all"         => "expected `conveys`, but found `and`"
 }
 
 test "a well with all of one tract and part of another" {

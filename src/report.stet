@@ -4,7 +4,7 @@ import unicode
 import ./audit { Verdict }
 import ./fraction { Fraction }
 import ./interest { Interest }
-import ./ledger { Grant, Ledger, Well }
+import ./ledger { Event, Grant, Lease, Ledger, Transfer, Well }
 import ./ownership { Owner, Shares }
 import ./rounding { Digits, Method }
 import ./title { Change, Refusal, Step, Title }
@@ -26,21 +26,21 @@ pub fn print(
 }
 
 pub fn explain_refusal(family: Ledger, refusal: Refusal) -> Text {
-  giver = family.name_of(refusal.transfer.giver)
-  place = "{refusal.tract_name} on {refusal.transfer.date}"
+  owner = family.name_of(refusal.owner)
+  place = "{refusal.tract_name} on {refusal.event.date}"
   problem = match refusal.reason {
-    :share_of_nothing => "refused: {giver} holds no share of {place}"
+    :share_of_nothing => "refused: {owner} holds no share of {place}"
     :too_much(shortfall) => """
-      refused: {giver} conveys more than they hold of {place}
+      refused: {owner} conveys more than they hold of {place}
         conveys   {shortfall.conveyed} of the whole
         holds     {shortfall.held}
         short by  {shortfall.missing}
       """
   }
 
-  problem + match refusal.giver_lines {
-    [] => "\n  {giver} is in none of this tract's earlier transfers."
-    lines => "\n  {giver}'s share was changed by {line_list(lines)}."
+  problem + match refusal.earlier_lines {
+    [] => "\n  {owner} is in none of this tract's earlier transfers."
+    lines => "\n  {owner}'s share was changed by {line_list(lines)}."
   }
 }
 
@@ -77,10 +77,30 @@ fn Report.print_shares(self, shares: Shares) {
 }
 
 fn Report.print_step(self, step: Step) {
-  transfer = step.transfer
+  match step.event.act {
+    :transfer(transfer) => @print_transfer(step, transfer)
+    :lease(lease) => @print_lease(step, lease)
+  }
+}
+
+fn print_event(event: Event, summary: Str) {
+  source = if event.source is some(document) { " by {document}" } else { "" }
+  Console.print("  {event.date}, line {event.line_number}: {summary}{source}")
+}
+
+fn Report.print_lease(self, step: Step, lease: Lease) {
+  signers = joined(lease.signers.map(signer => @family.name_of(signer)))
+  verb = if lease.signers.size == 1 { "leases" } else { "lease" }
+  print_event(step.event, "{signers} {verb} at {lease.royalty}")
+  for change in step.changes {
+    signer = @family.name_of(change.owner)
+    Console.print("      {signer} holds {change.after}, all at {lease.royalty}")
+  }
+}
+
+fn Report.print_transfer(self, step: Step, transfer: Transfer) {
   giver = @family.name_of(transfer.giver)
-  source = if transfer.source is some(document) { " by {document}" } else { "" }
-  Console.print("  {transfer.date}, line {transfer.line_number}: {giver} conveys{source}")
+  print_event(step.event, "{giver} conveys")
 
   // A long fraction takes more time to write in decimal than it did to work out, so do that once.
   held = "{step.changes[0].before}"

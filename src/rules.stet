@@ -2,7 +2,7 @@
 // None of this is ever run. Keep it apart from the code that it judges, so that one slip can't
 // change both.
 import time
-import ./ledger { Grant, Parcel, Ledger, Statement, Tract, Transfer, Well }
+import ./ledger { Event, Grant, Parcel, Ledger, Statement, Tract, Transfer, Well }
 import ./ownership { Owner }
 import ./ratio { Ratio }
 
@@ -37,40 +37,49 @@ pub spec fn is_refused(transfer: Transfer, held: Ratio) -> Bool {
   held.top == 0 or held.is_below(conveyed(transfer.grants, held))
 }
 
-// An owner's share of a tract once these transfers are made, in this order.
-pub spec fn share_after(first_owner: Owner, transfers: [Transfer], owner: Owner) -> Ratio {
-  last = transfers.last() else return ratio.whole(Int(owner == first_owner))
-  earlier = transfers[..transfers.size - 1]
-  held = share_after(first_owner, earlier, last.giver)
-  moved(last, held, owner, share_after(first_owner, earlier, owner))
+// An owner's share of a tract after these events, in this order. A lease changes nobody's.
+pub spec fn share_after(first_owner: Owner, events: [Event], owner: Owner) -> Ratio {
+  last = events.last() else return ratio.whole(Int(owner == first_owner))
+  earlier = events[..events.size - 1]
+  had = share_after(first_owner, earlier, owner)
+  match last.act {
+    :transfer(transfer) =>
+      moved(transfer, share_after(first_owner, earlier, transfer.giver), owner, had)
+    :lease(_) => had
+  }
 }
 
-// An owner's share once the tract's first `count` transfers are made.
+// An owner's share after the tract's first `count` events.
 pub spec fn share_at(tract: Tract, count: Int, owner: Owner) -> Ratio {
-  require 0 <= count <= tract.transfers.size
+  require 0 <= count <= tract.events.size
 
-  share_after(tract.first_owner, tract.transfers[..count], owner)
+  share_after(tract.first_owner, tract.events[..count], owner)
 }
 
-// What the giver holds just before one of the tract's transfers.
-pub spec fn held_at(tract: Tract, at: Int) -> Ratio {
-  require 0 <= at < tract.transfers.size
+pub spec fn is_refused_at(tract: Tract, at: Int) -> Bool {
+  require 0 <= at < tract.events.size
 
-  share_at(tract, at, tract.transfers[at].giver)
+  match tract.events[at].act {
+    :transfer(transfer) => is_refused(transfer, share_at(tract, at, transfer.giver))
+    :lease(lease) => any signer in lease.signers { share_at(tract, at, signer).top == 0 }
+  }
 }
 
-// None of the tract's first `count` transfers is refused.
+// None of the tract's first `count` events is refused.
 pub spec fn is_accepted(tract: Tract, count: Int) -> Bool {
-  require 0 <= count <= tract.transfers.size
+  require 0 <= count <= tract.events.size
 
-  every at in 0..count { not is_refused(tract.transfers[at], held_at(tract, at)) }
+  every at in 0..count { not is_refused_at(tract, at) }
 }
 
-// An owner's share of a tract at the end of a day, or with no day, after all of its transfers.
+// The events up to the end of a day, or with no day, all of them.
+pub spec fn events_by(tract: Tract, day: time.Date?) -> [Event] {
+  last_day = day else return tract.events
+  tract.events.filter(event => not event.date.is_after(last_day))
+}
+
 pub spec fn share_on(tract: Tract, day: time.Date?, owner: Owner) -> Ratio {
-  last_day = day else return share_after(tract.first_owner, tract.transfers, owner)
-  made = tract.transfers.filter(transfer => not transfer.date.is_after(last_day))
-  share_after(tract.first_owner, made, owner)
+  share_after(tract.first_owner, events_by(tract, day), owner)
 }
 
 // The share of the tract, times the tract's part of the well's acres, times the royalty rate.

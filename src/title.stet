@@ -1,9 +1,9 @@
-// Follows a tract's transfers from its first owner, and keeps the working of each one.
+// Follows a tract's transfers and leases from its first owner, and keeps the working of each one.
 part proofs/title, proofs/chain, proofs/histories
 
 import time
 import ./fraction { Fraction }
-import ./ledger { Grant, Tract, Transfer }
+import ./ledger { Event, Grant, Lease, Tract, Transfer }
 import ./ownership { Gift, Owner, Ownership, Shares, Shortfall, given, given_to, share }
 import ./ratio { Ratio }
 import ./rules
@@ -14,23 +14,23 @@ pub type Title {
   pub readonly steps: List<Step>,
   histories: Histories,
 }
-  // The shares are what the tract's transfers leave, and each transfer has a step that shows it.
-  claim are_shares_at(@tract, @tract.transfers.size, @ownership.shares)
-  claim @steps.size == @tract.transfers.size and is_chain_of(@tract, @steps)
+  // The shares are what the tract's events leave, and each event has a step that shows it.
+  claim are_shares_at(@tract, @tract.events.size, @ownership.shares)
+  claim @steps.size == @tract.events.size and is_chain_of(@tract, @steps)
   // Nobody has ever held less than nothing, or more than the whole tract.
-  claim is_bounded(@tract, @tract.transfers.size)
+  claim is_bounded(@tract, @tract.events.size)
   claim @tract.is_in_order() and is_index_of(@steps, @histories)
 
 pub spec fn tracts_of(titles: [Title]) -> [Tract] { titles.map(title => title.tract) }
 
 spec fn are_shares_at(tract: Tract, count: Int, shares: Shares) -> Bool {
-  0 <= count <= tract.transfers.size and every owner: Owner {
+  0 <= count <= tract.events.size and every owner: Owner {
     share(shares, owner).equals(rules.share_at(tract, count, owner))
   }
 }
 
 spec fn is_bounded(tract: Tract, count: Int) -> Bool {
-  count <= tract.transfers.size and every at in 0..=count {
+  count <= tract.events.size and every at in 0..=count {
     every owner: Owner { rules.share_at(tract, at, owner).is_from_zero_to_one() }
   }
 }
@@ -39,10 +39,10 @@ spec fn is_chain_of(tract: Tract, steps: [Step]) -> Bool {
   every at, step in steps { is_step_at(tract, at, step) }
 }
 
-// The step has each party's shares on both sides of that transfer, and nobody else's has changed.
+// The step has each party's shares on both sides of that event, and nobody else's has changed.
 spec fn is_step_at(tract: Tract, at: Int, step: Step) -> Bool {
-  0 <= at < tract.transfers.size
-    and step.transfer == tract.transfers[at]
+  0 <= at < tract.events.size
+    and step.event == tract.events[at]
     and every change in step.changes {
       change.before.value().equals(rules.share_at(tract, at, change.owner))
         and change.after.value().equals(rules.share_at(tract, at + 1, change.owner))
@@ -53,17 +53,23 @@ spec fn is_step_at(tract: Tract, at: Int, step: Step) -> Bool {
     }
 }
 
-// What a transfer did. `amounts` has what each receiver got of each grant, as a part of the whole
-// tract. The first change is the giver's, and nobody has two.
+// What an event did. `amounts` has what each receiver got of each grant, as a part of the whole
+// tract. A transfer's first change is the giver's, and nobody has two. A lease conveys nothing, and
+// has a change for each signer.
 pub type Step {
-  pub readonly transfer: read Transfer,
+  pub readonly event: read Event,
   pub readonly amounts: List<Fraction>,
   pub readonly conveyed: Fraction,
   pub readonly changes: List<Change>,
 }
-  // The working is what the transfer says, measured against the share that it shows for the giver.
-  claim @changes.size > 0 and @changes[0].owner == @transfer.giver
-  claim is_working_of(@transfer, @changes[0].before.value(), @amounts, @conveyed, @changes)
+  // The working is what the event says. A transfer's is measured against the share that it shows
+  // for the giver.
+  claim match @event.act {
+    :transfer(transfer) => @changes.size > 0
+      and @changes[0].owner == transfer.giver
+      and is_working_of(transfer, @changes[0].before.value(), @amounts, @conveyed, @changes)
+    :lease(lease) => every change in @changes { change.signs(lease) }
+  }
 
 spec fn is_working_of(
   transfer: Transfer,
@@ -89,13 +95,24 @@ spec fn Change.follows(self, transfer: Transfer, held: Ratio) -> Bool {
     and @after.value().equals(rules.moved(transfer, held, @owner, @before.value()))
 }
 
+spec fn Change.signs(self, lease: Lease) -> Bool { lease.signers.has(@owner) and @after == @before }
+
 // Where to find one change to an owner's share.
 type Entry { step: Size, change: Size }
 type Histories = Map<Owner, List<Entry>>
 
-// `giver_lines` are the earlier transfers that the giver had a part in.
-pub data Refusal { tract_name: Text, transfer: Transfer, reason: Reason, giver_lines: List<Int> }
+// `owner` is the giver or signer who holds too little, and `earlier_lines` are the earlier
+// transfers that they had a part in.
+pub data Refusal {
+  tract_name: Text,
+  event: Event,
+  owner: Owner,
+  reason: Reason,
+  earlier_lines: List<Int>,
+}
+
 pub type Reason = too_much(Shortfall) | share_of_nothing
+data Objection { owner: Owner, reason: Reason }
 
 // A refusal goes without a shortfall only if there is none.
 pub spec fn Reason.explains(self, transfer: Transfer, held: Ratio) -> Bool {
@@ -105,54 +122,109 @@ pub spec fn Reason.explains(self, transfer: Transfer, held: Ratio) -> Bool {
   }
 }
 
-// The refusal is of the first transfer that the rules refuse, and has its true numbers.
+// The refusal is of the first event that the rules refuse, and has its true numbers.
 spec fn Refusal.is_at(self, tract: Tract, at: Int) -> Bool {
-  0 <= at < tract.transfers.size
+  0 <= at < tract.events.size
     and @tract_name == tract.name
-    and @transfer == tract.transfers[at]
+    and @event == tract.events[at]
     and rules.is_accepted(tract, at)
     and not rules.is_accepted(tract, at + 1)
-    and @reason.explains(@transfer, rules.held_at(tract, at))
+    and Objection { owner: @owner, reason: @reason }.is_at(tract, at)
 }
 
-// Stops at the first transfer that's refused, since every later one may depend on it.
+// It names a transfer's giver, or the first of a lease's signers who holds nothing.
+spec fn Objection.is_at(self, tract: Tract, at: Int) -> Bool {
+  require 0 <= at < tract.events.size
+
+  match tract.events[at].act {
+    :transfer(transfer) =>
+      @owner == transfer.giver and @reason.explains(transfer, rules.share_at(tract, at, @owner))
+    :lease(lease) => @reason is :share_of_nothing and any i, signer in lease.signers {
+      signer == @owner
+        and rules.share_at(tract, at, signer).top == 0
+        and every j in 0..i { rules.share_at(tract, at, lease.signers[j]).top != 0 }
+    }
+  }
+}
+
+// Stops at the first event that's refused, since every later one may depend on it.
 pub fn follow(tract: Tract) -> Title fails Refusal {
   proved require tract.is_in_order()
-  claim succeeds == rules.is_accepted(tract, tract.transfers.size)
+  claim succeeds == rules.is_accepted(tract, tract.events.size)
   claim if succeeds { result.tract == tract }
   claim if fails Refusal(refusal) {
-    any at in 0..tract.transfers.size { refusal.is_at(tract, at) }
+    any at in 0..tract.events.size { refusal.is_at(tract, at) }
   }
 
   var owners = Ownership(tract.first_owner), steps = List<Step>(), histories = Histories()
-  for at, transfer in tract.transfers {
+  for at, event in tract.events {
     invariant steps.size == at and is_chain_of(tract, steps) and is_index_of(steps, histories)
     invariant are_shares_at(tract, at, owners.shares) and rules.is_accepted(tract, at)
 
     // Every share so far has been from 0 to 1.
     invariant is_bounded(tract, at)
 
-    spec start = owners.shares
-    proof same_refusal(transfer, share(start, transfer.giver), rules.held_at(tract, at))
-    step = apply(transfer, edit owners) catch reason {
-      giver_lines = lines_of(steps, histories, transfer.giver)
-      refusal = Refusal { tract_name: tract.name, transfer, reason, giver_lines }
-      proof same_reason(
-        refusal.reason,
-        transfer,
-        share(start, transfer.giver),
-        rules.held_at(tract, at),
-      )
-      fail refusal
+    step = take_step(event, edit owners, proof_only(tract), proof_only(at)) catch objection {
+      Objection { owner, reason } = take objection
+      earlier_lines = lines_of(steps, histories, owner)
+      fail Refusal { tract_name: tract.name, event, owner, reason, earlier_lines }
     }
 
-    proof one_more_step(tract, at, step, start, owners.shares)
     proof still_bounded(tract, at + 1, owners)
     record(edit histories, steps, step)
     steps.push(step)
   }
 
   Title { tract, ownership: owners, steps, histories }
+}
+
+fn take_step(
+  event: Event,
+  edit owners: Ownership,
+  tract: ProofOnly<Tract>,
+  at: ProofOnly<Int>,
+) -> Step fails Objection {
+  from event
+
+  proved require 0 <= at < tract.events.size and event == tract.events[at]
+  proved require are_shares_at(tract, at, owners.shares)
+  claim fails == rules.is_refused_at(tract, at)
+  claim if fails Objection(objection) { objection.is_at(tract, at) }
+  claim if succeeds {
+    are_shares_at(tract, at + 1, owners.shares) and is_step_at(tract, at, result)
+  }
+
+  spec start = owners.shares
+  match event.act {
+    :transfer(transfer) => {
+      spec (held, exact) = (share(start, transfer.giver), rules.share_at(tract, at, transfer.giver))
+      proof same_refusal(transfer, held, exact)
+      step = apply(event, transfer, edit owners) catch reason {
+        proof same_reason(reason, transfer, held, exact)
+        fail Objection { owner: transfer.giver, reason }
+      }
+
+      proof one_more_step(tract, at, transfer, step, start, owners.shares)
+      step
+    }
+    :lease(lease) => sign(event, lease, owners)
+  }
+}
+
+fn sign(event: Event, lease: Lease, owners: Ownership) -> Step fails Objection {
+  from event
+
+  proved require event.act == :lease(lease)
+
+  nothing = Fraction.whole(0)
+  var changes = List<Change>()
+  for owner in lease.signers {
+    held = owners.share_of(owner)
+    if held.is_zero() { fail Objection { owner, reason: :share_of_nothing } }
+    changes.push(Change { owner, before: held, received: nothing, after: held })
+  }
+
+  Step { event, amounts: [], conveyed: nothing, changes }
 }
 
 // Adds the changes of the step that comes after `steps`.
@@ -171,21 +243,23 @@ fn record(edit histories: Histories, steps: [Step], step: Step) {
 // Returns the line numbers of the transfers that the owner gave or received in.
 fn lines_of(steps: [Step], histories: Histories, owner: Owner) -> List<Int> {
   history = histories.get(owner) else return []
-  history.map(entry => steps[entry.step].transfer.line_number)
+  history
+    .filter(entry => steps[entry.step].event.act is :transfer(_))
+    .map(entry => steps[entry.step].event.line_number)
 }
 
 // Returns the owner's share at the end of that day.
 pub fn Title.share_on(self, date: time.Date, owner: Owner) -> Fraction {
   claim result.value().equals(rules.share_on(@tract, date, owner))
 
-  spec done = count_by(@tract.transfers, date)
+  spec done = count_by(@tract.events, date)
   proof made_by_then(@tract, date, owner)
   history = @histories.get(owner) else {
     proof never_changed(self, owner, done)
     return @ownership.share_of(owner)
   }
 
-  count = history.partition_point(entry => not @steps[entry.step].transfer.date.is_after(date))
+  count = history.partition_point(entry => not @steps[entry.step].event.date.is_after(date))
   proof if count == 0 {
     before_first(self, owner, done)
   } else {
@@ -202,7 +276,7 @@ pub fn Title.steps_behind(self, owner: Owner) -> List<Step> {
   _ = involved.add(owner)
   for step in reverse @steps {
     if not step.changes.any(change => involved.has(change.owner)) { continue }
-    _ = involved.add(step.transfer.giver)
+    if step.event.act is :transfer(transfer) { _ = involved.add(transfer.giver) }
     steps.push(Step { ..step, changes: step.changes.filter(change => involved.has(change.owner)) })
   }
 
@@ -212,7 +286,9 @@ pub fn Title.steps_behind(self, owner: Owner) -> List<Step> {
 
 fn Title.change_at(self, entry: Entry) -> read Change { @steps[entry.step].changes[entry.change] }
 
-fn apply(transfer: Transfer, edit owners: Ownership) -> Step fails Reason {
+fn apply(event: Event, transfer: Transfer, edit owners: Ownership) -> Step fails Reason {
+  proved require event.act == :transfer(transfer)
+
   spec start = old owners.shares
   spec had = share(start, transfer.giver)
   claim fails == rules.is_refused(transfer, had)
@@ -222,7 +298,7 @@ fn apply(transfer: Transfer, edit owners: Ownership) -> Step fails Reason {
 
   claim if succeeds { is_moved(transfer, start, owners.shares) }
   claim if succeeds {
-    result.transfer == transfer and shows(result.changes, start, owners.shares)
+    result.event == event and shows(result.changes, start, owners.shares)
   }
 
   // Every grant is measured before any is made, so that three thirds of a share are all of it.
@@ -242,7 +318,7 @@ fn apply(transfer: Transfer, edit owners: Ownership) -> Step fails Reason {
     changes_show_it(transfer, gifts, start, owners.shares, listed, changes)
   }
 
-  Step { transfer, amounts, conveyed, changes }
+  Step { event, amounts, conveyed, changes }
 }
 
 // The transfer moved just what it says, measured against the giver's share before it.

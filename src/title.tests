@@ -1,11 +1,11 @@
 import ./reader
 
-// Gives the shares after these transfers, which are on lines 2 and up, or why one was refused.
-fn after(transfers: [Str]) -> Text {
-  lines = transfers.map(transfer => "1950-01-01 in Home: {transfer}")
+// Gives the shares after these events, which are on lines 2 and up, or why one was refused.
+fn after(acts: [Str]) -> Text {
+  lines = acts.map(act => "1950-01-01 in Home: {act}")
   family = reader.read_ledger("tract Home: 160 acres, first owner Elias\n" + lines.join("\n"))
   title = follow(family.tracts[0]) catch refusal {
-    return "line {refusal.transfer.line_number} after {refusal.giver_lines}: "
+    return "line {refusal.event.line_number} after {refusal.earlier_lines}: "
       + match refusal.reason {
         :too_much(shortfall) => "{shortfall.conveyed} - {shortfall.held} = {shortfall.missing}"
         :share_of_nothing => "nothing"
@@ -45,6 +45,16 @@ test "a share of nothing is refused" {
     == "line 3 after [2]: nothing"
 }
 
+test "a lease changes nobody's share" {
+  expect after([half_to_ada, "Ada and Elias lease at 1/6"]) == "Elias 1/2, Ada 1/2"
+}
+
+test "a lease of nothing is refused, and a refusal lists no earlier lease" {
+  expect after(["Ada leases at 1/6", half_to_ada]) == "line 2 after []: nothing"
+  expect after([half_to_ada, "Ada leases at 1/6", "Ada conveys 2/3 of whole to Ben"])
+    == "line 4 after [2]: 2/3 - 1/2 = 1/6"
+}
+
 test "an owner's chain goes back through their givers, and stops at each gift" {
   family = reader.read_ledger("""
     tract Home: 160 acres, first owner Elias
@@ -55,11 +65,27 @@ test "an owner's chain goes back through their givers, and stops at each gift" {
     1954-01-01 in Home: Elias conveys all of share to Ada
     1955-01-01 in Home: Cora conveys 1/2 of share to Ben
     """)
-  cora = family.find_owner("cora") else panic("she's in the ledger")
-  chain = follow(family.tracts[0]).steps_behind(cora).map(step => {
-    names = step.changes.map(change => family.name_of(change.owner))
-    "{step.transfer.line_number} {names.join(" ")}"
-  })
+  expect coras_chain(family) == ["2 Elias Ada", "4 Ada", "5 Ada Cora", "7 Cora"]
+}
 
-  expect chain == ["2 Elias Ada", "4 Ada", "5 Ada Cora", "7 Cora"]
+test "an owner's chain has their givers' leases, but doesn't go back through other signers" {
+  family = reader.read_ledger("""
+    tract Home: 160 acres, first owner Elias
+    1950-01-01 in Home: Elias conveys 1/2 of share to Ada and Ben
+    1951-01-01 in Home: Ben leases at 1/6
+    1952-01-01 in Home: Ben, Ada and Elias lease at 1/5
+    1953-01-01 in Home: Ada conveys 1/2 of share to Cora
+    1954-01-01 in Home: Ada leases at 1/4
+    1955-01-01 in Home: Ada and Cora lease at 1/3
+    """)
+  expect coras_chain(family) == ["2 Elias Ada", "4 Ada", "5 Ada Cora", "7 Cora"]
+}
+
+// Gives each step's line, and the owners whose shares it shows.
+fn coras_chain(family: ledger.Ledger) -> List<Text> {
+  cora = family.find_owner("cora") else panic("she's in the ledger")
+  follow(family.tracts[0]).steps_behind(cora).map(step => {
+    names = step.changes.map(change => family.name_of(change.owner))
+    "{step.event.line_number} {names.join(" ")}"
+  })
 }

@@ -86,18 +86,29 @@ proof fn same_move(
   ratio.differences_agree(had.plus(gain), loss, same_had.plus(same_gain), same_loss)
 }
 
-proof fn next_share(tract: Tract, at: Int, owner: Owner, start: Shares, end: Shares) {
-  require 0 <= at < tract.transfers.size
-
-  transfer = tract.transfers[at]
-
+proof fn next_share(
+  tract: Tract,
+  at: Int,
+  transfer: Transfer,
+  owner: Owner,
+  start: Shares,
+  end: Shares,
+) {
+  require 0 <= at < tract.events.size, tract.events[at].act == :transfer(transfer)
   require are_shares_at(tract, at, start), is_moved(transfer, start, end)
 
   claim share(end, owner).equals(rules.share_at(tract, at + 1, owner))
 
   held = share(start, transfer.giver)
   had = rules.share_at(tract, at, owner)
-  same_move(transfer, owner, held, share(start, owner), rules.held_at(tract, at), had)
+  same_move(
+    transfer,
+    owner,
+    held,
+    share(start, owner),
+    rules.share_at(tract, at, transfer.giver),
+    had,
+  )
   ratio.equals_chain(
     share(end, owner),
     rules.moved(transfer, held, owner, share(start, owner)),
@@ -105,16 +116,24 @@ proof fn next_share(tract: Tract, at: Int, owner: Owner, start: Shares, end: Sha
   )
 }
 
-proof fn one_more_step(tract: Tract, at: Int, step: Step, start: Shares, end: Shares) {
-  require 0 <= at < tract.transfers.size, step.transfer == tract.transfers[at]
-  require are_shares_at(tract, at, start), is_moved(tract.transfers[at], start, end)
+proof fn one_more_step(
+  tract: Tract,
+  at: Int,
+  transfer: Transfer,
+  step: Step,
+  start: Shares,
+  end: Shares,
+) {
+  require 0 <= at < tract.events.size, step.event == tract.events[at]
+  require step.event.act == :transfer(transfer)
+  require are_shares_at(tract, at, start), is_moved(transfer, start, end)
   require shows(step.changes, start, end)
   claim are_shares_at(tract, at + 1, end) and is_step_at(tract, at, step)
 
   prove every owner: Owner {
     share(end, owner).equals(rules.share_at(tract, at + 1, owner))
   } by {
-    next_share(tract, at, owner, start, end)
+    next_share(tract, at, transfer, owner, start, end)
   }
 
   prove every owner: Owner {

@@ -33,31 +33,27 @@ spec fn has_entry(histories: Histories, owner: Owner, step: Int) -> Bool {
   histories.get(owner) is some(history) and history.any(entry => entry.step == step)
 }
 
-// How many transfers there are up to the last one that's made by the end of that day.
-spec fn count_by(transfers: [Transfer], day: time.Date) -> Int {
-  claim 0 <= result <= transfers.size
-  claim result == 0 or not transfers[result - 1].date.is_after(day)
-  claim every at in result..transfers.size { transfers[at].date.is_after(day) }
+// How many events there are up to the last one that's made by the end of that day.
+spec fn count_by(events: [Event], day: time.Date) -> Int {
+  claim 0 <= result <= events.size
+  claim result == 0 or not events[result - 1].date.is_after(day)
+  claim every at in result..events.size { events[at].date.is_after(day) }
 
-  last = transfers.last() else return 0
-  if last.date.is_after(day) {
-    count_by(transfers[..transfers.size - 1], day)
-  } else {
-    transfers.size
-  }
+  last = events.last() else return 0
+  if last.date.is_after(day) { count_by(events[..events.size - 1], day) } else { events.size }
 }
 
-// The transfers up to a day are the first ones.
+// The events up to a day are the first ones.
 proof fn made_by_then(tract: Tract, day: time.Date, owner: Owner) {
-  done = count_by(tract.transfers, day)
+  done = count_by(tract.events, day)
 
   require tract.is_in_order()
 
-  claim every at in 0..done { not tract.transfers[at].date.is_after(day) }
+  claim every at in 0..done { not tract.events[at].date.is_after(day) }
   claim rules.share_on(tract, day, owner) == rules.share_at(tract, done, owner)
 
-  prove every at in 0..done { not tract.transfers[at].date.is_after(day) }
-  prove tract.transfers.filter(one => not one.date.is_after(day)) == tract.transfers[..done]
+  prove every at in 0..done { not tract.events[at].date.is_after(day) }
+  prove tract.events.filter(one => not one.date.is_after(day)) == tract.events[..done]
 }
 
 // A share stays the same through steps that aren't in its owner's history.
