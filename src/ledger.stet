@@ -46,6 +46,9 @@ pub type Receivers = List<Owner> where it.size > 0
 // Puts all that each signer then holds at this rate, in every well.
 pub data Lease { signers: List<Owner>, royalty: Royalty }
 
+// A lease's rate, or none for the well's own.
+pub type Rate = Royalty?
+
 // `acres` is the size of the well's whole unit, which may take in other people's land too.
 pub type Well {
   pub readonly name: Text,

@@ -3,7 +3,7 @@ import time
 import unicode
 import ./fraction { Fraction }
 import ./ledger {
-  Act, Basis, Event, Grant, Lease, Parcel, Ledger, Positive, Royalty, Statement, Tract, TractId,
+  Act, Basis, Event, Grant, Lease, Ledger, Parcel, Positive, Royalty, Statement, Tract, TractId,
   Transfer, Well, WellId,
 }
 import ./line { Line, Mistake }

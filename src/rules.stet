@@ -2,7 +2,7 @@
 // None of this is ever run. Keep it apart from the code that it judges, so that one slip can't
 // change both.
 import time
-import ./ledger { Event, Grant, Parcel, Ledger, Statement, Tract, Transfer, Well }
+import ./ledger { Event, Grant, Ledger, Parcel, Rate, Royalty, Statement, Tract, Transfer, Well }
 import ./ownership { Owner }
 import ./ratio { Ratio }
 
@@ -80,6 +80,26 @@ pub spec fn events_by(tract: Tract, day: time.Date?) -> [Event] {
 
 pub spec fn share_on(tract: Tract, day: time.Date?, owner: Owner) -> Ratio {
   share_after(tract.first_owner, events_by(tract, day), owner)
+}
+
+// Ways to add up a share's parts: all of them, just the one at some rate, or each times its royalty
+// rate, in a well whose own rate is given.
+pub spec type Measure = size | part_at(Rate) | royalty(Royalty)
+
+// What so much of a tract, at that rate, counts for.
+pub spec fn Measure.of(self, amount: Ratio, rate: Rate) -> Ratio { amount.times(@weight(rate)) }
+
+pub spec fn Measure.weight(self, rate: Rate) -> Ratio {
+  match self {
+    :size => ratio.whole(1)
+    :part_at(wanted) => ratio.whole(Int(rank(rate).equals(rank(wanted))))
+    :royalty(wells_own) => (rate else wells_own).value()
+  }
+}
+
+// No lease's rate is 0, so the well's part is apart from theirs, and comes before them.
+pub spec fn rank(rate: Rate) -> Ratio {
+  if rate is some(royalty) { royalty.value() } else { ratio.whole(0) }
 }
 
 // The share of the tract, times the tract's part of the well's acres, times the royalty rate.

@@ -1,0 +1,133 @@
+// A share of a tract, and the parts of it that are at each royalty rate.
+import ./fraction { Fraction }
+import ./ledger { Positive, Rate, Royalty }
+import ./ratio { Ratio }
+import ./rules { Measure }
+
+pub data Part { rate: Rate, amount: Positive }
+
+// Most shares have no lease, and then need no `split`.
+pub type Share { pub readonly total: Fraction, split: Frozen<List<Part>>? }
+  // The parts always add up to the share.
+  claim if @split is some(parts) { are_parts_of(parts, @total) }
+
+pub spec fn are_parts_of(parts: [Part], total: Fraction) -> Bool {
+  measured(parts, :size).equals(total.value()) and are_in_order(parts)
+}
+
+// The well's part is first, and then each rate is higher than the one before.
+spec fn are_in_order(parts: [Part]) -> Bool {
+  every at in 1..parts.size {
+    rules.rank(parts[at - 1].rate).is_below(rules.rank(parts[at].rate))
+  }
+}
+
+pub spec fn measured(parts: [Part], measure: Measure) -> Ratio {
+  last = parts.last() else return ratio.whole(0)
+  measured(parts[..parts.size - 1], measure).plus(measure.of(last.amount.value(), last.rate))
+}
+
+pub spec fn Share.measured(self, measure: Measure) -> Ratio {
+  if @split is some(parts) { measured(parts, measure) } else { measure.of(@total.value(), none) }
+}
+
+pub fn Share.unleased(take total: Fraction) -> Share { Share { total, split: none } }
+
+pub fn Share.leased(total: Positive, royalty: Royalty) -> Share {
+  claim result.total == total
+  claim every measure: Measure {
+    result.measured(measure).equals(measure.of(total.value(), royalty))
+  }
+
+  parts: List<Part> = [Part { rate: royalty, amount: total }]
+  Share { total, split: Frozen.of(parts) }
+}
+
+pub fn Share.has_lease(self) -> Bool { @split is not none }
+
+pub fn Share.parts(self) -> List<Part> {
+  claim are_parts_of(result, @total)
+  claim every measure: Measure { measured(result, measure).equals(@measured(measure)) }
+
+  if @split is some(parts) { return copy parts[..] }
+  amount = Positive.of(@total) else return []
+  [Part { rate: none, amount }]
+}
+
+// Returns 0 if no part is at that rate.
+pub fn Share.amount_at(self, rate: Rate) -> Fraction {
+  claim result.value().equals(@measured(:part_at(rate)))
+
+  nothing = Fraction.whole(0)
+  parts = @split else return if rate is none { @total } else { nothing }
+  found = parts.get(parts.partition_point(part => is_below(part.rate, rate))) else return nothing
+  if is_below(rate, found.rate) { nothing } else { found.amount }
+}
+
+// Returns a share of that size, whose parts are in the same proportions as this one's.
+pub fn Share.resized(self, take total: Fraction) -> Share {
+  claim result.total == old total and result.is_in_proportion_to(self)
+
+  parts = @split else return Share.unleased(total)
+  if total.is_zero() { return Share.unleased(total) }
+  factor = total.div(@total)
+  scaled = parts.map(part => Part { rate: part.rate, amount: part.amount.mul(factor) })
+  Share { total, split: Frozen.of(scaled) }
+}
+
+pub spec fn Share.is_in_proportion_to(self, other: Share) -> Bool {
+  every measure: Measure {
+    @measured(measure)
+      .times(other.total.value())
+      .equals(other.measured(measure).times(@total.value()))
+  }
+}
+
+// Puts two shares together. The caller has already added their totals.
+pub fn Share.joined(self, other: Share, take total: Fraction) -> Share {
+  proved require total.value().equals(@total.value().plus(other.total.value()))
+  claim result.total == old total and result.is_sum_of(self, other)
+
+  if not @has_lease() and not other.has_lease() { return Share.unleased(total) }
+  Share { total, split: Frozen.of(merged(@parts(), other.parts())) }
+}
+
+pub spec fn Share.is_sum_of(self, first: Share, second: Share) -> Bool {
+  every measure: Measure {
+    @measured(measure).equals(first.measured(measure).plus(second.measured(measure)))
+  }
+}
+
+fn merged(first: [Part], second: [Part]) -> List<Part> {
+  proved require are_in_order(first) and are_in_order(second)
+  claim are_in_order(result)
+  claim every measure: Measure {
+    measured(result, measure).equals(measured(first, measure).plus(measured(second, measure)))
+  }
+
+  var parts = List<Part>(), i = 0, j = 0
+  while i < first.size or j < second.size {
+    if j == second.size or (i < first.size and is_below(first[i].rate, second[j].rate)) {
+      parts.push(first[i])
+      i += 1
+    } else if i == first.size or is_below(second[j].rate, first[i].rate) {
+      parts.push(second[j])
+      j += 1
+    } else {
+      parts.push(Part { rate: first[i].rate, amount: first[i].amount.add(second[j].amount) })
+      i += 1
+      j += 1
+    }
+  }
+
+  parts
+}
+
+// The well's rate comes before every lease's.
+fn is_below(rate: Rate, other: Rate) -> Bool {
+  claim result == rules.rank(rate).is_below(rules.rank(other))
+
+  higher = other else return false
+  lower = rate else return true
+  lower.is_below(higher)
+}
