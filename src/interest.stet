@@ -103,7 +103,7 @@ pub fn on_date(well: Well, titles: [Title], owner: Owner, date: time.Date) -> In
   for at, parcel in well.parcels {
     invariant stand_for(holdings, question, at)
 
-    share = titles[Int(parcel.tract)].share_on(date, owner)
+    share = titles[Int(parcel.tract)].share_on(date, owner).total
     spec (earlier, exact) = (holdings, share.value())
     if not share.is_zero() { holdings.push(Holding { parcel, share }) }
     proof next_parcel(earlier, holdings, question, at, exact)

@@ -307,6 +307,132 @@ test "a refusal names every line that changed the giver's share" with scenarios 
   })
 }
 
+test "every grant takes from the giver's parts in proportion" with scenarios {
+  input = home_and_well + """
+    1950-01-01 in Home: Elias conveys 1/2 of whole to Ada; 1/4 of whole to Ben and Cora
+    1981-01-01 in Home: Ben leases at 1/5
+    1982-01-01 in Home: Cora leases at 1/6
+    1990-01-01 in Home: Ben conveys all of share to Ada
+    2000-01-01 in Home: Ada conveys 1/8 of whole to Cora; 2/5 of share to Ada and Dale
+    """
+  stdout = """
+    Tract Home, 160 acres
+      First owner: Elias
+      1950-01-01, line 3: Elias conveys
+        1/2 of the whole to Ada
+        1/4 of the whole ÷ 2 = 1/8 each to Ben and Cora
+          Elias holds 1 - 3/4 = 1/4
+          Ada holds 1/2
+          Ben holds 1/8
+          Cora holds 1/8
+      1981-01-01, line 4: Ben leases at 1/5
+          Ben holds 1/8, all at 1/5
+      1982-01-01, line 5: Cora leases at 1/6
+          Cora holds 1/8, all at 1/6
+      1990-01-01, line 6: Ben conveys
+        all of their 1/8 = 1/8 to Ada
+          Ben holds 1/8 - 1/8 = 0
+            at 1/5: 1/8 - 1/8 = 0
+          Ada holds 1/2 + 1/8 = 5/8
+            at the well's rate: 1/2
+            at 1/5: 1/8
+      2000-01-01, line 7: Ada conveys
+        1/8 of the whole to Cora
+        2/5 of their 5/8 ÷ 2 = 1/8 each to Ada and Dale
+          Ada holds 5/8 - 3/8 + 1/8 = 3/8
+            at the well's rate: 1/2 - 3/10 + 1/10 = 3/10
+            at 1/5: 1/8 - 3/40 + 1/40 = 3/40
+          Cora holds 1/8 + 1/8 = 1/4
+            at the well's rate: 1/10
+            at 1/6: 1/8
+            at 1/5: 1/40
+          Dale holds 1/8
+            at the well's rate: 1/10
+            at 1/5: 1/40
+      Shares now, which total 1:
+        Elias  1/4
+        Ada    3/8
+        Cora   1/4
+        Dale   1/8
+
+    """
+  with_tool(() => { expect run_command("-", input).stdout.starts_with(stdout) })
+}
+
+test "leases and transfers take effect by date, and then by line" with scenarios {
+  input = home_and_well + """
+    1981-05-04 in Home: Elias conveys 1/4 of whole to Ada
+    1981-05-04 in Home: Elias leases at 3/16
+    1981-05-04 in Home: Elias conveys 1/4 of whole to Ben
+    1930-01-01 in Home: Elias leases at 1/10
+    """
+  stdout = """
+    Tract Home, 160 acres
+      First owner: Elias
+      1930-01-01, line 6: Elias leases at 1/10
+          Elias holds 1, all at 1/10
+      1981-05-04, line 3: Elias conveys
+        1/4 of the whole to Ada
+          Elias holds 1 - 1/4 = 3/4
+            at 1/10: 1 - 1/4 = 3/4
+          Ada holds 1/4
+            at 1/10: 1/4
+      1981-05-04, line 4: Elias leases at 3/16
+          Elias holds 3/4, all at 3/16
+      1981-05-04, line 5: Elias conveys
+        1/4 of the whole to Ben
+          Elias holds 3/4 - 1/4 = 1/2
+            at 3/16: 3/4 - 1/4 = 1/2
+          Ben holds 1/4
+            at 3/16: 1/4
+      Shares now, which total 1:
+        Elias  1/2
+        Ada    1/4
+        Ben    1/4
+
+    """
+  with_tool(() => { expect run_command("-", input).stdout.starts_with(stdout) })
+}
+
+test "one owner's report has just the leases that reach them" with scenarios {
+  input = home_and_well + """
+    1950-01-01 in Home: Elias conveys all of share to Ada, Ben and Cora
+    1981-01-01 in Home: Ada and Ben lease at 3/16
+    1982-01-01 in Home: Cora leases at 1/6
+    1990-01-01 in Home: Ben conveys 1/2 of share to Dale
+    1995-01-01 in Home: Ben leases at 1/5
+    2000-01-01 in Home: Dale conveys 1/2 of share to Edith
+    2005-01-01 in Home: Dale leases at 1/4
+    """
+  stdout = """
+    Tract Home, 160 acres
+      First owner: Elias
+      1950-01-01, line 3: Elias conveys
+        all of their 1 ÷ 3 = 1/3 each to Ada, Ben and Cora
+          Elias holds 1 - 1 = 0
+          Ben holds 1/3
+      1981-01-01, line 4: Ada and Ben lease at 3/16
+          Ben holds 1/3, all at 3/16
+      1990-01-01, line 6: Ben conveys
+        1/2 of their 1/3 = 1/6 to Dale
+          Ben holds 1/3 - 1/6 = 1/6
+            at 3/16: 1/3 - 1/6 = 1/6
+          Dale holds 1/6
+            at 3/16: 1/6
+      2000-01-01, line 8: Dale conveys
+        1/2 of their 1/6 = 1/12 to Edith
+          Dale holds 1/6 - 1/12 = 1/12
+            at 3/16: 1/6 - 1/12 = 1/12
+          Edith holds 1/12
+            at 3/16: 1/12
+      Edith's share now: 1/12
+
+    """
+  with_tool(() => {
+    expect run_command("- --owner Edith", input).stdout.starts_with(stdout)
+  })
+}
+
 test "a lease is refused for its first signer who holds nothing" with scenarios {
   signers = each("Ada and Ben", "Ada, Ben and Elias")
   input = home_and_well + """

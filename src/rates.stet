@@ -34,13 +34,14 @@ pub spec fn Share.measured(self, measure: Measure) -> Ratio {
 pub fn Share.unleased(take total: Fraction) -> Share { Share { total, split: none } }
 
 pub fn Share.leased(total: Positive, royalty: Royalty) -> Share {
-  claim result.total == total
-  claim every measure: Measure {
-    result.measured(measure).equals(measure.of(total.value(), royalty))
-  }
+  claim result.total == total and result.is_all_at(royalty)
 
   parts: List<Part> = [Part { rate: royalty, amount: total }]
   Share { total, split: Frozen.of(parts) }
+}
+
+pub spec fn Share.is_all_at(self, rate: Rate) -> Bool {
+  every measure: Measure { @measured(measure).equals(measure.of(@total.value(), rate)) }
 }
 
 pub fn Share.has_lease(self) -> Bool { @split is not none }

@@ -4,8 +4,9 @@ import unicode
 import ./audit { Verdict }
 import ./fraction { Fraction }
 import ./interest { Interest }
-import ./ledger { Event, Grant, Lease, Ledger, Transfer, Well }
+import ./ledger { Event, Grant, Lease, Ledger, Rate, Transfer, Well }
 import ./ownership { Owner, Shares }
+import ./rates { Share }
 import ./rounding { Digits, Method }
 import ./title { Change, Refusal, Step, Title }
 
@@ -94,7 +95,7 @@ fn Report.print_lease(self, step: Step, lease: Lease) {
   print_event(step.event, "{signers} {verb} at {lease.royalty}")
   for change in step.changes {
     signer = @family.name_of(change.owner)
-    Console.print("      {signer} holds {change.after}, all at {lease.royalty}")
+    Console.print("      {signer} holds {change.after.total}, all at {lease.royalty}")
   }
 }
 
@@ -103,18 +104,39 @@ fn Report.print_transfer(self, step: Step, transfer: Transfer) {
   print_event(step.event, "{giver} conveys")
 
   // A long fraction takes more time to write in decimal than it did to work out, so do that once.
-  held = "{step.changes[0].before}"
+  own = step.changes[0]
+  held = "{own.before.total}"
   for at, grant in transfer.grants { @print_grant(grant, held, step.amounts[at]) }
-  Console.print("      {giver} holds {held} - {step.conveyed}{gain_and_result(step.changes[0])}")
-  for change in step.changes[1..] {
-    sum = if change.before.is_zero() {
-      "{change.after}"
-    } else {
-      "{change.before}{gain_and_result(change)}"
-    }
 
+  ending = gain_and_result(own.received.total, own.after.total)
+  Console.print("      {giver} holds {held} - {step.conveyed.total}{ending}")
+  if own.before.has_lease() { print_givers_parts(own, step.conveyed) }
+  for change in step.changes[1..] {
+    sum = receivers_sum(change.before.total, change.received.total, change.after.total)
     Console.print("      {@family.name_of(change.owner)} holds {sum}")
+    if change.after.has_lease() { print_receivers_parts(change) }
   }
+}
+
+// A giver gains no new part, so those before the transfer are all that there are.
+fn print_givers_parts(change: Change, conveyed: Share) {
+  for part in change.before.parts() {
+    ending =
+      gain_and_result(change.received.amount_at(part.rate), change.after.amount_at(part.rate))
+    print_part(part.rate, "{part.amount} - {conveyed.amount_at(part.rate)}{ending}")
+  }
+}
+
+// A receiver loses no part, so those after the transfer are all that there are.
+fn print_receivers_parts(change: Change) {
+  for part in change.after.parts() {
+    before = change.before.amount_at(part.rate)
+    print_part(part.rate, receivers_sum(before, change.received.amount_at(part.rate), part.amount))
+  }
+}
+
+fn print_part(rate: Rate, sum: Str) {
+  Console.print("        at {rate?.text() else "the well's rate"}: {sum}")
 }
 
 fn Report.print_grant(self, grant: Grant, held: Str, amount: Fraction) {
@@ -190,13 +212,14 @@ fn error_text(stated: Fraction, exact: Fraction) -> Text {
   "too high by {rounding.long_decimal(gap)}"
 }
 
-// Ends the sum that shows how a share changed, as in ` + 1/16 = 3/16`.
-fn gain_and_result(change: Change) -> Text {
-  if change.received.is_zero() {
-    " = {change.after}"
-  } else {
-    " + {change.received} = {change.after}"
-  }
+// An amount that's new or unchanged needs no sum.
+fn receivers_sum(before: Fraction, received: Fraction, after: Fraction) -> Text {
+  if before.is_zero() or received.is_zero() { "{after}" } else { "{before} + {received} = {after}" }
+}
+
+// Ends the sum that shows how a giver's share changed, as in ` + 1/16 = 3/16`.
+fn gain_and_result(received: Fraction, after: Fraction) -> Text {
+  if received.is_zero() { " = {after}" } else { " + {received} = {after}" }
 }
 
 fn line_list(numbers: [Int]) -> Text {

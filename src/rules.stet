@@ -102,6 +102,47 @@ pub spec fn rank(rate: Rate) -> Ratio {
   if rate is some(royalty) { royalty.value() } else { ratio.whole(0) }
 }
 
+// An owner's parts after these events, added up by any measure.
+pub spec fn measured_after(
+  first_owner: Owner,
+  events: [Event],
+  owner: Owner,
+  measure: Measure,
+) -> Ratio {
+  last = events.last() else return measure.of(share_after(first_owner, events, owner), none)
+  earlier = events[..events.size - 1]
+  had = measured_after(first_owner, earlier, owner, measure)
+  match last.act {
+    // Whatever changes hands has the giver's parts, in their proportions just before the transfer.
+    :transfer(transfer) => {
+      held = share_after(first_owner, earlier, transfer.giver)
+      givers = measured_after(first_owner, earlier, transfer.giver, measure)
+      had.plus(carried(moved(transfer, held, owner, ratio.whole(0)), givers, held))
+    }
+    :lease(lease) => if lease.signers.has(owner) {
+      measure.of(share_after(first_owner, earlier, owner), lease.royalty)
+    } else {
+      had
+    }
+  }
+}
+
+// What an amount of the giver's share counts for, if they `held` so much, and it all counted for
+// `givers`.
+pub spec fn carried(amount: Ratio, givers: Ratio, held: Ratio) -> Ratio {
+  if held.top > 0 { amount.times(givers.over(held)) } else { ratio.whole(0) }
+}
+
+pub spec fn measured_at(tract: Tract, count: Int, owner: Owner, measure: Measure) -> Ratio {
+  require 0 <= count <= tract.events.size
+
+  measured_after(tract.first_owner, tract.events[..count], owner, measure)
+}
+
+pub spec fn measured_on(tract: Tract, day: time.Date?, owner: Owner, measure: Measure) -> Ratio {
+  measured_after(tract.first_owner, events_by(tract, day), owner, measure)
+}
+
 // The share of the tract, times the tract's part of the well's acres, times the royalty rate.
 pub spec fn due(well: Well, parcel: Parcel, share: Ratio) -> Ratio {
   participation = parcel.acres.value().over(well.acres.value())

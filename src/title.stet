@@ -5,13 +5,15 @@ import time
 import ./fraction { Fraction }
 import ./ledger { Event, Grant, Lease, Tract, Transfer }
 import ./ownership { Gift, Owner, Ownership, Shares, Shortfall, given, given_to, share }
+import ./rates { Share }
 import ./ratio { Ratio }
-import ./rules
+import ./rules { Measure }
 
 pub type Title {
   pub readonly tract: read Tract,
   pub readonly ownership: Ownership,
   pub readonly steps: List<Step>,
+  leased: Leased,
   histories: Histories,
 }
   // The shares are what the tract's events leave, and each event has a step that shows it.
@@ -21,12 +23,24 @@ pub type Title {
   claim is_bounded(@tract, @tract.events.size)
   claim @tract.is_in_order() and is_index_of(@steps, @histories)
 
+// The shares that have a leased part. Everyone else's is all at the well's rate.
+type Leased = Map<Owner, Share>
+
 pub spec fn tracts_of(titles: [Title]) -> [Tract] { titles.map(title => title.tract) }
 
 spec fn are_shares_at(tract: Tract, count: Int, shares: Shares) -> Bool {
   0 <= count <= tract.events.size and every owner: Owner {
     share(shares, owner).equals(rules.share_at(tract, count, owner))
   }
+}
+
+// Its total and its parts are what the tract's first `count` events leave that owner.
+spec fn is_share_at(tract: Tract, count: Int, owner: Owner, held: Share) -> Bool {
+  0 <= count <= tract.events.size
+    and held.total.value().equals(rules.share_at(tract, count, owner))
+    and every measure: Measure {
+      held.measured(measure).equals(rules.measured_at(tract, count, owner, measure))
+    }
 }
 
 spec fn is_bounded(tract: Tract, count: Int) -> Bool {
@@ -44,8 +58,8 @@ spec fn is_step_at(tract: Tract, at: Int, step: Step) -> Bool {
   0 <= at < tract.events.size
     and step.event == tract.events[at]
     and every change in step.changes {
-      change.before.value().equals(rules.share_at(tract, at, change.owner))
-        and change.after.value().equals(rules.share_at(tract, at + 1, change.owner))
+      is_share_at(tract, at, change.owner, change.before)
+        and is_share_at(tract, at + 1, change.owner, change.after)
     }
     and every owner: Owner {
       step.changes.any(change => change.owner == owner)
@@ -59,7 +73,7 @@ spec fn is_step_at(tract: Tract, at: Int, step: Step) -> Bool {
 pub type Step {
   pub readonly event: read Event,
   pub readonly amounts: List<Fraction>,
-  pub readonly conveyed: Fraction,
+  pub readonly conveyed: Share,
   pub readonly changes: List<Change>,
 }
   // The working is what the event says. A transfer's is measured against the share that it shows
@@ -67,20 +81,23 @@ pub type Step {
   claim match @event.act {
     :transfer(transfer) => @changes.size > 0
       and @changes[0].owner == transfer.giver
-      and is_working_of(transfer, @changes[0].before.value(), @amounts, @conveyed, @changes)
+      and is_working_of(transfer, @changes[0].before, @amounts, @conveyed, @changes)
     :lease(lease) => every change in @changes { change.signs(lease) }
   }
 
 spec fn is_working_of(
   transfer: Transfer,
-  held: Ratio,
+  held: Share,
   amounts: [Fraction],
-  conveyed: Fraction,
+  conveyed: Share,
   changes: [Change],
 ) -> Bool {
-  are_measured(amounts, transfer.grants, held)
-    and conveyed.value().equals(rules.conveyed(transfer.grants, held))
-    and every change in changes { change.follows(transfer, held) }
+  are_measured(amounts, transfer.grants, held.total.value())
+    and conveyed.total.value().equals(rules.conveyed(transfer.grants, held.total.value()))
+    and conveyed.is_in_proportion_to(held)
+    and every change in changes {
+      change.follows(transfer, held.total.value()) and change.carries(transfer.giver, held)
+    }
 }
 
 spec fn are_measured(amounts: [Fraction], grants: [Grant], held: Ratio) -> Bool {
@@ -88,14 +105,27 @@ spec fn are_measured(amounts: [Fraction], grants: [Grant], held: Ratio) -> Bool 
     and every at, grant in grants { amounts[at].value().equals(rules.each_gets(grant, held)) }
 }
 
-pub data Change { owner: Owner, before: Fraction, received: Fraction, after: Fraction }
+pub data Change { owner: Owner, before: Share, received: Share, after: Share }
 
 spec fn Change.follows(self, transfer: Transfer, held: Ratio) -> Bool {
-  @received.value().equals(rules.received(@owner, transfer.grants, held))
-    and @after.value().equals(rules.moved(transfer, held, @owner, @before.value()))
+  @received.total.value().equals(rules.received(@owner, transfer.grants, held))
+    and @after.total.value().equals(rules.moved(transfer, held, @owner, @before.total.value()))
 }
 
-spec fn Change.signs(self, lease: Lease) -> Bool { lease.signers.has(@owner) and @after == @before }
+// What's received, and what the giver is left with, have the giver's parts in proportion.
+spec fn Change.carries(self, giver: Owner, held: Share) -> Bool {
+  @received.is_in_proportion_to(held)
+    and if @owner == giver {
+      @after.is_in_proportion_to(held)
+    } else {
+      @after.is_sum_of(@before, @received)
+    }
+}
+
+// The signer holds just what they did, and all of it is at the lease's rate.
+spec fn Change.signs(self, lease: Lease) -> Bool {
+  lease.signers.has(@owner) and @after.total == @before.total and @after.is_all_at(lease.royalty)
+}
 
 // Where to find one change to an owner's share.
 type Entry { step: Size, change: Size }
@@ -157,6 +187,7 @@ pub fn follow(tract: Tract) -> Title fails Refusal {
   }
 
   var owners = Ownership(tract.first_owner), steps = List<Step>(), histories = Histories()
+  var leased = Leased()
   for at, event in tract.events {
     invariant steps.size == at and is_chain_of(tract, steps) and is_index_of(steps, histories)
     invariant are_shares_at(tract, at, owners.shares) and rules.is_accepted(tract, at)
@@ -164,23 +195,31 @@ pub fn follow(tract: Tract) -> Title fails Refusal {
     // Every share so far has been from 0 to 1.
     invariant is_bounded(tract, at)
 
-    step = take_step(event, edit owners, proof_only(tract), proof_only(at)) catch objection {
+    step = take_step(
+      event,
+      edit owners,
+      leased,
+      proof_only(tract),
+      proof_only(at),
+    ) catch objection {
       Objection { owner, reason } = take objection
       earlier_lines = lines_of(steps, histories, owner)
       fail Refusal { tract_name: tract.name, event, owner, reason, earlier_lines }
     }
 
     proof still_bounded(tract, at + 1, owners)
+    keep_leased(edit leased, step.changes)
     record(edit histories, steps, step)
     steps.push(step)
   }
 
-  Title { tract, ownership: owners, steps, histories }
+  Title { tract, ownership: owners, steps, leased, histories }
 }
 
 fn take_step(
   event: Event,
   edit owners: Ownership,
+  leased: Leased,
   tract: ProofOnly<Tract>,
   at: ProofOnly<Int>,
 ) -> Step fails Objection {
@@ -199,7 +238,7 @@ fn take_step(
     :transfer(transfer) => {
       spec (held, exact) = (share(start, transfer.giver), rules.share_at(tract, at, transfer.giver))
       proof same_refusal(transfer, held, exact)
-      step = apply(event, transfer, edit owners) catch reason {
+      step = apply(event, transfer, edit owners, leased) catch reason {
         proof same_reason(reason, transfer, held, exact)
         fail Objection { owner: transfer.giver, reason }
       }
@@ -207,24 +246,39 @@ fn take_step(
       proof one_more_step(tract, at, transfer, step, start, owners.shares)
       step
     }
-    :lease(lease) => sign(event, lease, owners)
+    :lease(lease) => sign(event, lease, owners, leased)
   }
 }
 
-fn sign(event: Event, lease: Lease, owners: Ownership) -> Step fails Objection {
+fn sign(event: Event, lease: Lease, owners: Ownership, leased: Leased) -> Step fails Objection {
   from event
 
   proved require event.act == :lease(lease)
 
-  nothing = Fraction.whole(0)
+  nothing = Share.unleased(Fraction.whole(0))
   var changes = List<Change>()
   for owner in lease.signers {
-    held = owners.share_of(owner)
-    if held.is_zero() { fail Objection { owner, reason: :share_of_nothing } }
-    changes.push(Change { owner, before: held, received: nothing, after: held })
+    before = share_in(owners, leased, owner)
+    if before.total.is_zero() { fail Objection { owner, reason: :share_of_nothing } }
+    after = Share.leased(before.total, lease.royalty)
+    changes.push(Change { owner, before, received: nothing, after })
   }
 
   Step { event, amounts: [], conveyed: nothing, changes }
+}
+
+fn share_in(owners: Ownership, leased: Leased, owner: Owner) -> Share {
+  leased.get(owner) else Share.unleased(owners.share_of(owner))
+}
+
+fn keep_leased(edit leased: Leased, changes: [Change]) {
+  for change in changes {
+    if change.after.has_lease() {
+      leased[change.owner] = change.after
+    } else {
+      _ = leased.swap_remove(change.owner)
+    }
+  }
 }
 
 // Adds the changes of the step that comes after `steps`.
@@ -248,15 +302,29 @@ fn lines_of(steps: [Step], histories: Histories, owner: Owner) -> List<Int> {
     .map(entry => steps[entry.step].event.line_number)
 }
 
+// Its total and its parts are what the owner has at the end of that day, or with no day, now.
+pub spec fn is_share_on(tract: Tract, day: time.Date?, owner: Owner, held: Share) -> Bool {
+  held.total.value().equals(rules.share_on(tract, day, owner)) and every measure: Measure {
+    held.measured(measure).equals(rules.measured_on(tract, day, owner, measure))
+  }
+}
+
+// Returns the owner's share after all the events.
+pub fn Title.share_of(self, owner: Owner) -> Share {
+  claim is_share_on(@tract, none, owner, result)
+
+  share_in(@ownership, @leased, owner)
+}
+
 // Returns the owner's share at the end of that day.
-pub fn Title.share_on(self, date: time.Date, owner: Owner) -> Fraction {
-  claim result.value().equals(rules.share_on(@tract, date, owner))
+pub fn Title.share_on(self, date: time.Date, owner: Owner) -> Share {
+  claim is_share_on(@tract, date, owner, result)
 
   spec done = count_by(@tract.events, date)
   proof made_by_then(@tract, date, owner)
   history = @histories.get(owner) else {
     proof never_changed(self, owner, done)
-    return @ownership.share_of(owner)
+    return @share_of(owner)
   }
 
   count = history.partition_point(entry => not @steps[entry.step].event.date.is_after(date))
@@ -286,7 +354,10 @@ pub fn Title.steps_behind(self, owner: Owner) -> List<Step> {
 
 fn Title.change_at(self, entry: Entry) -> read Change { @steps[entry.step].changes[entry.change] }
 
-fn apply(event: Event, transfer: Transfer, edit owners: Ownership) -> Step fails Reason {
+fn apply(event: Event, transfer: Transfer, edit owners: Ownership, leased: Leased) -> Step
+    fails Reason {
+  from event
+
   proved require event.act == :transfer(transfer)
 
   spec start = old owners.shares
@@ -302,23 +373,23 @@ fn apply(event: Event, transfer: Transfer, edit owners: Ownership) -> Step fails
   }
 
   // Every grant is measured before any is made, so that three thirds of a share are all of it.
-  held = owners.share_of(transfer.giver)
-  amounts = transfer.grants.map(grant => amount_each(grant, held))
+  held = share_in(owners, leased, transfer.giver)
+  amounts = transfer.grants.map(grant => amount_each(grant, held.total))
   proof zero_amounts(amounts, transfer.grants, had)
   if amounts.all(amount => amount.is_zero()) { fail :share_of_nothing }
 
   gifts = gifts_of(transfer.grants, amounts, proof_only(had))
   proof ratio.same_order(had, given(gifts), rules.conveyed(transfer.grants, had))
-  var changes = changes_before(owners, transfer.giver, gifts)
+  var changes = changes_before(owners, leased, transfer.giver, held, gifts)
   conveyed = owners.transfer(transfer.giver, gifts) catch shortfall { fail :too_much(shortfall) }
   spec listed = changes
-  fill_in_after(edit changes, owners)
+  fill_in_after(edit changes, owners, transfer.giver)
   proof {
     gifts_move_shares(transfer, gifts, start, owners.shares)
     changes_show_it(transfer, gifts, start, owners.shares, listed, changes)
   }
 
-  Step { event, amounts, conveyed, changes }
+  Step { event, amounts, conveyed: held.resized(conveyed), changes }
 }
 
 // The transfer moved just what it says, measured against the giver's share before it.
@@ -332,8 +403,8 @@ spec fn is_moved(transfer: Transfer, start: Shares, end: Shares) -> Bool {
 // The changes have the real shares, and leave out nobody whose share has changed.
 spec fn shows(changes: [Change], start: Shares, end: Shares) -> Bool {
   every change in changes {
-    change.before.value() == share(start, change.owner)
-      and change.after.value() == share(end, change.owner)
+    change.before.total.value() == share(start, change.owner)
+      and change.after.total.value() == share(end, change.owner)
   }
     and every owner: Owner {
       changes.any(change => change.owner == owner) or share(end, owner).equals(share(start, owner))
@@ -378,7 +449,13 @@ fn add_gifts(edit gifts: List<Gift>, receivers: [Owner], amount: Fraction) {
 }
 
 // Lists the parties to a transfer, with all but their shares after it.
-fn changes_before(owners: Ownership, giver: Owner, gifts: [Gift]) -> List<Change> {
+fn changes_before(
+  owners: Ownership,
+  leased: Leased,
+  giver: Owner,
+  held: Share,
+  gifts: [Gift],
+) -> List<Change> {
   claim lists_parties(result, owners.shares, giver, gifts)
 
   nothing = Fraction.whole(0)
@@ -396,14 +473,21 @@ fn changes_before(owners: Ownership, giver: Owner, gifts: [Gift]) -> List<Change
 
   received.map((owner, sum) => Change {
     owner,
-    before: owners.share_of(owner),
-    received: sum,
-    after: nothing,
+    before: share_in(owners, leased, owner),
+    received: held.resized(sum),
+    after: Share.unleased(nothing),
   })
 }
 
-fn fill_in_after(edit changes: List<Change>, owners: Ownership) {
+fn fill_in_after(edit changes: List<Change>, owners: Ownership, giver: Owner) {
   claim is_filled_in(old changes, changes, owners.shares)
 
-  for edit change in changes { change.after = owners.share_of(change.owner) }
+  for edit change in changes {
+    total = owners.share_of(change.owner)
+    change.after = if change.owner == giver {
+      change.before.resized(total)
+    } else {
+      change.before.joined(change.received, total)
+    }
+  }
 }

@@ -81,7 +81,7 @@ proof fn before_first(title: Title, owner: Owner, done: Int) {
   require title.histories.has(owner)
 
   entry = title.histories[owner][0]
-  before = title.steps[entry.step].changes[entry.change].before.value()
+  before = title.steps[entry.step].changes[entry.change].before.total.value()
 
   require 0 <= done <= entry.step
 
@@ -96,7 +96,7 @@ proof fn after_latest(title: Title, owner: Owner, at: Int, done: Int) {
 
   history = title.histories[owner]
   entry = history[at]
-  after = title.steps[entry.step].changes[entry.change].after.value()
+  after = title.steps[entry.step].changes[entry.change].after.total.value()
 
   require entry.step < done <= title.steps.size,
     at + 1 == history.size or done <= history[at + 1].step

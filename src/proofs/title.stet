@@ -139,8 +139,8 @@ spec fn lists_parties(changes: [Change], start: Shares, giver: Owner, gifts: [Gi
   changes.size > 0
     and changes[0].owner == giver
     and every change in changes {
-      change.before.value() == share(start, change.owner)
-        and change.received.value().equals(given_to(change.owner, gifts))
+      change.before.total.value() == share(start, change.owner)
+        and change.received.total.value().equals(given_to(change.owner, gifts))
     }
     and every owner: Owner {
       changes.any(change => change.owner == owner) or given_to(owner, gifts).top == 0
@@ -150,7 +150,7 @@ spec fn lists_parties(changes: [Change], start: Shares, giver: Owner, gifts: [Gi
 spec fn is_filled_in(listed: [Change], changes: [Change], end: Shares) -> Bool {
   changes.size == listed.size and every at, change in changes {
     change == Change { ..listed[at], after: change.after }
-      and change.after.value() == share(end, change.owner)
+      and change.after.total.value() == share(end, change.owner)
   }
 }
 
