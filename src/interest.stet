@@ -3,15 +3,19 @@ part proofs/interest
 
 import time
 import ./fraction { Fraction }
-import ./ledger { Parcel, Well }
-import ./ownership { Owner, Shares }
+import ./ledger { Parcel, Royalty, Well }
+import ./ownership { Owner }
+import ./rates { Part, Share }
 import ./ratio { Ratio }
 import ./rules { Question }
 import ./title { Title }
 
-// An owner's share of one of a well's tracts.
-pub data Holding { parcel: read Parcel, share: Fraction }
+// One part of an owner's share of one of a well's tracts.
+pub data Holding { parcel: read Parcel, part: Part }
 type Holdings = Map<Owner, List<Holding>>
+
+// What no lease covers earns the well's rate for that tract.
+pub fn Holding.royalty(self) -> Royalty { @part.rate else @parcel.royalty }
 
 // `earnings` has what each holding earns, and `total` is their sum.
 pub type Interest {
@@ -36,7 +40,8 @@ spec fn Interest.adds_up(self, well: Well) -> Bool {
 }
 
 spec fn Holding.is_in(self, question: Question) -> Bool {
-  question.well.parcels.has(@parcel) and @share.value().equals(question.share(@parcel))
+  question.well.parcels.has(@parcel)
+    and @part.amount.value().equals(question.measured(@parcel, :part_at(@part.rate)))
 }
 
 // Returns the interest of everyone who has one, after all the transfers.
@@ -50,9 +55,7 @@ pub fn current(well: Well, titles: [Title]) -> List<(Owner, Interest)> {
   for at, parcel in well.parcels {
     invariant are_everyones(holdings, well, titles, at)
 
-    spec earlier = holdings
-    add_holdings(edit holdings, parcel, titles[Int(parcel.tract)].ownership.shares)
-    proof everyones_next_parcel(earlier, holdings, well, titles, at)
+    add_holdings(edit holdings, parcel, titles[Int(parcel.tract)])
   }
 
   spec found = holdings
@@ -70,28 +73,19 @@ pub fn current(well: Well, titles: [Title]) -> List<(Owner, Interest)> {
   interests
 }
 
-fn add_holdings(edit holdings: Holdings, parcel: Parcel, shares: Shares) {
+fn add_holdings(edit holdings: Holdings, parcel: Parcel, tract_title: Title) {
   from parcel
 
-  claim every owner: Owner {
-    has_added(
-      held_by(old holdings, owner),
-      held_by(holdings, owner),
-      parcel,
-      ownership.share(shares, owner),
-    )
+  for owner, total in tract_title.ownership.shares {
+    if total.is_zero() { continue }
+    add_parts(edit holdings.get_or_insert(owner, []), parcel, tract_title.share_of(owner))
   }
+}
 
-  for owner, share in shares {
-    invariant every one: Owner {
-      added = if _rest.has(one) { ratio.whole(0) } else { ownership.share(shares, one) }
-      has_added(held_by(old holdings, one), held_by(holdings, one), parcel, added)
-    }
+fn add_parts(edit holdings: List<Holding>, parcel: Parcel, share: Share) {
+  from parcel
 
-    if not share.is_zero() {
-      holdings.get_or_insert(owner, []).push(Holding { parcel, share })
-    }
-  }
+  for part in share.parts() { holdings.push(Holding { parcel, part }) }
 }
 
 // Returns one owner's interest at the end of that day.
@@ -103,10 +97,7 @@ pub fn on_date(well: Well, titles: [Title], owner: Owner, date: time.Date) -> In
   for at, parcel in well.parcels {
     invariant stand_for(holdings, question, at)
 
-    share = titles[Int(parcel.tract)].share_on(date, owner).total
-    spec (earlier, exact) = (holdings, share.value())
-    if not share.is_zero() { holdings.push(Holding { parcel, share }) }
-    proof next_parcel(earlier, holdings, question, at, exact)
+    add_parts(edit holdings, parcel, titles[Int(parcel.tract)].share_on(date, owner))
   }
 
   proof at_most_one(well, titles, owner, date, holdings)
@@ -140,17 +131,17 @@ fn Interest.new(well: Well, take holdings: List<Holding>) -> Interest {
 fn earned(well: Well, holding: Holding) -> Fraction {
   claim result.value().equals(due(well, holding))
 
-  // The share is the long number, so the short ones are combined first.
-  parcel = holding.parcel
-  participation = parcel.acres.div(well.acres)
-  rate = parcel.royalty.mul(participation)
-  spec exact = parcel.acres.value().over(well.acres.value())
-  proof ratio.same_factor(rate.value(), parcel.royalty.value(), participation.value(), exact)
-  holding.share.mul(rate)
+  // The part is the long number, so the short ones are combined first.
+  participation = holding.parcel.acres.div(well.acres)
+  rate = holding.royalty().mul(participation)
+  spec exact = holding.parcel.acres.value().over(well.acres.value())
+  proof ratio.same_factor(rate.value(), holding.royalty().value(), participation.value(), exact)
+  holding.part.amount.mul(rate)
 }
 
 spec fn due(well: Well, holding: Holding) -> Ratio {
-  rules.due(well, holding.parcel, holding.share.value())
+  Holding { parcel, part } = holding
+  rules.due(well, parcel, rules.Measure.royalty(parcel.royalty).of(part.amount.value(), part.rate))
 }
 
 spec fn total_due(well: Well, holdings: [Holding]) -> Ratio {

@@ -164,9 +164,11 @@ fn Report.print_interest(self, indent: Str, label: Str, well: Well, earned: Inte
   Console.print("{indent}{label}: {earned.total} = {rounding.long_decimal(earned.total)}")
   for at, holding in earned.holdings {
     parcel = holding.parcel
-    share = "{holding.share} of {@family.tracts[parcel.tract].name}"
+    share = "{holding.part.amount} of {@family.tracts[parcel.tract].name}"
     acres = "{parcel.acres.mixed_text()} of {well.acres.mixed_text()} acres"
-    Console.print("{indent}  {share} × {acres} × {parcel.royalty} royalty = {earned.earnings[at]}")
+    Console.print(
+      "{indent}  {share} × {acres} × {holding.royalty()} royalty = {earned.earnings[at]}"
+    )
   }
 }
 

@@ -143,10 +143,9 @@ pub spec fn measured_on(tract: Tract, day: time.Date?, owner: Owner, measure: Me
   measured_after(tract.first_owner, events_by(tract, day), owner, measure)
 }
 
-// The share of the tract, times the tract's part of the well's acres, times the royalty rate.
-pub spec fn due(well: Well, parcel: Parcel, share: Ratio) -> Ratio {
-  participation = parcel.acres.value().over(well.acres.value())
-  share.times(participation.times(parcel.royalty.value()))
+// A part of the tract times its royalty rate, times the tract's part of the well's acres.
+pub spec fn due(well: Well, parcel: Parcel, royalty: Ratio) -> Ratio {
+  royalty.times(parcel.acres.value().over(well.acres.value()))
 }
 
 // Whose interest is asked for, and on which day.
@@ -157,9 +156,15 @@ pub spec fn Question.share(self, parcel: Parcel) -> Ratio {
   share_on(tract, @day, @owner)
 }
 
+pub spec fn Question.measured(self, parcel: Parcel, measure: Measure) -> Ratio {
+  tract = @tracts.get(Int(parcel.tract)) else return ratio.whole(0)
+  measured_on(tract, @day, @owner, measure)
+}
+
 pub spec fn Question.earned_by(self, parcels: [Parcel]) -> Ratio {
   last = parcels.last() else return ratio.whole(0)
-  @earned_by(parcels[..parcels.size - 1]).plus(due(@well, last, @share(last)))
+  royalty = @measured(last, :royalty(last.royalty))
+  @earned_by(parcels[..parcels.size - 1]).plus(due(@well, last, royalty))
 }
 
 pub spec fn Question.interest(self) -> Ratio { @earned_by(@well.parcels) }

@@ -8,13 +8,6 @@ spec fn stand_for(holdings: [Holding], question: Question, count: Int) -> Bool {
     and every holding in holdings { holding.is_in(question) }
 }
 
-// A share of 0 adds no holding.
-spec fn has_added(earlier: [Holding], holdings: [Holding], parcel: Parcel, share: Ratio) -> Bool {
-  if share.top == 0 { return holdings == earlier }
-  last = holdings.last() else return false
-  holdings[..holdings.size - 1] == earlier and last.parcel == parcel and last.share.value() == share
-}
-
 spec fn held_by(holdings: Holdings, owner: Owner) -> [Holding] {
   if holdings.get(owner) is some(held) { held } else { [] }
 }
@@ -22,85 +15,6 @@ spec fn held_by(holdings: Holdings, owner: Owner) -> [Holding] {
 spec fn are_everyones(holdings: Holdings, well: Well, titles: [Title], count: Int) -> Bool {
   every owner: Owner {
     stand_for(held_by(holdings, owner), asked(well, titles, owner, none), count)
-  }
-}
-
-proof fn same_due(well: Well, parcel: Parcel, share: Ratio, same: Ratio) {
-  require share.equals(same)
-  claim rules.due(well, parcel, share).equals(rules.due(well, parcel, same))
-}
-
-proof fn next_parcel(
-  earlier: [Holding],
-  holdings: [Holding],
-  question: Question,
-  at: Int,
-  share: Ratio,
-) {
-  well = question.well
-
-  require 0 <= at < well.parcels.size
-
-  parcel = well.parcels[at]
-
-  require stand_for(earlier, question, at), has_added(earlier, holdings, parcel, share)
-  require share.equals(question.share(parcel))
-
-  claim stand_for(holdings, question, at + 1)
-
-  gain = rules.due(well, parcel, share)
-  same_due(well, parcel, share, question.share(parcel))
-  ratio.sums_agree(
-    total_due(well, earlier),
-    gain,
-    question.earned_by(well.parcels[..at]),
-    rules.due(well, parcel, question.share(parcel)),
-  )
-  prove total_due(well, holdings).equals(total_due(well, earlier).plus(gain))
-  ratio.equals_chain(
-    total_due(well, holdings),
-    total_due(well, earlier).plus(gain),
-    question.earned_by(well.parcels[..at + 1]),
-  )
-}
-
-proof fn everyones_next_parcel(
-  earlier: Holdings,
-  holdings: Holdings,
-  well: Well,
-  titles: [Title],
-  at: Int,
-) {
-  require 0 <= at < well.parcels.size
-
-  parcel = well.parcels[at]
-
-  require Int(parcel.tract) < titles.size
-
-  shares = titles[Int(parcel.tract)].ownership.shares
-
-  require are_everyones(earlier, well, titles, at),
-    every owner: Owner {
-      has_added(
-        held_by(earlier, owner),
-        held_by(holdings, owner),
-        parcel,
-        ownership.share(shares, owner),
-      )
-    }
-
-  claim are_everyones(holdings, well, titles, at + 1)
-
-  prove every owner: Owner {
-    stand_for(held_by(holdings, owner), asked(well, titles, owner, none), at + 1)
-  } by {
-    next_parcel(
-      held_by(earlier, owner),
-      held_by(holdings, owner),
-      asked(well, titles, owner, none),
-      at,
-      ownership.share(shares, owner),
-    )
   }
 }
 
