@@ -5,25 +5,31 @@ import ./rounding { Method }
 import ./rules
 import ./title { Title }
 
-// `matches` are the selected methods that give the statement's digits.
+// `matches` are the selected methods that give the statement's digits. `may_miss_lease` says that
+// there are none, but that one would give them with every lease left out.
 pub type Verdict {
   pub readonly statement: read Statement,
   pub readonly earned: Interest,
   pub readonly matches: List<Method>,
+  pub readonly may_miss_lease: Bool,
 }
 
 pub fn judge(statement: Statement, family: Ledger, titles: [Title], selected: [Method]) -> Verdict {
   proved require title.tracts_of(titles) == family.tracts
   claim result.is_about(statement, family, selected)
 
-  earned = interest.on_date(family.wells[statement.well], titles, statement.owner, statement.date)
+  well = family.wells[statement.well]
+  earned = interest.on_date(well, titles, statement.owner, statement.date)
   matches = rounding.methods_giving(statement.digits, earned.total, selected)
   proof rounding.same_rounding(
     earned.total.value(),
     rules.asked_by(statement, family).interest(),
     statement.digits.units,
   )
-  Verdict { statement, earned, matches }
+  may_miss_lease = matches.is_empty()
+    and not rounding.methods_giving(statement.digits, earned.without_leases(well), selected)
+      .is_empty()
+  Verdict { statement, earned, matches, may_miss_lease }
 }
 
 // The verdict goes by what the ledger gives that owner, in that well, on that day.
@@ -42,6 +48,10 @@ pub spec fn Verdict.is_about(
       == selected.filter(method => rounding.rounds_to(question.interest(), method, units))
     and @is_flagged()
       == every method in selected { not rounding.rounds_to(question.interest(), method, units) }
+    and @may_miss_lease
+      == (@is_flagged() and any method in selected {
+        rounding.rounds_to(question.interest_without_leases(), method, units)
+      })
 }
 
 pub fn Verdict.is_flagged(self) -> Bool { @matches.is_empty() }

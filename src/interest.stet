@@ -7,7 +7,7 @@ import ./ledger { Parcel, Royalty, Well }
 import ./ownership { Owner }
 import ./rates { Part, Share }
 import ./ratio { Ratio }
-import ./rules { Question }
+import ./rules { Leases, Question }
 import ./title { Title }
 
 // One part of an owner's share of one of a well's tracts.
@@ -34,9 +34,11 @@ pub spec fn Interest.answers(self, question: Question) -> Bool {
 }
 
 spec fn Interest.adds_up(self, well: Well) -> Bool {
-  @total.value().equals(total_due(well, @holdings))
+  @total.value().equals(total_due(well, @holdings, :counted))
     and @earnings.size == @holdings.size
-    and every at, holding in @holdings { @earnings[at].value().equals(due(well, holding)) }
+    and every at, holding in @holdings {
+      @earnings[at].value().equals(due(well, holding, :counted))
+    }
 }
 
 spec fn Holding.is_in(self, question: Question) -> Bool {
@@ -109,42 +111,56 @@ pub spec fn asked(well: Well, titles: [Title], owner: Owner, day: time.Date?) ->
 }
 
 fn Interest.new(well: Well, take holdings: List<Holding>) -> Interest {
-  proved require total_due(well, holdings).is_at_most(ratio.whole(1))
+  proved require total_due(well, holdings, :counted).is_at_most(ratio.whole(1))
   claim result.holdings == old holdings and result.adds_up(well)
 
   var earnings = List<Fraction>(), total = Fraction.whole(0)
   for at, holding in holdings {
     // The total so far is what's due for the holdings so far.
-    invariant total.value().equals(total_due(well, holdings[..at]))
+    invariant total.value().equals(total_due(well, holdings[..at], :counted))
 
-    earning = earned(well, holding)
-    spec due_before = total_due(well, holdings[..at])
-    proof ratio.sums_agree(total.value(), earning.value(), due_before, due(well, holding))
+    earning = earned(well, holding, holding.royalty())
+    spec due_before = total_due(well, holdings[..at], :counted)
+    proof ratio.sums_agree(total.value(), earning.value(), due_before, due(well, holding, :counted))
     total = total.add(earning)
     earnings.push(earning)
   }
 
-  proof ratio.limits_chain(total.value(), total_due(well, holdings), ratio.whole(1))
+  proof ratio.limits_chain(total.value(), total_due(well, holdings, :counted), ratio.whole(1))
   Interest { holdings, earnings, total }
 }
 
-fn earned(well: Well, holding: Holding) -> Fraction {
-  claim result.value().equals(due(well, holding))
+// Returns what the interest would be with every lease left out.
+pub fn Interest.without_leases(self, well: Well) -> Fraction {
+  if @holdings.all(holding => holding.part.rate is none) { return @total }
+
+  var total = Fraction.whole(0)
+  for holding in @holdings {
+    total = total.add(earned(well, holding, holding.parcel.royalty))
+  }
+
+  total
+}
+
+fn earned(well: Well, holding: Holding, royalty: Royalty) -> Fraction {
+  claim result.value()
+    .equals(rules.due(well, holding.parcel, holding.part.amount.value().times(royalty.value())))
 
   // The part is the long number, so the short ones are combined first.
   participation = holding.parcel.acres.div(well.acres)
-  rate = holding.royalty().mul(participation)
+  rate = royalty.mul(participation)
   spec exact = holding.parcel.acres.value().over(well.acres.value())
-  proof ratio.same_factor(rate.value(), holding.royalty().value(), participation.value(), exact)
+  proof ratio.same_factor(rate.value(), royalty.value(), participation.value(), exact)
   holding.part.amount.mul(rate)
 }
 
-spec fn due(well: Well, holding: Holding) -> Ratio {
+spec fn due(well: Well, holding: Holding, leases: Leases) -> Ratio {
   Holding { parcel, part } = holding
-  rules.due(well, parcel, rules.Measure.royalty(parcel.royalty).of(part.amount.value(), part.rate))
+  rate = if leases is :counted { part.rate } else { none }
+  rules.due(well, parcel, rules.Measure.royalty(parcel.royalty).of(part.amount.value(), rate))
 }
 
-spec fn total_due(well: Well, holdings: [Holding]) -> Ratio {
+spec fn total_due(well: Well, holdings: [Holding], leases: Leases) -> Ratio {
   last = holdings.last() else return ratio.whole(0)
-  total_due(well, holdings[..holdings.size - 1]).plus(due(well, last))
+  total_due(well, holdings[..holdings.size - 1], leases).plus(due(well, last, leases))
 }

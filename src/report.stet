@@ -182,6 +182,9 @@ fn Report.print_statements(edit self, verdicts: [Verdict], selected: [Method]) {
     @print_interest("    ", "Exact interest", well, verdict.earned)
     if verdict.is_flagged() {
       print_flag(statement.digits, verdict.earned.total, selected)
+      if verdict.may_miss_lease {
+        Console.print("      The well's own rates would match, so a lease may have been missed.")
+      }
     } else {
       Console.print("    OK: rounding {method_list(verdict.matches, "or")} gives these digits.")
     }

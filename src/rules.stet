@@ -161,13 +161,24 @@ pub spec fn Question.measured(self, parcel: Parcel, measure: Measure) -> Ratio {
   measured_on(tract, @day, @owner, measure)
 }
 
-pub spec fn Question.earned_by(self, parcels: [Parcel]) -> Ratio {
-  last = parcels.last() else return ratio.whole(0)
-  royalty = @measured(last, :royalty(last.royalty))
-  @earned_by(parcels[..parcels.size - 1]).plus(due(@well, last, royalty))
+// A payer who has missed the leases pays the well's rate on the whole of each share.
+pub spec type Leases = counted | left_out
+
+pub spec fn Question.royalty(self, parcel: Parcel, leases: Leases) -> Ratio {
+  match leases {
+    :counted => @measured(parcel, :royalty(parcel.royalty))
+    :left_out => @share(parcel).times(parcel.royalty.value())
+  }
 }
 
-pub spec fn Question.interest(self) -> Ratio { @earned_by(@well.parcels) }
+pub spec fn Question.earned_by(self, parcels: [Parcel], leases: Leases) -> Ratio {
+  last = parcels.last() else return ratio.whole(0)
+  @earned_by(parcels[..parcels.size - 1], leases).plus(due(@well, last, @royalty(last, leases)))
+}
+
+pub spec fn Question.interest(self) -> Ratio { @earned_by(@well.parcels, :counted) }
+
+pub spec fn Question.interest_without_leases(self) -> Ratio { @earned_by(@well.parcels, :left_out) }
 
 // A statement is about its own owner, in its own well, at the end of its own day.
 pub spec fn asked_by(statement: Statement, family: Ledger) -> Question {

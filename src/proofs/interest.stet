@@ -3,8 +3,8 @@ part of interest
 // The holdings are true, and earn what the well's first `count` parcels do.
 spec fn stand_for(holdings: [Holding], question: Question, count: Int) -> Bool {
   0 <= count <= question.well.parcels.size
-    and total_due(question.well, holdings)
-      .equals(question.earned_by(question.well.parcels[..count]))
+    and total_due(question.well, holdings, :counted)
+      .equals(question.earned_by(question.well.parcels[..count], :counted))
     and every holding in holdings { holding.is_in(question) }
 }
 
@@ -36,7 +36,7 @@ proof fn at_most_one(
 
   require stand_for(holdings, question, well.parcels.size)
 
-  claim total_due(well, holdings).is_at_most(ratio.whole(1))
+  claim total_due(well, holdings, :counted).is_at_most(ratio.whole(1))
 
   prove every parcel in well.parcels { question.share(parcel).is_from_zero_to_one() } by {
     if titles.get(Int(parcel.tract)) is some(tract_title) {
@@ -47,7 +47,7 @@ proof fn at_most_one(
   at_most_acres(question, well.parcels)
   pooled = ledger.pooled_acres(well.parcels).over(well.acres.value())
   ratio.limits_chain(question.interest(), pooled, ratio.whole(1))
-  ratio.limits_chain(total_due(well, holdings), question.interest(), ratio.whole(1))
+  ratio.limits_chain(total_due(well, holdings, :counted), question.interest(), ratio.whole(1))
 }
 
 // No share or rate is above 1, so parcels earn at most their part of the well's acres.
@@ -56,7 +56,7 @@ proof fn at_most_acres(question: Question, parcels: [Parcel]) {
 
   require every parcel in parcels { question.share(parcel).is_from_zero_to_one() }
 
-  claim question.earned_by(parcels).is_at_most(ledger.pooled_acres(parcels).over(size))
+  claim question.earned_by(parcels, :counted).is_at_most(ledger.pooled_acres(parcels).over(size))
 
   if parcels.last() is some(last) {
     earlier = parcels[..parcels.size - 1]
@@ -65,14 +65,14 @@ proof fn at_most_acres(question: Question, parcels: [Parcel]) {
     at_most_acres(question, earlier)
     scaled_down(question.share(last), part, last.royalty.value())
     ratio.limits_add(
-      question.earned_by(earlier),
+      question.earned_by(earlier, :counted),
       rules.due(question.well, last, question.share(last)),
       acres.over(size),
       part,
     )
     parts_add_up(acres, last.acres.value(), size)
     ratio.limits_chain(
-      question.earned_by(parcels),
+      question.earned_by(parcels, :counted),
       acres.over(size).plus(part),
       ledger.pooled_acres(parcels).over(size),
     )
