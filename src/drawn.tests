@@ -1,10 +1,18 @@
 // Turns generated values into ledgers for the model. Givers are mostly chosen among those who hold
 // a share, so that chains of title get long.
 import time
-import ./model { Deed, Grant, Parcel, Ledger, Number, Person, Shares, Statement, Tract, Well }
+import ./model {
+  Deed, Grant, Lease, Ledger, Number, Parcel, Person, Shares, Statement, Tract, Transfer, Well,
+}
 import ./plain { Plainly }
 
-pub data Family { list: DrawnList, tracts: [DrawnTract; 3], wells: Few<DrawnWell>, days: [Day; 6] }
+pub data Family {
+  list: DrawnList,
+  tracts: [DrawnTract; 3],
+  wells: Few<DrawnWell>,
+  days: [Day; 6],
+  rates: [Part; 3],
+}
 
 // A list of owners has a `first` line, and a second with everyone else. It may leave one person
 // out.
@@ -17,8 +25,8 @@ data DrawnTract { acres: Acres, is_adas: Bool }
 data DrawnWell { parcels: Few<DrawnParcel>, spare: u16 }
 data DrawnParcel { tract: TractNumber, part: Part, royalty: Part }
 
-// `gap` is the number of days since the one before.
-data Day { gap: Gap, deeds: Few<DrawnDeed?>, statement: DrawnStatement }
+// `gap` is the number of days since the one before. Each lease comes just before a deed's turn.
+data Day { gap: Gap, deeds: Few<DrawnDeed?>, leases: [DrawnLease?; 3], statement: DrawnStatement }
 
 data DrawnDeed {
   tracts: Few<TractNumber>,
@@ -27,10 +35,13 @@ data DrawnDeed {
   is_will: Bool,
 }
 
+// Its rate is one of the family's few, or the first well's, so that equal rates often meet.
+data DrawnLease { tracts: Few<TractNumber>, signers: Few<Person>, rate_choice: u8, is_will: Bool }
+
 data DrawnGrant { part: Part, is_of_whole: Bool, receivers: Few<Person> }
 
 // A statement shows the truncated interest, or the digits up to two units above or one below it.
-data DrawnStatement { well_choice: u8, person_choice: u8, offset: Offset }
+data DrawnStatement { well_choice: u8, person_choice: u8, offset: Offset, misses_leases: Bool }
 
 type Acres = whole(Count) | hundredths(Count) | mixed(Count, Count, Count)
 type Part = all | one_in(Count) | ratio(Count, Count) | decimal(FourPlaces) | percent(FourPlaces)
@@ -48,8 +59,9 @@ data Few<T> { items: [T; 3], count: OneToThree }
 fn Few.list(self) -> [T] { @items[..@count] }
 
 // Most long ledgers would have a deed that's refused. With `is_mended`, each deed is scaled down to
-// fit its first tract, and leaves out any other that would refuse it.
-pub fn Family.ledger(self, is_mended: Bool, listing: Listing) -> Ledger {
+// fit its first tract, and leaves out any other that would refuse it. A lease then leaves out any
+// signer who holds nothing of its first tract, too.
+pub fn Family.ledger(self, is_mended: Bool, listing: Listing, has_leases: Bool) -> Ledger {
   var tracts = List<Tract>(), wells = List<Well>()
   for at, tract in @tracts {
     first_owner: Person = if tract.is_adas { :ada } else { :ben }
@@ -60,9 +72,16 @@ pub fn Family.ledger(self, is_mended: Bool, listing: Listing) -> Ledger {
 
   var ledger = Ledger { owner_lines: @list.made(listing), tracts, wells }
   var shares = tracts.map(tract => tract.first_shares())
+  rates = @rates.map(part => part.rate()) + [wells[0].parcels[0].royalty]
   for at, day in @days {
     var deeds = List<Deed>()
-    for choice in day.deeds.list() {
+    for turn, choice in day.deeds.list() {
+      if has_leases and day.leases[turn] is some(lease) {
+        if lease.made(@date_of(at), rates, edit shares, is_mended) is some(deed) {
+          deeds.push(deed)
+        }
+      }
+
       drawn = choice else continue
       if drawn.made(@date_of(at), edit shares, is_mended) is some(deed) { deeds.push(deed) }
     }
@@ -104,7 +123,7 @@ fn DrawnWell.made(self, name: Str, tracts: [Tract]) -> Well {
 }
 
 fn DrawnDeed.made(self, date: time.Date, edit shares: List<Shares>, is_mended: Bool) -> Deed? {
-  holders = Person.all.filter(person => not shares[@tracts.items[0]][Int(person)].is_zero())
+  holders = Person.all.filter(person => not shares[@tracts.items[0]][Int(person)].total().is_zero())
   giver = holders[Int(@giver_choice) % holders.size]
   grants = @grants.list().map(grant => Grant {
     part: grant.part.number(),
@@ -112,14 +131,41 @@ fn DrawnDeed.made(self, date: time.Date, edit shares: List<Shares>, is_mended: B
     receivers: Set.of(grant.receivers.list()).keys(),
   })
 
-  var deed = Deed { date, tracts: [], giver, grants, is_will: @is_will }
-  if is_mended and deed.applied_to(shares[@tracts.items[0]]) is none {
-    deed.grants =
-      grants.map(grant => scaled(grant, shares[@tracts.items[0]][Int(giver)], grants.size))
+  var transfer = Transfer { giver, grants }
+  first = shares[@tracts.items[0]]
+  if is_mended and model.Act.transfer(transfer).applied_to(first) is none {
+    transfer.grants = grants.map(grant => scaled(grant, first[Int(giver)].total(), grants.size))
   }
 
-  for tract in Set.of(@tracts.list()) {
-    if deed.applied_to(shares[tract]) is some(after) {
+  deed = Deed { date, tracts: [], act: :transfer(transfer), is_will: @is_will }
+  placed(deed, @tracts.list(), edit shares, is_mended)
+}
+
+fn DrawnLease.made(
+  self,
+  date: time.Date,
+  rates: [Number],
+  edit shares: List<Shares>,
+  is_mended: Bool,
+) -> Deed? {
+  signers = Set.of(@signers.list())
+    .keys()
+    .filter(person => not (is_mended and shares[@tracts.items[0]][Int(person)].total().is_zero()))
+  if signers.is_empty() { return none }
+
+  lease = Lease { signers, rate: rates[Int(@rate_choice) % rates.size] }
+  deed = Deed { date, tracts: [], act: :lease(lease), is_will: @is_will }
+  placed(deed, @tracts.list(), edit shares, is_mended)
+}
+
+fn placed(
+  take deed: Deed,
+  tracts: [TractNumber],
+  edit shares: List<Shares>,
+  is_mended: Bool,
+) -> Deed? {
+  for tract in Set.of(tracts) {
+    if deed.act.applied_to(shares[tract]) is some(after) {
       shares[tract] = after
     } else if is_mended {
       continue
@@ -143,7 +189,8 @@ fn DrawnStatement.made(self, date: time.Date, ledger: Ledger) -> Statement {
   people = ledger.people()
   person = people[Int(@person_choice) % people.size]
   well = Int(@well_choice) % ledger.wells.size
-  truncated = model.rounded(ledger.interest(ledger.wells[well], person, date), :down)
+  known = if @misses_leases { ledger.without_leases() } else { ledger }
+  truncated = model.rounded(known.interest(ledger.wells[well], person, date), :down)
   Statement { date, well, person, units: (truncated + @offset).clamp(0, 100_000_000) }
 }
 

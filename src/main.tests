@@ -795,9 +795,29 @@ type Methods = List<Method> where it.size <= 3
 
 test "all that's printed agrees with the model" (family: drawn.Family, methods: Methods)
     with scenarios {
+  compare_with_model(
+    family.ledger(
+      is_mended: each(true, false),
+      listing: each(drawn.Listing.all),
+      has_leases: false,
+    ),
+    methods,
+  )
+}
+
+test "all that's printed agrees with the model, with leases" (
+  family: drawn.Family,
+  methods: Methods,
+) with scenarios {
+  compare_with_model(
+    family.ledger(is_mended: each(true, false), listing: each(drawn.Listing.all), has_leases: true),
+    methods,
+  )
+}
+
+fn compare_with_model(ledger: model.Ledger, methods: [Method]) {
   modes = methods.map(method => Round.from_name(method.name) else panic("the names are the same"))
   command = "-" + methods.map(method => " -r {method.label}").join("")
-  ledger = family.ledger(is_mended: each(true, false), listing: each(drawn.Listing.all))
   with_tool(() => {
     expect run_command(command, ledger.written()) == model_report.expected(ledger, modes, none)
     for person in model.Person.all {

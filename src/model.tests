@@ -23,18 +23,18 @@ pub data Well { name: Text, acres: Number, parcels: List<Parcel> }
 pub data Parcel { tract: Size, acres: Number, royalty: Number }
 pub data Statement { date: time.Date, well: Size, person: Person, units: Int }
 
-pub data Deed {
-  date: time.Date,
-  tracts: List<Size>,
-  giver: Person,
-  grants: List<Grant>,
-  is_will: Bool,
-}
-
+pub data Deed { date: time.Date, tracts: List<Size>, act: Act, is_will: Bool }
+pub type Act = transfer(Transfer) | lease(Lease)
+pub data Transfer { giver: Person, grants: List<Grant> }
+pub data Lease { signers: List<Person>, rate: Number }
 pub data Grant { part: Number, is_of_whole: Bool, receivers: List<Person> }
 
 // What each person holds of one tract.
-pub type Shares = List<Plainly>
+pub type Shares = List<Share>
+pub data Share { parts: List<Part> }
+
+// With no `rate`, it earns the well's.
+pub data Part { rate: Plainly?, amount: Plainly }
 
 // One deed's effect on one tract. It has no `after` if it's refused.
 pub data Link { line_number: Int, deed: Deed, before: Shares, after: Shares? }
@@ -60,8 +60,7 @@ pub fn Ledger.written(self) -> Text {
 
   deeds = @deeds.map(deed => {
     names = deed.tracts.map(tract => @tracts[tract].name).join(", ")
-    grants = deed.grants.map(grant => grant.written(self)).join("; ")
-    "{deed.date} in {names}: {@typed(deed.giver)} conveys {grants}{deed.source()}"
+    "{deed.date} in {names}: {deed.act.written(self)}{deed.source()}"
   })
 
   (owners + tracts + wells + statements + deeds).join("\n")
@@ -74,6 +73,19 @@ pub fn Ledger.typed(self, person: Person) -> Text {
 
 pub fn Ledger.first_statement_line(self) -> Int {
   @owner_lines.size + @tracts.size + @wells.size + 1
+}
+
+fn Act.written(self, ledger: Ledger) -> Text {
+  match self {
+    :transfer(transfer) => {
+      grants = transfer.grants.map(grant => grant.written(ledger))
+      "{ledger.typed(transfer.giver)} conveys {grants.join("; ")}"
+    }
+    :lease(lease) => {
+      signers = lease.signers.map(signer => ledger.typed(signer))
+      "{signers.join(" and ")} lease at {lease.rate.spelling}"
+    }
+  }
 }
 
 fn Grant.written(self, ledger: Ledger) -> Text {
@@ -93,12 +105,39 @@ pub fn eight_places(units: Int) -> Text {
 pub fn Ledger.people(self) -> List<Person> {
   Person.all.filter(person => {
     @tracts.any(tract => tract.first_owner == person)
-      or @deeds.any(deed => deed.grants.any(grant => grant.receivers.has(person)))
+      or @deeds.any(
+        deed => deed.act is :transfer(transfer)
+          and transfer.grants.any(grant => grant.receivers.has(person))
+      )
   })
 }
 
 pub fn Tract.first_shares(self) -> Shares {
-  Person.all.map(person => plain.of(u64(Int(person == @first_owner))))
+  Person.all.map(person => share_of([
+    Part { rate: none, amount: plain.of(u64(Int(person == @first_owner))) },
+  ]))
+}
+
+// Makes one part of those with equal rates, and puts the parts in the report's order.
+pub fn share_of(pieces: [Part]) -> Share {
+  var parts = List<Part>()
+  for _, same in pieces.group_by(piece => piece.label()) {
+    amount = plain.sum(same.map(piece => piece.amount)).reduced()
+    if not amount.is_zero() { parts.push(Part { rate: same[0].rate, amount }) }
+  }
+
+  parts.sort_with((a, b) => (a.rate else plain.of(0)).minus(b.rate else plain.of(0)) is none)
+  Share { parts }
+}
+
+pub fn Part.label(self) -> Text { @rate?.text() else "the well's rate" }
+
+pub fn Share.total(self) -> Plainly { plain.sum(@parts.map(part => part.amount)).reduced() }
+
+// Takes so much of the tract from the parts, in proportion to their sizes.
+pub fn Share.taken(self, amount: Plainly) -> Share {
+  total = @total()
+  share_of(@parts.map(part => Part { ..part, amount: amount.times(part.amount).over(total) }))
 }
 
 // Returns a tract's deeds in order of date, as far as the first that's refused.
@@ -108,7 +147,7 @@ pub fn Ledger.chain(self, tract: Size) -> List<Link> {
   for at in List.filled_by(@deeds.size, at => at).sorted_by(at => (@deeds[at].date, at)) {
     deed = @deeds[at]
     if not deed.tracts.has(tract) { continue }
-    after = deed.applied_to(shares)
+    after = deed.act.applied_to(shares)
     links.push(Link { line_number: first_line + at, deed, before: shares, after })
     shares = after else break
   }
@@ -117,20 +156,34 @@ pub fn Ledger.chain(self, tract: Size) -> List<Link> {
 }
 
 // Returns none if the deed is refused.
-pub fn Deed.applied_to(self, shares: Shares) -> Shares? {
-  held = shares[Int(@giver)]
-  if held.is_zero() { return none }
+pub fn Act.applied_to(self, shares: Shares) -> Shares? {
+  var after = copy shares
+  match self {
+    :transfer(transfer) => {
+      own = shares[Int(transfer.giver)]
+      held = own.total()
+      if held.is_zero() { return none }
+      after[Int(transfer.giver)] = own.taken(try held.minus(transfer.conveyed(held)))
+      for person in Person.all {
+        received = own.taken(transfer.received_by(person, held))
+        after[Int(person)] = share_of(after[Int(person)].parts + received.parts)
+      }
+    }
+    :lease(lease) => for signer in lease.signers {
+      held = shares[Int(signer)].total()
+      if held.is_zero() { return none }
+      after[Int(signer)] = share_of([Part { rate: lease.rate.value, amount: held }])
+    }
+  }
 
-  var kept = copy shares
-  kept[Int(@giver)] = try held.minus(@conveyed(held))
-  Person.all.map(person => kept[Int(person)].plus(@received_by(person, held)).reduced())
+  after
 }
 
-pub fn Deed.conveyed(self, held: Plainly) -> Plainly {
+pub fn Transfer.conveyed(self, held: Plainly) -> Plainly {
   plain.sum(@grants.map(grant => grant.amount(held)))
 }
 
-pub fn Deed.received_by(self, person: Person, held: Plainly) -> Plainly {
+pub fn Transfer.received_by(self, person: Person, held: Plainly) -> Plainly {
   plain.sum(@grants.filter(grant => grant.receivers.has(person)).map(grant => grant.each(held)))
 }
 
@@ -143,7 +196,7 @@ pub fn Grant.each(self, held: Plainly) -> Plainly {
 }
 
 // Returns a share at the end of a day, or with no day, after every deed.
-pub fn Ledger.share(self, tract: Size, person: Person, day: time.Date?) -> Plainly {
+pub fn Ledger.share(self, tract: Size, person: Person, day: time.Date?) -> Share {
   var shares = @tracts[tract].first_shares()
   for link in @chain(tract) {
     if day is some(last_day) and link.deed.date > last_day { break }
@@ -153,12 +206,20 @@ pub fn Ledger.share(self, tract: Size, person: Person, day: time.Date?) -> Plain
   shares[Int(person)]
 }
 
-pub fn Well.earned(self, parcel: Parcel, share: Plainly) -> Plainly {
-  share.times(parcel.acres.value).over(@acres.value).times(parcel.royalty.value)
+pub fn Well.earned(self, parcel: Parcel, part: Part) -> Plainly {
+  part.amount.times(parcel.acres.value)
+    .over(@acres.value)
+    .times(part.rate else parcel.royalty.value)
 }
 
 pub fn Ledger.interest(self, well: Well, person: Person, day: time.Date?) -> Plainly {
-  plain.sum(well.parcels.map(parcel => well.earned(parcel, @share(parcel.tract, person, day))))
+  plain.sum(well.parcels.flat_map(parcel => {
+    @share(parcel.tract, person, day).parts.map(part => well.earned(parcel, part))
+  }))
+}
+
+pub fn Ledger.without_leases(self) -> Ledger {
+  Ledger { ..self, deeds: @deeds.filter(deed => deed.act is :transfer(_)) }
 }
 
 // Returns a count of hundred-millionths.

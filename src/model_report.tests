@@ -3,7 +3,7 @@
 import big
 import time
 import server/scenarios { CommandResult }
-import ./model { Deed, Grant, Ledger, Link, Person, Statement, Well }
+import ./model { Deed, Grant, Lease, Ledger, Link, Person, Share, Statement, Transfer, Well }
 import ./plain { Plainly }
 
 const all_methods: List<Round> = [:half_up, :half_even, :half_down, :down, :up]
@@ -66,35 +66,46 @@ fn unlisted(ledger: Ledger) -> Text? {
 fn refusal(ledger: Ledger, tract: Size) -> Text? {
   links = ledger.chain(tract)
   link = try links.first_where(link => link.after is none)
-  giver = link.deed.giver
-  held = link.before[Int(giver)]
-  conveyed = link.deed.conveyed(held)
+  (owner, conveyed) = match link.deed.act {
+    :transfer(transfer) =>
+      (transfer.giver, transfer.conveyed(link.before[Int(transfer.giver)].total()))
+    :lease(lease) =>
+      (lease.signers.filter(one => link.before[Int(one)].total().is_zero())[0], plain.of(0))
+  }
+
+  held = link.before[Int(owner)].total()
   place = "{ledger.tracts[tract].name} on {link.deed.date}"
   problem = if conveyed.is_zero() {
-    "{giver} holds no share of {place}"
+    "{owner} holds no share of {place}"
   } else {
     """
-      {giver} conveys more than they hold of {place}
+      {owner} conveys more than they hold of {place}
         conveys   {conveyed} of the whole
         holds     {held}
         short by  {conveyed.minus(held) else panic("it conveys too much")}
       """
   }
 
-  earlier = links.filter(one => one.after is not none and parties(one.deed).has(giver))
+  earlier = links.filter(
+    one => one.after is not none and one.deed.act is :transfer(_) and parties(one.deed).has(owner)
+  )
   numbers = listed(earlier.map(one => "{one.line_number}"), "and")
   history = if earlier.is_empty() {
-    "{giver} is in none of this tract's earlier transfers"
+    "{owner} is in none of this tract's earlier transfers"
   } else {
-    "{giver}'s share was changed by line{plural(earlier.size)} {numbers}"
+    "{owner}'s share was changed by line{plural(earlier.size)} {numbers}"
   }
 
   "-:{link.line_number}: refused: {problem}\n  {history}.\n"
 }
 
-// The giver, and then each receiver.
+// The signers, or the giver and then each receiver.
 fn parties(deed: Deed) -> List<Person> {
-  Set.of([deed.giver] + deed.grants.flat_map(grant => grant.receivers)).keys()
+  match deed.act {
+    :transfer(transfer) =>
+      Set.of([transfer.giver] + transfer.grants.flat_map(grant => grant.receivers)).keys()
+    :lease(lease) => lease.signers
+  }
 }
 
 // Everyone who has ever held a share of the tract, in the order that they first did.
@@ -107,7 +118,8 @@ fn holders(ledger: Ledger, tract: Size) -> List<Person> {
 // A person's share matters if they're the focus, or later give to someone whose share then matters.
 fn matters(person: Person, later: [Link], focus: Person?) -> Bool {
   is_shown(person, focus) or any at, link in later {
-    link.deed.giver == person
+    link.deed.act is :transfer(transfer)
+      and transfer.giver == person
       and parties(link.deed).any(party => matters(party, later[at + 1..], focus))
   }
 }
@@ -126,30 +138,67 @@ fn tract_lines(ledger: Ledger, at: Size, focus: Person?) -> List<Text> {
   }
 
   if focus is some(person) {
-    return lines + ["  {person}'s share now: {ledger.share(at, person, none)}"]
+    return lines + ["  {person}'s share now: {ledger.share(at, person, none).total()}"]
   }
 
   lines.push("  Shares now, which total 1:")
-  owners = people.filter(person => not ledger.share(at, person, none).is_zero())
+  owners = people.filter(person => not ledger.share(at, person, none).total().is_zero())
   width = owners.map(person => person.name.size).max() else panic("somebody owns it")
-  lines + owners.map(person => "    {person.name.pad_end(width)}  {ledger.share(at, person, none)}")
+  lines + owners.map(
+    person => "    {person.name.pad_end(width)}  {ledger.share(at, person, none).total()}"
+  )
 }
 
 fn link_lines(link: Link, shown: [Person]) -> List<Text> {
-  deed = link.deed
-  held = link.before[Int(deed.giver)]
-  after = link.after else panic("no deed was refused")
-  sums = shown.map(person => {
-    before = link.before[Int(person)]
-    received = deed.received_by(person, held)
-    loss = if person == deed.giver { " - {deed.conveyed(held)}" } else { "" }
-    gain = if received.is_zero() { "" } else { " + {received}" }
-    working = if before.is_zero() { "" } else { "{before}{loss}{gain} = " }
-    "      {person} holds {working}{after[Int(person)]}"
-  })
+  (summary, lines) = match link.deed.act {
+    :transfer(transfer) => ("{transfer.giver} conveys", transfer_lines(link, transfer, shown))
+    :lease(lease) => (
+      lease_summary(lease),
+      shown.map(signer => {
+        "      {signer} holds {link.before[Int(signer)].total()}, all at {lease.rate.value}"
+      }),
+    )
+  }
 
-  heading = "  {deed.date}, line {link.line_number}: {deed.giver} conveys{deed.source()}"
-  [heading] + deed.grants.map(grant => grant_line(grant, held)) + sums
+  ["  {link.deed.date}, line {link.line_number}: {summary}{link.deed.source()}"] + lines
+}
+
+fn lease_summary(lease: Lease) -> Text {
+  verb = if lease.signers.size == 1 { "leases" } else { "lease" }
+  "{listed(lease.signers.map(one => "{one}"), "and")} {verb} at {lease.rate.value}"
+}
+
+fn transfer_lines(link: Link, transfer: Transfer, shown: [Person]) -> List<Text> {
+  own = link.before[Int(transfer.giver)]
+  held = own.total()
+  shares = link.after else panic("no deed was refused")
+  var lines = transfer.grants.map(grant => grant_line(grant, held))
+  for person in shown {
+    lost = if person == transfer.giver { transfer.conveyed(held) } else { plain.of(0) }
+    (before, after) = (link.before[Int(person)], shares[Int(person)])
+    terms = [before, own.taken(lost), own.taken(transfer.received_by(person, held)), after]
+    lines.push("      {person} holds {sum_text(terms.map(term => term.total()))}")
+
+    parts = model.share_of(before.parts + after.parts).parts
+    if parts.all(part => part.rate is none) { continue }
+    for part in parts {
+      amounts = terms.map(term => amount_at(term, part.label()))
+      lines.push("        at {part.label()}: {sum_text(amounts)}")
+    }
+  }
+
+  lines
+}
+
+fn amount_at(share: Share, label: Str) -> Plainly {
+  plain.sum(share.parts.filter(part => part.label() == label).map(part => part.amount))
+}
+
+fn sum_text(terms: [Plainly]) -> Text {
+  [before, lost, received, after] = terms else panic("there are four")
+  loss = if lost.is_zero() { "" } else { " - {lost}" }
+  gain = if received.is_zero() { "" } else { " + {received}" }
+  if before.is_zero() or loss + gain == "" { "{after}" } else { "{before}{loss}{gain} = {after}" }
 }
 
 fn grant_line(grant: Grant, held: Plainly) -> Text {
@@ -168,7 +217,7 @@ fn grant_line(grant: Grant, held: Plainly) -> Text {
 
 fn well_lines(ledger: Ledger, well: Well, focus: Person?) -> List<Text> {
   owners = well.parcels.flat_map(parcel => holders(ledger, parcel.tract).filter(person => {
-    is_shown(person, focus) and not ledger.share(parcel.tract, person, none).is_zero()
+    is_shown(person, focus) and not ledger.share(parcel.tract, person, none).total().is_zero()
   }))
 
   if owners.is_empty() { return [] }
@@ -192,11 +241,12 @@ fn interest_lines(
   exact = ledger.interest(well, person, day)
   var lines: List<Text> = ["{label}: {exact} = {long_decimal(exact)}"]
   for parcel in well.parcels {
-    share = ledger.share(parcel.tract, person, day)
-    if share.is_zero() { continue }
     acres = "{mixed(parcel.acres.value)} of {mixed(well.acres.value)} acres"
-    factors = "{share} of {ledger.tracts[parcel.tract].name} × {acres} × {parcel.royalty.value}"
-    lines.push("  {factors} royalty = {well.earned(parcel, share)}")
+    for part in ledger.share(parcel.tract, person, day).parts {
+      rate = part.rate else parcel.royalty.value
+      factors = "{part.amount} of {ledger.tracts[parcel.tract].name} × {acres} × {rate}"
+      lines.push("  {factors} royalty = {well.earned(parcel, part)}")
+    }
   }
 
   lines
@@ -227,6 +277,11 @@ fn statement_lines(ledger: Ledger, at: Size, methods: [Round]) -> (List<Text>, B
 
   if not matching.is_empty() {
     lines.push("      Rounding {method_list(matching, "or")} would match, but isn't selected.")
+  }
+
+  unleased = ledger.without_leases().interest(ledger.wells[well], person, date)
+  if methods.any(method => model.rounded(unleased, method) == units) {
+    lines.push("      The well's own rates would match, so a lease may have been missed.")
   }
 
   (lines, true)
