@@ -8,6 +8,7 @@ import os
 import random
 import re
 import subprocess
+from collections import Counter
 from fractions import Fraction
 
 HEADING = """\
@@ -18,16 +19,19 @@ well One: 160 acres; all of A at 1/8
 well Two: 80 acres; all of B at 3/16
 well Three: 640 acres; 80 acres of A at 1/8; all of B at 3/16; all of C at 15%
 """
-# What the whole of each tract earns from each well.
-RATES = {
-    "One": {"A": Fraction(1, 8)},
-    "Two": {"B": Fraction(315, 320) * Fraction(3, 16)},
+# Each tract's part of each well's acres, and the well's rate for it.
+WELLS = {
+    "One": {"A": (Fraction(1), Fraction(1, 8))},
+    "Two": {"B": (Fraction(315, 320), Fraction(3, 16))},
     "Three": {
-        "A": Fraction(80, 640) * Fraction(1, 8),
-        "B": Fraction(315, 2560) * Fraction(3, 16),
-        "C": Fraction(40, 640) * Fraction(15, 100),
+        "A": (Fraction(80, 640), Fraction(1, 8)),
+        "B": (Fraction(315, 2560), Fraction(3, 16)),
+        "C": (Fraction(40, 640), Fraction(15, 100)),
     },
 }
+# A share is a Counter of its parts by their rates, and this stands for the well's.
+UNLEASED = 0
+SUM = r"(?:(\S+)(?: - (\S+))?(?: \+ (\S+))? = )?(\S+)$"
 
 
 def generations(rng, count):
@@ -47,17 +51,32 @@ def trading(rng, count):
         yield rng.choice("ABC"), rng.randrange(12), rng.randint(2, 97), [rng.randrange(12)]
 
 
-def follow(transfers):
-    shares = {tract: {0: Fraction(1)} for tract in "ABC"}
+def buyout(count):
+    """Many heirs sell to one buyer, who gets a part for each rate that they leased at."""
+    yield "ABC", 0, 1, list(range(1, count + 1))
+    for heir in range(1, count + 1):
+        yield "ABC", heir, 2, [0]
+
+
+def follow(rng, transfers, lease_rates):
+    """With `lease_rates`, about one giver in three signs a lease first."""
+    shares = {tract: {0: Counter({UNLEASED: Fraction(1)})} for tract in "ABC"}
     lines = []
     for tracts, giver, bottom, receivers in transfers:
+        start = f"1950-01-01 in {', '.join(tracts)}: P{giver}"
+        if lease_rates and len(lines) > 0 and rng.randrange(3) == 0:
+            rate = rng.choice(lease_rates)
+            lines.append(f"{start} leases at {rate}")
+            for held in (shares[tract] for tract in tracts):
+                held[giver] = Counter({rate: sum(held[giver].values())})
+
         names = ", ".join(f"P{receiver}" for receiver in receivers)
-        lines.append(f"1950-01-01 in {', '.join(tracts)}: P{giver} conveys 1/{bottom} of share to {names}")
+        lines.append(f"{start} conveys 1/{bottom} of share to {names}")
         for held in (shares[tract] for tract in tracts):
-            amount = held[giver] / bottom
-            held[giver] -= amount
-            for receiver in receivers:
-                held[receiver] = held.get(receiver, 0) + amount / len(receivers)
+            for rate, part in list(held[giver].items()):
+                held[giver][rate] -= part / bottom
+                for receiver in receivers:
+                    held.setdefault(receiver, Counter())[rate] += part / bottom / len(receivers)
     return shares, lines
 
 
@@ -73,8 +92,14 @@ def redo_chain(chain):
     """Checks that each sum in a chain of title is true, and follows from the lines above it."""
     heading, *steps = re.split(r"^  \d.*, line \d+: ", chain, flags=re.M)
     shares = {re.search(r"First owner: (\w+)", heading)[1]: Fraction(1)}
+    parts = {name: {UNLEASED: share} for name, share in shares.items()}
     for step in steps:
         giver, gains = step.split()[0], {}
+        if lease := re.fullmatch(rf"{giver} leases at (\S+)\n      {giver} holds (\S+), all at \1\n(?:  Shares now.*)?", step, re.S):
+            assert number(lease[2]) == shares[giver], step
+            parts[giver] = {number(lease[1]): shares[giver]}
+            continue
+
         grants = re.findall(r"^    (\S+) of (?:the whole|their (\S+))(?: ÷ (\d+))?(?: = (\S+))?.* to (.*)", step, re.M)
         for part, held, count, each, names in grants:
             assert not held or number(held) == shares[giver], step
@@ -86,7 +111,7 @@ def redo_chain(chain):
             for name in receivers:
                 gains[name] = gains.get(name, 0) + amount
 
-        sums = re.findall(r"^      (\w+) holds (?:(\S+)(?: - (\S+))?(?: \+ (\S+))? = )?(\S+)$", step, re.M)
+        sums = re.findall(r"^      (\w+) holds " + SUM, step, re.M)
         assert {name for name, *_ in sums} == {giver, *gains}, step
         for name, before, lost, gained, after in sums:
             assert number(before) == shares.get(name, 0), step
@@ -94,9 +119,27 @@ def redo_chain(chain):
             assert number(gained if before else after) == gains.get(name, 0), step
             assert not before or number(before) - number(lost) + number(gained) == number(after), step
             shares[name] = number(after)
+        redo_parts(step, shares, parts)
 
     listed = {name: number(share) for name, share in re.findall(r"^    (\w+)  +(\S+)$", chain, re.M)}
     assert listed == {name: share for name, share in shares.items() if share} and sum(listed.values()) == 1
+
+
+def redo_parts(step, shares, parts):
+    """Checks that each party's parts add up to their share, and that the tract has as much at each rate as it had."""
+    drift = Counter()
+    for name, working in re.findall(r"^      (\w+) holds .*((?:\n        at .*)*)", step, re.M):
+        had, has = parts.get(name, {}), {} if working else {UNLEASED: shares[name]}
+        for label, before, lost, gained, after in re.findall(r"^        at (.*): " + SUM, working, re.M):
+            rate = UNLEASED if label == "the well's rate" else number(label)
+            has[rate] = number(after)
+            assert not before or number(before) == had[rate], step
+            assert not before or number(before) - number(lost) + number(gained) == number(after), step
+        assert list(has) == sorted(has) and sum(has.values()) == shares[name], step
+        drift.update(has)
+        drift.subtract(had)
+        parts[name] = has
+    assert not any(drift.values()), step
 
 
 def redo_interests(report):
@@ -110,19 +153,28 @@ def redo_interests(report):
     return len(interests)
 
 
-def check(rng, transfers, is_listed=False):
-    shares, lines = follow(transfers)
-    interests, verdicts = [], []
-    for well, rates in RATES.items():
+def passes(units, exact):
+    scaled = exact * 10**8
+    return units in (math.floor(scaled), round(scaled), math.floor(scaled + Fraction(1, 2)))
+
+
+def check(rng, transfers, is_listed=False, lease_rates=()):
+    shares, lines = follow(rng, transfers, lease_rates)
+    interests, verdicts, hints = [], [], 0
+    for well, parcels in WELLS.items():
         for owner in shares["A"]:
-            exact = sum(shares[tract][owner] * rate for tract, rate in rates.items())
+            exact = unleased = 0
+            for tract, (acres, wells_rate) in parcels.items():
+                for rate, part in shares[tract][owner].items():
+                    exact += part * acres * (rate or wells_rate)
+                    unleased += part * acres * wells_rate
             if exact == 0:
                 continue
             interests.append((f"P{owner}", str(exact)))
-            scaled = exact * 10**8
-            units = math.floor(scaled) + rng.randint(0, 1)
-            allowed = (math.floor(scaled), round(scaled), math.floor(scaled + Fraction(1, 2)))
-            verdicts.append("OK" if units in allowed else "FLAGGED")
+            paid = rng.choice([exact, unleased]) if lease_rates else exact
+            units = math.floor(paid * 10**8) + rng.randint(0, 1)
+            verdicts.append("OK" if passes(units, exact) else "FLAGGED")
+            hints += passes(units, unleased) and not passes(units, exact)
             lines.append(f"2026-11-30 statement from {well}: P{owner} 0.{units:08}")
 
     owners = "".join(f"owners: P{owner}\n" for owner in reversed(shares["A"])) if is_listed else ""
@@ -131,6 +183,7 @@ def check(rng, transfers, is_listed=False):
     assert ran.returncode == int("FLAGGED" in verdicts), ran.stderr
     assert re.findall(r"^  (P\d+): (\S+) =", ran.stdout, re.M) == interests
     assert re.findall(r"^    (OK|FLAGGED):", ran.stdout, re.M) == verdicts
+    assert ran.stdout.count("a lease may have been missed") == hints
 
     sections = ran.stdout.split("\n\n")
     for chain in sections[:3]:
@@ -142,3 +195,8 @@ rng = random.Random(1)
 check(rng, generations(rng, 10_000))
 check(rng, trading(rng, 3_000))
 check(rng, generations(rng, 10_000), is_listed=True)
+
+usual_rates = [Fraction(1, 8), Fraction(1, 6), Fraction(3, 16), Fraction(1, 5)]
+check(rng, generations(rng, 3_000), lease_rates=usual_rates)
+check(rng, trading(rng, 1_000), lease_rates=usual_rates)
+check(rng, buyout(600), lease_rates=[Fraction(n, 10_000) for n in range(1_000, 2_500)])
