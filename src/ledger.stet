@@ -44,10 +44,10 @@ pub type Basis = whole | share
 pub type Receivers = List<Owner> where it.size > 0
 
 // Puts all that each signer then holds at this rate, in every well.
-pub data Lease { signers: List<Owner>, royalty: Royalty }
+pub data Lease { signers: List<Owner>, royalty: Frozen<Royalty> }
 
-// A lease's rate, or none for the well's own.
-pub type Rate = Royalty?
+// A lease's rate, or none for the well's own. It's shared, since every part of a share has one.
+pub type Rate = Frozen<Royalty>?
 
 // `acres` is the size of the well's whole unit, which may take in other people's land too.
 pub type Well {

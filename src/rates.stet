@@ -33,7 +33,7 @@ pub spec fn Share.measured(self, measure: Measure) -> Ratio {
 
 pub fn Share.unleased(take total: Fraction) -> Share { Share { total, split: none } }
 
-pub fn Share.leased(total: Positive, royalty: Royalty) -> Share {
+pub fn Share.leased(total: Positive, royalty: Frozen<Royalty>) -> Share {
   claim result.total == total and result.is_all_at(royalty)
 
   parts: List<Part> = [Part { rate: royalty, amount: total }]

@@ -9,18 +9,18 @@ fn Share.listed(self) -> Text {
 }
 
 test "equal rates make one part, and the well's is first" {
-  share = Share.leased(over(1, 8), over(3, 16))
+  share = Share.leased(over(1, 8), Frozen.of(over(3, 16)))
     .plus(Share.unleased(over(1, 4)))
-    .plus(Share.leased(over(1, 5), over(1, 6)))
-    .plus(Share.leased(over(1, 8), over(6, 32)))
+    .plus(Share.leased(over(1, 5), Frozen.of(over(1, 6))))
+    .plus(Share.leased(over(1, 8), Frozen.of(over(6, 32))))
   expect share.listed() == "1/4 at the well's, 1/5 at 1/6, 1/4 at 3/16"
   expect share.resized(over(7, 100)).listed() == "1/40 at the well's, 1/50 at 1/6, 1/40 at 3/16"
 }
 
 test "a share of nothing has no parts and no lease" {
-  nothing = Share.leased(over(1, 8), over(3, 16)).resized(over(0, 1))
+  nothing = Share.leased(over(1, 8), Frozen.of(over(3, 16))).resized(over(0, 1))
   expect nothing.parts().is_empty() and not nothing.has_lease()
-  expect nothing.plus(Share.leased(over(1, 8), over(1, 6))).listed() == "1/8 at 1/6"
+  expect nothing.plus(Share.leased(over(1, 8), Frozen.of(over(1, 6)))).listed() == "1/8 at 1/6"
 }
 
 type Count = u64 where it > 0
@@ -28,7 +28,7 @@ type Fifths = u64 where it <= 5  // 0 stands for the well's rate.
 type Move = add(Fifths, Count) | resize(u64, Count) | double
 type Moves = List<Move> where it.size <= 12
 
-fn rate_of(fifths: Fifths) -> Rate { Royalty.of(over(fifths, 5)) }
+fn rate_of(fifths: Fifths) -> Rate { Frozen.of(try Royalty.of(over(fifths, 5))) }
 
 test "a share agrees with a plain amount for each rate" (moves: Moves) {
   var share = Share.unleased(over(0, 1)), model = List.filled(6, plain.of(0))

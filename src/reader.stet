@@ -219,7 +219,7 @@ fn Reader.read_act(edit self, edit line: Line) -> Act {
   }
 
   if line.eat("leases") or line.eat("lease") {
-    return :lease(Lease { signers: signers.keys(), royalty: read_royalty(edit line) })
+    return :lease(Lease { signers: signers.keys(), royalty: Frozen.of(read_royalty(edit line)) })
   }
 
   if signers.size == 1 or line.eat("conveys") { fail not_a_transfer }
