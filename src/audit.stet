@@ -21,14 +21,19 @@ pub fn judge(statement: Statement, family: Ledger, titles: [Title], selected: [M
   well = family.wells[statement.well]
   earned = interest.on_date(well, titles, statement.owner, statement.date)
   matches = rounding.methods_giving(statement.digits, earned.total, selected)
+  spec question = rules.asked_by(statement, family)
+  proof rounding.same_rounding(earned.total.value(), question.interest(), statement.digits.units)
+  if not matches.is_empty() {
+    return Verdict { statement, earned, matches, may_miss_lease: false }
+  }
+
+  unleased = earned.without_leases(well, proof_only(question))
+  may_miss_lease = not rounding.methods_giving(statement.digits, unleased, selected).is_empty()
   proof rounding.same_rounding(
-    earned.total.value(),
-    rules.asked_by(statement, family).interest(),
+    unleased.value(),
+    question.interest_without_leases(),
     statement.digits.units,
   )
-  may_miss_lease = matches.is_empty()
-    and not rounding.methods_giving(statement.digits, earned.without_leases(well), selected)
-      .is_empty()
   Verdict { statement, earned, matches, may_miss_lease }
 }
 

@@ -7,7 +7,7 @@ import ./ledger { Parcel, Royalty, Well }
 import ./ownership { Owner }
 import ./rates { Part, Share }
 import ./ratio { Ratio }
-import ./rules { Leases, Question }
+import ./rules { Leases, Measure, Question }
 import ./title { Title }
 
 // One part of an owner's share of one of a well's tracts.
@@ -26,11 +26,14 @@ pub type Interest {
   // Nobody is owed more than the well produces.
   claim @total.value().is_from_zero_to_one()
 
-// The total is the exact interest, and the working is true and adds up to it.
+// The total is the exact interest, and the working is true and adds up to it. At the well's own
+// rates, the same holdings come to the interest without leases.
 pub spec fn Interest.answers(self, question: Question) -> Bool {
   @total.value().equals(question.interest())
     and @adds_up(question.well)
     and every holding in @holdings { holding.is_in(question) }
+    and total_due(question.well, @holdings, :left_out).equals(question.interest_without_leases())
+    and question.interest_without_leases().is_at_most(ratio.whole(1))
 }
 
 spec fn Interest.adds_up(self, well: Well) -> Bool {
@@ -54,10 +57,10 @@ pub fn current(well: Well, titles: [Title]) -> List<(Owner, Interest)> {
   }
 
   var holdings = Holdings()
-  for at, parcel in well.parcels {
+  for at in 0..well.parcels.size {
     invariant are_everyones(holdings, well, titles, at)
 
-    add_holdings(edit holdings, parcel, titles[Int(parcel.tract)])
+    add_holdings(edit holdings, well, titles, at)
   }
 
   spec found = holdings
@@ -75,19 +78,64 @@ pub fn current(well: Well, titles: [Title]) -> List<(Owner, Interest)> {
   interests
 }
 
-fn add_holdings(edit holdings: Holdings, parcel: Parcel, tract_title: Title) {
-  from parcel
+// Adds everyone's holdings in the well's parcel at that position.
+fn add_holdings(edit holdings: Holdings, well: Well, titles: [Title], at: Size) {
+  from well
 
-  for owner, total in tract_title.ownership.shares {
+  proved require at < well.parcels.size and are_everyones(holdings, well, titles, at)
+  claim are_everyones(holdings, well, titles, at + 1)
+
+  parcel = well.parcels[at]
+  tract_title = titles[Int(parcel.tract)]
+  shares = tract_title.ownership.shares
+  for owner, total in shares {
+    invariant every one: Owner {
+      count = if _rest.has(one) or ownership.share(shares, one).top == 0 { at } else { at + 1 }
+      stand_for(held_by(holdings, one), asked(well, titles, one, none), count)
+    }
+
     if total.is_zero() { continue }
-    add_parts(edit holdings.get_or_insert(owner, []), parcel, tract_title.share_of(owner))
+    spec question = asked(well, titles, owner, none)
+    add_parts(
+      edit holdings.get_or_insert(owner, []),
+      parcel,
+      tract_title.share_of(owner),
+      proof_only(question),
+      proof_only(at),
+    )
+  }
+
+  prove every owner: Owner {
+    stand_for(held_by(holdings, owner), asked(well, titles, owner, none), at + 1)
+  } by {
+    if ownership.share(shares, owner).top == 0 {
+      holds_nothing(held_by(holdings, owner), well, titles, owner, at)
+    }
   }
 }
 
-fn add_parts(edit holdings: List<Holding>, parcel: Parcel, share: Share) {
+fn add_parts(
+  edit holdings: List<Holding>,
+  parcel: Parcel,
+  share: Share,
+  question: ProofOnly<Question>,
+  at: ProofOnly<Int>,
+) {
   from parcel
 
-  for part in share.parts() { holdings.push(Holding { parcel, part }) }
+  proved require 0 <= at < question.well.parcels.size and parcel == question.well.parcels[at]
+  proved require stand_for(holdings, question, at) and is_share_of(question, parcel, share)
+  claim stand_for(holdings, question, at + 1)
+
+  parts = share.parts()
+  spec listed = parts
+  for done, part in take parts {
+    invariant has_added(old holdings, holdings, parcel, listed[..done])
+
+    holdings.push(Holding { parcel, part })
+  }
+
+  proof next_parcel(old holdings, holdings, question, at, share, listed)
 }
 
 // Returns one owner's interest at the end of that day.
@@ -99,11 +147,14 @@ pub fn on_date(well: Well, titles: [Title], owner: Owner, date: time.Date) -> In
   for at, parcel in well.parcels {
     invariant stand_for(holdings, question, at)
 
-    add_parts(edit holdings, parcel, titles[Int(parcel.tract)].share_on(date, owner))
+    share = titles[Int(parcel.tract)].share_on(date, owner)
+    add_parts(edit holdings, parcel, share, proof_only(question), proof_only(at))
   }
 
   proof at_most_one(well, titles, owner, date, holdings)
-  Interest(well, holdings)
+  found = Interest(well, holdings)
+  proof all_parcels(question, found)
+  found
 }
 
 pub spec fn asked(well: Well, titles: [Title], owner: Owner, day: time.Date?) -> Question {
@@ -131,14 +182,28 @@ fn Interest.new(well: Well, take holdings: List<Holding>) -> Interest {
 }
 
 // Returns what the interest would be with every lease left out.
-pub fn Interest.without_leases(self, well: Well) -> Fraction {
-  if @holdings.all(holding => holding.part.rate is none) { return @total }
+pub fn Interest.without_leases(self, well: Well, question: ProofOnly<Question>) -> Fraction {
+  proved require @answers(question) and question.well == well
+  claim result.value().equals(question.interest_without_leases())
+    and result.value().is_from_zero_to_one()
 
-  var total = Fraction.whole(0)
-  for holding in @holdings {
-    total = total.add(earned(well, holding, holding.parcel.royalty))
+  if @holdings.all(holding => holding.part.rate is none) {
+    proof no_leases(well, @holdings)
+    proof true_without_leases(self, question, @total)
+    return @total
   }
 
+  var total = Fraction.whole(0)
+  for at, holding in @holdings {
+    invariant total.value().equals(total_due(well, @holdings[..at], :left_out))
+
+    earning = earned(well, holding, holding.parcel.royalty)
+    spec (sum, before) = (total.value(), total_due(well, @holdings[..at], :left_out))
+    total = total.add(earning)
+    proof ratio.same_sum(total.value(), sum, earning.value(), before, due(well, holding, :left_out))
+  }
+
+  proof true_without_leases(self, question, total)
   total
 }
 
@@ -157,7 +222,7 @@ fn earned(well: Well, holding: Holding, royalty: Royalty) -> Fraction {
 spec fn due(well: Well, holding: Holding, leases: Leases) -> Ratio {
   Holding { parcel, part } = holding
   rate = if leases is :counted { part.rate } else { none }
-  rules.due(well, parcel, rules.Measure.royalty(parcel.royalty).of(part.amount.value(), rate))
+  rules.due(well, parcel, Measure.royalty(parcel.royalty).of(part.amount.value(), rate))
 }
 
 spec fn total_due(well: Well, holdings: [Holding], leases: Leases) -> Ratio {

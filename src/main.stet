@@ -82,9 +82,17 @@ fn run(options: Options) -> Outcome {
   }
 
   selected = selected_methods(options.rounding)
-  verdicts = family.statements
-    .filter(statement => focus is none or focus == statement.owner)
-    .map(statement => audit.judge(statement, family, titles, selected))
+  asked = family.statements.filter(statement => focus is none or focus == statement.owner)
+
+  // The claim about the verdicts can't be proved through `map`.
+  var verdicts = List<audit.Verdict>()
+  for at, statement in asked {
+    invariant verdicts.size == at
+      and every i, verdict in verdicts { verdict.is_about(asked[i], family, selected) }
+
+    verdicts.push(audit.judge(statement, family, titles, selected))
+  }
+
   report.print(family, titles, verdicts, selected, focus)
   if Stdout.flush() is :failed(_) {
     io.print_error("wellshare: the report couldn't be written in full")

@@ -66,6 +66,12 @@ pub fn Ownership.transfer(edit self, giver: Owner, gifts: [Gift]) -> Fraction fa
     result.value().equals(asked) and is_given(giver, gifts, old @shares, @shares)
   }
 
+  claim every owner: Owner {
+    owner == giver
+      or gifts.any(gift => gift.receiver == owner)
+      or share(@shares, owner) == share(old @shares, owner)
+  }
+
   conveyed = sum_of(gifts)
   before = @share_of(giver)
   proof ratio.same_order(held, conveyed.value(), asked)
@@ -114,11 +120,19 @@ fn credit_all(edit shares: Shares, gifts: [Gift]) {
     share(shares, owner).equals(share(old shares, owner).plus(given_to(owner, gifts)))
   }
 
+  claim every owner: Owner {
+    gifts.any(gift => gift.receiver == owner) or share(shares, owner) == share(old shares, owner)
+  }
+
   for at, gift in gifts {
     // The total and each owner's share have gained just the gifts so far.
     invariant total(shares.values()).equals(total(old shares.values()).plus(given(gifts[..at])))
     invariant every owner: Owner {
       share(shares, owner).equals(share(old shares, owner).plus(given_to(owner, gifts[..at])))
+    }
+
+    invariant every owner: Owner {
+      gifts.any(gift => gift.receiver == owner) or share(shares, owner) == share(old shares, owner)
     }
 
     spec middle = shares

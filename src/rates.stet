@@ -1,4 +1,6 @@
 // A share of a tract, and the parts of it that are at each royalty rate.
+part proofs/rates
+
 import ./fraction { Fraction }
 import ./ledger { Positive, Rate, Royalty }
 import ./ratio { Ratio }
@@ -47,12 +49,16 @@ pub spec fn Share.is_all_at(self, rate: Rate) -> Bool {
 pub fn Share.has_lease(self) -> Bool { @split is not none }
 
 pub fn Share.parts(self) -> List<Part> {
-  claim are_parts_of(result, @total)
-  claim every measure: Measure { measured(result, measure).equals(@measured(measure)) }
+  claim @has_parts(result)
 
   if @split is some(parts) { return copy parts[..] }
   amount = Positive.of(@total) else return []
   [Part { rate: none, amount }]
+}
+
+pub spec fn Share.has_parts(self, parts: [Part]) -> Bool {
+  are_parts_of(parts, @total)
+    and every measure: Measure { measured(parts, measure).equals(@measured(measure)) }
 }
 
 // Returns 0 if no part is at that rate.
@@ -61,8 +67,29 @@ pub fn Share.amount_at(self, rate: Rate) -> Fraction {
 
   nothing = Fraction.whole(0)
   parts = @split else return if rate is none { @total } else { nothing }
-  found = parts.get(parts.partition_point(part => is_below(part.rate, rate))) else return nothing
+  at = count_below(parts, rate)
+  proof found_at(parts, rate, at)
+  found = parts.get(at) else return nothing
   if is_below(rate, found.rate) { nothing } else { found.amount }
+}
+
+// This is `partition_point`, which a proof can't follow with a test that multiplies long numbers.
+fn count_below(parts: [Part], rate: Rate) -> Size {
+  claim result <= parts.size
+  claim result == 0 or rules.rank(parts[result - 1].rate).is_below(rules.rank(rate))
+  claim result == parts.size or rules.rank(rate).is_at_most(rules.rank(parts[result].rate))
+
+  var low = 0, high = parts.size
+  while low < high {
+    invariant 0 <= low <= high <= parts.size
+    invariant low == 0 or rules.rank(parts[low - 1].rate).is_below(rules.rank(rate))
+    invariant high == parts.size or rules.rank(rate).is_at_most(rules.rank(parts[high].rate))
+
+    middle = (low + high) / 2
+    if is_below(parts[middle].rate, rate) { low = middle + 1 } else { high = middle }
+  }
+
+  low
 }
 
 // Returns a share of that size, whose parts are in the same proportions as this one's.
@@ -73,6 +100,7 @@ pub fn Share.resized(self, take total: Fraction) -> Share {
   if total.is_zero() { return Share.unleased(total) }
   factor = total.div(@total)
   scaled = parts.map(part => Part { rate: part.rate, amount: part.amount.mul(factor) })
+  proof keeps_proportions(parts, scaled, @total, total, factor.value())
   Share { total, split: Frozen.of(scaled) }
 }
 
@@ -90,32 +118,43 @@ pub fn Share.joined(self, other: Share, take total: Fraction) -> Share {
   claim result.total == old total and result.is_sum_of(self, other)
 
   if not @has_lease() and not other.has_lease() { return Share.unleased(total) }
-  Share { total, split: Frozen.of(merged(@parts(), other.parts())) }
+  (first, second) = (@parts(), other.parts())
+  parts = merged(first, second)
+  proof joins(parts, first, second, self, other, total)
+  Share { total, split: Frozen.of(parts) }
 }
 
 pub spec fn Share.is_sum_of(self, first: Share, second: Share) -> Bool {
-  every measure: Measure {
+  @total.value().equals(first.total.value().plus(second.total.value())) and every measure: Measure {
     @measured(measure).equals(first.measured(measure).plus(second.measured(measure)))
   }
 }
 
 fn merged(first: [Part], second: [Part]) -> List<Part> {
   proved require are_in_order(first) and are_in_order(second)
-  claim are_in_order(result)
-  claim every measure: Measure {
-    measured(result, measure).equals(measured(first, measure).plus(measured(second, measure)))
-  }
+  claim are_in_order(result) and is_merger(result, first, second)
 
   var parts = List<Part>(), i = 0, j = 0
   while i < first.size or j < second.size {
+    invariant 0 <= i <= first.size and 0 <= j <= second.size
+    invariant are_in_order(parts) and is_merger(parts, first[..i], second[..j])
+    invariant if parts.last() is some(last) {
+      (i == first.size or comes_before(last, first[i]))
+        and (j == second.size or comes_before(last, second[j]))
+    }
+
     if j == second.size or (i < first.size and is_below(first[i].rate, second[j].rate)) {
+      proof take_either(parts, first[..i], second[..j], first[i])
       parts.push(first[i])
       i += 1
     } else if i == first.size or is_below(second[j].rate, first[i].rate) {
+      proof take_either(parts, first[..i], second[..j], second[j])
       parts.push(second[j])
       j += 1
     } else {
-      parts.push(Part { rate: first[i].rate, amount: first[i].amount.add(second[j].amount) })
+      both = Part { rate: first[i].rate, amount: first[i].amount.add(second[j].amount) }
+      proof take_both(parts, first[..i], second[..j], first[i], second[j], both)
+      parts.push(both)
       i += 1
       j += 1
     }

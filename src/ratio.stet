@@ -74,3 +74,21 @@ pub proof fn limits_add(a: Ratio, b: Ratio, a_limit: Ratio, b_limit: Ratio) {
   require a.is_at_most(a_limit), b.is_at_most(b_limit)
   claim a.plus(b).is_at_most(a_limit.plus(b_limit))
 }
+
+pub proof fn below_chain(a: Ratio, b: Ratio, c: Ratio) {
+  require a.is_below(b), b.is_below(c)
+  claim a.is_below(c)
+}
+
+pub proof fn same_sum(sum: Ratio, a: Ratio, b: Ratio, same_a: Ratio, same_b: Ratio) {
+  require sum.equals(a.plus(b)), a.equals(same_a), b.equals(same_b)
+  claim sum.equals(same_a.plus(same_b))
+
+  sums_agree(a, b, same_a, same_b)
+  equals_chain(sum, a.plus(b), same_a.plus(same_b))
+}
+
+pub proof fn same_amount(product: Ratio, amount: Ratio, same: Ratio, factor: Ratio) {
+  require product.equals(amount.times(factor)), amount.equals(same)
+  claim product.equals(same.times(factor))
+}

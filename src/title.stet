@@ -1,5 +1,5 @@
 // Follows a tract's transfers and leases from its first owner, and keeps the working of each one.
-part proofs/title, proofs/chain, proofs/histories
+part proofs/title, proofs/chain, proofs/parts, proofs/histories
 
 import time
 import ./fraction { Fraction }
@@ -16,8 +16,10 @@ pub type Title {
   leased: Leased,
   histories: Histories,
 }
-  // The shares are what the tract's events leave, and each event has a step that shows it.
+  // The shares and parts are what the tract's events leave, and each event has a step that shows
+  // it.
   claim are_shares_at(@tract, @tract.events.size, @ownership.shares)
+  claim are_parts_at(@tract, @tract.events.size, @ownership, @leased)
   claim @steps.size == @tract.events.size and is_chain_of(@tract, @steps)
   // Nobody has ever held less than nothing, or more than the whole tract.
   claim is_bounded(@tract, @tract.events.size)
@@ -34,6 +36,12 @@ spec fn are_shares_at(tract: Tract, count: Int, shares: Shares) -> Bool {
   }
 }
 
+spec fn are_parts_at(tract: Tract, count: Int, owners: Ownership, leased: Leased) -> Bool {
+  is_in_step(owners.shares, leased) and every owner: Owner {
+    is_share_at(tract, count, owner, share_in(owners, leased, owner))
+  }
+}
+
 // Its total and its parts are what the tract's first `count` events leave that owner.
 spec fn is_share_at(tract: Tract, count: Int, owner: Owner, held: Share) -> Bool {
   0 <= count <= tract.events.size
@@ -45,7 +53,13 @@ spec fn is_share_at(tract: Tract, count: Int, owner: Owner, held: Share) -> Bool
 
 spec fn is_bounded(tract: Tract, count: Int) -> Bool {
   count <= tract.events.size and every at in 0..=count {
-    every owner: Owner { rules.share_at(tract, at, owner).is_from_zero_to_one() }
+    every owner: Owner {
+      held = rules.share_at(tract, at, owner)
+      held.is_from_zero_to_one() and every measure: Measure {
+        counted = rules.measured_at(tract, at, owner, measure)
+        counted.top >= 0 and counted.is_at_most(held)
+      }
+    }
   }
 }
 
@@ -62,8 +76,7 @@ spec fn is_step_at(tract: Tract, at: Int, step: Step) -> Bool {
         and is_share_at(tract, at + 1, change.owner, change.after)
     }
     and every owner: Owner {
-      step.changes.any(change => change.owner == owner)
-        or rules.share_at(tract, at + 1, owner).equals(rules.share_at(tract, at, owner))
+      step.changes.any(change => change.owner == owner) or is_untouched(tract, at, owner)
     }
 }
 
@@ -188,13 +201,17 @@ pub fn follow(tract: Tract) -> Title fails Refusal {
 
   var owners = Ownership(tract.first_owner), steps = List<Step>(), histories = Histories()
   var leased = Leased()
+  proof first_parts(tract, owners, leased)
+  proof still_bounded(tract, 0, owners, leased)
   for at, event in tract.events {
     invariant steps.size == at and is_chain_of(tract, steps) and is_index_of(steps, histories)
     invariant are_shares_at(tract, at, owners.shares) and rules.is_accepted(tract, at)
+    invariant are_parts_at(tract, at, owners, leased)
 
     // Every share so far has been from 0 to 1.
     invariant is_bounded(tract, at)
 
+    spec (start, was_leased) = (owners, leased)
     step = take_step(
       event,
       edit owners,
@@ -207,8 +224,9 @@ pub fn follow(tract: Tract) -> Title fails Refusal {
       fail Refusal { tract_name: tract.name, event, owner, reason, earlier_lines }
     }
 
-    proof still_bounded(tract, at + 1, owners)
     keep_leased(edit leased, step.changes)
+    proof next_parts(tract, at, step, start, owners, was_leased, leased)
+    proof still_bounded(tract, at + 1, owners, leased)
     record(edit histories, steps, step)
     steps.push(step)
   }
@@ -226,38 +244,68 @@ fn take_step(
   from event
 
   proved require 0 <= at < tract.events.size and event == tract.events[at]
-  proved require are_shares_at(tract, at, owners.shares)
+  proved require are_shares_at(tract, at, owners.shares) and are_parts_at(tract, at, owners, leased)
   claim fails == rules.is_refused_at(tract, at)
   claim if fails Objection(objection) { objection.is_at(tract, at) }
   claim if succeeds {
-    are_shares_at(tract, at + 1, owners.shares) and is_step_at(tract, at, result)
+    are_shares_at(tract, at + 1, owners.shares)
+      and is_step_at(tract, at, result)
+      and shows(result.changes, old owners.shares, owners.shares)
   }
 
-  spec start = owners.shares
+  spec start = owners
   match event.act {
     :transfer(transfer) => {
-      spec (held, exact) = (share(start, transfer.giver), rules.share_at(tract, at, transfer.giver))
+      spec (held, exact) =
+        (share(start.shares, transfer.giver), rules.share_at(tract, at, transfer.giver))
       proof same_refusal(transfer, held, exact)
       step = apply(event, transfer, edit owners, leased) catch reason {
         proof same_reason(reason, transfer, held, exact)
         fail Objection { owner: transfer.giver, reason }
       }
 
-      proof one_more_step(tract, at, transfer, step, start, owners.shares)
+      proof one_more_step(tract, at, transfer, step, start, leased, owners.shares)
       step
     }
-    :lease(lease) => sign(event, lease, owners, leased)
+    :lease(lease) => {
+      proof same_signers(tract, at, owners.shares)
+      step = sign(event, lease, owners, leased)
+      proof one_more_lease(tract, at, lease, step, owners, leased)
+      step
+    }
   }
 }
 
 fn sign(event: Event, lease: Lease, owners: Ownership, leased: Leased) -> Step fails Objection {
   from event
 
-  proved require event.act == :lease(lease)
+  proved require event.act == :lease(lease) and is_in_step(owners.shares, leased)
+
+  spec refused = lease.signers.find_where(signer => share(owners.shares, signer).top == 0)
+  claim fails == (refused is not none)
+  claim if fails Objection(objection) {
+    refused is some(at)
+      and objection.owner == lease.signers[at]
+      and objection.reason is :share_of_nothing
+  }
+
+  claim if succeeds {
+    result.event == event
+      and result.changes.size == lease.signers.size
+      and begin_with(result.changes, owners, leased)
+      and every at, change in result.changes { change.owner == lease.signers[at] }
+  }
 
   nothing = Share.unleased(Fraction.whole(0))
   var changes = List<Change>()
-  for owner in lease.signers {
+  for at, owner in lease.signers {
+    invariant changes.size == at and begin_with(changes, owners, leased)
+    invariant every i, change in changes {
+      change.owner == lease.signers[i] and change.signs(lease)
+    }
+
+    invariant every i in 0..at { share(owners.shares, lease.signers[i]).top != 0 }
+
     before = share_in(owners, leased, owner)
     if before.total.is_zero() { fail Objection { owner, reason: :share_of_nothing } }
     after = Share.leased(before.total, lease.royalty)
@@ -267,12 +315,20 @@ fn sign(event: Event, lease: Lease, owners: Ownership, leased: Leased) -> Step f
   Step { event, amounts: [], conveyed: nothing, changes }
 }
 
+spec fn begin_with(changes: [Change], owners: Ownership, leased: Leased) -> Bool {
+  every change in changes { change.before == share_in(owners, leased, change.owner) }
+}
+
 fn share_in(owners: Ownership, leased: Leased, owner: Owner) -> Share {
   leased.get(owner) else Share.unleased(owners.share_of(owner))
 }
 
 fn keep_leased(edit leased: Leased, changes: [Change]) {
-  for change in changes {
+  claim are_kept(old leased, leased, changes)
+
+  for at, change in changes {
+    invariant are_kept(old leased, leased, changes[..at])
+
     if change.after.has_lease() {
       leased[change.owner] = change.after
     } else {
@@ -321,10 +377,10 @@ pub fn Title.share_on(self, date: time.Date, owner: Owner) -> Share {
   claim is_share_on(@tract, date, owner, result)
 
   spec done = count_by(@tract.events, date)
-  proof made_by_then(@tract, date, owner)
+  proof made_by_then(@tract, date)
   history = @histories.get(owner) else {
-    proof never_changed(self, owner, done)
-    return @share_of(owner)
+    proof unchanged(self, owner, done, @steps.size, share_in(@ownership, @leased, owner))
+    return share_in(@ownership, @leased, owner)
   }
 
   count = history.partition_point(entry => not @steps[entry.step].event.date.is_after(date))
@@ -358,7 +414,7 @@ fn apply(event: Event, transfer: Transfer, edit owners: Ownership, leased: Lease
     fails Reason {
   from event
 
-  proved require event.act == :transfer(transfer)
+  proved require event.act == :transfer(transfer) and is_in_step(owners.shares, leased)
 
   spec start = old owners.shares
   spec had = share(start, transfer.giver)
@@ -369,7 +425,9 @@ fn apply(event: Event, transfer: Transfer, edit owners: Ownership, leased: Lease
 
   claim if succeeds { is_moved(transfer, start, owners.shares) }
   claim if succeeds {
-    result.event == event and shows(result.changes, start, owners.shares)
+    result.event == event
+      and shows(result.changes, start, owners.shares)
+      and begin_with(result.changes, old owners, leased)
   }
 
   // Every grant is measured before any is made, so that three thirds of a share are all of it.
@@ -383,6 +441,7 @@ fn apply(event: Event, transfer: Transfer, edit owners: Ownership, leased: Lease
   var changes = changes_before(owners, leased, transfer.giver, held, gifts)
   conveyed = owners.transfer(transfer.giver, gifts) catch shortfall { fail :too_much(shortfall) }
   spec listed = changes
+  proof totals_add_up(listed, start, owners.shares, transfer.giver, gifts)
   fill_in_after(edit changes, owners, transfer.giver)
   proof {
     gifts_move_shares(transfer, gifts, start, owners.shares)
@@ -407,7 +466,7 @@ spec fn shows(changes: [Change], start: Shares, end: Shares) -> Bool {
       and change.after.total.value() == share(end, change.owner)
   }
     and every owner: Owner {
-      changes.any(change => change.owner == owner) or share(end, owner).equals(share(start, owner))
+      changes.any(change => change.owner == owner) or share(end, owner) == share(start, owner)
     }
 }
 
@@ -456,7 +515,9 @@ fn changes_before(
   held: Share,
   gifts: [Gift],
 ) -> List<Change> {
-  claim lists_parties(result, owners.shares, giver, gifts)
+  proved require is_in_step(owners.shares, leased)
+  claim lists_parties(result, owners.shares, giver, gifts) and begin_with(result, owners, leased)
+  claim every change in result { change.received.is_in_proportion_to(held) }
 
   nothing = Fraction.whole(0)
   var received = Map<Owner, Fraction>()
@@ -464,6 +525,7 @@ fn changes_before(
   for at, gift in gifts {
     invariant received.size > 0 and received.keys()[0] == giver
     invariant are_receipts(received, gifts[..at])
+    invariant every i in 0..at { received.has(gifts[i].receiver) }
 
     spec earlier = received
     edit sum = received.get_or_insert(gift.receiver, nothing)
@@ -480,9 +542,18 @@ fn changes_before(
 }
 
 fn fill_in_after(edit changes: List<Change>, owners: Ownership, giver: Owner) {
-  claim is_filled_in(old changes, changes, owners.shares)
+  proved require are_sums(changes, owners.shares, giver)
+  claim is_filled_in(old changes, changes, owners.shares, giver)
 
-  for edit change in changes {
+  for at, edit change in changes {
+    invariant changes.size == (old changes).size and every i, one in changes {
+      if i < at {
+        one.fills_in((old changes)[i], owners.shares, giver)
+      } else {
+        one == (old changes)[i]
+      }
+    }
+
     total = owners.share_of(change.owner)
     change.after = if change.owner == giver {
       change.before.resized(total)

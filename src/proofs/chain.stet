@@ -121,13 +121,18 @@ proof fn one_more_step(
   at: Int,
   transfer: Transfer,
   step: Step,
-  start: Shares,
+  owners: Ownership,
+  leased: Leased,
   end: Shares,
 ) {
+  start = owners.shares
+
   require 0 <= at < tract.events.size, step.event == tract.events[at]
-  require step.event.act == :transfer(transfer)
+  require step.event.act == :transfer(transfer), share(start, transfer.giver).top != 0
   require are_shares_at(tract, at, start), is_moved(transfer, start, end)
+  require are_parts_at(tract, at, owners, leased), begin_with(step.changes, owners, leased)
   require shows(step.changes, start, end)
+
   claim are_shares_at(tract, at + 1, end) and is_step_at(tract, at, step)
 
   prove every owner: Owner {
@@ -137,25 +142,74 @@ proof fn one_more_step(
   }
 
   prove every owner: Owner {
-    if share(end, owner).equals(share(start, owner)) {
-      rules.share_at(tract, at + 1, owner).equals(rules.share_at(tract, at, owner))
-    }
+    if share(end, owner) == share(start, owner) { is_untouched(tract, at, owner) }
   } by {
-    ratio.equals_chain(rules.share_at(tract, at + 1, owner), share(end, owner), share(start, owner))
+    ratio.equals_chain(
+      rules.share_at(tract, at + 1, owner),
+      share(end, owner),
+      rules.share_at(tract, at, owner),
+    )
+    bystander(tract, at, transfer, owner)
+  }
+
+  prove every change in step.changes { is_share_at(tract, at + 1, change.owner, change.after) } by {
+    party(tract, at, transfer, step.changes[0].before, change)
   }
 }
 
-proof fn still_bounded(tract: Tract, count: Int, owners: Ownership) {
-  require are_shares_at(tract, count, owners.shares), is_bounded(tract, count - 1)
+proof fn same_signers(tract: Tract, at: Int, shares: Shares) {
+  require are_shares_at(tract, at, shares)
+  claim every owner: Owner {
+    (share(shares, owner).top == 0) == (rules.share_at(tract, at, owner).top == 0)
+  }
+}
+
+proof fn within_share(tract: Tract, count: Int, owner: Owner, held: Share, measure: Measure) {
+  require is_share_at(tract, count, owner, held)
+
+  counted = rules.measured_at(tract, count, owner, measure)
+
+  claim counted.top >= 0, counted.is_at_most(rules.share_at(tract, count, owner))
+
+  rates.at_most_total(held, measure)
+  ratio.orders_agree(
+    held.total.value(),
+    held.measured(measure),
+    rules.share_at(tract, count, owner),
+    counted,
+  )
+}
+
+proof fn still_bounded(tract: Tract, count: Int, owners: Ownership, leased: Leased) {
+  require are_shares_at(tract, count, owners.shares), are_parts_at(tract, count, owners, leased)
+  require is_bounded(tract, count - 1)
   claim is_bounded(tract, count)
 
   prove every owner: Owner { rules.share_at(tract, count, owner).is_from_zero_to_one() } by {
     ownership.at_most_all(owners, owner)
   }
+
+  prove every owner: Owner, measure: Measure {
+    counted = rules.measured_at(tract, count, owner, measure)
+    counted.top >= 0 and counted.is_at_most(rules.share_at(tract, count, owner))
+  } by {
+    within_share(tract, count, owner, share_in(owners, leased, owner), measure)
+  }
 }
 
-pub proof fn always_bounded(title: Title, day: time.Date?, owner: Owner) {
-  claim rules.share_on(title.tract, day, owner).is_from_zero_to_one()
+pub proof fn always_bounded(title: Title, day: time.Date?, owner: Owner, measure: Measure) {
+  held = rules.share_on(title.tract, day, owner)
+  counted = rules.measured_on(title.tract, day, owner, measure)
 
-  if day is some(date) { made_by_then(title.tract, date, owner) }
+  claim held.is_from_zero_to_one(), counted.top >= 0, counted.is_at_most(held)
+
+  if day is some(date) { made_by_then(title.tract, date) }
+  done = if day is some(date) {
+    count_by(title.tract.events, date)
+  } else {
+    title.tract.events.size
+  }
+
+  prove held == rules.share_at(title.tract, done, owner)
+  prove counted == rules.measured_at(title.tract, done, owner, measure)
 }

@@ -44,50 +44,44 @@ spec fn count_by(events: [Event], day: time.Date) -> Int {
 }
 
 // The events up to a day are the first ones.
-proof fn made_by_then(tract: Tract, day: time.Date, owner: Owner) {
+proof fn made_by_then(tract: Tract, day: time.Date) {
   done = count_by(tract.events, day)
 
   require tract.is_in_order()
 
   claim every at in 0..done { not tract.events[at].date.is_after(day) }
-  claim rules.share_on(tract, day, owner) == rules.share_at(tract, done, owner)
+  claim rules.events_by(tract, day) == tract.events[..done]
 
   prove every at in 0..done { not tract.events[at].date.is_after(day) }
   prove tract.events.filter(one => not one.date.is_after(day)) == tract.events[..done]
 }
 
 // A share stays the same through steps that aren't in its owner's history.
-proof fn unchanged(title: Title, owner: Owner, from: Int, to: Int) {
+proof fn unchanged(title: Title, owner: Owner, from: Int, to: Int, held: Share) {
   require 0 <= from <= to <= title.steps.size
   require every at in from..to { not has_entry(title.histories, owner, at) }
   decreases to
-  claim rules.share_at(title.tract, to, owner).equals(rules.share_at(title.tract, from, owner))
+  claim is_share_at(title.tract, to, owner, held) == is_share_at(title.tract, from, owner, held)
 
   if from < to {
-    unchanged(title, owner, from, to - 1)
+    unchanged(title, owner, from, to - 1, held)
     prove is_step_at(title.tract, to - 1, title.steps[to - 1])
     prove not title.steps[to - 1].changes.any(change => change.owner == owner)
+    stays(title.tract, to - 1, owner, held)
   }
-}
-
-proof fn never_changed(title: Title, owner: Owner, done: Int) {
-  require 0 <= done <= title.steps.size, not title.histories.has(owner)
-  claim share(title.ownership.shares, owner).equals(rules.share_at(title.tract, done, owner))
-
-  unchanged(title, owner, done, title.steps.size)
 }
 
 proof fn before_first(title: Title, owner: Owner, done: Int) {
   require title.histories.has(owner)
 
   entry = title.histories[owner][0]
-  before = title.steps[entry.step].changes[entry.change].before.total.value()
+  before = title.steps[entry.step].changes[entry.change].before
 
   require 0 <= done <= entry.step
 
-  claim before.equals(rules.share_at(title.tract, done, owner))
+  claim is_share_at(title.tract, done, owner, before)
 
-  unchanged(title, owner, done, entry.step)
+  unchanged(title, owner, done, entry.step, before)
   prove is_step_at(title.tract, entry.step, title.steps[entry.step])
 }
 
@@ -96,17 +90,13 @@ proof fn after_latest(title: Title, owner: Owner, at: Int, done: Int) {
 
   history = title.histories[owner]
   entry = history[at]
-  after = title.steps[entry.step].changes[entry.change].after.total.value()
+  after = title.steps[entry.step].changes[entry.change].after
 
   require entry.step < done <= title.steps.size,
     at + 1 == history.size or done <= history[at + 1].step
 
-  claim after.equals(rules.share_at(title.tract, done, owner))
+  claim is_share_at(title.tract, done, owner, after)
 
-  unchanged(title, owner, entry.step + 1, done)
-  ratio.equals_chain(
-    after,
-    rules.share_at(title.tract, entry.step + 1, owner),
-    rules.share_at(title.tract, done, owner),
-  )
+  unchanged(title, owner, entry.step + 1, done, after)
+  prove is_step_at(title.tract, entry.step, title.steps[entry.step])
 }

@@ -142,16 +142,52 @@ spec fn lists_parties(changes: [Change], start: Shares, giver: Owner, gifts: [Gi
       change.before.total.value() == share(start, change.owner)
         and change.received.total.value().equals(given_to(change.owner, gifts))
     }
-    and every owner: Owner {
-      changes.any(change => change.owner == owner) or given_to(owner, gifts).top == 0
-    }
+    and every gift in gifts { changes.any(change => change.owner == gift.receiver) }
 }
 
-spec fn is_filled_in(listed: [Change], changes: [Change], end: Shares) -> Bool {
-  changes.size == listed.size and every at, change in changes {
-    change == Change { ..listed[at], after: change.after }
-      and change.after.total.value() == share(end, change.owner)
+// Everyone but the giver ends with what they had and what they received.
+spec fn are_sums(changes: [Change], end: Shares, giver: Owner) -> Bool {
+  every change in changes {
+    change.owner == giver
+      or share(end, change.owner)
+        .equals(change.before.total.value().plus(change.received.total.value()))
   }
+}
+
+proof fn totals_add_up(changes: [Change], start: Shares, end: Shares, giver: Owner, gifts: [Gift]) {
+  require lists_parties(changes, start, giver, gifts), ownership.is_given(giver, gifts, start, end)
+  claim are_sums(changes, end, giver)
+
+  prove every change in changes {
+    if change.owner != giver {
+      share(end, change.owner)
+        .equals(change.before.total.value().plus(change.received.total.value()))
+    }
+  } by {
+    had = share(start, change.owner)
+    ratio.same_sum(
+      share(end, change.owner),
+      had,
+      given_to(change.owner, gifts),
+      had,
+      change.received.total.value(),
+    )
+  }
+}
+
+spec fn is_filled_in(listed: [Change], changes: [Change], end: Shares, giver: Owner) -> Bool {
+  changes.size == listed.size
+    and every at, change in changes { change.fills_in(listed[at], end, giver) }
+}
+
+spec fn Change.fills_in(self, listed: Change, end: Shares, giver: Owner) -> Bool {
+  self == Change { ..listed, after: @after }
+    and @after.total.value() == share(end, @owner)
+    and if @owner == giver {
+      @after.is_in_proportion_to(@before)
+    } else {
+      @after.is_sum_of(@before, @received)
+    }
 }
 
 proof fn gifts_move_shares(transfer: Transfer, gifts: [Gift], start: Shares, end: Shares) {
@@ -194,16 +230,15 @@ proof fn changes_show_it(
   require stand_for(gifts, transfer.grants, held),
     ownership.is_given(transfer.giver, gifts, start, end)
   require is_moved(transfer, start, end)
-  require lists_parties(listed, start, transfer.giver, gifts), is_filled_in(listed, changes, end)
+  require every owner: Owner {
+    owner == transfer.giver
+      or gifts.any(gift => gift.receiver == owner)
+      or share(end, owner) == share(start, owner)
+  }
+
+  require lists_parties(listed, start, transfer.giver, gifts),
+    is_filled_in(listed, changes, end, transfer.giver)
 
   claim shows(changes, start, end)
   claim every change in changes { change.follows(transfer, held) }
-
-  prove every owner: Owner {
-    if not changes.any(change => change.owner == owner) {
-      share(end, owner).equals(share(start, owner))
-    }
-  } by {
-    nothing_gained(share(start, owner), given_to(owner, gifts), share(end, owner))
-  }
 }
