@@ -92,3 +92,20 @@ pub proof fn same_amount(product: Ratio, amount: Ratio, same: Ratio, factor: Rat
   require product.equals(amount.times(factor)), amount.equals(same)
   claim product.equals(same.times(factor))
 }
+
+pub proof fn add_to_each(
+  sum: Ratio,
+  a: Ratio,
+  b: Ratio,
+  extra: Ratio,
+  a_extra: Ratio,
+  b_extra: Ratio,
+) {
+  require sum.equals(a.plus(b)), extra.equals(a_extra.plus(b_extra))
+  claim sum.plus(extra).equals(a.plus(a_extra).plus(b.plus(b_extra)))
+}
+
+pub proof fn scale_sum(sum: Ratio, a: Ratio, b: Ratio, factor: Ratio) {
+  require sum.equals(a.plus(b))
+  claim sum.times(factor).equals(a.times(factor).plus(b.times(factor)))
+}

@@ -1,6 +1,8 @@
 // What a ledger means, in schoolbook fractions. Claims say that the program's answers equal these.
 // None of this is ever run. Keep it apart from the code that it judges, so that one slip can't
 // change both.
+part proofs/rules
+
 import time
 import ./ledger { Event, Grant, Ledger, Parcel, Rate, Royalty, Statement, Tract, Transfer, Well }
 import ./ownership { Owner }
@@ -141,6 +143,45 @@ pub spec fn measured_at(tract: Tract, count: Int, owner: Owner, measure: Measure
 
 pub spec fn measured_on(tract: Tract, day: time.Date?, owner: Owner, measure: Measure) -> Ratio {
   measured_after(tract.first_owner, events_by(tract, day), owner, measure)
+}
+
+// How much of the tract these owners hold at one rate, after its first `count` events.
+pub spec fn held_at_rate(tract: Tract, count: Int, owners: [Owner], rate: Rate) -> Ratio {
+  require 0 <= count <= tract.events.size
+
+  last = owners.last() else return ratio.whole(0)
+  held_at_rate(tract, count, owners[..owners.size - 1], rate)
+    .plus(measured_at(tract, count, last, :part_at(rate)))
+}
+
+// A transfer never changes how much of a tract is at each rate, so nobody can sell their way out of
+// a lease. `owners` is any list that has each of the transfer's parties once.
+pub proof fn transfers_keep_rates(
+  tract: Tract,
+  at: Int,
+  transfer: Transfer,
+  owners: [Owner],
+  rate: Rate,
+) {
+  require 0 <= at < tract.events.size, tract.events[at].act == :transfer(transfer)
+  require owners.count_of(transfer.giver) == 1
+  require every grant in transfer.grants {
+    every receiver in grant.receivers { owners.count_of(receiver) == 1 }
+  }
+
+  claim held_at_rate(tract, at + 1, owners, rate).equals(held_at_rate(tract, at, owners, rate))
+
+  held = share_at(tract, at, transfer.giver)
+  changes_by_net_gain(tract, at, transfer, owners, rate)
+  all_is_received(owners, transfer.grants, held)
+  no_change(
+    held_at_rate(tract, at + 1, owners, rate),
+    held_at_rate(tract, at, owners, rate),
+    all_received(owners, transfer.grants, held),
+    conveyed(transfer.grants, held),
+    measured_at(tract, at, transfer.giver, :part_at(rate)),
+    held,
+  )
 }
 
 // A part of the tract times its royalty rate, times the tract's part of the well's acres.

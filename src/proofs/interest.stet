@@ -55,15 +55,9 @@ proof fn one_more_due(
   claim sum.plus(extra.times(acres)).equals(start.plus(both.times(acres)))
 
   (first, second) = (royalty.times(acres), extra.times(acres))
-  ratio.same_amount(both.times(acres), both, royalty.plus(extra), acres)
-  distributes(royalty, extra, acres)
-  ratio.equals_chain(both.times(acres), royalty.plus(extra).times(acres), first.plus(second))
+  ratio.scale_sum(both, royalty, extra, acres)
   regroups(sum, start, first, second)
   ratio.same_sum(sum.plus(second), start, first.plus(second), start, both.times(acres))
-}
-
-proof fn distributes(a: Ratio, b: Ratio, factor: Ratio) {
-  claim a.plus(b).times(factor).equals(a.times(factor).plus(b.times(factor)))
 }
 
 proof fn regroups(sum: Ratio, a: Ratio, b: Ratio, c: Ratio) {
@@ -81,7 +75,12 @@ proof fn one_more_royalty(parts: [Part], parcel: Parcel, leases: Leases) {
   claim royalty_on(parts, parcel, leases).equals(royalty_on(earlier, parcel, leases).plus(extra))
 
   prove rates.measured(parts, :size) == rates.measured(earlier, :size).plus(last.amount.value())
-  distributes(rates.measured(earlier, :size), last.amount.value(), parcel.royalty.value())
+  ratio.scale_sum(
+    rates.measured(parts, :size),
+    rates.measured(earlier, :size),
+    last.amount.value(),
+    parcel.royalty.value(),
+  )
 }
 
 proof fn dues_add_up(

@@ -157,11 +157,6 @@ spec fn is_merger(parts: [Part], first: [Part], second: [Part]) -> Bool {
   }
 }
 
-proof fn add_to_each(sum: Ratio, a: Ratio, b: Ratio, extra: Ratio, a_extra: Ratio, b_extra: Ratio) {
-  require sum.equals(a.plus(b)), extra.equals(a_extra.plus(b_extra))
-  claim sum.plus(extra).equals(a.plus(a_extra).plus(b.plus(b_extra)))
-}
-
 proof fn add_to_either(sum: Ratio, a: Ratio, b: Ratio, extra: Ratio) {
   require sum.equals(a.plus(b))
   claim sum.plus(extra).equals(a.plus(extra).plus(b)), sum.plus(extra).equals(a.plus(b.plus(extra)))
@@ -213,7 +208,7 @@ proof fn take_both(parts: [Part], first: [Part], second: [Part], a: Part, b: Par
       measure.weight(a.rate),
       measure.weight(b.rate),
     )
-    add_to_each(
+    ratio.add_to_each(
       measured(parts, measure),
       measured(first, measure),
       measured(second, measure),
