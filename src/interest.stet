@@ -129,11 +129,7 @@ fn add_parts(
 
   parts = share.parts()
   spec listed = parts
-  for done, part in take parts {
-    invariant has_added(old holdings, holdings, parcel, listed[..done])
-
-    holdings.push(Holding { parcel, part })
-  }
+  for part in take parts { holdings.push(Holding { parcel, part }) }
 
   proof next_parcel(old holdings, holdings, question, at, share, listed)
 }
@@ -145,6 +141,7 @@ pub fn on_date(well: Well, titles: [Title], owner: Owner, date: time.Date) -> In
 
   var holdings = List<Holding>()
   for at, parcel in well.parcels {
+    // The holdings so far earn what the parcels so far do.
     invariant stand_for(holdings, question, at)
 
     share = titles[Int(parcel.tract)].share_on(date, owner)
@@ -195,6 +192,7 @@ pub fn Interest.without_leases(self, well: Well, question: ProofOnly<Question>) 
 
   var total = Fraction.whole(0)
   for at, holding in @holdings {
+    // The total so far is what's due for the holdings so far, at the well's rates.
     invariant total.value().equals(total_due(well, @holdings[..at], :left_out))
 
     earning = earned(well, holding, holding.parcel.royalty)
@@ -203,7 +201,6 @@ pub fn Interest.without_leases(self, well: Well, question: ProofOnly<Question>) 
     proof ratio.same_sum(total.value(), sum, earning.value(), before, due(well, holding, :left_out))
   }
 
-  proof true_without_leases(self, question, total)
   total
 }
 

@@ -131,10 +131,6 @@ fn credit_all(edit shares: Shares, gifts: [Gift]) {
       share(shares, owner).equals(share(old shares, owner).plus(given_to(owner, gifts[..at])))
     }
 
-    invariant every owner: Owner {
-      gifts.any(gift => gift.receiver == owner) or share(shares, owner) == share(old shares, owner)
-    }
-
     spec middle = shares
     credit(edit shares, gift.receiver, gift.amount)
     proof one_more_gift(old shares, middle, shares, gifts[..at], gift)

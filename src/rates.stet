@@ -82,6 +82,8 @@ fn count_below(parts: [Part], rate: Rate) -> Size {
   var low = 0, high = parts.size
   while low < high {
     invariant 0 <= low <= high <= parts.size
+
+    // The part before `low` is below the rate, and the one at `high` isn't.
     invariant low == 0 or rules.rank(parts[low - 1].rate).is_below(rules.rank(rate))
     invariant high == parts.size or rules.rank(rate).is_at_most(rules.rank(parts[high].rate))
 

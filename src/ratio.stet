@@ -75,17 +75,9 @@ pub proof fn limits_add(a: Ratio, b: Ratio, a_limit: Ratio, b_limit: Ratio) {
   claim a.plus(b).is_at_most(a_limit.plus(b_limit))
 }
 
-pub proof fn below_chain(a: Ratio, b: Ratio, c: Ratio) {
-  require a.is_below(b), b.is_below(c)
-  claim a.is_below(c)
-}
-
 pub proof fn same_sum(sum: Ratio, a: Ratio, b: Ratio, same_a: Ratio, same_b: Ratio) {
   require sum.equals(a.plus(b)), a.equals(same_a), b.equals(same_b)
   claim sum.equals(same_a.plus(same_b))
-
-  sums_agree(a, b, same_a, same_b)
-  equals_chain(sum, a.plus(b), same_a.plus(same_b))
 }
 
 pub proof fn same_amount(product: Ratio, amount: Ratio, same: Ratio, factor: Ratio) {

@@ -206,6 +206,8 @@ pub fn follow(tract: Tract) -> Title fails Refusal {
   for at, event in tract.events {
     invariant steps.size == at and is_chain_of(tract, steps) and is_index_of(steps, histories)
     invariant are_shares_at(tract, at, owners.shares) and rules.is_accepted(tract, at)
+
+    // Everyone has the parts that the events so far leave them.
     invariant are_parts_at(tract, at, owners, leased)
 
     // Every share so far has been from 0 to 1.
@@ -226,6 +228,8 @@ pub fn follow(tract: Tract) -> Title fails Refusal {
 
     keep_leased(edit leased, step.changes)
     proof next_parts(tract, at, step, start, owners, was_leased, leased)
+
+    // No share is above the total of 1, and no part is above its share.
     proof still_bounded(tract, at + 1, owners, leased)
     record(edit histories, steps, step)
     steps.push(step)
@@ -326,9 +330,7 @@ fn share_in(owners: Ownership, leased: Leased, owner: Owner) -> Share {
 fn keep_leased(edit leased: Leased, changes: [Change]) {
   claim are_kept(old leased, leased, changes)
 
-  for at, change in changes {
-    invariant are_kept(old leased, leased, changes[..at])
-
+  for change in changes {
     if change.after.has_lease() {
       leased[change.owner] = change.after
     } else {

@@ -65,7 +65,6 @@ proof fn unchanged(title: Title, owner: Owner, from: Int, to: Int, held: Share) 
 
   if from < to {
     unchanged(title, owner, from, to - 1, held)
-    prove is_step_at(title.tract, to - 1, title.steps[to - 1])
     prove not title.steps[to - 1].changes.any(change => change.owner == owner)
     stays(title.tract, to - 1, owner, held)
   }
@@ -82,7 +81,6 @@ proof fn before_first(title: Title, owner: Owner, done: Int) {
   claim is_share_at(title.tract, done, owner, before)
 
   unchanged(title, owner, done, entry.step, before)
-  prove is_step_at(title.tract, entry.step, title.steps[entry.step])
 }
 
 proof fn after_latest(title: Title, owner: Owner, at: Int, done: Int) {
@@ -98,5 +96,4 @@ proof fn after_latest(title: Title, owner: Owner, at: Int, done: Int) {
   claim is_share_at(title.tract, done, owner, after)
 
   unchanged(title, owner, entry.step + 1, done, after)
-  prove is_step_at(title.tract, entry.step, title.steps[entry.step])
 }

@@ -75,12 +75,6 @@ proof fn one_more_royalty(parts: [Part], parcel: Parcel, leases: Leases) {
   claim royalty_on(parts, parcel, leases).equals(royalty_on(earlier, parcel, leases).plus(extra))
 
   prove rates.measured(parts, :size) == rates.measured(earlier, :size).plus(last.amount.value())
-  ratio.scale_sum(
-    rates.measured(parts, :size),
-    rates.measured(earlier, :size),
-    last.amount.value(),
-    parcel.royalty.value(),
-  )
 }
 
 proof fn dues_add_up(
@@ -143,16 +137,6 @@ proof fn same_due(well: Well, parcel: Parcel, royalty: Ratio, same: Ratio) {
   claim rules.due(well, parcel, royalty).equals(rules.due(well, parcel, same))
 }
 
-proof fn next_earned(question: Question, at: Int, leases: Leases) {
-  require 0 <= at < question.well.parcels.size
-
-  (well, parcel) = (question.well, question.well.parcels[at])
-
-  claim question.earned_by(well.parcels[..at + 1], leases)
-    == question.earned_by(well.parcels[..at], leases)
-      .plus(rules.due(well, parcel, question.royalty(parcel, leases)))
-}
-
 proof fn next_parcel(
   earlier: [Holding],
   holdings: [Holding],
@@ -179,7 +163,6 @@ proof fn next_parcel(
     dues_add_up(well, earlier, holdings, parcel, parts, leases)
     true_royalty(question, parcel, share, parts, leases)
     same_due(well, parcel, royalty, exact)
-    next_earned(question, at, leases)
     ratio.same_sum(
       total_due(well, holdings, leases),
       total_due(well, earlier, leases),
@@ -190,13 +173,7 @@ proof fn next_parcel(
   }
 
   prove every i in earlier.size..holdings.size { holdings[i].is_in(question) } by {
-    part = parts[i - earlier.size]
     rates.each_is_whole(share, parts, i - earlier.size)
-    ratio.equals_chain(
-      part.amount.value(),
-      share.measured(:part_at(part.rate)),
-      question.measured(parcel, :part_at(part.rate)),
-    )
   }
 }
 
@@ -243,7 +220,6 @@ proof fn holds_nothing(holdings: [Holding], well: Well, titles: [Title], owner: 
     total_due(well, holdings, leases).equals(question.earned_by(well.parcels[..at + 1], leases))
   } by {
     royalty_is_bounded(well, titles, owner, none, parcel, leases)
-    next_earned(question, at, leases)
     adds_nothing(
       total_due(well, holdings, leases),
       question.earned_by(well.parcels[..at], leases),
@@ -258,12 +234,6 @@ proof fn all_parcels(question: Question, found: Interest) {
   require question.interest_without_leases().is_at_most(ratio.whole(1))
 
   claim found.answers(question)
-
-  ratio.equals_chain(
-    found.total.value(),
-    total_due(question.well, found.holdings, :counted),
-    question.interest(),
-  )
 }
 
 proof fn at_most_one(

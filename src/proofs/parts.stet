@@ -33,30 +33,12 @@ proof fn stays(tract: Tract, at: Int, owner: Owner, held: Share) {
     rules.share_at(tract, at + 1, owner),
     rules.share_at(tract, at, owner),
   )
-  prove every measure: Measure {
-    held.measured(measure).equals(rules.measured_at(tract, at + 1, owner, measure))
-      == held.measured(measure).equals(rules.measured_at(tract, at, owner, measure))
-  } by {
-    equal_to_both(
-      held.measured(measure),
-      rules.measured_at(tract, at + 1, owner, measure),
-      rules.measured_at(tract, at, owner, measure),
-    )
-  }
-}
-
-proof fn net_gain(had: Ratio, gain: Ratio, loss: Ratio) {
-  claim ratio.whole(0).plus(gain).minus(loss).equals(had.plus(gain).minus(loss).minus(had))
 }
 
 proof fn same_carried(had: Ratio, gain: Ratio, same: Ratio, givers: Ratio, held: Ratio) {
   require gain.equals(same)
   claim had.plus(rules.carried(gain, givers, held))
     .equals(had.plus(rules.carried(same, givers, held)))
-
-  if held.top > 0 {
-    ratio.same_amount(gain.times(givers.over(held)), gain, same, givers.over(held))
-  }
 
   ratio.sums_agree(had, rules.carried(gain, givers, held), had, rules.carried(same, givers, held))
 }
@@ -80,16 +62,8 @@ proof fn parts_follow_share(
     .equals(had.plus(rules.carried(gain, givers, held)))
 
   moved = rules.moved(transfer, held, owner, ratio.whole(0))
-  prove tract.events[..at + 1][..at] == tract.events[..at]
-  prove rules.measured_at(tract, at + 1, owner, measure)
-    == had.plus(rules.carried(moved, givers, held))
   prove rules.share_at(tract, at + 1, owner)
     == rules.moved(transfer, held, owner, rules.share_at(tract, at, owner))
-  net_gain(
-    rules.share_at(tract, at, owner),
-    rules.received(owner, transfer.grants, held),
-    if owner == transfer.giver { rules.conveyed(transfer.grants, held) } else { ratio.whole(0) },
-  )
   same_carried(had, moved, gain, givers, held)
 }
 
@@ -104,10 +78,6 @@ proof fn carries_nothing(
   require after.equals(before),
     end.equals(had.plus(rules.carried(after.minus(before), givers, held)))
   claim end.equals(had)
-
-  prove after.minus(before).top == 0
-
-  nothing_gained(had, rules.carried(after.minus(before), givers, held), end)
 }
 
 proof fn bystander(tract: Tract, at: Int, transfer: Transfer, owner: Owner) {
@@ -161,12 +131,6 @@ proof fn giver_keeps(
   claim counted.equals(end)
 
   ratio.same_factor(counted, givers.over(held), size, after)
-  ratio.equals_chain(
-    end,
-    givers.plus(after.minus(held).times(givers.over(held))),
-    givers.over(held).times(after),
-  )
-  ratio.equals_chain(counted, givers.over(held).times(after), end)
 }
 
 proof fn receipt_is_gain(sum: Ratio, first: Ratio, gain: Ratio, before: Ratio, after: Ratio) {
@@ -241,27 +205,11 @@ proof fn party(tract: Tract, at: Int, transfer: Transfer, own: Share, change: Ch
   }
 }
 
-proof fn lease_at(tract: Tract, at: Int, lease: Lease, owner: Owner) {
-  require 0 <= at < tract.events.size, tract.events[at].act == :lease(lease)
-  claim rules.share_at(tract, at + 1, owner) == rules.share_at(tract, at, owner)
-  claim every measure: Measure {
-    rules.measured_at(tract, at + 1, owner, measure)
-      == if lease.signers.has(owner) {
-        measure.of(rules.share_at(tract, at, owner), lease.royalty)
-      } else {
-        rules.measured_at(tract, at, owner, measure)
-      }
-  }
-
-  prove tract.events[..at + 1][..at] == tract.events[..at]
-}
-
 proof fn signer(tract: Tract, at: Int, lease: Lease, change: Change) {
   require 0 <= at < tract.events.size, tract.events[at].act == :lease(lease)
   require change.signs(lease), is_share_at(tract, at, change.owner, change.before)
   claim is_share_at(tract, at + 1, change.owner, change.after)
 
-  lease_at(tract, at, lease, change.owner)
   prove every measure: Measure {
     change.after.measured(measure).equals(rules.measured_at(tract, at + 1, change.owner, measure))
   } by {
@@ -294,8 +242,6 @@ proof fn one_more_lease(
   prove every owner: Owner {
     share(owners.shares, owner).equals(rules.share_at(tract, at + 1, owner))
       and (lease.signers.has(owner) or is_untouched(tract, at, owner))
-  } by {
-    lease_at(tract, at, lease, owner)
   }
 
   prove every change in step.changes { is_share_at(tract, at + 1, change.owner, change.after) } by {
@@ -352,7 +298,6 @@ proof fn next_parts(
     } else {
       was = share_in(start, before, owner)
       stays(tract, at, owner, was)
-      if not before.has(owner) { same_unleased(tract, at + 1, owner, was, now) }
     }
   }
 }
@@ -360,20 +305,4 @@ proof fn next_parts(
 proof fn first_parts(tract: Tract, owners: Ownership, leased: Leased) {
   require are_shares_at(tract, 0, owners.shares), leased.is_empty()
   claim are_parts_at(tract, 0, owners, leased)
-
-  prove every owner: Owner {
-    every measure: Measure {
-      share_in(owners, leased, owner)
-        .measured(measure)
-        .equals(rules.measured_at(tract, 0, owner, measure))
-    }
-  } by {
-    held = share(owners.shares, owner)
-    ratio.same_amount(
-      measure.of(held, none),
-      held,
-      rules.share_at(tract, 0, owner),
-      measure.weight(none),
-    )
-  }
 }

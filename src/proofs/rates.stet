@@ -9,14 +9,7 @@ proof fn far_apart(parts: [Part], i: Int, j: Int) {
   decreases j
   claim comes_before(parts[i], parts[j])
 
-  if i < j - 1 {
-    far_apart(parts, i, j - 1)
-    ratio.below_chain(
-      rules.rank(parts[i].rate),
-      rules.rank(parts[j - 1].rate),
-      rules.rank(parts[j].rate),
-    )
-  }
+  if i < j - 1 { far_apart(parts, i, j - 1) }
 }
 
 spec fn Part.is_at(self, rate: Rate) -> Bool { rules.rank(@rate).equals(rules.rank(rate)) }
@@ -56,14 +49,12 @@ proof fn found_at(parts: [Part], rate: Rate, at: Int) {
     if i < at - 1 { not part.is_at(rate) }
   } by {
     far_apart(parts, i, at - 1)
-    ratio.below_chain(rules.rank(part.rate), rules.rank(parts[at - 1].rate), rules.rank(rate))
   }
 
   prove every i, part in parts {
     if i > at { not part.is_at(rate) }
   } by {
     far_apart(parts, at, i)
-    ratio.same_order(rules.rank(parts[at].rate), rules.rank(part.rate), rules.rank(rate))
   }
 
   only_match(parts, rate, at)
@@ -146,7 +137,6 @@ proof fn keeps_proportions(
     )
   }
 
-  measures_scale(parts, scaled, factor, :size)
   same_proportion(measured(parts, :size), measured(scaled, :size), from.value(), to.value(), factor)
 }
 
@@ -237,15 +227,6 @@ proof fn joins(parts: [Part], first: [Part], second: [Part], a: Share, b: Share,
       b.measured(measure),
     )
   }
-
-  ratio.same_sum(
-    measured(parts, :size),
-    measured(first, :size),
-    measured(second, :size),
-    a.total.value(),
-    b.total.value(),
-  )
-  ratio.equals_chain(measured(parts, :size), a.total.value().plus(b.total.value()), total.value())
 }
 
 // No weight is above 1, so no measure of some parts is above their size.
@@ -278,7 +259,6 @@ pub proof fn at_most_total(share: Share, measure: Measure) {
 
   if share.split is some(parts) {
     at_most_size(parts, measure)
-    ratio.limits_chain(share.measured(measure), measured(parts, :size), share.total.value())
   } else {
     weighs_less(share.total, none, measure)
   }
@@ -288,7 +268,5 @@ pub proof fn each_is_whole(share: Share, parts: [Part], at: Int) {
   require share.has_parts(parts), 0 <= at < parts.size
   claim parts[at].amount.value().equals(share.measured(:part_at(parts[at].rate)))
 
-  measure = Measure.part_at(parts[at].rate)
   found_at(parts, parts[at].rate, at)
-  ratio.equals_chain(parts[at].amount.value(), measured(parts, measure), share.measured(measure))
 }

@@ -31,11 +31,6 @@ spec fn all_received(owners: [Owner], grants: [Grant], held: Ratio) -> Ratio {
   all_received(owners, grants[..grants.size - 1], held).plus(gain)
 }
 
-proof fn counts_add(amount: Ratio, first: Int, second: Int) {
-  claim amount.times(ratio.whole(first + second))
-    .equals(amount.times(ratio.whole(first)).plus(amount.times(ratio.whole(second))))
-}
-
 proof fn one_more_owner(owners: [Owner], owner: Owner, grants: [Grant], held: Ratio) {
   claim all_received(owners + [owner], grants, held)
     .equals(all_received(owners, grants, held).plus(received(owner, grants, held)))
@@ -45,7 +40,6 @@ proof fn one_more_owner(owners: [Owner], owner: Owner, grants: [Grant], held: Ra
     (theirs, own) = (mentions(last.receivers, owners), last.receivers.count_of(owner))
     one_more_owner(owners, owner, earlier, held)
     count_mentions(last.receivers, owners, owner)
-    counts_add(each, theirs, own)
     ratio.add_to_each(
       all_received(owners + [owner], earlier, held),
       all_received(owners, earlier, held),
@@ -100,9 +94,7 @@ proof fn one_more_gain(owners: [Owner], owner: Owner, transfer: Transfer, held: 
   (grants, all) = (transfer.grants, conveyed(transfer.grants, held))
   (theirs, own) = (-owners.count_of(transfer.giver), -Int(owner == transfer.giver))
   (gain, loss) = (received(owner, grants, held), all.times(ratio.whole(own)))
-  prove -(owners + [owner]).count_of(transfer.giver) == theirs + own
   one_more_owner(owners, owner, grants, held)
-  counts_add(all, theirs, own)
   ratio.add_to_each(
     all_received(owners + [owner], grants, held),
     all_received(owners, grants, held),
@@ -111,7 +103,6 @@ proof fn one_more_gain(owners: [Owner], owner: Owner, transfer: Transfer, held: 
     all.times(ratio.whole(theirs)),
     loss,
   )
-  prove gain.plus(loss).equals(moved(transfer, held, owner, ratio.whole(0)))
   ratio.same_sum(
     net_gain(owners + [owner], transfer, held),
     net_gain(owners, transfer, held),
@@ -152,9 +143,6 @@ proof fn changes_by_net_gain(
       measured_at(tract, at, owner, :part_at(rate)),
       measured_at(tract, at + 1, owner, :part_at(rate)),
     )
-    prove earlier + [owner] == owners
-    prove tract.events[..at + 1][..at] == tract.events[..at]
-    prove has == had.plus(carried(own, givers, held))
     changes_by_net_gain(tract, at, transfer, earlier, rate)
     one_more_gain(earlier, owner, transfer, held)
     carried_adds(net_gain(owners, transfer, held), theirs, own, givers, held)
@@ -175,7 +163,6 @@ proof fn changes_by_net_gain(
     )
   } else {
     nobody_receives(owners, transfer.grants, held)
-    prove change.top == 0
   }
 }
 
@@ -185,8 +172,4 @@ proof fn no_change(end: Ratio, start: Ratio, gain: Ratio, loss: Ratio, givers: R
   require gain.equals(loss), end.equals(start.plus(carried(net, givers, held)))
 
   claim end.equals(start)
-
-  prove net.top == 0
-  prove carried(net, givers, held).top == 0
-  ratio.equals_chain(end, start.plus(carried(net, givers, held)), start)
 }

@@ -212,11 +212,6 @@ proof fn gifts_move_shares(transfer: Transfer, gifts: [Gift], start: Shares, end
   }
 }
 
-proof fn nothing_gained(had: Ratio, gain: Ratio, end: Ratio) {
-  require end.plus(ratio.whole(0)).equals(had.plus(gain)), gain.top == 0
-  claim end.equals(had)
-}
-
 proof fn changes_show_it(
   transfer: Transfer,
   gifts: [Gift],
