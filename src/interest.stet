@@ -99,7 +99,7 @@ fn add_holdings(edit holdings: Holdings, well: Well, titles: [Title], at: Size) 
     add_parts(
       edit holdings.get_or_insert(owner, []),
       parcel,
-      tract_title.share_of(owner),
+      tract_title.share_now(owner, total),
       proof_only(question),
       proof_only(at),
     )

@@ -367,11 +367,15 @@ pub spec fn is_share_on(tract: Tract, day: time.Date?, owner: Owner, held: Share
   }
 }
 
-// Returns the owner's share after all the events.
-pub fn Title.share_of(self, owner: Owner) -> Share {
+// Returns the owner's share after all the events. The caller has its total, and among many owners
+// it's slow to look that up again.
+pub fn Title.share_now(self, owner: Owner, total: Fraction) -> Share {
+  proved require @ownership.shares.get(owner) == total
   claim is_share_on(@tract, none, owner, result)
 
-  share_in(@ownership, @leased, owner)
+  held = @leased.get(owner) else Share.unleased(total)
+  prove held == share_in(@ownership, @leased, owner)
+  held
 }
 
 // Returns the owner's share at the end of that day.
