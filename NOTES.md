@@ -46,6 +46,8 @@
   however they're written. The well's part stays separate, even if its rate is the same. Parts are shown
   with the well's first, and then from the lowest rate upward.
 - A transfer shows an owner's parts only if they have a leased one just before or after it.
+- A lease with a misspelled verb, as in `Ben leased at 1/8`, gets the message of any other entry with
+  one name and no known verb: that `conveys` was expected.
 - `--owner` shows a lease if a signer is that owner, or afterwards gives to them in that tract, directly
   or through others. Its heading names every signer, but only those get a `holds` line.
 - A name can't be listed twice among the owners, a transfer's or a lease's tracts, a grant's receivers, a

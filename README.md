@@ -21,8 +21,8 @@ The rounding methods are `half-up`, `half-even`, `half-down`, `down` (dropping t
 `up`. Unless you choose, `half-up`, `half-even` and `down` are accepted.
 
 The exit code is 0 if nothing is flagged, 1 if a statement is, 2 if the ledger or an option can't be
-read, 3 if a transfer is refused, and 4 if the report couldn't be written. A closed pipe, as with
-`| head`, ends it quietly with 141.
+read, 3 if a transfer or a lease is refused, and 4 if the report couldn't be written. A closed pipe, as
+with `| head`, ends it quietly with 141.
 
 ## The ledger
 A ledger is a text file with one entry on each line.
@@ -36,21 +36,26 @@ A ledger is a text file with one entry on each line.
 
     1926-03-02 in "Home Quarter": Elias conveys 1/4 of whole to "Prairie Oil" by "deed, book 41"
     1951-11-19 in "Home Quarter" and Creek: Elias conveys 1/2 of share to Martha; 1/2 of share to Ada, Ben and Cora
+    1981-05-04 in "Home Quarter": Ben leases at 3/16 by "oil lease"
+    1984-02-01 in "Home Quarter" and Creek: Ben and Cora lease at 18.75%
 
     2026-11-30 statement from "Saline Unit": Ada 0.00502930
 
-- **The list of owners** is optional, but do write one. Every first owner, giver, receiver and owner
-  on a statement then has to be in it, so `Corra` for `Cora` is a mistake. Its lines come above every
-  other entry. Without a list, any new spelling makes a new owner with no message, `Trust # 2` still
-  begins a comment, and `Smith, Jr` is still two people. Put such names in quotes, in the list too.
+- **The list of owners** is optional, but do write one. Every first owner, giver, receiver, signer and
+  owner on a statement then has to be in it, so `Corra` for `Cora` is a mistake. Its lines come above
+  every other entry. Without a list, any new spelling makes a new owner with no message, `Trust # 2`
+  still begins a comment, and `Smith, Jr` is still two people. Put such names in quotes, in the list too.
 - **A tract** starts out wholly owned by its first owner.
 - **A well** has the acres of its whole unit, and then each of your tracts that's in it, with its
-  royalty rate. Write tracts and wells above the lines that name them.
+  royalty rate for what no lease covers. Write tracts and wells above the lines that name them.
 - **A transfer** conveys a part `of whole`, which is the whole tract, or `of share`, which is what the
   giver held just before it. Receivers split their part equally. Put all the parts of one will on one
   line, with `;` between them, so that each is measured against the same share. `by` names the
-  document, and is optional. Transfers take effect in order of date, and on one day in the order
-  they're written.
+  document, and is optional. Transfers and leases take effect in order of date, and on one day in the
+  order they're written.
+- **A lease** puts all that each signer then holds of each tract at its rate, in every well, and replaces
+  earlier rates. It doesn't cover what they receive later. Write `leases` or `lease`, and `by` if you
+  like. It's refused if a signer holds nothing of one of its tracts.
 - **A statement** is compared with the owner's interest at the end of its date, so give it the last
   day of the month that it pays for. Copy all eight places.
 - **Numbers** look like `3/16`, `0.1875` or `26 2/3`. A part or a rate can also be `18.75%`, and a part
@@ -62,6 +67,36 @@ A ledger is a text file with one entry on each line.
   before it, and a space or the end of the line after it. Any other `#` outside quotes and comments is
   a mistake.
 
+## Leases follow the share
+A share has a part at the well's rate, and one for each lease rate. Every grant takes from the giver's
+parts in proportion to their sizes, and heirs and buyers get them at those rates. Here Ben leases his
+1/3, and leaves it to Cora and Dale:
+
+      1981-05-04, line 4: Ben leases at 3/16 by oil lease
+          Ben holds 1/3, all at 3/16
+      1994-02-11, line 5: Ben conveys by will
+        all of their 1/3 ÷ 2 = 1/6 each to Cora and Dale
+          Ben holds 1/3 - 1/3 = 0
+            at 3/16: 1/3 - 1/3 = 0
+          Cora holds 1/3 + 1/6 = 1/2
+            at the well's rate: 1/3
+            at 3/16: 1/6
+          Dale holds 1/6
+            at 3/16: 1/6
+
+Her interest then has a line for each part:
+
+      Cora: 7/96 = 0.07291666 6666...
+        1/3 of Home × 160 of 160 acres × 1/8 royalty = 1/24
+        1/6 of Home × 160 of 160 acres × 3/16 royalty = 1/32
+
+If a flagged statement would match with every lease left out, its flag ends with `The well's own rates
+would match, so a lease may have been missed.`
+
+There are two limits:
+- A lease can't cover only some of a signer's share.
+- A deed can't choose among the giver's parts.
+
 ## What's proved
 Apart from the first, the proofs start from the ledger as it has been read, and end at the numbers that
 are handed to the report. [src/rules.stet](src/rules.stet) says what a ledger means, in schoolbook
@@ -70,25 +105,38 @@ fractions.
 - Once a list of owners has been read, the ledger gets no owner who isn't in it. Reading the list, and
   matching each name to it, is only tested.
 - The shares in a tract always total exactly one.
-- A tract's transfers take effect in order of date, and on one day in the order of their lines.
+- A tract's transfers and leases take effect in order of date, and on one day in the order of their
+  lines.
 - Each transfer moves just what it says, measured against the giver's share just before it. Receivers
   split a grant equally, and nobody else's share changes.
-- A transfer is refused exactly when its giver holds nothing, or less than it conveys. The refusal is
-  of that tract's first such transfer, and if that conveys anything, the refusal has exactly what's
-  held, conveyed and missing. No report follows it.
+- A lease never changes anyone's share. It puts all that its signers then hold at its rate, and changes
+  nobody else's parts.
+- A share's parts always add up to it. No two have the same lease rate, and they're in order: the
+  well's, and then the lowest rate upward.
+- A transfer takes from the giver's parts in proportion, and receivers get them at those rates. It never
+  changes how much of a tract is at each rate.
+- A transfer is refused exactly when its giver holds nothing, or less than it conveys, and a lease
+  exactly when a signer holds nothing. The refusal is of that tract's first such entry, and names the
+  giver or the first such signer. If the entry conveys anything, the refusal has exactly what's held,
+  conveyed and missing. No report follows it.
 - The numbers in each step of a chain of title are true: each grant's amount, their total, and each
-  party's share before and after. The full chain leaves out nobody whose share changed.
-- An owner's interest is exactly the sum of share × part of the well's acres × royalty rate, and each
-  term of its working is true. A well's current interests leave out nobody who has one.
+  party's share and parts before and after. The full chain leaves out nobody whose share or parts
+  changed.
+- An owner's interest is exactly the sum, over their parts, of that part × the tract's part of the
+  well's acres × the part's royalty rate, and each term of its working is true. A well's current
+  interests leave out nobody who has one.
 - No share or interest is below 0 or above 1. That rests on types, which keep a royalty rate at most 1
   and a well's tracts within its acres.
 - A statement is flagged exactly when none of the selected methods rounds its own owner's interest, in
   its own well and at the end of its own day, to its digits. No method excuses an error of a whole
   unit in the eighth place.
+- A statement gets the hint of a missed lease exactly when it's flagged, and a selected method gives its
+  digits from the owner's shares at the well's own rates.
 - Without `--owner`, every statement is judged. A run that writes its report ends as flagged exactly
   when a statement that was judged is.
-- A ledger that was read gets its report, unless a transfer is refused or `--owner` finds nobody. If
-  the system says that some of the report was lost, the run ends as neither agreed nor flagged.
+- A ledger that was read gets its report, unless a transfer or a lease is refused or `--owner` finds
+  nobody. If the system says that some of the report was lost, the run ends as neither agreed nor
+  flagged.
 - Adding, subtracting, multiplying and dividing fractions is exact at any size.
 - Every fraction is in lowest terms, **provided that** Stet's library finds greatest common divisors
   correctly. That's only tested, and nothing else on this list depends on it.
@@ -102,15 +150,18 @@ the usual checks of indexes and overflow, these matter most:
 ## What's only tested
 - Reading the ledger and the options: that each entry is kept, with the numbers and names that were
   written, where a comment begins, and which spellings are one name.
-- Which owner `--owner` names, and which steps, tracts and wells it shows.
+- Which owner `--owner` names, and which steps, signers, tracts and wells it shows.
 - The earlier lines that a refusal lists, and which tract's refusal is reported.
-- All the printing: which number goes where and under which heading, the long decimals, how far off
-  a flag says a statement is, and which exit code stands for which ending.
+- All the printing: which number goes where and under which heading, when parts get their lines, the
+  long decimals, how far off a flag says a statement is, and which exit code stands for which ending.
+- That a ledger with no leases gets the report that it always did.
 
 On generated ledgers, all that the command prints is compared with a plain model's report, with and
-without `--owner` and a list of owners. On large ones, Python's fractions check each interest and
-verdict, and redo the printed sums and products.
+without `--owner`, a list of owners and leases. On large ones, Python's fractions check each interest
+and verdict, and redo the printed sums and products.
 
 Three tracts with 300 transfers each take about 10 ms. With 100,000 inheritances each they take 5 s
 and 600 MB. Sales back and forth make far longer fractions: 10,000 among twelve owners take 7 s, and
-print 500 MB.
+print 500 MB. If one giver in three signs a lease first, either takes about twice as long, and the
+inheritances take 900 MB. A transfer prints all of each party's parts, so 6,000 sales to one buyer, at
+nearly 2,000 different rates, print 550 MB and need 1.5 GB.
