@@ -1,20 +1,22 @@
 # Notes
 
 ## Open questions
-- A lease in several tracts may be refused for one signer in one tract, and for another signer in
-  another. Which is "the first such signer"? Refusals have always gone tract by tract, so it's the first
-  signer who holds nothing of the first tract that has a refusal.
+- With `--on`, what's a statement from after that day compared with? Leaving out the later transfers
+  and leases would flag a correct statement, and could pass a wrong one, against rule 5. So it's still
+  compared with the interest on its own date, and its working may count entries that the chain above
+  doesn't show. If one of those would be refused, there's no such interest, and the report says that the
+  statement isn't checked. Would you rather not see the later statements at all?
 
 ## Rules that must always hold
 1. The shares in a tract always total exactly one.
 2. Nobody gives more than they hold. Such a transfer is refused, changes nothing, and shows the
-   exact shortfall.
+   exact shortfall. One that `--on` leaves out isn't refused.
 3. A transfer moves just what it says: part of the whole, or part of what the giver held before it.
    Nobody else's share changes.
 4. My interest in a well is exact: each part of my share of each tract, times that tract's part of the
    well's acres, times the part's royalty rate. Nothing is rounded along the way.
 5. My statement is flagged only when none of the selected rounding methods gives its digits, and
-   then it always is.
+   then it always is. It goes by my interest on its own date, whatever day `--on` names.
 6. Every fraction is shown in lowest terms.
 7. The printed working is true: each sum and product adds up, and follows from the lines above it.
 8. No share or interest is more than 1.
@@ -24,8 +26,11 @@
 12. A transfer never changes how much of a tract is at each rate. It takes from the giver's parts in
     proportion to their sizes just before it.
 13. A lease puts all that each signer then holds at its rate, and nothing that they receive later. It's
-    refused if a signer holds nothing.
+    refused if a signer holds nothing, unless `--on` leaves it out.
 14. A ledger with no leases gets the report that it got before there were leases.
+15. With `--on`, the tracts and wells count every transfer and lease up to the end of that day, and none
+    after it.
+16. Without `--on`, every report is as it was before there was that option.
 
 ## Other rules
 - Every kind of space, such as a no-break one, counts as a space. But a name can't have a tab or
@@ -65,7 +70,13 @@
   in a comment.
 - Only the first mistake is reported, or else the first refusal in the first tract that has one. That
   refusal stops the report, since every later share may depend on it. The earlier lines that it lists
-  are only transfers.
+  are only transfers. A lease that's refused in several tracts goes tract by tract too, so it names the
+  first signer who holds nothing of the first such tract.
+- With `--on`, a statement isn't checked if one of its well's tracts has an entry, dated on or before the
+  statement, that would be refused there. The report names that line, for the first such tract in the
+  well. The statement is counted apart from the others, and doesn't change the exit code.
+- With `--on`, names still come from the whole ledger. So one may be shown as it's spelled on a line
+  that's left out, and a statement for someone who only gets a share later isn't a mistake.
 - With `--owner`, only that owner's statements decide the exit code.
 - An owner who has given everything away is left out of the shares and interests, but stays in the
   chain of title.
