@@ -14,7 +14,68 @@ pub type Verdict {
   pub readonly may_miss_lease: Bool,
 }
 
-pub fn judge(statement: Statement, family: Ledger, titles: [Title], selected: [Method]) -> Verdict {
+// A statement has no interest to be compared with if it comes after an event that would be refused.
+pub type Finding = checked(Verdict) | unchecked(Unchecked)
+pub data Unchecked { statement: read Statement, refused_line: Int }
+
+pub fn Finding.is_flagged(self) -> Bool { self is :checked(verdict) and verdict.is_flagged() }
+
+// The titles may leave out the ledger's later events. A statement that needs those still gets them,
+// or else a correct one could be flagged.
+pub fn check(
+  statements: [Statement],
+  family: Ledger,
+  titles: [Title],
+  selected: [Method],
+) -> List<Finding> {
+  from statements, family
+
+  if statements.all(statement => line_left_out(statement, family, titles) is none) {
+    return check_each(statements, family, titles, selected)
+  }
+
+  accepted = family.tracts.map(tract => title.accepted_part(tract))
+  longer = accepted.map(tract => title.follow(tract)) catch _ { panic("none of it is refused") }
+  check_each(statements, family, longer, selected)
+}
+
+// Each title has all the events that a statement needs, unless one of them is refused.
+fn check_each(
+  statements: [Statement],
+  family: Ledger,
+  titles: [Title],
+  selected: [Method],
+) -> List<Finding> {
+  from statements, family
+
+  var findings = List<Finding>()
+  for statement in statements {
+    findings.push(
+      if line_left_out(statement, family, titles) is some(refused_line) {
+        :unchecked(Unchecked { statement, refused_line })
+      } else {
+        :checked(judge(statement, family, titles, selected))
+      }
+    )
+  }
+
+  findings
+}
+
+// Looks in each of the statement's tracts for an event that it counts, but that the title stops at.
+fn line_left_out(statement: Statement, family: Ledger, titles: [Title]) -> Int? {
+  for parcel in family.wells[statement.well].parcels {
+    done = titles[Int(parcel.tract)].steps.size
+    next = family.tracts[parcel.tract].events.get(done) else continue
+    if not next.date.is_after(statement.date) { return next.line_number }
+  }
+
+  none
+}
+
+fn judge(statement: Statement, family: Ledger, titles: [Title], selected: [Method]) -> Verdict {
+  from statement, family
+
   proved require title.tracts_of(titles) == family.tracts
   claim result.is_about(statement, family, selected)
 

@@ -136,6 +136,8 @@ fn add_parts(
 
 // Returns one owner's interest at the end of that day.
 pub fn on_date(well: Well, titles: [Title], owner: Owner, date: time.Date) -> Interest {
+  from well
+
   spec question = asked(well, titles, owner, date)
   claim result.answers(question)
 

@@ -29,6 +29,11 @@ pub spec fn Tract.is_in_order(self) -> Bool {
   }
 }
 
+// Returns the tract as if only its first `count` events had been entered.
+pub fn Tract.cut_to(self, count: Size) -> Tract {
+  Tract { name: @name, acres: @acres, first_owner: @first_owner, events: copy @events[..count] }
+}
+
 pub type Positive = Fraction where not it.is_zero()
 
 // One deed, will or lease. `source` is the family's note of which document that is.

@@ -32,20 +32,22 @@ table Outcome | exit_code: u8 {
 fn run(options: Options) -> Outcome {
   // The report is given the ledger as it was read, its titles, and a true verdict on each statement
   // that was asked for.
-  claim before report.print(family, titles, verdicts, selected, focus) {
+  claim before report.print(family, titles, findings, selected, focus) {
     asked = family.statements.filter(statement => focus is none or focus == statement.owner)
     any reader.read_ledger(_) returned written { written == family }
       and title.tracts_of(titles) == family.tracts
       and are_selected(selected, options.rounding)
       and (focus is none) == (options.owner is none)
-      and verdicts.size == asked.size
-      and every at, verdict in verdicts { verdict.is_about(asked[at], family, selected) }
+      and findings.size == asked.size
+      and every at, finding in findings {
+        finding is :checked(verdict) and verdict.is_about(asked[at], family, selected)
+      }
   }
 
   // The exit code says whether one of those verdicts is a flag.
   claim if succeeds and result is :agreed | :flagged {
-    any report.print(_, _, verdicts, _, _) returned _ {
-      (result is :flagged) == verdicts.any(verdict => verdict.is_flagged())
+    any report.print(_, _, findings, _, _) returned _ {
+      (result is :flagged) == findings.any(finding => finding.is_flagged())
     }
   }
 
@@ -83,23 +85,14 @@ fn run(options: Options) -> Outcome {
 
   selected = selected_methods(options.rounding)
   asked = family.statements.filter(statement => focus is none or focus == statement.owner)
-
-  // The claim about the verdicts can't be proved through `map`.
-  var verdicts = List<audit.Verdict>()
-  for at, statement in asked {
-    invariant verdicts.size == at
-      and every i, verdict in verdicts { verdict.is_about(asked[i], family, selected) }
-
-    verdicts.push(audit.judge(statement, family, titles, selected))
-  }
-
-  report.print(family, titles, verdicts, selected, focus)
+  findings = audit.check(asked, family, titles, selected)
+  report.print(family, titles, findings, selected, focus)
   if Stdout.flush() is :failed(_) {
     io.print_error("wellshare: the report couldn't be written in full")
     return :cut_short
   }
 
-  if verdicts.any(verdict => verdict.is_flagged()) { :flagged } else { :agreed }
+  if findings.any(finding => finding.is_flagged()) { :flagged } else { :agreed }
 }
 
 fn selected_methods(named: [Method]) -> List<Method> {

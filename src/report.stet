@@ -1,10 +1,10 @@
 // Puts the results into words. The report is printed as it's made, since it's far larger than the
 // ledger: every step spells out its fractions.
 import unicode
-import ./audit { Verdict }
+import ./audit { Finding, Verdict }
 import ./fraction { Fraction }
 import ./interest { Interest }
-import ./ledger { Event, Grant, Lease, Ledger, Rate, Transfer, Well }
+import ./ledger { Event, Grant, Lease, Ledger, Rate, Statement, Transfer, Well }
 import ./ownership { Owner, Shares }
 import ./rates { Share }
 import ./rounding { Digits, Method }
@@ -16,14 +16,14 @@ type Report { family: read Ledger, focus: Owner?, has_begun: Bool = false }
 pub fn print(
   family: Ledger,
   titles: [Title],
-  verdicts: [Verdict],
+  findings: [Finding],
   selected: [Method],
   focus: Owner?,
 ) {
   var report = Report { family, focus }
   for tract_title in titles { report.print_title(tract_title) }
   for well in family.wells { report.print_well(well, titles) }
-  if not verdicts.is_empty() { report.print_statements(verdicts, selected) }
+  if not findings.is_empty() { report.print_statements(findings, selected) }
 }
 
 pub fn explain_refusal(family: Ledger, refusal: Refusal) -> Text {
@@ -172,26 +172,44 @@ fn Report.print_interest(self, indent: Str, label: Str, well: Well, earned: Inte
   }
 }
 
-fn Report.print_statements(edit self, verdicts: [Verdict], selected: [Method]) {
+fn Report.print_statements(edit self, findings: [Finding], selected: [Method]) {
   @print_heading("Statements, checked against rounding {method_list(selected, "and")}")
-  for verdict in verdicts {
-    statement = verdict.statement
-    well = @family.wells[statement.well]
-    shown = "{well.name} shows {statement.digits} for {@family.name_of(statement.owner)}"
-    Console.print("  {statement.date}, line {statement.line_number}: {shown}")
-    @print_interest("    ", "Exact interest", well, verdict.earned)
-    if verdict.is_flagged() {
-      print_flag(statement.digits, verdict.earned.total, selected)
-      if verdict.may_miss_lease {
-        Console.print("      The well's own rates would match, so a lease may have been missed.")
+  for finding in findings {
+    match finding {
+      :checked(verdict) => @print_verdict(verdict, selected)
+      :unchecked(skipped) => {
+        @print_statement(skipped.statement)
+        Console.print(
+          "    NOT CHECKED: it comes after line {skipped.refused_line}, which would be refused."
+        )
       }
-    } else {
-      Console.print("    OK: rounding {method_list(verdict.matches, "or")} gives these digits.")
     }
   }
 
-  flagged = verdicts.count(verdict => verdict.is_flagged())
-  Console.print("  Flagged: {flagged} of {verdicts.size.with_noun("statement", "statements")}")
+  flagged = findings.count(finding => finding.is_flagged())
+  checked = findings.count(finding => finding is :checked(_))
+  others = if checked < findings.size { ", and {findings.size - checked} not checked" } else { "" }
+  Console.print("  Flagged: {flagged} of {checked.with_noun("statement", "statements")}{others}")
+}
+
+fn Report.print_statement(self, statement: Statement) {
+  well = @family.wells[statement.well]
+  shown = "{well.name} shows {statement.digits} for {@family.name_of(statement.owner)}"
+  Console.print("  {statement.date}, line {statement.line_number}: {shown}")
+}
+
+fn Report.print_verdict(self, verdict: Verdict, selected: [Method]) {
+  statement = verdict.statement
+  @print_statement(statement)
+  @print_interest("    ", "Exact interest", @family.wells[statement.well], verdict.earned)
+  if verdict.is_flagged() {
+    print_flag(statement.digits, verdict.earned.total, selected)
+    if verdict.may_miss_lease {
+      Console.print("      The well's own rates would match, so a lease may have been missed.")
+    }
+  } else {
+    Console.print("    OK: rounding {method_list(verdict.matches, "or")} gives these digits.")
+  }
 }
 
 fn print_flag(digits: Digits, exact: Fraction, selected: [Method]) {

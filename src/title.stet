@@ -238,6 +238,15 @@ pub fn follow(tract: Tract) -> Title fails Refusal {
   Title { tract, ownership: owners, steps, leased, histories }
 }
 
+// Returns the tract without its first refused event, or any after that.
+pub fn accepted_part(tract: Tract) -> Tract {
+  _ = follow(tract) catch refusal {
+    return tract.cut_to(tract.events.find(refusal.event) else panic("it's one of them"))
+  }
+
+  tract
+}
+
 fn take_step(
   event: Event,
   edit owners: Ownership,
