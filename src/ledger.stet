@@ -34,6 +34,11 @@ pub fn Tract.cut_to(self, count: Size) -> Tract {
   Tract { name: @name, acres: @acres, first_owner: @first_owner, events: copy @events[..count] }
 }
 
+// Returns the tract as if the events after that day hadn't been entered.
+pub fn Tract.on(self, day: time.Date) -> Tract {
+  @cut_to(@events.partition_point(event => not event.date.is_after(day)))
+}
+
 pub type Positive = Fraction where not it.is_zero()
 
 // One deed, will or lease. `source` is the family's note of which document that is.

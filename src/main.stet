@@ -1,5 +1,6 @@
 import cli
 import io
+import time
 import ./audit
 import ./ledger { Ledger }
 import ./ownership { Owner }
@@ -12,11 +13,12 @@ import ./title
 data Options {
   ledger: cli.FileOrDash,  // the family's records, or - for standard input
   owner: Text?,            // show only this owner, and the transfers that led to their shares
+  on: time.Date?,          // show the shares and interests at the end of this day, as YYYY-MM-DD
   rounding: List<Method>,  // a method to accept, in place of half-up, half-even and down
 }
 
 Options is cli.Cli {
-  ledger as "LEDGER", owner as "-o --owner NAME", rounding as "-r --rounding"
+  ledger as "LEDGER", owner as "-o --owner NAME", on as "--on DATE", rounding as "-r --rounding"
 }
 
 const usual_methods: List<Method> = [:half_up, :half_even, :down]
@@ -32,7 +34,7 @@ table Outcome | exit_code: u8 {
 fn run(options: Options) -> Outcome {
   // The report is given the ledger as it was read, its titles, and a true verdict on each statement
   // that was asked for.
-  claim before report.print(family, titles, findings, selected, focus) {
+  claim before report.print(family, titles, findings, selected, focus, _) {
     asked = family.statements.filter(statement => focus is none or focus == statement.owner)
     any reader.read_ledger(_) returned written { written == family }
       and title.tracts_of(titles) == family.tracts
@@ -46,7 +48,7 @@ fn run(options: Options) -> Outcome {
 
   // The exit code says whether one of those verdicts is a flag.
   claim if succeeds and result is :agreed | :flagged {
-    any report.print(_, _, findings, _, _) returned _ {
+    any report.print(_, _, findings, _, _, _) returned _ {
       (result is :flagged) == findings.any(finding => finding.is_flagged())
     }
   }
@@ -61,8 +63,8 @@ fn run(options: Options) -> Outcome {
   claim if succeeds { (result is :cut_short) == (Stdout.flush returned :failed(_)) }
 
   // A report that was lost never passes for one that was written, and none follows a refusal.
-  claim after report.print(_, _, _, _, _) returned _ { Stdout.flush called }
-  claim before report.print(_, _, _, _, _) { title.follow never failed }
+  claim after report.print(_, _, _, _, _, _) returned _ { Stdout.flush called }
+  claim before report.print(_, _, _, _, _, _) { title.follow never failed }
 
   input = io.reader_or_stdin(options.ledger.path()).read_all()
   family = reader.read_ledger(input) catch mistake {
@@ -70,7 +72,8 @@ fn run(options: Options) -> Outcome {
     return :unusable
   }
 
-  titles = family.tracts.map(tract => title.follow(tract)) catch refusal {
+  earlier = options.on.map(day => family.tracts.map(tract => tract.on(day)))
+  titles = (earlier else family.tracts).map(tract => title.follow(tract)) catch refusal {
     complain(options, refusal.event.line_number, report.explain_refusal(family, refusal))
     return :refused
   }
@@ -86,7 +89,7 @@ fn run(options: Options) -> Outcome {
   selected = selected_methods(options.rounding)
   asked = family.statements.filter(statement => focus is none or focus == statement.owner)
   findings = audit.check(asked, family, titles, selected)
-  report.print(family, titles, findings, selected, focus)
+  report.print(family, titles, findings, selected, focus, options.on)
   if Stdout.flush() is :failed(_) {
     io.print_error("wellshare: the report couldn't be written in full")
     return :cut_short

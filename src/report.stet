@@ -1,5 +1,6 @@
 // Puts the results into words. The report is printed as it's made, since it's far larger than the
 // ledger: every step spells out its fractions.
+import time
 import unicode
 import ./audit { Finding, Verdict }
 import ./fraction { Fraction }
@@ -10,8 +11,9 @@ import ./rates { Share }
 import ./rounding { Digits, Method }
 import ./title { Change, Refusal, Step, Title }
 
-// With a `focus`, the tracts and wells show only what concerns that owner.
-type Report { family: read Ledger, focus: Owner?, has_begun: Bool = false }
+// With a `focus`, the tracts and wells show only what concerns that owner. With a `day`, the
+// titles stop at its end.
+type Report { family: read Ledger, focus: Owner?, day: time.Date?, has_begun: Bool = false }
 
 pub fn print(
   family: Ledger,
@@ -19,8 +21,9 @@ pub fn print(
   findings: [Finding],
   selected: [Method],
   focus: Owner?,
+  day: time.Date?,
 ) {
-  var report = Report { family, focus }
+  var report = Report { family, focus, day }
   for tract_title in titles { report.print_title(tract_title) }
   for well in family.wells { report.print_well(well, titles) }
   if not findings.is_empty() { report.print_statements(findings, selected) }
@@ -51,6 +54,10 @@ fn Report.print_heading(edit self, heading: Str) {
   Console.print(heading)
 }
 
+fn Report.when(self) -> Text {
+  if @day is some(day) { "on {day}" } else { "now" }
+}
+
 fn Report.print_title(edit self, tract_title: Title) {
   tract = tract_title.tract
   shares = tract_title.ownership.shares
@@ -60,7 +67,7 @@ fn Report.print_title(edit self, tract_title: Title) {
   Console.print("  First owner: {@family.name_of(tract.first_owner)}")
   if @focus is some(owner) {
     for step in tract_title.steps_behind(owner) { @print_step(step) }
-    Console.print("  {@family.name_of(owner)}'s share now: {shares[owner]}")
+    Console.print("  {@family.name_of(owner)}'s share {@when()}: {shares[owner]}")
   } else {
     for step in tract_title.steps { @print_step(step) }
     @print_shares(shares)
@@ -73,7 +80,7 @@ fn Report.print_shares(self, shares: Shares) {
     if not share.is_zero() { rows.push([@family.name_of(owner), "{share}"]) }
   }
 
-  Console.print("  Shares now, which total 1:")
+  Console.print("  Shares {@when()}, which total 1:")
   for row in unicode.format_table(rows, []).lines() { Console.print("    {row}") }
 }
 
@@ -156,7 +163,8 @@ fn Report.print_well(edit self, well: Well, titles: [Title]) {
   if @focus is some(only) { interests.retain(((owner, _)) => owner == only) }
   if interests.is_empty() { return }
 
-  @print_heading("Well {well.name}, {well.acres.mixed_text()} acres")
+  date = if @day is some(day) { ", on {day}" } else { "" }
+  @print_heading("Well {well.name}, {well.acres.mixed_text()} acres{date}")
   for (owner, earned) in interests { @print_interest("  ", @family.name_of(owner), well, earned) }
 }
 
