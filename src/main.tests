@@ -893,6 +893,29 @@ test "one owner's report on a day has the tracts that they've had a share of by 
   })
 }
 
+test "an owner who has had no share by the day gets one line, and their statements" with scenarios {
+  no_share = "Dale has had no share of any tract by 1994-02-10.\n"
+  input = estate + "1990-06-30 statement from One: Dale 0.00000001"
+  stdout = no_share + """
+
+    Statements, checked against rounding down
+      1990-06-30, line 8: One shows 0.00000001 for Dale
+        Exact interest: 0 = 0.00000000
+        FLAGGED: too high by 0.00000001
+          Rounding down gives 0.00000000.
+      Flagged: 1 of 1 statement
+
+    """
+  with_tool(() => {
+    expect run_command("- --on 1994-02-10 --owner Dale", estate)
+      == CommandResult { stdout: no_share }
+    expect run_command("- --on 1994-02-10 --owner DALE -r down", input)
+      == CommandResult { exit_code: 1, stdout }
+    expect run_command("- --on 1994-02-10 --owner Zed", estate)
+      == CommandResult { exit_code: 2, stderr: "wellshare: the ledger has no owner named Zed\n" }
+  })
+}
+
 test "statements up to the day are checked as usual" with scenarios {
   input = estate + """
     1980-12-31 statement from One: Ben 0.02083333

@@ -26,6 +26,10 @@ pub fn print(
   var report = Report { family, focus, day }
   for tract_title in titles { report.print_title(tract_title) }
   for well in family.wells { report.print_well(well, titles) }
+  if focus is some(owner) and day is some(last_day) and not report.has_begun {
+    report.print_heading("{family.name_of(owner)} has had no share of any tract by {last_day}.")
+  }
+
   if not findings.is_empty() { report.print_statements(findings, selected) }
 }
 
