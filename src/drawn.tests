@@ -96,6 +96,12 @@ pub fn Family.ledger(self, is_mended: Bool, listing: Listing, has_leases: Bool) 
   ledger
 }
 
+// Returns one of the days that have entries, or the day before or after it.
+pub fn Family.day_near(self, choice: u8) -> time.Date {
+  @date_of(Int(choice) % @days.size).plus_days(Int(choice) / @days.size % 3 - 1)
+    else panic("it has four digits")
+}
+
 fn Family.date_of(self, day: Size) -> time.Date {
   start = time.Date.parse("1919-12-30") else panic("it's a date")
   start.plus_days(@days[..day + 1].sum(earlier => earlier.gap)) else panic("it has four digits")

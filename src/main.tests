@@ -1101,9 +1101,20 @@ test "all that's printed agrees with the model, with leases" (
   )
 }
 
+test "all that's printed agrees with the model, on any day" (
+  family: drawn.Family,
+  methods: Methods,
+  day_choice: u8,
+) with scenarios {
+  ledger =
+    family.ledger(is_mended: each(true, false), listing: each(drawn.Listing.all), has_leases: true)
+  compare_with_model(model.Ledger { ..ledger, last_day: family.day_near(day_choice) }, methods)
+}
+
 fn compare_with_model(ledger: model.Ledger, methods: [Method]) {
   modes = methods.map(method => Round.from_name(method.name) else panic("the names are the same"))
-  command = "-" + methods.map(method => " -r {method.label}").join("")
+  var command = "-" + methods.map(method => " -r {method.label}").join("")
+  if ledger.last_day is some(day) { command += " --on {day}" }
   with_tool(() => {
     expect run_command(command, ledger.written()) == model_report.expected(ledger, modes, none)
     for person in model.Person.all {

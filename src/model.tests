@@ -7,12 +7,14 @@ import ./plain { Plainly }
 pub type Person = ada | ben | cora | dale
 
 // A ledger has its entries in this order, one on each line. Tracts and wells are named by position.
+// The deeds after `last_day` are written, but are in no chain of title.
 pub data Ledger {
   owner_lines: List<List<Person>> = [],
   tracts: List<Tract>,
   wells: List<Well>,
   statements: List<Statement> = [],
   deeds: List<Deed> = [],
+  last_day: time.Date? = none,
 }
 
 // A number, and how the ledger spells it.
@@ -146,7 +148,7 @@ pub fn Ledger.chain(self, tract: Size) -> List<Link> {
   var shares = @tracts[tract].first_shares(), links = List<Link>()
   for at in List.filled_by(@deeds.size, at => at).sorted_by(at => (@deeds[at].date, at)) {
     deed = @deeds[at]
-    if not deed.tracts.has(tract) { continue }
+    if not deed.tracts.has(tract) or (@last_day is some(day) and deed.date > day) { continue }
     after = deed.act.applied_to(shares)
     links.push(Link { line_number: first_line + at, deed, before: shares, after })
     shares = after else break

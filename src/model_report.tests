@@ -15,7 +15,8 @@ pub fn expected(ledger: Ledger, named: [Round], focus: Person?) -> CommandResult
     if refusal(ledger, tract) is some(stderr) { return CommandResult { exit_code: 3, stderr } }
   }
 
-  if focus is some(person) and not ledger.people().has(person) {
+  known = ledger.people() + ledger.deeds.flat_map(parties)
+  if focus is some(person) and not known.has(person) {
     stderr = "wellshare: the ledger has no owner named {person}\n"
     return CommandResult { exit_code: 2, stderr }
   }
@@ -24,20 +25,44 @@ pub fn expected(ledger: Ledger, named: [Round], focus: Person?) -> CommandResult
     if named.is_empty() { method is :half_up | :half_even | :down } else { named.has(method) }
   })
 
-  var sections = List<List<Text>>(), verdicts = List<Text>(), shown = 0, flagged = 0
+  var sections = List<List<Text>>()
+  var verdicts = List<Text>()
+  var checked = 0
+  var unchecked = 0
+  var flagged = 0
   for tract in 0..ledger.tracts.size { sections.push(tract_lines(ledger, tract, focus)) }
   for well in ledger.wells { sections.push(well_lines(ledger, well, focus)) }
+  if focus is some(person) and ledger.last_day is some(day) {
+    if every tract in 0..ledger.tracts.size { not holders(ledger, tract).has(person) } {
+      sections = [["{person} has had no share of any tract by {day}."]]
+    }
+  }
+
   for at, statement in ledger.statements {
     if not is_shown(statement.person, focus) { continue }
-    (lines, is_flagged) = statement_lines(ledger, at, methods)
+    verdicts.push(statement_heading(ledger, at))
+
+    // Whatever day the report is for, a statement goes by its own.
+    then = Ledger { ..ledger, last_day: statement.date }
+    links = ledger.wells[statement.well].parcels.flat_map(parcel => then.chain(parcel.tract))
+    if links.first_where(link => link.after is none) is some(link) {
+      verdicts.push(
+        "    NOT CHECKED: it comes after line {link.line_number}, which would be refused."
+      )
+      unchecked += 1
+      continue
+    }
+
+    (lines, is_flagged) = statement_lines(then, statement, methods)
     verdicts.append(lines)
-    shown += 1
+    checked += 1
     flagged += Int(is_flagged)
   }
 
-  if shown > 0 {
+  if not verdicts.is_empty() {
     verdicts.insert(0, "Statements, checked against rounding {method_list(methods, "and")}")
-    verdicts.push("  Flagged: {flagged} of {shown} statement{plural(shown)}")
+    others = if unchecked > 0 { ", and {unchecked} not checked" } else { "" }
+    verdicts.push("  Flagged: {flagged} of {checked} statement{plural(checked)}{others}")
     sections.push(verdicts)
   }
 
@@ -137,11 +162,12 @@ fn tract_lines(ledger: Ledger, at: Size, focus: Person?) -> List<Text> {
     if not shown.is_empty() { lines.append(link_lines(link, shown)) }
   }
 
+  when: Text = if ledger.last_day is some(day) { "on {day}" } else { "now" }
   if focus is some(person) {
-    return lines + ["  {person}'s share now: {ledger.share(at, person, none).total()}"]
+    return lines + ["  {person}'s share {when}: {ledger.share(at, person, none).total()}"]
   }
 
-  lines.push("  Shares now, which total 1:")
+  lines.push("  Shares {when}, which total 1:")
   owners = people.filter(person => not ledger.share(at, person, none).total().is_zero())
   width = owners.map(person => person.name.size).max() else panic("somebody owns it")
   lines + owners.map(
@@ -223,6 +249,7 @@ fn well_lines(ledger: Ledger, well: Well, focus: Person?) -> List<Text> {
   if owners.is_empty() { return [] }
 
   var lines: List<Text> = ["Well {well.name}, {mixed(well.acres.value)} acres"]
+  if ledger.last_day is some(day) { lines[0] += ", on {day}" }
   for person in Set.of(owners) {
     working = interest_lines(ledger, well, person, none, label: person.name)
     lines.append(working.map(line => "  {line}"))
@@ -252,13 +279,18 @@ fn interest_lines(
   lines
 }
 
-// Also returns whether the statement is flagged.
-fn statement_lines(ledger: Ledger, at: Size, methods: [Round]) -> (List<Text>, Bool) {
+fn statement_heading(ledger: Ledger, at: Size) -> Text {
   Statement { date, well, person, units } = ledger.statements[at]
   line_number = ledger.first_statement_line() + at
   shown = "{ledger.wells[well].name} shows {model.eight_places(units)} for {person}"
+  "  {date}, line {line_number}: {shown}"
+}
+
+// Also returns whether the statement is flagged.
+fn statement_lines(ledger: Ledger, statement: Statement, methods: [Round]) -> (List<Text>, Bool) {
+  Statement { date, well, person, units } = statement
   working = interest_lines(ledger, ledger.wells[well], person, date, label: "Exact interest")
-  var lines = ["  {date}, line {line_number}: {shown}"] + working.map(line => "    {line}")
+  var lines = working.map(line => "    {line}")
 
   exact = ledger.interest(ledger.wells[well], person, date)
   matching = all_methods.filter(method => model.rounded(exact, method) == units)
