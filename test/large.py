@@ -58,12 +58,11 @@ def buyout(count):
         yield "ABC", heir, 2, [0]
 
 
-def follow(rng, transfers, lease_rates):
-    """With `lease_rates`, about one giver in three signs a lease first."""
-    shares = {tract: {0: Counter({UNLEASED: Fraction(1)})} for tract in "ABC"}
+def follow(rng, transfers, lease_rates, shares, date):
+    """Changes the shares, and returns the ledger's lines. With `lease_rates`, about one giver in three signs a lease first."""
     lines = []
     for tracts, giver, bottom, receivers in transfers:
-        start = f"1950-01-01 in {', '.join(tracts)}: P{giver}"
+        start = f"{date} in {', '.join(tracts)}: P{giver}"
         if lease_rates and len(lines) > 0 and rng.randrange(3) == 0:
             rate = rng.choice(lease_rates)
             lines.append(f"{start} leases at {rate}")
@@ -77,7 +76,7 @@ def follow(rng, transfers, lease_rates):
                 held[giver][rate] -= part / bottom
                 for receiver in receivers:
                     held.setdefault(receiver, Counter())[rate] += part / bottom / len(receivers)
-    return shares, lines
+    return lines
 
 
 @functools.cache
@@ -95,7 +94,7 @@ def redo_chain(chain):
     parts = {name: {UNLEASED: share} for name, share in shares.items()}
     for step in steps:
         giver, gains = step.split()[0], {}
-        if lease := re.fullmatch(rf"{giver} leases at (\S+)\n      {giver} holds (\S+), all at \1\n(?:  Shares now.*)?", step, re.S):
+        if lease := re.fullmatch(rf"{giver} leases at (\S+)\n      {giver} holds (\S+), all at \1\n(?:  Shares .*)?", step, re.S):
             assert number(lease[2]) == shares[giver], step
             parts[giver] = {number(lease[1]): shares[giver]}
             continue
@@ -158,9 +157,8 @@ def passes(units, exact):
     return units in (math.floor(scaled), round(scaled), math.floor(scaled + Fraction(1, 2)))
 
 
-def check(rng, transfers, is_listed=False, lease_rates=()):
-    shares, lines = follow(rng, transfers, lease_rates)
-    interests, verdicts, hints = [], [], 0
+def earners(shares):
+    """Gives each interest in each well, with and without the leases."""
     for well, parcels in WELLS.items():
         for owner in shares["A"]:
             exact = unleased = 0
@@ -168,18 +166,28 @@ def check(rng, transfers, is_listed=False, lease_rates=()):
                 for rate, part in shares[tract][owner].items():
                     exact += part * acres * (rate or wells_rate)
                     unleased += part * acres * wells_rate
-            if exact == 0:
-                continue
-            interests.append((f"P{owner}", str(exact)))
-            paid = rng.choice([exact, unleased]) if lease_rates else exact
-            units = math.floor(paid * 10**8) + rng.randint(0, 1)
-            verdicts.append("OK" if passes(units, exact) else "FLAGGED")
-            hints += passes(units, unleased) and not passes(units, exact)
-            lines.append(f"2026-11-30 statement from {well}: P{owner} 0.{units:08}")
+            if exact != 0:
+                yield well, owner, exact, unleased
+
+
+def check(rng, transfers, is_listed=False, lease_rates=(), later=()):
+    """The `later` transfers come before the statements, but after the day that --on names."""
+    shares = {tract: {0: Counter({UNLEASED: Fraction(1)})} for tract in "ABC"}
+    lines = follow(rng, transfers, lease_rates, shares, "1950-01-01")
+    interests = [(f"P{owner}", str(exact)) for _, owner, exact, _ in earners(shares)]
+    lines = follow(rng, later, lease_rates, shares, "1950-01-02") + lines
+    verdicts, hints = [], 0
+    for well, owner, exact, unleased in earners(shares):
+        paid = rng.choice([exact, unleased]) if lease_rates else exact
+        units = math.floor(paid * 10**8) + rng.randint(0, 1)
+        verdicts.append("OK" if passes(units, exact) else "FLAGGED")
+        hints += passes(units, unleased) and not passes(units, exact)
+        lines.append(f"2026-11-30 statement from {well}: P{owner} 0.{units:08}")
 
     owners = "".join(f"owners: P{owner}\n" for owner in reversed(shares["A"])) if is_listed else ""
     ledger = owners + HEADING + "\n".join(lines)
-    ran = subprocess.run([os.environ["PROGRAM"], "-"], input=ledger, capture_output=True, encoding="utf-8")
+    options = ["--on", "1950-01-01"] if later else []
+    ran = subprocess.run([os.environ["PROGRAM"], "-", *options], input=ledger, capture_output=True, encoding="utf-8")
     assert ran.returncode == int("FLAGGED" in verdicts), ran.stderr
     assert re.findall(r"^  (P\d+): (\S+) =", ran.stdout, re.M) == interests
     assert re.findall(r"^    (OK|FLAGGED):", ran.stdout, re.M) == verdicts
@@ -200,3 +208,6 @@ usual_rates = [Fraction(1, 8), Fraction(1, 6), Fraction(3, 16), Fraction(1, 5)]
 check(rng, generations(rng, 3_000), lease_rates=usual_rates)
 check(rng, trading(rng, 1_000), lease_rates=usual_rates)
 check(rng, buyout(600), lease_rates=[Fraction(n, 10_000) for n in range(1_000, 2_500)])
+
+estates = list(generations(rng, 6_000))
+check(rng, estates[:3_000], lease_rates=usual_rates, later=estates[3_000:])
