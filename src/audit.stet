@@ -1,6 +1,9 @@
 // Compares a statement's decimal with the owner's exact interest on the day of the statement.
+part proofs/audit
+
+import time
 import ./interest { Interest }
-import ./ledger { Ledger, Statement }
+import ./ledger { Ledger, Statement, Tract }
 import ./rounding { Method }
 import ./rules
 import ./title { Title }
@@ -20,6 +23,23 @@ pub data Unchecked { statement: read Statement, refused_line: Int }
 
 pub fn Finding.is_flagged(self) -> Bool { self is :checked(verdict) and verdict.is_flagged() }
 
+// A statement goes unchecked only if it counts an event that's refused.
+pub spec fn Finding.is_about(
+  self,
+  statement: Statement,
+  family: Ledger,
+  selected: [Method],
+) -> Bool {
+  if Int(statement.well) >= family.wells.size { return false }
+  question = rules.asked_by(statement, family)
+  match self {
+    :checked(verdict) => verdict.is_about(statement, family, selected)
+      and every line_number: Int { not question.is_blocked_by(line_number) }
+    :unchecked(skipped) =>
+      skipped.statement == statement and question.is_blocked_by(skipped.refused_line)
+  }
+}
+
 // The titles may leave out the ledger's later events. A statement that needs those still gets them,
 // or else a correct one could be flagged.
 pub fn check(
@@ -29,6 +49,19 @@ pub fn check(
   selected: [Method],
 ) -> List<Finding> {
   from statements, family
+
+  proved require are_starts(titles, family)
+  claim result.size == statements.size
+    and every at, finding in result { finding.is_about(statements[at], family, selected) }
+
+  // A statement is always checked if the titles leave out only events that come after it.
+  claim every at, finding in result {
+    if have_all_for(statements[at], family, titles) { finding is :checked(_) }
+  } by {
+    if have_all_for(statements[at], family, titles) {
+      same_question(statements[at], family, titles)
+    }
+  }
 
   if statements.all(statement => line_left_out(statement, family, titles) is none) {
     return check_each(statements, family, titles, selected)
@@ -48,8 +81,17 @@ fn check_each(
 ) -> List<Finding> {
   from statements, family
 
+  proved require are_starts(titles, family)
+  proved require are_longest(titles, family)
+    or every statement in statements { have_all_for(statement, family, titles) }
+  claim result.size == statements.size
+    and every at, finding in result { finding.is_about(statements[at], family, selected) }
+
   var findings = List<Finding>()
-  for statement in statements {
+  for at, statement in statements {
+    invariant findings.size == at
+      and every i, finding in findings { finding.is_about(statements[i], family, selected) }
+
     findings.push(
       if line_left_out(statement, family, titles) is some(refused_line) {
         :unchecked(Unchecked { statement, refused_line })
@@ -64,6 +106,13 @@ fn check_each(
 
 // Looks in each of the statement's tracts for an event that it counts, but that the title stops at.
 fn line_left_out(statement: Statement, family: Ledger, titles: [Title]) -> Int? {
+  proved require are_starts(titles, family)
+  claim Int(statement.well) < family.wells.size
+  claim (result is none) == have_all_for(statement, family, titles)
+  claim if result is some(line_number) and are_longest(titles, family) {
+    rules.asked_by(statement, family).is_blocked_by(line_number)
+  }
+
   for parcel in family.wells[statement.well].parcels {
     done = titles[Int(parcel.tract)].steps.size
     next = family.tracts[parcel.tract].events.get(done) else continue
@@ -76,13 +125,22 @@ fn line_left_out(statement: Statement, family: Ledger, titles: [Title]) -> Int? 
 fn judge(statement: Statement, family: Ledger, titles: [Title], selected: [Method]) -> Verdict {
   from statement, family
 
-  proved require title.tracts_of(titles) == family.tracts
+  proved require have_all_for(statement, family, titles)
   claim result.is_about(statement, family, selected)
+  claim every line_number: Int {
+    not rules.asked_by(statement, family).is_blocked_by(line_number)
+  }
 
   well = family.wells[statement.well]
   earned = interest.on_date(well, titles, statement.owner, statement.date)
   matches = rounding.methods_giving(statement.digits, earned.total, selected)
   spec question = rules.asked_by(statement, family)
+  proof same_question(statement, family, titles)
+  proof interest.answers_both(
+    earned,
+    interest.asked(well, titles, statement.owner, statement.date),
+    question,
+  )
   proof rounding.same_rounding(earned.total.value(), question.interest(), statement.digits.units)
   if not matches.is_empty() {
     return Verdict { statement, earned, matches, may_miss_lease: false }

@@ -5,6 +5,7 @@ import ./fraction { Fraction }
 import ./ownership { Owner }
 import ./ratio { Ratio }
 import ./rounding { Digits }
+import ./rules
 
 pub data Ledger {
   owners: List<Text> = [],
@@ -29,13 +30,28 @@ pub spec fn Tract.is_in_order(self) -> Bool {
   }
 }
 
+// It's the same tract, but the later events may be left out.
+pub spec fn Tract.is_start_of(self, whole: Tract) -> Bool {
+  @name == whole.name
+    and @acres == whole.acres
+    and @first_owner == whole.first_owner
+    and @events.size <= whole.events.size
+    and @events == whole.events[..@events.size]
+}
+
 // Returns the tract as if only its first `count` events had been entered.
 pub fn Tract.cut_to(self, count: Size) -> Tract {
+  proved require @is_in_order()
+  claim result.is_start_of(self) and result.events.size == count and result.is_in_order()
+
   Tract { name: @name, acres: @acres, first_owner: @first_owner, events: copy @events[..count] }
 }
 
 // Returns the tract as if the events after that day hadn't been entered.
 pub fn Tract.on(self, day: time.Date) -> Tract {
+  proved require @is_in_order()
+  claim rules.is_as_of(result, self, day) and result.is_in_order()
+
   @cut_to(@events.partition_point(event => not event.date.is_after(day)))
 }
 

@@ -2,12 +2,13 @@ import cli
 import io
 import time
 import ./audit
-import ./ledger { Ledger }
+import ./ledger { Ledger, Tract }
 import ./ownership { Owner }
 import ./reader
 import ./report
 import ./rounding { Method }
-import ./title
+import ./rules
+import ./title { Title }
 
 // Follows the transfers in a ledger as exact fractions, and explains each owner's interest.
 data Options {
@@ -32,17 +33,20 @@ table Outcome | exit_code: u8 {
 }
 
 fn run(options: Options) -> Outcome {
-  // The report is given the ledger as it was read, its titles, and a true verdict on each statement
-  // that was asked for.
-  claim before report.print(family, titles, findings, selected, focus, _) {
+  // The report is given the ledger as it was read, its titles on the day that was named, and a
+  // true finding on each statement that was asked for. Only one from a later day may go unchecked.
+  claim before report.print(family, titles, findings, selected, focus, day) {
     asked = family.statements.filter(statement => focus is none or focus == statement.owner)
     any reader.read_ledger(_) returned written { written == family }
-      and title.tracts_of(titles) == family.tracts
+      and day == options.on
+      and rules.are_as_of(title.tracts_of(titles), family.tracts, day)
       and are_selected(selected, options.rounding)
       and (focus is none) == (options.owner is none)
       and findings.size == asked.size
       and every at, finding in findings {
-        finding is :checked(verdict) and verdict.is_about(asked[at], family, selected)
+        finding.is_about(asked[at], family, selected)
+          and (finding is :checked(_)
+            or (day is some(last_day) and asked[at].date.is_after(last_day)))
       }
   }
 
@@ -59,12 +63,18 @@ fn run(options: Options) -> Outcome {
     (result is :unusable) == (reader.read_ledger failed _ or Ledger.find_owner returned none)
   }
 
-  claim if succeeds { (result is :refused) == (title.follow failed _) }
+  claim if succeeds { (result is :refused) == (follow_each failed _) }
+  claim before follow_each(tracts) {
+    any reader.read_ledger(_) returned written {
+      rules.are_as_of(tracts, written.tracts, options.on)
+    }
+  }
+
   claim if succeeds { (result is :cut_short) == (Stdout.flush returned :failed(_)) }
 
   // A report that was lost never passes for one that was written, and none follows a refusal.
   claim after report.print(_, _, _, _, _, _) returned _ { Stdout.flush called }
-  claim before report.print(_, _, _, _, _, _) { title.follow never failed }
+  claim before report.print(_, _, _, _, _, _) { follow_each never failed }
 
   input = io.reader_or_stdin(options.ledger.path()).read_all()
   family = reader.read_ledger(input) catch mistake {
@@ -73,7 +83,7 @@ fn run(options: Options) -> Outcome {
   }
 
   earlier = options.on.map(day => family.tracts.map(tract => tract.on(day)))
-  titles = (earlier else family.tracts).map(tract => title.follow(tract)) catch refusal {
+  titles = follow_each(earlier else family.tracts) catch refusal {
     complain(options, refusal.event.line_number, report.explain_refusal(family, refusal))
     return :refused
   }
@@ -96,6 +106,14 @@ fn run(options: Options) -> Outcome {
   }
 
   if findings.any(finding => finding.is_flagged()) { :flagged } else { :agreed }
+}
+
+fn follow_each(tracts: [Tract]) -> List<Title> {
+  proved require every tract in tracts { tract.is_in_order() }
+  claim succeeds == every tract in tracts { rules.is_accepted(tract, tract.events.size) }
+  claim if succeeds { title.tracts_of(result) == tracts }
+
+  tracts.map(tract => title.follow(tract))
 }
 
 fn selected_methods(named: [Method]) -> List<Method> {

@@ -80,6 +80,17 @@ pub spec fn events_by(tract: Tract, day: time.Date?) -> [Event] {
   tract.events.filter(event => not event.date.is_after(last_day))
 }
 
+// `shown` has every event of the tract up to the end of that day, and none after it.
+pub spec fn is_as_of(shown: Tract, tract: Tract, day: time.Date?) -> Bool {
+  shown.is_start_of(tract) and every at, event in tract.events {
+    (at >= shown.events.size) == (day is some(last_day) and event.date.is_after(last_day))
+  }
+}
+
+pub spec fn are_as_of(shown: [Tract], tracts: [Tract], day: time.Date?) -> Bool {
+  shown.size == tracts.size and every at, tract in tracts { is_as_of(shown[at], tract, day) }
+}
+
 pub spec fn share_on(tract: Tract, day: time.Date?, owner: Owner) -> Ratio {
   share_after(tract.first_owner, events_by(tract, day), owner)
 }
@@ -220,6 +231,17 @@ pub spec fn Question.earned_by(self, parcels: [Parcel], leases: Leases) -> Ratio
 pub spec fn Question.interest(self) -> Ratio { @earned_by(@well.parcels, :counted) }
 
 pub spec fn Question.interest_without_leases(self) -> Ratio { @earned_by(@well.parcels, :left_out) }
+
+// One of the well's tracts has an event on that line that the question counts, but that's refused.
+pub spec fn Question.is_blocked_by(self, line_number: Int) -> Bool {
+  any parcel in @well.parcels {
+    @tracts.get(Int(parcel.tract)) is some(tract) and any at, event in tract.events {
+      event.line_number == line_number
+        and not (@day is some(last_day) and event.date.is_after(last_day))
+        and is_refused_at(tract, at)
+    }
+  }
+}
 
 // A statement is about its own owner, in its own well, at the end of its own day.
 pub spec fn asked_by(statement: Statement, family: Ledger) -> Question {

@@ -23,6 +23,7 @@ pub type Title {
   claim @steps.size == @tract.events.size and is_chain_of(@tract, @steps)
   // Nobody has ever held less than nothing, or more than the whole tract.
   claim is_bounded(@tract, @tract.events.size)
+  claim rules.is_accepted(@tract, @tract.events.size)
   claim @tract.is_in_order() and is_index_of(@steps, @histories)
 
 // The shares that have a leased part. Everyone else's is all at the well's rate.
@@ -240,8 +241,15 @@ pub fn follow(tract: Tract) -> Title fails Refusal {
 
 // Returns the tract without its first refused event, or any after that.
 pub fn accepted_part(tract: Tract) -> Tract {
+  proved require tract.is_in_order()
+  claim result.is_start_of(tract) and result.is_in_order()
+  claim rules.is_accepted(result, result.events.size)
+  claim result.events.size == tract.events.size or rules.is_refused_at(tract, result.events.size)
+
   _ = follow(tract) catch refusal {
-    return tract.cut_to(tract.events.find(refusal.event) else panic("it's one of them"))
+    part = tract.cut_to(tract.events.find(refusal.event) else panic("it's one of them"))
+    proof rules.same_refusals(part, tract)
+    return part
   }
 
   tract

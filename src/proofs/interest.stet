@@ -324,3 +324,11 @@ proof fn true_without_leases(found: Interest, question: Question, total: Fractio
   ratio.equals_chain(total.value(), due, question.interest_without_leases())
   ratio.limits_chain(total.value(), question.interest_without_leases(), ratio.whole(1))
 }
+
+pub proof fn answers_both(earned: Interest, a: Question, b: Question) {
+  require earned.answers(a), a.is_like(b)
+  claim earned.answers(b)
+
+  rules.same_earnings(a, b, a.well.parcels.size, :counted)
+  rules.same_earnings(a, b, a.well.parcels.size, :left_out)
+}

@@ -173,3 +173,50 @@ proof fn no_change(end: Ratio, start: Ratio, gain: Ratio, loss: Ratio, givers: R
 
   claim end.equals(start)
 }
+
+// Leaving out the later events doesn't change whether an earlier one is refused.
+pub proof fn same_refusals(start: Tract, tract: Tract) {
+  require start.is_start_of(tract)
+  claim every at in 0..start.events.size { is_refused_at(start, at) == is_refused_at(tract, at) }
+
+  prove every at in 0..start.events.size {
+    is_refused_at(start, at) == is_refused_at(tract, at)
+  } by {
+    prove start.events[..at] == tract.events[..at]
+  }
+}
+
+// The tracts have the same first owner, and the same events up to the end of that day.
+pub spec fn agree_on(a: Tract, b: Tract, day: time.Date?) -> Bool {
+  a.first_owner == b.first_owner and events_by(a, day) == events_by(b, day)
+}
+
+pub proof fn later_events_dont_count(start: Tract, tract: Tract, day: time.Date) {
+  require start.is_start_of(tract)
+  require every at in start.events.size..tract.events.size { tract.events[at].date.is_after(day) }
+  claim agree_on(start, tract, day)
+
+  later = tract.events[start.events.size..]
+  prove tract.events == start.events + later
+  prove later.filter(event => not event.date.is_after(day)) == []
+}
+
+// The questions differ only in events that neither of them counts.
+pub spec fn Question.is_like(self, other: Question) -> Bool {
+  @well == other.well
+    and @owner == other.owner
+    and @day == other.day
+    and @tracts.size == other.tracts.size
+    and every parcel in @well.parcels {
+      at = Int(parcel.tract)
+      at >= @tracts.size or agree_on(@tracts[at], other.tracts[at], @day)
+    }
+}
+
+pub proof fn same_earnings(a: Question, b: Question, count: Int, leases: Leases) {
+  require a.is_like(b), 0 <= count <= a.well.parcels.size
+  decreases count
+  claim a.earned_by(a.well.parcels[..count], leases) == b.earned_by(a.well.parcels[..count], leases)
+
+  if count > 0 { same_earnings(a, b, count - 1, leases) }
+}
