@@ -247,9 +247,7 @@ pub fn accepted_part(tract: Tract) -> Tract {
   claim result.events.size == tract.events.size or rules.is_refused_at(tract, result.events.size)
 
   _ = follow(tract) catch refusal {
-    part = tract.cut_to(tract.events.find(refusal.event) else panic("it's one of them"))
-    proof rules.same_refusals(part, tract)
-    return part
+    return tract.cut_to(tract.events.find(refusal.event) else panic("it's one of them"))
   }
 
   tract

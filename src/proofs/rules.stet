@@ -178,12 +178,6 @@ proof fn no_change(end: Ratio, start: Ratio, gain: Ratio, loss: Ratio, givers: R
 pub proof fn same_refusals(start: Tract, tract: Tract) {
   require start.is_start_of(tract)
   claim every at in 0..start.events.size { is_refused_at(start, at) == is_refused_at(tract, at) }
-
-  prove every at in 0..start.events.size {
-    is_refused_at(start, at) == is_refused_at(tract, at)
-  } by {
-    prove start.events[..at] == tract.events[..at]
-  }
 }
 
 // The tracts have the same first owner, and the same events up to the end of that day.
@@ -195,10 +189,6 @@ pub proof fn later_events_dont_count(start: Tract, tract: Tract, day: time.Date)
   require start.is_start_of(tract)
   require every at in start.events.size..tract.events.size { tract.events[at].date.is_after(day) }
   claim agree_on(start, tract, day)
-
-  later = tract.events[start.events.size..]
-  prove tract.events == start.events + later
-  prove later.filter(event => not event.date.is_after(day)) == []
 }
 
 // The questions differ only in events that neither of them counts.
