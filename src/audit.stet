@@ -23,7 +23,8 @@ pub data Unchecked { statement: read Statement, refused_line: Int }
 
 pub fn Finding.is_flagged(self) -> Bool { self is :checked(verdict) and verdict.is_flagged() }
 
-// A statement goes unchecked only if it counts an event that's refused.
+// A statement goes unchecked exactly when it counts an event that's refused, and then isn't
+// flagged.
 pub spec fn Finding.is_about(
   self,
   statement: Statement,
@@ -34,9 +35,11 @@ pub spec fn Finding.is_about(
   question = rules.asked_by(statement, family)
   match self {
     :checked(verdict) => verdict.is_about(statement, family, selected)
+      and @is_flagged() == verdict.is_flagged()
       and every line_number: Int { not question.is_blocked_by(line_number) }
-    :unchecked(skipped) =>
-      skipped.statement == statement and question.is_blocked_by(skipped.refused_line)
+    :unchecked(skipped) => skipped.statement == statement
+      and question.is_blocked_by(skipped.refused_line)
+      and not @is_flagged()
   }
 }
 
