@@ -8,6 +8,7 @@ Build it with `stet release -o out/wellshare`, and try the demo:
 
     out/wellshare demo/hartman.txt                       # every tract, well and statement
     out/wellshare demo/hartman.txt --owner Ben           # just Ben, back to the first owner
+    out/wellshare demo/hartman.txt --on 1994-02-11       # who owned what at the end of that day
     out/wellshare demo/hartman.txt -r half-up -r up      # accept only these ways of rounding
 
 The first prints [demo/hartman.out](demo/hartman.out), which ends with a statement that missed a gift:
@@ -97,6 +98,22 @@ There are two limits:
 - A lease can't cover only some of a signer's share.
 - A deed can't choose among the giver's parts.
 
+## Who owned what on a given day
+With `--on DATE`, the tracts and wells count the transfers and leases up to the end of that day, and
+none after it. Every entry keeps its line number, and the report names the day:
+
+      Shares on 1994-02-11, which total 1:
+      Dale's share on 1994-02-11: 1/6
+    Well One, 320 acres, on 1994-02-11
+
+- An entry that's left out isn't refused, so you can read the chain up to the day before a refusal. But
+  every line is still read, and a mistake anywhere is reported.
+- `--owner` shows the tracts in which that owner has had a share by then. If there are none, it says
+  `Dale has had no share of any tract by 1994-02-10.`, which isn't an error.
+- Every statement is still compared with the interest on its own date, so a later one counts the later
+  entries too, and can be flagged. If one of those would be refused in one of its well's tracts, the
+  statement says `NOT CHECKED` and names that line. That doesn't change the exit code.
+
 ## What's proved
 Apart from the first, the proofs start from the ledger as it has been read, and end at the numbers that
 are handed to the report. [src/rules.stet](src/rules.stet) says what a ledger means, in schoolbook
@@ -107,6 +124,8 @@ fractions.
 - The shares in a tract always total exactly one.
 - A tract's transfers and leases take effect in order of date, and on one day in the order of their
   lines.
+- With `--on`, the tracts and wells count every transfer and lease up to the end of that day, and none
+  after it. Without it, they count them all. Only an entry that they count can get the run refused.
 - Each transfer moves just what it says, measured against the giver's share just before it. Receivers
   split a grant equally, and nobody else's share changes.
 - A lease never changes anyone's share. It puts all that its signers then hold at its rate, and changes
@@ -127,13 +146,15 @@ fractions.
   interests leave out nobody who has one.
 - No share or interest is below 0 or above 1. That rests on types, which keep a royalty rate at most 1
   and a well's tracts within its acres.
-- A statement is flagged exactly when none of the selected methods rounds its own owner's interest, in
-  its own well and at the end of its own day, to its digits. No method excuses an error of a whole
-  unit in the eighth place.
+- A statement that's checked is flagged exactly when none of the selected methods rounds its own
+  owner's interest, in its own well and at the end of its own day, to its digits. That holds whatever
+  day `--on` names. No method excuses an error of a whole unit in the eighth place.
 - A statement gets the hint of a missed lease exactly when it's flagged, and a selected method gives its
   digits from the owner's shares at the well's own rates.
-- Without `--owner`, every statement is judged. A run that writes its report ends as flagged exactly
-  when a statement that was judged is.
+- Without `--owner`, every statement is in the report. One goes unchecked exactly when a tract of its
+  well has an entry, dated on or before it, that would be refused, and then it names such a line. That
+  only happens to a statement from after the day of `--on`.
+- A run that writes its report ends as flagged exactly when a statement that was checked is.
 - A ledger that was read gets its report, unless a transfer or a lease is refused or `--owner` finds
   nobody. If the system says that some of the report was lost, the run ends as neither agreed nor
   flagged.
@@ -150,18 +171,21 @@ the usual checks of indexes and overflow, these matter most:
 ## What's only tested
 - Reading the ledger and the options: that each entry is kept, with the numbers and names that were
   written, where a comment begins, and which spellings are one name.
-- Which owner `--owner` names, and which steps, signers, tracts and wells it shows.
-- The earlier lines that a refusal lists, and which tract's refusal is reported.
+- Which owner `--owner` names, and which steps, signers, tracts and wells it shows, or that it has had
+  no share by the day.
+- The earlier lines that a refusal lists, and which tract's refusal is reported. Likewise, which line
+  an unchecked statement names, if there are several.
 - All the printing: which number goes where and under which heading, when parts get their lines, the
   long decimals, how far off a flag says a statement is, and which exit code stands for which ending.
-- That a ledger with no leases gets the report that it always did.
+- That a ledger with no leases, or a run without `--on`, gets the report that it always did.
 
 On generated ledgers, all that the command prints is compared with a plain model's report, with and
-without `--owner`, a list of owners and leases. On large ones, Python's fractions check each interest
-and verdict, and redo the printed sums and products.
+without `--owner`, `--on`, a list of owners and leases. On large ones, Python's fractions check each
+interest and verdict, and redo the printed sums and products.
 
 Three tracts with 300 transfers each take about 10 ms. With 100,000 inheritances each they take 5 s
 and 600 MB. Sales back and forth make far longer fractions: 10,000 among twelve owners take 7 s, and
 print 500 MB. If one giver in three signs a lease first, either takes about twice as long, and the
 inheritances take 900 MB. A transfer prints all of each party's parts, so 6,000 sales to one buyer, at
-nearly 2,000 different rates, print 550 MB and need 1.5 GB.
+nearly 2,000 different rates, print 550 MB and need 1.5 GB. With `--on`, a statement that counts later
+entries has them followed separately, which can take up to twice the memory.
