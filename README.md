@@ -115,49 +115,64 @@ none after it. Every entry keeps its line number, and the report names the day:
   statement says `NOT CHECKED` and names that line. That doesn't change the exit code.
 
 ## What's proved
-Apart from the first, the proofs start from the ledger as it has been read, and end at the numbers that
-are handed to the report. [src/rules.stet](src/rules.stet) says what a ledger means, in schoolbook
-fractions.
+The proofs are about the numbers and verdicts that the command works out. Reading your ledger, picking
+out what `--owner` shows, and printing the report are [only tested](#whats-only-tested).
+[src/rules.stet](src/rules.stet) says what a ledger means, in schoolbook fractions.
 
-- Once a list of owners has been read, the ledger gets no owner who isn't in it. Reading the list, and
-  matching each name to it, is only tested.
+**Shares**
 - The shares in a tract always total exactly one.
 - A tract's transfers and leases take effect in order of date, and on one day in the order of their
   lines.
 - With `--on`, the tracts and wells count every transfer and lease up to the end of that day, and none
-  after it. Without it, they count them all. Only an entry that they count can get the run refused.
+  after it. Without it, they count them all.
 - Each transfer moves just what it says, measured against the giver's share just before it. Receivers
   split a grant equally, and nobody else's share changes.
+- The numbers in each step of a chain of title are true: each grant's amount, their total, and each
+  party's share and parts before and after. The full chain leaves out nobody whose share or parts
+  changed.
+- If you list the owners, the ledger gets no other owner. Reading the list, and matching each name to
+  it, is only tested.
+
+**Leases**
 - A lease never changes anyone's share. It puts all that its signers then hold at its rate, and changes
   nobody else's parts.
 - A share's parts always add up to it. No two have the same lease rate, and they're in order: the
   well's, and then the lowest rate upward.
 - A transfer takes from the giver's parts in proportion, and receivers get them at those rates. It never
   changes how much of a tract is at each rate.
-- A transfer is refused exactly when its giver holds nothing, or less than it conveys, and a lease
-  exactly when a signer holds nothing. The refusal is of that tract's first such entry, and names the
-  giver or the first such signer. If the entry conveys anything, the refusal has exactly what's held,
-  conveyed and missing. No report follows it.
-- The numbers in each step of a chain of title are true: each grant's amount, their total, and each
-  party's share and parts before and after. The full chain leaves out nobody whose share or parts
-  changed.
-- An owner's interest is exactly the sum, over their parts, of that part × the tract's part of the
-  well's acres × the part's royalty rate, and each term of its working is true. A well's current
-  interests leave out nobody who has one.
-- No share or interest is below 0 or above 1. That rests on types, which keep a royalty rate at most 1
-  and a well's tracts within its acres.
-- A statement that's checked is flagged exactly when none of the selected methods rounds its own
-  owner's interest, in its own well and at the end of its own day, to its digits. That holds whatever
-  day `--on` names. No method excuses an error of a whole unit in the eighth place.
-- A statement gets the hint of a missed lease exactly when it's flagged, and a selected method gives its
-  digits from the owner's shares at the well's own rates.
-- Without `--owner`, every statement is in the report. One goes unchecked exactly when a tract of its
-  well has an entry, dated on or before it, that would be refused, and then it names such a line. That
-  only happens to a statement from after the day of `--on`.
-- A run that writes its report ends as flagged exactly when a statement that was checked is.
-- A ledger that was read gets its report, unless a transfer or a lease is refused or `--owner` finds
-  nobody. If the system says that some of the report was lost, the run ends as neither agreed nor
-  flagged.
+
+**Refusals**
+- A transfer is refused exactly when its giver holds nothing, or less than it conveys. A lease is
+  refused exactly when a signer holds nothing. But an entry that `--on` leaves out is never refused.
+- A refusal is of the first such entry in its tract, and no report follows it. It names the giver, or the
+  first signer who holds nothing. If the entry conveys anything, the amounts held, conveyed and missing
+  are exact.
+
+**Interests**
+- An owner's interest in a well is exact, and so is each line of its working. Each part of their share
+  of a tract earns that part × the tract's part of the well's acres × the part's royalty rate.
+- A well's interests leave out nobody who has one.
+- No share or interest is below 0 or above 1.
+
+**Statements**
+- Without `--owner`, every statement is in the report.
+- A statement is compared with its owner's interest in its well at the end of its own date, whatever day
+  `--on` names. It's flagged exactly when none of the selected methods rounds that interest to its
+  digits. No method excuses an error of a whole unit in the eighth place.
+- A flag has the hint of a missed lease exactly when a selected method would give the digits at the
+  well's own rates.
+- Only a statement from after the day of `--on` can be `NOT CHECKED`. That happens exactly when an entry
+  up to its date would be refused in one of its well's tracts, and it names such a line. An entry that
+  would be refused only in some other tract **still counts** for the statement, with no warning.
+
+**How a run ends**
+- A ledger with no mistakes gets its report, unless a transfer or a lease is refused or `--owner` finds
+  nobody.
+- Once the report is written, the run ends as flagged exactly when a statement in it is flagged. One
+  that's `NOT CHECKED`, or that `--owner` hides, doesn't count.
+- If the system says that some of the report was lost, the run doesn't end as if it had been written.
+
+**Fractions**
 - Adding, subtracting, multiplying and dividing fractions is exact at any size.
 - Every fraction is in lowest terms, **provided that** Stet's library finds greatest common divisors
   correctly. That's only tested, and nothing else on this list depends on it.
@@ -171,12 +186,14 @@ the usual checks of indexes and overflow, these matter most:
 ## What's only tested
 - Reading the ledger and the options: that each entry is kept, with the numbers and names that were
   written, where a comment begins, and which spellings are one name.
-- Which owner `--owner` names, and which steps, signers, tracts and wells it shows, or that it has had
-  no share by the day.
+- Which owner `--owner` names, and what it picks out for them: the tracts and wells, the steps and the
+  lines in each, or that they've had no share by the day.
 - The earlier lines that a refusal lists, and which tract's refusal is reported. Likewise, which line
   an unchecked statement names, if there are several.
-- All the printing: which number goes where and under which heading, when parts get their lines, the
-  long decimals, how far off a flag says a statement is, and which exit code stands for which ending.
+- All the printing: that nothing is left out, which number goes where and under which heading, when
+  parts get their lines, the long decimals, how far off a flag says a statement is, and which exit code
+  stands for which ending.
+- That the report asks for each well's interests from the right day's shares.
 - That a ledger with no leases, or a run without `--on`, gets the report that it always did.
 
 On generated ledgers, all that the command prints is compared with a plain model's report, with and
