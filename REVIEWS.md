@@ -51,3 +51,54 @@ None of these is plainly wrong, and most are deliberate, but each could hurt som
    leases it's instant, but one statement dated between the leases and the sales makes that 32 s, for a
    report of 2 KB. I don't count this as a bug, since 300 such sales take 0.02 s, and a family is unlikely
    to have thousands.
+
+## 2027-01-09, a second look at the same code
+**No bug found.** I used the release build, and looked where the review above didn't.
+
+### What I tried
+- The greatest common divisor, which isn't proved: 31,000 tracts with fractions built from word
+  boundaries, powers of ten, runs of small quotients and planted factors, of up to 1,200 words each. Every
+  share matched Python's, in lowest terms.
+- 742 statements at a rounding tie or a hair from one, under all 31 choices of methods.
+- 1,500 drawn ledgers, with keywords such as `Lease` and `all` for names, each compared with itself after
+  a change. `--on` equals commenting out the later lines. A list of owners changes nothing. Each printed
+  interest passes as a statement. The steps that `--owner` shows are enough to give that owner's interest.
+- A reader or a writer that stalls for 70 s, pipes that don't block, a named pipe, a terminal, signals in
+  the middle of reading or printing, a limit on file size, odd file names and misspelled options.
+- About 75 wordings of receivers and parts, 1,000 wells, a well of 1,000 tracts, and 100,000 deeds in
+  reverse order of date.
+
+### For the owner to decide
+These are beside the nine above. Most follow from a rule in README.md or NOTES.md, but each could hurt.
+
+1. **A lease can lower an inherited rate, and an underpayment then passes.**
+
+       tract Home: 160 acres, first owner Elias
+       well One: 160 acres; all of Home at 1/8
+       1951-11-19 in Home: Elias conveys all of share to Ben and Cora
+       1981-05-04 in Home: Ben leases at 3/16
+       1994-02-11 in Home: Ben conveys all of share to Cora
+       2000-01-01 in Home: Cora leases at 1/8
+
+   If Cora meant only her unleased half, she's owed 0.15625000. That's flagged, and 0.12500000 is `OK`.
+   The step says `Cora holds 1, all at 1/8`, and not that it replaced 3/16. Should it show the old rates?
+2. **A deed can't sell just the leased part.** Make the last line `2000-01-01 in Home: Cora conveys 1/2
+   of whole to Dale`, meaning the half that was Ben's. Dale's 0.09375000 is flagged as too high, since
+   he's given half of it at each rate.
+3. **A will that's written on two lines leaves a share with the dead.** `Elias conveys 1/2 of share to
+   Ada by will`, and the same to Ben on the same day, give Ada 1/2, Ben 1/4 and Elias 1/4, with no
+   warning. Three parts of `33.33%` leave him a little too.
+4. **Two people with one name are one owner.** If a grandson Ben inherits while his great-uncle Ben holds
+   a share, the uncle's `all of share` conveys both. README.md doesn't say to give them different names.
+5. **With no list of owners, a deed's wording or a hyphen can make an owner.** `to Ada and Ben, jointly`
+   gives a third to `jointly`, and `Ada, Trustee` is two people. `Smith-Hart` with a no-break hyphen
+   (U+2011) looks the same as with a plain one, but is someone else, so a statement for half her interest
+   is `OK`. Spaces and apostrophes are already matched. Should hyphens be?
+6. **A pasted name can be refused for a mark that can't be seen.** `Ada` with U+200E or U+202A beside it
+   "can't have a control character in it", though NOTES.md says that unseen characters make no difference
+   to a name. Nothing is miscounted, but the message doesn't say which name or character to look for.
+7. **The cost of leases (9, above) doesn't need sales among a few owners.** I drew family trees for one
+   tract, with a lease in every five entries, and a company that buys and resells by eight-place decimals
+   and `33.33%`. With 444 monthly statements, 300 entries take 0.14 s and print 15 MB, and 1,000 take 3 s.
+   But 2,000 take 64 s and print 1.2 GB, against 0.03 s with no leases. I don't count it as a bug either:
+   the exact fractions really are that long, and a family is unlikely to have so many entries.
