@@ -2,7 +2,8 @@
 // a share, so that chains of title get long.
 import time
 import ./model {
-  Deed, Grant, Lease, Ledger, Number, Parcel, Person, Shares, Statement, Tract, Transfer, Well,
+  Deed, Document, Grant, Lease, Ledger, Number, Parcel, Person, Shares, Statement, Tract, Transfer,
+  Well,
 }
 import ./plain { Plainly }
 
@@ -32,11 +33,16 @@ data DrawnDeed {
   tracts: Few<TractNumber>,
   giver_choice: u8,
   grants: Few<DrawnGrant>,
-  is_will: Bool,
+  document: Document?,
 }
 
 // Its rate is one of the family's few, or the first well's, so that equal rates often meet.
-data DrawnLease { tracts: Few<TractNumber>, signers: Few<Person>, rate_choice: u8, is_will: Bool }
+data DrawnLease {
+  tracts: Few<TractNumber>,
+  signers: Few<Person>,
+  rate_choice: u8,
+  document: Document?,
+}
 
 data DrawnGrant { part: Part, is_of_whole: Bool, receivers: Few<Person> }
 
@@ -60,7 +66,8 @@ fn Few.list(self) -> [T] { @items[..@count] }
 
 // Most long ledgers would have a deed that's refused. With `is_mended`, each deed is scaled down to
 // fit its first tract, and leaves out any other that would refuse it. A lease then leaves out any
-// signer who holds nothing of its first tract, too.
+// signer who holds nothing of its first tract, too. A deed that would repeat another has no
+// document, since the mistake would hide all else.
 pub fn Family.ledger(self, is_mended: Bool, listing: Listing, has_leases: Bool) -> Ledger {
   var tracts = List<Tract>(), wells = List<Well>()
   for at, tract in @tracts {
@@ -84,6 +91,10 @@ pub fn Family.ledger(self, is_mended: Bool, listing: Listing, has_leases: Bool) 
 
       drawn = choice else continue
       if drawn.made(@date_of(at), edit shares, is_mended) is some(deed) { deeds.push(deed) }
+    }
+
+    for turn in 0..deeds.size {
+      if deeds[..turn].any(above => deeds[turn].repeats(above)) { deeds[turn].document = none }
     }
 
     ledger.deeds = deeds + ledger.deeds  // The days are written backward.
@@ -143,7 +154,7 @@ fn DrawnDeed.made(self, date: time.Date, edit shares: List<Shares>, is_mended: B
     transfer.grants = grants.map(grant => scaled(grant, first[Int(giver)].total(), grants.size))
   }
 
-  deed = Deed { date, tracts: [], act: :transfer(transfer), is_will: @is_will }
+  deed = Deed { date, tracts: [], act: :transfer(transfer), document: @document }
   placed(deed, @tracts.list(), edit shares, is_mended)
 }
 
@@ -160,7 +171,7 @@ fn DrawnLease.made(
   if signers.is_empty() { return none }
 
   lease = Lease { signers, rate: rates[Int(@rate_choice) % rates.size] }
-  deed = Deed { date, tracts: [], act: :lease(lease), is_will: @is_will }
+  deed = Deed { date, tracts: [], act: :lease(lease), document: @document }
   placed(deed, @tracts.list(), edit shares, is_mended)
 }
 
@@ -232,4 +243,51 @@ fn Part.rate(self) -> Number {
 fn with_point(n: u64, places: Size) -> Text {
   digits = "{n}".pad_start(places + 1, '0')
   "{digits[..digits.size - places]}.{digits[digits.size - places..]}"
+}
+
+// A few deeds on two days, from two people, so that they often repeat or nearly do.
+pub data Crowd { deeds: [CrowdedDeed; 6] }
+
+data CrowdedDeed {
+  is_later: Bool,
+  tracts: Few<TractNumber>,
+  is_adas: Bool,
+  receiver: Person,
+  kind: Kind,
+  document: Document,
+}
+
+type Kind = of_share | of_whole | undocumented | lease
+
+pub fn Crowd.ledger(self, listing: Listing) -> Ledger {
+  acres = Acres.whole(160).number()
+  tracts = List.filled_by(3, at => Tract { name: "T{at}", acres, first_owner: :ada })
+  grants: List<Grant> = [
+    Grant { part: Part.one_in(2).number(), is_of_whole: true, receivers: [:ben] },
+  ]
+  act = model.Act.transfer(Transfer { giver: :ada, grants })
+  gift = Deed { date: new_year(1940), tracts: [0, 1, 2], act, document: none }
+  list = DrawnList { first: Few { items: [:ada, :ben, :cora], count: 2 }, left_out: :dale }
+  deeds = @deeds.map(deed => deed.made()) + [gift]
+  Ledger { owner_lines: list.made(listing), tracts, wells: [], deeds }
+}
+
+fn CrowdedDeed.made(self) -> Deed {
+  person: Person = if @is_adas { :ada } else { :ben }
+  part = Part.one_in(16).number()
+  grant = Grant { part, is_of_whole: @kind is :of_whole, receivers: [@receiver] }
+  Deed {
+    date: new_year(if @is_later { 1960 } else { 1950 }),
+    tracts: Set.of(@tracts.list()).keys(),
+    act: if @kind is :lease {
+      :lease(Lease { signers: [person], rate: part })
+    } else {
+      :transfer(Transfer { giver: person, grants: [grant] })
+    },
+    document: if @kind is :undocumented { none } else { @document },
+  }
+}
+
+pub fn new_year(year: Int) -> time.Date {
+  time.Date.of(year, 1, 1) else panic("it has four digits")
 }

@@ -30,6 +30,15 @@ pub spec fn Tract.is_in_order(self) -> Bool {
   }
 }
 
+// No document is counted twice for one giver on one day.
+pub spec fn Tract.has_no_repeats(self) -> Bool {
+  every one in @events {
+    every other in @events {
+      one.line_number == other.line_number or not one.repeats(other)
+    }
+  }
+}
+
 // It's the same tract, but the later events may be left out.
 pub spec fn Tract.is_start_of(self, whole: Tract) -> Bool {
   @name == whole.name
@@ -60,6 +69,17 @@ pub type Positive = Fraction where not it.is_zero()
 // One deed, will or lease. `source` is the family's note of which document that is.
 pub data Event { line_number: Int, date: time.Date, act: Act, source: Text? }
 pub type Act = transfer(Transfer) | lease(Lease)
+
+// They're transfers with the same date, giver and document, whatever they convey.
+pub spec fn Event.repeats(self, other: Event) -> Bool {
+  @date == other.date
+    and @act is :transfer(ours)
+    and other.act is :transfer(theirs)
+    and ours.giver == theirs.giver
+    and @source is some(our_document)
+    and other.source is some(their_document)
+    and name_key(our_document) == name_key(their_document)
+}
 
 pub data Transfer { giver: Owner, grants: Grants }
 pub type Grants = List<Grant> where it.size > 0

@@ -50,6 +50,11 @@ fn run(options: Options) -> Outcome {
       }
   }
 
+  // No report counts two transfers with the same date, giver and document in one tract.
+  claim before report.print(family, _, _, _, _, _) {
+    every tract in family.tracts { tract.is_in_order() and tract.has_no_repeats() }
+  }
+
   // The exit code says whether one of those verdicts is a flag.
   claim if succeeds and result is :agreed | :flagged {
     any report.print(_, _, findings, _, _, _) returned _ {

@@ -1207,6 +1207,12 @@ test "all that's printed agrees with the model, on any day" (
   compare_with_model(model.Ledger { ..ledger, last_day: family.day_near(day_choice) }, methods)
 }
 
+test "all that's printed agrees with the model, when deeds may repeat" (crowd: drawn.Crowd)
+    with scenarios {
+  ledger = crowd.ledger(listing: each(:nobody, :all_but_one))
+  compare_with_model(model.Ledger { ..ledger, last_day: each(none, drawn.new_year(1950)) }, [])
+}
+
 fn compare_with_model(ledger: model.Ledger, methods: [Method]) {
   modes = methods.map(method => Round.from_name(method.name) else panic("the names are the same"))
   var command = "-" + methods.map(method => " -r {method.label}").join("")

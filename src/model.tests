@@ -25,11 +25,19 @@ pub data Well { name: Text, acres: Number, parcels: List<Parcel> }
 pub data Parcel { tract: Size, acres: Number, royalty: Number }
 pub data Statement { date: time.Date, well: Size, person: Person, units: Int }
 
-pub data Deed { date: time.Date, tracts: List<Size>, act: Act, is_will: Bool }
+pub data Deed { date: time.Date, tracts: List<Size>, act: Act, document: Document? }
 pub type Act = transfer(Transfer) | lease(Lease)
 pub data Transfer { giver: Person, grants: List<Grant> }
 pub data Lease { signers: List<Person>, rate: Number }
 pub data Grant { part: Number, is_of_whole: Bool, receivers: List<Person> }
+
+// Spellings with the same `number` are one document.
+pub table Document | spelling: Str | number: Int {
+  will             | "will"        | 0
+  will_in_capitals | "WILL"        | 0
+  deed             | "deed 41"     | 1
+  deed_with_spaces | "Deed  41"    | 1
+}
 
 // What each person holds of one tract.
 pub type Shares = List<Share>
@@ -62,7 +70,7 @@ pub fn Ledger.written(self) -> Text {
 
   deeds = @deeds.map(deed => {
     names = deed.tracts.map(tract => @tracts[tract].name).join(", ")
-    "{deed.date} in {names}: {deed.act.written(self)}{deed.source()}"
+    "{deed.date} in {names}: {deed.act.written(self)}{deed.source(quote: "\"")}"
   })
 
   (owners + tracts + wells + statements + deeds).join("\n")
@@ -76,6 +84,8 @@ pub fn Ledger.typed(self, person: Person) -> Text {
 pub fn Ledger.first_statement_line(self) -> Int {
   @owner_lines.size + @tracts.size + @wells.size + 1
 }
+
+pub fn Ledger.first_deed_line(self) -> Int { @first_statement_line() + @statements.size }
 
 fn Act.written(self, ledger: Ledger) -> Text {
   match self {
@@ -95,8 +105,17 @@ fn Grant.written(self, ledger: Ledger) -> Text {
   "{@part.spelling} of {basis} to {@receivers.map(one => ledger.typed(one)).join(" and ")}"
 }
 
-pub fn Deed.source(self) -> Str {
-  if @is_will { " by will" } else { "" }
+pub fn Deed.source(self, quote: Str = "") -> Text {
+  if @document is some(document) { " by {quote}{document.spelling}{quote}" } else { "" }
+}
+
+pub fn Deed.repeats(self, other: Deed) -> Bool {
+  (:transfer(one), :transfer(two)) = (@act, other.act) else return false
+  @date == other.date
+    and one.giver == two.giver
+    and @document is not none
+    and @document?.number == other.document?.number
+    and @tracts.any(tract => other.tracts.has(tract))
 }
 
 pub fn eight_places(units: Int) -> Text {
@@ -144,7 +163,7 @@ pub fn Share.taken(self, amount: Plainly) -> Share {
 
 // Returns a tract's deeds in order of date, as far as the first that's refused.
 pub fn Ledger.chain(self, tract: Size) -> List<Link> {
-  first_line = @first_statement_line() + @statements.size
+  first_line = @first_deed_line()
   var shares = @tracts[tract].first_shares(), links = List<Link>()
   for at in List.filled_by(@deeds.size, at => at).sorted_by(at => (@deeds[at].date, at)) {
     deed = @deeds[at]

@@ -10,7 +10,11 @@ const all_methods: List<Round> = [:half_up, :half_even, :half_down, :down, :up]
 
 // With no `named` methods, the usual ones are selected.
 pub fn expected(ledger: Ledger, named: [Round], focus: Person?) -> CommandResult {
-  if unlisted(ledger) is some(stderr) { return CommandResult { exit_code: 2, stderr } }
+  if [unlisted(ledger), repeated(ledger)].filter_map(found => found).min_by(one => one.0)
+      is some((line_number, message)) {
+    return CommandResult { exit_code: 2, stderr: "-:{line_number}: {message}\n" }
+  }
+
   for tract in 0..ledger.tracts.size {
     if refusal(ledger, tract) is some(stderr) { return CommandResult { exit_code: 3, stderr } }
   }
@@ -73,7 +77,7 @@ pub fn expected(ledger: Ledger, named: [Round], focus: Person?) -> CommandResult
 fn is_shown(person: Person, focus: Person?) -> Bool { focus is none or focus == person }
 
 // Reports the first line that names someone who isn't in the list, if there's a list.
-fn unlisted(ledger: Ledger) -> Text? {
+fn unlisted(ledger: Ledger) -> (Int, Text)? {
   if ledger.owner_lines.is_empty() { return none }
   named_by_line: List<List<Person>> = ledger.tracts.map(tract => [tract.first_owner])
     + ledger.wells.map(_ => List<Person>())
@@ -82,7 +86,19 @@ fn unlisted(ledger: Ledger) -> Text? {
   for at, named in named_by_line {
     person =
       named.first_where(one => not ledger.owner_lines.any(people => people.has(one))) else continue
-    return "-:{ledger.owner_lines.size + at + 1}: {ledger.typed(person)} isn't in the list of owners\n"
+    return (ledger.owner_lines.size + at + 1, "{ledger.typed(person)} isn't in the list of owners")
+  }
+
+  none
+}
+
+// Reports the first deed that repeats one above it.
+fn repeated(ledger: Ledger) -> (Int, Text)? {
+  start = ledger.first_deed_line()
+  advice = "put all its parts on one line, or name the documents differently"
+  for at, deed in ledger.deeds {
+    first = ledger.deeds[..at].find_where(above => deed.repeats(above)) else continue
+    return (start + at, "line {start + first} already has this date, giver and document; {advice}")
   }
 
   none

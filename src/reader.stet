@@ -24,7 +24,7 @@ type Reader {
 
 pub fn read_ledger(input: [u8]) -> Ledger fails Mistake {
   claim if succeeds {
-    every tract in result.tracts { tract.is_in_order() }
+    every tract in result.tracts { tract.is_in_order() and tract.has_no_repeats() }
   }
 
   var reader = Reader {}, number = 0
