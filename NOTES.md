@@ -27,10 +27,11 @@
     proportion to their sizes just before it.
 13. A lease puts all that each signer then holds at its rate, and nothing that they receive later. It's
     refused if a signer holds nothing, unless `--on` leaves it out.
-14. A ledger with no leases gets the report that it got before there were leases.
+14. A ledger with no leases gets the report that it would get if the command had no leases.
 15. With `--on`, the tracts and wells count every transfer and lease up to the end of that day, and none
     after it.
-16. Without `--on`, every report is as it was before there was that option.
+16. Without `--on`, every report is as it would be if the command had no such option.
+17. No report counts two transfers with the same date, giver and document in one tract.
 
 ## Other rules
 - Every kind of space, such as a no-break one, counts as a space. But a name can't have a tab or
@@ -43,6 +44,8 @@
   order of owners. A listed name may go unused, and then `--owner` doesn't find it.
 - Conveying part of one's share is refused if the giver holds nothing then, since that's nearly always
   a wrong name or date. A transfer in several tracts has to hold up in each.
+- A transfer that repeats others is reported with the first of their lines, in any of its tracts. If its
+  own line has another mistake, that one is reported instead.
 - A giver may be among the receivers, but what comes back to them doesn't let them convey more.
 - A grant of 0, a tract or well of 0 acres, and a royalty rate of 0 or above 1 are mistakes.
 - A well can't take more acres of a tract than the tract has, or more in all than its own size. A

@@ -54,6 +54,10 @@ A ledger is a text file with one entry on each line.
   line, with `;` between them, so that each is measured against the same share. `by` names the
   document, and is optional. Transfers and leases take effect in order of date, and on one day in the
   order they're written.
+- **A document counts once.** It's a mistake for two transfers to have the same date, giver and document,
+  and a tract in common, whatever they convey. Documents match as names do. Transfers with no `by`, or
+  with different documents, **still count one after the other**, so a deed that's entered twice without
+  its `by` counts twice. Leases may repeat.
 - **A lease** puts all that each signer then holds of each tract at its rate, in every well, and replaces
   earlier rates. It doesn't cover what they receive later. Write `leases` or `lease`, and `by` if you
   like. It's refused if a signer holds nothing of one of its tracts.
@@ -130,6 +134,8 @@ out what `--owner` shows, and printing the report are [only tested](#whats-only-
 - The numbers in each step of a chain of title are true: each grant's amount, their total, and each
   party's share and parts before and after. The full chain leaves out nobody whose share or parts
   changed.
+- No report counts two transfers with the same date, giver and document in one tract. Which spellings
+  are one document, and that no other transfer is called a repeat, are only tested.
 - If you list the owners, the ledger gets no other owner. Reading the list, and matching each name to
   it, is only tested.
 
@@ -185,7 +191,7 @@ the usual checks of indexes and overflow, these matter most:
 
 ## What's only tested
 - Reading the ledger and the options: that each entry is kept, with the numbers and names that were
-  written, where a comment begins, and which spellings are one name.
+  written, where a comment begins, which spellings are one name, and which line a repeat names.
 - Which owner `--owner` names, and what it picks out for them: the tracts and wells, the steps and the
   lines in each, or that they've had no share by the day.
 - The earlier lines that a refusal lists, and which tract's refusal is reported. Likewise, which line
@@ -194,11 +200,11 @@ the usual checks of indexes and overflow, these matter most:
   parts get their lines, the long decimals, how far off a flag says a statement is, and which exit code
   stands for which ending.
 - That the report asks for each well's interests from the right day's shares.
-- That a ledger with no leases, or a run without `--on`, gets the report that it always did.
+- That a ledger with no leases, or a run without `--on`, gets a report that those don't affect.
 
 On generated ledgers, all that the command prints is compared with a plain model's report, with and
-without `--owner`, `--on`, a list of owners and leases. On large ones, Python's fractions check each
-interest and verdict, and redo the printed sums and products.
+without `--owner`, `--on`, a list of owners, leases and repeats. On large ones, Python's fractions check
+each interest and verdict, and redo the printed sums and products.
 
 Three tracts with 300 transfers each take about 10 ms. With 100,000 inheritances each they take 5 s
 and 600 MB. Sales back and forth make far longer fractions: 10,000 among twelve owners take 7 s, and

@@ -76,9 +76,15 @@ pub spec fn Event.repeats(self, other: Event) -> Bool {
     and @act is :transfer(ours)
     and other.act is :transfer(theirs)
     and ours.giver == theirs.giver
-    and @source is some(our_document)
-    and other.source is some(their_document)
-    and name_key(our_document) == name_key(their_document)
+    and @document_key() is some(document)
+    and other.document_key() == document
+}
+
+// Documents match as names do.
+pub fn Event.document_key(self) -> Text? {
+  claim (result is none) == (@source is none)
+
+  name_key(try @source)
 }
 
 pub data Transfer { giver: Owner, grants: Grants }

@@ -90,6 +90,7 @@ fn run(options: Options) -> Outcome {
   earlier = options.on.map(day => family.tracts.map(tract => tract.on(day)))
   titles = follow_each(earlier else family.tracts) catch refusal {
     complain(options, refusal.event.line_number, report.explain_refusal(family, refusal))
+    prove reader.read_ledger never failed
     return :refused
   }
 

@@ -10,7 +10,7 @@ import ./line { Line, Mistake }
 import ./ownership { Owner }
 import ./rounding { Digits }
 
-// The maps are keyed by `name_key`.
+// Names in the maps' keys have been through `name_key`.
 type Reader {
   ledger: Ledger = Ledger {},
   listed: Map<Text, Text> = Map(),  // The spellings on the `owners:` lines, if there are any.
@@ -18,9 +18,18 @@ type Reader {
   tracts: Map<Text, TractId> = Map(),
   wells: Map<Text, WellId> = Map(),
   holders: Set<Owner> = Set(),  // The first owners and the receivers.
+  deed_lines: DeedLines = Map(),
 }
   // If there's a list, every one of the ledger's owners is a name from it.
   claim @listed.is_empty() or every name in @ledger.owners { @listed.values().has(name) }
+  // A deed has just one line in each tract.
+  claim are_noted(@ledger.tracts, @deed_lines)
+
+// Two transfers in one tract can't have all of these in common.
+data Deed { date: time.Date, giver: Owner, document: Text }
+
+// The line that has each deed, by the position of each of its tracts.
+type DeedLines = Map<(Int, Deed), Int>
 
 pub fn read_ledger(input: [u8]) -> Ledger fails Mistake {
   claim if succeeds {
@@ -44,7 +53,9 @@ pub fn read_ledger(input: [u8]) -> Ledger fails Mistake {
   }
 
   reader.check_statement_owners()
+  proof no_repeats(reader.ledger.tracts, reader.deed_lines)
   for at, edit tract in reader.ledger.tracts {
+    invariant every one in reader.ledger.tracts { one.has_no_repeats() }
     invariant every i, one in reader.ledger.tracts {
       if i < at { one.is_in_order() } else { are_by_line(one.events, number) }
     }
@@ -72,8 +83,14 @@ fn line_text(line_number: Int, bytes: [u8]) -> Str {
 fn sort_by_date(edit tract: Tract, last_line: ProofOnly<Int>) {
   proved require are_by_line(tract.events, last_line)
   claim tract.is_in_order() and is_permutation(tract.events, old tract.events)
+  claim if (old tract).has_no_repeats() { tract.has_no_repeats() }
 
   tract.events.sort_by_int(event => event.date.day_number())
+}
+
+proof fn no_repeats(tracts: [Tract], deed_lines: DeedLines) {
+  require are_noted(tracts, deed_lines)
+  claim every tract in tracts { tract.has_no_repeats() }
 }
 
 spec fn are_read_by(tracts: [Tract], last_line: Int) -> Bool {
@@ -193,7 +210,18 @@ fn Reader.read_event(edit self, edit line: Line, date: time.Date) {
   act = @read_act(edit line)
   source: Text? = if line.eat("by") { line.name("a document's name") } else { none }
 
+  // If there's more, as in `by deed 42`, the document's name isn't known.
+  line.finish()
+
   event = Event { line_number: line.number, date, act, source }
+  deed = deed_of(event)
+
+  // A second line would count a deed twice, or measure the rest of a will against what's left.
+  if deed is some(key) and @first_line_of(key, tracts) is some(first) {
+    advice = "put all its parts on one line, or name the documents differently"
+    fail line.mistake("line {first} already has this date, giver and document; {advice}")
+  }
+
   for tract in tracts {
     // No tract gets this line twice.
     invariant every later in tracts {
@@ -202,7 +230,37 @@ fn Reader.read_event(edit self, edit line: Line, date: time.Date) {
       }
     }
 
+    // The deed is still new to the tracts that remain.
+    invariant are_noted(@ledger.tracts, @deed_lines)
+    invariant every later in tracts {
+      if _rest.has(later) and deed is some(key) { not @deed_lines.has((Int(later), key)) }
+    }
+
+    if deed is some(key) { @deed_lines[(Int(tract), key)] = line.number }
     @ledger.tracts[tract].events.push(event)
+  }
+}
+
+// Returns none for a lease, or a transfer that names no document.
+fn deed_of(event: Event) -> Deed? {
+  :transfer(transfer) = event.act else return none
+  Deed { date: event.date, giver: transfer.giver, document: try event.document_key() }
+}
+
+fn Reader.first_line_of(self, deed: Deed, tracts: Set<TractId>) -> Int? {
+  claim (result is none) == every tract in tracts { not @deed_lines.has((Int(tract), deed)) }
+
+  tracts.keys().filter_map(tract => @deed_lines.get((Int(tract), deed))).min()
+}
+
+spec fn are_noted(tracts: [Tract], deed_lines: DeedLines) -> Bool {
+  every at, tract in tracts {
+    every event in tract.events {
+      if event.act is :transfer(transfer) and event.document_key() is some(document) {
+        deed = Deed { date: event.date, giver: transfer.giver, document }
+        deed_lines.get((at, deed)) == event.line_number
+      }
+    }
   }
 }
 

@@ -91,8 +91,11 @@ test "a ledger in capitals reads the same" {
     == read_ledger(text).tracts[0].events.map(event => event.act)
 }
 
-test "an entry that's written twice is kept twice" {
-  family = read_ledger((every_kind_of_line[..] + every_kind_of_line[3..]).join("\n"))
+test "an entry that's written twice is kept twice, unless it repeats a document" {
+  twice = (every_kind_of_line[..] + every_kind_of_line[3..]).join("\n")
+  expect read_ledger(twice) fails Mistake { line_number: 9, .. }
+
+  family = read_ledger(twice.trim_suffix(" by will"))
   expect family.tracts[0].events.map(event => event.line_number) == [4, 7, 6, 9]
   expect family.statements.map(statement => statement.line_number) == [5, 8]
 }
@@ -312,6 +315,26 @@ test mistake_in_act {
   "Elias and"                         => "expected a signer's name, but the line ends"
   "Elias gives all of share to Ben"   => "expected `conveys`, but found `gives`"
   "Elias and Ada conveys all"         => "expected `conveys`, but found `and`"
+}
+
+// Lines 3 and 4 have one will, in two tracts.
+fn mistake_in_repeat(tracts: Str, document: Str) -> Text {
+  mistake_in("""
+    tract Creek: 80 acres, first owner Elias
+    1950-01-01 in Creek: Elias conveys 1/2 of share to Ada by will
+    1950-01-01 in Home: Elias conveys 1/2 of share to Ada by will
+    1950-01-01 in {tracts}: Elias conveys 1/4 of whole to Ben by {document}
+    """)
+    .cut(',').0
+}
+
+test mistake_in_repeat {
+  "Home", "will"            => "line 4 already has this date"
+  "Home and Creek", "will"  => "line 3 already has this date"
+  "Creek and Home", "will"  => "line 3 already has this date"
+  "Home", "will\ntract Far" => "line 4 already has this date"
+  "Home", "will 2"          => "expected the end of the line"
+  "Home", `"will 2"`        => "nothing is wrong"
 }
 
 test "a well with all of one tract and part of another" {

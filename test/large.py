@@ -70,7 +70,7 @@ def follow(rng, transfers, lease_rates, shares, date):
                 held[giver] = Counter({rate: sum(held[giver].values())})
 
         names = ", ".join(f"P{receiver}" for receiver in receivers)
-        lines.append(f"{start} conveys 1/{bottom} of share to {names}")
+        lines.append(f"{start} conveys 1/{bottom} of share to {names}" + (f" by deed{len(lines)}" if len(lines) % 2 else ""))
         for held in (shares[tract] for tract in tracts):
             for rate, part in list(held[giver].items()):
                 held[giver][rate] -= part / bottom
