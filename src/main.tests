@@ -1077,6 +1077,89 @@ test "a statement from after a refusal that's left out isn't checked" with scena
   })
 }
 
+test "a statement isn't judged on a deed that's refused outside its well" with scenarios {
+  input = """
+    tract Home: 160 acres, first owner Ada
+    tract Creek: 80 acres, first owner Ben
+    well One: 160 acres; 160 acres of Home at 1/8
+    2000-01-01 in Home and Creek: Ada conveys 1/2 of share to Cora
+    2010-01-31 statement from One: Ada 0.12500000
+    """
+  stdout = """
+    Tract Home, 160 acres
+      First owner: Ada
+      Shares on 1990-01-01, which total 1:
+        Ada  1
+
+    Tract Creek, 80 acres
+      First owner: Ben
+      Shares on 1990-01-01, which total 1:
+        Ben  1
+
+    Well One, 160 acres, on 1990-01-01
+      Ada: 1/8 = 0.12500000
+        1 of Home × 160 of 160 acres × 1/8 royalty = 1/8
+
+    Statements, checked against rounding half-up, half-even and down
+      2010-01-31, line 5: One shows 0.12500000 for Ada
+        NOT CHECKED: it comes after line 4, which would be refused.
+      Flagged: 0 of 0 statements, and 1 not checked
+
+    """
+  with_tool(() => {
+    expect run_command("- --on 1990-01-01", input) == CommandResult { stdout }
+  })
+}
+
+test "an unchecked statement names the line that its own day's report would refuse" with scenarios {
+  input = """
+    tract Home: 160 acres, first owner Ada
+    tract Creek: 80 acres, first owner Ben
+    well One: 160 acres; 160 acres of Home at 1/8
+    1995-01-01 in Home: Ada conveys 1/2 of share to Cora
+    2000-01-01 in Creek: Cora leases at 3/16
+    2005-01-01 in Home: Cora conveys 3/4 of whole to Ben
+    1999-12-31 statement from One: Ada 0.12500000
+    2000-01-01 statement from One: Ada 0.06250000
+    2010-01-31 statement from One: Ada 0.06250000
+    """
+  stdout = """
+    Tract Home, 160 acres
+      First owner: Ada
+      Shares on 1990-01-01, which total 1:
+        Ada  1
+
+    Tract Creek, 80 acres
+      First owner: Ben
+      Shares on 1990-01-01, which total 1:
+        Ben  1
+
+    Well One, 160 acres, on 1990-01-01
+      Ada: 1/8 = 0.12500000
+        1 of Home × 160 of 160 acres × 1/8 royalty = 1/8
+
+    Statements, checked against rounding half-up, half-even and down
+      1999-12-31, line 7: One shows 0.12500000 for Ada
+        Exact interest: 1/16 = 0.06250000
+          1/2 of Home × 160 of 160 acres × 1/8 royalty = 1/16
+        FLAGGED: too high by 0.06250000
+          Rounding half-up gives 0.06250000.
+          Rounding half-even gives 0.06250000.
+          Rounding down gives 0.06250000.
+      2000-01-01, line 8: One shows 0.06250000 for Ada
+        NOT CHECKED: it comes after line 5, which would be refused.
+      2010-01-31, line 9: One shows 0.06250000 for Ada
+        NOT CHECKED: it comes after line 6, which would be refused.
+      Flagged: 1 of 1 statement, and 2 not checked
+
+    """
+  with_tool(() => {
+    expect run_command("- --on 1990-01-01", input) == CommandResult { exit_code: 1, stdout }
+    expect run_command("- --on 2000-01-01", input).stderr.starts_with("-:5: refused")
+    expect run_command("- --on 2010-01-31", input).stderr.starts_with("-:6: refused")
+  })
+}
+
 const repeat_advice = "already has this date, giver and document; put all its parts on one line, or name the documents differently"
 
 test "a will on two lines, or a deed that's entered twice, is a mistake" with scenarios {
