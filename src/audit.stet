@@ -23,22 +23,20 @@ pub data Unchecked { statement: read Statement, refused_line: Int }
 
 pub fn Finding.is_flagged(self) -> Bool { self is :checked(verdict) and verdict.is_flagged() }
 
-// A statement goes unchecked exactly when it counts an event that's refused, and then isn't
-// flagged.
+// A statement goes unchecked exactly when an event up to its date is refused in any tract, and then
+// isn't flagged.
 pub spec fn Finding.is_about(
   self,
   statement: Statement,
   family: Ledger,
   selected: [Method],
 ) -> Bool {
-  if Int(statement.well) >= family.wells.size { return false }
-  question = rules.asked_by(statement, family)
   match self {
     :checked(verdict) => verdict.is_about(statement, family, selected)
       and @is_flagged() == verdict.is_flagged()
-      and every line_number: Int { not question.is_blocked_by(line_number) }
+      and every tract in family.tracts { rules.is_accepted_by(tract, statement.date) }
     :unchecked(skipped) => skipped.statement == statement
-      and question.is_blocked_by(skipped.refused_line)
+      and rules.is_first_refusal(family.tracts, statement.date, skipped.refused_line)
       and not @is_flagged()
   }
 }
@@ -113,7 +111,7 @@ fn line_left_out(statement: Statement, family: Ledger, titles: [Title]) -> Int? 
   claim Int(statement.well) < family.wells.size
   claim (result is none) == have_all_for(statement, family, titles)
   claim if result is some(line_number) and are_longest(titles, family) {
-    rules.asked_by(statement, family).is_blocked_by(line_number)
+    rules.is_first_refusal(family.tracts, statement.date, line_number)
   }
 
   for parcel in family.wells[statement.well].parcels {
@@ -130,9 +128,7 @@ fn judge(statement: Statement, family: Ledger, titles: [Title], selected: [Metho
 
   proved require have_all_for(statement, family, titles)
   claim result.is_about(statement, family, selected)
-  claim every line_number: Int {
-    not rules.asked_by(statement, family).is_blocked_by(line_number)
-  }
+  claim every tract in family.tracts { rules.is_accepted_by(tract, statement.date) }
 
   well = family.wells[statement.well]
   earned = interest.on_date(well, titles, statement.owner, statement.date)

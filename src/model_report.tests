@@ -48,7 +48,7 @@ pub fn expected(ledger: Ledger, named: [Round], focus: Person?) -> CommandResult
 
     // Whatever day the report is for, a statement goes by its own.
     then = Ledger { ..ledger, last_day: statement.date }
-    links = ledger.wells[statement.well].parcels.flat_map(parcel => then.chain(parcel.tract))
+    links = List.filled_by(ledger.tracts.size, tract => then.chain(tract)).flat_map(chain => chain)
     if links.first_where(link => link.after is none) is some(link) {
       verdicts.push(
         "    NOT CHECKED: it comes after line {link.line_number}, which would be refused."

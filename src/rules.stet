@@ -74,6 +74,23 @@ pub spec fn is_accepted(tract: Tract, count: Int) -> Bool {
   every at in 0..count { not is_refused_at(tract, at) }
 }
 
+// None of the tract's events up to the end of that day is refused.
+pub spec fn is_accepted_by(tract: Tract, day: time.Date) -> Bool {
+  every at, event in tract.events { event.date.is_after(day) or not is_refused_at(tract, at) }
+}
+
+// That line has the first refused event, in the first tract that has one by the end of that day.
+pub spec fn is_first_refusal(tracts: [Tract], day: time.Date, line_number: Int) -> Bool {
+  any first, tract in tracts {
+    every i in 0..first { is_accepted_by(tracts[i], day) } and any at, event in tract.events {
+      event.line_number == line_number
+        and not event.date.is_after(day)
+        and is_accepted(tract, at)
+        and is_refused_at(tract, at)
+    }
+  }
+}
+
 // The events up to the end of a day, or with no day, all of them.
 pub spec fn events_by(tract: Tract, day: time.Date?) -> [Event] {
   last_day = day else return tract.events
@@ -231,17 +248,6 @@ pub spec fn Question.earned_by(self, parcels: [Parcel], leases: Leases) -> Ratio
 pub spec fn Question.interest(self) -> Ratio { @earned_by(@well.parcels, :counted) }
 
 pub spec fn Question.interest_without_leases(self) -> Ratio { @earned_by(@well.parcels, :left_out) }
-
-// One of the well's tracts has an event on that line that the question counts, but that's refused.
-pub spec fn Question.is_blocked_by(self, line_number: Int) -> Bool {
-  any parcel in @well.parcels {
-    @tracts.get(Int(parcel.tract)) is some(tract) and any at, event in tract.events {
-      event.line_number == line_number
-        and not (@day is some(last_day) and event.date.is_after(last_day))
-        and is_refused_at(tract, at)
-    }
-  }
-}
 
 // A statement is about its own owner, in its own well, at the end of its own day.
 pub spec fn asked_by(statement: Statement, family: Ledger) -> Question {

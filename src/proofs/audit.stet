@@ -38,7 +38,7 @@ proof fn same_question(statement: Statement, family: Ledger, titles: [Title]) {
   question = rules.asked_by(statement, family)
 
   claim interest.asked(well, titles, statement.owner, statement.date).is_like(question)
-  claim every line_number: Int { not question.is_blocked_by(line_number) }
+  claim every tract in family.tracts { rules.is_accepted_by(tract, statement.date) }
 
   prove every at, tract in family.tracts {
     if has_all_by(statement.date, titles[at], tract) {
