@@ -1,11 +1,7 @@
 # Notes
 
 ## Open questions
-- With `--on`, what's a statement from after that day compared with? Leaving out the later transfers
-  and leases would flag a correct statement, and could pass a wrong one, against rule 5. So it's still
-  compared with the interest on its own date, and its working may count entries that the chain above
-  doesn't show. If one of those would be refused, there's no such interest, and the report says that the
-  statement isn't checked. Would you rather not see the later statements at all?
+None.
 
 ## Rules that must always hold
 1. The shares in a tract always total exactly one.
@@ -16,7 +12,8 @@
 4. My interest in a well is exact: each part of my share of each tract, times that tract's part of the
    well's acres, times the part's royalty rate. Nothing is rounded along the way.
 5. My statement is flagged only when none of the selected rounding methods gives its digits, and
-   then it always is. It goes by my interest on its own date, whatever day `--on` names.
+   then it always is, unless rule 18 leaves it unchecked. It goes by my interest on its own date,
+   whatever day `--on` names.
 6. Every fraction is shown in lowest terms.
 7. The printed working is true: each sum and product adds up, and follows from the lines above it.
 8. No share or interest is more than 1.
@@ -32,6 +29,8 @@
     after it.
 16. Without `--on`, every report is as it would be if the command had no such option.
 17. No report counts two transfers with the same date, giver and document in one tract.
+18. A statement is never passed or flagged if an entry dated on or before it would be refused, in any
+    tract.
 
 ## Other rules
 - Every kind of space, such as a no-break one, counts as a space. But a name can't have a tab or
@@ -75,9 +74,8 @@
   refusal stops the report, since every later share may depend on it. The earlier lines that it lists
   are only transfers. A lease that's refused in several tracts goes tract by tract too, so it names the
   first signer who holds nothing of the first such tract.
-- With `--on`, a statement isn't checked if one of its well's tracts has an entry, dated on or before the
-  statement, that would be refused there. The report names that line, for the first such tract in the
-  well. The statement is counted apart from the others, and doesn't change the exit code.
+- With `--on`, the working of a statement from a later day may count entries that the chain above it
+  doesn't show. One that isn't checked is counted apart from the others.
 - With `--on`, names still come from the whole ledger. So one may be shown as it's spelled on a line
   that's left out, and a statement for someone who only gets a share later isn't a mistake.
 - With `--owner`, only that owner's statements decide the exit code.

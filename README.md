@@ -115,8 +115,9 @@ none after it. Every entry keeps its line number, and the report names the day:
 - `--owner` shows the tracts in which that owner has had a share by then. If there are none, it says
   `Dale has had no share of any tract by 1994-02-10.`, which isn't an error.
 - Every statement is still compared with the interest on its own date, so a later one counts the later
-  entries too, and can be flagged. If one of those would be refused in one of its well's tracts, the
-  statement says `NOT CHECKED` and names that line. That doesn't change the exit code.
+  entries too, and can be flagged. If one of those would be refused in any tract, even one outside its
+  well, the statement says `NOT CHECKED`. It names the line that `--on` with its own date would refuse.
+  That doesn't change the exit code.
 
 ## What's proved
 The proofs are about the numbers and verdicts that the command works out. Reading your ledger, picking
@@ -162,14 +163,14 @@ out what `--owner` shows, and printing the report are [only tested](#whats-only-
 
 **Statements**
 - Without `--owner`, every statement is in the report.
-- A statement is compared with its owner's interest in its well at the end of its own date, whatever day
-  `--on` names. It's flagged exactly when none of the selected methods rounds that interest to its
-  digits. No method excuses an error of a whole unit in the eighth place.
+- A statement that's checked is compared with its owner's interest in its well at the end of its own
+  date, whatever day `--on` names. It's flagged exactly when none of the selected methods rounds that
+  interest to its digits. No method excuses an error of a whole unit in the eighth place.
 - A flag has the hint of a missed lease exactly when a selected method would give the digits at the
   well's own rates.
 - Only a statement from after the day of `--on` can be `NOT CHECKED`. That happens exactly when an entry
-  up to its date would be refused in one of its well's tracts, and it names such a line. An entry that
-  would be refused only in some other tract **still counts** for the statement, with no warning.
+  up to its date would be refused in any tract. It names the first such entry, in the first tract that
+  has one.
 
 **How a run ends**
 - A ledger with no mistakes gets its report, unless a transfer or a lease is refused or `--owner` finds
@@ -194,8 +195,7 @@ the usual checks of indexes and overflow, these matter most:
   written, where a comment begins, which spellings are one name, and which line a repeat names.
 - Which owner `--owner` names, and what it picks out for them: the tracts and wells, the steps and the
   lines in each, or that they've had no share by the day.
-- The earlier lines that a refusal lists, and which tract's refusal is reported. Likewise, which line
-  an unchecked statement names, if there are several.
+- The earlier lines that a refusal lists, and which tract's refusal is reported.
 - All the printing: that nothing is left out, which number goes where and under which heading, when
   parts get their lines, the long decimals, how far off a flag says a statement is, and which exit code
   stands for which ending.

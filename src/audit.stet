@@ -57,23 +57,33 @@ pub fn check(
 
   // A statement is always checked if the titles leave out only events that come after it.
   claim every at, finding in result {
-    if have_all_for(statements[at], family, titles) { finding is :checked(_) }
+    if have_all_by(statements[at].date, family, titles) { finding is :checked(_) }
   } by {
-    if have_all_for(statements[at], family, titles) {
-      same_question(statements[at], family, titles)
+    if have_all_by(statements[at].date, family, titles) {
+      none_refused(statements[at].date, family, titles)
     }
   }
 
-  if statements.all(statement => line_left_out(statement, family, titles) is none) {
+  last_day = statements.map(statement => statement.date).max() else return []
+  if stops_of(family, titles).all(stop => stop.date.is_after(last_day)) {
     return check_each(statements, family, titles, selected)
   }
 
-  accepted = family.tracts.map(tract => title.accepted_part(tract))
+  // No statement needs the events after that day, and their fractions may be very long.
+  earlier = family.tracts.map(tract => tract.on(last_day))
+  accepted = earlier.map(tract => title.accepted_part(tract))
   longer = accepted.map(tract => title.follow(tract)) catch _ { panic("none of it is refused") }
+  prove every at, tract in family.tracts {
+    has_all_by(last_day, longer[at], tract)
+      or rules.is_refused_at(tract, longer[at].tract.events.size)
+  } by {
+    rules.same_refusals(earlier[at], tract)
+  }
+
   check_each(statements, family, longer, selected)
 }
 
-// Each title has all the events that a statement needs, unless one of them is refused.
+// Each title has all the events up to each statement's date, unless one of them is refused.
 fn check_each(
   statements: [Statement],
   family: Ledger,
@@ -83,18 +93,19 @@ fn check_each(
   from statements, family
 
   proved require are_starts(titles, family)
-  proved require are_longest(titles, family)
-    or every statement in statements { have_all_for(statement, family, titles) }
+  proved require every statement in statements { are_longest(statement.date, family, titles) }
   claim result.size == statements.size
     and every at, finding in result { finding.is_about(statements[at], family, selected) }
 
+  stops = stops_of(family, titles)
   var findings = List<Finding>()
   for at, statement in statements {
     invariant findings.size == at
       and every i, finding in findings { finding.is_about(statements[i], family, selected) }
 
     findings.push(
-      if line_left_out(statement, family, titles) is some(refused_line) {
+      if line_left_out(statement.date, stops, proof_only(family), proof_only(titles))
+          is some(refused_line) {
         :unchecked(Unchecked { statement, refused_line })
       } else {
         :checked(judge(statement, family, titles, selected))
@@ -105,30 +116,53 @@ fn check_each(
   findings
 }
 
-// Looks in each of the statement's tracts for an event that it counts, but that the title stops at.
-fn line_left_out(statement: Statement, family: Ledger, titles: [Title]) -> Int? {
+// The first event that the title of the tract at that position leaves out.
+data Stop { tract: Size, date: time.Date, line_number: Int }
+
+// Lists each stop that's earlier than those of all the tracts above it. No other can be the first
+// that a statement meets, and these can be searched by date.
+fn stops_of(family: Ledger, titles: [Title]) -> List<Stop> {
   proved require are_starts(titles, family)
-  claim Int(statement.well) < family.wells.size
-  claim (result is none) == have_all_for(statement, family, titles)
-  claim if result is some(line_number) and are_longest(titles, family) {
-    rules.is_first_refusal(family.tracts, statement.date, line_number)
+  claim are_stops(result, family, titles, titles.size)
+
+  var stops = List<Stop>()
+  for at, tract in family.tracts {
+    invariant are_stops(stops, family, titles, at)
+
+    next = tract.events.get(titles[at].steps.size) else continue
+    if stops.last() is some(earliest) and not earliest.date.is_after(next.date) { continue }
+    stops.push(Stop { tract: at, date: next.date, line_number: next.line_number })
   }
 
-  for parcel in family.wells[statement.well].parcels {
-    done = titles[Int(parcel.tract)].steps.size
-    next = family.tracts[parcel.tract].events.get(done) else continue
-    if not next.date.is_after(statement.date) { return next.line_number }
+  stops
+}
+
+// Finds the first tract whose title leaves out an event up to the end of that day.
+fn line_left_out(
+  day: time.Date,
+  stops: [Stop],
+  family: ProofOnly<Ledger>,
+  titles: ProofOnly<[Title]>,
+) -> Int? {
+  proved require are_starts(titles, family) and are_stops(stops, family, titles, titles.size)
+  claim (result is none) == have_all_by(day, family, titles)
+  claim if result is some(line_number) and are_longest(day, family, titles) {
+    rules.is_first_refusal(family.tracts, day, line_number)
   }
 
-  none
+  stop = try stops.get(stops.partition_point(stop => stop.date.is_after(day)))
+  proof if are_longest(day, family, titles) { first_refusal(day, family, titles, stop.tract) }
+  stop.line_number
 }
 
 fn judge(statement: Statement, family: Ledger, titles: [Title], selected: [Method]) -> Verdict {
   from statement, family
 
-  proved require have_all_for(statement, family, titles)
+  proved require have_all_by(statement.date, family, titles)
   claim result.is_about(statement, family, selected)
-  claim every tract in family.tracts { rules.is_accepted_by(tract, statement.date) }
+  claim every tract in family.tracts { rules.is_accepted_by(tract, statement.date) } by {
+    none_refused(statement.date, family, titles)
+  }
 
   well = family.wells[statement.well]
   earned = interest.on_date(well, titles, statement.owner, statement.date)

@@ -60,8 +60,9 @@ test finding_on {
   "1970-06-15", "One"  => "after line 8"
   "1970-06-14", "Both" => "3/32 flagged"
   "1970-06-15", "Both" => "after line 8"
-  "1970-06-15", "Two"  => "1/16 flagged"
-  "1990-06-14", "Two"  => "1/8"
-  "1990-06-15", "Two"  => "after line 10"
-  "9999-12-31", "Both" => "after line 10"
+  "1970-06-14", "Two"  => "1/16 flagged"
+  "1970-06-15", "Two"  => "after line 8"
+  "1990-06-14", "Two"  => "after line 8"
+  "1990-06-15", "Two"  => "after line 8"
+  "9999-12-31", "Both" => "after line 8"
 }

@@ -199,6 +199,25 @@ def check(rng, transfers, is_listed=False, lease_rates=(), later=()):
     assert redo_interests("\n".join(sections[3:])) == len(interests) + len(verdicts)
 
 
+def check_refusals(rng, count):
+    """Every tract has a refusal, mostly earlier than the one above it, and --on leaves them all out."""
+    years = [9_000 - at * 7_000 // count + rng.randrange(100) for at in range(count)]
+    lines = [f"tract T{at}: 1 acre, first owner Ada" for at in range(count)]
+    lines += [f"{year}-01-01 in T{at}: Ben leases at 1/8" for at, year in enumerate(years)]
+    lines.append("well One: 1 acre; all of T0 at 1/8")
+    asked = [rng.randrange(1_900, 9_200) for _ in range(count)]
+    lines += [f"{year}-01-01 statement from One: Ada 0.12500000" for year in asked]
+
+    first_lines = {year: count + at + 1 for at, year in reversed(list(enumerate(years)))}
+    for year in range(1_900, 9_200):
+        first_lines[year] = min(first_lines.get(year, math.inf), first_lines.get(year - 1, math.inf))
+
+    ran = subprocess.run([os.environ["PROGRAM"], "-", "--on", "1900-01-01"], input="\n".join(lines), capture_output=True, encoding="utf-8")
+    assert ran.returncode == 0, ran.stderr
+    named = re.findall(r"^    (?:OK|NOT CHECKED: it comes after line (\d+))", ran.stdout, re.M)
+    assert [int(line) if line else math.inf for line in named] == [first_lines[year] for year in asked]
+
+
 rng = random.Random(1)
 check(rng, generations(rng, 10_000))
 check(rng, trading(rng, 3_000))
@@ -211,3 +230,4 @@ check(rng, buyout(600), lease_rates=[Fraction(n, 10_000) for n in range(1_000, 2
 
 estates = list(generations(rng, 6_000))
 check(rng, estates[:3_000], lease_rates=usual_rates, later=estates[3_000:])
+check_refusals(rng, 100_000)
