@@ -177,6 +177,49 @@ test "any kind of apostrophe means the same, in every kind of name" (marks: [Apo
   })
 }
 
+test "a pasted hyphen doesn't split one person in two" with scenarios {
+  input = """
+    tract Home: 160 acres, first owner Elias
+    well Hart-1: 160 acres; 160 acres of Home at 1/8
+    1950-01-01 in Home: Elias conveys 1/4 of whole to Smith-Hart
+    1960-01-01 in Home: Elias conveys 1/4 of whole to Smith\u{2011}Hart
+    1970-01-01 in Home: Elias conveys 1/4 of whole to "Smith Hart"
+    2026-11-30 statement from Hart\u{2212}1: Smith\u{2010}Hart 0.03125000
+    """
+  stdout = """
+    Tract Home, 160 acres
+      First owner: Elias
+      1950-01-01, line 3: Elias conveys
+        1/4 of the whole to Smith-Hart
+          Elias holds 1 - 1/4 = 3/4
+          Smith-Hart holds 1/4
+      1960-01-01, line 4: Elias conveys
+        1/4 of the whole to Smith-Hart
+          Elias holds 3/4 - 1/4 = 1/2
+          Smith-Hart holds 1/4 + 1/4 = 1/2
+      Smith-Hart's share now: 1/2
+
+    Well Hart-1, 160 acres
+      Smith-Hart: 1/16 = 0.06250000
+        1/2 of Home × 160 of 160 acres × 1/8 royalty = 1/16
+
+    Statements, checked against rounding half-up, half-even and down
+      2026-11-30, line 6: Hart-1 shows 0.03125000 for Smith-Hart
+        Exact interest: 1/16 = 0.06250000
+          1/2 of Home × 160 of 160 acres × 1/8 royalty = 1/16
+        FLAGGED: too low by 0.03125000
+          Rounding half-up gives 0.06250000.
+          Rounding half-even gives 0.06250000.
+          Rounding down gives 0.06250000.
+      Flagged: 1 of 1 statement
+
+    """
+  with_tool(() => {
+    expect run_command("- --owner smith\u{2013}hart", input)
+      == CommandResult { exit_code: 1, stdout }
+  })
+}
+
 test "a period at the end of a name doesn't make a new owner" with scenarios {
   sentence = home_and_well + """
     1950-01-01 in Home: Elias conveys 1/2 of share to Ben
