@@ -220,6 +220,59 @@ test "a pasted hyphen doesn't split one person in two" with scenarios {
   })
 }
 
+const hyphens: [Str; 8] = [
+  "-",
+  "\u{2010}",
+  "\u{2011}",
+  "\u{2012}",
+  "\u{2013}",
+  "\u{2014}",
+  "\u{2015}",
+  "\u{2212}",
+]
+
+type Hyphen = Size where it < 8
+
+// Each `~` gets a hyphen of its own. A name is shown as it's first spelled or listed.
+test "any kind of hyphen means the same, in every kind of name" (choices: [Hyphen; 19])
+    with scenarios {
+  template = """
+    {each("# No list", "owners: Jo~Ann and Smith~Hart")}
+    tract North~Forty: 160 acres, first owner Jo~Ann
+    well Hart~1: 160 acres; all of North~Forty at 1/8
+    1950-01-01 in North~Forty: Jo~Ann conveys 1/2 of share to Smith~Hart by deed~41
+    1960-01-01 in North~Forty: Smith~Hart leases at 1/6
+    2026-11-30 statement from Hart~1: Smith~Hart 0.08333333
+    {each("", "1950-01-01 in North~Forty: Jo~Ann conveys 1/2 of share to Jo~Ann by deed~41")}
+    """
+  pieces = template.split('~').list()
+  var input: Text = pieces[0]
+  for at, piece in pieces[1..] { input += hyphens[choices[at]] + piece }
+
+  with_tool(() => {
+    options = each("", " --owner Smith~Hart")
+    var expected = run_command("-" + options.replace("~", "-"), template.replace("~", "-"))
+    for name in ["Jo~Ann", "Smith~Hart", "North~Forty", "Hart~1", "deed~41"] {
+      (above, _) = template.cut_text(name)
+      first_spelling = name.replace("~", hyphens[choices[above.count("~")]])
+      expected.stdout = expected.stdout.replace(name.replace("~", "-"), first_spelling)
+    }
+
+    ran = run_command("-" + options.replace("~", hyphens[choices[18]]), input)
+    expect ran == expected
+    expect ran.exit_code == if template.ends_with("deed~41") { 2 } else { 0 }
+  })
+}
+
+test "a date's hyphens have to be plain" with scenarios {
+  date = "1950-01-01".replace("-", hyphens[each(1..8)])
+  with_tool(() => {
+    expect run_command("-", "{home}{date} in Home: Elias leases at 1/6").stderr
+      .starts_with("-:2: expected")
+    expect run_command("- --on {date}", home).stderr.contains("--on")
+  })
+}
+
 test "a period at the end of a name doesn't make a new owner" with scenarios {
   sentence = home_and_well + """
     1950-01-01 in Home: Elias conveys 1/2 of share to Ben

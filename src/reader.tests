@@ -47,16 +47,27 @@ fn is_same_owner(written: Str, asked: Str) -> Bool {
 }
 
 test is_same_owner {
-  "Mary Ann", " mary  ANN " => true
-  "Zoë", "ZOË"              => true
-  "Zoë", "Zoe\u{308}"       => true
-  "Zoë", "Zoe"              => false
-  "Mary Ann", "MaryAnn"     => false
-  "Mary Ann", "Mary"        => false
-  "Mary", "Mary Ann"        => false
-  "O'Neil", "o’neil"        => true
-  "O‘Neil", "O’Neil"        => true
-  "O’Neil", "ONeil"         => false
+  "Mary Ann", " mary  ANN "        => true
+  "Zoë", "ZOË"                     => true
+  "Zoë", "Zoe\u{308}"              => true
+  "Zoë", "Zoe"                     => false
+  "Mary Ann", "MaryAnn"            => false
+  "Mary Ann", "Mary"               => false
+  "Mary", "Mary Ann"               => false
+  "O'Neil", "o’neil"               => true
+  "O‘Neil", "O’Neil"               => true
+  "O’Neil", "ONeil"                => false
+  "Smith-Hart", "Smith Hart"       => false
+  "Smith\u{2011}Hart", "SmithHart" => false
+}
+
+test "just the eight hyphens match a hyphen" {
+  plain = ledger.name_key("Smith-Hart")
+  codes = List.filled_by(0x1_0000, code => u32(code)).filter(code => {
+    Char.of(code) is some(c) and ledger.name_key("Smith{c}Hart") == plain
+  })
+
+  expect codes == [0x2d, 0x2010, 0x2011, 0x2012, 0x2013, 0x2014, 0x2015, 0x2212]
 }
 
 test "transfers go by date, and then by line" {
@@ -210,6 +221,7 @@ test mistake_in_list {
   "owners: Ada"                              => "2: Elias isn't in the list of owners"
   "owners: Elias, Ada and ada"               => "1: ada is listed twice"
   "owners: O'Neil, Elias\nowners: O’Neil"    => "2: O’Neil is listed twice"
+  "owners: Jo-Ann, Jo\u{2011}Ann"            => "1: Jo\u{2011}Ann is listed twice"
   "owners:"                                  => "1: expected an owner's name, but the line ends"
   "owners Elias"                             => "1: expected `:`, but found `Elias`"
   "owners: Elias and Ada Lou"                => "1: expected the end of the line, but found `Lou`"
