@@ -31,14 +31,16 @@ None.
 17. No report counts two transfers with the same date, giver and document in one tract.
 18. A statement is never passed or flagged if an entry dated on or before it would be refused, in any
     tract.
+19. Names that differ only in their kind of hyphen are one name.
 
 ## Other rules
 - Every kind of space, such as a no-break one, counts as a space. But a name can't have a tab or
   another control character in it.
 - Names are the same if they differ only in capitals, in the kind or number of spaces around their
-  words, in whether an apostrophe is `'`, `‘` or `’`, or in characters that can't be seen. They're shown
-  as first spelled. Without a list of owners, any other spelling of a receiver makes a new owner, as
-  `MaryAnn` does beside `"Mary Ann"`.
+  words, in whether an apostrophe is `'`, `‘` or `’`, in their kind of hyphen, or in characters that
+  can't be seen. They're shown as first spelled, except that each entry shows its own spelling of its
+  document. Without a list of owners, any other spelling of a receiver makes a new owner, as `MaryAnn`
+  does beside `"Mary Ann"`.
 - A list of owners gives the spelling that's shown, and changes nothing else in a report, not even the
   order of owners. A listed name may go unused, and then `--owner` doesn't find it.
 - Conveying part of one's share is refused if the giver holds nothing then, since that's nearly always

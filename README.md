@@ -67,7 +67,8 @@ A ledger is a text file with one entry on each line.
   can be `all`. They may have any number of digits.
 - **Names** need quotes if they have a space or one of `, : ; % #`, or start with a digit. So does an
   owner's name that ends in a period. The quotes may be straight or curly. A name can't have a double
-  quote in it, so write `"Robert 'Bob' Hart"`.
+  quote in it, so write `"Robert 'Bob' Hart"`. In a name, `-`, U+2010 to U+2015 and U+2212 are all one
+  hyphen, but `"Smith Hart"` and `SmithHart` aren't `Smith-Hart`. A date needs `-`.
 - **A comment** is a line that begins with `#`. It can also follow an entry, if its `#` has a space
   before it, and a space or the end of the line after it. Any other `#` outside quotes and comments is
   a mistake.

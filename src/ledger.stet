@@ -150,12 +150,16 @@ pub fn Ledger.find_owner(self, name: Str) -> Owner? {
 }
 
 // Two spellings are the same name if they differ only in capitals, in the kind or number of spaces
-// around their words, in the kind of apostrophe, and in characters that can't be seen.
+// around their words, in the kind of apostrophe or hyphen, and in characters that can't be seen.
 pub fn name_key(name: Str) -> Text {
   var visible = ""
   for c in name.chars {
     if unicode.is_default_ignorable(c) { continue }
-    visible.push_char(if c is '‘' | '’' { '\'' } else { c })
+    visible.push_char(match c {
+      '‘' | '’' => '\''
+      '\u{2010}'..='\u{2015}' | '\u{2212}' => '-'
+      else => c
+    })
   }
 
   unicode.words(unicode.name_key(visible)).join(" ")
