@@ -1121,6 +1121,25 @@ test "the day has to be in the calendar, and written as in the ledger" with scen
   })
 }
 
+test "--owner can't be given twice, in any spelling" with scenarios {
+  first = each("-o Edith", "-oEdith", "--owner Edith", "--owner=Edith")
+  second = each("-o Ben", "--owner Ben", "--owner=Edith", "-oZed")
+  stderr = "wellshare: --owner can be given only once (see --help)\n"
+  with_tool(() => {
+    expect run_command("{first} hartman.txt -r up {second}")
+      == CommandResult { exit_code: 2, stderr }
+  })
+}
+
+test "--on can't be given twice, whatever the days are" with scenarios {
+  first = each("--on 1949-12-31", "--on=1950-01-01", "--on never")
+  second = each("--on 1950-01-01", "--on=1950-01-01", "--on never")
+  stderr = "wellshare: --on can be given only once (see --help)\n"
+  with_tool(() => {
+    expect run_command("hartman.txt {first} {second}") == CommandResult { exit_code: 2, stderr }
+  })
+}
+
 test "a statement from after the day is judged just as it is without --on" with scenarios {
   input = estate + """
     2026-10-31 statement from One: Cora 0.03645833
