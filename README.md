@@ -19,7 +19,8 @@ The first prints [demo/hartman.out](demo/hartman.out), which ends with a stateme
         FLAGGED: too low by 0.00781250 3333...
 
 The rounding methods are `half-up`, `half-even`, `half-down`, `down` (dropping the extra digits) and
-`up`. Unless you choose, `half-up`, `half-even` and `down` are accepted.
+`up`. Unless you choose, `half-up`, `half-even` and `down` are accepted. `--rounding` can be repeated, but
+`--owner` and `--on` can each be given only once.
 
 The exit code is 0 if nothing is flagged, 1 if a statement is, 2 if the ledger or an option can't be
 read, 3 if a transfer or a lease is refused, and 4 if the report couldn't be written. A closed pipe, as

@@ -140,7 +140,11 @@ fn complain(options: Options, line_number: Int, message: Str) {
 }
 
 fn main() -> u8 {
-  options = cli.read<Options>("wellshare") catch e { return cli.report(e) }
+  options = cli.read<Options>("wellshare", reject_repeats: true) catch e {
+    if e.reason is not :repeated { return cli.report(e) }
+    return cli.report(cli.invalid("wellshare", "{e.name} can be given only once"))
+  }
+
   outcome = run(options) catch e {
     return io.report(Outcome.unusable.exit_code, "wellshare: {e}")
   }
