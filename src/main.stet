@@ -64,8 +64,10 @@ fn run(options: Options) -> Outcome {
 
   // Each of the other endings has its one cause, so a sound ledger gets its report.
   claim if fails { reader.read_ledger never called }
-  claim if succeeds {
-    (result is :unusable) == (reader.read_ledger failed _ or Ledger.find_owner returned none)
+  claim if reader.read_ledger failed _ { succeeds and result is :unusable }
+  claim if Ledger.find_owner returned none { succeeds and result is :unusable }
+  claim if succeeds and result is :unusable {
+    reader.read_ledger failed _ or Ledger.find_owner returned none
   }
 
   claim if succeeds { (result is :refused) == (follow_each failed _) }
@@ -90,7 +92,6 @@ fn run(options: Options) -> Outcome {
   earlier = options.on.map(day => family.tracts.map(tract => tract.on(day)))
   titles = follow_each(earlier else family.tracts) catch refusal {
     complain(options, refusal.event.line_number, report.explain_refusal(family, refusal))
-    prove reader.read_ledger never failed
     return :refused
   }
 
