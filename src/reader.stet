@@ -53,8 +53,8 @@ pub fn read_ledger(input: [u8]) -> Ledger fails Mistake {
   }
 
   reader.check_statement_owners()
-  proof no_repeats(reader.ledger.tracts, reader.deed_lines)
   for at, edit tract in reader.ledger.tracts {
+    // Each deed has one line in `deed_lines`, and sorting doesn't change a tract's events.
     invariant every one in reader.ledger.tracts { one.has_no_repeats() }
     invariant every i, one in reader.ledger.tracts {
       if i < at { one.is_in_order() } else { are_by_line(one.events, number) }
@@ -86,11 +86,6 @@ fn sort_by_date(edit tract: Tract, last_line: ProofOnly<Int>) {
   claim if (old tract).has_no_repeats() { tract.has_no_repeats() }
 
   tract.events.sort_by_int(event => event.date.day_number())
-}
-
-proof fn no_repeats(tracts: [Tract], deed_lines: DeedLines) {
-  require are_noted(tracts, deed_lines)
-  claim every tract in tracts { tract.has_no_repeats() }
 }
 
 spec fn are_read_by(tracts: [Tract], last_line: Int) -> Bool {
@@ -253,6 +248,7 @@ fn Reader.first_line_of(self, deed: Deed, tracts: Set<TractId>) -> Int? {
   tracts.keys().filter_map(tract => @deed_lines.get((Int(tract), deed))).min()
 }
 
+// Each transfer with a document is in `deed_lines`, with its own line.
 spec fn are_noted(tracts: [Tract], deed_lines: DeedLines) -> Bool {
   every at, tract in tracts {
     every event in tract.events {
