@@ -1,7 +1,9 @@
 # Notes
 
 ## Open questions
-None.
+- Should `by will.` be the same document as `by will`? Documents match as names do, and a period makes
+  another name. So today they're two documents, and a will that's split between them still counts one
+  line after the other, with no message.
 
 ## Rules that must always hold
 1. The shares in a tract always total exactly one.
