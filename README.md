@@ -45,8 +45,7 @@ A ledger is a text file with one entry on each line.
 
 - **The list of owners** is optional, but do write one. Every first owner, giver, receiver, signer and
   owner on a statement then has to be in it, so `Corra` for `Cora` is a mistake. Its lines come above
-  every other entry. Without a list, any new spelling makes a new owner with no message, `Trust # 2`
-  still begins a comment, and `Smith, Jr` is still two people. Put such names in quotes, in the list too.
+  every other entry.
 - **A tract** starts out wholly owned by its first owner.
 - **A well** has the acres of its whole unit, and then each of your tracts that's in it, with its
   royalty rate for what no lease covers. Write tracts and wells above the lines that name them.
@@ -56,9 +55,7 @@ A ledger is a text file with one entry on each line.
   document, and is optional. Transfers and leases take effect in order of date, and on one day in the
   order they're written.
 - **A document counts once.** It's a mistake for two transfers to have the same date, giver and document,
-  and a tract in common, whatever they convey. Documents match as names do. Transfers with no `by`, or
-  with different documents, **still count one after the other**, so a deed that's entered twice without
-  its `by` counts twice. Leases may repeat.
+  and a tract in common, whatever they convey. Documents match as names do. Leases may repeat.
 - **A lease** puts all that each signer then holds of each tract at its rate, in every well, and replaces
   earlier rates. It doesn't cover what they receive later. Write `leases` or `lease`, and `by` if you
   like. It's refused if a signer holds nothing of one of its tracts.
@@ -100,10 +97,6 @@ Her interest then has a line for each part:
 If a flagged statement would match with every lease left out, its flag ends with `The well's own rates
 would match, so a lease may have been missed.`
 
-There are two limits:
-- A lease can't cover only some of a signer's share.
-- A deed can't choose among the giver's parts.
-
 ## Who owned what on a given day
 With `--on DATE`, the tracts and wells count the transfers and leases up to the end of that day, and
 none after it. Every entry keeps its line number, and the report names the day:
@@ -120,6 +113,31 @@ none after it. Every entry keeps its line number, and the report names the day:
   entries too, and can be flagged. If one of those would be refused in any tract, even one outside its
   well, the statement says `NOT CHECKED`. It names the line that `--on` with its own date would refuse.
   That doesn't change the exit code.
+
+## Limits
+**Names**
+- Two people with one name are one owner, so give them different names.
+- Without a list of owners, any new spelling makes a new owner with no message, as `MaryAnn` does beside
+  `"Mary Ann"`. `Ada and Ben, jointly` is then three owners, `Smith, Jr` is two, and `Trust # 2` begins a
+  comment. Put a name like those last two in quotes.
+- A list of owners doesn't catch a slip that's in the list too, so use the quotes there as well.
+
+**Transfers**
+- `by will.` and `by will` are two documents, so spell a document one way.
+- Transfers with no `by`, or with different documents, count one after the other. So a deed that's
+  entered twice without its `by` counts twice.
+- Three parts of `33.33%` leave the giver a little, so write `1/3`.
+- `--on` counts a will that's dated that day, so an estate's inventory may need the day before.
+
+**Leases**
+- A lease can't cover only some of a signer's share, so a new lease also replaces a higher rate on an
+  inherited part.
+- A deed can't choose among the giver's parts.
+
+**Statements**
+- A statement is compared with one rounding of the exact interest, so a payer who rounds each tract and
+  then adds can be flagged. Two tracts that each earn 1/24 give 0.08333334 that way, and only
+  `--rounding up` passes that.
 
 ## What's proved
 The proofs are about the numbers and verdicts that the command works out. Reading your ledger, picking
@@ -214,3 +232,6 @@ print 500 MB. If one giver in three signs a lease first, either takes about twic
 inheritances take 900 MB. A transfer prints all of each party's parts, so 6,000 sales to one buyer, at
 nearly 2,000 different rates, print 550 MB and need 1.5 GB. With `--on`, a statement that counts later
 entries has them followed separately, which can take up to twice the memory.
+
+That "twice as long" isn't true of leases with many sales `of whole`. Among twelve owners, 2,000 sales, up
+to half of them `1/64 of whole`, took 0.01 s. After two leases they took 39 s, and printed 1.1 GB.
