@@ -47,6 +47,7 @@ test names_in {
   "Ada,”Ben”"                  => "expected a name, but found `”`"
   `" "`                        => "a name can't be blank"
   "Ada, \u{200b}"              => "a name can't be blank"
+  "Ada\u{200e}"                => "a name can't have a control character in it"
   "Ada\u{1b}[2J"               => "a name can't have a control character in it"
 }
 

@@ -66,3 +66,16 @@ test "--on can't be given twice, whatever the days are" with scenarios {
     expect run_command("hartman.txt {first} {second}") == CommandResult { exit_code: 2, stderr }
   })
 }
+
+test "a transfer with two givers is a mistake" with scenarios {
+  input = """
+    tract Home: 160 acres, first owner Elias
+    well One: 160 acres; 160 acres of Home at 1/8
+    1981-05-04 in Home: Elias and Ada conveys all of share to Ben
+
+    """
+  stderr = "-:3: expected `conveys`, but found `and`\n"
+  with_tool(() => {
+    expect run_command("-", input) == CommandResult { exit_code: 2, stderr }
+  })
+}

@@ -257,3 +257,51 @@ test "a lease's rate is limited as a well's is" with scenarios {
     expect run_command("-", input) == CommandResult { exit_code: 2, stderr }
   })
 }
+
+// The ledger is as Windows would save it.
+test "a new lease replaces a higher rate on an inherited part" with scenarios {
+  lines = """
+    tract Home: 160 acres, first owner Elias
+    well One: 160 acres; 160 acres of Home at 1/8
+    1951-11-19 in Home: Elias conveys all of share to Ben and Cora
+    1981-05-04 in Home: Ben leases at 3/16
+    1994-02-11 in Home: Ben conveys all of share to Cora
+    2000-01-01 in Home: Cora leases at 1/8
+    1999-12-31 statement from One: Cora 0.15625000
+    2000-01-31 statement from One: Cora 0.15625000
+
+    """
+  input = "\u{feff}" + lines.replace("\n", "\r\n")
+  stdout = """
+    Tract Home, 160 acres
+      First owner: Elias
+      1951-11-19, line 3: Elias conveys
+        all of their 1 ÷ 2 = 1/2 each to Ben and Cora
+          Elias holds 1 - 1 = 0
+          Cora holds 1/2
+      Cora's share on 1994-02-10: 1/2
+
+    Well One, 160 acres, on 1994-02-10
+      Cora: 1/16 = 0.06250000
+        1/2 of Home × 160 of 160 acres × 1/8 royalty = 1/16
+
+    Statements, checked against rounding half-up, half-even and down
+      1999-12-31, line 7: One shows 0.15625000 for Cora
+        Exact interest: 5/32 = 0.15625000
+          1/2 of Home × 160 of 160 acres × 1/8 royalty = 1/16
+          1/2 of Home × 160 of 160 acres × 3/16 royalty = 3/32
+        OK: rounding half-up, half-even or down gives these digits.
+      2000-01-31, line 8: One shows 0.15625000 for Cora
+        Exact interest: 1/8 = 0.12500000
+          1 of Home × 160 of 160 acres × 1/8 royalty = 1/8
+        FLAGGED: too high by 0.03125000
+          Rounding half-up gives 0.12500000.
+          Rounding half-even gives 0.12500000.
+          Rounding down gives 0.12500000.
+      Flagged: 1 of 2 statements
+
+    """
+  with_tool(() => {
+    expect run_command("- --on 1994-02-10 -o Cora", input) == CommandResult { exit_code: 1, stdout }
+  })
+}

@@ -74,3 +74,19 @@ test "a listed name that goes unused has no statement or report" with scenarios 
       }
   })
 }
+
+test "a statement may be above its owner's transfer, but being listed isn't enough" with scenarios {
+  input = """
+    owners: Elias, Ada and Ben
+    tract Home: 160 acres, first owner Elias
+    well One: 160 acres; 160 acres of Home at 1/8
+    2026-11-30 statement from One: Ada 0.06250000
+    2026-11-30 statement from One: Ben 0.00000000
+    1950-01-01 in Home: Elias conveys 1/2 of share to Ada
+
+    """
+  stderr = "-:5: nobody named Ben ever gets a share of a tract\n"
+  with_tool(() => {
+    expect run_command("-", input) == CommandResult { exit_code: 2, stderr }
+  })
+}

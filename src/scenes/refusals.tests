@@ -61,3 +61,24 @@ test "a lease is refused for its first signer who holds nothing" with scenarios 
     expect run_command("-", input) == CommandResult { exit_code: 3, stderr }
   })
 }
+
+test "a gift back to the giver counts toward the shortfall" with scenarios {
+  input = """
+    tract Home: 160 acres, first owner Elias
+    well One: 160 acres; 160 acres of Home at 1/8
+    1924-03-02 in Home: Elias conveys 1/4 of whole to Ada
+    1930-01-05 in Home: Ada conveys 1/2 of share to Ada; 1/6 of whole to Ben
+
+    """
+  stderr = """
+    -:4: refused: Ada conveys more than they hold of Home on 1930-01-05
+      conveys   7/24 of the whole
+      holds     1/4
+      short by  1/24
+      Ada's share was changed by line 3.
+
+    """
+  with_tool(() => {
+    expect run_command("-", input) == CommandResult { exit_code: 3, stderr }
+  })
+}

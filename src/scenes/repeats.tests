@@ -97,3 +97,53 @@ test "another tract, giver or document, no document, or a lease is no repeat" wi
     """
   with_tool(() => { expect run_command("-", input) == CommandResult { stdout } })
 }
+
+test "a final period makes another document" with scenarios {
+  input = """
+    tract Home: 160 acres, first owner Elias
+    well One: 160 acres; 160 acres of Home at 1/8
+    1950-01-01 in Home: Elias conveys 1/2 of share to Ada by will
+    1950-01-01 in Home: Elias conveys 1/2 of share to Ben by will.
+
+    """
+  stdout = """
+    Tract Home, 160 acres
+      First owner: Elias
+      1950-01-01, line 3: Elias conveys by will
+        1/2 of their 1 = 1/2 to Ada
+          Elias holds 1 - 1/2 = 1/2
+          Ada holds 1/2
+      1950-01-01, line 4: Elias conveys by will.
+        1/2 of their 1/2 = 1/4 to Ben
+          Elias holds 1/2 - 1/4 = 1/4
+          Ben holds 1/4
+      Shares now, which total 1:
+        Elias  1/4
+        Ada    1/2
+        Ben    1/4
+
+    Well One, 160 acres
+      Elias: 1/32 = 0.03125000
+        1/4 of Home × 160 of 160 acres × 1/8 royalty = 1/32
+      Ada: 1/16 = 0.06250000
+        1/2 of Home × 160 of 160 acres × 1/8 royalty = 1/16
+      Ben: 1/32 = 0.03125000
+        1/4 of Home × 160 of 160 acres × 1/8 royalty = 1/32
+
+    """
+  with_tool(() => { expect run_command("-", input) == CommandResult { stdout } })
+}
+
+test "a document's name that's cut short is a mistake, and not a repeat" with scenarios {
+  input = """
+    tract Home: 160 acres, first owner Elias
+    well One: 160 acres; 160 acres of Home at 1/8
+    1950-01-01 in Home: Elias conveys 1/2 of share to Ada by deed
+    1950-01-01 in Home: Elias conveys 1/2 of share to Ben by deed 42
+
+    """
+  stderr = "-:4: expected the end of the line, but found `42`\n"
+  with_tool(() => {
+    expect run_command("-", input) == CommandResult { exit_code: 2, stderr }
+  })
+}

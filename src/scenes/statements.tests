@@ -112,3 +112,60 @@ test "the hint of a missed lease ends a flag, and is never given without one" wi
       """)
   })
 }
+
+test "half-even breaks a tie toward the even digit" with scenarios {
+  input = """
+    tract Creek: 78.75 acres, first owner Elias
+    well Unit: 630 acres; 78 3/4 acres of Creek at 12.5%
+    1950-01-01 in Creek: Elias conveys 0.125 of whole to Ada; 37 1/2% of whole to Ben
+    2026-10-31 statement from Unit: Ada 0.00195313
+    2026-11-30 statement from Unit: Ada .00195312
+    2026-11-30 statement from Unit: Ben 0.00585937
+
+    """
+  stdout = """
+    Tract Creek, 78 3/4 acres
+      First owner: Elias
+      1950-01-01, line 3: Elias conveys
+        1/8 of the whole to Ada
+        3/8 of the whole to Ben
+          Elias holds 1 - 1/2 = 1/2
+          Ada holds 1/8
+          Ben holds 3/8
+      Shares now, which total 1:
+        Elias  1/2
+        Ada    1/8
+        Ben    3/8
+
+    Well Unit, 630 acres
+      Elias: 1/128 = 0.00781250
+        1/2 of Creek × 78 3/4 of 630 acres × 1/8 royalty = 1/128
+      Ada: 1/512 = 0.00195312 5000
+        1/8 of Creek × 78 3/4 of 630 acres × 1/8 royalty = 1/512
+      Ben: 3/512 = 0.00585937 5000
+        3/8 of Creek × 78 3/4 of 630 acres × 1/8 royalty = 3/512
+
+    Statements, checked against rounding half-even
+      2026-10-31, line 4: Unit shows 0.00195313 for Ada
+        Exact interest: 1/512 = 0.00195312 5000
+          1/8 of Creek × 78 3/4 of 630 acres × 1/8 royalty = 1/512
+        FLAGGED: too high by 0.00000000 5000
+          Rounding half-even gives 0.00195312.
+          Rounding half-up or up would match, but isn't selected.
+      2026-11-30, line 5: Unit shows 0.00195312 for Ada
+        Exact interest: 1/512 = 0.00195312 5000
+          1/8 of Creek × 78 3/4 of 630 acres × 1/8 royalty = 1/512
+        OK: rounding half-even gives these digits.
+      2026-11-30, line 6: Unit shows 0.00585937 for Ben
+        Exact interest: 3/512 = 0.00585937 5000
+          3/8 of Creek × 78 3/4 of 630 acres × 1/8 royalty = 3/512
+        FLAGGED: too low by 0.00000000 5000
+          Rounding half-even gives 0.00585938.
+          Rounding half-down or down would match, but isn't selected.
+      Flagged: 2 of 3 statements
+
+    """
+  with_tool(() => {
+    expect run_command("- -r half-even", input) == CommandResult { exit_code: 1, stdout }
+  })
+}
