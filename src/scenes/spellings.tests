@@ -1,9 +1,11 @@
 // Which spellings are one name, and which marks a name may have.
+import random
 import unicode
 import server/scenarios { CommandResult, run_command }
 import ../main { hartman, hartman_report, home, home_and_well, with_tool }
 
-// The shares' table is padded by width, so this compares the words of the report.
+// The shares' table is padded by width, so this compares the words of the report. The demo has more
+// spaces than `is_swapped` has choices, so those are used again in turn.
 test "any kind of space means the same" (is_swapped: [Bool; 61]) with scenarios {
   space = each("\u{a0}", "\u{2002}", "\u{2009}", "\u{202f}", "\u{3000}", " \u{a0}")
   var input = ""
@@ -70,33 +72,6 @@ test "a curly apostrophe doesn't split one person in two" with scenarios {
   })
 }
 
-type Apostrophe = Size where it < 3
-
-// Each mention of a name gets a mark of its own. A name's first mention is the one that's shown.
-test "any kind of apostrophe means the same, in every kind of name" (marks: [Apostrophe; 13])
-    with scenarios {
-  straight = """
-    tract Ada's: 160 acres, first owner D'Arcy
-    well "Ben's '49": 160 acres; all of Ada's at 1/8
-    1950-01-01 in Ada's: D'Arcy conveys 1/2 of share to O'Neil; 1/4 of share to O'Neil
-    2026-11-30 statement from "Ben's '49": O'Neil 0.09375000
-    """
-  mark = marks.map(choice => ["'", "‘", "’"][choice])
-  pieces = straight.split('\'').list()
-  var input: Text = pieces[0]
-  for at, piece in pieces[1..] { input += mark[at] + piece }
-
-  with_tool(() => {
-    options = each("", " --owner \"O'Neil\"")
-    stdout = run_command("-{options}", straight).stdout
-      .replace("Ada's", "Ada{mark[0]}s")
-      .replace("D'Arcy", "D{mark[1]}Arcy")
-      .replace("Ben's '49", "Ben{mark[2]}s {mark[3]}49")
-      .replace("O'Neil", "O{mark[7]}Neil")
-    expect run_command("-{options.replace("'", mark[12])}", input) == CommandResult { stdout }
-  })
-}
-
 test "a pasted hyphen doesn't split one person in two" with scenarios {
   input = """
     tract Home: 160 acres, first owner Elias
@@ -151,37 +126,55 @@ const hyphens: [Str; 8] = [
   "\u{2212}",
 ]
 
-type Hyphen = Size where it < 8
+const apostrophes: [Str; 3] = ["'", "‘", "’"]
 
-// Each `~` gets a hyphen of its own. A name is shown as it's first spelled or listed.
-test "any kind of hyphen means the same, in every kind of name" (choices: [Hyphen; 19])
-    with scenarios {
+test "any kind of apostrophe means the same, in every kind of name" (seed: u64) with scenarios {
+  compare_with_plain_mark(apostrophes, seed)
+}
+
+test "any kind of hyphen means the same, in every kind of name" (seed: u64) with scenarios {
+  compare_with_plain_mark(hyphens, seed)
+}
+
+// Each `~` gets one of the marks at random. The run has to end as it does with the first mark
+// everywhere, except that a name is shown as it's first spelled or listed.
+fn compare_with_plain_mark(marks: [Str], seed: u64) {
+  repeat = each("", "1950-01-01 in North~Forty: Jo~Ann conveys 1/2 of share to Jo~Ann by deed~41")
   template = """
-    {each("# No list", "owners: Jo~Ann and Smith~Hart")}
+    {each("# No list", "owners: Jo~Ann and O~Neil")}
     tract North~Forty: 160 acres, first owner Jo~Ann
     well Hart~1: 160 acres; all of North~Forty at 1/8
-    1950-01-01 in North~Forty: Jo~Ann conveys 1/2 of share to Smith~Hart by deed~41
-    1960-01-01 in North~Forty: Smith~Hart leases at 1/6
-    2026-11-30 statement from Hart~1: Smith~Hart 0.08333333
-    {each("", "1950-01-01 in North~Forty: Jo~Ann conveys 1/2 of share to Jo~Ann by deed~41")}
+    well "Ben~s ~49": 160 acres; all of North~Forty at 1/8
+    1950-01-01 in North~Forty: Jo~Ann conveys 1/2 of share to O~Neil; 1/4 of share to O~Neil by deed~41
+    1960-01-01 in North~Forty: O~Neil leases at 1/6
+    1959-12-31 statement from "Ben~s ~49": O~Neil 0.09375000
+    2026-11-30 statement from Hart~1: O~Neil 0.12500000
+    {repeat}
     """
-  pieces = template.split('~').list()
-  var input: Text = pieces[0]
-  for at, piece in pieces[1..] { input += hyphens[choices[at]] + piece }
-
+  command = each("-", `- --owner "O~Neil"`)
+  var rng = random.new(seed)
+  drawn = List.filled_by(template.count("~"), _ => marks[rng.below(marks.size)])
   with_tool(() => {
-    options = each("", " --owner Smith~Hart")
-    var expected = run_command("-" + options.replace("~", "-"), template.replace("~", "-"))
-    for name in ["Jo~Ann", "Smith~Hart", "North~Forty", "Hart~1", "deed~41"] {
+    var expected = run_command(command.replace("~", marks[0]), template.replace("~", marks[0]))
+    for name in ["Jo~Ann", "O~Neil", "North~Forty", "Hart~1", "Ben~s ~49", "deed~41"] {
       (above, _) = template.cut_text(name)
-      first_spelling = name.replace("~", hyphens[choices[above.count("~")]])
-      expected.stdout = expected.stdout.replace(name.replace("~", "-"), first_spelling)
+      first_spelling = filled_in(name, drawn[above.count("~")..])
+      expected.stdout = expected.stdout.replace(name.replace("~", marks[0]), first_spelling)
     }
 
-    ran = run_command("-" + options.replace("~", hyphens[choices[18]]), input)
+    owners_mark = marks[rng.below(marks.size)]
+    ran = run_command(command.replace("~", owners_mark), filled_in(template, drawn))
     expect ran == expected
-    expect ran.exit_code == if template.ends_with("deed~41") { 2 } else { 0 }
+    expect if repeat == "" { ran.exit_code == 0 and ran.stderr == "" } else { ran.exit_code == 2 }
   })
+}
+
+// Replaces each `~` with the next of the marks.
+fn filled_in(template: Str, marks: [Str]) -> Text {
+  pieces = template.split('~').list()
+  var text: Text = pieces[0]
+  for at, piece in pieces[1..] { text += marks[at] + piece }
+  text
 }
 
 test "a date's hyphens have to be plain" with scenarios {
