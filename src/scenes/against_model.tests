@@ -6,44 +6,29 @@ import ../model
 import ../model_report
 import ../rounding { Method }
 
+data Run { family: drawn.Family, methods: Methods, day_choice: u8 }
 type Methods = List<Method> where it.size <= 3
 
-test "all that's printed agrees with the model" (family: drawn.Family, methods: Methods)
-    with scenarios {
-  compare_with_model(
-    family.ledger(
-      is_mended: each(true, false),
-      listing: each(drawn.Listing.all),
-      has_leases: false,
-    ),
-    methods,
-  )
-}
+// Each scope adds to the one before. It has a test of its own, so that it gets its own draws.
+type Scope = transfers | leases | any_day
 
-test "all that's printed agrees with the model, with leases" (
-  family: drawn.Family,
-  methods: Methods,
-) with scenarios {
-  compare_with_model(
-    family.ledger(is_mended: each(true, false), listing: each(drawn.Listing.all), has_leases: true),
-    methods,
-  )
-}
+test "transfers agree with the model" (run: Run) with scenarios { run.compare(:transfers) }
+test "leases agree with the model" (run: Run) with scenarios { run.compare(:leases) }
+test "any day's report agrees with the model" (run: Run) with scenarios { run.compare(:any_day) }
 
-test "all that's printed agrees with the model, on any day" (
-  family: drawn.Family,
-  methods: Methods,
-  day_choice: u8,
-) with scenarios {
-  ledger =
-    family.ledger(is_mended: each(true, false), listing: each(drawn.Listing.all), has_leases: true)
-  compare_with_model(model.Ledger { ..ledger, last_day: family.day_near(day_choice) }, methods)
-}
-
-test "all that's printed agrees with the model, when deeds may repeat" (crowd: drawn.Crowd)
-    with scenarios {
+test "deeds that may repeat agree with the model" (crowd: drawn.Crowd) with scenarios {
   ledger = crowd.ledger(listing: each(:nobody, :all_but_one))
   compare_with_model(model.Ledger { ..ledger, last_day: each(none, drawn.new_year(1950)) }, [])
+}
+
+fn Run.compare(self, scope: Scope) {
+  var ledger = @family.ledger(
+    is_mended: each(true, false),
+    listing: each(drawn.Listing.all),
+    has_leases: scope is not :transfers,
+  )
+  if scope is :any_day { ledger.last_day = @family.day_near(@day_choice) }
+  compare_with_model(ledger, @methods)
 }
 
 fn compare_with_model(ledger: model.Ledger, methods: [Method]) {
