@@ -1,5 +1,7 @@
 import ./plain
 
+pub fn over(top: u64, bottom: u64) -> Fraction { Fraction(:word(top), :word(bottom)) }
+
 // Numbers are drawn as products, so that they often have large factors in common.
 table Factor | value: u64 {
   two        | 2
@@ -41,18 +43,17 @@ test "every result is the plain one, in lowest terms" (first: Drawn, second: Dra
 }
 
 test "a sum cancels what its denominators share" {
-  expect "{Fraction(:word(1), :word(6)).add(Fraction(:word(1), :word(10)))}" == "4/15"
+  expect "{over(1, 6).add(over(1, 10))}" == "4/15"
 }
 
 test "a long product of shares can come back to one word" {
   var share = Fraction.whole(1)
-  for _ in 0..100 { share = share.mul(Fraction(:word(2), :word(3))) }
+  for _ in 0..100 { share = share.mul(over(2, 3)) }
   expect share.denominator is :multiword(_)
-  for _ in 0..99 { share = share.mul(Fraction(:word(3), :word(2))) }
-  expect share == Fraction(:word(2), :word(3))
+  for _ in 0..99 { share = share.mul(over(3, 2)) }
+  expect share == over(2, 3)
 }
 
 test "mixed numbers" {
-  expect [315, 320, 3, 0].map(top => Fraction(:word(u64(top)), :word(4)).mixed_text())
-    == ["78 3/4", "80", "3/4", "0"]
+  expect [315, 320, 3, 0].map(top => over(u64(top), 4).mixed_text()) == ["78 3/4", "80", "3/4", "0"]
 }

@@ -1,9 +1,8 @@
+import ./fraction { over }
 import ./plain
 
-fn part(top: u64, bottom: u64) -> Fraction { Fraction(:word(top), :word(bottom)) }
-
 fn gift(receiver: Size, top: u64, bottom: u64) -> Gift {
-  Gift { receiver: Owner(receiver), amount: part(top, bottom) }
+  Gift { receiver: Owner(receiver), amount: over(top, bottom) }
 }
 
 fn Ownership.listed(self) -> Text { @shares.map((_, held) => "{held}").join(" ") }
@@ -17,16 +16,16 @@ test "an owner can give all that they hold, and not a speck more" {
     and refusal.missing == speck.amount
   expect tract.listed() == "2/3 1/3"
 
-  expect tract.transfer(Owner(1), [gift(2, 1, 6), gift(3, 1, 6)]) == part(1, 3)
+  expect tract.transfer(Owner(1), [gift(2, 1, 6), gift(3, 1, 6)]) == over(1, 3)
   expect tract.listed() == "2/3 0 1/6 1/6"
 }
 
 test "a gift back to the giver doesn't let them convey more" {
   var tract = Ownership(Owner(0))
   expect tract.transfer(Owner(0), [gift(0, 1, 2), gift(1, 1, 1)]) fails Shortfall {
-    held: part(1, 1),
-    conveyed: part(3, 2),
-    missing: part(1, 2),
+    held: over(1, 1),
+    conveyed: over(3, 2),
+    missing: over(1, 2),
   }
 }
 

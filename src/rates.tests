@@ -1,6 +1,5 @@
+import ./fraction { over }
 import ./plain
-
-fn over(top: u64, bottom: u64) -> Fraction { Fraction(:word(top), :word(bottom)) }
 
 fn Share.plus(self, other: Share) -> Share { @joined(other, @total.add(other.total)) }
 

@@ -1,7 +1,8 @@
 import big
+import ./fraction { over }
 
 fn by_each_method(top: u64, bottom: u64) -> Text {
-  expansion = expand(Fraction(:word(top), :word(bottom)))
+  expansion = expand(over(top, bottom))
   Method.all.map(method => "{expansion.rounded(method)}").join(" ")
 }
 
@@ -19,7 +20,7 @@ test by_each_method {
 }
 
 test "a tie is broken by a part too small for any float" {
-  tie = Fraction(:word(1), :word(512))
+  tie = over(1, 512)
   speck = Fraction(:word(1), Natural.parse("3".repeat(60)) else panic("these are digits"))
   expect expand(tie).tail == :half
   expect expand(tie.add(speck)).tail == :over_half
@@ -35,7 +36,7 @@ test "rounding agrees with the library's" (top: u64, more: u64, method: Method) 
 }
 
 test "only the selected methods count" {
-  interest = Fraction(:word(1), :word(24))
+  interest = over(1, 24)
   truncated = Digits { units: 4_166_666 }
   expect methods_giving(truncated, interest, [:half_up, :down]) == [:down]
   expect methods_giving(truncated, interest, [:half_up, :up]).is_empty()
@@ -52,7 +53,7 @@ test "a decimal has eight places and is at most 1" {
   expect Digits.parse(wrong) is none
 }
 
-fn written_out(top: u64, bottom: u64) -> Text { long_decimal(Fraction(:word(top), :word(bottom))) }
+fn written_out(top: u64, bottom: u64) -> Text { long_decimal(over(top, bottom)) }
 
 test written_out {
   1, 1                  => "1.00000000"
