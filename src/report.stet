@@ -5,11 +5,11 @@ import unicode
 import ./audit { Finding, Verdict }
 import ./fraction { Fraction }
 import ./interest { Interest }
-import ./ledger { Event, Grant, Lease, Ledger, Rate, Statement, Transfer, Well }
+import ./ledger { Event, Grant, Ledger, Rate, Statement, Well }
 import ./ownership { Owner, Shares }
 import ./rates { Share }
 import ./rounding { Digits, Method }
-import ./title { Change, Refusal, Step, Title }
+import ./title { Conveyance, Party, Refusal, Signing, Step, Title }
 
 // With a `focus`, the tracts and wells show only what concerns that owner. With a `day`, the
 // titles stop at its end.
@@ -89,9 +89,9 @@ fn Report.print_shares(self, shares: Shares) {
 }
 
 fn Report.print_step(self, step: Step) {
-  match step.event.act {
-    :transfer(transfer) => @print_transfer(step, transfer)
-    :lease(lease) => @print_lease(step, lease)
+  match step.working {
+    :transfer(conveyance) => @print_transfer(step.event, conveyance)
+    :lease(signing) => @print_lease(step.event, signing)
   }
 }
 
@@ -100,49 +100,53 @@ fn print_event(event: Event, summary: Str) {
   Console.print("  {event.date}, line {event.line_number}: {summary}{source}")
 }
 
-fn Report.print_lease(self, step: Step, lease: Lease) {
+fn Report.print_lease(self, event: Event, signing: Signing) {
+  lease = signing.lease
   signers = joined(lease.signers.map(signer => @family.name_of(signer)))
   verb = if lease.signers.size == 1 { "leases" } else { "lease" }
-  print_event(step.event, "{signers} {verb} at {lease.royalty}")
-  for change in step.changes {
+  print_event(event, "{signers} {verb} at {lease.royalty}")
+  for change in signing.changes {
     signer = @family.name_of(change.owner)
     Console.print("      {signer} holds {change.after.total}, all at {lease.royalty}")
   }
 }
 
-fn Report.print_transfer(self, step: Step, transfer: Transfer) {
+fn Report.print_transfer(self, event: Event, conveyance: Conveyance) {
+  Conveyance { transfer, amounts, conveyed, parties } = conveyance
   giver = @family.name_of(transfer.giver)
-  print_event(step.event, "{giver} conveys")
+  print_event(event, "{giver} conveys")
 
   // A long fraction takes more time to write in decimal than it did to work out, so do that once.
-  own = step.changes[0]
-  held = "{own.before.total}"
-  for at, grant in transfer.grants { @print_grant(grant, held, step.amounts[at]) }
+  own = parties[0]
+  held = "{own.change.before.total}"
+  for at, grant in transfer.grants { @print_grant(grant, held, amounts[at]) }
 
-  ending = gain_and_result(own.received.total, own.after.total)
-  Console.print("      {giver} holds {held} - {step.conveyed.total}{ending}")
-  if own.before.has_lease() { print_givers_parts(own, step.conveyed) }
-  for change in step.changes[1..] {
-    sum = receivers_sum(change.before.total, change.received.total, change.after.total)
+  ending = gain_and_result(own.received.total, own.change.after.total)
+  Console.print("      {giver} holds {held} - {conveyed.total}{ending}")
+  if own.change.before.has_lease() { print_givers_parts(own, conveyed) }
+  for party in parties[1..] {
+    change = party.change
+    sum = receivers_sum(change.before.total, party.received.total, change.after.total)
     Console.print("      {@family.name_of(change.owner)} holds {sum}")
-    if change.after.has_lease() { print_receivers_parts(change) }
+    if change.after.has_lease() { print_receivers_parts(party) }
   }
 }
 
 // A giver gains no new part, so those before the transfer are all that there are.
-fn print_givers_parts(change: Change, conveyed: Share) {
+fn print_givers_parts(giver: Party, conveyed: Share) {
+  Party { change, received } = giver
   for part in change.before.parts() {
-    ending =
-      gain_and_result(change.received.amount_at(part.rate), change.after.amount_at(part.rate))
+    ending = gain_and_result(received.amount_at(part.rate), change.after.amount_at(part.rate))
     print_part(part.rate, "{part.amount} - {conveyed.amount_at(part.rate)}{ending}")
   }
 }
 
 // A receiver loses no part, so those after the transfer are all that there are.
-fn print_receivers_parts(change: Change) {
+fn print_receivers_parts(receiver: Party) {
+  Party { change, received } = receiver
   for part in change.after.parts() {
     before = change.before.amount_at(part.rate)
-    print_part(part.rate, receivers_sum(before, change.received.amount_at(part.rate), part.amount))
+    print_part(part.rate, receivers_sum(before, received.amount_at(part.rate), part.amount))
   }
 }
 

@@ -72,45 +72,114 @@ spec fn is_chain_of(tract: Tract, steps: [Step]) -> Bool {
 spec fn is_step_at(tract: Tract, at: Int, step: Step) -> Bool {
   0 <= at < tract.events.size
     and step.event == tract.events[at]
-    and every change in step.changes {
+    and every change in step.changes() {
       is_share_at(tract, at, change.owner, change.before)
         and is_share_at(tract, at + 1, change.owner, change.after)
     }
     and every owner: Owner {
-      step.changes.any(change => change.owner == owner) or is_untouched(tract, at, owner)
+      step.changes().any(change => change.owner == owner) or is_untouched(tract, at, owner)
     }
 }
 
-// What an event did. `amounts` has what each receiver got of each grant, as a part of the whole
-// tract. A transfer's first change is the giver's, and nobody has two. A lease conveys nothing, and
-// has a change for each signer.
-pub type Step {
-  pub readonly event: read Event,
+// What an event did.
+pub type Step { pub readonly event: read Event, pub readonly working: Working }
+  claim match @working {
+    :transfer(conveyance) => @event.act == :transfer(conveyance.transfer)
+    :lease(signing) => @event.act == :lease(signing.lease)
+  }
+
+pub type Working = transfer(Conveyance) | lease(Signing)
+
+// A lease has a change for each signer.
+pub type Signing { pub readonly lease: read Lease, pub readonly changes: List<Change> }
+  claim every change in @changes { change.signs(@lease) }
+
+// The code reads these in place, by `change_count` and `change_at`.
+pub spec fn Step.changes(self) -> [Change] {
+  match @working {
+    :transfer(conveyance) => changes_of(conveyance.parties)
+    :lease(signing) => signing.changes
+  }
+}
+
+pub fn Step.change_count(self) -> Size {
+  claim result == @changes().size
+
+  match @working {
+    :transfer(conveyance) => conveyance.parties.size
+    :lease(signing) => signing.changes.size
+  }
+}
+
+pub fn Step.change_at(self, at: Size) -> read Change {
+  claim at < @changes().size and result == @changes()[at]
+
+  match @working {
+    :transfer(conveyance) => conveyance.parties[at].change
+    :lease(signing) => signing.changes[at]
+  }
+}
+
+pub fn Step.involves(self, owners: Set<Owner>) -> Bool {
+  any at in 0..@change_count() { owners.has(@change_at(at).owner) }
+}
+
+// Returns the step with only these owners' changes, and any giver's.
+pub fn Step.only_for(self, owners: Set<Owner>) -> Step {
+  from self
+
+  working: Working = match @working {
+    :transfer(conveyance) => :transfer(conveyance.only_for(owners))
+    :lease(signing) => :lease(Signing {
+      lease: signing.lease,
+      changes: signing.changes.filter(change => owners.has(change.owner)),
+    })
+  }
+
+  Step { event: @event, working }
+}
+
+// What a transfer did. `amounts` has what each receiver got of each grant, as a part of the whole
+// tract. The first party is the giver, and nobody is there twice.
+pub type Conveyance {
+  pub readonly transfer: read Transfer,
   pub readonly amounts: List<Fraction>,
   pub readonly conveyed: Share,
-  pub readonly changes: List<Change>,
+  pub readonly parties: List<Party>,
 }
-  // The working is what the event says. A transfer's is measured against the share that it shows
-  // for the giver.
-  claim match @event.act {
-    :transfer(transfer) => @changes.size > 0
-      and @changes[0].owner == transfer.giver
-      and is_working_of(transfer, @changes[0].before, @amounts, @conveyed, @changes)
-    :lease(lease) => every change in @changes { change.signs(lease) }
-  }
+  // The working is what the transfer says, measured against the share that it shows for the giver.
+  claim @parties.size > 0
+    and @parties[0].change.owner == @transfer.giver
+    and is_working_of(@transfer, @parties[0].change.before, @amounts, @conveyed, @parties)
+
+// The giver or a receiver, and what all the grants together gave them.
+pub data Party { change: Change, received: Share }
+
+pub spec fn changes_of(parties: [Party]) -> [Change] { parties.map(party => party.change) }
+
+// Returns the working with only the giver and these owners as its parties.
+pub fn Conveyance.only_for(self, owners: Set<Owner>) -> Conveyance {
+  from self
+
+  parties = @parties.filter(party => {
+    party.change.owner == @transfer.giver or owners.has(party.change.owner)
+  })
+
+  Conveyance { transfer: @transfer, amounts: @amounts, conveyed: @conveyed, parties }
+}
 
 spec fn is_working_of(
   transfer: Transfer,
   held: Share,
   amounts: [Fraction],
   conveyed: Share,
-  changes: [Change],
+  parties: [Party],
 ) -> Bool {
   are_measured(amounts, transfer.grants, held.total.value())
     and conveyed.total.value().equals(rules.conveyed(transfer.grants, held.total.value()))
     and conveyed.is_in_proportion_to(held)
-    and every change in changes {
-      change.follows(transfer, held.total.value()) and change.carries(transfer.giver, held)
+    and every party in parties {
+      party.follows(transfer, held.total.value()) and party.carries(transfer.giver, held)
     }
 }
 
@@ -119,20 +188,21 @@ spec fn are_measured(amounts: [Fraction], grants: [Grant], held: Ratio) -> Bool 
     and every at, grant in grants { amounts[at].value().equals(rules.each_gets(grant, held)) }
 }
 
-pub data Change { owner: Owner, before: Share, received: Share, after: Share }
+pub data Change { owner: Owner, before: Share, after: Share }
 
-spec fn Change.follows(self, transfer: Transfer, held: Ratio) -> Bool {
-  @received.total.value().equals(rules.received(@owner, transfer.grants, held))
-    and @after.total.value().equals(rules.moved(transfer, held, @owner, @before.total.value()))
+spec fn Party.follows(self, transfer: Transfer, held: Ratio) -> Bool {
+  Change { owner, before, after } = @change
+  @received.total.value().equals(rules.received(owner, transfer.grants, held))
+    and after.total.value().equals(rules.moved(transfer, held, owner, before.total.value()))
 }
 
 // What's received, and what the giver is left with, have the giver's parts in proportion.
-spec fn Change.carries(self, giver: Owner, held: Share) -> Bool {
+spec fn Party.carries(self, giver: Owner, held: Share) -> Bool {
   @received.is_in_proportion_to(held)
-    and if @owner == giver {
-      @after.is_in_proportion_to(held)
+    and if @change.owner == giver {
+      @change.after.is_in_proportion_to(held)
     } else {
-      @after.is_sum_of(@before, @received)
+      @change.after.is_sum_of(@change.before, @received)
     }
 }
 
@@ -227,7 +297,7 @@ pub fn follow(tract: Tract) -> Title fails Refusal {
       fail Refusal { tract_name: tract.name, event, owner, reason, earlier_lines }
     }
 
-    keep_leased(edit leased, step.changes)
+    keep_leased(edit leased, step)
     proof next_parts(tract, at, step, start, owners, was_leased, leased)
 
     // No share is above the total of 1, and no part is above its share.
@@ -269,7 +339,7 @@ fn take_step(
   claim if succeeds {
     are_shares_at(tract, at + 1, owners.shares)
       and is_step_at(tract, at, result)
-      and shows(result.changes, old owners.shares, owners.shares)
+      and shows(result.changes(), old owners.shares, owners.shares)
   }
 
   spec start = owners
@@ -278,27 +348,29 @@ fn take_step(
       spec (held, exact) =
         (share(start.shares, transfer.giver), rules.share_at(tract, at, transfer.giver))
       proof same_refusal(transfer, held, exact)
-      step = apply(event, transfer, edit owners, leased) catch reason {
+      conveyance = apply(transfer, edit owners, leased) catch reason {
         proof same_reason(reason, transfer, held, exact)
         fail Objection { owner: transfer.giver, reason }
       }
 
-      proof one_more_step(tract, at, transfer, step, start, leased, owners.shares)
+      spec worked = conveyance
+      step = Step { event, working: :transfer(conveyance) }
+      proof one_more_step(tract, at, worked, step, start, leased, owners.shares)
       step
     }
     :lease(lease) => {
       proof same_signers(tract, at, owners.shares)
-      step = sign(event, lease, owners, leased)
+      step = Step { event, working: :lease(sign(lease, owners, leased)) }
       proof one_more_lease(tract, at, lease, step, owners, leased)
       step
     }
   }
 }
 
-fn sign(event: Event, lease: Lease, owners: Ownership, leased: Leased) -> Step fails Objection {
-  from event
+fn sign(lease: Lease, owners: Ownership, leased: Leased) -> Signing fails Objection {
+  from lease
 
-  proved require event.act == :lease(lease) and is_in_step(owners.shares, leased)
+  proved require is_in_step(owners.shares, leased)
 
   spec refused = lease.signers.find_where(signer => share(owners.shares, signer).top == 0)
   claim fails == (refused is not none)
@@ -309,13 +381,12 @@ fn sign(event: Event, lease: Lease, owners: Ownership, leased: Leased) -> Step f
   }
 
   claim if succeeds {
-    result.event == event
+    result.lease == lease
       and result.changes.size == lease.signers.size
       and begin_with(result.changes, owners, leased)
       and every at, change in result.changes { change.owner == lease.signers[at] }
   }
 
-  nothing = Share.unleased(Fraction.whole(0))
   var changes = List<Change>()
   for at, owner in lease.signers {
     invariant changes.size == at and begin_with(changes, owners, leased)
@@ -328,10 +399,10 @@ fn sign(event: Event, lease: Lease, owners: Ownership, leased: Leased) -> Step f
     before = share_in(owners, leased, owner)
     if before.total.is_zero() { fail Objection { owner, reason: :share_of_nothing } }
     after = Share.leased(before.total, lease.royalty)
-    changes.push(Change { owner, before, received: nothing, after })
+    changes.push(Change { owner, before, after })
   }
 
-  Step { event, amounts: [], conveyed: nothing, changes }
+  Signing { lease, changes }
 }
 
 spec fn begin_with(changes: [Change], owners: Ownership, leased: Leased) -> Bool {
@@ -342,10 +413,13 @@ fn share_in(owners: Ownership, leased: Leased, owner: Owner) -> Share {
   leased.get(owner) else Share.unleased(owners.share_of(owner))
 }
 
-fn keep_leased(edit leased: Leased, changes: [Change]) {
-  claim are_kept(old leased, leased, changes)
+fn keep_leased(edit leased: Leased, step: Step) {
+  claim are_kept(old leased, leased, step.changes())
 
-  for change in changes {
+  for at in 0..step.change_count() {
+    invariant are_kept(old leased, leased, step.changes()[..at])
+
+    change = step.change_at(at)
     if change.after.has_lease() {
       leased[change.owner] = change.after
     } else {
@@ -359,11 +433,12 @@ fn record(edit histories: Histories, steps: [Step], step: Step) {
   proved require is_index_of(steps, histories)
   claim is_index_of(steps + [step], histories)
 
-  for at, change in step.changes {
+  for at in 0..step.change_count() {
     invariant has_only_changes(steps + [step], histories) and has_every_change(steps, histories)
-    invariant every i in 0..at { has_entry(histories, step.changes[i].owner, steps.size) }
+    invariant every i in 0..at { has_entry(histories, step.changes()[i].owner, steps.size) }
 
-    histories.get_or_insert(change.owner, []).push(Entry { step: steps.size, change: at })
+    owner = step.change_at(at).owner
+    histories.get_or_insert(owner, []).push(Entry { step: steps.size, change: at })
   }
 }
 
@@ -420,22 +495,21 @@ pub fn Title.steps_behind(self, owner: Owner) -> List<Step> {
   var involved = Set<Owner>(), steps = List<Step>()
   _ = involved.add(owner)
   for step in reverse @steps {
-    if not step.changes.any(change => involved.has(change.owner)) { continue }
+    if not step.involves(involved) { continue }
     if step.event.act is :transfer(transfer) { _ = involved.add(transfer.giver) }
-    steps.push(Step { ..step, changes: step.changes.filter(change => involved.has(change.owner)) })
+    steps.push(step.only_for(involved))
   }
 
   steps.reverse()
   steps
 }
 
-fn Title.change_at(self, entry: Entry) -> read Change { @steps[entry.step].changes[entry.change] }
+fn Title.change_at(self, entry: Entry) -> read Change { @steps[entry.step].change_at(entry.change) }
 
-fn apply(event: Event, transfer: Transfer, edit owners: Ownership, leased: Leased) -> Step
-    fails Reason {
-  from event
+fn apply(transfer: Transfer, edit owners: Ownership, leased: Leased) -> Conveyance fails Reason {
+  from transfer
 
-  proved require event.act == :transfer(transfer) and is_in_step(owners.shares, leased)
+  proved require is_in_step(owners.shares, leased)
 
   spec start = old owners.shares
   spec had = share(start, transfer.giver)
@@ -446,9 +520,9 @@ fn apply(event: Event, transfer: Transfer, edit owners: Ownership, leased: Lease
 
   claim if succeeds { is_moved(transfer, start, owners.shares) }
   claim if succeeds {
-    result.event == event
-      and shows(result.changes, start, owners.shares)
-      and begin_with(result.changes, old owners, leased)
+    result.transfer == transfer
+      and shows(changes_of(result.parties), start, owners.shares)
+      and begin_with(changes_of(result.parties), old owners, leased)
   }
 
   // Every grant is measured before any is made, so that three thirds of a share are all of it.
@@ -459,17 +533,17 @@ fn apply(event: Event, transfer: Transfer, edit owners: Ownership, leased: Lease
 
   gifts = gifts_of(transfer.grants, amounts, proof_only(had))
   proof ratio.same_order(had, given(gifts), rules.conveyed(transfer.grants, had))
-  var changes = changes_before(owners, leased, transfer.giver, held, gifts)
+  receipts = receipts_of(owners, leased, transfer.giver, held, gifts)
   conveyed = owners.transfer(transfer.giver, gifts) catch shortfall { fail :too_much(shortfall) }
-  spec listed = changes
+  spec listed = receipts
   proof totals_add_up(listed, start, owners.shares, transfer.giver, gifts)
-  fill_in_after(edit changes, owners, transfer.giver)
+  parties = parties_of(receipts, owners, transfer.giver)
   proof {
     gifts_move_shares(transfer, gifts, start, owners.shares)
-    changes_show_it(transfer, gifts, start, owners.shares, listed, changes)
+    parties_show_it(transfer, gifts, start, owners.shares, listed, parties)
   }
 
-  Step { event, amounts, conveyed: held.resized(conveyed), changes }
+  Conveyance { transfer, amounts, conveyed: held.resized(conveyed), parties }
 }
 
 // The transfer moved just what it says, measured against the giver's share before it.
@@ -528,17 +602,23 @@ fn add_gifts(edit gifts: List<Gift>, receivers: [Owner], amount: Fraction) {
   }
 }
 
-// Lists the parties to a transfer, with all but their shares after it.
-fn changes_before(
+// What one party holds before a transfer, and what it will give them.
+data Receipt { owner: Owner, before: Share, received: Share }
+
+// The giver's receipt is first, even if it's for nothing.
+fn receipts_of(
   owners: Ownership,
   leased: Leased,
   giver: Owner,
   held: Share,
   gifts: [Gift],
-) -> List<Change> {
+) -> List<Receipt> {
   proved require is_in_step(owners.shares, leased)
-  claim lists_parties(result, owners.shares, giver, gifts) and begin_with(result, owners, leased)
-  claim every change in result { change.received.is_in_proportion_to(held) }
+  claim lists_parties(result, owners.shares, giver, gifts)
+  claim every receipt in result {
+    receipt.before == share_in(owners, leased, receipt.owner)
+      and receipt.received.is_in_proportion_to(held)
+  }
 
   nothing = Fraction.whole(0)
   var received = Map<Owner, Fraction>()
@@ -554,32 +634,28 @@ fn changes_before(
     proof one_more_receipt(earlier, received, gifts[..at], gift)
   }
 
-  received.map((owner, sum) => Change {
+  received.map((owner, sum) => Receipt {
     owner,
     before: share_in(owners, leased, owner),
     received: held.resized(sum),
-    after: Share.unleased(nothing),
   })
 }
 
-fn fill_in_after(edit changes: List<Change>, owners: Ownership, giver: Owner) {
-  proved require are_sums(changes, owners.shares, giver)
-  claim is_filled_in(old changes, changes, owners.shares, giver)
+// `owners` has the shares after the transfer, so no total has to be added up again.
+fn parties_of(take receipts: List<Receipt>, owners: Ownership, giver: Owner) -> List<Party> {
+  proved require are_sums(receipts, owners.shares, giver)
+  claim are_parties_of(old receipts, result, owners.shares, giver)
 
-  for at, edit change in changes {
-    invariant changes.size == (old changes).size and every i, one in changes {
-      if i < at {
-        one.fills_in((old changes)[i], owners.shares, giver)
-      } else {
-        one == (old changes)[i]
-      }
-    }
+  var parties = List<Party>()
+  parties.reserve(receipts.size)
+  for at, receipt in take receipts {
+    invariant are_parties_of((old receipts)[..at], parties, owners.shares, giver)
 
-    total = owners.share_of(change.owner)
-    change.after = if change.owner == giver {
-      change.before.resized(total)
-    } else {
-      change.before.joined(change.received, total)
-    }
+    Receipt { owner, before, received } = take receipt
+    total = owners.share_of(owner)
+    after = if owner == giver { before.resized(total) } else { before.joined(received, total) }
+    parties.push(Party { change: Change { owner, before, after }, received })
   }
+
+  parties
 }

@@ -85,7 +85,7 @@ test "an owner's chain has their givers' leases, but doesn't go back through oth
 fn coras_chain(family: ledger.Ledger) -> List<Text> {
   cora = family.find_owner("cora") else panic("she's in the ledger")
   follow(family.tracts[0]).steps_behind(cora).map(step => {
-    names = step.changes.map(change => family.name_of(change.owner))
+    names = List.filled_by(step.change_count(), at => family.name_of(step.change_at(at).owner))
     "{step.event.line_number} {names.join(" ")}"
   })
 }

@@ -119,19 +119,19 @@ proof fn next_share(
 proof fn one_more_step(
   tract: Tract,
   at: Int,
-  transfer: Transfer,
+  conveyance: Conveyance,
   step: Step,
   owners: Ownership,
   leased: Leased,
   end: Shares,
 ) {
-  start = owners.shares
+  (transfer, start) = (conveyance.transfer, owners.shares)
 
   require 0 <= at < tract.events.size, step.event == tract.events[at]
-  require step.event.act == :transfer(transfer), share(start, transfer.giver).top != 0
+  require step.working == :transfer(conveyance), share(start, transfer.giver).top != 0
   require are_shares_at(tract, at, start), is_moved(transfer, start, end)
-  require are_parts_at(tract, at, owners, leased), begin_with(step.changes, owners, leased)
-  require shows(step.changes, start, end)
+  require are_parts_at(tract, at, owners, leased), begin_with(step.changes(), owners, leased)
+  require shows(step.changes(), start, end)
 
   claim are_shares_at(tract, at + 1, end) and is_step_at(tract, at, step)
 
@@ -152,8 +152,10 @@ proof fn one_more_step(
     bystander(tract, at, transfer, owner)
   }
 
-  prove every change in step.changes { is_share_at(tract, at + 1, change.owner, change.after) } by {
-    party(tract, at, transfer, step.changes[0].before, change)
+  prove every i, change in step.changes() {
+    is_share_at(tract, at + 1, change.owner, change.after)
+  } by {
+    one_party(tract, at, transfer, step.changes()[0].before, conveyance.parties[i])
   }
 }
 

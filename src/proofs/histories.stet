@@ -15,8 +15,8 @@ spec fn is_history_of(steps: [Step], owner: Owner, history: [Entry]) -> Bool {
   history.size > 0
     and every entry in history {
       entry.step < steps.size
-        and entry.change < steps[entry.step].changes.size
-        and steps[entry.step].changes[entry.change].owner == owner
+        and entry.change < steps[entry.step].changes().size
+        and steps[entry.step].changes()[entry.change].owner == owner
     }
     and every j, later in history {
       every i in 0..j { history[i].step <= later.step }
@@ -25,7 +25,7 @@ spec fn is_history_of(steps: [Step], owner: Owner, history: [Entry]) -> Bool {
 
 spec fn has_every_change(steps: [Step], histories: Histories) -> Bool {
   every at, step in steps {
-    every change in step.changes { has_entry(histories, change.owner, at) }
+    every change in step.changes() { has_entry(histories, change.owner, at) }
   }
 }
 
@@ -65,7 +65,7 @@ proof fn unchanged(title: Title, owner: Owner, from: Int, to: Int, held: Share) 
 
   if from < to {
     unchanged(title, owner, from, to - 1, held)
-    prove not title.steps[to - 1].changes.any(change => change.owner == owner)
+    prove not title.steps[to - 1].changes().any(change => change.owner == owner)
     stays(title.tract, to - 1, owner, held)
   }
 }
@@ -74,7 +74,7 @@ proof fn before_first(title: Title, owner: Owner, done: Int) {
   require title.histories.has(owner)
 
   entry = title.histories[owner][0]
-  before = title.steps[entry.step].changes[entry.change].before
+  before = title.steps[entry.step].changes()[entry.change].before
 
   require 0 <= done <= entry.step
 
@@ -88,7 +88,7 @@ proof fn after_latest(title: Title, owner: Owner, at: Int, done: Int) {
 
   history = title.histories[owner]
   entry = history[at]
-  after = title.steps[entry.step].changes[entry.change].after
+  after = title.steps[entry.step].changes()[entry.change].after
 
   require entry.step < done <= title.steps.size,
     at + 1 == history.size or done <= history[at + 1].step

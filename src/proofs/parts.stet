@@ -146,19 +146,19 @@ proof fn party_measure(
   at: Int,
   transfer: Transfer,
   own: Share,
-  change: Change,
+  party: Party,
   measure: Measure,
 ) {
   require 0 <= at < tract.events.size, tract.events[at].act == :transfer(transfer)
 
-  owner = change.owner
+  (change, owner) = (party.change, party.change.owner)
   held = rules.share_at(tract, at, transfer.giver)
   after = rules.share_at(tract, at + 1, owner)
   end = rules.measured_at(tract, at + 1, owner, measure)
 
   require held.top > 0,
     is_share_at(tract, at, transfer.giver, own),
-    change.carries(transfer.giver, own)
+    party.carries(transfer.giver, own)
   require is_share_at(tract, at, owner, change.before), change.after.total.value().equals(after)
 
   claim change.after.measured(measure).equals(end)
@@ -177,7 +177,7 @@ proof fn party_measure(
     )
     giver_keeps(counted, change.after.total.value(), after, givers, held, end)
   } else {
-    (gain, gain_counted) = (change.received.total.value(), change.received.measured(measure))
+    (gain, gain_counted) = (party.received.total.value(), party.received.measured(measure))
     before = rules.share_at(tract, at, owner)
     had = rules.measured_at(tract, at, owner, measure)
     carried = after.minus(before).times(givers.over(held))
@@ -189,19 +189,22 @@ proof fn party_measure(
   }
 }
 
-proof fn party(tract: Tract, at: Int, transfer: Transfer, own: Share, change: Change) {
+proof fn one_party(tract: Tract, at: Int, transfer: Transfer, own: Share, party: Party) {
+  change = party.change
+
   require 0 <= at < tract.events.size, tract.events[at].act == :transfer(transfer)
   require own.total.value().top > 0,
     is_share_at(tract, at, transfer.giver, own),
-    change.carries(transfer.giver, own)
+    party.carries(transfer.giver, own)
   require is_share_at(tract, at, change.owner, change.before)
   require change.after.total.value().equals(rules.share_at(tract, at + 1, change.owner))
+
   claim is_share_at(tract, at + 1, change.owner, change.after)
 
   prove every measure: Measure {
     change.after.measured(measure).equals(rules.measured_at(tract, at + 1, change.owner, measure))
   } by {
-    party_measure(tract, at, transfer, own, change, measure)
+    party_measure(tract, at, transfer, own, party, measure)
   }
 }
 
@@ -234,17 +237,19 @@ proof fn one_more_lease(
     step.event == tract.events[at],
     step.event.act == :lease(lease)
   require are_shares_at(tract, at, owners.shares), are_parts_at(tract, at, owners, leased)
-  require begin_with(step.changes, owners, leased), step.changes.size == lease.signers.size
-  require every i, change in step.changes { change.owner == lease.signers[i] }
+  require begin_with(step.changes(), owners, leased), step.changes().size == lease.signers.size
+  require every i, change in step.changes() { change.owner == lease.signers[i] }
   claim are_shares_at(tract, at + 1, owners.shares) and is_step_at(tract, at, step)
-  claim shows(step.changes, owners.shares, owners.shares)
+  claim shows(step.changes(), owners.shares, owners.shares)
 
   prove every owner: Owner {
     share(owners.shares, owner).equals(rules.share_at(tract, at + 1, owner))
       and (lease.signers.has(owner) or is_untouched(tract, at, owner))
   }
 
-  prove every change in step.changes { is_share_at(tract, at + 1, change.owner, change.after) } by {
+  prove every change in step.changes() {
+    is_share_at(tract, at + 1, change.owner, change.after)
+  } by {
     signer(tract, at, lease, change)
   }
 }
@@ -284,16 +289,16 @@ proof fn next_parts(
   after: Leased,
 ) {
   require are_parts_at(tract, at, start, before), is_step_at(tract, at, step)
-  require shows(step.changes, start.shares, end.shares), are_kept(before, after, step.changes)
+  require shows(step.changes(), start.shares, end.shares), are_kept(before, after, step.changes())
   claim are_parts_at(tract, at + 1, end, after)
 
   prove every owner: Owner {
     is_share_at(tract, at + 1, owner, share_in(end, after, owner))
   } by {
     now = share_in(end, after, owner)
-    if step.changes.find_last_where(change => change.owner == owner) is some(i) {
-      if not step.changes[i].after.has_lease() {
-        same_unleased(tract, at + 1, owner, step.changes[i].after, now)
+    if step.changes().find_last_where(change => change.owner == owner) is some(i) {
+      if not step.changes()[i].after.has_lease() {
+        same_unleased(tract, at + 1, owner, step.changes()[i].after, now)
       }
     } else {
       was = share_in(start, before, owner)

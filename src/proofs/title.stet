@@ -135,58 +135,65 @@ proof fn one_more_receipt(earlier: Shares, received: Shares, done: [Gift], gift:
 }
 
 // The giver is first, and everyone who's given anything is there.
-spec fn lists_parties(changes: [Change], start: Shares, giver: Owner, gifts: [Gift]) -> Bool {
-  changes.size > 0
-    and changes[0].owner == giver
-    and every change in changes {
-      change.before.total.value() == share(start, change.owner)
-        and change.received.total.value().equals(given_to(change.owner, gifts))
+spec fn lists_parties(receipts: [Receipt], start: Shares, giver: Owner, gifts: [Gift]) -> Bool {
+  receipts.size > 0
+    and receipts[0].owner == giver
+    and every receipt in receipts {
+      receipt.before.total.value() == share(start, receipt.owner)
+        and receipt.received.total.value().equals(given_to(receipt.owner, gifts))
     }
-    and every gift in gifts { changes.any(change => change.owner == gift.receiver) }
+    and every gift in gifts { receipts.any(receipt => receipt.owner == gift.receiver) }
 }
 
 // Everyone but the giver ends with what they had and what they received.
-spec fn are_sums(changes: [Change], end: Shares, giver: Owner) -> Bool {
-  every change in changes {
-    change.owner == giver
-      or share(end, change.owner)
-        .equals(change.before.total.value().plus(change.received.total.value()))
+spec fn are_sums(receipts: [Receipt], end: Shares, giver: Owner) -> Bool {
+  every receipt in receipts {
+    receipt.owner == giver
+      or share(end, receipt.owner)
+        .equals(receipt.before.total.value().plus(receipt.received.total.value()))
   }
 }
 
-proof fn totals_add_up(changes: [Change], start: Shares, end: Shares, giver: Owner, gifts: [Gift]) {
-  require lists_parties(changes, start, giver, gifts), ownership.is_given(giver, gifts, start, end)
-  claim are_sums(changes, end, giver)
+proof fn totals_add_up(
+  receipts: [Receipt],
+  start: Shares,
+  end: Shares,
+  giver: Owner,
+  gifts: [Gift],
+) {
+  require lists_parties(receipts, start, giver, gifts), ownership.is_given(giver, gifts, start, end)
+  claim are_sums(receipts, end, giver)
 
-  prove every change in changes {
-    if change.owner != giver {
-      share(end, change.owner)
-        .equals(change.before.total.value().plus(change.received.total.value()))
+  prove every receipt in receipts {
+    if receipt.owner != giver {
+      share(end, receipt.owner)
+        .equals(receipt.before.total.value().plus(receipt.received.total.value()))
     }
   } by {
-    had = share(start, change.owner)
+    had = share(start, receipt.owner)
     ratio.same_sum(
-      share(end, change.owner),
+      share(end, receipt.owner),
       had,
-      given_to(change.owner, gifts),
+      given_to(receipt.owner, gifts),
       had,
-      change.received.total.value(),
+      receipt.received.total.value(),
     )
   }
 }
 
-spec fn is_filled_in(listed: [Change], changes: [Change], end: Shares, giver: Owner) -> Bool {
-  changes.size == listed.size
-    and every at, change in changes { change.fills_in(listed[at], end, giver) }
+spec fn are_parties_of(receipts: [Receipt], parties: [Party], end: Shares, giver: Owner) -> Bool {
+  parties.size == receipts.size
+    and every at, party in parties { party.is_of(receipts[at], end, giver) }
 }
 
-spec fn Change.fills_in(self, listed: Change, end: Shares, giver: Owner) -> Bool {
-  self == Change { ..listed, after: @after }
-    and @after.total.value() == share(end, @owner)
-    and if @owner == giver {
-      @after.is_in_proportion_to(@before)
+spec fn Party.is_of(self, receipt: Receipt, end: Shares, giver: Owner) -> Bool {
+  Change { owner, before, after } = @change
+  receipt == Receipt { owner, before, received: @received }
+    and after.total.value() == share(end, owner)
+    and if owner == giver {
+      after.is_in_proportion_to(before)
     } else {
-      @after.is_sum_of(@before, @received)
+      after.is_sum_of(before, @received)
     }
 }
 
@@ -212,13 +219,13 @@ proof fn gifts_move_shares(transfer: Transfer, gifts: [Gift], start: Shares, end
   }
 }
 
-proof fn changes_show_it(
+proof fn parties_show_it(
   transfer: Transfer,
   gifts: [Gift],
   start: Shares,
   end: Shares,
-  listed: [Change],
-  changes: [Change],
+  receipts: [Receipt],
+  parties: [Party],
 ) {
   held = share(start, transfer.giver)
 
@@ -231,9 +238,9 @@ proof fn changes_show_it(
       or share(end, owner) == share(start, owner)
   }
 
-  require lists_parties(listed, start, transfer.giver, gifts),
-    is_filled_in(listed, changes, end, transfer.giver)
+  require lists_parties(receipts, start, transfer.giver, gifts),
+    are_parties_of(receipts, parties, end, transfer.giver)
 
-  claim shows(changes, start, end)
-  claim every change in changes { change.follows(transfer, held) }
+  claim shows(changes_of(parties), start, end)
+  claim every party in parties { party.follows(transfer, held) }
 }
