@@ -3,13 +3,17 @@
 import time
 import unicode
 import ./audit { Finding, Verdict }
+import ./conveyance { Conveyance, Party }
 import ./fraction { Fraction }
 import ./interest { Interest }
 import ./ledger { Event, Grant, Ledger, Rate, Statement, Well }
 import ./ownership { Owner, Shares }
 import ./rates { Share }
+import ./refusal { Refusal }
 import ./rounding { Digits, Method }
-import ./title { Conveyance, Party, Refusal, Signing, Step, Title }
+import ./signing { Signing }
+import ./step { Step }
+import ./title { Title }
 
 // With a `focus`, the tracts and wells show only what concerns that owner. With a `day`, the
 // titles stop at its end.

@@ -2,13 +2,6 @@ part of title
 
 // These lemmas show that each step leaves everyone with the parts that the rules give them.
 
-// Each leased share has the total that the tract's ownership gives it.
-spec fn is_in_step(shares: Shares, leased: Leased) -> Bool {
-  every owner: Owner {
-    if leased.get(owner) is some(held) { held.total.value() == share(shares, owner) }
-  }
-}
-
 // The owner's share and parts are the same on both sides of that event.
 spec fn is_untouched(tract: Tract, at: Int, owner: Owner) -> Bool {
   0 <= at < tract.events.size
@@ -210,7 +203,7 @@ proof fn one_party(tract: Tract, at: Int, transfer: Transfer, own: Share, party:
 
 proof fn signer(tract: Tract, at: Int, lease: Lease, change: Change) {
   require 0 <= at < tract.events.size, tract.events[at].act == :lease(lease)
-  require change.signs(lease), is_share_at(tract, at, change.owner, change.before)
+  require is_signed(change, lease), is_share_at(tract, at, change.owner, change.before)
   claim is_share_at(tract, at + 1, change.owner, change.after)
 
   prove every measure: Measure {

@@ -1,4 +1,4 @@
-part of title
+part of conveyance
 
 // The gifts so far come to what these grants convey, in all and to each owner.
 spec fn stand_for(gifts: [Gift], grants: [Grant], held: Ratio) -> Bool {
