@@ -3,7 +3,7 @@ part proofs/audit
 
 import time
 import ./interest { Interest }
-import ./ledger { Ledger, Statement, Tract }
+import ./ledger { Ledger, Statement }
 import ./rounding { Method }
 import ./rules
 import ./title { Title }
@@ -41,8 +41,8 @@ pub spec fn Finding.is_about(
   }
 }
 
-// The titles may leave out the ledger's later events. A statement that needs those still gets them,
-// or else a correct one could be flagged.
+// Follows each tract as far as the statements need, and leaves a statement unchecked after a
+// refusal. The report's titles are used if they go far enough, as they do without `--on`.
 pub fn check(
   statements: [Statement],
   family: Ledger,
@@ -51,114 +51,91 @@ pub fn check(
 ) -> List<Finding> {
   from statements, family
 
-  proved require are_starts(titles, family)
+  proved require title.are_of(titles, family.tracts)
   claim result.size == statements.size
     and every at, finding in result { finding.is_about(statements[at], family, selected) }
 
   // A statement is always checked if the titles leave out only events that come after it.
   claim every at, finding in result {
-    if have_all_by(statements[at].date, family, titles) { finding is :checked(_) }
+    if all_reach(titles, statements[at].date) { finding is :checked(_) }
   } by {
-    if have_all_by(statements[at].date, family, titles) {
-      none_refused(statements[at].date, family, titles)
-    }
+    if all_reach(titles, statements[at].date) { none_refused(statements[at].date, family, titles) }
   }
 
   last_day = statements.map(statement => statement.date).max() else return []
-  if stops_of(family, titles).all(stop => stop.date.is_after(last_day)) {
-    return check_each(statements, family, titles, selected)
+  if titles.all(one => one.reaches(last_day)) {
+    return statements.map(statement => :checked(judge(statement, family, titles, selected)))
   }
 
   // No statement needs the events after that day, and their fractions may be very long.
-  earlier = family.tracts.map(tract => tract.on(last_day))
-  accepted = earlier.map(tract => title.accepted_part(tract))
-  longer = accepted.map(tract => title.follow(tract)) catch _ { panic("none of it is refused") }
-  prove every at, tract in family.tracts {
-    has_all_by(last_day, longer[at], tract)
-      or rules.is_refused_at(tract, longer[at].tract.events.size)
-  } by {
-    rules.same_refusals(earlier[at], tract)
-  }
-
-  check_each(statements, family, longer, selected)
-}
-
-// Each title has all the events up to each statement's date, unless one of them is refused.
-fn check_each(
-  statements: [Statement],
-  family: Ledger,
-  titles: [Title],
-  selected: [Method],
-) -> List<Finding> {
-  from statements, family
-
-  proved require are_starts(titles, family)
-  proved require every statement in statements { are_longest(statement.date, family, titles) }
-  claim result.size == statements.size
-    and every at, finding in result { finding.is_about(statements[at], family, selected) }
-
-  stops = stops_of(family, titles)
+  longer = family.tracts.map(tract => title.follow_until_refused(tract, last_day))
+  refusals = refusals_in(longer, last_day)
   var findings = List<Finding>()
   for at, statement in statements {
     invariant findings.size == at
       and every i, finding in findings { finding.is_about(statements[i], family, selected) }
 
-    findings.push(
-      if line_left_out(statement.date, stops, proof_only(family), proof_only(titles))
-          is some(refused_line) {
-        :unchecked(Unchecked { statement, refused_line })
-      } else {
-        :checked(judge(statement, family, titles, selected))
-      }
+    line = refused_line_by(
+      statement.date,
+      refusals,
+      proof_only(family),
+      proof_only(longer),
+      proof_only(last_day),
     )
+    findings.push(match line {
+      some(refused_line) => :unchecked(Unchecked { statement, refused_line })
+      none => :checked(judge(statement, family, longer, selected))
+    })
   }
 
   findings
 }
 
-// The first event that the title of the tract at that position leaves out.
-data Stop { tract: Size, date: time.Date, line_number: Int }
+// The first event that's refused in the tract at that position.
+data Refused { tract: Size, date: time.Date, line_number: Int }
 
-// Lists each stop that's earlier than those of all the tracts above it. No other can be the first
-// that a statement meets, and these can be searched by date.
-fn stops_of(family: Ledger, titles: [Title]) -> List<Stop> {
-  proved require are_starts(titles, family)
-  claim are_stops(result, family, titles, titles.size)
+// A title that falls short of the last day has stopped at a refusal. This lists each one that's
+// earlier than those of all the tracts above it. No other can be the first that a statement meets,
+// and these can be searched by date.
+fn refusals_in(titles: [Title], last_day: time.Date) -> List<Refused> {
+  claim lists_refusals(result, titles, last_day, titles.size)
 
-  var stops = List<Stop>()
-  for at, tract in family.tracts {
-    invariant are_stops(stops, family, titles, at)
+  var refusals = List<Refused>()
+  for at, tract_title in titles {
+    invariant lists_refusals(refusals, titles, last_day, at)
 
-    next = tract.events.get(titles[at].steps.size) else continue
-    if stops.last() is some(earliest) and not earliest.date.is_after(next.date) { continue }
-    stops.push(Stop { tract: at, date: next.date, line_number: next.line_number })
+    event = tract_title.next_event() else continue
+    if event.date.is_after(last_day) { continue }
+    if refusals.last() is some(earliest) and not earliest.date.is_after(event.date) { continue }
+    refusals.push(Refused { tract: at, date: event.date, line_number: event.line_number })
   }
 
-  stops
+  refusals
 }
 
-// Finds the first tract whose title leaves out an event up to the end of that day.
-fn line_left_out(
+// Returns the line that `--on` with that day would refuse, if there is one.
+fn refused_line_by(
   day: time.Date,
-  stops: [Stop],
+  refusals: [Refused],
   family: ProofOnly<Ledger>,
   titles: ProofOnly<[Title]>,
+  last_day: ProofOnly<time.Date>,
 ) -> Int? {
-  proved require are_starts(titles, family) and are_stops(stops, family, titles, titles.size)
-  claim (result is none) == have_all_by(day, family, titles)
-  claim if result is some(line_number) and are_longest(day, family, titles) {
-    rules.is_first_refusal(family.tracts, day, line_number)
-  }
+  proved require title.are_of(titles, family.tracts) and not day.is_after(last_day)
+  proved require every one in titles { one.is_as_far_as_allowed(last_day) }
+  proved require lists_refusals(refusals, titles, last_day, titles.size)
+  claim (result is none) == all_reach(titles, day)
+  claim if result is some(line_number) { rules.is_first_refusal(family.tracts, day, line_number) }
 
-  stop = try stops.get(stops.partition_point(stop => stop.date.is_after(day)))
-  proof if are_longest(day, family, titles) { first_refusal(day, family, titles, stop.tract) }
-  stop.line_number
+  first = try refusals.get(refusals.partition_point(refused => refused.date.is_after(day)))
+  proof first_refusal(day, family, titles, first.tract)
+  first.line_number
 }
 
 fn judge(statement: Statement, family: Ledger, titles: [Title], selected: [Method]) -> Verdict {
   from statement, family
 
-  proved require have_all_by(statement.date, family, titles)
+  proved require title.are_of(titles, family.tracts) and all_reach(titles, statement.date)
   claim result.is_about(statement, family, selected)
   claim every tract in family.tracts { rules.is_accepted_by(tract, statement.date) } by {
     none_refused(statement.date, family, titles)

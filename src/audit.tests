@@ -42,8 +42,7 @@ fn finding_on(date: Str, well: Str) -> Text {
     1990-06-15 in Creek: Ben leases at 1/4
     {date} statement from {well}: Ada 0.12500000
     """)
-  tracts = family.tracts.map(tract => tract.cut_to(0))
-  titles = tracts.map(tract => title.follow(tract))
+  titles = family.tracts.map(tract => Title(tract))
   findings = check(family.statements, family, titles, [:half_up])
   match findings[0] {
     :checked(verdict) => "{verdict.earned.total}"

@@ -35,23 +35,23 @@ pub spec fn is_share_on(tract: Tract, day: time.Date?, owner: Owner, held: Share
   }
 }
 
-// Returns the owner's share after all the events. The caller has its total, and among many owners
+// Returns the owner's share after all the steps. The caller has its total, and among many owners
 // it's slow to look that up again.
 pub fn Title.share_now(self, owner: Owner, total: Fraction) -> Share {
   proved require @ownership.shares.get(owner) == total
-  claim is_share_on(@tract, none, owner, result)
+  claim is_share_on(@followed(), none, owner, result)
 
   held = @leased.get(owner) else Share.unleased(total)
   prove held == share_in(@ownership, @leased, owner)
   held
 }
 
-// Returns the owner's share at the end of that day.
+// Returns the owner's share at the end of that day, counting only the events that have a step.
 pub fn Title.share_on(self, date: time.Date, owner: Owner) -> Share {
-  claim is_share_on(@tract, date, owner, result)
+  claim is_share_on(@followed(), date, owner, result)
 
-  spec done = count_by(@tract.events, date)
-  proof made_by_then(@tract, date)
+  spec done = count_by(@followed().events, date)
+  proof made_by_then(@followed(), date)
   history = @histories.get(owner) else {
     proof unchanged(self, owner, done, @steps.size, share_in(@ownership, @leased, owner))
     return share_in(@ownership, @leased, owner)

@@ -5,7 +5,6 @@ import ./fraction { Fraction }
 import ./ownership { Owner }
 import ./ratio { Ratio }
 import ./rounding { Digits }
-import ./rules
 
 pub data Ledger {
   owners: List<Text> = [],
@@ -46,22 +45,6 @@ pub spec fn Tract.is_start_of(self, whole: Tract) -> Bool {
     and @first_owner == whole.first_owner
     and @events.size <= whole.events.size
     and @events == whole.events[..@events.size]
-}
-
-// Returns the tract as if only its first `count` events had been entered.
-pub fn Tract.cut_to(self, count: Size) -> Tract {
-  proved require @is_in_order()
-  claim result.is_start_of(self) and result.events.size == count and result.is_in_order()
-
-  Tract { name: @name, acres: @acres, first_owner: @first_owner, events: copy @events[..count] }
-}
-
-// Returns the tract as if the events after that day hadn't been entered.
-pub fn Tract.on(self, day: time.Date) -> Tract {
-  proved require @is_in_order()
-  claim rules.is_as_of(result, self, day) and result.is_in_order()
-
-  @cut_to(@events.partition_point(event => not event.date.is_after(day)))
 }
 
 pub type Positive = Fraction where not it.is_zero()

@@ -71,10 +71,8 @@ fn run(options: Options) -> Outcome {
   }
 
   claim if succeeds { (result is :refused) == (follow_each failed _) }
-  claim before follow_each(tracts) {
-    any reader.read_ledger(_) returned written {
-      rules.are_as_of(tracts, written.tracts, options.on)
-    }
+  claim before follow_each(tracts, day) {
+    day == options.on and any reader.read_ledger(_) returned written { tracts == written.tracts }
   }
 
   claim if succeeds { (result is :cut_short) == (Stdout.flush returned :failed(_)) }
@@ -89,8 +87,7 @@ fn run(options: Options) -> Outcome {
     return :unusable
   }
 
-  earlier = options.on.map(day => family.tracts.map(tract => tract.on(day)))
-  titles = follow_each(earlier else family.tracts) catch refusal {
+  titles = follow_each(family.tracts, options.on) catch refusal {
     complain(options, refusal.event.line_number, report.explain_refusal(family, refusal))
     return :refused
   }
@@ -115,12 +112,14 @@ fn run(options: Options) -> Outcome {
   if findings.any(finding => finding.is_flagged()) { :flagged } else { :agreed }
 }
 
-fn follow_each(tracts: [Tract]) -> List<Title> {
+fn follow_each(tracts: [Tract], day: time.Date?) -> List<Title> {
   proved require every tract in tracts { tract.is_in_order() }
-  claim succeeds == every tract in tracts { rules.is_accepted(tract, tract.events.size) }
-  claim if succeeds { title.tracts_of(result) == tracts }
+  claim succeeds == every tract in tracts { rules.is_accepted_by(tract, day) }
+  claim if succeeds {
+    title.are_of(result, tracts) and rules.are_as_of(title.tracts_of(result), tracts, day)
+  }
 
-  tracts.map(tract => title.follow(tract))
+  tracts.map(tract => title.follow(tract, day))
 }
 
 fn selected_methods(named: [Method]) -> List<Method> {

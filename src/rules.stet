@@ -74,9 +74,14 @@ pub spec fn is_accepted(tract: Tract, count: Int) -> Bool {
   every at in 0..count { not is_refused_at(tract, at) }
 }
 
-// None of the tract's events up to the end of that day is refused.
-pub spec fn is_accepted_by(tract: Tract, day: time.Date) -> Bool {
-  every at, event in tract.events { event.date.is_after(day) or not is_refused_at(tract, at) }
+// The event comes after the end of that day. With no day, none does.
+pub spec fn is_later(event: Event, day: time.Date?) -> Bool {
+  day is some(last_day) and event.date.is_after(last_day)
+}
+
+// None of the tract's events is refused, up to the end of that day if there is one.
+pub spec fn is_accepted_by(tract: Tract, day: time.Date?) -> Bool {
+  every at, event in tract.events { is_later(event, day) or not is_refused_at(tract, at) }
 }
 
 // That line has the first refused event, in the first tract that has one by the end of that day.
@@ -99,9 +104,8 @@ pub spec fn events_by(tract: Tract, day: time.Date?) -> [Event] {
 
 // `shown` has every event of the tract up to the end of that day, and none after it.
 pub spec fn is_as_of(shown: Tract, tract: Tract, day: time.Date?) -> Bool {
-  shown.is_start_of(tract) and every at, event in tract.events {
-    (at >= shown.events.size) == (day is some(last_day) and event.date.is_after(last_day))
-  }
+  shown.is_start_of(tract)
+    and every at, event in tract.events { (at >= shown.events.size) == is_later(event, day) }
 }
 
 pub spec fn are_as_of(shown: [Tract], tracts: [Tract], day: time.Date?) -> Bool {

@@ -200,17 +200,14 @@ proof fn still_bounded(tract: Tract, count: Int, owners: Ownership, leased: Leas
 }
 
 pub proof fn always_bounded(title: Title, day: time.Date?, owner: Owner, measure: Measure) {
-  held = rules.share_on(title.tract, day, owner)
-  counted = rules.measured_on(title.tract, day, owner, measure)
+  tract = title.followed()
+  held = rules.share_on(tract, day, owner)
+  counted = rules.measured_on(tract, day, owner, measure)
 
   claim held.is_from_zero_to_one(), counted.top >= 0, counted.is_at_most(held)
 
-  if day is some(date) { made_by_then(title.tract, date) }
-  done = if day is some(date) {
-    count_by(title.tract.events, date)
-  } else {
-    title.tract.events.size
-  }
+  if day is some(date) { made_by_then(tract, date) }
+  done = if day is some(date) { count_by(tract.events, date) } else { tract.events.size }
 
   prove held == rules.share_at(title.tract, done, owner)
   prove counted == rules.measured_at(title.tract, done, owner, measure)

@@ -174,12 +174,6 @@ proof fn no_change(end: Ratio, start: Ratio, gain: Ratio, loss: Ratio, givers: R
   claim end.equals(start)
 }
 
-// Leaving out the later events doesn't change whether an earlier one is refused.
-pub proof fn same_refusals(start: Tract, tract: Tract) {
-  require start.is_start_of(tract)
-  claim every at in 0..start.events.size { is_refused_at(start, at) == is_refused_at(tract, at) }
-}
-
 // The tracts have the same first owner, and the same events up to the end of that day.
 pub spec fn agree_on(a: Tract, b: Tract, day: time.Date?) -> Bool {
   a.first_owner == b.first_owner and events_by(a, day) == events_by(b, day)
