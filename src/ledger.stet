@@ -49,8 +49,8 @@ pub spec fn Tract.is_start_of(self, whole: Tract) -> Bool {
 
 pub type Positive = Fraction where not it.is_zero()
 
-// One deed, will or lease. `source` is the family's note of which document that is.
-pub data Event { line_number: Int, date: time.Date, act: Act, source: Text? }
+// One deed, will or lease. `document` is the family's name for it, if they gave one.
+pub data Event { line_number: Int, date: time.Date, act: Act, document: Text? }
 pub type Act = transfer(Transfer) | lease(Lease)
 
 // They're transfers with the same date, giver and document, whatever they convey.
@@ -65,9 +65,9 @@ pub spec fn Event.repeats(self, other: Event) -> Bool {
 
 // Documents match as names do.
 pub fn Event.document_key(self) -> Text? {
-  claim (result is none) == (@source is none)
+  claim (result is none) == (@document is none)
 
-  name_key(try @source)
+  name_key(try @document)
 }
 
 pub data Transfer { giver: Owner, grants: Grants }

@@ -70,7 +70,7 @@ pub fn Ledger.written(self) -> Text {
 
   deeds = @deeds.map(deed => {
     names = deed.tracts.map(tract => @tracts[tract].name).join(", ")
-    "{deed.date} in {names}: {deed.act.written(self)}{deed.source(quote: "\"")}"
+    "{deed.date} in {names}: {deed.act.written(self)}{deed.by_clause(quote: "\"")}"
   })
 
   (owners + tracts + wells + statements + deeds).join("\n")
@@ -105,7 +105,7 @@ fn Grant.written(self, ledger: Ledger) -> Text {
   "{@part.spelling} of {basis} to {@receivers.map(one => ledger.typed(one)).join(" and ")}"
 }
 
-pub fn Deed.source(self, quote: Str = "") -> Text {
+pub fn Deed.by_clause(self, quote: Str = "") -> Text {
   if @document is some(document) { " by {quote}{document.spelling}{quote}" } else { "" }
 }
 

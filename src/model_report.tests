@@ -202,7 +202,7 @@ fn link_lines(link: Link, shown: [Person]) -> List<Text> {
     )
   }
 
-  ["  {link.deed.date}, line {link.line_number}: {summary}{link.deed.source()}"] + lines
+  ["  {link.deed.date}, line {link.line_number}: {summary}{link.deed.by_clause()}"] + lines
 }
 
 fn lease_summary(lease: Lease) -> Text {

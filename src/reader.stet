@@ -8,6 +8,7 @@ import ./ledger {
 }
 import ./line { Line, Mistake }
 import ./ownership { Owner }
+import ./repeats { Documents }
 import ./rounding { Digits }
 
 // Names in the maps' keys have been through `name_key`.
@@ -18,18 +19,12 @@ type Reader {
   tracts: Map<Text, TractId> = Map(),
   wells: Map<Text, WellId> = Map(),
   holders: Set<Owner> = Set(),  // The first owners and the receivers.
-  deed_lines: DeedLines = Map(),
+  documents: Documents = Documents(),
 }
   // If there's a list, every one of the ledger's owners is a name from it.
   claim @listed.is_empty() or every name in @ledger.owners { @listed.values().has(name) }
-  // A deed has just one line in each tract.
-  claim are_noted(@ledger.tracts, @deed_lines)
-
-// Two transfers in one tract can't have all of these in common.
-data Deed { date: time.Date, giver: Owner, document: Text }
-
-// The line that has each deed, by the position of each of its tracts.
-type DeedLines = Map<(Int, Deed), Int>
+  // Every event has been through the check for repeats.
+  claim @documents.has_all(@ledger.tracts)
 
 pub fn read_ledger(input: [u8]) -> Ledger fails Mistake {
   claim if succeeds {
@@ -54,7 +49,7 @@ pub fn read_ledger(input: [u8]) -> Ledger fails Mistake {
 
   reader.check_statement_owners()
   for at, edit tract in reader.ledger.tracts {
-    // Each deed has one line in `deed_lines`, and sorting doesn't change a tract's events.
+    // Each document has one line in `documents`, and sorting doesn't change a tract's events.
     invariant every one in reader.ledger.tracts { one.has_no_repeats() }
     invariant every i, one in reader.ledger.tracts {
       if i < at { one.is_in_order() } else { are_by_line(one.events, number) }
@@ -108,7 +103,9 @@ fn Reader.read_entry(edit self, edit line: Line) {
   date = line.value("`tract`, `well` or a date such as 1951-11-19", word => time.Date.parse(word))
   if line.eat("statement") { return @read_statement(edit line, date) }
   if not line.eat("in") { fail line.expected("`in` or `statement`") }
-  @read_event(edit line, date)
+  (tracts, event) = @read_event(edit line, date)
+  @check_for_repeat(line, tracts, event)
+  @file_event(tracts, event)
 }
 
 // owners: NAMES
@@ -191,10 +188,10 @@ fn read_royalty(edit line: Line) -> Royalty {
     else fail line.mistake("a royalty rate is more than 0 and at most 1, such as 1/8 or 12.5%")
 }
 
-// DATE in TRACTS: ACT by SOURCE
-fn Reader.read_event(edit self, edit line: Line, date: time.Date) {
-  proved require are_read_by(@ledger.tracts, line.number - 1)
-  claim are_read_by(@ledger.tracts, old line.number)
+// DATE in TRACTS: ACT by DOCUMENT
+fn Reader.read_event(edit self, edit line: Line, date: time.Date) -> (Set<TractId>, Event) {
+  claim @ledger.tracts == old @ledger.tracts
+  claim if succeeds { result.1.line_number == old line.number }
 
   var tracts = Set<TractId>()
   for name in line.names("a tract's name") {
@@ -203,60 +200,43 @@ fn Reader.read_event(edit self, edit line: Line, date: time.Date) {
 
   line.demand(":")
   act = @read_act(edit line)
-  source: Text? = if line.eat("by") { line.name("a document's name") } else { none }
+  document: Text? = if line.eat("by") { line.name("a document's name") } else { none }
 
-  // If there's more, as in `by deed 42`, the document's name isn't known.
+  // If there's more, as in `by deed 42`, the document's name isn't known, so it can't be a repeat.
   line.finish()
+  (tracts, Event { line_number: line.number, date, act, document })
+}
 
-  event = Event { line_number: line.number, date, act, source }
-  deed = deed_of(event)
-
-  // A second line would count a deed twice, or measure the rest of a will against what's left.
-  if deed is some(key) and @first_line_of(key, tracts) is some(first) {
-    advice = "put all its parts on one line, or name the documents differently"
-    fail line.mistake("line {first} already has this date, giver and document; {advice}")
+// A second line would count a deed twice, or measure the rest of a will against what's left.
+fn Reader.check_for_repeat(edit self, line: Line, tracts: Set<TractId>, event: Event) {
+  claim if succeeds {
+    every tract in tracts { @documents.has(Int(tract), event) }
   }
 
+  @documents.add(tracts, event) catch repeat {
+    advice = "put all its parts on one line, or name the documents differently"
+    fail line.mistake(
+      "line {repeat.first_line} already has this date, giver and document; {advice}"
+    )
+  }
+}
+
+fn Reader.file_event(edit self, tracts: Set<TractId>, event: Event) {
+  proved require are_read_by(@ledger.tracts, event.line_number - 1)
+  proved require every tract in tracts { @documents.has(Int(tract), event) }
+  claim are_read_by(@ledger.tracts, event.line_number)
+
   for tract in tracts {
+    invariant @documents.has_all(@ledger.tracts)
+
     // No tract gets this line twice.
     invariant every later in tracts {
       if _rest.has(later) and Int(later) < @ledger.tracts.size {
-        are_by_line(@ledger.tracts[later].events, line.number - 1)
+        are_by_line(@ledger.tracts[later].events, event.line_number - 1)
       }
     }
 
-    // The deed is still new to the tracts that remain.
-    invariant are_noted(@ledger.tracts, @deed_lines)
-    invariant every later in tracts {
-      if _rest.has(later) and deed is some(key) { not @deed_lines.has((Int(later), key)) }
-    }
-
-    if deed is some(key) { @deed_lines[(Int(tract), key)] = line.number }
     @ledger.tracts[tract].events.push(event)
-  }
-}
-
-// Returns none for a lease, or a transfer that names no document.
-fn deed_of(event: Event) -> Deed? {
-  :transfer(transfer) = event.act else return none
-  Deed { date: event.date, giver: transfer.giver, document: try event.document_key() }
-}
-
-fn Reader.first_line_of(self, deed: Deed, tracts: Set<TractId>) -> Int? {
-  claim (result is none) == every tract in tracts { not @deed_lines.has((Int(tract), deed)) }
-
-  tracts.keys().filter_map(tract => @deed_lines.get((Int(tract), deed))).min()
-}
-
-// Each transfer with a document is in `deed_lines`, with its own line.
-spec fn are_noted(tracts: [Tract], deed_lines: DeedLines) -> Bool {
-  every at, tract in tracts {
-    every event in tract.events {
-      if event.act is :transfer(transfer) and event.document_key() is some(document) {
-        deed = Deed { date: event.date, giver: transfer.giver, document }
-        deed_lines.get((at, deed)) == event.line_number
-      }
-    }
   }
 }
 

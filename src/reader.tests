@@ -14,7 +14,7 @@ test "a will with two grants, in two tracts" {
   expect family.tracts[0].events == family.tracts[1].events
 
   will = family.tracts[0].events[0]
-  expect will.line_number == 5 and "{will.date}" == "1951-11-19" and will.source == "will"
+  expect will.line_number == 5 and "{will.date}" == "1951-11-19" and will.document == "will"
   :transfer(transfer) = will.act else panic("a will is a transfer")
   expect transfer.grants.map(grant => "{grant.portion} {grant.basis}")
     == ["1/2 share", "1/20 whole"]
@@ -206,7 +206,7 @@ test "a period may be inside an owner's name, and may end any other name" {
     1950-01-01 in Co.: St.John conveys all of share to J.R by will.
     2026-11-30 statement from No.: J.R 0.12500000
     """)
-  expect family.owners == ["St.John", "J.R"] and family.tracts[0].events[0].source == "will."
+  expect family.owners == ["St.John", "J.R"] and family.tracts[0].events[0].document == "will."
   expect family.tracts[0].name == "Co." and family.wells[0].name == "No."
 }
 
@@ -307,7 +307,7 @@ test "a lease in two tracts, with either verb and any spelling of its rate" {
   expect family.tracts[0].events == family.tracts[1].events
 
   event = family.tracts[0].events[0]
-  expect event.line_number == 3 and "{event.date}" == "1981-05-04" and event.source == "oil lease"
+  expect event.line_number == 3 and "{event.date}" == "1981-05-04" and event.document == "oil lease"
   expect event.act is :lease(lease)
     and lease.signers == [Owner(2), Owner(1), Owner(0)]
     and "{lease.royalty}" == "3/16"

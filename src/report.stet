@@ -100,8 +100,8 @@ fn Report.print_step(self, step: Step) {
 }
 
 fn print_event(event: Event, summary: Str) {
-  source = if event.source is some(document) { " by {document}" } else { "" }
-  Console.print("  {event.date}, line {event.line_number}: {summary}{source}")
+  by_clause = if event.document is some(document) { " by {document}" } else { "" }
+  Console.print("  {event.date}, line {event.line_number}: {summary}{by_clause}")
 }
 
 fn Report.print_lease(self, event: Event, signing: Signing) {
