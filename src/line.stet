@@ -80,17 +80,14 @@ pub fn Line.owner_name(edit self, what: Str) -> Str {
   name
 }
 
-// Reads a list such as `Home, Creek and North`.
-pub fn Line.names(edit self, what: Str) -> List<Str> {
-  var names: List<Str> = [@name(what)]
-  while @eat_separator() { names.push(@name(what)) }
-  names
-}
-
-// Reads a list such as `Ada, Ben and Cora`.
-pub fn Line.owner_names(edit self, what: Str) -> List<Str> {
-  var names: List<Str> = [@owner_name(what)]
-  while @eat_separator() { names.push(@owner_name(what)) }
+// Reads a list such as `Ada, Ben and Cora`. `read_one` is `Line.name` or `Line.owner_name`.
+pub fn Line.names(
+  edit self,
+  what: Str,
+  read_one: fn(edit Line, Str) -> Str fails Mistake,
+) -> List<Str> {
+  var names: List<Str> = [read_one(edit self, what)]
+  while @eat_separator() { names.push(read_one(edit self, what)) }
   names
 }
 

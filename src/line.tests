@@ -26,7 +26,7 @@ test portion_in {
 
 fn names_in(text: Str) -> Text {
   var line = Line(1, text) catch e { return e.message }
-  names = line.names("a name") catch e { return e.message }
+  names = line.names("a name", Line.name) catch e { return e.message }
   line.finish() catch e { return e.message }
   names.join("|")
 }
@@ -53,7 +53,7 @@ test names_in {
 
 test "a curly quote that's missing or turned around is a mistake" {
   var line = Line(1, each("“Ada Lou and “Ben Lou”", "“Ada; 1/2 of share to “Ben”", "Ada,”Ben”"))
-  expect line.names("a name") fails Mistake { .. }
+  expect line.names("a name", Line.name) fails Mistake { .. }
 }
 
 // One of the four marks is left out, unless `missing` is 4.
@@ -65,7 +65,7 @@ test "however two names are quoted, they're read as those two or refused" {
   first = each("Ada", "Ada Lou")
   text = "{marks[0]}{first}{marks[1]} and {marks[2]}Ben{marks[3]}"
   var line = Line(1, text)
-  names = line.names("a name") catch _ { [] }
+  names = line.names("a name", Line.name) catch _ { [] }
   if line.is_done() and not names.is_empty() {
     expect names == [first, "Ben"]
   } else {

@@ -116,9 +116,9 @@ fn Reader.read_owners(edit self, edit line: Line) {
   }
 
   line.demand(":")
-  for name in line.owner_names("an owner's name") {
+  for name in line.names("an owner's name", Line.owner_name) {
     key = ledger.name_key(name)
-    if @listed.has(key) { fail line.mistake("{name} is listed twice") }
+    check_listed_once(line, name, is_new: not @listed.has(key))
     @listed[key] = name
   }
 }
@@ -152,9 +152,7 @@ fn Reader.read_well(edit self, edit line: Line) {
 
   var tracts = Set<TractId>()
   for parcel in parcels {
-    if not tracts.add(parcel.tract) {
-      fail line.mistake("{@ledger.tracts[parcel.tract].name} is listed twice")
-    }
+    check_listed_once(line, @ledger.tracts[parcel.tract].name, is_new: tracts.add(parcel.tract))
   }
 
   well = Well(name, acres, parcels) catch excess {
@@ -194,8 +192,8 @@ fn Reader.read_event(edit self, edit line: Line, date: time.Date) -> (Set<TractI
   claim if succeeds { result.1.line_number == old line.number }
 
   var tracts = Set<TractId>()
-  for name in line.names("a tract's name") {
-    if not tracts.add(@tract_named(line, name)) { fail line.mistake("{name} is listed twice") }
+  for name in line.names("a tract's name", Line.name) {
+    check_listed_once(line, name, is_new: tracts.add(@tract_named(line, name)))
   }
 
   line.demand(":")
@@ -245,19 +243,26 @@ fn Reader.read_act(edit self, edit line: Line) -> Act {
   first = @read_owner(edit line, "the giver's name")
   if line.eat("conveys") { return :transfer(@read_transfer(edit line, first)) }
 
-  not_a_transfer = line.expected("`conveys`")
+  after_first_name = line
+  signers = @read_signers(edit line, first)
+  if line.eat("leases") or line.eat("lease") {
+    return :lease(Lease { signers, royalty: Frozen.of(read_royalty(edit line)) })
+  }
+
+  // `Ada gives` and `Ada and Ben conveys` were most likely meant as transfers. A transfer has one
+  // giver, so the mistake is the word after the first name.
+  if signers.size == 1 or line.eat("conveys") { fail after_first_name.expected("`conveys`") }
+  fail line.expected("`lease`")
+}
+
+fn Reader.read_signers(edit self, edit line: Line, first: Owner) -> List<Owner> {
   var signers = Set.of([first])
   while line.eat_separator() {
     name = line.owner_name("a signer's name")
-    if not signers.add(@owner_named(line, name)) { fail line.mistake("{name} is listed twice") }
+    check_listed_once(line, name, is_new: signers.add(@owner_named(line, name)))
   }
 
-  if line.eat("leases") or line.eat("lease") {
-    return :lease(Lease { signers: signers.keys(), royalty: Frozen.of(read_royalty(edit line)) })
-  }
-
-  if signers.size == 1 or line.eat("conveys") { fail not_a_transfer }
-  fail line.expected("`lease`")
+  signers.keys()
 }
 
 fn Reader.read_transfer(edit self, edit line: Line, giver: Owner) -> Transfer {
@@ -275,8 +280,8 @@ fn Reader.read_grant(edit self, edit line: Line) -> Grant {
   line.demand("to")
 
   var receivers = Set<Owner>()
-  for name in line.owner_names("a receiver's name") {
-    if not receivers.add(@owner_named(line, name)) { fail line.mistake("{name} is listed twice") }
+  for name in line.names("a receiver's name", Line.owner_name) {
+    check_listed_once(line, name, is_new: receivers.add(@owner_named(line, name)))
   }
 
   @holders.add_all(receivers)
@@ -303,6 +308,10 @@ fn Reader.check_statement_owners(self) {
     message = "nobody named {@ledger.name_of(statement.owner)} ever gets a share of a tract"
     fail Mistake { line_number: statement.line_number, message }
   }
+}
+
+fn check_listed_once(line: Line, name: Str, is_new: Bool) {
+  if not is_new { fail line.mistake("{name} is listed twice") }
 }
 
 fn read_acres(edit line: Line) -> Positive {
