@@ -123,12 +123,12 @@ fn amount_each(grant: Grant, held: Fraction) -> Fraction {
 
 fn gifts_of(grants: [Grant], amounts: [Fraction], held: ProofOnly<Ratio>) -> List<Gift> {
   proved require are_measured(amounts, grants, held)
-  claim stand_for(result, grants, held)
+  claim carry_out(result, grants, held)
 
   var gifts = List<Gift>()
   for at, grant in grants {
     // The gifts so far come to what the grants so far convey.
-    invariant stand_for(gifts, grants[..at], held)
+    invariant carry_out(gifts, grants[..at], held)
 
     spec earlier = gifts
     add_gifts(edit gifts, grant.receivers, amounts[at])
@@ -139,11 +139,11 @@ fn gifts_of(grants: [Grant], amounts: [Fraction], held: ProofOnly<Ratio>) -> Lis
 }
 
 fn add_gifts(edit gifts: List<Gift>, receivers: [Owner], amount: Fraction) {
-  claim has_added(old gifts, gifts, receivers, amount.value())
+  claim adds_gifts(old gifts, gifts, receivers, amount.value())
 
   for at, receiver in receivers {
     // Each receiver so far has been given the amount.
-    invariant has_added(old gifts, gifts, receivers[..at], amount.value())
+    invariant adds_gifts(old gifts, gifts, receivers[..at], amount.value())
 
     proof one_more_receiver(old gifts, gifts, receivers[..at], Gift { receiver, amount })
     gifts.push(Gift { receiver, amount })

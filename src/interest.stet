@@ -91,7 +91,7 @@ fn add_holdings(edit holdings: Holdings, well: Well, titles: [Title], at: Size) 
   for owner, total in shares {
     invariant every one: Owner {
       count = if _rest.has(one) or ownership.share(shares, one).top == 0 { at } else { at + 1 }
-      stand_for(held_by(holdings, one), asked(well, titles, one, none), count)
+      cover_parcels(held_by(holdings, one), asked(well, titles, one, none), count)
     }
 
     if total.is_zero() { continue }
@@ -106,7 +106,7 @@ fn add_holdings(edit holdings: Holdings, well: Well, titles: [Title], at: Size) 
   }
 
   prove every owner: Owner {
-    stand_for(held_by(holdings, owner), asked(well, titles, owner, none), at + 1)
+    cover_parcels(held_by(holdings, owner), asked(well, titles, owner, none), at + 1)
   } by {
     if ownership.share(shares, owner).top == 0 {
       holds_nothing(held_by(holdings, owner), well, titles, owner, at)
@@ -124,8 +124,8 @@ fn add_parts(
   from parcel
 
   proved require 0 <= at < question.well.parcels.size and parcel == question.well.parcels[at]
-  proved require stand_for(holdings, question, at) and is_share_of(question, parcel, share)
-  claim stand_for(holdings, question, at + 1)
+  proved require cover_parcels(holdings, question, at) and is_share_of(question, parcel, share)
+  claim cover_parcels(holdings, question, at + 1)
 
   parts = share.parts()
   spec listed = parts
@@ -144,7 +144,7 @@ pub fn on_date(well: Well, titles: [Title], owner: Owner, date: time.Date) -> In
   var holdings = List<Holding>()
   for at, parcel in well.parcels {
     // The holdings so far earn what the parcels so far do.
-    invariant stand_for(holdings, question, at)
+    invariant cover_parcels(holdings, question, at)
 
     share = titles[Int(parcel.tract)].share_on(date, owner)
     add_parts(edit holdings, parcel, share, proof_only(question), proof_only(at))

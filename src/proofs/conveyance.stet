@@ -1,7 +1,7 @@
 part of conveyance
 
 // The gifts so far come to what these grants convey, in all and to each owner.
-spec fn stand_for(gifts: [Gift], grants: [Grant], held: Ratio) -> Bool {
+spec fn carry_out(gifts: [Gift], grants: [Grant], held: Ratio) -> Bool {
   given(gifts).equals(rules.conveyed(grants, held)) and every owner: Owner {
     given_to(owner, gifts).equals(rules.received(owner, grants, held))
   }
@@ -53,7 +53,7 @@ proof fn never_negative(grants: [Grant], held: Ratio) {
 }
 
 // `gifts` has `amount` more than `start` for each of the receivers.
-spec fn has_added(start: [Gift], gifts: [Gift], receivers: [Owner], amount: Ratio) -> Bool {
+spec fn adds_gifts(start: [Gift], gifts: [Gift], receivers: [Owner], amount: Ratio) -> Bool {
   in_all = amount.times(ratio.whole(receivers.size))
   given(gifts).equals(given(start).plus(in_all)) and every owner: Owner {
     gain = amount.times(ratio.whole(receivers.count_of(owner)))
@@ -65,9 +65,9 @@ proof fn one_more_receiver(start: [Gift], gifts: [Gift], done: [Owner], gift: Gi
   amount = gift.amount.value()
   owner = gift.receiver
 
-  require has_added(start, gifts, done, amount)
+  require adds_gifts(start, gifts, done, amount)
 
-  claim has_added(start, gifts + [gift], done + [owner], amount)
+  claim adds_gifts(start, gifts + [gift], done + [owner], amount)
 
   one_more_share(given(start), amount, done.size, given(gifts))
 }
@@ -79,10 +79,10 @@ proof fn one_more_grant(start: [Gift], gifts: [Gift], grants: [Grant], amount: R
   grant = grants[grants.size - 1]
   due = rules.each_gets(grant, held)
 
-  require stand_for(start, earlier, held), has_added(start, gifts, grant.receivers, amount)
+  require carry_out(start, earlier, held), adds_gifts(start, gifts, grant.receivers, amount)
   require amount.equals(due)
 
-  claim stand_for(gifts, grants, held)
+  claim carry_out(gifts, grants, held)
 
   was = rules.conveyed(earlier, held)
   shares_agree(given(start), amount, grant.receivers.size, given(gifts), was, due)
@@ -200,7 +200,7 @@ spec fn Party.is_of(self, receipt: Receipt, end: Shares, giver: Owner) -> Bool {
 proof fn gifts_move_shares(transfer: Transfer, gifts: [Gift], start: Shares, end: Shares) {
   held = share(start, transfer.giver)
 
-  require stand_for(gifts, transfer.grants, held),
+  require carry_out(gifts, transfer.grants, held),
     ownership.is_given(transfer.giver, gifts, start, end)
 
   claim is_moved(transfer, start, end)
@@ -229,7 +229,7 @@ proof fn parties_show_it(
 ) {
   held = share(start, transfer.giver)
 
-  require stand_for(gifts, transfer.grants, held),
+  require carry_out(gifts, transfer.grants, held),
     ownership.is_given(transfer.giver, gifts, start, end)
   require is_moved(transfer, start, end)
   require every owner: Owner {

@@ -1,7 +1,7 @@
 part of interest
 
 // The holdings are true, and earn what the well's first `count` parcels do.
-spec fn stand_for(holdings: [Holding], question: Question, count: Int) -> Bool {
+spec fn cover_parcels(holdings: [Holding], question: Question, count: Int) -> Bool {
   0 <= count <= question.well.parcels.size
     and every leases: Leases {
       total_due(question.well, holdings, leases)
@@ -18,7 +18,12 @@ spec fn is_share_of(question: Question, parcel: Parcel, share: Share) -> Bool {
 }
 
 // Each part adds one holding.
-spec fn has_added(earlier: [Holding], holdings: [Holding], parcel: Parcel, parts: [Part]) -> Bool {
+spec fn adds_holdings(
+  earlier: [Holding],
+  holdings: [Holding],
+  parcel: Parcel,
+  parts: [Part],
+) -> Bool {
   holdings.size == earlier.size + parts.size
     and holdings[..earlier.size] == earlier
     and every at in earlier.size..holdings.size {
@@ -39,7 +44,7 @@ spec fn held_by(holdings: Holdings, owner: Owner) -> [Holding] {
 
 spec fn are_everyones(holdings: Holdings, well: Well, titles: [Title], count: Int) -> Bool {
   every owner: Owner {
-    stand_for(held_by(holdings, owner), asked(well, titles, owner, none), count)
+    cover_parcels(held_by(holdings, owner), asked(well, titles, owner, none), count)
   }
 }
 
@@ -85,7 +90,7 @@ proof fn dues_add_up(
   parts: [Part],
   leases: Leases,
 ) {
-  require has_added(earlier, holdings, parcel, parts)
+  require adds_holdings(earlier, holdings, parcel, parts)
   decreases parts.size
   claim total_due(well, holdings, leases).equals(
     total_due(well, earlier, leases)
@@ -151,10 +156,10 @@ proof fn next_parcel(
 
   parcel = well.parcels[at]
 
-  require stand_for(earlier, question, at), has_added(earlier, holdings, parcel, parts)
+  require cover_parcels(earlier, question, at), adds_holdings(earlier, holdings, parcel, parts)
   require is_share_of(question, parcel, share), share.has_parts(parts)
 
-  claim stand_for(holdings, question, at + 1)
+  claim cover_parcels(holdings, question, at + 1)
 
   prove every leases: Leases {
     total_due(well, holdings, leases).equals(question.earned_by(well.parcels[..at + 1], leases))
@@ -210,10 +215,10 @@ proof fn adds_nothing(sum: Ratio, start: Ratio, gain: Ratio) {
 proof fn holds_nothing(holdings: [Holding], well: Well, titles: [Title], owner: Owner, at: Int) {
   question = asked(well, titles, owner, none)
 
-  require 0 <= at < well.parcels.size, stand_for(holdings, question, at)
+  require 0 <= at < well.parcels.size, cover_parcels(holdings, question, at)
   require question.share(well.parcels[at]).top == 0
 
-  claim stand_for(holdings, question, at + 1)
+  claim cover_parcels(holdings, question, at + 1)
 
   parcel = well.parcels[at]
   prove every leases: Leases {
@@ -229,7 +234,7 @@ proof fn holds_nothing(holdings: [Holding], well: Well, titles: [Title], owner: 
 }
 
 proof fn all_parcels(question: Question, found: Interest) {
-  require stand_for(found.holdings, question, question.well.parcels.size),
+  require cover_parcels(found.holdings, question, question.well.parcels.size),
     found.adds_up(question.well)
   require question.interest_without_leases().is_at_most(ratio.whole(1))
 
@@ -245,7 +250,7 @@ proof fn at_most_one(
 ) {
   question = asked(well, titles, owner, day)
 
-  require stand_for(holdings, question, well.parcels.size)
+  require cover_parcels(holdings, question, well.parcels.size)
 
   claim total_due(well, holdings, :counted).is_at_most(ratio.whole(1))
   claim question.interest_without_leases().is_at_most(ratio.whole(1))
