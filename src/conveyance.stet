@@ -91,7 +91,7 @@ pub fn convey(transfer: Transfer, edit owners: Ownership, leased: Leased) -> Con
   if amounts.all(amount => amount.is_zero()) { fail :share_of_nothing }
 
   gifts = gifts_of(transfer.grants, amounts, proof_only(had))
-  proof ratio.same_order(had, given(gifts), rules.conveyed(transfer.grants, had))
+  proof ratio.orders_agree(had, given(gifts), had, rules.conveyed(transfer.grants, had))
   receipts = receipts_of(owners, leased, transfer.giver, held, gifts)
   conveyed = owners.transfer(transfer.giver, gifts) catch shortfall { fail :too_much(shortfall) }
   spec listed = receipts

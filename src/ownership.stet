@@ -74,7 +74,7 @@ pub fn Ownership.transfer(edit self, giver: Owner, gifts: [Gift]) -> Fraction fa
 
   conveyed = sum_of(gifts)
   before = @share_of(giver)
-  proof ratio.same_order(held, conveyed.value(), asked)
+  proof ratio.orders_agree(held, conveyed.value(), held, asked)
   kept = before.checked_sub(conveyed) else {
     missing = conveyed.checked_sub(before) else panic("one of two fractions is the larger")
     fail Shortfall { held: before, conveyed, missing }
@@ -85,9 +85,16 @@ pub fn Ownership.transfer(edit self, giver: Owner, gifts: [Gift]) -> Fraction fa
   spec middle = total(@shares.values())
   credit_all(edit @shares, gifts)
   proof {
-    same_loss(held, conveyed.value(), asked, left)
-    still_one(total(old @shares.values()), middle, total(@shares.values()), held, left, asked)
-    loss_then_gain(held, asked, left, given_to(giver, gifts), share(@shares, giver))
+    ratio.same_loss(held, conveyed.value(), asked, left)
+    ratio.loss_is_returned(
+      total(old @shares.values()),
+      middle,
+      total(@shares.values()),
+      held,
+      left,
+      asked,
+    )
+    ratio.loss_then_gain(held, asked, left, given_to(giver, gifts), share(@shares, giver))
   }
 
   conveyed
@@ -148,7 +155,13 @@ fn credit(edit shares: Shares, owner: Owner, amount: Fraction) {
   spec now = after.value()
   spec was = total(shares.values())
   set_share(edit shares, owner, after)
-  proof total_gains_too(was, total(shares.values()), share(old shares, owner), now, amount.value())
+  proof ratio.total_gains_too(
+    was,
+    total(shares.values()),
+    share(old shares, owner),
+    now,
+    amount.value(),
+  )
 }
 
 fn set_share(edit shares: Shares, owner: Owner, take after: Fraction) {

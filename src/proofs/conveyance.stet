@@ -7,30 +7,6 @@ spec fn carry_out(gifts: [Gift], grants: [Grant], held: Ratio) -> Bool {
   }
 }
 
-proof fn one_more_share(start: Ratio, amount: Ratio, count: Int, middle: Ratio) {
-  require middle.equals(start.plus(amount.times(ratio.whole(count))))
-  claim middle.plus(amount).equals(start.plus(amount.times(ratio.whole(count + 1))))
-}
-
-// Adding `count` amounts to equal sums keeps them equal.
-proof fn shares_agree(start: Ratio, amount: Ratio, count: Int, end: Ratio, was: Ratio, due: Ratio) {
-  require end.equals(start.plus(amount.times(ratio.whole(count))))
-  require start.equals(was), amount.equals(due)
-  claim end.equals(was.plus(due.times(ratio.whole(count))))
-}
-
-proof fn split_adds_up(end: Ratio, was: Ratio, all: Ratio, count: Int) {
-  require count > 0, end.equals(was.plus(all.over(ratio.whole(count)).times(ratio.whole(count))))
-  claim end.equals(was.plus(all))
-}
-
-proof fn balance(had: Ratio, gain: Ratio, loss: Ratio, end: Ratio, due: Ratio, owed: Ratio) {
-  require end.plus(loss).equals(had.plus(gain)), gain.equals(due), loss.equals(owed)
-  claim end.equals(had.plus(due).minus(owed))
-
-  ratio.equals_chain(end.plus(owed), end.plus(loss), had.plus(gain))
-}
-
 proof fn conveys_something(grants: [Grant], held: Ratio, at: Int) {
   require held.top >= 0, 0 <= at < grants.size, rules.granted(grants[at], held).top > 0
   claim rules.conveyed(grants, held).top > 0
@@ -69,7 +45,7 @@ proof fn one_more_receiver(start: [Gift], gifts: [Gift], done: [Owner], gift: Gi
 
   claim adds_gifts(start, gifts + [gift], done + [owner], amount)
 
-  one_more_share(given(start), amount, done.size, given(gifts))
+  ratio.one_more_multiple(given(start), amount, done.size, given(gifts))
 }
 
 proof fn one_more_grant(start: [Gift], gifts: [Gift], grants: [Grant], amount: Ratio, held: Ratio) {
@@ -85,12 +61,12 @@ proof fn one_more_grant(start: [Gift], gifts: [Gift], grants: [Grant], amount: R
   claim carry_out(gifts, grants, held)
 
   was = rules.conveyed(earlier, held)
-  shares_agree(given(start), amount, grant.receivers.size, given(gifts), was, due)
-  split_adds_up(given(gifts), was, rules.granted(grant, held), grant.receivers.size)
+  ratio.multiples_agree(given(start), amount, grant.receivers.size, given(gifts), was, due)
+  ratio.split_adds_up(given(gifts), was, rules.granted(grant, held), grant.receivers.size)
   prove every owner: Owner {
     given_to(owner, gifts).equals(rules.received(owner, grants, held))
   } by {
-    shares_agree(
+    ratio.multiples_agree(
       given_to(owner, start),
       amount,
       grant.receivers.count_of(owner),
@@ -208,7 +184,7 @@ proof fn gifts_move_shares(transfer: Transfer, gifts: [Gift], start: Shares, end
   prove every owner: Owner {
     share(end, owner).equals(rules.moved(transfer, held, owner, share(start, owner)))
   } by {
-    balance(
+    ratio.subtract_loss(
       share(start, owner),
       given_to(owner, gifts),
       if owner == transfer.giver { given(gifts) } else { ratio.whole(0) },

@@ -48,28 +48,6 @@ spec fn are_everyones(holdings: Holdings, well: Well, titles: [Title], count: In
   }
 }
 
-proof fn one_more_due(
-  sum: Ratio,
-  start: Ratio,
-  royalty: Ratio,
-  extra: Ratio,
-  both: Ratio,
-  acres: Ratio,
-) {
-  require sum.equals(start.plus(royalty.times(acres))), both.equals(royalty.plus(extra))
-  claim sum.plus(extra.times(acres)).equals(start.plus(both.times(acres)))
-
-  (first, second) = (royalty.times(acres), extra.times(acres))
-  ratio.scale_sum(both, royalty, extra, acres)
-  regroups(sum, start, first, second)
-  ratio.same_sum(sum.plus(second), start, first.plus(second), start, both.times(acres))
-}
-
-proof fn regroups(sum: Ratio, a: Ratio, b: Ratio, c: Ratio) {
-  require sum.equals(a.plus(b))
-  claim sum.plus(c).equals(a.plus(b.plus(c)))
-}
-
 proof fn one_more_royalty(parts: [Part], parcel: Parcel, leases: Leases) {
   require parts.size > 0
 
@@ -105,7 +83,7 @@ proof fn dues_add_up(
     prove total_due(well, holdings, leases)
       == total_due(well, some_holdings, leases).plus(rules.due(well, parcel, extra))
     one_more_royalty(parts, parcel, leases)
-    one_more_due(
+    ratio.one_more_product(
       total_due(well, some_holdings, leases),
       total_due(well, earlier, leases),
       royalty_on(some_parts, parcel, leases),
@@ -202,13 +180,8 @@ proof fn royalty_is_bounded(
       question.share(parcel),
       ratio.whole(1),
     )
-    scaled_down(question.share(parcel), parcel.royalty.value())
+    ratio.scaled_down(question.share(parcel), parcel.royalty.value())
   }
-}
-
-proof fn adds_nothing(sum: Ratio, start: Ratio, gain: Ratio) {
-  require sum.equals(start), gain.top == 0
-  claim sum.equals(start.plus(gain))
 }
 
 // A share of 0 needs no holding.
@@ -225,7 +198,7 @@ proof fn holds_nothing(holdings: [Holding], well: Well, titles: [Title], owner: 
     total_due(well, holdings, leases).equals(question.earned_by(well.parcels[..at + 1], leases))
   } by {
     royalty_is_bounded(well, titles, owner, none, parcel, leases)
-    adds_nothing(
+    ratio.adds_nothing(
       total_due(well, holdings, leases),
       question.earned_by(well.parcels[..at], leases),
       rules.due(well, parcel, question.royalty(parcel, leases)),
@@ -285,30 +258,20 @@ proof fn at_most_acres(question: Question, parcels: [Parcel], leases: Leases) {
     acres = ledger.pooled_acres(earlier)
     part = last.acres.value().over(size)
     at_most_acres(question, earlier, leases)
-    scaled_down(question.royalty(last, leases), part)
+    ratio.scaled_down(question.royalty(last, leases), part)
     ratio.limits_add(
       question.earned_by(earlier, leases),
       rules.due(question.well, last, question.royalty(last, leases)),
       acres.over(size),
       part,
     )
-    parts_add_up(acres, last.acres.value(), size)
+    ratio.quotients_add_up(acres, last.acres.value(), size)
     ratio.limits_chain(
       question.earned_by(parcels, leases),
       acres.over(size).plus(part),
       ledger.pooled_acres(parcels).over(size),
     )
   }
-}
-
-proof fn scaled_down(factor: Ratio, amount: Ratio) {
-  require factor.is_from_zero_to_one(), amount.top >= 0
-  claim factor.times(amount).is_at_most(amount)
-}
-
-proof fn parts_add_up(a: Ratio, b: Ratio, size: Ratio) {
-  require size.top > 0
-  claim a.over(size).plus(b.over(size)).equals(a.plus(b).over(size))
 }
 
 proof fn no_leases(well: Well, holdings: [Holding]) {

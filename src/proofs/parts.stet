@@ -12,20 +12,14 @@ spec fn is_untouched(tract: Tract, at: Int, owner: Owner) -> Bool {
     }
 }
 
-proof fn equal_to_both(value: Ratio, a: Ratio, b: Ratio) {
-  require a.equals(b)
-  claim value.equals(a) == value.equals(b)
-}
-
 proof fn stays(tract: Tract, at: Int, owner: Owner, held: Share) {
   require is_untouched(tract, at, owner)
   claim is_share_at(tract, at, owner, held) == is_share_at(tract, at + 1, owner, held)
 
-  equal_to_both(
-    held.total.value(),
-    rules.share_at(tract, at + 1, owner),
-    rules.share_at(tract, at, owner),
-  )
+  total = held.total.value()
+  (before, after) = (rules.share_at(tract, at, owner), rules.share_at(tract, at + 1, owner))
+  if total.equals(before) { ratio.equals_chain(total, before, after) }
+  if total.equals(after) { ratio.equals_chain(total, after, before) }
 }
 
 proof fn same_carried(had: Ratio, gain: Ratio, same: Ratio, givers: Ratio, held: Ratio) {
@@ -94,46 +88,6 @@ proof fn bystander(tract: Tract, at: Int, transfer: Transfer, owner: Owner) {
   }
 }
 
-// `counted` of `size` is in the same proportion as `own_counted` of `own_size`.
-proof fn in_proportion(
-  counted: Ratio,
-  size: Ratio,
-  own_counted: Ratio,
-  own_size: Ratio,
-  givers: Ratio,
-  held: Ratio,
-) {
-  require held.top > 0, own_size.equals(held), own_counted.equals(givers)
-  require counted.times(own_size).equals(own_counted.times(size))
-  claim counted.equals(size.times(givers.over(held)))
-
-  ratio.same_factor(own_counted.times(size), counted, own_size, held)
-  ratio.same_factor(counted.times(held), size, own_counted, givers)
-}
-
-proof fn giver_keeps(
-  counted: Ratio,
-  size: Ratio,
-  after: Ratio,
-  givers: Ratio,
-  held: Ratio,
-  end: Ratio,
-) {
-  require held.top > 0, counted.equals(size.times(givers.over(held))), size.equals(after)
-  require end.equals(givers.plus(after.minus(held).times(givers.over(held))))
-  claim counted.equals(end)
-
-  ratio.same_factor(counted, givers.over(held), size, after)
-}
-
-proof fn receipt_is_gain(sum: Ratio, first: Ratio, gain: Ratio, before: Ratio, after: Ratio) {
-  require sum.equals(first.plus(gain)), first.equals(before), sum.equals(after)
-  claim gain.equals(after.minus(before))
-
-  ratio.differences_agree(sum, first, after, before)
-  ratio.equals_chain(gain, sum.minus(first), after.minus(before))
-}
-
 proof fn party_measure(
   tract: Tract,
   at: Int,
@@ -160,7 +114,7 @@ proof fn party_measure(
   counted = change.after.measured(measure)
   parts_follow_share(tract, at, transfer, owner, measure)
   if owner == transfer.giver {
-    in_proportion(
+    ratio.in_proportion(
       counted,
       change.after.total.value(),
       own.measured(measure),
@@ -168,15 +122,21 @@ proof fn party_measure(
       givers,
       held,
     )
-    giver_keeps(counted, change.after.total.value(), after, givers, held, end)
+    ratio.keeps_proportion(counted, change.after.total.value(), after, givers, held, end)
   } else {
     (gain, gain_counted) = (party.received.total.value(), party.received.measured(measure))
     before = rules.share_at(tract, at, owner)
     had = rules.measured_at(tract, at, owner, measure)
     carried = after.minus(before).times(givers.over(held))
-    in_proportion(gain_counted, gain, own.measured(measure), own.total.value(), givers, held)
-    receipt_is_gain(change.after.total.value(), change.before.total.value(), gain, before, after)
-    ratio.same_amount(gain_counted, gain, after.minus(before), givers.over(held))
+    ratio.in_proportion(gain_counted, gain, own.measured(measure), own.total.value(), givers, held)
+    ratio.gain_is_difference(
+      change.after.total.value(),
+      change.before.total.value(),
+      gain,
+      before,
+      after,
+    )
+    ratio.same_factor(gain_counted, givers.over(held), gain, after.minus(before))
     ratio.same_sum(counted, change.before.measured(measure), gain_counted, had, carried)
     ratio.equals_chain(counted, had.plus(carried), end)
   }
@@ -209,11 +169,11 @@ proof fn signer(tract: Tract, at: Int, lease: Lease, change: Change) {
   prove every measure: Measure {
     change.after.measured(measure).equals(rules.measured_at(tract, at + 1, change.owner, measure))
   } by {
-    ratio.same_amount(
+    ratio.same_factor(
       change.after.measured(measure),
+      measure.weight(lease.royalty),
       change.after.total.value(),
       rules.share_at(tract, at, change.owner),
-      measure.weight(lease.royalty),
     )
   }
 }

@@ -67,18 +67,6 @@ spec fn are_scaled(parts: [Part], scaled: [Part], factor: Ratio) -> Bool {
   }
 }
 
-proof fn scale_one_more(
-  sum: Ratio,
-  amount: Ratio,
-  weight: Ratio,
-  factor: Ratio,
-  new_sum: Ratio,
-  new_amount: Ratio,
-) {
-  require new_sum.equals(sum.times(factor)), new_amount.equals(amount.times(factor))
-  claim new_sum.plus(new_amount.times(weight)).equals(sum.plus(amount.times(weight)).times(factor))
-}
-
 proof fn measures_scale(parts: [Part], scaled: [Part], factor: Ratio, measure: Measure) {
   require are_scaled(parts, scaled, factor)
   claim measured(scaled, measure).equals(measured(parts, measure).times(factor))
@@ -86,7 +74,7 @@ proof fn measures_scale(parts: [Part], scaled: [Part], factor: Ratio, measure: M
   if parts.last() is some(last) {
     at = parts.size - 1
     measures_scale(parts[..at], scaled[..at], factor, measure)
-    scale_one_more(
+    ratio.scale_one_more(
       measured(parts[..at], measure),
       last.amount.value(),
       measure.weight(last.rate),
@@ -94,23 +82,6 @@ proof fn measures_scale(parts: [Part], scaled: [Part], factor: Ratio, measure: M
       measured(scaled[..at], measure),
       scaled[at].amount.value(),
     )
-  }
-}
-
-proof fn same_proportion(
-  old_part: Ratio,
-  new_part: Ratio,
-  old_total: Ratio,
-  new_total: Ratio,
-  factor: Ratio,
-) {
-  require old_total.top > 0,
-    factor.equals(new_total.over(old_total)),
-    new_part.equals(old_part.times(factor))
-  claim new_part.times(old_total).equals(old_part.times(new_total))
-  claim if old_part.equals(old_total) { new_part.equals(new_total) } by {
-    ratio.same_amount(new_part, old_part, old_total, factor)
-    ratio.same_factor(new_part, old_total, factor, new_total.over(old_total))
   }
 }
 
@@ -128,7 +99,7 @@ proof fn keeps_proportions(
     measured(scaled, measure).times(from.value()).equals(measured(parts, measure).times(to.value()))
   } by {
     measures_scale(parts, scaled, factor, measure)
-    same_proportion(
+    ratio.same_proportion(
       measured(parts, measure),
       measured(scaled, measure),
       from.value(),
@@ -137,7 +108,13 @@ proof fn keeps_proportions(
     )
   }
 
-  same_proportion(measured(parts, :size), measured(scaled, :size), from.value(), to.value(), factor)
+  ratio.same_proportion(
+    measured(parts, :size),
+    measured(scaled, :size),
+    from.value(),
+    to.value(),
+    factor,
+  )
 }
 
 // By every measure, `parts` comes to the other two lists together.
@@ -145,11 +122,6 @@ spec fn is_merger(parts: [Part], first: [Part], second: [Part]) -> Bool {
   every measure: Measure {
     measured(parts, measure).equals(measured(first, measure).plus(measured(second, measure)))
   }
-}
-
-proof fn add_to_either(sum: Ratio, a: Ratio, b: Ratio, extra: Ratio) {
-  require sum.equals(a.plus(b))
-  claim sum.plus(extra).equals(a.plus(extra).plus(b)), sum.plus(extra).equals(a.plus(b.plus(extra)))
 }
 
 proof fn take_either(parts: [Part], first: [Part], second: [Part], part: Part) {
@@ -162,23 +134,16 @@ proof fn take_either(parts: [Part], first: [Part], second: [Part], part: Part) {
     sum.equals(measured(first + [part], measure).plus(measured(second, measure)))
       and sum.equals(measured(first, measure).plus(measured(second + [part], measure)))
   } by {
-    add_to_either(
-      measured(parts, measure),
-      measured(first, measure),
-      measured(second, measure),
-      measure.of(part.amount.value(), part.rate),
-    )
+    (both, a, b) = (measured(parts, measure), measured(first, measure), measured(second, measure))
+    extra = measure.of(part.amount.value(), part.rate)
+    ratio.add_to_first(both, a, b, extra)
+    ratio.gains_add_up(a, b, both, extra, both.plus(extra))
   }
 }
 
 proof fn same_weight(measure: Measure, rate: Rate, same: Rate) {
   require rules.rank(rate).equals(rules.rank(same))
   claim measure.weight(rate).equals(measure.weight(same))
-}
-
-proof fn weigh_both(sum: Ratio, a: Ratio, b: Ratio, weight: Ratio, same: Ratio) {
-  require sum.equals(a.plus(b)), weight.equals(same)
-  claim sum.times(weight).equals(a.times(weight).plus(b.times(same)))
 }
 
 proof fn take_both(parts: [Part], first: [Part], second: [Part], a: Part, b: Part, both: Part) {
@@ -191,7 +156,7 @@ proof fn take_both(parts: [Part], first: [Part], second: [Part], a: Part, b: Par
       .equals(measured(first + [a], measure).plus(measured(second + [b], measure)))
   } by {
     same_weight(measure, a.rate, b.rate)
-    weigh_both(
+    ratio.scale_each(
       both.amount.value(),
       a.amount.value(),
       b.amount.value(),
