@@ -71,10 +71,7 @@ pub fn check(
   longer = family.tracts.map(tract => title.follow_until_refused(tract, last_day))
   refusals = refusals_in(longer, last_day)
   var findings = List<Finding>()
-  for at, statement in statements {
-    invariant findings.size == at
-      and every i, finding in findings { finding.is_about(statements[i], family, selected) }
-
+  for statement in statements {
     line = refused_line_by(
       statement.date,
       refusals,
@@ -137,9 +134,7 @@ fn judge(statement: Statement, family: Ledger, titles: [Title], selected: [Metho
 
   proved require title.are_of(titles, family.tracts) and all_reach(titles, statement.date)
   claim result.is_about(statement, family, selected)
-  claim every tract in family.tracts { rules.is_accepted_by(tract, statement.date) } by {
-    none_refused(statement.date, family, titles)
-  }
+  claim every tract in family.tracts { rules.is_accepted_by(tract, statement.date) }
 
   well = family.wells[statement.well]
   earned = interest.on_date(well, titles, statement.owner, statement.date)

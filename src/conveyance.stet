@@ -196,9 +196,7 @@ fn parties_of(take receipts: List<Receipt>, owners: Ownership, giver: Owner) -> 
 
   var parties = List<Party>()
   parties.reserve(receipts.size)
-  for at, receipt in take receipts {
-    invariant are_parties_of((old receipts)[..at], parties, owners.shares, giver)
-
+  for receipt in take receipts {
     Receipt { owner, before, received } = take receipt
     total = owners.share_of(owner)
     after = if owner == giver { before.resized(total) } else { before.joined(received, total) }

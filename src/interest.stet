@@ -151,9 +151,7 @@ pub fn on_date(well: Well, titles: [Title], owner: Owner, date: time.Date) -> In
   }
 
   proof at_most_one(well, titles, owner, date, holdings)
-  found = Interest(well, holdings)
-  proof all_parcels(question, found)
-  found
+  Interest(well, holdings)
 }
 
 pub spec fn asked(well: Well, titles: [Title], owner: Owner, day: time.Date?) -> Question {

@@ -83,8 +83,10 @@ fn count_below(parts: [Part], rate: Rate) -> Size {
   while low < high {
     invariant 0 <= low <= high <= parts.size
 
-    // The part before `low` is below the rate, and the one at `high` isn't.
+    // The part before `low` is below the rate.
     invariant low == 0 or rules.rank(parts[low - 1].rate).is_below(rules.rank(rate))
+
+    // The part at `high` isn't.
     invariant high == parts.size or rules.rank(rate).is_at_most(rules.rank(parts[high].rate))
 
     middle = (low + high) / 2

@@ -261,7 +261,6 @@ pub proof fn same_proportion(
   claim new_part.times(old_total).equals(old_part.times(new_total))
   claim if old_part.equals(old_total) { new_part.equals(new_total) } by {
     same_factor(new_part, factor, old_part, old_total)
-    same_factor(new_part, old_total, factor, new_total.over(old_total))
   }
 }
 

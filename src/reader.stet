@@ -225,8 +225,6 @@ fn Reader.file_event(edit self, tracts: Set<TractId>, event: Event) {
   claim are_read_by(@ledger.tracts, event.line_number)
 
   for tract in tracts {
-    invariant @documents.has_all(@ledger.tracts)
-
     // No tract gets this line twice.
     invariant every later in tracts {
       if _rest.has(later) and Int(later) < @ledger.tracts.size {

@@ -101,14 +101,7 @@ fn Title.advance_to(edit self, day: time.Date?) fails Refusal {
   claim every at in old @steps.size..@steps.size { not rules.is_later(@tract.events[at], day) }
   claim if fails Refusal(refusal) { refusal.is_at(@tract, @steps.size) }
 
-  while not @reaches(day) {
-    invariant @tract == old @tract
-    invariant every at in old @steps.size..@steps.size {
-      not rules.is_later(@tract.events[at], day)
-    }
-
-    @take_step()
-  }
+  while not @reaches(day) { @take_step() }
 }
 
 fn Title.take_step(edit self) fails Refusal {

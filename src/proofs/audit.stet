@@ -47,9 +47,6 @@ proof fn first_refusal(day: time.Date, family: Ledger, titles: [Title], first: I
   require rules.is_refused_at(tract, done)
 
   claim rules.is_first_refusal(family.tracts, day, tract.events[done].line_number)
-
-  prove every at in 0..first { rules.is_accepted_by(family.tracts[at], day) }
-  prove rules.is_accepted(tract, done)
 }
 
 proof fn same_question(statement: Statement, family: Ledger, titles: [Title]) {

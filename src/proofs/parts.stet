@@ -18,7 +18,11 @@ proof fn stays(tract: Tract, at: Int, owner: Owner, held: Share) {
 
   total = held.total.value()
   (before, after) = (rules.share_at(tract, at, owner), rules.share_at(tract, at + 1, owner))
+
+  // What equals the share before the event equals the one after it.
   if total.equals(before) { ratio.equals_chain(total, before, after) }
+
+  // The same holds in the other direction.
   if total.equals(after) { ratio.equals_chain(total, after, before) }
 }
 
