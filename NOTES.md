@@ -50,8 +50,7 @@
   own line has another mistake, that one is reported instead.
 
 **Refusals**
-- Conveying part of one's share is refused if the giver holds nothing then, since that's nearly always
-  a wrong name or date. A transfer in several tracts has to hold up in each.
+- A transfer in several tracts has to hold up in each.
 - A giver may be among the receivers, but what comes back to them doesn't let them convey more.
 - Only the first mistake is reported, or else the first refusal in the first tract that has one. That
   refusal stops the report, since every later share may depend on it. The earlier lines that it lists

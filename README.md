@@ -1,33 +1,122 @@
 # wellshare
 
-Follows generations of transfers in a family's oil wells as exact fractions. It prints each owner's
-interest, how it came about, and whether the eight-place decimal on a royalty statement could be a
-rounding of it.
+wellshare checks the decimal on an oil royalty statement. It's for a family whose shares in its wells
+have been split by generations of sales and wills. You write those down in a text file, called a ledger.
+The command follows them as exact fractions, prints each owner's interest and how it came about, and
+flags a statement whose eight-place decimal can't be a rounding of that interest.
 
-Build it with `stet release -o out/wellshare`, and try the demo:
+## Check a statement
+Build the command with `stet release -o out/wellshare`. Then write down your tracts and wells, each
+transfer and lease, and the statements that you want checked. In [demo/estate.txt](demo/estate.txt), Ben
+inherits a third of a tract, leases it at a better rate, and leaves it to Cora and Dale:
 
-    out/wellshare demo/hartman.txt                       # every tract, well and statement
-    out/wellshare demo/hartman.txt --owner Ben           # just Ben, back to the first owner
-    out/wellshare demo/hartman.txt --on 1994-02-11       # who owned what at the end of that day
-    out/wellshare demo/hartman.txt -r half-up -r up      # accept only these ways of rounding
+    owners: Elias, Ada, Ben, Cora and Dale
+    tract Home: 160 acres, first owner Elias
+    well One: 160 acres; all of Home at 1/8
+    1951-11-19 in Home: Elias conveys all of share to Ada, Ben and Cora by will
+    1981-05-04 in Home: Ben leases at 3/16 by "oil lease"
+    1994-02-11 in Home: Ben conveys all of share to Cora and Dale by will
+    2026-11-30 statement from One: Ada 0.04166667
+    2026-11-30 statement from One: Dale 0.02083333
 
-The first prints [demo/hartman.out](demo/hartman.out), which ends with a statement that missed a gift:
+Give that file to the command:
 
-      2026-11-30, line 22: Hartman 1 shows 0.01302083 for Edith
-        Exact interest: 1/48 = 0.02083333 3333...
-          1/6 of Home Quarter × 160 of 160 acres × 1/8 royalty = 1/48
-        FLAGGED: too low by 0.00781250 3333...
+    $ out/wellshare demo/estate.txt
+    Tract Home, 160 acres
+      First owner: Elias
+      1951-11-19, line 4: Elias conveys by will
+        all of their 1 ÷ 3 = 1/3 each to Ada, Ben and Cora
+          Elias holds 1 - 1 = 0
+          Ada holds 1/3
+          Ben holds 1/3
+          Cora holds 1/3
+      1981-05-04, line 5: Ben leases at 3/16 by oil lease
+          Ben holds 1/3, all at 3/16
+      1994-02-11, line 6: Ben conveys by will
+        all of their 1/3 ÷ 2 = 1/6 each to Cora and Dale
+          Ben holds 1/3 - 1/3 = 0
+            at 3/16: 1/3 - 1/3 = 0
+          Cora holds 1/3 + 1/6 = 1/2
+            at the well's rate: 1/3
+            at 3/16: 1/6
+          Dale holds 1/6
+            at 3/16: 1/6
+      Shares now, which total 1:
+        Ada   1/3
+        Cora  1/2
+        Dale  1/6
 
-The rounding methods are `half-up`, `half-even`, `half-down`, `down` (dropping the extra digits) and
-`up`. Unless you choose, `half-up`, `half-even` and `down` are accepted. `--rounding` can be repeated, but
-`--owner` and `--on` can each be given only once.
+    Well One, 160 acres
+      Ada: 1/24 = 0.04166666 6666...
+        1/3 of Home × 160 of 160 acres × 1/8 royalty = 1/24
+      Cora: 7/96 = 0.07291666 6666...
+        1/3 of Home × 160 of 160 acres × 1/8 royalty = 1/24
+        1/6 of Home × 160 of 160 acres × 3/16 royalty = 1/32
+      Dale: 1/32 = 0.03125000
+        1/6 of Home × 160 of 160 acres × 3/16 royalty = 1/32
+
+    Statements, checked against rounding half-up, half-even and down
+      2026-11-30, line 7: One shows 0.04166667 for Ada
+        Exact interest: 1/24 = 0.04166666 6666...
+          1/3 of Home × 160 of 160 acres × 1/8 royalty = 1/24
+        OK: rounding half-up or half-even gives these digits.
+      2026-11-30, line 8: One shows 0.02083333 for Dale
+        Exact interest: 1/32 = 0.03125000
+          1/6 of Home × 160 of 160 acres × 3/16 royalty = 1/32
+        FLAGGED: too low by 0.01041667
+          Rounding half-up gives 0.03125000.
+          Rounding half-even gives 0.03125000.
+          Rounding down gives 0.03125000.
+          The well's own rates would match, so a lease may have been missed.
+      Flagged: 1 of 2 statements
+
+The last section has the answers. Ada's statement is right. Dale's is too low. A flag ends with the
+hint of a missed lease when, as here, the digits would match with every lease left out.
+
+A statement is flagged only when none of the selected rounding methods gives its digits. The methods
+are `half-up`, `half-even`, `half-down`, `down` (which drops the extra digits) and `up`. Unless you
+choose, `half-up`, `half-even` and `down` are selected. To choose, repeat `--rounding` or `-r`, as in
+`-r half-up -r up`.
 
 The exit code is 0 if nothing is flagged, 1 if a statement is, 2 if the ledger or an option can't be
 read, 3 if a transfer or a lease is refused, and 4 if the report couldn't be written. A closed pipe, as
-with `| head`, ends it quietly with 141.
+with `| head`, ends the command quietly with 141.
 
-## The ledger
-A ledger is a text file with one entry on each line.
+[demo/hartman.txt](demo/hartman.txt) is a longer ledger with three wells, and
+[demo/hartman.out](demo/hartman.out) is its report.
+
+## Look at one owner or one day
+`--owner NAME` shows just that owner's shares, back to the first owner. Only their statements are
+checked, so only those decide the exit code. `--on DATE` counts the transfers and leases up to the end
+of that day, and none after it. Each of these options can be given only once. This is what Ben held on
+the day before his will took effect:
+
+    $ out/wellshare demo/estate.txt --owner Ben --on 1994-02-10
+    Tract Home, 160 acres
+      First owner: Elias
+      1951-11-19, line 4: Elias conveys by will
+        all of their 1 ÷ 3 = 1/3 each to Ada, Ben and Cora
+          Elias holds 1 - 1 = 0
+          Ben holds 1/3
+      1981-05-04, line 5: Ben leases at 3/16 by oil lease
+          Ben holds 1/3, all at 3/16
+      Ben's share on 1994-02-10: 1/3
+
+    Well One, 160 acres, on 1994-02-10
+      Ben: 1/16 = 0.06250000
+        1/3 of Home × 160 of 160 acres × 3/16 royalty = 1/16
+
+- An entry that `--on` leaves out isn't refused, so you can read the chain up to the day before a
+  refusal. But every line is still read and keeps its number, and a mistake anywhere is reported.
+- With both options, you see the tracts in which that owner has had a share by then. If there are none,
+  the report says so, and that isn't an error.
+- Every statement is still compared with the interest on its own date, so a later one counts the later
+  entries too, and can be flagged. If one of those would be refused in any tract, even one outside its
+  well, the statement says `NOT CHECKED`. It names the line that `--on` with its own date would refuse.
+  That doesn't change the exit code.
+
+## Writing a ledger
+A ledger is a text file with one entry on each line. This one shows more of what an entry can say.
 
     owners: Elias, Martha, Ada, Ben and Cora
     owners: "Prairie Oil"
@@ -53,12 +142,15 @@ A ledger is a text file with one entry on each line.
   giver held just before it. Receivers split their part equally. Put all the parts of one will on one
   line, with `;` between them, so that each is measured against the same share. `by` names the
   document, and is optional. Transfers and leases take effect in order of date, and on one day in the
-  order they're written.
+  order they're written. A transfer is refused if its giver holds nothing, or less than it conveys.
 - **A document counts once.** It's a mistake for two transfers to have the same date, giver and document,
   and a tract in common, whatever they convey. Documents match as names do. Leases may repeat.
 - **A lease** puts all that each signer then holds of each tract at its rate, in every well, and replaces
   earlier rates. It doesn't cover what they receive later. Write `leases` or `lease`, and `by` if you
   like. It's refused if a signer holds nothing of one of its tracts.
+- **Leases follow the share.** A share has a part at the well's rate, and one for each lease rate. Every
+  grant takes from the giver's parts in proportion to their sizes, and heirs and buyers get them at
+  those rates.
 - **A statement** is compared with the owner's interest at the end of its date, so give it the last
   day of the month that it pays for. Copy all eight places.
 - **Numbers** look like `3/16`, `0.1875` or `26 2/3`. A part or a rate can also be `18.75%`, and a part
@@ -70,49 +162,6 @@ A ledger is a text file with one entry on each line.
 - **A comment** is a line that begins with `#`. It can also follow an entry, if its `#` has a space
   before it, and a space or the end of the line after it. Any other `#` outside quotes and comments is
   a mistake.
-
-## Leases follow the share
-A share has a part at the well's rate, and one for each lease rate. Every grant takes from the giver's
-parts in proportion to their sizes, and heirs and buyers get them at those rates. Here Ben leases his
-1/3, and leaves it to Cora and Dale:
-
-      1981-05-04, line 4: Ben leases at 3/16 by oil lease
-          Ben holds 1/3, all at 3/16
-      1994-02-11, line 5: Ben conveys by will
-        all of their 1/3 ÷ 2 = 1/6 each to Cora and Dale
-          Ben holds 1/3 - 1/3 = 0
-            at 3/16: 1/3 - 1/3 = 0
-          Cora holds 1/3 + 1/6 = 1/2
-            at the well's rate: 1/3
-            at 3/16: 1/6
-          Dale holds 1/6
-            at 3/16: 1/6
-
-Her interest then has a line for each part:
-
-      Cora: 7/96 = 0.07291666 6666...
-        1/3 of Home × 160 of 160 acres × 1/8 royalty = 1/24
-        1/6 of Home × 160 of 160 acres × 3/16 royalty = 1/32
-
-If a flagged statement would match with every lease left out, its flag ends with `The well's own rates
-would match, so a lease may have been missed.`
-
-## Who owned what on a given day
-With `--on DATE`, the tracts and wells count the transfers and leases up to the end of that day, and
-none after it. Every entry keeps its line number, and the report names the day:
-
-      Shares on 1994-02-11, which total 1:
-      Dale's share on 1994-02-11: 1/6
-    Well One, 320 acres, on 1994-02-11
-
-- An entry that's left out isn't refused, so you can read the chain up to the day before a refusal. But
-  every line is still read, and a mistake anywhere is reported.
-- `--owner` shows the tracts in which that owner has had a share by then. If there are none, it says
-  `Dale has had no share of any tract by 1994-02-10.`, which isn't an error.
-- Every statement is still compared with the interest on its own date, so a later one counts the later
-  entries too, and can be flagged. If one of those would be refused in any tract, even one outside its
-  well, the statement says `NOT CHECKED`. It names the line that `--on` with its own date would refuse.
-  That doesn't change the exit code.
 
 ## Limits
 **Names**
@@ -140,98 +189,48 @@ none after it. Every entry keeps its line number, and the report names the day:
   `--rounding up` passes that.
 
 ## What's proved
-The proofs are about the numbers and verdicts that the command works out. Reading your ledger, picking
-out what `--owner` shows, and printing the report are [only tested](#whats-only-tested).
+The proofs are about the numbers and verdicts that the command works out, for any ledger that it has read.
 [src/rules.stet](src/rules.stet) says what a ledger means, in schoolbook fractions.
 
-**Shares**
-- The shares in a tract always total exactly one.
-- A tract's transfers and leases take effect in order of date, and on one day in the order of their
-  lines.
-- With `--on`, the tracts and wells count every transfer and lease up to the end of that day, and none
-  after it. Without it, they count them all.
-- Each transfer moves just what it says, measured against the giver's share just before it. Receivers
-  split a grant equally, and nobody else's share changes.
-- The numbers in each step of a chain of title are true: each grant's amount, their total, and each
-  party's share and parts before and after. The full chain leaves out nobody whose share or parts
-  changed.
-- No report counts two transfers with the same date, giver and document in one tract. Which spellings
-  are one document, and that no other transfer is called a repeat, are only tested.
-- If you list the owners, the ledger gets no other owner. Reading the list, and matching each name to
-  it, is only tested.
-
-**Leases**
-- A lease never changes anyone's share. It puts all that its signers then hold at its rate, and changes
-  nobody else's parts.
-- A share's parts always add up to it. No two have the same lease rate, and they're in order: the
-  well's, and then the lowest rate upward.
-- A transfer takes from the giver's parts in proportion, and receivers get them at those rates. It never
-  changes how much of a tract is at each rate.
-
-**Refusals**
-- A transfer is refused exactly when its giver holds nothing, or less than it conveys. A lease is
-  refused exactly when a signer holds nothing. But an entry that `--on` leaves out is never refused.
-- A refusal is of the first such entry in its tract, and no report follows it. It names the giver, or the
-  first signer who holds nothing. If the entry conveys anything, the amounts held, conveyed and missing
-  are exact.
-
-**Interests**
-- An owner's interest in a well is exact, and so is each line of its working. Each part of their share
-  of a tract earns that part × the tract's part of the well's acres × the part's royalty rate.
-- A well's interests leave out nobody who has one.
-- No share or interest is below 0 or above 1.
-
-**Statements**
-- Without `--owner`, every statement is in the report.
-- A statement that's checked is compared with its owner's interest in its well at the end of its own
-  date, whatever day `--on` names. It's flagged exactly when none of the selected methods rounds that
-  interest to its digits. No method excuses an error of a whole unit in the eighth place.
-- A flag has the hint of a missed lease exactly when a selected method would give the digits at the
-  well's own rates.
-- Only a statement from after the day of `--on` can be `NOT CHECKED`. That happens exactly when an entry
-  up to its date would be refused in any tract. It names the first such entry, in the first tract that
-  has one.
-
-**How a run ends**
-- A ledger with no mistakes gets its report, unless a transfer or a lease is refused or `--owner` finds
-  nobody.
-- Once the report is written, the run ends as flagged exactly when a statement in it is flagged. One
-  that's `NOT CHECKED`, or that `--owner` hides, doesn't count.
-- If the system says that some of the report was lost, the run doesn't end as if it had been written.
-
-**Fractions**
-- Adding, subtracting, multiplying and dividing fractions is exact at any size.
-- Every fraction is in lowest terms, **provided that** Stet's library finds greatest common divisors
+- The shares in a tract always total exactly one, and no share or interest is below 0 or above 1.
+- Entries take effect by date and then by line, as far as the day of `--on`. A transfer moves just what
+  it says, nobody else's share changes, and the numbers in each step of the chain are true.
+- A lease puts all that its signers hold at its rate, and changes nobody's share. A share's parts add up
+  to it. A transfer takes from them in proportion, and never changes how much of a tract is at each rate.
+- An entry that's counted is refused exactly when its giver or a signer holds nothing, or the giver
+  conveys more than they hold. The shortfall is exact, and no report follows a refusal.
+- No report counts two transfers with the same date, giver and document in one tract. If you list the
+  owners, the ledger gets no other owner.
+- Each interest and each line of its working is exact, and a well leaves out nobody who has one.
+- A checked statement is flagged exactly when no selected method rounds its owner's interest on its own
+  date to its digits. The hint of a missed lease, and `NOT CHECKED`, are given exactly as said above.
+- Without `--owner`, every statement is in the report. Once that's written, the run ends as flagged
+  exactly when a statement in it is. If the system says that some of it was lost, the run doesn't end as
+  if it had been written.
+- Every fraction is in lowest terms, provided that Stet's library finds greatest common divisors
   correctly. That's only tested, and nothing else on this list depends on it.
 
-## What's checked as it runs
-The proofs are about runs that finish. One that failed a check would stop with exit code 101. Besides
-the usual checks of indexes and overflow, these matter most:
-- A factor that's canceled really divides both numbers.
-- The owners, tracts and wells that a ledger's entries refer to are in its lists.
+They cover only runs that finish. Some things are checked as the command runs, such as that a
+canceled factor really divides both numbers, and a failed check would stop it with exit code 101.
 
 ## What's only tested
-- Reading the ledger and the options: that each entry is kept, with the numbers and names that were
-  written, where a comment begins, which spellings are one name, and which line a repeat names.
-- Which owner `--owner` names, and what it picks out for them: the tracts and wells, the steps and the
-  lines in each, or that they've had no share by the day.
-- The earlier lines that a refusal lists, and which tract's refusal is reported.
-- All the printing: that nothing is left out, which number goes where and under which heading, when
-  parts get their lines, the long decimals, how far off a flag says a statement is, and which exit code
-  stands for which ending.
-- That the report asks for each well's interests from the right day's shares.
-- That a ledger with no leases, or a run without `--on`, gets a report that those don't affect.
+- Reading the ledger and the options is only tested. That includes which spellings are one name or one
+  document, matching names to the list of owners, and that no other transfer is called a repeat.
+- So is choosing what to show: what `--owner` picks out, which day's shares a well is given, which
+  tract's refusal is reported, and the earlier lines that it lists.
+- So is all the printing, including the long decimals, how far off a flag says a statement is, and which
+  exit code stands for which ending.
 
-On generated ledgers, all that the command prints is compared with a plain model's report, with and
-without `--owner`, `--on`, a list of owners, leases and repeats. On large ones, Python's fractions check
-each interest and verdict, and redo the printed sums and products.
+On generated ledgers, all that the command prints is compared with a slow model's report. On large ones,
+Python's fractions check each interest and verdict, and redo the printed sums. A test also runs the two
+commands shown above. `stet prove` runs the proofs, and `stet test --scripts` runs the tests.
 
-Three tracts with 300 transfers each take about 10 ms. With 100,000 inheritances each they take 5 s
-and 600 MB. Sales back and forth make far longer fractions: 10,000 among twelve owners take 7 s, and
-print 500 MB. If one giver in three signs a lease first, either takes about twice as long, and the
-inheritances take 900 MB. A transfer prints all of each party's parts, so 6,000 sales to one buyer, at
-nearly 2,000 different rates, print 550 MB and need 1.5 GB. With `--on`, a statement that counts later
-entries has them followed separately, which can take up to twice the memory.
+## Speed
+Three tracts with 300 transfers each take about 10 ms, and with 100,000 inheritances each they take 5 s
+and 600 MB. Sales back and forth make far longer fractions, so 10,000 among twelve owners take 7 s and
+print 500 MB. With `--on`, a later statement can take up to twice the memory.
 
-That "twice as long" isn't true of leases with many sales `of whole`. Among twelve owners, 2,000 sales, up
-to half of them `1/64 of whole`, took 0.01 s. After two leases they took 39 s, and printed 1.1 GB.
+Leases usually make a run about twice as long, but that isn't true of leases with many sales `of whole`.
+Among twelve owners, 2,000 sales, up to half of them `1/64 of whole`, took 0.01 s. After two leases they
+took 39 s, and printed 1.1 GB. Many different rates are costly too: 6,000 sales to one buyer, at nearly
+2,000 rates, print 550 MB and need 1.5 GB.

@@ -88,6 +88,8 @@ pub fn convey(transfer: Transfer, edit owners: Ownership, leased: Leased) -> Con
   held = share_in(owners, leased, transfer.giver)
   amounts = transfer.grants.map(grant => amount_each(grant, held.total))
   proof zero_amounts(amounts, transfer.grants, had)
+
+  // Conveying part of a share of nothing is nearly always a wrong name or date.
   if amounts.all(amount => amount.is_zero()) { fail :share_of_nothing }
 
   gifts = gifts_of(transfer.grants, amounts, proof_only(had))
